@@ -1,0 +1,35 @@
+import ./samples { hour, sale, top }
+
+test "the lowest price wins, and promotions don't stack" {
+  both = [sale("fifth", :percent(2000)), sale("five", :amount(500))]
+  expect best_offer(both, top(), 10_000) == Offer { cents: 8000, promotion: both[0] }
+  expect best_offer(both, top(), 1000) == Offer { cents: 500, promotion: both[1] }
+  expect best_offer(both, top(), 2500) == Offer { cents: 2000, promotion: both[0] }
+}
+
+test "a sale stops at the minimum, and a minimum never raises a price" {
+  half = sale("half", :percent(5000))
+  expect half.price_for(top(700), 1000) == 700
+  expect half.price_for(top(each(1000, 1200)), 1000) is none
+}
+
+test "an amount that would give the product away applies only down to a minimum" {
+  expect sale("five", :amount(500)).price_for(top(), each(0, 400, 500)) is none
+  expect sale("five", :amount(500)).price_for(top(300), 400) == 300
+}
+
+test "both the category and the size have to match" {
+  narrow = Promotion { ..sale("a", :percent(1000)), categories: ["tops"], sizes: ["s", "m"] }
+  expect narrow.covers(top())
+  expect not narrow.covers(Item { ..top(), size: "l" })
+  expect not narrow.covers(Item { ..top(), category: "hats" })
+}
+
+test "a promotion runs from its start until just before its end" {
+  (now, count) = each((1, 0), (2, 1), (3, 1), (4, 0))
+  expect running_at([sale("a", :percent(1000), 2, 4)], hour(now)).size == count
+}
+
+expect sale("half", :percent(5000)).price_for(top(), 1999) == 1000
+expect sale("half", :percent(5000)).price_for(top(), Int.max_value()) == 1 << 62
+expect best_offer([], top(), 1000) is none
