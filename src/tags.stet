@@ -1,0 +1,201 @@
+// What's remembered about one product's price, and how her edits and the promotions change it.
+import ./money { Cents, Price }
+import ./promotions { Item, Promotion, best_offer }
+
+// One run of a promotion. Its end tells it from a later promotion that reuses the name.
+pub data Run { name: Text, ends: Moment }
+
+pub data Sale { cents: Cents, run: Run }
+
+// What the price in the product file stands for.
+pub type State =
+  | regular(Price)
+  | on_sale(regular: Price, Sale)
+  | held(regular: Price?, found: Price)  // It looks like a sale price, but she may have typed it.
+  | leftover(regular: Price, found: Price)  // It was held, and she has said that it isn't hers.
+
+pub fn State.regular_price(self) -> Price? {
+  match self {
+    :regular(regular) | :on_sale(regular, _) | :leftover(regular, _) => regular
+    :held(regular, _) => regular
+  }
+}
+
+pub fn State.shown(self) -> Cents {
+  match self {
+    :regular(price) | :held(_, price) | :leftover(_, price) => price.cents
+    :on_sale(_, sale) => sale.cents
+  }
+}
+
+fn State.agrees_with(self, sale_prices: [Cents]) -> Bool {
+  if @regular_price() is some(regular) and sale_prices.has(regular.cents) { return false }
+  self is :regular(_) or sale_prices.has(@shown())
+}
+
+pub type Tag {
+  pub readonly state: State,
+  pub readonly planned: State? = none,  // the state once the save that's under way has landed
+  pub readonly sale_prices: List<Cents> = [],  // all that some copy of the file may still show
+  pub readonly sits_out: List<Run> = [],  // what was in effect when she last set the price
+}
+  // The regular price is never among the sale prices, and any other price that's shown is.
+  claim @state.agrees_with(@sale_prices)
+  claim if @planned is some(next) { next.agrees_with(@sale_prices) }
+
+pub fn Tag.new(regular: Price) -> Tag { Tag { state: :regular(regular) } }
+
+// For a new row that seems to be a copy of a product that was on sale.
+pub fn Tag.new_held(found: Price, likely_regular: Price?) -> Tag {
+  regular = if likely_regular?.cents == found.cents { none } else { likely_regular }
+  Tag { state: :held(regular, found), sale_prices: [found.cents] }
+}
+
+fn run_of(promotion: Promotion) -> Run { Run { name: promotion.name, ends: promotion.ends } }
+
+pub fn Tag.is_sitting_out(self, promotion: Promotion) -> Bool {
+  @sits_out.any(run => run.name == promotion.name and promotion.starts < run.ends)
+}
+
+// Takes in the price that the file shows now. `in_effect` is what had been applied before she
+// could have edited it, and `looks_copied` says that it's another product's sale price.
+pub fn Tag.observe(edit self, found: Price, in_effect: [Promotion], looks_copied: Bool) {
+  require @planned is none
+  claim @state.shown() == found.cents and @planned is none
+
+  // Seeing a sale price never changes the regular price, and no sale price is forgotten.
+  claim if looks_copied or (old @sale_prices).has(found.cents) {
+    @state.regular_price()?.cents == (old @state).regular_price()?.cents
+  }
+
+  claim every cents in old @sale_prices { @sale_prices.has(cents) }
+
+  if found.cents == @state.shown() {
+    // A spreadsheet may respell 20.00 as 20, which isn't an edit.
+    if @state is :regular(_) { @state = :regular(found) }
+    return
+  }
+
+  regular = @state.regular_price()
+  if @sale_prices.has(found.cents) or (looks_copied and regular?.cents != found.cents) {
+    @sale_prices.push_unique(found.cents)
+    @state = :held(regular, found)
+  } else {
+    @state = :regular(found)
+    @sits_out = in_effect.map(run_of)
+  }
+}
+
+// What she can say about a product.
+pub type Answer =
+  | keep     // The held price is hers.
+  | restore  // The held price is left over from a sale.
+  | rejoin   // The promotions that it sits out may discount her price.
+
+// Returns false if the answer doesn't apply to this product.
+pub fn Tag.answer(edit self, answer: Answer, in_effect: [Promotion]) -> Bool {
+  require @planned is none
+  claim result or self == old self
+  claim @state.shown() == (old @state).shown()
+  claim if answer is not :keep {
+    @state.regular_price() == (old @state).regular_price() and @sale_prices == old @sale_prices
+  }
+
+  match (answer, @state) {
+    (:keep, :held(_, found)) => {
+      @sale_prices.retain(cents => cents != found.cents)
+      @state = :regular(found)
+      @sits_out = in_effect.map(run_of)
+    }
+    (:restore, :held(some(regular), found)) => @state = :leftover(regular, found)
+    (:rejoin, _) if in_effect.any(promotion => @is_sitting_out(promotion)) => @sits_out = []
+    else => return false
+  }
+
+  true
+}
+
+// The state that the running promotions call for.
+pub fn Tag.wanted(self, item: Item, running: [Promotion]) -> State {
+  claim result.regular_price() == @state.regular_price()
+  claim if @state is :held(_, _) {
+    result == @state
+  } else {
+    result is :regular(_) | :on_sale(_, _)
+  }
+
+  // A sale price is one promotion's discount on the regular price, and no other promotion beats it.
+  claim if result is :on_sale(regular, sale) {
+    any promotion in running {
+      not @is_sitting_out(promotion) and promotion.price_for(item, regular.cents) == sale.cents
+    }
+  }
+
+  claim if @state is not :held(_, _) and @state.regular_price() is some(regular) {
+    every promotion in running {
+      if not @is_sitting_out(promotion)
+          and promotion.price_for(item, regular.cents) is some(cents) {
+        result.shown() <= cents
+      }
+    }
+  }
+
+  claim if result is :on_sale(regular, sale) {
+    0 < sale.cents < regular.cents and sale.cents >= item.minimum
+  }
+
+  regular = match @state {
+    :held(_, _) => return @state
+    :regular(price) | :on_sale(price, _) | :leftover(price, _) => price
+  }
+
+  joined = running.filter(promotion => not @is_sitting_out(promotion))
+  offer = best_offer(joined, item, regular.cents) else return :regular(regular)
+  :on_sale(regular, Sale { cents: offer.cents, run: run_of(offer.promotion) })
+}
+
+// Plans the price that the running promotions call for. A sale price is remembered from now on,
+// since even a save that's undone may have been seen by her editor.
+pub fn Tag.plan(edit self, item: Item, running: [Promotion]) {
+  require @planned is none
+  claim (@planned else @state) == (old self).wanted(item, running)
+  claim @state.shown() == (old @state).shown()
+  claim if @planned is some(next) { next.shown() != @state.shown() }
+  claim every cents in old @sale_prices { @sale_prices.has(cents) }
+
+  next = @wanted(item, running)
+  if next is :on_sale(_, sale) { @sale_prices.push_unique(sale.cents) }
+  if next.shown() == @state.shown() { @state = next } else { @planned = next }
+}
+
+pub fn Tag.settle(edit self, has_landed: Bool) {
+  claim @state == if has_landed { old @planned else old @state } else { old @state }
+  claim @planned is none and @sale_prices == old @sale_prices
+
+  if has_landed and @planned is some(next) { @state = next }
+  @planned = none
+}
+
+fn observed(take tag: Tag, found: Price, in_effect: [Promotion], looks_copied: Bool) -> Tag {
+  require tag.planned is none
+
+  tag.observe(found, in_effect, looks_copied)
+  tag
+}
+
+// Whatever she types, and whichever of the sales then end, her price is the one that's wanted.
+pub proof fn ending_sales_leaves_her_price(
+  tag: Tag,
+  typed: Price,
+  looks_copied: Bool,
+  item: Item,
+  in_effect: [Promotion],
+  remaining: [Promotion],
+) {
+  require tag.planned is none, typed.cents != tag.state.shown()
+  require every promotion in remaining {
+    in_effect.has(promotion) and promotion.starts < promotion.ends
+  }
+
+  claim observed(tag, typed, in_effect, looks_copied).wanted(item, remaining).shown() == typed.cents
+}

@@ -1,0 +1,73 @@
+import ./samples { price, sale, top }
+
+fn winter() -> Promotion { sale("Winter", :percent(2000)) }
+fn flash() -> Promotion { sale("Flash", :percent(3000)) }
+
+// Plans and lands a save, and returns the price that the file then shows.
+fn Tag.reprice(edit self, running: [Promotion]) -> Cents {
+  @plan(top(), running)
+  @settle(has_landed: true)
+  @state.shown()
+}
+
+fn on_winter_sale() -> Tag {
+  var tag = Tag(price(10_000))
+  expect tag.reprice([winter()]) == 8000
+  tag
+}
+
+test "overlapping sales are each worked out from the regular price" {
+  var tag = on_winter_sale()
+  expect tag.reprice([winter(), flash()]) == 7000
+  expect tag.reprice([winter()]) == 8000
+  expect tag.reprice([]) == 10_000
+}
+
+test "her price stands through the sale, and later sales start from it" {
+  var tag = on_winter_sale()
+  tag.observe(price(9000), [winter()], looks_copied: false)
+  expect tag.reprice([winter()]) == 9000
+  expect tag.reprice([sale("Winter", :percent(2500), ends: 20)]) == 9000
+  expect tag.reprice([winter(), flash()]) == 6300
+  expect tag.reprice([]) == 9000
+  expect tag.reprice([sale("Winter", :percent(2000), 100, 110)]) == 7200
+}
+
+test "rejoining lets the running sale discount her price" {
+  var tag = on_winter_sale()
+  expect not tag.answer(each(Answer.all), [winter()])
+  tag.observe(price(9000), [winter()], looks_copied: false)
+  expect tag.answer(:rejoin, [winter()])
+  expect tag.reprice([winter()]) == 7200
+}
+
+test "a sale price that turns up again is held until she answers" {
+  var tag = on_winter_sale()
+  expect tag.reprice([]) == 10_000
+  tag.observe(price(8000), [], looks_copied: false)
+  expect tag.reprice([flash()]) == 8000
+  expect tag.reprice([winter()]) == 8000
+  expect tag.reprice([]) == 8000
+
+  (answer, regular, discounted) = each((Answer.keep, 8000, 5600), (Answer.restore, 10_000, 7000))
+  expect tag.answer(answer, [])
+  expect tag.reprice([]) == regular
+  expect tag.reprice([flash()]) == discounted
+}
+
+test "another product's sale price is held, unless it's this one's regular price" {
+  var tag = on_winter_sale()
+  tag.observe(price(4000), [winter()], looks_copied: true)
+  expect tag.state == :held(price(10_000), price(4000))
+  tag.observe(price(10_000), [winter()], looks_copied: true)
+  expect tag.state == :regular(price(10_000))
+}
+
+test "the price of a save that was undone still counts as a sale price" {
+  var tag = Tag(price(10_000))
+  tag.plan(top(), [winter()])
+  tag.settle(has_landed: false)
+  expect tag.state == :regular(price(10_000))
+  tag.observe(price(8000), [winter()], looks_copied: false)
+  expect tag.state is :held(_, _)
+}
