@@ -1,0 +1,107 @@
+// The product file: reading its rows, and changing prices without touching anything else.
+import csv
+import unicode
+import ./money { Cents, DecimalMark, Price }
+import ./promotions { Item }
+import ./sheets { Sheet }
+
+// `item` is none if the minimum price can't be read, and then no sale is safe.
+pub data Product { row: Size, price: Price, item: Item? }
+
+pub table Flaw       | message: Str {
+  extra_cells        | "has more cells than there are headings, so it's left alone"
+  no_sku             | "has no SKU, so it's left alone"
+  repeated_sku       | "shares its SKU with another row, so it's left alone"
+  unreadable_price   | "has no readable price, so it's left alone"
+  unreadable_minimum | "has an unreadable minimum price, so it gets no discount"
+}
+
+pub data FlawedRow { row: Size, sku: Text, flaw: Flaw }
+
+pub type Catalog {
+  pub readonly text: Text,
+  pub readonly products: Map<Text, Product>,  // by SKU
+  pub readonly flawed: List<FlawedRow>,
+  pub readonly has_minimums: Bool,
+  separator: csv.Separator,
+  price_column: Size,
+}
+
+fn read_minimum(cell: Str) -> Cents? {
+  if cell.is_blank() { 0 } else { Price.read(cell)?.cents }
+}
+
+pub fn Catalog.read(contents: [u8]) -> Catalog {
+  text = sheets.decode(contents)
+  sheet = Sheet.read(text)
+  (sku_column, price_column) = (sheet.column("sku"), sheet.column("price"))
+  (category_column, size_column) = (sheet.column("category"), sheet.column("size"))
+  minimum_column = sheet.optional_column(["min_price", "minimum_price", "minimum"])
+
+  var row_counts = Map<Text, Int>()
+  for row in sheet.rows { row_counts.increment(unicode.trim(row.cell(sku_column))) }
+
+  var products = Map<Text, Product>(), flawed = List<FlawedRow>()
+  for row in sheet.rows {
+    sku = unicode.trim(row.cell(sku_column))
+    flaw: Flaw? = if sheet.overflows(row) {
+      :extra_cells
+    } else if sku.is_empty() {
+      :no_sku
+    } else if row_counts.get(sku) != 1 {
+      :repeated_sku
+    } else if Price.read(row.cell(price_column)) is some(price) {
+      item = read_minimum(if minimum_column is some(column) { row.cell(column) } else { "" })
+        .map(minimum => Item {
+          category: unicode.name_key(row.cell(category_column)),
+          size: unicode.name_key(row.cell(size_column)),
+          minimum,
+        })
+
+      products[sku] = Product { row: row.number, price, item }
+      if item is none { :unreadable_minimum } else { none }
+    } else {
+      :unreadable_price
+    }
+
+    if flaw is some(found) { flawed.push(FlawedRow { row: row.number, sku, flaw: found }) }
+  }
+
+  Catalog {
+    text,
+    products,
+    flawed,
+    has_minimums: minimum_column is not none,
+    separator: sheet.separator,
+    price_column,
+  }
+}
+
+fn Catalog.usual_mark(self) -> DecimalMark {
+  for _, product in @products {
+    if product.price.decimal_mark() is some(mark) { return mark }
+  }
+
+  if @separator == ';' { :comma } else { :point }
+}
+
+pub type NewPrice = exactly(Price) | amount(Cents)
+
+// The file's text with these SKUs' prices changed, and every other byte as it was.
+pub fn Catalog.with_prices(self, prices: Map<Text, NewPrice>) -> Text {
+  mark = @usual_mark()
+  var changes = List<csv.Change>()
+  for sku, new_price in prices {
+    product = @products.get(sku) else panic("only a product in the file is repriced")
+    cell = match new_price {
+      :exactly(price) => price.text
+      :amount(cents) => product.price.with_amount(cents, mark).text
+    }
+
+    changes.push(:set(product.row, @price_column, cell))
+  }
+
+  csv.with_changes(@text, csv.Writer.for_programs(@separator), changes) catch _ {
+    panic("these rows were read from this text")
+  }
+}

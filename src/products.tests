@@ -1,0 +1,71 @@
+import ./samples { price, top }
+import ./sheets { Unusable }
+
+test "columns are found however their headings are typed" {
+  catalog = Catalog.read("Price, SKU ,Minimum Price,Size,Category\n20.00, A ,7,M,Tops\n")
+  expect catalog.products.get("A") == Product { row: 2, price: price(2000), item: top(700) }
+  expect catalog.flawed.is_empty() and catalog.has_minimums
+}
+
+test "only the price cells change" {
+  before = "\u{feff}sku,name,category,size,price\r\n\r\nA,\"Tee,\n\"\"red\"\"\",tops,M,\"$20\"\r\n,,,,\r\nB,=1+1,tops,S,9.5"
+  changed = Catalog.read(before)
+    .with_prices(Map.of_pairs([("A", :amount(1600)), ("B", :exactly(price(1200)))]))
+  expect changed == before.replace("$20", "$16.00").replace("9.5", "12.00")
+}
+
+test "a whole price takes the decimal mark of the rest of the file" {
+  (other, expected) = each(("9,50", "16,00"), ("9.50", "16.00"), ("9", "16,00"))
+  before = "sku;category;size;price\nA;tops;M;20\nB;tops;S;{other}\n"
+  expect Catalog.read(before).with_prices(Map.of_pairs([("A", :amount(1600))]))
+    == before.replace("20", expected)
+}
+
+test "a flawed row doesn't hold up the others" {
+  catalog = Catalog.read("""
+    sku,category,size,price,min_price
+    A,tops,M,1,2,3
+    ,tops,M,5
+    B,tops,M,5
+    B,tops,L,5
+    C,tops,M,call
+    D,tops,M,5,cost
+    E,tops,M,5
+    """)
+  expect catalog.flawed.map(flawed => (flawed.row, flawed.flaw)) == [
+    (2, :extra_cells),
+    (3, :no_sku),
+    (4, :repeated_sku),
+    (5, :repeated_sku),
+    (6, :unreadable_price),
+    (7, :unreadable_minimum),
+  ]
+  expect catalog.products.keys() == ["D", "E"]
+}
+
+test "a file that can't be used says why" {
+  expect Catalog.read("") fails Unusable { reason: "it's empty" }
+  expect Catalog.read("sku,size,price\n") fails Unusable { reason: "it has no category column" }
+  expect Catalog.read("sku,price,Price\n") fails Unusable {
+    reason: "it has more than one price column",
+  }
+
+  expect Catalog.read("sku,category,size,price\nA,\"tops") fails Unusable { .. }
+  expect Catalog.read([0xff]) fails Unusable { .. }
+}
+
+test "a damaged file is refused, or its prices can be changed and read back" (
+  position: u16,
+  new_byte: u8?,
+) {
+  var contents =
+    copy "sku,category,size,price,min_price\r\nA,\"to,ps\",M,$20,5\r\n\r\nB,hats,S,\"9,50\"".bytes
+  index = Int(position) % contents.size
+  if new_byte is some(byte) { contents[index] = byte } else { contents.truncate(index) }
+
+  catalog = Catalog.read(contents) catch _ { return }
+  skus = catalog.products.keys()
+  reread = Catalog.read(catalog.with_prices(Map.of(skus, sku => (sku, NewPrice.amount(123)))))
+  expect reread.products.keys() == skus
+  expect reread.products.all((_, product) => product.price.cents == 123)
+}

@@ -1,0 +1,50 @@
+// A CSV file that a person keeps, with a heading over each column.
+import csv
+import unicode
+
+// The failure for a file that can't be used at all. It holds the reason, in her terms.
+pub data Unusable { reason: Text }
+
+// `number` is the one that a spreadsheet shows beside the row.
+pub data Row { number: Size, cells: List<Text> }
+
+// A row may leave off its last cells, which are then blank.
+pub fn Row.cell(self, column: Size) -> Str {
+  if column < @cells.size { @cells[column] } else { "" }
+}
+
+pub data Sheet { separator: csv.Separator, headings: List<Text>, rows: List<Row> }
+
+pub fn decode(contents: [u8]) -> Str {
+  contents.utf8() else fail Unusable { reason: "it isn't UTF-8 text; save it as CSV UTF-8" }
+}
+
+pub fn Sheet.read(text: Str) -> Sheet {
+  separator = csv.guess_separator(text)
+  var reader = csv.reader(text, separator), rows = List<Row>()
+  while (reader.next() catch e { fail Unusable { reason: "{e}" } }) {
+    if reader.row.all(cell => cell.is_blank()) { continue }
+    rows.push(Row { number: reader.row_number, cells: reader.row })
+  }
+
+  if rows.is_empty() { fail Unusable { reason: "it's empty" } }
+  headings =
+    rows.remove(0).cells.map(cell => unicode.name_key(cell).replace(" ", "_").replace("-", "_"))
+  Sheet { separator, headings, rows }
+}
+
+// Finds the column that has one of these headings.
+pub fn Sheet.optional_column(self, names: [Str]) -> Size? {
+  if @headings.count(heading => names.has(heading)) > 1 {
+    fail Unusable { reason: "it has more than one {names[0]} column" }
+  }
+
+  @headings.find_where(heading => names.has(heading))
+}
+
+pub fn Sheet.column(self, name: Str) -> Size {
+  @optional_column([name]) else fail Unusable { reason: "it has no {name} column" }
+}
+
+// A stray separator pushes cells under the wrong headings, so such a row can't be trusted.
+pub fn Sheet.overflows(self, row: Row) -> Bool { row.cells.size > @headings.size }
