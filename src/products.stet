@@ -5,8 +5,7 @@ import ./money { Cents, DecimalMark, Price }
 import ./promotions { Item }
 import ./sheets { Sheet }
 
-// `item` is none if the minimum price can't be read, and then no sale is safe.
-pub data Product { row: Size, price: Price, item: Item? }
+pub data Product { row: Size, price: Price, item: Item }
 
 pub table Flaw       | message: Str {
   extra_cells        | "has more cells than there are headings, so it's left alone"
@@ -51,15 +50,16 @@ pub fn Catalog.read(contents: [u8]) -> Catalog {
     } else if row_counts.get(sku) != 1 {
       :repeated_sku
     } else if Price.read(row.cell(price_column)) is some(price) {
-      item = read_minimum(if minimum_column is some(column) { row.cell(column) } else { "" })
-        .map(minimum => Item {
-          category: unicode.name_key(row.cell(category_column)),
-          size: unicode.name_key(row.cell(size_column)),
-          minimum,
-        })
+      minimum = read_minimum(if minimum_column is some(column) { row.cell(column) } else { "" })
+      item = Item {
+        category: unicode.name_key(row.cell(category_column)),
+        size: unicode.name_key(row.cell(size_column)),
+        // She may have meant any amount, so no sale is safe.
+        minimum: minimum else Int.max_value(),
+      }
 
       products[sku] = Product { row: row.number, price, item }
-      if item is none { :unreadable_minimum } else { none }
+      if minimum is none { :unreadable_minimum } else { none }
     } else {
       :unreadable_price
     }
