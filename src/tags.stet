@@ -1,4 +1,5 @@
 // What's remembered about one product's price, and how her edits and the promotions change it.
+import json { Json }
 import ./money { Cents, Price }
 import ./promotions { Item, Promotion, best_offer }
 
@@ -42,6 +43,8 @@ pub type Tag {
   // The regular price is never among the sale prices, and any other price that's shown is.
   claim @state.agrees_with(@sale_prices)
   claim if @planned is some(next) { next.agrees_with(@sale_prices) }
+
+pub Tag is Json
 
 pub fn Tag.new(regular: Price) -> Tag { Tag { state: :regular(regular) } }
 

@@ -1,0 +1,187 @@
+// A shop's folder, where the product file and the ledger have to change together, despite crashes
+// and an editor that takes no lock.
+//
+// A save writes the new product file as a draft, notes its plan in the ledger, and exchanges the
+// draft with the product file in one system call. Nobody else uses the draft's name, so whatever
+// happens to the product file afterward, what's under that name tells how far the save got:
+//
+//     the new file     the exchange didn't happen
+//     the old file     it happened
+//     anything else    it happened just as she saved, and displaced her version
+import codec
+import io
+import json { Json }
+import sha256
+import ./ledgers { Change, Ledger }
+import ./products { Catalog }
+import ./schedule { blank_schedule }
+
+pub const schedule_file = "promotions.csv"
+const own_folder = ".prices-back"
+const records_file = ".prices-back/ledger.json"
+const lock_wait = 30s
+
+// This is beside the product file, since a power cut can leave a move between folders half done.
+const draft_file = ".prices-back.draft"
+
+// A save that's under way, with the digests of the product file before and after it.
+data Save { before: Text, after: Text }
+
+data Records { product_file: Text, ledger: Ledger, save: Save? = none }
+Records is Json { is_saved = true }
+
+pub type ShopError =
+  | not_set_up
+  | already_set_up
+  | damaged_ledger(reason: Text)
+  | unusable(file: Text, reason: Text)
+  | being_edited(file: Text)
+
+// Other runs of the program wait until this is dropped.
+pub type Shop {
+  pub readonly product_file: Text,
+  pub ledger: Ledger,
+  folder: io.Folder,
+  lock: io.Lock,
+  recorded: Records,  // what's on the disk
+}
+
+// Starts a ledger that takes every price in the product file as regular.
+pub fn set_up(path: Path, product_file: Str) -> Catalog {
+  folder = io.Folder.open_to_edit(path)
+  catalog = read_catalog(folder, product_file)
+  folder.make_folders(own_folder)
+  _lock = folder.subfolder(own_folder).lock(lock_wait)
+  if folder.exists(records_file) { fail ShopError.already_set_up }
+
+  if not folder.exists(schedule_file) { folder.save_new(schedule_file, blank_schedule()) }
+  var ledger = Ledger {}
+  _ = ledger.observe(catalog)
+  folder.save(records_file, json.encode(Records { product_file, ledger }))
+  catalog
+}
+
+pub fn Shop.open(path: Path) -> Shop {
+  folder = io.Folder.open_to_edit(path)
+  if not folder.exists(records_file) { fail ShopError.not_set_up }
+  lock = folder.subfolder(own_folder).lock(lock_wait)
+  contents = folder.read(records_file)
+  recorded = json.decode_saved<Records>(contents) catch e { fail ShopError.damaged_ledger("{e}") }
+  if recorded.save is none and not recorded.ledger.planned_prices().is_empty() {
+    fail ShopError.damaged_ledger("it has planned prices but no save")
+  }
+
+  Shop { product_file: recorded.product_file, ledger: recorded.ledger, folder, lock, recorded }
+}
+
+// Reads a file, unless it may be half written.
+fn read_whole(folder: io.Folder, name: Str) -> List<u8> {
+  stat = folder.stat(name)
+  contents = folder.read(name) catch io.Error { reason: :changed, .. } {
+    fail ShopError.being_edited(name)
+  }
+
+  if folder.is_open_for_writing(name) == true or folder.stat(name) != stat {
+    fail ShopError.being_edited(name)
+  }
+
+  contents
+}
+
+fn read_catalog(folder: io.Folder, name: Str) -> Catalog {
+  contents = read_whole(folder, name)
+  Catalog.read(contents) catch e { fail ShopError.unusable(name, e.reason) }
+}
+
+pub fn Shop.catalog(self) -> Catalog { read_catalog(@folder, @product_file) }
+pub fn Shop.schedule_contents(self) -> List<u8> { read_whole(@folder, schedule_file) }
+
+fn digest(contents: [u8]) -> Text { codec.hex(sha256.sha256(contents)) }
+
+// Whether the file has these contents, and nobody is about to change them.
+fn Shop.holds(self, name: Str, expected_digest: Str) -> Bool {
+  if not @folder.exists(name) { return false }
+  contents = read_whole(@folder, name) catch ShopError(_) { return false }
+  digest(contents) == expected_digest
+}
+
+fn Shop.record(edit self, save: Save?) {
+  claim if succeeds { io.Folder.save returned _ }
+
+  records = Records { product_file: @product_file, ledger: @ledger, save }
+  @folder.save(records_file, json.encode(records))
+  @recorded = records
+}
+
+// Saves the ledger and the prices that it has planned for this catalog, and returns the changes.
+// If she has saved since the catalog was read, her file stays and this fails with `being_edited`.
+pub fn Shop.save(edit self, catalog: Catalog) -> List<Change> {
+  // No price is replaced until the ledger that remembers it is on the disk.
+  claim before io.Folder.swap { Shop.record returned _ }
+  claim before io.Folder.rename { Shop.record returned _ }
+
+  prices = @ledger.planned_prices()
+  if prices.is_empty() {
+    if @ledger != @recorded.ledger { @record(none) }
+    return []
+  }
+
+  text = catalog.with_prices(prices)
+  save = Save { before: digest(catalog.text), after: digest(text) }
+  @folder.stage(@product_file, text, at: draft_file)
+  @record(save)
+  if @holds(@product_file, save.before) { @publish_draft() }
+  :landed(changes) = @settle() else fail ShopError.being_edited(@product_file)
+  changes
+}
+
+fn Shop.publish_draft(self) {
+  can_swap = @folder.swap(draft_file, @product_file) catch io.Error { reason: :busy, .. } { return }
+  if not can_swap { @folder.rename(draft_file, @product_file) }
+}
+
+pub type Settlement = no_save | landed(List<Change>) | undone
+
+// Ends the save that's under way, whether this run began it or one that crashed did.
+pub fn Shop.settle(edit self) -> Settlement {
+  var settlement = Settlement.no_save
+  if @recorded.save is some(save) {
+    has_landed = @resolve(save)
+    @folder.sync()
+    changes = @ledger.settle(has_landed)
+    settlement = if has_landed { :landed(changes) } else { :undone }
+  } else if not @folder.exists(draft_file) {
+    return :no_save
+  }
+
+  // The draft is the evidence, so the verdict has to be durable before it goes. That holds even
+  // for a verdict that was just read, since its run may have died before syncing it.
+  @record(none)
+  @folder.remove(draft_file)
+  settlement
+}
+
+// Returns whether the save's prices reached the product file. If it displaced a version of hers,
+// that's put back, or else kept beside the one that she has saved since.
+fn Shop.resolve(self, save: Save) -> Bool {
+  // A disk that can't exchange names has the draft renamed instead.
+  if not @folder.exists(draft_file) or @holds(draft_file, save.before) { return true }
+  if @holds(draft_file, save.after) { return false }
+
+  is_undone = @holds(@product_file, save.after) and @folder.swap(draft_file, @product_file)
+  if not @holds(draft_file, save.after) { @rescue_draft() }
+  not is_undone
+}
+
+fn Shop.rescue_prefix(self) -> Text { "{@product_file}.rescued-" }
+
+fn Shop.rescue_draft(self) {
+  var number = 1
+  while @folder.exists("{@rescue_prefix()}{number}") { number += 1 }
+  @folder.rename_new(draft_file, "{@rescue_prefix()}{number}")
+}
+
+// Versions of hers that a save displaced and couldn't put back.
+pub fn Shop.rescued_files(self) -> List<Text> {
+  @folder.list_names().filter(name => name.starts_with(@rescue_prefix()))
+}
