@@ -21,7 +21,9 @@ type Edge = start | end
 // A date alone stands for the whole of that day.
 fn read_time(cell: Str, edge: Edge, local: Zone) -> Moment? {
   if time.Date.read(cell) is some(date) {
-    return local.start_of_day(if edge is :end { try date.plus_days(1) } else { date })
+    if edge is :start { return local.start_of_day(date) }
+    next_day = date.plus_days(1) else return local.start_of_day(date) + 24h  // 9999-12-31 has none.
+    return local.start_of_day(next_day)
   }
 
   if not cell.has(':') { return none }

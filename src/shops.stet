@@ -37,6 +37,17 @@ pub type ShopError =
   | unusable(file: Text, reason: Text)
   | being_edited(file: Text)
 
+pub fn ShopError.message(self) -> Text {
+  match self {
+    :not_set_up =>
+      "there's no {records_file} here; if every price is a regular one, start with `init`"
+    :already_set_up => "this shop is already set up"
+    :damaged_ledger(reason) => "{records_file} is damaged ({reason}), so no price was changed"
+    :unusable(file, reason) => "{file}: {reason}"
+    :being_edited(file) => "{file}: another program is writing it"
+  }
+}
+
 // Other runs of the program wait until this is dropped.
 pub type Shop {
   pub readonly product_file: Text,

@@ -1,0 +1,119 @@
+// What she's told.
+import io
+import printf { replace_control_chars }
+import zone { Zone }
+import ./ledgers { Change, Ledger }
+import ./money { Cents }
+import ./products { Catalog }
+import ./shops { Settlement }
+import ./tags { State }
+
+// A price that comes back within this time of its sale's end isn't called late.
+const punctual = 1m
+
+pub data Report {
+  local: Zone,
+  news: List<Text> = [],      // what has happened
+  problems: List<Text> = [],  // what needs her, and will come up again until she sees to it
+}
+
+pub fn Report.print(self) {
+  for line in @news { Console.print(replace_control_chars(line)) }
+  _ = Stdout.flush()
+  for line in @problems { io.print_error("prices-back: {replace_control_chars(line)}") }
+}
+
+fn amount(cents: Cents) -> Text { "{cents / 100}.{(cents % 100).zero_pad(2)}" }
+
+fn Report.time(self, moment: Moment) -> Text { @local.format("%Y-%m-%d %H:%M", moment) }
+
+fn Report.add_list(edit self, heading: Str, lines: [Text]) {
+  if lines.is_empty() { return }
+  @news.push("{heading}:")
+  for line in lines { @news.push("  {line}") }
+}
+
+fn is_overdue(state: State, now: Moment) -> Bool {
+  state is :on_sale(_, sale) and now - sale.run.ends > punctual
+}
+
+fn Report.describe(self, change: Change, now: Moment) -> Text {
+  var reasons = List<Text>()
+  if change.before is :on_sale(_, sale) and sale.run.ends <= now {
+    reasons.push("{sale.run.name} ended {@time(sale.run.ends)}")
+  }
+
+  reasons.push(
+    if change.after is :on_sale(_, sale) {
+      "{sale.run.name} until {@time(sale.run.ends)}"
+    } else {
+      "regular price"
+    }
+  )
+  "{change.sku}: {amount(change.before.shown())} -> {amount(change.after.shown())} ({reasons.join("; ")})"
+}
+
+pub fn Report.add_changes(edit self, changes: [Change], now: Moment) {
+  var late = List<Text>(), others = List<Text>()
+  for change in changes {
+    line = @describe(change, now)
+    if is_overdue(change.before, now) { late.push(line) } else { others.push(line) }
+  }
+
+  @add_list("Changed late, after their sale had ended", late)
+  @add_list("Changed", others)
+}
+
+pub fn Report.add_settlement(edit self, settlement: Settlement, now: Moment) {
+  match settlement {
+    :no_save => {}
+    :undone => @news.push("An interrupted save was dropped. The product file has none of it.")
+    :landed(changes) =>
+      @add_list("An interrupted save had changed", changes.map(change => @describe(change, now)))
+  }
+}
+
+// An edit that's held is reported by `add_holds` instead.
+pub fn Report.add_edits(edit self, edits: [Change]) {
+  accepted = edits.filter(change => change.after is :regular(_))
+  @add_list(
+    "Your new regular prices",
+    accepted.map(change => "{change.sku}: {amount(change.after.shown())}"),
+  )
+}
+
+// For when the product file couldn't be changed.
+pub fn Report.add_stuck_prices(edit self, ledger: Ledger, now: Moment) {
+  var lines = List<Text>()
+  for sku, tag in ledger.tags {
+    :on_sale(regular, sale) = tag.state else continue
+    if sale.run.ends > now { continue }
+    lines.push(
+      "{sku}: {amount(sale.cents)}, regularly {amount(regular.cents)} ({sale.run.name} ended {@time(sale.run.ends)})"
+    )
+  }
+
+  @add_list("Should have come back, and not yet put back", lines)
+}
+
+pub fn Report.add_flaws(edit self, file: Str, catalog: Catalog) {
+  for flawed in catalog.flawed {
+    label = if flawed.sku.is_empty() { "" } else { " ({flawed.sku})" }
+    @problems.push("{file}: row {flawed.row}{label} {flawed.flaw.message}")
+  }
+}
+
+pub fn Report.add_holds(edit self, catalog: Catalog, ledger: Ledger) {
+  for sku, _ in catalog.products {
+    some(:held(regular, found)) = ledger.tags.get(sku)?.state else continue
+    otherwise = if regular is some(price) {
+      "`restore` for {amount(price.cents)}"
+    } else {
+      "type the regular price"
+    }
+
+    @problems.push(
+      "{sku}: {amount(found.cents)} looks like a sale price, so it's on hold; use `keep` if it's yours, or {otherwise}"
+    )
+  }
+}
