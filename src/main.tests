@@ -1,7 +1,9 @@
 // These tests run the real main on a simulated machine.
+import sim
 import time
 import server/scenarios {
-  CommandResult, checkpoint, move_clock, read_file, remove_file, run_command, write_file,
+  CommandResult, check_concurrent, checkpoint, kill, move_clock, power_loss, read_file, remove_file,
+  run_command, write_file,
 }
 
 const schedule = """
@@ -127,5 +129,121 @@ test "a second init can't take sale prices for regular ones" with scenarios {
     expect run_command("init")
       == CommandResult { exit_code: 1, stderr: "prices-back: this shop is already set up\n" }
     expect run_command("init other/products.csv").exit_code == 2
+  })
+}
+
+test "a sale starts completely or not at all" with scenarios {
+  with_shop(() => {
+    go_to("10T12:00")
+    _ = simulate(() => run_command("apply"))
+    expect product_file() == products() or product_file() == products("80.00", "45.00")
+    expect apply_at("11T00:00").exit_code == 0
+    expect product_file() == products("80.00", "45.00")
+    expect apply_at("25T00:00").exit_code == 0
+    expect product_file() == products()
+  })
+}
+
+test "after any fault and then an edit, her price stays and the others come back" with scenarios {
+  in_winter_sale(() => {
+    go_to(each("12T12:00", "22T00:00"))
+    _ = simulate(() => run_command("apply"))
+    write_file("products.csv", product_file().replace("45.00", "47").replace("S,50", "S,47"))
+    expect apply_at("25T00:00").exit_code == 0
+    expect product_file() == products(vest: "47")
+  })
+}
+
+test "a fault while settling an interrupted save loses nothing either" with scenarios {
+  with_shop(() => {
+    go_to("10T12:00")
+    kill_after_exchange()
+    _ = simulate(() => run_command("apply"))
+    expect apply_at("25T00:00").exit_code == 0
+    power_loss()
+    expect product_file() == products()
+  })
+}
+
+// Runs `apply`, and kills it as soon as the product file has changed.
+fn kill_after_exchange() {
+  before = product_file()
+  for operation in 1..=last_operation {
+    _ = sim.pause_at_file_operation(operation, 1m, () => run_command("apply"), _ => kill())
+    if product_file() != before { return }
+  }
+
+  panic("the product file never changed")
+}
+
+test "a restart says what an interrupted save had done" with scenarios {
+  in_winter_sale(() => {
+    go_to("22T00:00")
+    kill_after_exchange()
+    expect run_command("apply") == printed([
+      "An interrupted save had changed:",
+      "  TEE: 80.00 -> 100.00 (Winter ended 2030-01-21 00:00; regular price)",
+      "  VEST: 45.00 -> 50.00 (Winter ended 2030-01-21 00:00; regular price)",
+    ])
+  })
+}
+
+// This is more file operations than `apply` has.
+const last_operation = 200
+
+test "a price that she saves at any point while a sale is ending is kept" with scenarios {
+  in_winter_sale(() => {
+    go_to("21T00:00")
+    operation = each(1..=last_operation)
+    (outcome, saved) = sim.pause_at_file_operation(
+      operation,
+      1m,
+      () => run_command("apply"),
+      _ => {
+        write_file("products.csv", product_file().replace("80.00", "75").replace("100", "75"))
+      },
+    )
+    if operation == last_operation { expect saved is none }
+    expect outcome.exit_code == 0
+    expect run_command("apply").exit_code == 0
+    expect product_file() == if saved is none { products() } else { products("75") }
+  })
+}
+
+test "two saves of hers around a crash are both kept, in the file or beside it" with scenarios {
+  in_winter_sale(() => {
+    go_to("21T00:00")
+    kill_after_exchange()
+
+    // This is how things stand if her first save came just before the exchange.
+    (first, second) = (products("75", "45.00"), products("100", "48"))
+    write_file(".prices-back.draft", first)
+    write_file("products.csv", second)
+    _ = simulate(() => run_command("apply"))
+    expect apply_at("25T00:00").stderr
+      .contains("products.csv.rescued-1 is a version that you saved")
+
+    // A power cut may undo the exchange, which was never synced, and so trade their places.
+    kept = (read_file("products.csv.rescued-1") else "", product_file())
+    expect kept == (first, second) or kept == (second, first)
+  })
+}
+
+test "prices come back if a power cut undid the exchange under an edit of hers" with scenarios {
+  in_winter_sale(() => {
+    go_to("21T00:00")
+    kill_after_exchange()
+    write_file(".prices-back.draft", products("95"))
+    write_file("products.csv", products("80.00", "45.00"))
+    expect run_command("apply").stdout.starts_with("An interrupted save was dropped.")
+    expect product_file() == products()
+    expect read_file("products.csv.rescued-1") == products("95")
+  })
+}
+
+test "two commands at once act as if one ran after the other" with scenarios {
+  with_shop(() => {
+    go_to("10T12:00")
+    check_concurrent("apply", each("apply", "init"))
   })
 }

@@ -181,7 +181,9 @@ fn Shop.resolve(self, save: Save) -> Bool {
 
   is_undone = @holds(@product_file, save.after) and @folder.swap(draft_file, @product_file)
   if not @holds(draft_file, save.after) { @rescue_draft() }
-  not is_undone
+
+  // A power cut can also undo the exchange, after she has edited the new file.
+  not is_undone and not @holds(@product_file, save.before)
 }
 
 fn Shop.rescue_prefix(self) -> Text { "{@product_file}.rescued-" }
