@@ -3,9 +3,10 @@ import cli
 import io
 import system
 import zone
-import ./passes
+import ./passes { Reply }
 import ./reports { Report }
 import ./shops { ShopError }
+import ./tags { Answer }
 
 // Runs timed sales in a shop's product file, and puts the prices back afterward.
 data Options {
@@ -14,10 +15,19 @@ data Options {
 }
 
 type Command =
-  | init(file: Text?)  // start from the prices in FILE (products.csv), which must all be regular
-  | apply              // bring the prices up to date once
+  | init(file: Text?)   // start from the prices in FILE (products.csv), which must all be regular
+  | apply               // bring the prices up to date once
+  | keep(Selection)     // make a price that's on hold the regular one
+  | restore(Selection)  // replace a price that's on hold, since it's left over from a sale
+  | rejoin(Selection)   // let the running sales discount a price that you changed by hand
+
+data Selection {
+  skus: List<Text>,
+  all: Bool,  // every product that it applies to
+} where all == skus.is_empty(), "give either SKUs or --all"
 
 Options is cli.Cli { shop as "--shop FOLDER", command as "COMMAND" }
+Selection is cli.Cli { skus as "SKU" }
 
 const exit_failed: u8 = 1
 const exit_needs_attention: u8 = 3
@@ -34,10 +44,17 @@ fn init(path: Path, file: Str, edit report: Report) {
   report.add_flaws(file, catalog)
 }
 
+fn Selection.reply(self, answer: Answer) -> Reply {
+  Reply { answer, skus: if @all { none } else { @skus } }
+}
+
 fn perform(command: Command, path: Path, edit report: Report) {
   match command {
     :init(file) => init(path, file else "products.csv", edit report)
     :apply => passes.apply(path, edit report)
+    :keep(selection) => passes.apply(path, edit report, selection.reply(:keep))
+    :restore(selection) => passes.apply(path, edit report, selection.reply(:restore))
+    :rejoin(selection) => passes.apply(path, edit report, selection.reply(:rejoin))
   }
 }
 

@@ -244,6 +244,49 @@ test "prices come back if a power cut undid the exchange under an edit of hers" 
 test "two commands at once act as if one ran after the other" with scenarios {
   with_shop(() => {
     go_to("10T12:00")
-    check_concurrent("apply", each("apply", "init"))
+    check_concurrent("apply", each("apply", "init", "rejoin --all"))
+  })
+}
+
+test "a window saved after the sale raises questions, which she answers" with scenarios {
+  in_winter_sale(() => {
+    window = product_file()
+    expect apply_at("21T00:00").exit_code == 0
+    write_file("products.csv", window)
+    asked = run_command("apply")
+    expect asked.exit_code == 3 and product_file() == window
+    expect asked.stderr.lines()[0]
+      == "prices-back: TEE: 80.00 looks like a sale price, so it's on hold; use `keep` if it's yours, or `restore` for 100.00"
+
+    expect run_command("keep VEST").stdout == "VEST: its price is now the regular one\n"
+    expect run_command("restore --all") == printed([
+      "TEE: it goes by its earlier regular price again",
+      "Changed:",
+      "  TEE: 80.00 -> 100.00 (regular price)",
+    ])
+    expect product_file() == products(vest: "45.00")
+  })
+}
+
+test "a price that she changed is discounted once she rejoins, and comes back" with scenarios {
+  in_winter_sale(() => {
+    write_file("products.csv", products("120", "45.00"))
+    expect run_command("rejoin TEE").exit_code == 0
+    expect product_file() == products("96.00", "45.00")
+    expect apply_at("21T00:00").exit_code == 0
+    expect product_file() == products("120")
+  })
+}
+
+test "keep can't make a running sale's price the regular one" with scenarios {
+  in_winter_sale(() => {
+    expect run_command("keep TEE COAT") == CommandResult {
+      exit_code: 3,
+      stderr: "prices-back: TEE: it isn't on hold\nprices-back: COAT: products.csv has no usable row with this SKU\n",
+    }
+
+    expect run_command(each("keep", "keep TEE --all")).exit_code == 2
+    expect apply_at("21T00:00").exit_code == 0
+    expect product_file() == products()
   })
 }

@@ -1,11 +1,13 @@
 // One pass over a shop: settle any interrupted save, take in her edits, and write what's due.
 import io
 import tasks
+import ./products { Catalog }
 import ./promotions { Promotion, running_at }
 import ./reports { Report }
 import ./schedule { read_schedule }
 import ./sheets { Unusable }
 import ./shops { Shop, ShopError, schedule_file }
+import ./tags { Answer }
 
 // Together, these are how long a pass waits for her editor to finish saving.
 const max_attempts = 20
@@ -28,34 +30,71 @@ fn current_schedule(shop: Shop, edit report: Report) -> List<Promotion> {
   }
 }
 
-fn reprice(edit shop: Shop, schedule: [Promotion], edit report: Report) {
+// Her answer about these SKUs, or with none, about every product that it applies to.
+pub data Reply { answer: Answer, skus: List<Text>? }
+
+table outcome(answer: Answer, applies: Bool) -> Str {
+  :keep    | true  => "its price is now the regular one"
+  :keep    | false => "it isn't on hold"
+  :restore | true  => "it goes by its earlier regular price again"
+  :restore | false => "it isn't on hold, or its regular price isn't known"
+  :rejoin  | true  => "the running sales may discount it again"
+  :rejoin  | false => "it isn't sitting out a sale"
+}
+
+fn take_reply(edit shop: Shop, catalog: Catalog, reply: Reply, edit report: Report) {
+  for sku in reply.skus else catalog.products.keys() {
+    if not catalog.products.has(sku) {
+      report.problems.push("{sku}: {shop.product_file} has no usable row with this SKU")
+      continue
+    }
+
+    edit tag = shop.ledger.tags.get(sku) else panic("an observed product has a tag")
+    applies = tag.answer(reply.answer, shop.ledger.in_effect)
+    line = "{sku}: {outcome(reply.answer, applies)}"
+    if applies {
+      report.news.push(line)
+    } else if reply.skus is not none {
+      report.problems.push(line)
+    }
+  }
+}
+
+// This takes the reply, so that another attempt doesn't apply it twice.
+fn reprice(edit shop: Shop, schedule: [Promotion], edit reply: Reply?, edit report: Report) {
   catalog = shop.catalog()
   now = Clock.now()
   report.add_edits(shop.ledger.observe(catalog))
+  if reply.take() is some(given) { take_reply(edit shop, catalog, given, edit report) }
   shop.ledger.plan(catalog, running_at(schedule, now))
   report.add_changes(shop.save(catalog), now)
   report.add_flaws(shop.product_file, catalog)
   report.add_holds(catalog, shop.ledger)
 }
 
-fn reprice_between_edits(edit shop: Shop, schedule: [Promotion], edit report: Report) {
+fn reprice_between_edits(
+  edit shop: Shop,
+  schedule: [Promotion],
+  edit reply: Reply?,
+  edit report: Report,
+) {
   for _ in 1..max_attempts {
-    reprice(edit shop, schedule, edit report) catch ShopError.being_edited(_) {
+    reprice(edit shop, schedule, edit reply, edit report) catch ShopError.being_edited(_) {
       if tasks.sleep(retry_delay) is :woke { continue } else { break }
     }
 
     return
   }
 
-  reprice(edit shop, schedule, edit report)
+  reprice(edit shop, schedule, edit reply, edit report)
 }
 
 // Whatever was done is in the report, even if this then fails.
-pub fn apply(path: Path, edit report: Report) {
+pub fn apply(path: Path, edit report: Report, take reply: Reply? = none) {
   var shop = Shop.open(path)
   report.add_settlement(shop.settle(), Clock.now())
   schedule = current_schedule(shop, edit report)
-  reprice_between_edits(edit shop, schedule, edit report) catch e {
+  reprice_between_edits(edit shop, schedule, edit reply, edit report) catch e {
     report.add_stuck_prices(shop.ledger, Clock.now())
     fail e
   }
