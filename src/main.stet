@@ -1,12 +1,14 @@
 // prices-back [--shop FOLDER] COMMAND
 import cli
 import io
+import sockets
 import system
 import zone
 import ./passes { Reply }
 import ./reports { Report }
 import ./shops { ShopError }
 import ./tags { Answer }
+import ./watcher
 
 // Runs timed sales in a shop's product file, and puts the prices back afterward.
 data Options {
@@ -17,6 +19,7 @@ data Options {
 type Command =
   | init(file: Text?)   // start from the prices in FILE (products.csv), which must all be regular
   | apply               // bring the prices up to date once
+  | run                 // keep them up to date, until Ctrl-C or SIGTERM
   | keep(Selection)     // make a price that's on hold the regular one
   | restore(Selection)  // replace a price that's on hold, since it's left over from a sale
   | rejoin(Selection)   // let the running sales discount a price that you changed by hand
@@ -51,10 +54,14 @@ fn Selection.reply(self, answer: Answer) -> Reply {
 fn perform(command: Command, path: Path, edit report: Report) {
   match command {
     :init(file) => init(path, file else "products.csv", edit report)
-    :apply => passes.apply(path, edit report)
-    :keep(selection) => passes.apply(path, edit report, selection.reply(:keep))
-    :restore(selection) => passes.apply(path, edit report, selection.reply(:restore))
-    :rejoin(selection) => passes.apply(path, edit report, selection.reply(:rejoin))
+    :apply => _ = passes.apply(path, edit report)
+    :run => sockets.receive_signals(
+      [:int, :term, :hup],
+      signals => watcher.run(path, report.local, signals),
+    )
+    :keep(selection) => _ = passes.apply(path, edit report, selection.reply(:keep))
+    :restore(selection) => _ = passes.apply(path, edit report, selection.reply(:restore))
+    :rejoin(selection) => _ = passes.apply(path, edit report, selection.reply(:rejoin))
   }
 }
 

@@ -3,7 +3,7 @@ import sim
 import time
 import server/scenarios {
   CommandResult, check_concurrent, checkpoint, kill, move_clock, power_loss, read_file, remove_file,
-  run_command, write_file,
+  run_command, start_command, wait, write_file,
 }
 
 const schedule = """
@@ -111,13 +111,13 @@ test "a broken product file is left alone, and the overdue prices are listed" wi
   in_winter_sale(() => {
     write_file("products.csv", "")
     expect apply_at("25T00:00") == CommandResult {
-      ..printed([
-        "Should have come back, and not yet put back:",
-        "  TEE: 80.00, regularly 100.00 (Winter ended 2030-01-21 00:00)",
-        "  VEST: 45.00, regularly 50.00 (Winter ended 2030-01-21 00:00)",
-      ]),
       exit_code: 1,
-      stderr: "prices-back: products.csv: it's empty\n",
+      stderr: """
+        prices-back: TEE: last seen at 80.00, regularly 100.00, though Winter ended 2030-01-21 00:00
+        prices-back: VEST: last seen at 45.00, regularly 50.00, though Winter ended 2030-01-21 00:00
+        prices-back: products.csv: it's empty
+
+        """,
     }
 
     expect product_file() == ""
@@ -288,5 +288,44 @@ test "keep can't make a running sale's price the regular one" with scenarios {
     expect run_command(each("keep", "keep TEE --all")).exit_code == 2
     expect apply_at("21T00:00").exit_code == 0
     expect product_file() == products()
+  })
+}
+
+test "run changes prices on time, follows her edits and stops at a signal" with scenarios {
+  with_shop(() => {
+    go_to("09T23:59")
+    wait(30s)
+    daemon = start_command("run")
+    wait(29s)
+    expect product_file() == products()
+    wait(2s)
+    expect product_file() == products("80.00", "45.00")
+
+    write_file("products.csv", products("80.00", "48"))
+    write_file("promotions.csv", schedule.replace("20%", "25%"))
+    wait(2s)
+    expect product_file() == products("75.00", "48")
+    expect run_command("rejoin VEST").exit_code == 0
+
+    go_to("22T00:00")  // The machine was asleep.
+    wait(3s)
+    expect product_file() == products(vest: "48")
+    daemon.signal(:term)
+    expect daemon.wait_for_exit(1s) == 0
+  })
+}
+
+test "run outlasts a missing product file, and mentions it once" with scenarios {
+  in_winter_sale(() => {
+    daemon = start_command("run")
+    remove_file("products.csv")
+    wait(2m)
+    expect daemon.stderr().lines().size == 1
+    go_to("22T00:00")
+    write_file("products.csv", products("80.00", "45.00"))
+    wait(2s)
+    expect product_file() == products()
+    daemon.signal(:int)
+    expect daemon.wait_for_exit(1s) == 0
   })
 }

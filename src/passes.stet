@@ -2,7 +2,7 @@
 import io
 import tasks
 import ./products { Catalog }
-import ./promotions { Promotion, running_at }
+import ./promotions { Promotion, next_change, running_at }
 import ./reports { Report }
 import ./schedule { read_schedule }
 import ./sheets { Unusable }
@@ -61,7 +61,12 @@ fn take_reply(edit shop: Shop, catalog: Catalog, reply: Reply, edit report: Repo
 }
 
 // This takes the reply, so that another attempt doesn't apply it twice.
-fn reprice(edit shop: Shop, schedule: [Promotion], edit reply: Reply?, edit report: Report) {
+fn reprice(
+  edit shop: Shop,
+  schedule: [Promotion],
+  edit reply: Reply?,
+  edit report: Report,
+) -> Moment? {
   catalog = shop.catalog()
   now = Clock.now()
   report.add_edits(shop.ledger.observe(catalog))
@@ -70,6 +75,7 @@ fn reprice(edit shop: Shop, schedule: [Promotion], edit reply: Reply?, edit repo
   report.add_changes(shop.save(catalog), now)
   report.add_flaws(shop.product_file, catalog)
   report.add_holds(catalog, shop.ledger)
+  next_change(schedule, now)
 }
 
 fn reprice_between_edits(
@@ -77,24 +83,23 @@ fn reprice_between_edits(
   schedule: [Promotion],
   edit reply: Reply?,
   edit report: Report,
-) {
+) -> Moment? {
   for _ in 1..max_attempts {
-    reprice(edit shop, schedule, edit reply, edit report) catch ShopError.being_edited(_) {
+    return reprice(edit shop, schedule, edit reply, edit report) catch ShopError.being_edited(_) {
       if tasks.sleep(retry_delay) is :woke { continue } else { break }
     }
-
-    return
   }
 
   reprice(edit shop, schedule, edit reply, edit report)
 }
 
-// Whatever was done is in the report, even if this then fails.
-pub fn apply(path: Path, edit report: Report, take reply: Reply? = none) {
+// Returns when a promotion next starts or ends. Whatever was done is in the report, even if this
+// then fails.
+pub fn apply(path: Path, edit report: Report, take reply: Reply? = none) -> Moment? {
   var shop = Shop.open(path)
   report.add_settlement(shop.settle(), Clock.now())
   schedule = current_schedule(shop, edit report)
-  reprice_between_edits(edit shop, schedule, edit reply, edit report) catch e {
+  due = reprice_between_edits(edit shop, schedule, edit reply, edit report) catch e {
     report.add_stuck_prices(shop.ledger, Clock.now())
     fail e
   }
@@ -104,4 +109,6 @@ pub fn apply(path: Path, edit report: Report, take reply: Reply? = none) {
       "{name} is a version that you saved just as prices changed; copy what you need from it, and delete it"
     )
   }
+
+  due
 }

@@ -29,6 +29,14 @@ pub fn running_at(schedule: [Promotion], now: Moment) -> List<Promotion> {
   schedule.filter(promotion => promotion.starts <= now < promotion.ends)
 }
 
+// The next time that a promotion starts or ends.
+pub fn next_change(schedule: [Promotion], now: Moment) -> Moment? {
+  schedule
+    .filter(promotion => promotion.ends > now)
+    .map(promotion => if promotion.starts > now { promotion.starts } else { promotion.ends })
+    .min()
+}
+
 pub fn Promotion.covers(self, item: Item) -> Bool {
   (@categories.is_empty() or @categories.has(item.category))
     and (@sizes.is_empty() or @sizes.has(item.size))

@@ -30,6 +30,13 @@ test "a promotion runs from its start until just before its end" {
   expect running_at([sale("a", :percent(1000), 2, 4)], hour(now)).size == count
 }
 
+test "the next change is the earliest start or end that's still to come" {
+  unsorted = [sale("a", :percent(1000), 6, 8), sale("b", :percent(1000), 2, 9)]
+  (now, next) = each((0, 2), (2, 6), (6, 8), (8, 9))
+  expect next_change(unsorted, hour(now)) == hour(next)
+  expect next_change(unsorted, hour(9)) is none
+}
+
 expect sale("half", :percent(5000)).price_for(top(), 1999) == 1000
 expect sale("half", :percent(5000)).price_for(top(), Int.max_value()) == 1 << 62
 expect best_offer([], top(), 1000) is none

@@ -84,16 +84,12 @@ pub fn Report.add_edits(edit self, edits: [Change]) {
 
 // For when the product file couldn't be changed.
 pub fn Report.add_stuck_prices(edit self, ledger: Ledger, now: Moment) {
-  var lines = List<Text>()
   for sku, tag in ledger.tags {
     :on_sale(regular, sale) = tag.state else continue
     if sale.run.ends > now { continue }
-    lines.push(
-      "{sku}: {amount(sale.cents)}, regularly {amount(regular.cents)} ({sale.run.name} ended {@time(sale.run.ends)})"
-    )
+    prices = "last seen at {amount(sale.cents)}, regularly {amount(regular.cents)}"
+    @problems.push("{sku}: {prices}, though {sale.run.name} ended {@time(sale.run.ends)}")
   }
-
-  @add_list("Should have come back, and not yet put back", lines)
 }
 
 pub fn Report.add_flaws(edit self, file: Str, catalog: Catalog) {

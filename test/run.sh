@@ -37,3 +37,31 @@ cmp original shop/stock.csv
 
 expect_exit 0 "$PROGRAM" --help
 expect_text out usage
+
+wait_for_text() {
+  for _ in $(seq 300); do
+    grep -qF -- "$2" "$1" && return
+    sleep 0.1
+  done
+  expect_text "$1" "$2"
+}
+
+timeout 120 "$PROGRAM" --shop shop run > log 2>&1 &
+daemon=$!
+trap 'kill $daemon' EXIT
+
+schedule 'Winter,tops,,20%,2020-01-01,2999-01-01'
+wait_for_text log '20.00 -> 16.00'
+
+# While another program has the file open for writing, the sale's end waits for it.
+exec 3>> shop/stock.csv
+schedule ''
+wait_for_text log 'stock.csv: another program is writing it'
+printf 'HAT,hats,S,9\r\n' >&3
+exec 3>&-
+wait_for_text shop/stock.csv 'TEE,tops,M,20'
+expect_text shop/stock.csv 'HAT,hats,S,9'
+
+trap - EXIT
+kill $daemon
+wait $daemon
