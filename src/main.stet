@@ -4,6 +4,7 @@ import io
 import sockets
 import system
 import zone
+import ./overview
 import ./passes { Reply }
 import ./reports { Report }
 import ./shops { ShopError }
@@ -20,6 +21,7 @@ type Command =
   | init(file: Text?)   // start from the prices in FILE (products.csv), which must all be regular
   | apply               // bring the prices up to date once
   | run                 // keep them up to date, until Ctrl-C or SIGTERM
+  | status              // list the promotions, what's on sale and what's due to change
   | keep(Selection)     // make a price that's on hold the regular one
   | restore(Selection)  // replace a price that's on hold, since it's left over from a sale
   | rejoin(Selection)   // let the running sales discount a price that you changed by hand
@@ -59,6 +61,7 @@ fn perform(command: Command, path: Path, edit report: Report) {
       [:int, :term, :hup],
       signals => watcher.run(path, report.local, signals),
     )
+    :status => overview.status(path, edit report)
     :keep(selection) => _ = passes.apply(path, edit report, selection.reply(:keep))
     :restore(selection) => _ = passes.apply(path, edit report, selection.reply(:restore))
     :rejoin(selection) => _ = passes.apply(path, edit report, selection.reply(:rejoin))

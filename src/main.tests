@@ -244,7 +244,7 @@ test "prices come back if a power cut undid the exchange under an edit of hers" 
 test "two commands at once act as if one ran after the other" with scenarios {
   with_shop(() => {
     go_to("10T12:00")
-    check_concurrent("apply", each("apply", "init", "rejoin --all"))
+    check_concurrent("apply", each("apply", "init", "status", "rejoin --all"))
   })
 }
 
@@ -327,5 +327,22 @@ test "run outlasts a missing product file, and mentions it once" with scenarios 
     expect product_file() == products()
     daemon.signal(:int)
     expect daemon.wait_for_exit(1s) == 0
+  })
+}
+
+test "status shows what's due, and changes nothing" with scenarios {
+  in_winter_sale(() => {
+    write_file("products.csv", products("80.00", "48"))
+    go_to("12T10:00")
+    expect run_command("status") == printed([
+      "PROMOTION  STATE    FROM              UNTIL             PRODUCTS",
+      "Winter     running  2030-01-10 00:00  2030-01-21 00:00  2",
+      "Flash      running  2030-01-12 09:00  2030-01-12 18:00  1",
+      "",
+      "SKU   PRICE  REGULAR  WHY         DUE",
+      "TEE   80.00  100.00   Winter      70.00",
+      "VEST  48.00  48.00    your price",
+    ])
+    expect product_file() == products("80.00", "48")
   })
 }

@@ -15,7 +15,7 @@ const retry_delay = 250ms
 
 // A mistake in the schedule mustn't keep a sale from ending, so the promotions that are in effect
 // stand in for it.
-fn current_schedule(shop: Shop, edit report: Report) -> List<Promotion> {
+pub fn current_schedule(shop: Shop, edit report: Report) -> List<Promotion> {
   read_schedule(shop.schedule_contents(), report.local) catch e {
     reason = match e {
       Unusable(unusable) => "{schedule_file}: {unusable.reason}"
@@ -104,11 +104,6 @@ pub fn apply(path: Path, edit report: Report, take reply: Reply? = none) -> Mome
     fail e
   }
 
-  for name in shop.rescued_files() {
-    report.problems.push(
-      "{name} is a version that you saved just as prices changed; copy what you need from it, and delete it"
-    )
-  }
-
+  report.add_rescued_files(shop.rescued_files())
   due
 }

@@ -23,9 +23,9 @@ pub fn Report.print(self) {
   for line in @problems { io.print_error("prices-back: {replace_control_chars(line)}") }
 }
 
-fn amount(cents: Cents) -> Text { "{cents / 100}.{(cents % 100).zero_pad(2)}" }
+pub fn amount(cents: Cents) -> Text { "{cents / 100}.{(cents % 100).zero_pad(2)}" }
 
-fn Report.time(self, moment: Moment) -> Text { @local.format("%Y-%m-%d %H:%M", moment) }
+pub fn Report.time(self, moment: Moment) -> Text { @local.format("%Y-%m-%d %H:%M", moment) }
 
 fn Report.add_list(edit self, heading: Str, lines: [Text]) {
   if lines.is_empty() { return }
@@ -111,5 +111,12 @@ pub fn Report.add_holds(edit self, catalog: Catalog, ledger: Ledger) {
     @problems.push(
       "{sku}: {amount(found.cents)} looks like a sale price, so it's on hold; use `keep` if it's yours, or {otherwise}"
     )
+  }
+}
+
+pub fn Report.add_rescued_files(edit self, names: [Text]) {
+  advice = "copy what you need from it, and delete it"
+  for name in names {
+    @problems.push("{name} is a version that you saved just as prices changed; {advice}")
   }
 }

@@ -1,0 +1,82 @@
+// The status command, which changes no price of its own.
+import unicode
+import ./ledgers { Ledger }
+import ./passes { current_schedule }
+import ./products { Catalog }
+import ./promotions { Promotion, running_at }
+import ./reports { Report, amount }
+import ./shops { Shop }
+import ./tags { Tag }
+
+fn add_table(edit report: Report, rows: [List<Text>], if_empty: Str) {
+  if rows.size == 1 { return report.news.push(if_empty) }
+  for line in unicode.format_table(rows, []).lines() { report.news.push(line.trim_end()) }
+}
+
+fn add_promotions(edit report: Report, schedule: [Promotion], catalog: Catalog, now: Moment) {
+  var rows: List<List<Text>> = [["PROMOTION", "STATE", "FROM", "UNTIL", "PRODUCTS"]]
+  for promotion in schedule {
+    state = if now < promotion.starts {
+      "to come"
+    } else if now < promotion.ends {
+      "running"
+    } else {
+      "over"
+    }
+
+    covered = catalog.products.count((_, product) => promotion.covers(product.item))
+    rows.push([
+      promotion.name,
+      state,
+      report.time(promotion.starts),
+      report.time(promotion.ends),
+      "{covered}",
+    ])
+  }
+
+  add_table(edit report, rows, "There are no promotions.")
+}
+
+// Returns none for a product that's simply at its regular price.
+fn explanation(tag: Tag, running: [Promotion]) -> Text? {
+  match tag.state {
+    :on_sale(_, sale) => sale.run.name
+    :held(_, _) => "on hold"
+    :leftover(_, _) => "left over from a sale"
+    :regular(_) if running.any(promotion => tag.is_sitting_out(promotion)) => "your price"
+    :regular(_) => none
+  }
+}
+
+fn add_prices(edit report: Report, ledger: Ledger, catalog: Catalog, running: [Promotion]) {
+  var rows: List<List<Text>> = [["SKU", "PRICE", "REGULAR", "WHY", "DUE"]]
+  for sku, product in catalog.products {
+    tag = ledger.tags.get(sku) else panic("an observed product has a tag")
+    wanted = tag.wanted(product.item, running).shown()
+    is_due = wanted != product.price.cents
+    why = explanation(tag, running)
+    if why is none and not is_due { continue }
+
+    regular = tag.state.regular_price().map(price => amount(price.cents)) else "unknown"
+    due = if is_due { amount(wanted) } else { "" }
+    rows.push([sku, amount(product.price.cents), regular, why else "regular", due])
+  }
+
+  add_table(edit report, rows, "Nothing is on sale, and no change is due.")
+}
+
+pub fn status(path: Path, edit report: Report) {
+  var shop = Shop.open(path)
+  now = Clock.now()
+  report.add_settlement(shop.settle(), now)
+  schedule = current_schedule(shop, edit report)
+  catalog = shop.catalog()
+  _ = shop.ledger.observe(catalog)
+
+  add_promotions(edit report, schedule, catalog, now)
+  report.news.push("")
+  add_prices(edit report, shop.ledger, catalog, running_at(schedule, now))
+  report.add_flaws(shop.product_file, catalog)
+  report.add_holds(catalog, shop.ledger)
+  report.add_rescued_files(shop.rescued_files())
+}
