@@ -1,0 +1,70 @@
+#!/usr/bin/env python3
+"""Runs the built program on a large shop, and against real kills."""
+import os
+import random
+import subprocess
+import time
+from pathlib import Path
+
+PROGRAM = os.environ["PROGRAM"]
+HEADER = "sku,category,size,price,min_price\n"
+
+
+def make_shop(name, count):
+    shop = Path(name)
+    shop.mkdir()
+    rows = "".join(f"P{n},kind{n % 50},{'SML'[n % 3]},{20 + n % 900}.99,15\n" for n in range(count))
+    (shop / "products.csv").write_text(HEADER + rows)
+    run(shop, "init")
+    return shop, HEADER + rows
+
+
+def schedule(shop, count):
+    rows = "".join(f"Sale {n},kind{n % 50},,{5 + n % 40}%,2020-01-01,2999-01-01\n" for n in range(count))
+    (shop / "promotions.csv").write_text("name,category,size,discount,starts,ends\n" + rows)
+
+
+def start(shop, command):
+    return subprocess.Popen([PROGRAM, "--shop", shop, command], stdout=subprocess.DEVNULL)
+
+
+def run(shop, command):
+    assert start(shop, command).wait() == 0, command
+
+
+def large_shop_gets_its_prices_back():
+    shop, original = make_shop("large", 100_000)
+    schedule(shop, 100)
+    run(shop, "apply")
+    assert "P99999,kind49,S,91.19,15\n" in (shop / "products.csv").read_text()  # 24% off 119.99
+    run(shop, "status")
+    schedule(shop, 0)
+    run(shop, "apply")
+    assert (shop / "products.csv").read_text() == original
+
+
+def kills_and_added_rows_lose_nothing():
+    shop, expected = make_shop("small", 200)
+    schedule(shop, 50)
+    began = time.monotonic()
+    run(shop, "apply")
+    duration = time.monotonic() - began
+
+    for turn in range(100):
+        schedule(shop, random.choice([0, 50, 100]))
+        process = start(shop, "apply")
+        time.sleep(random.uniform(0, duration))
+        process.kill()
+        process.wait()
+        row = f"NEW{turn},other,M,5000,\n"
+        with open(shop / "products.csv", "a") as file:
+            file.write(row)
+        expected += row
+
+    schedule(shop, 0)
+    run(shop, "apply")
+    assert (shop / "products.csv").read_text() == expected
+
+
+large_shop_gets_its_prices_back()
+kills_and_added_rows_lose_nothing()
