@@ -346,3 +346,14 @@ test "status shows what's due, and changes nothing" with scenarios {
     expect product_file() == products("80.00", "48")
   })
 }
+
+test "a window from before the sale takes products out of it, and she's told how to rejoin"
+    with scenarios {
+  in_winter_sale(() => {
+    write_file("products.csv", products())
+    expect run_command("apply").stdout.contains("until you `rejoin`")
+    expect product_file() == products()
+    expect run_command("rejoin --all").exit_code == 0
+    expect product_file() == products("80.00", "45.00")
+  })
+}

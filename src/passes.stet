@@ -69,9 +69,10 @@ fn reprice(
 ) -> Moment? {
   catalog = shop.catalog()
   now = Clock.now()
-  report.add_edits(shop.ledger.observe(catalog))
+  running = running_at(schedule, now)
+  report.add_edits(shop.ledger.observe(catalog), running)
   if reply.take() is some(given) { take_reply(edit shop, catalog, given, edit report) }
-  shop.ledger.plan(catalog, running_at(schedule, now))
+  shop.ledger.plan(catalog, running)
   report.add_changes(shop.save(catalog), now)
   report.add_flaws(shop.product_file, catalog)
   report.add_holds(catalog, shop.ledger)

@@ -5,6 +5,7 @@ import zone { Zone }
 import ./ledgers { Change, Ledger }
 import ./money { Cents }
 import ./products { Catalog }
+import ./promotions { Promotion }
 import ./shops { Settlement }
 import ./tags { State }
 
@@ -74,10 +75,15 @@ pub fn Report.add_settlement(edit self, settlement: Settlement, now: Moment) {
 }
 
 // An edit that's held is reported by `add_holds` instead.
-pub fn Report.add_edits(edit self, edits: [Change]) {
+pub fn Report.add_edits(edit self, edits: [Change], running: [Promotion]) {
+  heading = "Your new regular prices"
   accepted = edits.filter(change => change.after is :regular(_))
   @add_list(
-    "Your new regular prices",
+    if running.is_empty() {
+      heading
+    } else {
+      "{heading} (left out of sales that had already begun, until you `rejoin`)"
+    },
     accepted.map(change => "{change.sku}: {amount(change.after.shown())}"),
   )
 }
