@@ -12,3 +12,21 @@
 4. Ending a sale never overwrites a price that I changed by hand.
 5. When the sales are over my regular prices come back, whatever crashed, and I'm told which were late.
 6. The storefront always sees a whole file, and nothing that I saved in it is lost.
+
+## Other rules
+- A percentage is rounded to the nearest cent, and a half goes up. Sale prices have two decimals, and a regular price comes back spelled as she wrote it.
+- If promotions tie, the one that's listed first is named. One that would bring a price to zero or less is passed over, unless the product has a minimum.
+- Categories, sizes and headings match in any case. SKUs match exactly, apart from spaces around them.
+- A time that the clocks skip is moved later by the jump, and one that they repeat means its first occurrence.
+- A product sits out a promotion by name. Changing its discount or its end doesn't bring the product back in, but renaming it does, and so does reusing the name for later dates.
+- Saving a window that was opened before a sale counts as typing the regular prices, so those products leave the sale until `rejoin --all`.
+- Retyping the price that's already shown can't be seen, so it isn't an edit. To make a sale price permanent, she types it after the sale and answers `keep`.
+- A changed price is held if it was ever planned as that product's sale price, or is another product's sale price now. A new row's price is also held if it was ever the sale price of a row that has gone. Any other new row joins the running sales.
+- A row with no SKU, a repeated SKU, extra cells or an unreadable price is reported and left alone, even when its sale ends. One with an unreadable minimum goes to its regular price.
+- A deleted row is remembered, and gets the right price if it's pasted back.
+- While promotions.csv is missing or has a mistake, running sales end on time and no others start.
+- With a missing or damaged ledger, no price is changed. Only `init` starts one.
+- No price is changed while another program has the product file open for writing. `apply` gives up after five seconds, and `run` keeps trying.
+- If she saves at the same instant as the program, her version is put back and repriced. If she has saved again by then, the earlier one is kept as `FILE.rescued-N`, and is mentioned until she deletes it.
+- On a disk that can't exchange two names, such as NFS, a save of hers in the instant between the last check and the rename can be lost.
+- `status` settles an interrupted save too. Stopping `run` leaves the prices as they are.
