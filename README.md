@@ -50,4 +50,4 @@ Proved, for one product's price, given its row and its record:
 
 It's also proved that a save replaces the product file only after a write of the ledger has succeeded.
 
-Only tested: reading and rewriting the files, matching categories and sizes, pairing rows with their records, spotting copied rows, the reports, `run`'s timing, and recovery. The tests simulate kills, power cuts and disk errors during a save, and an edit of yours at each of its file operations. The scripts in test/ try real kills and 100,000 products.
+Only tested: reading and rewriting the files, matching categories and sizes, that an edited product joins later sales, pairing rows with their records, spotting copied rows, the reports, `run`'s timing, and recovery. The tests simulate kills, power cuts and disk errors during a save, and an edit of yours at each of its file operations. The scripts in test/ try real kills and 100,000 products.
