@@ -57,6 +57,27 @@ test "SKUs that are swapped during a sale are held" {
   expect desk.state("B") == :held(price(5000), price(8000))
 }
 
+test "a running sale's price is still suspect once its row has gone" {
+  var desk = in_winter()
+  if each(true, false) {
+    desk.text = "{header}B,hats,S,40.00\n"
+    desk.apply([winter()])
+  }
+
+  desk.text = "{header}B,hats,S,80.00\n"
+  desk.apply([winter()])
+  expect desk.state("B") == :held(price(5000), price(8000))
+}
+
+test "once its row has gone and its sale is over, a price is free for another product" {
+  var desk = in_winter()
+  desk.text = "{header}B,hats,S,40.00\n"
+  desk.apply([flash()])
+  desk.text = "{header}B,hats,S,80.00\n"
+  desk.apply([flash()])
+  expect desk.state("B") == :regular(price(8000))
+}
+
 test "no regular price is guessed for a row that could be a copy of either of two" {
   var desk = Desk { text: "{header}A,tops,M,100\nB,tops,M,90,80\n" }
   desk.apply([winter()])

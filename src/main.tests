@@ -165,6 +165,18 @@ test "a fault while settling an interrupted save loses nothing either" with scen
   })
 }
 
+// The killed run never synced its exchange, so the next one mustn't take it for durable.
+test "a power cut while settling a sale's end leaves no price on hold" with scenarios {
+  in_winter_sale(() => {
+    go_to("22T00:00")
+    kill_after_exchange()
+    _ = simulate(() => run_command("apply"))
+    power_loss()
+    expect apply_at("25T00:00").exit_code == 0
+    expect product_file() == products()
+  })
+}
+
 // Runs `apply`, and kills it as soon as the product file has changed.
 fn kill_after_exchange() {
   before = product_file()
@@ -275,6 +287,30 @@ test "a price that she changed is discounted once she rejoins, and comes back" w
     expect product_file() == products("96.00", "45.00")
     expect apply_at("21T00:00").exit_code == 0
     expect product_file() == products("120")
+  })
+}
+
+test "a price that she keeps stands through the running sale, and joins the next" with scenarios {
+  in_winter_sale(() => {
+    write_file("products.csv", products("45.00", "45.00"))
+    expect run_command("apply").exit_code == 3
+    expect run_command("keep TEE") == printed(["TEE: its price is now the regular one"])
+    expect apply_at("11T00:00") == CommandResult {}
+    expect product_file() == products("45.00", "45.00")
+    expect apply_at("12T09:00").exit_code == 0
+    expect product_file() == products("31.50", "45.00")
+    expect apply_at("21T00:00").exit_code == 0
+    expect product_file() == products("45.00")
+  })
+}
+
+test "her price also stands through a sale that began without changing a price" with scenarios {
+  in_winter_sale(() => {
+    write_file("promotions.csv", schedule.replace("30%", "10%"))
+    expect apply_at("12T09:00") == CommandResult {}
+    write_file("products.csv", products("75", "45.00"))
+    expect apply_at("12T10:00").exit_code == 0
+    expect product_file() == products("75", "45.00")
   })
 }
 
