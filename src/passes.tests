@@ -1,0 +1,288 @@
+// Compares whole passes with a plain model of a shop, which is written from NOTES.md and shares no
+// code with the program. Each pass starts from what's on the disk, as after a restart.
+import system { FakeDisk }
+import zone { Zone }
+import ./shops { set_up }
+
+with Fs, Disk, FileInfo, FileControl = FakeDisk.new()
+
+table Sku | category: Str | size: Str | minimum: Int {
+  tee     | "tops"        | "M"       | 5000
+  vest    | "tops"        | "S"       | 0
+  hat     | "hats"        | "M"       | 0
+}
+
+// The product file's prices, in cents.
+type Rows = Map<Sku, Int>
+
+fn spelled(rows: Rows) -> Text {
+  var text = "sku,category,size,price,min_price\n"
+  for sku, cents in rows {
+    price = "{cents / 100}.{(cents % 100).zero_pad(2)}"
+    text.add("{sku.name},{sku.category},{sku.size},{price},{sku.minimum / 100}\n")
+  }
+
+  text
+}
+
+// Every week has these sales, under the same names. Days count from 1 March 2027.
+table Kind | cells: Str  | first_day: Int | end_day: Int {
+  winter   | "tops,,20%" | 1              | 5
+  flash    | ",M,15 off" | 2              | 4
+  token    | ",,1%"      | 3              | 6
+}
+
+data Event { kind: Kind, starts: Int, ends: Int }
+
+fn events() -> List<Event> {
+  var all = List<Event>()
+  for monday in 0..21 by 7 {
+    for kind in Kind.all {
+      all.push(Event { kind, starts: monday + kind.first_day, ends: monday + kind.end_day })
+    }
+  }
+
+  all
+}
+
+fn schedule_text() -> Text {
+  var text = "name,category,size,discount,starts,ends\n"
+  for event in events() {
+    (starts, ends) = ((event.starts + 1).zero_pad(2), (event.ends + 1).zero_pad(2))
+    text.add("{event.kind.name},{event.kind.cells},2027-03-{starts} 09:00,2027-03-{ends} 09:00\n")
+  }
+
+  text
+}
+
+fn Event.price(self, sku: Sku, regular: Int) -> Int {
+  discounted = match @kind {
+    :winter if sku is not :hat => (regular * 80 + 50) / 100
+    :flash if sku is not :vest => regular - 1500
+    :token => (regular * 99 + 50) / 100
+    else => regular
+  }
+
+  max(discounted, sku.minimum)
+}
+
+// What the model knows about one SKU.
+data Memory {
+  regular: Int?,
+  shown: Int,
+  is_held: Bool = false,
+  sale: Event? = none,
+  sale_prices: Set<Int> = Set(),
+  sits_out: List<Event> = [],
+}
+
+fn Memory.make_hers(edit self, in_effect: [Event]) {
+  @sale_prices.retain(cents => cents != @shown)
+  (@regular, @is_held, @sits_out) = (@shown, false, in_effect)
+}
+
+data Model {
+  rows: Rows,
+  memories: Map<Sku, Memory> = Map(),
+  in_effect: List<Event> = [],
+  late: Set<Sku> = Set(),  // what the last pass changed after its sale had ended
+}
+
+// The products whose sale price this could be.
+fn Model.sources(self, cents: Int, is_new_row: Bool) -> List<Memory> {
+  var sources = List<Memory>()
+  for sku, memory in @memories {
+    was_on_sale_at_it = memory.sale is not none and memory.shown == cents
+    is_source = if @rows.get(sku) is some(found) {
+      was_on_sale_at_it or (found == cents and memory.sale_prices.has(cents))
+    } else if is_new_row {
+      memory.sale_prices.has(cents)
+    } else {
+      was_on_sale_at_it and @in_effect.any(event => event.kind == memory.sale?.kind)
+    }
+
+    if is_source { sources.push(memory) }
+  }
+
+  sources
+}
+
+fn Model.take_in_edits(edit self) {
+  before = copy self
+  for sku, found in before.rows {
+    sources = before.sources(found, is_new_row: not before.memories.has(sku))
+    var memory = copy before.memories.get(sku) else Memory { regular: found, shown: found }
+    if not before.memories.has(sku) and sources.first() is some(source) {
+      is_known = source.regular != found and sources.all(other => other.regular == source.regular)
+      (memory.regular, memory.is_held) = (if is_known { source.regular } else { none }, true)
+    } else if found != memory.shown {
+      (memory.shown, memory.sale) = (found, none)
+      memory.is_held =
+        memory.sale_prices.has(found) or (not sources.is_empty() and memory.regular != found)
+      if not memory.is_held { memory.make_hers(@in_effect) }
+    }
+
+    if memory.is_held { _ = memory.sale_prices.add(found) }
+    @memories[sku] = memory
+  }
+}
+
+fn Model.take_answer(edit self, answer: Answer, only: Sku?) {
+  for sku, edit memory in @memories {
+    if not @rows.has(sku) or (only else sku) != sku { continue }
+    match answer {
+      :keep => if memory.is_held { memory.make_hers(@in_effect) }
+      :restore => if memory.regular is not none { memory.is_held = false }
+      :rejoin => if memory.sits_out.any(event => @in_effect.has(event)) { memory.sits_out = [] }
+    }
+  }
+}
+
+fn Model.reprice(edit self, running: [Event], today: Int, has_landed: Bool) {
+  (@in_effect, @late) = (running, Set())
+  for sku, edit memory in @memories {
+    if not @rows.has(sku) or memory.is_held { continue }
+    regular = memory.regular else panic("only a held product's regular price can be unknown")
+    var cents = regular, sale: Event? = none
+    for event in running {
+      if not memory.sits_out.has(event) and event.price(sku, regular) < cents {
+        (cents, sale) = (event.price(sku, regular), event)
+      }
+    }
+
+    if sale is not none { _ = memory.sale_prices.add(cents) }
+    if cents != memory.shown {
+      if not has_landed { continue }
+      if memory.sale is some(ended) and ended.ends < today { _ = @late.add(sku) }
+    }
+
+    (memory.shown, memory.sale) = (cents, sale)
+    @rows[sku] = cents
+  }
+}
+
+// These prices are each other's sale prices, so that her edits often look like the program's.
+table Typed   | cents: Int {
+  hundred     | 10_000
+  eighty_five | 8500
+  eighty      | 8000
+  sixty_four  | 6400
+  forty       | 4000
+}
+
+type Edit =
+  | type_in(Sku, Typed)
+  | copy_row(from: Sku, to: Sku)
+  | rename_row(from: Sku, to: Sku)
+  | delete_row(Sku)
+  | save_old_window(u8)
+
+fn make_edit(edit rows: Rows, change: Edit, windows: [Rows]) {
+  match change {
+    :type_in(sku, typed) => rows[sku] = typed.cents
+    :copy_row(from, to) => if rows.get(from) is some(cents) { rows[to] = cents }
+    :rename_row(from, to) => if rows.swap_remove(from) is some(cents) { rows[to] = cents }
+    :delete_row(sku) => _ = rows.swap_remove(sku)
+    :save_old_window(age) => rows = windows[Int(age) % windows.size]
+  }
+}
+
+type Days = Int where 0 <= it <= 2
+type Edits = List<Edit> where it.size <= 2
+type DiskChanges = Int where 0 <= it <= 30
+
+type Action =
+  | apply
+  | apply_with_broken_schedule
+  | answer(Answer, only: Sku?)
+  | lose_power(after: DiskChanges, seed: u8)
+
+// Some days go by, she edits the file, and then a pass runs.
+data Turn { days: Days, edits: Edits, action: Action }
+
+// What the model may be like afterward. A pass that's cut off has done nothing, or has recorded its
+// plan, or has changed the file too.
+fn Model.outcomes(self, action: Action, today: Int) -> List<Model> {
+  var next = copy self
+  next.take_in_edits()
+  if action is :answer(answer, only) { next.take_answer(answer, only) }
+  known = if action is :apply_with_broken_schedule { copy @in_effect } else { events() }
+  running = known.filter(event => event.starts <= today < event.ends)
+
+  var undone = copy next
+  undone.reprice(running, today, has_landed: false)
+  next.reprice(running, today, has_landed: true)
+  if action is :lose_power(_, _) { [self, undone, next] } else { [next] }
+}
+
+// Returns none if the power failed.
+fn perform(action: Action) -> Report? {
+  schedule = if action is :apply_with_broken_schedule { "name\n" } else { schedule_text() }
+  io.save("shop/promotions.csv", schedule)
+
+  var report = Report { local: Zone.new_utc() }
+  match action {
+    :apply | :apply_with_broken_schedule => _ = apply("shop", edit report)
+    :answer(answer, only) => {
+      skus: List<Text>? = if only is some(sku) { [sku.name] } else { none }
+      _ = apply("shop", edit report, Reply { answer, skus })
+    }
+    :lose_power(after, seed) => {
+      Disk.power_loss_after = after
+      _ = apply("shop", edit report) catch io.Error(_) { none }
+      Disk.restart(seed)
+      return none
+    }
+  }
+
+  report
+}
+
+// Whether she's told of just the prices that are late, and just those that are on hold.
+fn Model.agrees_with(self, report: Report) -> Bool {
+  start = report.news.find("Changed late, after their sale had ended:") else report.news.size
+  end = report.news.find("Changed:") else report.news.size
+  late_lines = report.news[min(start, end)..end]
+  Sku.all.all(sku => {
+    is_late = late_lines.any(line => line.starts_with("  {sku.name}: "))
+    is_held = report.problems.any(line => line.starts_with(sku.name) and line.contains("`keep`"))
+    is_late == @late.has(sku)
+      and is_held == (@rows.has(sku) and @memories.get(sku)?.is_held == true)
+  })
+}
+
+test "any run of edits, answers, days and power cuts matches a plain model" (
+  turns: [Turn; 10],
+  can_swap: Bool,
+) {
+  Fs.supports_swaps = can_swap
+  var start = Model { rows: Map.of_pairs([(Sku.tee, 10_000), (Sku.vest, 8000)]) }
+  Fs.write_file("shop/products.csv", spelled(start.rows))
+  _ = set_up("shop", "products.csv")
+  start.take_in_edits()
+
+  var rows = copy start.rows, windows: List<Rows> = [start.rows], today = 0
+  var possible: List<Model> = [start]
+  for turn in turns {
+    _ = tasks.sleep(24h * turn.days)
+    today += turn.days
+    for change in turn.edits { make_edit(edit rows, change, windows) }
+    io.save("shop/products.csv", spelled(rows))
+
+    report = perform(turn.action)
+    file = io.read_text("shop/products.csv")
+    outcomes = possible.flat_map(model => Model { ..model, rows }.outcomes(turn.action, today))
+    expect outcomes.map(model => spelled(model.rows)).has(file)
+
+    possible = []
+    for model in outcomes {
+      if spelled(model.rows) != file { continue }
+      if report is some(told) and not model.agrees_with(told) { continue }
+      possible.push_unique(model)
+    }
+
+    expect not possible.is_empty()
+    rows = possible[0].rows
+    windows.push(rows)
+  }
+}
