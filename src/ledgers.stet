@@ -18,13 +18,49 @@ pub data Change { sku: Text, before: State, after: State }
 type Suspects { regular_prices: Map<Cents, Price?> = Map() }
 
 fn Suspects.add(edit self, cents: Cents, source: Tag) {
+  claim every other: Cents {
+    @regular_prices.has(other) == (other == cents or (old @regular_prices).has(other))
+  }
+
   regular = source.state.regular_price()
   edit agreed = @regular_prices.get_or_insert(cents, regular)
   if agreed?.cents != regular?.cents { agreed = none }
 }
 
-// The sale prices that she had in front of her as she edited this file.
+fn Suspects.add_all(edit self, source: Tag) {
+  claim every cents: Cents {
+    @regular_prices.has(cents)
+      == (source.sale_prices.has(cents) or (old @regular_prices).has(cents))
+  }
+
+  for cents in source.sale_prices { @add(cents, source) }
+}
+
+// Whether she had this in front of her as a product's sale price, as she edited this file.
+spec fn Ledger.shows_on_sale(self, catalog: Catalog, cents: Cents) -> Bool {
+  any sku, tag in @tags {
+    is_visible(tag, catalog.products.get(sku)?.price.cents, @in_effect, cents)
+  }
+}
+
+// A row that has gone was in front of her too, if its sale was still in effect.
+spec fn is_visible(tag: Tag, found: Cents?, in_effect: [Promotion], cents: Cents) -> Bool {
+  (found == cents and tag.sale_prices.has(cents))
+    or (tag.state is :on_sale(_, sale)
+      and sale.cents == cents
+      and (found is not none or in_effect.any(promotion => promotion.name == sale.run.name)))
+}
+
+// Whether this was ever the sale price of a row that has gone.
+spec fn Ledger.once_showed(self, catalog: Catalog, cents: Cents) -> Bool {
+  any sku, tag in @tags { not catalog.products.has(sku) and tag.sale_prices.has(cents) }
+}
+
 fn Ledger.visible_sale_prices(self, catalog: Catalog) -> Suspects {
+  claim every cents: Cents {
+    result.regular_prices.has(cents) == @shows_on_sale(catalog, cents)
+  }
+
   var suspects = Suspects {}
   for sku, tag in @tags {
     found = catalog.products.get(sku)?.price.cents
@@ -39,16 +75,66 @@ fn Ledger.visible_sale_prices(self, catalog: Catalog) -> Suspects {
   suspects
 }
 
-// Takes in the product file as it is now, and returns the prices that she has changed.
-pub fn Ledger.observe(edit self, catalog: Catalog) -> List<Change> {
-  visible = @visible_sale_prices(catalog)
+// A new row may also be a vanished one under another SKU, at any sale price that it ever had.
+fn Ledger.with_vanished_sale_prices(self, visible: Suspects, catalog: Catalog) -> Suspects {
+  claim every cents: Cents {
+    result.regular_prices.has(cents)
+      == (visible.regular_prices.has(cents) or @once_showed(catalog, cents))
+  }
 
-  // A new row may also be a vanished one under another SKU, at any sale price that it ever had.
-  var inherited = copy visible
+  var suspects = copy visible
   for sku, tag in @tags {
     if catalog.products.has(sku) { continue }
-    for cents in tag.sale_prices { inherited.add(cents, tag) }
+    suspects.add_all(tag)
   }
+
+  suspects
+}
+
+// Takes in the product file as it is now, and returns the prices that she has changed.
+pub fn Ledger.observe(edit self, catalog: Catalog) -> List<Change> {
+  claim @in_effect == old @in_effect
+
+  // Each row has a tag that agrees with it, and a row that has gone keeps the one that it had.
+  claim every sku, product in catalog.products {
+    @tags.get(sku) is some(tag) and tag.state.shown() == product.price.cents and tag.planned is none
+  }
+
+  claim every sku: Text {
+    catalog.products.has(sku) or @tags.get(sku) == (old @tags).get(sku)
+  }
+
+  // No sale price is forgotten.
+  claim every sku, before in old @tags {
+    @tags.get(sku) is some(tag) and every cents in before.sale_prices { tag.sale_prices.has(cents) }
+  }
+
+  // A changed price is held if it looks like a sale price, and otherwise it's hers.
+  claim every sku, product in catalog.products {
+    if (old @tags).get(sku) is some(before) {
+      found = product.price.cents
+      @tags.get(sku) is some(tag)
+        and tag.has_taken_in(before, found, @in_effect, (old self).shows_on_sale(catalog, found))
+    }
+  }
+
+  // A new row is held if it looks like a copy, and otherwise it's free to join the sales.
+  claim every sku, product in catalog.products {
+    if not (old @tags).has(sku) {
+      found = product.price.cents
+      looks_copied =
+        (old self).shows_on_sale(catalog, found) or (old self).once_showed(catalog, found)
+      @tags.get(sku) is some(tag)
+        and if looks_copied {
+          tag.state is :held(_, _)
+        } else {
+          tag.state == :regular(product.price) and tag.sits_out.is_empty()
+        }
+    }
+  }
+
+  visible = @visible_sale_prices(catalog)
+  inherited = @with_vanished_sale_prices(visible, catalog)
 
   var edits = List<Change>()
   for sku, product in catalog.products {

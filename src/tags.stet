@@ -60,11 +60,43 @@ pub fn Tag.is_sitting_out(self, promotion: Promotion) -> Bool {
   @sits_out.any(run => run.name == promotion.name and promotion.starts < run.ends)
 }
 
+// Whether this price is the regular one, and none of these promotions may discount it.
+pub spec fn Tag.is_hers(self, cents: Cents, in_effect: [Promotion]) -> Bool {
+  @state is :regular(price) and price.cents == cents and every promotion in in_effect {
+    if promotion.starts < promotion.ends { @is_sitting_out(promotion) }
+  }
+}
+
+// What seeing `found` in the file has to make of the tag `before`. A price that hasn't changed
+// means what it did, one that looks like a sale price is held, and any other is hers.
+pub spec fn Tag.has_taken_in(
+  self,
+  before: Tag,
+  found: Cents,
+  in_effect: [Promotion],
+  looks_copied: Bool,
+) -> Bool {
+  regular = before.state.regular_price()
+  if found == before.state.shown() {
+    @sits_out == before.sits_out
+      and if before.state is :regular(_) {
+        @state is :regular(price) and price.cents == found
+      } else {
+        @state == before.state
+      }
+  } else if before.sale_prices.has(found) or (looks_copied and regular?.cents != found) {
+    @sits_out == before.sits_out and @state is :held(kept, _) and kept == regular
+  } else {
+    @is_hers(found, in_effect)
+  }
+}
+
 // Takes in the price that the file shows now. `in_effect` is what had been applied before she
 // could have edited it, and `looks_copied` says that it's another product's sale price.
 pub fn Tag.observe(edit self, found: Price, in_effect: [Promotion], looks_copied: Bool) {
   require @planned is none
   claim @state.shown() == found.cents and @planned is none
+  claim @has_taken_in(old self, found.cents, in_effect, looks_copied)
 
   // Seeing a sale price never changes the regular price, and no sale price is forgotten.
   claim if looks_copied or (old @sale_prices).has(found.cents) {
