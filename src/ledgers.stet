@@ -155,6 +155,23 @@ pub fn Ledger.observe(edit self, catalog: Catalog) -> List<Change> {
 
 // Plans every price in a catalog that has been observed.
 pub fn Ledger.plan(edit self, catalog: Catalog, running: [Promotion]) {
+  claim @in_effect == running
+  claim every sku: Text {
+    catalog.products.has(sku) or @tags.get(sku) == (old @tags).get(sku)
+  }
+
+  // Each row gets what the promotions call for, given its own record, category, size and minimum.
+  claim every sku, product in catalog.products {
+    (old @tags).get(sku) is some(before)
+      and @tags.get(sku) is some(tag)
+      and tag.target() == before.wanted(product.item, running)
+      and tag.remembers(before)
+      and tag.state.shown() == before.state.shown()
+      and if tag.planned is some(next) {
+        next.shown() != tag.state.shown() and tag.state == before.state
+      }
+  }
+
   for sku, product in catalog.products {
     edit tag = @tags.get(sku) else panic("an observed product has a tag")
     tag.plan(product.item, running)
@@ -165,6 +182,15 @@ pub fn Ledger.plan(edit self, catalog: Catalog, running: [Promotion]) {
 
 // What has to be written to the product file, by SKU.
 pub fn Ledger.planned_prices(self) -> Map<Text, NewPrice> {
+  // Just the planned prices are written, and a regular one as she spelled it.
+  claim every sku: Text {
+    match @tags.get(sku)?.planned {
+      none => not result.has(sku)
+      some(:regular(price)) => result.get(sku) == :exactly(price)
+      some(next) => result.get(sku) == :amount(next.shown())
+    }
+  }
+
   var prices = Map<Text, NewPrice>()
   for sku, tag in @tags {
     next = tag.planned else continue
@@ -176,6 +202,29 @@ pub fn Ledger.planned_prices(self) -> Map<Text, NewPrice> {
 
 // Records whether the planned prices reached the product file, and returns those that did.
 pub fn Ledger.settle(edit self, has_landed: Bool) -> List<Change> {
+  claim @in_effect == old @in_effect
+  claim every sku: Text { @tags.has(sku) == (old @tags).has(sku) }
+  claim every sku, before in old @tags {
+    @tags.get(sku) is some(tag)
+      and tag.state == if has_landed { before.target() } else { before.state }
+      and tag.planned is none
+      and tag.remembers(before)
+  }
+
+  // The changes that she's told of are the ones that landed.
+  claim every change in result {
+    has_landed
+      and (old @tags).get(change.sku) is some(before)
+      and before.state == change.before
+      and before.planned == change.after
+  }
+
+  claim every sku, before in old @tags {
+    if has_landed and before.planned is not none {
+      any change in result { change.sku == sku }
+    }
+  }
+
   var changes = List<Change>()
   for sku, edit tag in @tags {
     if has_landed and tag.planned is some(after) {

@@ -189,14 +189,22 @@ pub fn Tag.wanted(self, item: Item, running: [Promotion]) -> State {
   :on_sale(regular, Sale { cents: offer.cents, run: run_of(offer.promotion) })
 }
 
+// The state once any save that's under way has landed.
+pub spec fn Tag.target(self) -> State { @planned else @state }
+
+// All that planning and settling have to leave alone.
+pub spec fn Tag.remembers(self, before: Tag) -> Bool {
+  @sits_out == before.sits_out and every cents in before.sale_prices { @sale_prices.has(cents) }
+}
+
 // Plans the price that the running promotions call for. A sale price is remembered from now on,
 // since even a save that's undone may have been seen by her editor.
 pub fn Tag.plan(edit self, item: Item, running: [Promotion]) {
   require @planned is none
-  claim (@planned else @state) == (old self).wanted(item, running)
+  claim @target() == (old self).wanted(item, running)
   claim @state.shown() == (old @state).shown()
-  claim if @planned is some(next) { next.shown() != @state.shown() }
-  claim every cents in old @sale_prices { @sale_prices.has(cents) }
+  claim if @planned is some(next) { next.shown() != @state.shown() and @state == old @state }
+  claim @remembers(old self)
 
   next = @wanted(item, running)
   if next is :on_sale(_, sale) { @sale_prices.push_unique(sale.cents) }
@@ -205,7 +213,7 @@ pub fn Tag.plan(edit self, item: Item, running: [Promotion]) {
 
 pub fn Tag.settle(edit self, has_landed: Bool) {
   claim @state == if has_landed { old @planned else old @state } else { old @state }
-  claim @planned is none and @sale_prices == old @sale_prices
+  claim @planned is none and @sale_prices == old @sale_prices and @sits_out == old @sits_out
 
   if has_landed and @planned is some(next) { @state = next }
   @planned = none
