@@ -2,7 +2,7 @@
 import ./money { Cents, Price }
 import ./products { Catalog, NewPrice }
 import ./promotions { Promotion }
-import ./tags { State, Tag }
+import ./tags { Answer, State, Tag }
 
 pub data Ledger {
   // By SKU. A tag outlives its row, which may be pasted back with a sale price still in it.
@@ -151,6 +151,19 @@ pub fn Ledger.observe(edit self, catalog: Catalog) -> List<Change> {
   }
 
   edits
+}
+
+// Takes her answer about a product that has been observed, and returns false if it doesn't apply.
+pub fn Ledger.answer(edit self, sku: Str, answer: Answer) -> Bool {
+  claim @in_effect == old @in_effect
+  claim every other: Text { other == sku or @tags.get(other) == (old @tags).get(other) }
+  claim (old @tags).get(sku) is some(before)
+    and @tags.get(sku) is some(tag)
+    and result == before.can_heed(answer, @in_effect)
+    and if result { tag.has_heeded(before, answer, @in_effect) } else { tag == before }
+
+  edit tag = @tags.get(sku) else panic("an observed product has a tag")
+  tag.answer(answer, @in_effect)
 }
 
 // Plans every price in a catalog that has been observed.

@@ -1,6 +1,7 @@
 // One pass over a shop: settle any interrupted save, take in her edits, and write what's due.
 import io
 import tasks
+import ./ledgers { Ledger }
 import ./products { Catalog }
 import ./promotions { Promotion, next_change, running_at }
 import ./reports { Report }
@@ -43,14 +44,18 @@ table outcome(answer: Answer, applies: Bool) -> Str {
 }
 
 fn take_reply(edit shop: Shop, catalog: Catalog, reply: Reply, edit report: Report) {
+  // Only the answer that she gave is taken, and only for the products that she named.
+  claim before Ledger.answer(_, sku, answer) {
+    answer == reply.answer and if reply.skus is some(named) { named.has(sku) }
+  }
+
   for sku in reply.skus else catalog.products.keys() {
     if not catalog.products.has(sku) {
       report.problems.push("{sku}: {shop.product_file} has no usable row with this SKU")
       continue
     }
 
-    edit tag = shop.ledger.tags.get(sku) else panic("an observed product has a tag")
-    applies = tag.answer(reply.answer, shop.ledger.in_effect)
+    applies = shop.ledger.answer(sku, reply.answer)
     line = "{sku}: {outcome(reply.answer, applies)}"
     if applies {
       report.news.push(line)

@@ -127,11 +127,32 @@ pub type Answer =
   | restore  // The held price is left over from a sale.
   | rejoin   // The promotions that it sits out may discount her price.
 
+// What an answer has to make of the tag `before`, if it applies.
+pub spec fn Tag.has_heeded(self, before: Tag, answer: Answer, in_effect: [Promotion]) -> Bool {
+  match answer {
+    :keep => @is_hers(before.state.shown(), in_effect)
+    :restore => @state is :leftover(regular, _)
+      and regular == before.state.regular_price()
+      and @remembers(before)
+    :rejoin =>
+      @state == before.state and @sale_prices == before.sale_prices and @sits_out.is_empty()
+  }
+}
+
+pub spec fn Tag.can_heed(self, answer: Answer, in_effect: [Promotion]) -> Bool {
+  match answer {
+    :keep => @state is :held(_, _)
+    :restore => @state is :held(some(_), _)
+    :rejoin => any promotion in in_effect { @is_sitting_out(promotion) }
+  }
+}
+
 // Returns false if the answer doesn't apply to this product.
 pub fn Tag.answer(edit self, answer: Answer, in_effect: [Promotion]) -> Bool {
   require @planned is none
-  claim result or self == old self
-  claim @state.shown() == (old @state).shown()
+  claim result == (old self).can_heed(answer, in_effect)
+  claim if result { @has_heeded(old self, answer, in_effect) } else { self == old self }
+  claim @state.shown() == (old @state).shown() and @planned is none
   claim if answer is not :keep {
     @state.regular_price() == (old @state).regular_price() and @sale_prices == old @sale_prices
   }
