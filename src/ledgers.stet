@@ -37,7 +37,7 @@ fn Suspects.add_all(edit self, source: Tag) {
 }
 
 // Whether she had this in front of her as a product's sale price, as she edited this file.
-spec fn Ledger.shows_on_sale(self, catalog: Catalog, cents: Cents) -> Bool {
+pub spec fn Ledger.shows_on_sale(self, catalog: Catalog, cents: Cents) -> Bool {
   any sku, tag in @tags {
     is_visible(tag, catalog.products.get(sku)?.price.cents, @in_effect, cents)
   }
@@ -52,7 +52,7 @@ spec fn is_visible(tag: Tag, found: Cents?, in_effect: [Promotion], cents: Cents
 }
 
 // Whether this was ever the sale price of a row that has gone.
-spec fn Ledger.once_showed(self, catalog: Catalog, cents: Cents) -> Bool {
+pub spec fn Ledger.once_showed(self, catalog: Catalog, cents: Cents) -> Bool {
   any sku, tag in @tags { not catalog.products.has(sku) and tag.sale_prices.has(cents) }
 }
 

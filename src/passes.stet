@@ -5,6 +5,7 @@ import ./ledgers { Ledger }
 import ./products { Catalog }
 import ./promotions { Promotion, next_change, running_at }
 import ./reports { Report }
+import ./rules
 import ./schedule { read_schedule }
 import ./sheets { Unusable }
 import ./shops { Shop, ShopError, schedule_file }
@@ -49,6 +50,15 @@ fn take_reply(edit shop: Shop, catalog: Catalog, reply: Reply, edit report: Repo
     answer == reply.answer and if reply.skus is some(named) { named.has(sku) }
   }
 
+  // No answer changes what the file is believed to show, and only `keep` changes a regular price.
+  claim shop.ledger.in_effect == (old shop).ledger.in_effect
+  claim every sku, before in (old shop).ledger.tags {
+    shop.ledger.tags.get(sku) is some(tag)
+      and tag.state.shown() == before.state.shown()
+      and tag.planned == before.planned
+      and (reply.answer is :keep or tag.state.regular_price() == before.state.regular_price())
+  }
+
   for sku in reply.skus else catalog.products.keys() {
     if not catalog.products.has(sku) {
       report.problems.push("{sku}: {shop.product_file} has no usable row with this SKU")
@@ -72,6 +82,43 @@ fn reprice(
   edit reply: Reply?,
   edit report: Report,
 ) -> Moment? {
+  claim if succeeds { Shop.save returned _ }
+
+  // The plan is for the file that was just read, and each of its rows gets the price that the
+  // running promotions call for.
+  claim before Shop.save(_, catalog) {
+    last Shop.catalog returned latest and identical(latest, catalog)
+  }
+
+  claim before Shop.save(saved, _) {
+    last Clock.now returned now and rules.follows_the_clock(saved.ledger, schedule, now)
+  }
+
+  claim before Shop.save(saved, catalog) {
+    every sku, product in catalog.products {
+      saved.ledger.tags.get(sku) is some(tag)
+        and tag.state.shown() == product.price.cents
+        and tag.target() == tag.wanted(product.item, saved.ledger.in_effect)
+    }
+  }
+
+  claim before Shop.save(saved, catalog) {
+    rules.writes_no_harmful_price(saved.ledger, catalog)
+      and rules.puts_prices_back(saved.ledger, catalog)
+  }
+
+  claim before Shop.save(saved, catalog) {
+    (old reply)?.answer == :keep
+      or rules.takes_no_sale_price_as_regular((old shop).ledger, saved.ledger, catalog)
+  }
+
+  claim before Shop.save(saved, catalog) {
+    if old reply is none {
+      rules.leaves_her_edits((old shop).ledger, saved.ledger, catalog)
+        and rules.remembers_her_edits((old shop).ledger, saved.ledger, catalog)
+    }
+  }
+
   catalog = shop.catalog()
   now = Clock.now()
   running = running_at(schedule, now)

@@ -21,7 +21,10 @@ pub data Item { category: Text, size: Text, minimum: Cents = 0 }
 pub data Offer { cents: Cents, promotion: Promotion }
 
 pub fn running_at(schedule: [Promotion], now: Moment) -> List<Promotion> {
-  claim every promotion in result { promotion.starts <= now < promotion.ends }
+  claim every promotion in result {
+    schedule.has(promotion) and promotion.starts <= now < promotion.ends
+  }
+
   claim every promotion in schedule {
     if promotion.starts <= now < promotion.ends { result.has(promotion) }
   }

@@ -183,7 +183,10 @@ pub fn Tag.wanted(self, item: Item, running: [Promotion]) -> State {
   // A sale price is one promotion's discount on the regular price, and no other promotion beats it.
   claim if result is :on_sale(regular, sale) {
     any promotion in running {
-      not @is_sitting_out(promotion) and promotion.price_for(item, regular.cents) == sale.cents
+      not @is_sitting_out(promotion)
+        and promotion.price_for(item, regular.cents) == sale.cents
+        and sale.run.name == promotion.name
+        and sale.run.ends == promotion.ends
     }
   }
 

@@ -1,0 +1,80 @@
+// The shop's rules, as they apply to one pass. `was` is the ledger that the pass began with, and
+// `plan` is the one that it saves for this catalog. passes.stet claims each of them.
+import ./ledgers { Ledger }
+import ./products { Catalog }
+import ./promotions { Promotion }
+
+// The plan is for just the promotions that are running now.
+pub spec fn follows_the_clock(plan: Ledger, schedule: [Promotion], now: Moment) -> Bool {
+  (every promotion in plan.in_effect {
+    schedule.has(promotion) and promotion.starts <= now < promotion.ends
+  })
+    and every promotion in schedule {
+      if promotion.starts <= now < promotion.ends { plan.in_effect.has(promotion) }
+    }
+}
+
+// A regular price only changes to the one that's in its row, and never to a sale price.
+pub spec fn takes_no_sale_price_as_regular(was: Ledger, plan: Ledger, catalog: Catalog) -> Bool {
+  every sku, product in catalog.products {
+    found = product.price.cents
+    regular = plan.tags.get(sku)?.target().regular_price()?.cents
+    if was.tags.get(sku) is some(before) {
+      regular == before.state.regular_price()?.cents
+        or (regular == found
+          and not before.sale_prices.has(found)
+          and not was.shows_on_sale(catalog, found))
+    } else {
+      (regular == found) != (was.shows_on_sale(catalog, found) or was.once_showed(catalog, found))
+    }
+  }
+}
+
+// What's written is the regular price, or a lower one that's above zero and not under her minimum.
+pub spec fn writes_no_harmful_price(plan: Ledger, catalog: Catalog) -> Bool {
+  every sku, product in catalog.products {
+    if plan.tags.get(sku)?.planned is some(next) {
+      next.regular_price() is some(regular)
+        and (next.shown() == regular.cents
+          or (0 < next.shown() < regular.cents and next.shown() >= product.item.minimum))
+    }
+  }
+}
+
+// A price that she has just changed is only written over by a sale that's new since the last pass.
+pub spec fn leaves_her_edits(was: Ledger, plan: Ledger, catalog: Catalog) -> Bool {
+  every sku, product in catalog.products {
+    if was.tags.get(sku) is some(before)
+        and before.state.shown() != product.price.cents
+        and plan.tags.get(sku)?.planned is some(next) {
+      next is :on_sale(regular, sale)
+        and regular.cents == product.price.cents
+        and any promotion in plan.in_effect {
+          promotion.name == sale.run.name and not was.in_effect.has(promotion)
+        }
+    }
+  }
+}
+
+// Later passes leave it too, since it's held or sits out those sales, and stays so until she acts.
+pub spec fn remembers_her_edits(was: Ledger, plan: Ledger, catalog: Catalog) -> Bool {
+  every sku, product in catalog.products {
+    if was.tags.get(sku) is some(before) {
+      plan.tags.get(sku) is some(tag)
+        and if before.state.shown() == product.price.cents {
+          tag.remembers(before) and (tag.state is :held(_, _)) == (before.state is :held(_, _))
+        } else {
+          tag.state is :held(_, _) or tag.is_hers(product.price.cents, was.in_effect)
+        }
+    }
+  }
+}
+
+// With no sale running, each price goes back to the regular one, unless it's on hold.
+pub spec fn puts_prices_back(plan: Ledger, catalog: Catalog) -> Bool {
+  every sku, _ in catalog.products {
+    if plan.in_effect.is_empty() {
+      plan.tags.get(sku)?.target() is some(:regular(_) | :held(_, _))
+    }
+  }
+}
