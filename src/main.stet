@@ -7,7 +7,7 @@ import zone
 import ./overview
 import ./passes { Reply }
 import ./reports { Report }
-import ./shops { ShopError }
+import ./shops { Shop, ShopError }
 import ./tags { Answer }
 import ./watcher
 
@@ -33,6 +33,10 @@ data Selection {
 
 Options is cli.Cli { shop as "--shop FOLDER", command as "COMMAND" }
 Selection is cli.Cli { skus as "SKU" }
+
+// Files are only changed by `init`, by settling a save, and by saving a plan that `reprice` made.
+claim never uses files except [files.read, shops.set_up, Shop.open, Shop.settle, Shop.save]
+claim never uses Shop.save except [passes.reprice]
 
 const exit_failed: u8 = 1
 const exit_needs_attention: u8 = 3

@@ -117,19 +117,48 @@ fn Shop.holds(self, name: Str, expected_digest: Str) -> Bool {
 }
 
 fn Shop.record(edit self, save: Save?) {
-  claim if succeeds { io.Folder.save returned _ }
+  claim identical(@ledger, old @ledger) and @product_file == old @product_file
+  claim if succeeds {
+    identical(@recorded, Records { product_file: @product_file, ledger: @ledger, save })
+      and any io.Folder.save(_, name, contents) returned _ {
+        name == records_file and contents == json.encode(@recorded).bytes
+      }
+  }
 
   records = Records { product_file: @product_file, ledger: @ledger, save }
   @folder.save(records_file, json.encode(records))
   @recorded = records
 }
 
+// Whether the latest write of the ledger had this plan, and names the draft that was staged for it.
+spec fn is_on_record(plan: Ledger, catalog: Catalog) -> Bool {
+  last Shop.record(shop, noted) returned _
+    and identical(shop.ledger, plan)
+    and noted is some(save)
+    and save.before == digest(catalog.text)
+    and last io.Folder.stage(_, _, draft) returned _
+    and save.after == digest(draft)
+}
+
 // Saves the ledger and the prices that it has planned for this catalog, and returns the changes.
 // If she has saved since the catalog was read, her file stays and this fails with `being_edited`.
 pub fn Shop.save(edit self, catalog: Catalog) -> List<Change> {
+  // The draft is this catalog with the planned prices.
+  claim before io.Folder.stage(_, _, draft, at) {
+    at == draft_file and draft == catalog.with_prices((old @ledger).planned_prices()).bytes
+  }
+
   // No price is replaced until the ledger that remembers it is on the disk.
-  claim before io.Folder.swap { Shop.record returned _ }
-  claim before io.Folder.rename { Shop.record returned _ }
+  claim before io.Folder.swap { is_on_record(old @ledger, catalog) }
+  claim before io.Folder.rename { is_on_record(old @ledger, catalog) }
+
+  // A draft that's missing counts as published, so it has to exist before the save is noted.
+  claim before Shop.record(_, noted) { noted is none or io.Folder.stage returned _ }
+
+  // The whole ledger is saved, even if no price changes.
+  claim if succeeds {
+    @recorded.ledger == @ledger and @ledger.in_effect == (old @ledger).in_effect
+  }
 
   prices = @ledger.planned_prices()
   if prices.is_empty() {
@@ -155,6 +184,25 @@ pub type Settlement = no_save | landed(List<Change>) | undone
 
 // Ends the save that's under way, whether this run began it or one that crashed did.
 pub fn Shop.settle(edit self) -> Settlement {
+  // The ledger gets the verdict that the files gave, and only once those files are durable.
+  claim before Ledger.settle(_, has_landed) {
+    last Shop.resolve returned verdict and verdict == has_landed
+  }
+
+  claim before Shop.record {
+    (old @recorded).save is none
+      or (Ledger.settle returned _ and after Shop.resolve returned _ { io.Folder.sync returned _ })
+  }
+
+  claim before io.Folder.remove(_, name) {
+    name == draft_file and last Shop.record(_, noted) returned _ and noted is none
+  }
+
+  claim @ledger.in_effect == (old @ledger).in_effect
+  claim if succeeds and (old @recorded).save is not none {
+    identical(@recorded.ledger, @ledger) and @recorded.save is none
+  }
+
   var settlement = Settlement.no_save
   if @recorded.save is some(save) {
     has_landed = @resolve(save)
