@@ -253,6 +253,22 @@ test "prices come back if a power cut undid the exchange under an edit of hers" 
   })
 }
 
+test "a fault while her edit is being rescued doesn't keep the prices from coming back"
+    with scenarios {
+  in_winter_sale(() => {
+    go_to("21T00:00")
+    kill_after_exchange()
+    power_loss()
+    expect product_file() == products("80.00", "45.00")
+    write_file(".prices-back.draft", products("95"))
+    _ = simulate(() => run_command("apply"))
+    expect apply_at("25T00:00").stderr
+      == "prices-back: products.csv.rescued-1 is a version that you saved just as prices changed; copy what you need from it, and delete it\n"
+    expect product_file() == products()
+    expect read_file("products.csv.rescued-1") == products("95")
+  })
+}
+
 test "two commands at once act as if one ran after the other" with scenarios {
   with_shop(() => {
     go_to("10T12:00")

@@ -186,7 +186,7 @@ pub type Settlement = no_save | landed(List<Change>) | undone
 pub fn Shop.settle(edit self) -> Settlement {
   // The ledger gets the verdict that the files gave, and only once those files are durable.
   claim before Ledger.settle(_, has_landed) {
-    last Shop.resolve returned verdict and verdict == has_landed
+    last Shop.resolve returned verdict and verdict.has_landed == has_landed
   }
 
   claim before Shop.record {
@@ -194,6 +194,7 @@ pub fn Shop.settle(edit self) -> Settlement {
       or (Ledger.settle returned _ and after Shop.resolve returned _ { io.Folder.sync returned _ })
   }
 
+  claim before Shop.rescue_draft { last Shop.record(_, noted) returned _ and noted is not none }
   claim before io.Folder.remove(_, name) {
     name == draft_file and last Shop.record(_, noted) returned _ and noted is none
   }
@@ -205,10 +206,16 @@ pub fn Shop.settle(edit self) -> Settlement {
 
   var settlement = Settlement.no_save
   if @recorded.save is some(save) {
-    has_landed = @resolve(save)
+    verdict = @resolve(save)
     @folder.sync()
-    changes = @ledger.settle(has_landed)
-    settlement = if has_landed { :landed(changes) } else { :undone }
+    changes = @ledger.settle(verdict.has_landed)
+    settlement = if verdict.has_landed { :landed(changes) } else { :undone }
+    if verdict.is_draft_hers {
+      // Moving the draft destroys the evidence too, so the verdict goes first. The save stays
+      // noted, or the run after a crash would delete her version as a stray draft.
+      @record(save)
+      @rescue_draft()
+    }
   } else if not @folder.exists(draft_file) {
     return :no_save
   }
@@ -220,18 +227,28 @@ pub fn Shop.settle(edit self) -> Settlement {
   settlement
 }
 
-// Returns whether the save's prices reached the product file. If it displaced a version of hers,
-// that's put back, or else kept beside the one that she has saved since.
-fn Shop.resolve(self, save: Save) -> Bool {
-  // A disk that can't exchange names has the draft renamed instead.
-  if not @folder.exists(draft_file) or @holds(draft_file, save.before) { return true }
-  if @holds(draft_file, save.after) { return false }
+data Verdict {
+  has_landed: Bool,             // the save's prices reached the product file
+  is_draft_hers: Bool = false,  // the draft's name holds a version of hers, which has to be kept
+}
 
-  is_undone = @holds(@product_file, save.after) and @folder.swap(draft_file, @product_file)
-  if not @holds(draft_file, save.after) { @rescue_draft() }
+// If the save displaced a version of hers, that's put back, unless she has saved another since.
+fn Shop.resolve(self, save: Save) -> Verdict {
+  // A disk that can't exchange names has the draft renamed instead.
+  if not @folder.exists(draft_file) or @holds(draft_file, save.before) {
+    return Verdict { has_landed: true }
+  }
+
+  if @holds(draft_file, save.after) { return Verdict { has_landed: false } }
+
+  // With no prices planned, the verdict is on record already, and it's too late to undo the save.
+  is_undone = not @ledger.planned_prices().is_empty()
+    and @holds(@product_file, save.after)
+    and @folder.swap(draft_file, @product_file)
+  is_draft_hers = not @holds(draft_file, save.after)
 
   // A power cut can also undo the exchange, after she has edited the new file.
-  not is_undone and not @holds(@product_file, save.before)
+  Verdict { has_landed: not is_undone and not @holds(@product_file, save.before), is_draft_hers }
 }
 
 fn Shop.rescue_prefix(self) -> Text { "{@product_file}.rescued-" }
