@@ -2,7 +2,7 @@
 import ./money { Cents, Price }
 import ./products { Catalog, NewPrice }
 import ./promotions { Promotion }
-import ./tags { Answer, State, Tag }
+import ./tags { Answer, State, Tag, is_same_run }
 
 pub data Ledger {
   // By SKU. A tag outlives its row, which may be pasted back with a sale price still in it.
@@ -151,6 +151,11 @@ pub fn Ledger.observe(edit self, catalog: Catalog) -> List<Change> {
   }
 
   edits
+}
+
+// The running sales that leave alone a price that she has just changed.
+pub fn Ledger.sat_out_by_edits(self, running: [Promotion]) -> List<Promotion> {
+  running.filter(promotion => @in_effect.any(earlier => is_same_run(earlier, promotion)))
 }
 
 // Takes her answer about a product that has been observed, and returns false if it doesn't apply.

@@ -330,6 +330,22 @@ test "her price also stands through a sale that began without changing a price" 
   })
 }
 
+test "a sale that began since the last pass starts from her price, and isn't said to skip it"
+    with scenarios {
+  in_winter_sale(() => {
+    go_to("12T10:00")
+    write_file("products.csv", products("90", "45.00"))
+    expect run_command("apply") == printed([
+      "Your new regular prices (left out of Winter, until you `rejoin`):",
+      "  TEE: 90.00",
+      "Changed:",
+      "  TEE: 90.00 -> 63.00 (Flash until 2030-01-12 18:00)",
+    ])
+    expect apply_at("12T18:00").exit_code == 0
+    expect product_file() == products("90", "45.00")
+  })
+}
+
 test "keep can't make a running sale's price the regular one" with scenarios {
   in_winter_sale(() => {
     expect run_command("keep TEE COAT") == CommandResult {

@@ -122,7 +122,8 @@ fn reprice(
   catalog = shop.catalog()
   now = Clock.now()
   running = running_at(schedule, now)
-  report.add_edits(shop.ledger.observe(catalog), running)
+  edits = shop.ledger.observe(catalog)
+  report.add_edits(edits, shop.ledger.sat_out_by_edits(running))
   if reply.take() is some(given) { take_reply(edit shop, catalog, given, edit report) }
   shop.ledger.plan(catalog, running)
   report.add_changes(shop.save(catalog), now)

@@ -74,15 +74,17 @@ pub fn Report.add_settlement(edit self, settlement: Settlement, now: Moment) {
   }
 }
 
-// An edit that's held is reported by `add_holds` instead.
-pub fn Report.add_edits(edit self, edits: [Change], running: [Promotion]) {
+// An edit that's held is reported by `add_holds` instead. `sat_out` is the running sales that
+// leave these prices alone.
+pub fn Report.add_edits(edit self, edits: [Change], sat_out: [Promotion]) {
   heading = "Your new regular prices"
+  names = Set.of(sat_out.map(promotion => promotion.name)).keys().join(" and ")
   accepted = edits.filter(change => change.after is :regular(_))
   @add_list(
-    if running.is_empty() {
+    if sat_out.is_empty() {
       heading
     } else {
-      "{heading} (left out of sales that had already begun, until you `rejoin`)"
+      "{heading} (left out of {names}, until you `rejoin`)"
     },
     accepted.map(change => "{change.sku}: {amount(change.after.shown())}"),
   )

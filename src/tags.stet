@@ -56,8 +56,15 @@ pub fn Tag.new_held(found: Price, likely_regular: Price?) -> Tag {
 
 fn run_of(promotion: Promotion) -> Run { Run { name: promotion.name, ends: promotion.ends } }
 
+fn Run.includes(self, promotion: Promotion) -> Bool {
+  @name == promotion.name and promotion.starts < @ends
+}
+
+// Whether these are one run of a promotion, which she may have changed in between.
+pub fn is_same_run(earlier: Promotion, later: Promotion) -> Bool { run_of(earlier).includes(later) }
+
 pub fn Tag.is_sitting_out(self, promotion: Promotion) -> Bool {
-  @sits_out.any(run => run.name == promotion.name and promotion.starts < run.ends)
+  @sits_out.any(run => run.includes(promotion))
 }
 
 // Whether this price is the regular one, and none of these promotions may discount it.
