@@ -34,6 +34,17 @@ pub fn running_at(schedule: [Promotion], now: Moment) -> List<Promotion> {
 
 // The next time that a promotion starts or ends.
 pub fn next_change(schedule: [Promotion], now: Moment) -> Moment? {
+  claim if result is some(next) { next > now }
+
+  // Waiting until then misses no start and no end.
+  claim every promotion in schedule {
+    if promotion.starts < promotion.ends and now < promotion.ends {
+      result is some(next)
+        and next <= promotion.ends
+        and (promotion.starts <= now or next <= promotion.starts)
+    }
+  }
+
   schedule
     .filter(promotion => promotion.ends > now)
     .map(promotion => if promotion.starts > now { promotion.starts } else { promotion.ends })

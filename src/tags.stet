@@ -67,10 +67,13 @@ pub fn Tag.is_sitting_out(self, promotion: Promotion) -> Bool {
   @sits_out.any(run => run.includes(promotion))
 }
 
-// Whether this price is the regular one, and none of these promotions may discount it.
+// Whether this price is the regular one, and sits out these promotions and no others. One that
+// she goes on to change is still the same, unless it gets another name or later dates.
 pub spec fn Tag.is_hers(self, cents: Cents, in_effect: [Promotion]) -> Bool {
-  @state is :regular(price) and price.cents == cents and every promotion in in_effect {
-    if promotion.starts < promotion.ends { @is_sitting_out(promotion) }
+  @state is :regular(price) and price.cents == cents and every promotion: Promotion {
+    @is_sitting_out(promotion) == any earlier in in_effect {
+      earlier.name == promotion.name and promotion.starts < earlier.ends
+    }
   }
 }
 
