@@ -124,6 +124,23 @@ test "a broken product file is left alone, and the overdue prices are listed" wi
   })
 }
 
+test "a flawed row is reported at its sale's end, and comes back once it's mended" with scenarios {
+  in_winter_sale(() => {
+    twin = "TEE,tops,L,80.00,\n"
+    write_file("products.csv", product_file() + twin)
+    expect apply_at("21T00:00").stderr.lines() == [
+      "prices-back: products.csv: row 2 (TEE) shares its SKU with another row, so it's left alone",
+      "prices-back: products.csv: row 5 (TEE) shares its SKU with another row, so it's left alone",
+    ]
+    expect product_file() == products("80.00") + twin
+
+    renamed = twin.replace("TEE", "TEE-L")
+    write_file("products.csv", products("80.00") + renamed)
+    expect run_command("apply").stderr.starts_with("prices-back: TEE-L: 80.00 looks like a sale")
+    expect product_file() == products() + renamed
+  })
+}
+
 test "a second init can't take sale prices for regular ones" with scenarios {
   in_winter_sale(() => {
     expect run_command("init")
@@ -219,6 +236,47 @@ test "a price that she saves at any point while a sale is ending is kept" with s
     expect outcome.exit_code == 0
     expect run_command("apply").exit_code == 0
     expect product_file() == if saved is none { products() } else { products("75") }
+  })
+}
+
+test "a price that she saves at any point while a sale is starting is kept" with scenarios {
+  with_shop(() => {
+    go_to("10T00:00")
+    operation = each(1..=last_operation)
+    (outcome, saved) = sim.pause_at_file_operation(
+      operation,
+      1m,
+      () => run_command("apply"),
+      _ => write_file("products.csv", product_file().replace("80.00", "75").replace("100", "75")),
+    )
+    if operation == last_operation { expect saved is none }
+    expect outcome.exit_code == 0
+    expect apply_at("21T00:00").exit_code == 0
+    expect product_file() == if saved is none { products() } else { products("75") }
+  })
+}
+
+test "a save of hers that was displaced is put back, whatever fails meanwhile" with scenarios {
+  in_winter_sale(() => {
+    go_to("21T00:00")
+    kill_after_exchange()
+    write_file(".prices-back.draft", products("75", "45.00"))
+    _ = simulate(() => run_command("apply"))
+    expect apply_at("25T00:00").exit_code == 0
+    expect product_file() == products("75")
+  })
+}
+
+test "a second rescued version doesn't replace the first" with scenarios {
+  in_winter_sale(() => {
+    write_file("products.csv.rescued-1", "earlier")
+    go_to("21T00:00")
+    kill_after_exchange()
+    write_file(".prices-back.draft", products("75", "45.00"))
+    write_file("products.csv", products("100", "48"))
+    expect run_command("apply").stderr.lines().size == 2
+    expect read_file("products.csv.rescued-1") == "earlier"
+    expect read_file("products.csv.rescued-2") == products("75", "45.00")
   })
 }
 

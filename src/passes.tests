@@ -286,3 +286,26 @@ test "any run of edits, answers, days and power cuts matches a plain model" (
     windows.push(rows)
   }
 }
+
+test "a pass waits five seconds for her editor to close the file" {
+  on_sale = spelled(Map.of_pairs([(Sku.vest, 8000)]))
+  regular = spelled(Map.of_pairs([(Sku.vest, 10_000)]))
+  Fs.write_file("shop/products.csv", regular)
+  _ = set_up("shop", "products.csv")
+  _ = tasks.sleep(24h)
+
+  (open_for, is_in_time) = each((4500ms, true), (5500ms, false))
+  (_, has_applied) = tasks.all(
+    () => {
+      _editor = io.open_to_write("shop/products.csv")
+      _ = tasks.sleep(open_for)
+    },
+    () => {
+      _ = tasks.sleep(1ms)
+      _ = perform(:apply) catch ShopError.being_edited(_) { return false }
+      true
+    },
+  )
+  expect has_applied == is_in_time
+  expect io.read_text("shop/products.csv") == if is_in_time { on_sale } else { regular }
+}

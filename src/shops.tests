@@ -54,3 +54,31 @@ test "a missing or damaged ledger is never started afresh" {
   expect apply(is_on_sale: true) fails ShopError.damaged_ledger(_)
   expect set_up("shop", "products.csv") fails ShopError.already_set_up
 }
+
+test "a ledger that contradicts itself changes no price" {
+  _ = set_up("shop", "products.csv")
+  apply(is_on_sale: true)
+  (sound, damaged) = each(
+    (`"sale_prices":[8000]`, `"sale_prices":[8000,10000]`),
+    (`"sale_prices":[8000]`, `"sale_prices":[]`),
+    (`"sale_prices":`, `"planned":{"regular":{"cents":1,"text":"0.01"}},"sale_prices":`),
+  )
+  ledger = io.read_text("shop/.prices-back/ledger.json").replace(`"planned":null,`, "")
+  expect ledger.contains(sound)
+  io.save("shop/.prices-back/ledger.json", ledger.replace(sound, damaged))
+  expect apply(is_on_sale: false) fails ShopError.damaged_ledger(_)
+  expect io.read_text("shop/products.csv") == discounted
+}
+
+test "no price is changed while another program has the file open for writing" {
+  _ = set_up("shop", "products.csv")
+  var shop = Shop.open("shop")
+  catalog = shop.catalog()
+  shop.ledger.plan(catalog, [sale("Winter", :percent(2000))])
+
+  editor = io.open_to_write("shop/products.csv")
+  expect shop.catalog() fails ShopError.being_edited(_)
+  expect shop.save(catalog) fails ShopError.being_edited(_)
+  editor.add("B,hats,S,9\n")
+  expect io.read_text("shop/products.csv") == "{regular}B,hats,S,9\n"
+}
