@@ -32,6 +32,15 @@ test "sorting the rows and respelling the prices aren't edits" {
   expect desk.text == "{header}B,hats,S,50.00\nA,tops,M,100.00\n"
 }
 
+test "a regular price comes back as she last spelled it" {
+  var desk = Desk { text: "{header}A,tops,M,100.00\n" }
+  desk.apply([])
+  desk.text = "{header}A,tops,M,$100\n"
+  desk.apply([winter()])
+  desk.apply([])
+  expect desk.text == "{header}A,tops,M,$100\n"
+}
+
 test "a new product joins the sale, but a copied or renamed row isn't discounted twice" {
   var desk = in_winter()
   original = each("", "A,tops,M,80.00\n")
@@ -84,6 +93,13 @@ test "no regular price is guessed for a row that could be a copy of either of tw
   desk.text += "C,tops,M,80.00\n"
   desk.apply([winter()])
   expect desk.state("C") == :held(none, price(8000))
+
+  // That still goes once B has moved on, since the next row could be a copy of C.
+  desk.text = "{header}A,tops,M,80.00\nB,tops,M,95\nC,tops,M,80.00\n"
+  desk.apply([winter()])
+  desk.text += "D,tops,M,80.00\n"
+  desk.apply([winter()])
+  expect desk.state("D") == :held(none, price(8000))
 }
 
 test "a row that's cut during a sale and pasted back afterward gets its price back" {

@@ -82,6 +82,15 @@ test "a late start lists what should have come back, and leaves her price" with 
   })
 }
 
+test "a price is late once its sale has been over for more than a minute" with scenarios {
+  in_winter_sale(() => {
+    go_to("21T00:00")
+    (delay, heading) = each((59s, "Changed:"), (61s, "Changed late, after their sale had ended:"))
+    wait(delay)
+    expect run_command("apply").stdout.lines()[0] == heading
+  })
+}
+
 test "a sale ends on time though the schedule is broken or gone" with scenarios {
   in_winter_sale(() => {
     if each(true, false) {

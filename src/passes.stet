@@ -83,6 +83,7 @@ fn reprice(
   edit report: Report,
 ) -> Moment? {
   claim if succeeds { Shop.save returned _ }
+  claim take_reply never called or reply is none
 
   // The plan is for the file that was just read, and each of its rows gets the price that the
   // running promotions call for.

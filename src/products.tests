@@ -7,6 +7,12 @@ test "columns are found however their headings are typed" {
   expect catalog.flawed.is_empty() and catalog.has_minimums
 }
 
+test "the minimum is found under each of its headings" {
+  heading = each("min_price", "Min-Price", "minimum_price", "Minimum")
+  catalog = Catalog.read("sku,category,size,price,{heading}\nA,tops,M,20,7\n")
+  expect catalog.products.get("A")?.item == top(700)
+}
+
 test "only the price cells change" {
   before = "\u{feff}sku,name,category,size,price\r\n\r\nA,\"Tee,\n\"\"red\"\"\",tops,M,\"$20\"\r\n,,,,\r\nB,=1+1,tops,S,9.5"
   changed = Catalog.read(before)

@@ -87,6 +87,17 @@ pub fn Shop.open(path: Path) -> Shop {
 
 // Reads a file, unless it may be half written.
 fn read_whole(folder: io.Folder, name: Str) -> List<u8> {
+  // The file was the same before and after the read, and nobody was seen writing it.
+  claim before io.Folder.read { io.Folder.stat returned _ }
+  claim if succeeds {
+    (after io.Folder.read returned _ {
+      io.Folder.stat returned _ and io.Folder.is_open_for_writing returned _
+    })
+      and (every io.Folder.is_open_for_writing returned is_open { is_open != true })
+      and last io.Folder.stat returned latest
+      and every io.Folder.stat returned earlier { earlier == latest }
+  }
+
   stat = folder.stat(name)
   contents = folder.read(name) catch io.Error { reason: :changed, .. } {
     fail ShopError.being_edited(name)
@@ -151,6 +162,13 @@ pub fn Shop.save(edit self, catalog: Catalog) -> List<Change> {
   // No price is replaced until the ledger that remembers it is on the disk.
   claim before io.Folder.swap { is_on_record(old @ledger, catalog) }
   claim before io.Folder.rename { is_on_record(old @ledger, catalog) }
+
+  // Her file is checked once more after that, since a rename can't be undone.
+  claim before Shop.publish_draft {
+    last Shop.holds(_, name, expected) returned true
+      and name == old @product_file
+      and expected == digest(catalog.text)
+  }
 
   // A draft that's missing counts as published, so it has to exist before the save is noted.
   claim before Shop.record(_, noted) { noted is none or io.Folder.stage returned _ }

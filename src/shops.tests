@@ -82,3 +82,27 @@ test "no price is changed while another program has the file open for writing" {
   editor.add("B,hats,S,9\n")
   expect io.read_text("shop/products.csv") == "{regular}B,hats,S,9\n"
 }
+
+test "a save of hers since the file was read is kept, even if the disk can't exchange names" {
+  Fs.supports_swaps = each(true, false)
+  _ = set_up("shop", "products.csv")
+  var shop = Shop.open("shop")
+  catalog = shop.catalog()
+  shop.ledger.plan(catalog, [sale("Winter", :percent(2000))])
+  io.save("shop/products.csv", regular.replace("100", "95"))
+  expect shop.save(catalog) fails ShopError.being_edited(_)
+  expect io.read_text("shop/products.csv") == regular.replace("100", "95")
+}
+
+test "a save isn't undone once the ledger says that it landed" {
+  _ = set_up("shop", "products.csv")
+  apply(is_on_sale: true)
+
+  // This is how a crash just before a rescue leaves things.
+  var shop = Shop.open("shop")
+  shop.record(Save { before: digest(regular), after: digest(discounted) })
+  io.save("shop/.prices-back.draft", "hers")
+  _ = shop.settle()
+  expect io.read_text("shop/products.csv") == discounted
+  expect io.read_text("shop/products.csv.rescued-1") == "hers"
+}
