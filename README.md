@@ -36,18 +36,37 @@ Your regular prices are kept in `.prices-back/`, so back up and restore the whol
 
 ## Editing during a sale
 
-A price that you type is the product's new regular price. It stands through the sales that had begun, and later ones start from it. `prices-back rejoin SKU` has the running sales discount it too.
+A price that you type is the product's new regular price. It stands through the sales that the program had already started, and later ones start from it. That includes one whose start time has come since `apply` or `run` last looked. `prices-back rejoin SKU` has the running sales discount it too.
 
 If the price that you save looks like a sale price, as after you copy a discounted row or save a window that was open since the sale, it's put **on hold**: neither changed nor discounted. Answer with `prices-back keep SKU` if it's yours, or `prices-back restore SKU` if it's left over, or type another price. All three commands take `--all`.
 
 ## What's proved, and what's tested
 
-Proved, for one product's price, given its row and its record:
+A *pass* is one look at the shop, by `apply`, `run` or an answer of yours. It plans a price for each usable row, and saves the plan.
 
-- Its regular price is never one of its remembered sale prices. Each sale price is remembered when it's planned, and seeing one in the file never changes the regular price, unless you answer `keep`.
-- A sale price is one promotion's discount on the regular price, raised to your minimum, and no eligible promotion gives a lower one. It's above zero and below the regular price. With no promotion running, the regular price is the one called for, unless the product is on hold.
-- After you change a price, it's still the one called for whichever of the sales that had begun then end.
+**Proved of every pass's plan,** given the rows, promotions and ledger as they were read (src/rules.stet, and `reprice` in src/passes.stet):
 
-It's also proved that a save replaces the product file only after a write of the ledger has succeeded.
+- A product's regular price is never one of its remembered sale prices, and each sale price is remembered when it's planned.
+- Unless you answer `keep`, a regular price only changes to the price in its row, and never to one that looks like a sale price. That's one of its own, one that another product is on sale at, or for a new row, one that a vanished row ever had.
+- Each row gets the lowest price that any one running promotion gives on its regular price, among those that cover it and that it doesn't sit out. A sale price is above zero, below the regular price and not under your minimum. A price on hold is left alone.
+- With no sale running, each price that isn't on hold is planned at the regular one.
+- In a pass with no answer, a price that you've changed is either held or becomes the regular one. It then sits out just the sales that were in effect at the pass before, so their ending can't change it. A sale that has begun since does discount it.
+- An answer only reaches the products that you name. `keep` and `restore` only apply to a price on hold, and a kept price sits out the same sales as a typed one.
 
-Only tested: reading and rewriting the files, matching categories and sizes, that an edited product joins later sales, pairing rows with their records, spotting copied rows, the reports, `run`'s timing, and recovery. The tests simulate kills, power cuts and disk errors during a save, and an edit of yours at each of its file operations. The scripts in test/ try real kills and 100,000 products.
+**Proved of the order of a save** (src/shops.stet):
+
+- The draft is made from the file that was read and that plan. It replaces the product file only after the ledger has been written with the same plan, and the product file has been checked once more.
+- A save that succeeds has recorded the whole ledger, even if no price changed.
+- The folder is synced before the ledger says whether a save landed, and the ledger says so before the draft is removed or rescued.
+- Nothing but `init`, taking the lock, saving and settling can change a file.
+
+The proofs don't rule out a panic, and say nothing of what a disk keeps in a crash.
+
+**Checked at run time:** a ledger is refused if it has a regular price among that product's sale prices, shows a sale price that it doesn't remember, or has planned prices and no save.
+
+**Only tested:** reading the files, writing the prices into the right cells, matching categories and sizes, that the ledger reads back, the regular price that's suggested for a copied row, the reports, `run`'s timing, and recovery, including working out whether an interrupted save landed. So it's only tested that the rules carry over from one pass to the next. src/passes.tests compares runs of passes with a plain model, through edits, copied and deleted rows, answers, weeks of sales and power cuts. Other tests simulate kills, power cuts and disk errors during a save or a recovery, and an edit of yours at each file operation. The scripts in test/ try real kills and 100,000 products.
+
+**Two limits:**
+
+- A sale price that you paste into another row after the sale can't be recognized if the row that it came from is still there and no longer shows it. It's taken as regular.
+- Changed and late prices are listed once, after the save is settled. A kill or a disk error just then loses the list, though the prices are right.
