@@ -50,7 +50,7 @@ A *pass* is one look at the shop, by `apply`, `run` or an answer of yours. It pl
 - Unless you answer `keep`, a regular price only changes to the price in its row, and never to one that looks like a sale price. That's one of its own, one that another product is on sale at, or for a new row, one that a vanished row ever had.
 - Each row gets the lowest price that any one running promotion gives on its regular price, among those that cover it and that it doesn't sit out. A sale price is above zero, below the regular price and not under your minimum. A price on hold is left alone.
 - With no sale running, each price that isn't on hold is planned at the regular one.
-- In a pass with no answer, a price that you've changed is either held or becomes the regular one. It then sits out just the sales that were in effect at the pass before, so their ending can't change it. A sale that has begun since does discount it.
+- In a pass with no answer, a price that you've changed is either held or becomes the regular one. As the regular one, it sits out just the sales that were in effect at the pass before, so their ending can't change it. A sale that has begun since may discount it.
 - An answer only reaches the products that you name. `keep` and `restore` only apply to a price on hold, and a kept price sits out the same sales as a typed one.
 
 **Proved of the order of a save** (src/shops.stet):
@@ -68,5 +68,5 @@ The proofs don't rule out a panic, and say nothing of what a disk keeps in a cra
 
 **Two limits:**
 
-- A sale price that you paste into another row after the sale can't be recognized if the row that it came from is still there and no longer shows it. It's taken as regular.
+- A sale price that you paste into another product's row can pass for a regular one, if its sale is over and the row that it came from no longer shows it.
 - Changed and late prices are listed once, after the save is settled. A kill or a disk error just then loses the list, though the prices are right.

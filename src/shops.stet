@@ -163,7 +163,7 @@ pub fn Shop.save(edit self, catalog: Catalog) -> List<Change> {
   claim before io.Folder.swap { is_on_record(old @ledger, catalog) }
   claim before io.Folder.rename { is_on_record(old @ledger, catalog) }
 
-  // Her file is checked once more after that, since a rename can't be undone.
+  // Her file is checked once more, since a rename can't be undone.
   claim before Shop.publish_draft {
     last Shop.holds(_, name, expected) returned true
       and name == old @product_file
