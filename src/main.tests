@@ -150,6 +150,31 @@ test "a flawed row is reported at its sale's end, and comes back once it's mende
   })
 }
 
+test "a row that's copied in one sale and pasted in the next isn't discounted twice"
+    with scenarios {
+  in_winter_sale(() => {
+    copied = "TEE-2,tops,M,80.00,\n"
+    expect apply_at("12T09:00").exit_code == 0
+    write_file("products.csv", product_file() + copied)
+    asked = run_command("apply")
+    expect product_file() == products("70.00", "45.00") + copied
+    expect asked.stderr
+      == "prices-back: TEE-2: 80.00 looks like a sale price, so it's on hold; use `keep` if it's yours, or type the regular price\n"
+
+    // It may be a new product after all, so another's regular price mustn't replace its own.
+    expect run_command("restore --all") == asked
+  })
+}
+
+test "a copied row that only gets its SKU after the sale is held" with scenarios {
+  in_winter_sale(() => {
+    write_file("products.csv", product_file() + ",tops,L,80.00,\n")
+    expect apply_at("21T00:00").exit_code == 3
+    write_file("products.csv", products() + "TEE-L,tops,L,80.00,\n")
+    expect run_command("apply").stderr.starts_with("prices-back: TEE-L: 80.00 looks like a sale")
+  })
+}
+
 test "a second init can't take sale prices for regular ones" with scenarios {
   in_winter_sale(() => {
     expect run_command("init")
