@@ -114,6 +114,11 @@ fn reprice(
   }
 
   claim before Shop.save(saved, catalog) {
+    (old reply)?.answer == :keep
+      or rules.trusts_no_copied_row((old shop).ledger, saved.ledger, catalog)
+  }
+
+  claim before Shop.save(saved, catalog) {
     if old reply is none {
       rules.leaves_her_edits((old shop).ledger, saved.ledger, catalog)
         and rules.remembers_her_edits((old shop).ledger, saved.ledger, catalog)

@@ -30,6 +30,16 @@ pub spec fn takes_no_sale_price_as_regular(was: Ledger, plan: Ledger, catalog: C
   }
 }
 
+// A new row may be a copy of any row, made at any time, so no sale price is its regular one.
+pub spec fn trusts_no_copied_row(was: Ledger, plan: Ledger, catalog: Catalog) -> Bool {
+  every sku, product in catalog.products {
+    found = product.price.cents
+    if not was.tags.has(sku) and any _, source in was.tags { source.sale_prices.has(found) } {
+      plan.tags.get(sku)?.target().regular_price()?.cents != found
+    }
+  }
+}
+
 // What's written is the regular price, or a lower one that's above zero and not under her minimum.
 pub spec fn writes_no_harmful_price(plan: Ledger, catalog: Catalog) -> Bool {
   every sku, product in catalog.products {
