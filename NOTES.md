@@ -3,7 +3,7 @@
 ## Open questions
 - **What does a price that she types during a sale mean?** The spec calls it a "new instruction". Here it's the new regular price, and it stands: the product sits out the promotions that were in effect at the last pass, and joins later ones. That includes one that has begun since, as the file she edited didn't show it, and she may have typed the price before it began. Discounting it at once would turn a sale price that she had only adjusted into a double discount. `rejoin` asks for that discount.
 - **What if the price that she saves is one of the program's sale prices?** She may have typed it, or saved a window that was opened during the sale, or copied a row. The file can't say which, and either guess could break a rule below. So the price is held as it is, with no discount, until she answers with `keep` or `restore`, or types another.
-- **Should a price that was ever any product's sale price be held for good?** Here it isn't, since in time most new prices would be. So rule 1 has a limit, which README.md gives: a sale price that's pasted into another row after the sale can pass for a regular one.
+- **Should a price that was ever any product's sale price be held for good?** Here it is in a new row, which is often a copy. The cost is that a new product at such a price needs `keep`, and `rejoin` too if it's to join a running sale. In a row that's already known it isn't, since in time most of her edits would be held. So rule 1 has a limit, which README.md gives: an earlier sale price that's pasted over another product's price counts as typed.
 - **Is the minimum price per product, and does it rule a promotion out?** Here it's a column of the product file, and a promotion that would go below it stops at it.
 
 ## Rules that must always hold
@@ -22,7 +22,7 @@
 - A product sits out a promotion by name. Changing its discount or its end doesn't bring the product back in, but renaming it does, and so does reusing the name for later dates.
 - Saving a window that was opened before a sale counts as typing the regular prices, so those products leave the sale until `rejoin --all`.
 - Retyping the price that's already shown can't be seen, so it isn't an edit. To make a sale price permanent, she types it after the sale and answers `keep`.
-- A changed price is held if it was ever planned as that product's sale price, or is another product's sale price now and isn't its own regular price. A deleted row's sale price counts while that sale is in effect. A new row's price is also held if it was ever the sale price of a row that has gone. Any other new row joins the running sales.
+- A changed price is held if it was ever planned as that product's sale price, or is another product's sale price now and isn't its own regular price. A deleted row's sale price counts while that sale is in effect. A new row's price is also held if it was ever any product's sale price, though `restore` is only offered if that product's row still shows it or has gone. Any other new row joins the running sales.
 - A row with no SKU, a repeated SKU, extra cells or an unreadable price is reported and left alone, even when its sale ends. One with an unreadable minimum goes to its regular price.
 - A price is called late if it changes more than a minute after its sale ended.
 - A deleted row is remembered, and gets the right price if it's pasted back.

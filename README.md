@@ -47,7 +47,7 @@ A *pass* is one look at the shop, by `apply`, `run` or an answer of yours. It pl
 **Proved of every pass's plan,** given the rows, promotions and ledger as they were read (src/rules.stet, and `reprice` in src/passes.stet):
 
 - A product's regular price is never one of its remembered sale prices, and each sale price is remembered when it's planned.
-- Unless you answer `keep`, a regular price only changes to the price in its row, and never to one that looks like a sale price. That's one of its own, one that another product is on sale at, or for a new row, one that a vanished row ever had.
+- Unless you answer `keep`, a regular price only changes to the price in its row, and never to one that looks like a sale price. That's one of its own, one that another product is on sale at, or for a new row, one that any product ever had.
 - Each row gets the lowest price that any one running promotion gives on its regular price, among those that cover it and that it doesn't sit out. A sale price is above zero, below the regular price and not under your minimum. A price on hold is left alone.
 - With no sale running, each price that isn't on hold is planned at the regular one.
 - In a pass with no answer, a price that you've changed is either held or becomes the regular one. As the regular one, it sits out just the sales that were in effect at the pass before, so their ending can't change it. A sale that has begun since may discount it.
@@ -68,5 +68,5 @@ The proofs don't rule out a panic, and say nothing of what a disk keeps in a cra
 
 **Two limits:**
 
-- A sale price that you paste into another product's row can pass for a regular one, if its sale is over and the row that it came from no longer shows it.
+- A sale price that you paste over the price of another product, which the program already knows, counts as one that you typed, if the row that it came from had moved on to another price by the pass before. That can be so while its sale is still running.
 - Changed and late prices are listed once, after the save is settled. A kill or a disk error just then loses the list, though the prices are right.

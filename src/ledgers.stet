@@ -52,8 +52,21 @@ spec fn is_visible(tag: Tag, found: Cents?, in_effect: [Promotion], cents: Cents
 }
 
 // Whether this was ever the sale price of a row that has gone.
-pub spec fn Ledger.once_showed(self, catalog: Catalog, cents: Cents) -> Bool {
+spec fn Ledger.vanished_with(self, catalog: Catalog, cents: Cents) -> Bool {
   any sku, tag in @tags { not catalog.products.has(sku) and tag.sale_prices.has(cents) }
+}
+
+// Whether this was ever any product's sale price.
+pub spec fn Ledger.once_showed(self, cents: Cents) -> Bool {
+  any _, tag in @tags { tag.sale_prices.has(cents) }
+}
+
+fn Ledger.past_sale_prices(self) -> Set<Cents> {
+  claim every cents: Cents { result.has(cents) == @once_showed(cents) }
+
+  var prices = Set<Cents>()
+  for _, tag in @tags { prices.extend(tag.sale_prices) }
+  prices
 }
 
 fn Ledger.visible_sale_prices(self, catalog: Catalog) -> Suspects {
@@ -79,7 +92,7 @@ fn Ledger.visible_sale_prices(self, catalog: Catalog) -> Suspects {
 fn Ledger.with_vanished_sale_prices(self, visible: Suspects, catalog: Catalog) -> Suspects {
   claim every cents: Cents {
     result.regular_prices.has(cents)
-      == (visible.regular_prices.has(cents) or @once_showed(catalog, cents))
+      == (visible.regular_prices.has(cents) or @vanished_with(catalog, cents))
   }
 
   var suspects = copy visible
@@ -121,11 +134,8 @@ pub fn Ledger.observe(edit self, catalog: Catalog) -> List<Change> {
   // A new row is held if it looks like a copy, and otherwise it's free to join the sales.
   claim every sku, product in catalog.products {
     if not (old @tags).has(sku) {
-      found = product.price.cents
-      looks_copied =
-        (old self).shows_on_sale(catalog, found) or (old self).once_showed(catalog, found)
       @tags.get(sku) is some(tag)
-        and if looks_copied {
+        and if (old self).once_showed(product.price.cents) {
           tag.state is :held(_, _)
         } else {
           tag.state == :regular(product.price) and tag.sits_out.is_empty()
@@ -135,6 +145,7 @@ pub fn Ledger.observe(edit self, catalog: Catalog) -> List<Change> {
 
   visible = @visible_sale_prices(catalog)
   inherited = @with_vanished_sale_prices(visible, catalog)
+  past = @past_sale_prices()
 
   var edits = List<Change>()
   for sku, product in catalog.products {
@@ -145,6 +156,9 @@ pub fn Ledger.observe(edit self, catalog: Catalog) -> List<Change> {
       if before.shown() != found.cents { edits.push(Change { sku, before, after: tag.state }) }
     } else if inherited.regular_prices.get(found.cents) is some(likely_regular) {
       @tags[sku] = Tag.new_held(found, likely_regular)
+    } else if past.has(found.cents) {
+      // It may be an old copy or a coincidence, so another's regular price isn't suggested.
+      @tags[sku] = Tag.new_held(found, none)
     } else {
       @tags[sku] = Tag(found)
     }

@@ -112,9 +112,11 @@ fn Model.take_in_edits(edit self) {
   for sku, found in before.rows {
     sources = before.sources(found, is_new_row: not before.memories.has(sku))
     var memory = copy before.memories.get(sku) else Memory { regular: found, shown: found }
-    if not before.memories.has(sku) and sources.first() is some(source) {
-      is_known = source.regular != found and sources.all(other => other.regular == source.regular)
-      (memory.regular, memory.is_held) = (if is_known { source.regular } else { none }, true)
+    was_a_sale_price = before.memories.any((_, other) => other.sale_prices.has(found))
+    if not before.memories.has(sku) and was_a_sale_price {
+      likely = sources.first()?.regular
+      is_known = likely != found and sources.all(other => other.regular == likely)
+      (memory.regular, memory.is_held) = (if is_known { likely } else { none }, true)
     } else if found != memory.shown {
       (memory.shown, memory.sale) = (found, none)
       memory.is_held =

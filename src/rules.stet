@@ -25,7 +25,7 @@ pub spec fn takes_no_sale_price_as_regular(was: Ledger, plan: Ledger, catalog: C
           and not before.sale_prices.has(found)
           and not was.shows_on_sale(catalog, found))
     } else {
-      (regular == found) != (was.shows_on_sale(catalog, found) or was.once_showed(catalog, found))
+      (regular == found) != was.once_showed(found)
     }
   }
 }
