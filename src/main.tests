@@ -438,6 +438,19 @@ test "a sale that began since the last pass starts from her price, and isn't sai
   })
 }
 
+test "her price joins a later sale that has a running one's name" with scenarios {
+  in_winter_sale(() => {
+    write_file("promotions.csv", schedule.replace("Flash", "Winter"))
+    (typed, command, discounted) = each(("90", "apply", "63.00"), ("45.00", "keep TEE", "31.50"))
+    write_file("products.csv", products(typed, "45.00"))
+    expect run_command(command).exit_code == 0
+    expect apply_at("12T09:00").exit_code == 0
+    expect product_file() == products(discounted, "45.00")
+    expect apply_at("12T18:00").exit_code == 0
+    expect product_file() == products(typed, "45.00")
+  })
+}
+
 test "keep can't make a running sale's price the regular one" with scenarios {
   in_winter_sale(() => {
     expect run_command("keep TEE COAT") == CommandResult {
