@@ -125,6 +125,13 @@ fn reprice(
     }
   }
 
+  claim before Shop.save(saved, catalog) {
+    if old reply is none {
+      last Clock.now returned now
+        and rules.joins_later_sales((old shop).ledger, saved.ledger, catalog, now)
+    }
+  }
+
   catalog = shop.catalog()
   now = Clock.now()
   running = running_at(schedule, now)

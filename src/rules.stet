@@ -80,6 +80,23 @@ pub spec fn remembers_her_edits(was: Ledger, plan: Ledger, catalog: Catalog) -> 
   }
 }
 
+// Her edit doesn't cost a product any sale that's still to come, whatever that's called.
+pub spec fn joins_later_sales(was: Ledger, plan: Ledger, catalog: Catalog, now: Moment) -> Bool {
+  every sku, product in catalog.products {
+    if was.tags.get(sku) is some(before)
+        and before.state.shown() != product.price.cents
+        and plan.tags.get(sku) is some(tag)
+        and tag.state is not :held(_, _) {
+      every promotion: Promotion {
+        // If the clock has been set back, a sale that has already begun may start after `now`.
+        if tag.is_sitting_out(promotion) {
+          any begun in was.in_effect { promotion.starts <= max(now, begun.starts) }
+        }
+      }
+    }
+  }
+}
+
 // With no sale running, each price goes back to the regular one, unless it's on hold.
 pub spec fn puts_prices_back(plan: Ledger, catalog: Catalog) -> Bool {
   every sku, _ in catalog.products {
