@@ -19,7 +19,7 @@
 - If promotions tie, the one that's listed first is named. One that would bring a price to zero or less is passed over, unless the product has a minimum.
 - Categories, sizes and headings match in any case. SKUs match exactly, apart from spaces around them.
 - A time that the clocks skip is moved later by the jump, and one that they repeat means its first occurrence.
-- A product sits out a promotion by name. Changing its discount or its end doesn't bring the product back in, but renaming it does, and so does reusing the name for later dates.
+- A product sits out a promotion by name. Changing its discount or its end doesn't bring the product back in, but renaming it does. It also sits out any other row of that name that began before that promotion's end, and by the time that her edit was seen, but none that begins later.
 - Saving a window that was opened before a sale counts as typing the regular prices, so those products leave the sale until `rejoin --all`.
 - Retyping the price that's already shown can't be seen, so it isn't an edit. To make a sale price permanent, she types it after the sale and answers `keep`.
 - A changed price is held if it was ever planned as that product's sale price, or is another product's sale price now and isn't its own regular price. A deleted row's sale price counts while that sale is in effect. A new row's price is also held if it was ever any product's sale price, though `restore` is only offered if that product's row still shows it or has gone. Any other new row joins the running sales.

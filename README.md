@@ -50,7 +50,7 @@ A *pass* is one look at the shop, by `apply`, `run` or an answer of yours. It pl
 - Unless you answer `keep`, a regular price only changes to the price in its row, and never to one that looks like a sale price. That's one of its own, one that another product is on sale at, or for a new row, one that any product ever had.
 - Each row gets the lowest price that any one running promotion gives on its regular price, among those that cover it and that it doesn't sit out. A sale price is above zero, below the regular price and not under your minimum. A price on hold is left alone.
 - With no sale running, each price that isn't on hold is planned at the regular one.
-- In a pass with no answer, a price that you've changed is either held or becomes the regular one. As the regular one, it sits out just the sales that were in effect at the pass before, so their ending can't change it. A sale that has begun since may discount it.
+- In a pass with no answer, a price that you've changed is either held or becomes the regular one. As the regular one, it sits out the sales that were in effect at the pass before, so their ending can't change it. It sits out no other, except one that shares a name with one of those and has begun by now. So a sale that has begun since may discount it.
 - An answer only reaches the products that you name. `keep` and `restore` only apply to a price on hold, and a kept price sits out the same sales as a typed one.
 
 **Proved of the order of a save** (src/shops.stet):

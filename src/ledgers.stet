@@ -105,7 +105,7 @@ fn Ledger.with_vanished_sale_prices(self, visible: Suspects, catalog: Catalog) -
 }
 
 // Takes in the product file as it is now, and returns the prices that she has changed.
-pub fn Ledger.observe(edit self, catalog: Catalog) -> List<Change> {
+pub fn Ledger.observe(edit self, catalog: Catalog, now: Moment) -> List<Change> {
   claim @in_effect == old @in_effect
 
   // Each row has a tag that agrees with it, and a row that has gone keeps the one that it had.
@@ -127,7 +127,13 @@ pub fn Ledger.observe(edit self, catalog: Catalog) -> List<Change> {
     if (old @tags).get(sku) is some(before) {
       found = product.price.cents
       @tags.get(sku) is some(tag)
-        and tag.has_taken_in(before, found, @in_effect, (old self).shows_on_sale(catalog, found))
+        and tag.has_taken_in(
+          before,
+          found,
+          @in_effect,
+          now,
+          (old self).shows_on_sale(catalog, found),
+        )
     }
   }
 
@@ -152,7 +158,7 @@ pub fn Ledger.observe(edit self, catalog: Catalog) -> List<Change> {
     found = product.price
     if edit @tags.get(sku) is some(tag) {
       before = copy tag.state
-      tag.observe(found, @in_effect, looks_copied: visible.regular_prices.has(found.cents))
+      tag.observe(found, @in_effect, now, looks_copied: visible.regular_prices.has(found.cents))
       if before.shown() != found.cents { edits.push(Change { sku, before, after: tag.state }) }
     } else if inherited.regular_prices.get(found.cents) is some(likely_regular) {
       @tags[sku] = Tag.new_held(found, likely_regular)
@@ -173,16 +179,16 @@ pub fn Ledger.sat_out_by_edits(self, running: [Promotion]) -> List<Promotion> {
 }
 
 // Takes her answer about a product that has been observed, and returns false if it doesn't apply.
-pub fn Ledger.answer(edit self, sku: Str, answer: Answer) -> Bool {
+pub fn Ledger.answer(edit self, sku: Str, answer: Answer, now: Moment) -> Bool {
   claim @in_effect == old @in_effect
   claim every other: Text { other == sku or @tags.get(other) == (old @tags).get(other) }
   claim (old @tags).get(sku) is some(before)
     and @tags.get(sku) is some(tag)
     and result == before.can_heed(answer, @in_effect)
-    and if result { tag.has_heeded(before, answer, @in_effect) } else { tag == before }
+    and if result { tag.has_heeded(before, answer, @in_effect, now) } else { tag == before }
 
   edit tag = @tags.get(sku) else panic("an observed product has a tag")
-  tag.answer(answer, @in_effect)
+  tag.answer(answer, @in_effect, now)
 }
 
 // Plans every price in a catalog that has been observed.

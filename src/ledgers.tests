@@ -1,4 +1,4 @@
-import ./samples { price, sale }
+import ./samples { hour, price, sale }
 
 // A shop with no disk: the text of the product file, and its ledger.
 type Desk { text: Text, ledger: Ledger = Ledger {} }
@@ -10,7 +10,7 @@ fn flash() -> Promotion { sale("Flash", :amount(1500)) }
 
 fn Desk.apply(edit self, running: [Promotion]) {
   catalog = Catalog.read(@text)
-  _ = @ledger.observe(catalog)
+  _ = @ledger.observe(catalog, hour(1))
   @ledger.plan(catalog, running)
   @text = catalog.with_prices(@ledger.planned_prices())
   _ = @ledger.settle(has_landed: true)

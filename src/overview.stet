@@ -71,7 +71,7 @@ pub fn status(path: Path, edit report: Report) {
   report.add_settlement(shop.settle(), now)
   schedule = current_schedule(shop, edit report)
   catalog = shop.catalog()
-  _ = shop.ledger.observe(catalog)
+  _ = shop.ledger.observe(catalog, now)
 
   add_promotions(edit report, schedule, catalog, now)
   report.news.push("")

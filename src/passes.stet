@@ -44,7 +44,7 @@ table outcome(answer: Answer, applies: Bool) -> Str {
   :rejoin  | false => "it isn't sitting out a sale"
 }
 
-fn take_reply(edit shop: Shop, catalog: Catalog, reply: Reply, edit report: Report) {
+fn take_reply(edit shop: Shop, catalog: Catalog, reply: Reply, now: Moment, edit report: Report) {
   // Only the answer that she gave is taken, and only for the products that she named.
   claim before Ledger.answer(_, sku, answer) {
     answer == reply.answer and if reply.skus is some(named) { named.has(sku) }
@@ -65,7 +65,7 @@ fn take_reply(edit shop: Shop, catalog: Catalog, reply: Reply, edit report: Repo
       continue
     }
 
-    applies = shop.ledger.answer(sku, reply.answer)
+    applies = shop.ledger.answer(sku, reply.answer, now)
     line = "{sku}: {outcome(reply.answer, applies)}"
     if applies {
       report.news.push(line)
@@ -120,14 +120,9 @@ fn reprice(
 
   claim before Shop.save(saved, catalog) {
     if old reply is none {
-      rules.leaves_her_edits((old shop).ledger, saved.ledger, catalog)
-        and rules.remembers_her_edits((old shop).ledger, saved.ledger, catalog)
-    }
-  }
-
-  claim before Shop.save(saved, catalog) {
-    if old reply is none {
       last Clock.now returned now
+        and rules.leaves_her_edits((old shop).ledger, saved.ledger, catalog)
+        and rules.remembers_her_edits((old shop).ledger, saved.ledger, catalog, now)
         and rules.joins_later_sales((old shop).ledger, saved.ledger, catalog, now)
     }
   }
@@ -135,9 +130,9 @@ fn reprice(
   catalog = shop.catalog()
   now = Clock.now()
   running = running_at(schedule, now)
-  edits = shop.ledger.observe(catalog)
+  edits = shop.ledger.observe(catalog, now)
   report.add_edits(edits, shop.ledger.sat_out_by_edits(running))
-  if reply.take() is some(given) { take_reply(edit shop, catalog, given, edit report) }
+  if reply.take() is some(given) { take_reply(edit shop, catalog, given, now, edit report) }
   shop.ledger.plan(catalog, running)
   report.add_changes(shop.save(catalog), now)
   report.add_flaws(shop.product_file, catalog)

@@ -67,14 +67,14 @@ pub spec fn leaves_her_edits(was: Ledger, plan: Ledger, catalog: Catalog) -> Boo
 }
 
 // Later passes leave it too, since it's held or sits out those sales, and stays so until she acts.
-pub spec fn remembers_her_edits(was: Ledger, plan: Ledger, catalog: Catalog) -> Bool {
+pub spec fn remembers_her_edits(was: Ledger, plan: Ledger, catalog: Catalog, now: Moment) -> Bool {
   every sku, product in catalog.products {
     if was.tags.get(sku) is some(before) {
       plan.tags.get(sku) is some(tag)
         and if before.state.shown() == product.price.cents {
           tag.remembers(before) and (tag.state is :held(_, _)) == (before.state is :held(_, _))
         } else {
-          tag.state is :held(_, _) or tag.is_hers(product.price.cents, was.in_effect)
+          tag.state is :held(_, _) or tag.is_hers(product.price.cents, was.in_effect, now)
         }
     }
   }

@@ -67,7 +67,7 @@ pub fn set_up(path: Path, product_file: Str) -> Catalog {
 
   if not folder.exists(schedule_file) { folder.save_new(schedule_file, blank_schedule()) }
   var ledger = Ledger {}
-  _ = ledger.observe(catalog)
+  _ = ledger.observe(catalog, Clock.now())
   folder.save(records_file, json.encode(Records { product_file, ledger }))
   catalog
 }

@@ -17,7 +17,7 @@ fn apply(is_on_sale: Bool) {
   var shop = Shop.open("shop")
   _ = shop.settle()
   catalog = shop.catalog()
-  _ = shop.ledger.observe(catalog)
+  _ = shop.ledger.observe(catalog, Clock.now())
   running: List<Promotion> = if is_on_sale { [sale("Winter", :percent(2000))] } else { [] }
   shop.ledger.plan(catalog, running)
   _ = shop.save(catalog)

@@ -38,7 +38,7 @@ pub type Tag {
   pub readonly state: State,
   pub readonly planned: State? = none,  // the state once the save that's under way has landed
   pub readonly sale_prices: List<Cents> = [],  // all that some copy of the file may still show
-  pub readonly sits_out: List<Run> = [],  // what was in effect when she last set the price
+  pub readonly sits_out: List<Run> = [],  // the runs so far, when she last set the price
 }
   // The regular price is never among the sale prices, and any other price that's shown is.
   claim @state.agrees_with(@sale_prices)
@@ -56,6 +56,11 @@ pub fn Tag.new_held(found: Price, likely_regular: Price?) -> Tag {
 
 fn run_of(promotion: Promotion) -> Run { Run { name: promotion.name, ends: promotion.ends } }
 
+// The part of a run that has gone by, which leaves out any sale of that name that's still to come.
+fn run_so_far(promotion: Promotion, now: Moment) -> Run {
+  Run { name: promotion.name, ends: min(promotion.ends, max(now, promotion.starts) + 1us) }
+}
+
 fn Run.includes(self, promotion: Promotion) -> Bool {
   @name == promotion.name and promotion.starts < @ends
 }
@@ -67,12 +72,14 @@ pub fn Tag.is_sitting_out(self, promotion: Promotion) -> Bool {
   @sits_out.any(run => run.includes(promotion))
 }
 
-// Whether this price is the regular one, and sits out these promotions and no others. One that
-// she goes on to change is still the same, unless it gets another name or later dates.
-pub spec fn Tag.is_hers(self, cents: Cents, in_effect: [Promotion]) -> Bool {
+// Whether this price is the regular one, and sits out these promotions and no others. She may go
+// on to change them, so each stands for any of its name that began by `now`, and before its end.
+pub spec fn Tag.is_hers(self, cents: Cents, in_effect: [Promotion], now: Moment) -> Bool {
   @state is :regular(price) and price.cents == cents and every promotion: Promotion {
     @is_sitting_out(promotion) == any earlier in in_effect {
-      earlier.name == promotion.name and promotion.starts < earlier.ends
+      earlier.name == promotion.name
+        and promotion.starts < earlier.ends
+        and promotion.starts <= max(now, earlier.starts)
     }
   }
 }
@@ -84,6 +91,7 @@ pub spec fn Tag.has_taken_in(
   before: Tag,
   found: Cents,
   in_effect: [Promotion],
+  now: Moment,
   looks_copied: Bool,
 ) -> Bool {
   regular = before.state.regular_price()
@@ -97,16 +105,22 @@ pub spec fn Tag.has_taken_in(
   } else if before.sale_prices.has(found) or (looks_copied and regular?.cents != found) {
     @sits_out == before.sits_out and @state is :held(kept, _) and kept == regular
   } else {
-    @is_hers(found, in_effect)
+    @is_hers(found, in_effect, now)
   }
 }
 
 // Takes in the price that the file shows now. `in_effect` is what had been applied before she
 // could have edited it, and `looks_copied` says that it's another product's sale price.
-pub fn Tag.observe(edit self, found: Price, in_effect: [Promotion], looks_copied: Bool) {
+pub fn Tag.observe(
+  edit self,
+  found: Price,
+  in_effect: [Promotion],
+  now: Moment,
+  looks_copied: Bool,
+) {
   require @planned is none
   claim @state.shown() == found.cents and @planned is none
-  claim @has_taken_in(old self, found.cents, in_effect, looks_copied)
+  claim @has_taken_in(old self, found.cents, in_effect, now, looks_copied)
 
   // Seeing a sale price never changes the regular price, and no sale price is forgotten.
   claim if looks_copied or (old @sale_prices).has(found.cents) {
@@ -127,7 +141,7 @@ pub fn Tag.observe(edit self, found: Price, in_effect: [Promotion], looks_copied
     @state = :held(regular, found)
   } else {
     @state = :regular(found)
-    @sits_out = in_effect.map(run_of)
+    @sits_out = in_effect.map(promotion => run_so_far(promotion, now))
   }
 }
 
@@ -138,9 +152,15 @@ pub type Answer =
   | rejoin   // The promotions that it sits out may discount her price.
 
 // What an answer has to make of the tag `before`, if it applies.
-pub spec fn Tag.has_heeded(self, before: Tag, answer: Answer, in_effect: [Promotion]) -> Bool {
+pub spec fn Tag.has_heeded(
+  self,
+  before: Tag,
+  answer: Answer,
+  in_effect: [Promotion],
+  now: Moment,
+) -> Bool {
   match answer {
-    :keep => @is_hers(before.state.shown(), in_effect)
+    :keep => @is_hers(before.state.shown(), in_effect, now)
     :restore => @state is :leftover(regular, _)
       and regular == before.state.regular_price()
       and @remembers(before)
@@ -158,10 +178,10 @@ pub spec fn Tag.can_heed(self, answer: Answer, in_effect: [Promotion]) -> Bool {
 }
 
 // Returns false if the answer doesn't apply to this product.
-pub fn Tag.answer(edit self, answer: Answer, in_effect: [Promotion]) -> Bool {
+pub fn Tag.answer(edit self, answer: Answer, in_effect: [Promotion], now: Moment) -> Bool {
   require @planned is none
   claim result == (old self).can_heed(answer, in_effect)
-  claim if result { @has_heeded(old self, answer, in_effect) } else { self == old self }
+  claim if result { @has_heeded(old self, answer, in_effect, now) } else { self == old self }
   claim @state.shown() == (old @state).shown() and @planned is none
   claim if answer is not :keep {
     @state.regular_price() == (old @state).regular_price() and @sale_prices == old @sale_prices
@@ -171,7 +191,7 @@ pub fn Tag.answer(edit self, answer: Answer, in_effect: [Promotion]) -> Bool {
     (:keep, :held(_, found)) => {
       @sale_prices.retain(cents => cents != found.cents)
       @state = :regular(found)
-      @sits_out = in_effect.map(run_of)
+      @sits_out = in_effect.map(promotion => run_so_far(promotion, now))
     }
     (:restore, :held(some(regular), found)) => @state = :leftover(regular, found)
     (:rejoin, _) if in_effect.any(promotion => @is_sitting_out(promotion)) => @sits_out = []
@@ -253,10 +273,16 @@ pub fn Tag.settle(edit self, has_landed: Bool) {
   @planned = none
 }
 
-fn observed(take tag: Tag, found: Price, in_effect: [Promotion], looks_copied: Bool) -> Tag {
+fn observed(
+  take tag: Tag,
+  found: Price,
+  in_effect: [Promotion],
+  now: Moment,
+  looks_copied: Bool,
+) -> Tag {
   require tag.planned is none
 
-  tag.observe(found, in_effect, looks_copied)
+  tag.observe(found, in_effect, now, looks_copied)
   tag
 }
 
@@ -267,6 +293,7 @@ pub proof fn ending_sales_leaves_her_price(
   looks_copied: Bool,
   item: Item,
   in_effect: [Promotion],
+  now: Moment,
   remaining: [Promotion],
 ) {
   require tag.planned is none, typed.cents != tag.state.shown()
@@ -274,5 +301,6 @@ pub proof fn ending_sales_leaves_her_price(
     in_effect.has(promotion) and promotion.starts < promotion.ends
   }
 
-  claim observed(tag, typed, in_effect, looks_copied).wanted(item, remaining).shown() == typed.cents
+  claim observed(tag, typed, in_effect, now, looks_copied).wanted(item, remaining).shown()
+    == typed.cents
 }

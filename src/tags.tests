@@ -1,4 +1,4 @@
-import ./samples { price, sale, top }
+import ./samples { hour, price, sale, top }
 
 fn winter() -> Promotion { sale("Winter", :percent(2000)) }
 fn flash() -> Promotion { sale("Flash", :percent(3000)) }
@@ -25,7 +25,7 @@ test "overlapping sales are each worked out from the regular price" {
 
 test "her price stands through the sale, and later sales start from it" {
   var tag = on_winter_sale()
-  tag.observe(price(9000), [winter()], looks_copied: false)
+  tag.observe(price(9000), [winter()], hour(1), looks_copied: false)
   expect tag.reprice([winter()]) == 9000
   expect tag.reprice([sale("Winter", :percent(2500), ends: 20)]) == 9000
   expect tag.reprice([winter(), flash()]) == 6300
@@ -33,33 +33,40 @@ test "her price stands through the sale, and later sales start from it" {
   expect tag.reprice([sale("Winter", :percent(2000), 100, 110)]) == 7200
 }
 
+test "her price stands though the sale's start is moved a little, or the clock is set back" {
+  var tag = on_winter_sale()
+  (now, starts) = each((5, -2), (5, 2), (5, 5), (-1, 0))
+  tag.observe(price(9000), [winter()], hour(now), looks_copied: false)
+  expect tag.reprice([sale("Winter", :percent(2000), starts)]) == 9000
+}
+
 test "rejoining lets the running sale discount her price" {
   var tag = on_winter_sale()
-  expect not tag.answer(each(Answer.all), [winter()])
-  tag.observe(price(9000), [winter()], looks_copied: false)
-  expect tag.answer(:rejoin, [winter()])
+  expect not tag.answer(each(Answer.all), [winter()], hour(1))
+  tag.observe(price(9000), [winter()], hour(1), looks_copied: false)
+  expect tag.answer(:rejoin, [winter()], hour(1))
   expect tag.reprice([winter()]) == 7200
 }
 
 test "a sale price that turns up again is held until she answers" {
   var tag = on_winter_sale()
   expect tag.reprice([]) == 10_000
-  tag.observe(price(8000), [], looks_copied: false)
+  tag.observe(price(8000), [], hour(1), looks_copied: false)
   expect tag.reprice([flash()]) == 8000
   expect tag.reprice([winter()]) == 8000
   expect tag.reprice([]) == 8000
 
   (answer, regular, discounted) = each((Answer.keep, 8000, 5600), (Answer.restore, 10_000, 7000))
-  expect tag.answer(answer, [])
+  expect tag.answer(answer, [], hour(1))
   expect tag.reprice([]) == regular
   expect tag.reprice([flash()]) == discounted
 }
 
 test "another product's sale price is held, unless it's this one's regular price" {
   var tag = on_winter_sale()
-  tag.observe(price(4000), [winter()], looks_copied: true)
+  tag.observe(price(4000), [winter()], hour(1), looks_copied: true)
   expect tag.state == :held(price(10_000), price(4000))
-  tag.observe(price(10_000), [winter()], looks_copied: true)
+  tag.observe(price(10_000), [winter()], hour(1), looks_copied: true)
   expect tag.state == :regular(price(10_000))
 }
 
@@ -68,6 +75,6 @@ test "the price of a save that was undone still counts as a sale price" {
   tag.plan(top(), [winter()])
   tag.settle(has_landed: false)
   expect tag.state == :regular(price(10_000))
-  tag.observe(price(8000), [winter()], looks_copied: false)
+  tag.observe(price(8000), [winter()], hour(1), looks_copied: false)
   expect tag.state is :held(_, _)
 }
