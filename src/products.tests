@@ -49,6 +49,18 @@ test "a flawed row doesn't hold up the others" {
   expect catalog.products.keys() == ["D", "E"]
 }
 
+test "stray notes beside two rows don't make a decimal comma the separator" {
+  catalog = Catalog.read("""
+    sku;category;size;price
+    A;tops;M;80,00
+    B;tops;S;40,00
+    C;tops;L;24,00;reorder
+    D;hats;M;24,00;reorder
+    """)
+  expect catalog.products.keys() == ["A", "B"]
+  expect catalog.flawed.map(flawed => flawed.flaw) == [:extra_cells, :extra_cells]
+}
+
 test "a file that can't be used says why" {
   expect Catalog.read("") fails Unusable { reason: "it's empty" }
   expect Catalog.read("sku,size,price\n") fails Unusable { reason: "it has no category column" }
