@@ -61,6 +61,28 @@ test "stray notes beside two rows don't make a decimal comma the separator" {
   expect catalog.flawed.map(flawed => flawed.flaw) == [:extra_cells, :extra_cells]
 }
 
+table Punctuation | symbol: Str {
+  comma           | ","
+  semicolon       | ";"
+  tab             | "\t"
+  bar             | "|"
+}
+
+test "a sound row is read, whatever is in the rows around it" (
+  separator: Punctuation,
+  in_notes: Punctuation,
+  has_stray_cell: List<Bool>,
+) {
+  note = if in_notes == separator { "red" } else { "red{in_notes.symbol}blue" }
+  var lines: List<Text> = ["sku category size price notes"], sound = List<Text>()
+  for index, is_flawed in has_stray_cell {
+    lines.push("P{index} tops M 20 {note}{if is_flawed { " stray" } else { "" }}")
+    if not is_flawed { sound.push("P{index}") }
+  }
+
+  expect Catalog.read(lines.join("\n").replace(" ", separator.symbol)).products.keys() == sound
+}
+
 test "a file that can't be used says why" {
   expect Catalog.read("") fails Unusable { reason: "it's empty" }
   expect Catalog.read("sku,size,price\n") fails Unusable { reason: "it has no category column" }
