@@ -32,7 +32,7 @@ fn read_minimum(cell: Str) -> Cents? {
 
 pub fn Catalog.read(contents: [u8]) -> Catalog {
   text = sheets.decode(contents)
-  sheet = Sheet.read(text)
+  sheet = Sheet.read(text, known_heading: "sku")
   (sku_column, price_column) = (sheet.column("sku"), sheet.column("price"))
   (category_column, size_column) = (sheet.column("category"), sheet.column("size"))
   minimum_column = sheet.optional_column(["min_price", "minimum_price", "minimum"])

@@ -66,7 +66,7 @@ fn read_promotion(row: Row, columns: [Size], local: Zone) -> Promotion {
 
 // One mistake refuses the whole file, since skipping its row would end a running sale early.
 pub fn read_schedule(contents: [u8], local: Zone) -> List<Promotion> {
-  sheet = Sheet.read(sheets.decode(contents))
+  sheet = Sheet.read(sheets.decode(contents), known_heading: "name")
   columns = headings.map(heading => sheet.column(heading))
   sheet.rows.map(row => {
     if sheet.overflows(row) {

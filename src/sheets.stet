@@ -19,17 +19,33 @@ pub fn decode(contents: [u8]) -> Str {
   contents.utf8() else fail Unusable { reason: "it isn't UTF-8 text; save it as CSV UTF-8" }
 }
 
-pub fn Sheet.read(text: Str) -> Sheet {
-  separator = csv.guess_separator(text)
+const separators: List<csv.Separator> = [',', ';', '\t', '|']
+
+fn has_heading(text: Str, separator: csv.Separator, heading: Str) -> Bool {
+  var reader = csv.reader(text, separator)
+  while (reader.next() catch _ { false }) {
+    if not is_blank_row(reader.row) { return reader.row.map(heading_of).has(heading) }
+  }
+
+  false
+}
+
+fn is_blank_row(cells: [Text]) -> Bool { cells.all(cell => cell.is_blank()) }
+
+fn heading_of(cell: Str) -> Text { unicode.name_key(cell).replace(" ", "_").replace("-", "_") }
+
+// The separator is the one that sets `known_heading` apart, since flawed rows can sway a guess.
+pub fn Sheet.read(text: Str, known_heading: Str) -> Sheet {
+  separator = separators.first_where(candidate => has_heading(text, candidate, known_heading))
+    else csv.guess_separator(text)
   var reader = csv.reader(text, separator), rows = List<Row>()
   while (reader.next() catch e { fail Unusable { reason: "{e}" } }) {
-    if reader.row.all(cell => cell.is_blank()) { continue }
+    if is_blank_row(reader.row) { continue }
     rows.push(Row { number: reader.row_number, cells: reader.row })
   }
 
   if rows.is_empty() { fail Unusable { reason: "it's empty" } }
-  headings =
-    rows.remove(0).cells.map(cell => unicode.name_key(cell).replace(" ", "_").replace("-", "_"))
+  headings = rows.remove(0).cells.map(heading_of)
   Sheet { separator, headings, rows }
 }
 
