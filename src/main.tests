@@ -150,6 +150,16 @@ test "a flawed row is reported at its sale's end, and comes back once it's mende
   })
 }
 
+test "status doesn't say that nothing is on sale, when a flawed row still is" with scenarios {
+  in_winter_sale(() => {
+    write_file("products.csv", product_file() + "TEE,tops,L,80.00,\n")
+    expect apply_at("25T00:00").exit_code == 3
+    status = run_command("status")
+    expect status.stderr.contains("TEE: last seen at 80.00, regularly 100.00")
+    expect not status.stdout.contains("Nothing is on sale")
+  })
+}
+
 test "a row that's copied in one sale and pasted in the next isn't discounted twice"
     with scenarios {
   in_winter_sale(() => {
