@@ -150,6 +150,24 @@ test "a flawed row is reported at its sale's end, and comes back once it's mende
   })
 }
 
+test "whatever is wrong with a row or the file, an overdue price is listed" with scenarios {
+  in_winter_sale(() => {
+    (sound, damaged) = each(
+      ("80.00,", "80.00,,stray"),
+      ("80.00,", "80.00,cost"),
+      ("80.00", "80.00 USD"),
+      ("HAT", "TEE"),
+      ("HAT", "\"HAT"),
+      ("sku", "code"),
+    )
+    write_file("products.csv", product_file().replace(sound, damaged))
+    told = apply_at("25T00:00")
+    expect (told.stdout + told.stderr).lines().any(line => {
+      line.contains("TEE: ") and line.contains("100.00") and line.contains("Winter ended")
+    })
+  })
+}
+
 test "status doesn't say that nothing is on sale, when a flawed row still is" with scenarios {
   in_winter_sale(() => {
     write_file("products.csv", product_file() + "TEE,tops,L,80.00,\n")
