@@ -23,7 +23,7 @@
 - Saving a window that was opened before a sale counts as typing the regular prices, so those products leave the sale until `rejoin --all`.
 - Retyping the price that's already shown can't be seen, so it isn't an edit. To make a sale price permanent, she types it after the sale and answers `keep`.
 - A changed price is held if it was ever planned as that product's sale price, or is another product's sale price now and isn't its own regular price. A deleted row's sale price counts while that sale is in effect. A new row's price is also held if it was ever any product's sale price, though `restore` is only offered if that product's row still shows it or has gone. Any other new row joins the running sales.
-- A row with no SKU, a repeated SKU, extra cells or an unreadable price is reported and left alone, even when its sale ends. One with an unreadable minimum goes to its regular price.
+- A row with no SKU, a repeated SKU, extra cells or an unreadable price is reported and left alone, even when its sale ends, and its overdue price is then listed. One with an unreadable minimum goes to its regular price.
 - A price is called late if it changes more than a minute after its sale ended.
 - A deleted row is remembered, and gets the right price if it's pasted back.
 - While promotions.csv is missing or has a mistake, running sales end on time and no others start.

@@ -140,6 +140,7 @@ test "a flawed row is reported at its sale's end, and comes back once it's mende
     expect apply_at("21T00:00").stderr.lines() == [
       "prices-back: products.csv: row 2 (TEE) shares its SKU with another row, so it's left alone",
       "prices-back: products.csv: row 5 (TEE) shares its SKU with another row, so it's left alone",
+      "prices-back: TEE: last seen at 80.00, regularly 100.00, though Winter ended 2030-01-21 00:00",
     ]
     expect product_file() == products("80.00") + twin
 

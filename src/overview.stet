@@ -62,7 +62,8 @@ fn add_prices(edit report: Report, ledger: Ledger, catalog: Catalog, running: [P
     rows.push([sku, amount(product.price.cents), regular, why else "regular", due])
   }
 
-  add_table(edit report, rows, "Nothing is on sale, and no change is due.")
+  subject = if catalog.flawed.is_empty() { "Nothing" } else { "No usable row" }
+  add_table(edit report, rows, "{subject} is on sale, and no change is due.")
 }
 
 pub fn status(path: Path, edit report: Report) {
@@ -77,6 +78,7 @@ pub fn status(path: Path, edit report: Report) {
   report.news.push("")
   add_prices(edit report, shop.ledger, catalog, running_at(schedule, now))
   report.add_flaws(shop.product_file, catalog)
+  report.add_stuck_prices(catalog.unusable_skus(), shop.ledger, now)
   report.add_holds(catalog, shop.ledger)
   report.add_rescued_files(shop.rescued_files())
 }

@@ -136,6 +136,7 @@ fn reprice(
   shop.ledger.plan(catalog, running)
   report.add_changes(shop.save(catalog), now)
   report.add_flaws(shop.product_file, catalog)
+  report.add_stuck_prices(catalog.unusable_skus(), shop.ledger, now)
   report.add_holds(catalog, shop.ledger)
   next_change(schedule, now)
 }
@@ -162,7 +163,7 @@ pub fn apply(path: Path, edit report: Report, take reply: Reply? = none) -> Mome
   report.add_settlement(shop.settle(), Clock.now())
   schedule = current_schedule(shop, edit report)
   due = reprice_between_edits(edit shop, schedule, edit reply, edit report) catch e {
-    report.add_stuck_prices(shop.ledger, Clock.now())
+    report.add_stuck_prices(shop.ledger.tags.keys(), shop.ledger, Clock.now())
     fail e
   }
 

@@ -77,6 +77,11 @@ pub fn Catalog.read(contents: [u8]) -> Catalog {
   }
 }
 
+// The SKUs that are in the file, but only in rows that are left alone.
+pub fn Catalog.unusable_skus(self) -> List<Text> {
+  Set.of(@flawed.map(row => row.sku)).keys().filter(sku => not @products.has(sku))
+}
+
 fn Catalog.usual_mark(self) -> DecimalMark {
   for _, product in @products {
     if product.price.decimal_mark() is some(mark) { return mark }

@@ -90,10 +90,10 @@ pub fn Report.add_edits(edit self, edits: [Change], sat_out: [Promotion]) {
   )
 }
 
-// For when the product file couldn't be changed.
-pub fn Report.add_stuck_prices(edit self, ledger: Ledger, now: Moment) {
-  for sku, tag in ledger.tags {
-    :on_sale(regular, sale) = tag.state else continue
+// Lists the prices that should have come back, among these products whose rows couldn't be changed.
+pub fn Report.add_stuck_prices(edit self, skus: [Text], ledger: Ledger, now: Moment) {
+  for sku in skus {
+    some(:on_sale(regular, sale)) = ledger.tags.get(sku)?.state else continue
     if sale.run.ends > now { continue }
     prices = "last seen at {amount(sale.cents)}, regularly {amount(regular.cents)}"
     @problems.push("{sku}: {prices}, though {sale.run.name} ended {@time(sale.run.ends)}")
