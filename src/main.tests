@@ -532,6 +532,21 @@ test "run outlasts a missing product file, and mentions it once" with scenarios 
   })
 }
 
+test "run still ends a sale once nobody is reading its output" with scenarios {
+  with_shop(() => {
+    daemon = start_command("run")
+    daemon.close_output()
+    go_to("10T00:00")
+    wait(3s)
+    expect product_file() == products("80.00", "45.00")
+    go_to("21T00:00")
+    wait(3s)
+    expect product_file() == products()
+    daemon.signal(:term)
+    expect daemon.wait_for_exit(1s) == 0
+  })
+}
+
 test "status shows what's due, and changes nothing" with scenarios {
   in_winter_sale(() => {
     write_file("products.csv", products("80.00", "48"))
