@@ -38,6 +38,9 @@ Selection is cli.Cli { skus as "SKU" }
 claim never uses files except [files.read, shops.set_up, Shop.open, Shop.settle, Shop.save]
 claim never uses Shop.save except [passes.reprice]
 
+// Any other print would end the program at a closed pipe, and leave a sale with nobody to end it.
+claim never uses Stdout except [io.write_stdout, cli.read, cli.report]
+
 const exit_failed: u8 = 1
 const exit_needs_attention: u8 = 3
 
