@@ -32,3 +32,4 @@
 - If she saves at the same instant as the program, her version is put back and repriced. If she has saved again by then, the earlier one is kept as `FILE.rescued-N`, and is mentioned until she deletes it.
 - On a disk that can't exchange two names, such as NFS, a save of hers in the instant between the last check and the rename can be lost.
 - `status` settles an interrupted save too. Stopping `run` leaves the prices as they are.
+- If its output can't be written, `run` carries on, and any other command exits with 1 once its work is done. But they all wait for a reader that has only paused, such as a pager.

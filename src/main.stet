@@ -88,17 +88,18 @@ fn main() -> u8 {
     return io.report(exit_failed, "prices-back: {e}")
   }
 
-  var report = Report { local }
+  var report = Report { local }, has_failed = false
   perform(options.command, path, edit report) catch e {
     report.problems.push(match e {
       ShopError(failure) => failure.message()
       io.Error(failure) => failure.unquoted()
     })
 
-    report.print()
-    return exit_failed
+    has_failed = true
   }
 
-  report.print()
+  is_told = passes.tell(edit report)
+  report.print_problems()
+  if has_failed or not is_told { return exit_failed }
   if report.problems.is_empty() { 0 } else { exit_needs_attention }
 }

@@ -170,3 +170,13 @@ pub fn apply(path: Path, edit report: Report, take reply: Reply? = none) -> Mome
   report.add_rescued_files(shop.rescued_files())
   due
 }
+
+// Prints the news, and returns false if that failed.
+pub fn tell(edit report: Report) -> Bool {
+  report.print_news() catch e {
+    if e.reason is not :closed { report.problems.push(e.unquoted()) }
+    return false
+  }
+
+  true
+}

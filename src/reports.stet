@@ -18,9 +18,12 @@ pub data Report {
   problems: List<Text> = [],  // what needs her, and will come up again until she sees to it
 }
 
-pub fn Report.print(self) {
-  for line in @news { Console.print(replace_control_chars(line)) }
-  _ = Stdout.flush()
+pub fn Report.print_news(self) {
+  if @news.is_empty() { return }
+  io.write_stdout(@news.map(line => "{replace_control_chars(line)}\n").join(""))
+}
+
+pub fn Report.print_problems(self) {
   for line in @problems { io.print_error("prices-back: {replace_control_chars(line)}") }
 }
 

@@ -41,9 +41,10 @@ fn make_pass(path: Path, local: Zone, edit known_problems: Set<Text>) -> Moment 
     Clock.now() + retry_interval
   }
 
+  _ = passes.tell(edit report)
   already_told = replace(edit known_problems, Set.of(report.problems))
   report.problems.retain(problem => not already_told.has(problem))
-  report.print()
+  report.print_problems()
   next_change else (Clock.now() + recheck_interval)
 }
 
