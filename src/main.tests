@@ -280,6 +280,25 @@ test "a restart says what an interrupted save had done" with scenarios {
   })
 }
 
+const late_prices = """
+    TEE: 80.00 -> 100.00 (Winter ended 2030-01-21 00:00; regular price)
+    VEST: 45.00 -> 50.00 (Winter ended 2030-01-21 00:00; regular price)
+  """
+
+test "a restart lists the late prices, if the run before was killed as it finished" with scenarios {
+  in_winter_sale(() => {
+    go_to("22T00:00")
+    (killed, _) = sim.pause_at_file_operation(
+      each(1..=last_operation),
+      1m,
+      () => run_command("apply"),
+      _ => kill(),
+    )
+    expect (killed.stdout + run_command("apply").stdout).contains(late_prices)
+    expect run_command("apply") == CommandResult {}
+  })
+}
+
 // This is more file operations than `apply` has.
 const last_operation = 200
 
