@@ -299,6 +299,30 @@ test "a restart lists the late prices, if the run before was killed as it finish
   })
 }
 
+type Mishap = fault | fault_in_recovery | lost_output
+
+test "whatever fails, late prices are listed, and then aren't listed again" with scenarios {
+  in_winter_sale(() => {
+    go_to("22T00:00")
+    told = match each(Mishap.all) {
+      :fault => simulate(() => run_command("apply")).stdout
+      :fault_in_recovery => {
+        kill_after_exchange()
+        simulate(() => run_command("status")).stdout
+      }
+      :lost_output => {
+        command = start_command("apply")
+        command.close_output()
+        expect command.wait_for_exit(1m) == 1
+        ""
+      }
+    }
+
+    expect (told + run_command("apply").stdout).contains(late_prices)
+    expect run_command("apply") == CommandResult {}
+  })
+}
+
 // This is more file operations than `apply` has.
 const last_operation = 200
 
