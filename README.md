@@ -58,7 +58,8 @@ A *pass* is one look at the shop, by `apply`, `run` or an answer of yours. It pl
 - The draft is made from the file that was read and that plan. It replaces the product file only after the ledger has been written with the same plan, and the product file has been checked once more.
 - A save that succeeds has recorded the whole ledger, even if no price changed.
 - The folder is synced before the ledger says whether a save landed, and the ledger says so before the draft is removed or rescued.
-- Nothing but `init`, taking the lock, saving and settling can change a file.
+- The write that says that a save landed also keeps its late prices, for listing.
+- Nothing but `init`, taking the lock, saving, settling and noting that late prices were listed can change a file.
 
 The proofs don't rule out a panic, and say nothing of what a disk keeps in a crash.
 
@@ -69,4 +70,4 @@ The proofs don't rule out a panic, and say nothing of what a disk keeps in a cra
 **Two limits:**
 
 - A sale price that you paste over the price of another product, which the program already knows, counts as one that you typed, if the row that it came from had moved on to another price by the pass before. That can be so while its sale is still running.
-- Changed and late prices are listed once, after the save is settled. A kill or a disk error just then loses the list, though the prices are right.
+- A crash or lost output can lose the list of prices that changed on time. Late prices are kept until they've been printed, so they may be listed twice.

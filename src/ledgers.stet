@@ -13,6 +13,13 @@ pub data Ledger {
 // A change to one product's price, by her or by the program.
 pub data Change { sku: Text, before: State, after: State }
 
+// A price that comes back within this time of its sale's end isn't called late.
+const punctual = 1m
+
+pub fn Change.is_late(self, now: Moment) -> Bool {
+  @before is :on_sale(_, sale) and now - sale.run.ends > punctual
+}
+
 // Sale prices that may have been copied to another row, each with the regular price behind it,
 // unless that's unknown or differs between products.
 type Suspects { regular_prices: Map<Cents, Price?> = Map() }

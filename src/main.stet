@@ -34,9 +34,19 @@ data Selection {
 Options is cli.Cli { shop as "--shop FOLDER", command as "COMMAND" }
 Selection is cli.Cli { skus as "SKU" }
 
-// Files are only changed by `init`, by settling a save, and by saving a plan that `reprice` made.
-claim never uses files except [files.read, shops.set_up, Shop.open, Shop.settle, Shop.save]
+// Files are only changed by `init`, by settling a save, by saving a plan that `reprice` made, and
+// by noting what she has been told.
+claim never uses files except [
+  files.read,
+  shops.set_up,
+  Shop.open,
+  Shop.settle,
+  Shop.save,
+  shops.mark_told,
+]
+
 claim never uses Shop.save except [passes.reprice]
+claim never uses shops.mark_told except [passes.tell]
 
 // Any other print would end the program at a closed pipe, and leave a sale with nobody to end it.
 claim never uses Stdout except [io.write_stdout, cli.read, cli.report]
@@ -98,7 +108,7 @@ fn main() -> u8 {
     has_failed = true
   }
 
-  is_told = passes.tell(edit report)
+  is_told = passes.tell(path, edit report)
   report.print_problems()
   if has_failed or not is_told { return exit_failed }
   if report.problems.is_empty() { 0 } else { exit_needs_attention }

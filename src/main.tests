@@ -1,5 +1,6 @@
 // These tests run the real main on a simulated machine.
 import sim
+import tasks
 import time
 import server/scenarios {
   CommandResult, check_concurrent, checkpoint, kill, move_clock, power_loss, read_file, remove_file,
@@ -301,7 +302,7 @@ test "a restart lists the late prices, if the run before was killed as it finish
 
 type Mishap = fault | fault_in_recovery | lost_output
 
-test "whatever fails, late prices are listed, and then aren't listed again" with scenarios {
+test "whatever fails, late prices are listed, but not for ever" with scenarios {
   in_winter_sale(() => {
     go_to("22T00:00")
     told = match each(Mishap.all) {
@@ -319,6 +320,10 @@ test "whatever fails, late prices are listed, and then aren't listed again" with
     }
 
     expect (told + run_command("apply").stdout).contains(late_prices)
+
+    // If the note that they were listed was never synced, a power cut brings them back once.
+    power_loss()
+    expect run_command("apply").exit_code == 0
     expect run_command("apply") == CommandResult {}
   })
 }
@@ -437,6 +442,18 @@ test "two commands at once act as if one ran after the other" with scenarios {
   with_shop(() => {
     go_to("10T12:00")
     check_concurrent("apply", each("apply", "init", "status", "rejoin --all"))
+  })
+}
+
+test "late prices are listed and then forgotten, with two commands at once" with scenarios {
+  in_winter_sale(() => {
+    go_to("22T00:00")
+    (first, second) =
+      simulate(only: [], () => tasks.all(() => run_command("apply"), () => run_command("status")))
+    expect first.exit_code == 0 and second.exit_code == 0
+    expect first.stdout.contains(late_prices)
+    expect run_command("apply") == CommandResult {}
+    expect product_file() == products()
   })
 }
 

@@ -1,11 +1,10 @@
 // The status command, which changes no price of its own.
 import unicode
 import ./ledgers { Ledger }
-import ./passes { current_schedule }
+import ./passes { current_schedule, open_and_recover }
 import ./products { Catalog }
 import ./promotions { Promotion, running_at }
 import ./reports { Report, amount }
-import ./shops { Shop }
 import ./tags { Tag }
 
 fn add_table(edit report: Report, rows: [List<Text>], if_empty: Str) {
@@ -67,9 +66,8 @@ fn add_prices(edit report: Report, ledger: Ledger, catalog: Catalog, running: [P
 }
 
 pub fn status(path: Path, edit report: Report) {
-  var shop = Shop.open(path)
+  var shop = open_and_recover(path, edit report)
   now = Clock.now()
-  report.add_settlement(shop.settle(), now)
   schedule = current_schedule(shop, edit report)
   catalog = shop.catalog()
   _ = shop.ledger.observe(catalog, now)

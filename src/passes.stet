@@ -15,6 +15,15 @@ import ./tags { Answer }
 const max_attempts = 20
 const retry_delay = 250ms
 
+// Opens a shop, and finishes whatever an earlier run left unsaid or unsettled.
+pub fn open_and_recover(path: Path, edit report: Report) -> Shop {
+  var shop = Shop.open(path)
+  now = Clock.now()
+  report.add_untold(shop.untold, now)
+  report.add_settlement(shop.settle(now), now)
+  shop
+}
+
 // A mistake in the schedule mustn't keep a sale from ending, so the promotions that are in effect
 // stand in for it.
 pub fn current_schedule(shop: Shop, edit report: Report) -> List<Promotion> {
@@ -134,7 +143,7 @@ fn reprice(
   report.add_edits(edits, shop.ledger.sat_out_by_edits(running))
   if reply.take() is some(given) { take_reply(edit shop, catalog, given, now, edit report) }
   shop.ledger.plan(catalog, running)
-  report.add_changes(shop.save(catalog), now)
+  report.add_changes(shop.save(catalog, now), now)
   report.add_flaws(shop.product_file, catalog)
   report.add_stuck_prices(catalog.unusable_skus(), shop.ledger, now)
   report.add_holds(catalog, shop.ledger)
@@ -159,8 +168,7 @@ fn reprice_between_edits(
 // Returns when a promotion next starts or ends. Whatever was done is in the report, even if this
 // then fails.
 pub fn apply(path: Path, edit report: Report, take reply: Reply? = none) -> Moment? {
-  var shop = Shop.open(path)
-  report.add_settlement(shop.settle(), Clock.now())
+  var shop = open_and_recover(path, edit report)
   schedule = current_schedule(shop, edit report)
   due = reprice_between_edits(edit shop, schedule, edit reply, edit report) catch e {
     report.add_stuck_prices(shop.ledger.tags.keys(), shop.ledger, Clock.now())
@@ -172,10 +180,22 @@ pub fn apply(path: Path, edit report: Report, take reply: Reply? = none) -> Mome
 }
 
 // Prints the news, and returns false if that failed.
-pub fn tell(edit report: Report) -> Bool {
+pub fn tell(path: Path, edit report: Report) -> Bool {
+  claim before shops.mark_told { Report.print_news returned _ }
+
   report.print_news() catch e {
     if e.reason is not :closed { report.problems.push(e.unquoted()) }
     return false
+  }
+
+  if report.late.is_empty() { return true }
+  shops.mark_told(path, Set.of(report.late)) catch e {
+    reason = match e {
+      ShopError(failure) => failure.message()
+      io.Error(failure) => failure.unquoted()
+    }
+
+    report.problems.push("{reason}; the late prices may be listed again")
   }
 
   true

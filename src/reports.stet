@@ -7,15 +7,12 @@ import ./money { Cents }
 import ./products { Catalog }
 import ./promotions { Promotion }
 import ./shops { Settlement }
-import ./tags { State }
-
-// A price that comes back within this time of its sale's end isn't called late.
-const punctual = 1m
 
 pub data Report {
   local: Zone,
   news: List<Text> = [],      // what has happened
   problems: List<Text> = [],  // what needs her, and will come up again until she sees to it
+  late: List<Change> = [],    // the late changes that are in the news
 }
 
 pub fn Report.print_news(self) {
@@ -37,10 +34,6 @@ fn Report.add_list(edit self, heading: Str, lines: [Text]) {
   for line in lines { @news.push("  {line}") }
 }
 
-fn is_overdue(state: State, now: Moment) -> Bool {
-  state is :on_sale(_, sale) and now - sale.run.ends > punctual
-}
-
 fn Report.describe(self, change: Change, now: Moment) -> Text {
   var reasons = List<Text>()
   if change.before is :on_sale(_, sale) and sale.run.ends <= now {
@@ -57,23 +50,30 @@ fn Report.describe(self, change: Change, now: Moment) -> Text {
   "{change.sku}: {amount(change.before.shown())} -> {amount(change.after.shown())} ({reasons.join("; ")})"
 }
 
-pub fn Report.add_changes(edit self, changes: [Change], now: Moment) {
-  var late = List<Text>(), others = List<Text>()
-  for change in changes {
-    line = @describe(change, now)
-    if is_overdue(change.before, now) { late.push(line) } else { others.push(line) }
-  }
+fn Report.list_changes(edit self, heading: Str, changes: [Change], now: Moment) {
+  @add_list(heading, changes.map(change => @describe(change, now)))
+}
 
-  @add_list("Changed late, after their sale had ended", late)
-  @add_list("Changed", others)
+pub fn Report.add_changes(edit self, changes: [Change], now: Moment) {
+  late = changes.filter(change => change.is_late(now))
+  @list_changes("Changed late, after their sale had ended", late, now)
+  @list_changes("Changed", changes.filter(change => not change.is_late(now)), now)
+  @late.append(late)
+}
+
+pub fn Report.add_untold(edit self, untold: [Change], now: Moment) {
+  @list_changes("Changed late by an earlier run, which may not have said so", untold, now)
+  @late.extend(untold)
 }
 
 pub fn Report.add_settlement(edit self, settlement: Settlement, now: Moment) {
   match settlement {
     :no_save => {}
     :undone => @news.push("An interrupted save was dropped. The product file has none of it.")
-    :landed(changes) =>
-      @add_list("An interrupted save had changed", changes.map(change => @describe(change, now)))
+    :landed(changes) => {
+      @list_changes("An interrupted save had changed", changes, now)
+      @late.append(changes.filter(change => change.is_late(now)))
+    }
   }
 }
 

@@ -27,7 +27,7 @@ const draft_file = ".prices-back.draft"
 // A save that's under way, with the digests of the product file before and after it.
 data Save { before: Text, after: Text }
 
-data Records { product_file: Text, ledger: Ledger, save: Save? = none }
+data Records { product_file: Text, ledger: Ledger, save: Save? = none, untold: List<Change> = [] }
 Records is Json { is_saved = true }
 
 pub type ShopError =
@@ -52,6 +52,7 @@ pub fn ShopError.message(self) -> Text {
 pub type Shop {
   pub readonly product_file: Text,
   pub ledger: Ledger,
+  pub readonly untold: List<Change>,  // late changes, which are kept until they've been printed
   folder: io.Folder,
   lock: io.Lock,
   recorded: Records,  // what's on the disk
@@ -82,7 +83,14 @@ pub fn Shop.open(path: Path) -> Shop {
     fail ShopError.damaged_ledger("it has planned prices but no save")
   }
 
-  Shop { product_file: recorded.product_file, ledger: recorded.ledger, folder, lock, recorded }
+  Shop {
+    product_file: recorded.product_file,
+    ledger: recorded.ledger,
+    untold: recorded.untold,
+    folder,
+    lock,
+    recorded,
+  }
 }
 
 // Reads a file, unless it may be half written.
@@ -129,14 +137,20 @@ fn Shop.holds(self, name: Str, expected_digest: Str) -> Bool {
 
 fn Shop.record(edit self, save: Save?) {
   claim identical(@ledger, old @ledger) and @product_file == old @product_file
+  claim @untold == old @untold
   claim if succeeds {
-    identical(@recorded, Records { product_file: @product_file, ledger: @ledger, save })
+    identical(@recorded, Records {
+      product_file: @product_file,
+      ledger: @ledger,
+      save,
+      untold: @untold,
+    })
       and any io.Folder.save(_, name, contents) returned _ {
         name == records_file and contents == json.encode(@recorded).bytes
       }
   }
 
-  records = Records { product_file: @product_file, ledger: @ledger, save }
+  records = Records { product_file: @product_file, ledger: @ledger, save, untold: @untold }
   @folder.save(records_file, json.encode(records))
   @recorded = records
 }
@@ -153,7 +167,7 @@ spec fn is_on_record(plan: Ledger, catalog: Catalog) -> Bool {
 
 // Saves the ledger and the prices that it has planned for this catalog, and returns the changes.
 // If she has saved since the catalog was read, her file stays and this fails with `being_edited`.
-pub fn Shop.save(edit self, catalog: Catalog) -> List<Change> {
+pub fn Shop.save(edit self, catalog: Catalog, now: Moment) -> List<Change> {
   // The draft is this catalog with the planned prices.
   claim before io.Folder.stage(_, _, draft, at) {
     at == draft_file and draft == catalog.with_prices((old @ledger).planned_prices()).bytes
@@ -189,7 +203,7 @@ pub fn Shop.save(edit self, catalog: Catalog) -> List<Change> {
   @folder.stage(@product_file, text, at: draft_file)
   @record(save)
   if @holds(@product_file, save.before) { @publish_draft() }
-  :landed(changes) = @settle() else fail ShopError.being_edited(@product_file)
+  :landed(changes) = @settle(now) else fail ShopError.being_edited(@product_file)
   changes
 }
 
@@ -201,7 +215,7 @@ fn Shop.publish_draft(self) {
 pub type Settlement = no_save | landed(List<Change>) | undone
 
 // Ends the save that's under way, whether this run began it or one that crashed did.
-pub fn Shop.settle(edit self) -> Settlement {
+pub fn Shop.settle(edit self, now: Moment) -> Settlement {
   // The ledger gets the verdict that the files gave, and only once those files are durable.
   claim before Ledger.settle(_, has_landed) {
     last Shop.resolve returned verdict and verdict.has_landed == has_landed
@@ -210,6 +224,16 @@ pub fn Shop.settle(edit self) -> Settlement {
   claim before Shop.record {
     (old @recorded).save is none
       or (Ledger.settle returned _ and after Shop.resolve returned _ { io.Folder.sync returned _ })
+  }
+
+  // The same write has the late changes, so that a crash can't keep them from her.
+  claim before Shop.record(shop, _) {
+    (every change in old @untold { shop.untold.has(change) })
+      and every Ledger.settle returned changes {
+        every change in changes {
+          if change.is_late(now) { shop.untold.has(change) }
+        }
+      }
   }
 
   claim before Shop.rescue_draft { last Shop.record(_, noted) returned _ and noted is not none }
@@ -227,6 +251,7 @@ pub fn Shop.settle(edit self) -> Settlement {
     verdict = @resolve(save)
     @folder.sync()
     changes = @ledger.settle(verdict.has_landed)
+    @untold.append(changes.filter(change => change.is_late(now)))
     settlement = if verdict.has_landed { :landed(changes) } else { :undone }
     if verdict.is_draft_hers {
       // Moving the draft destroys the evidence too, so the verdict goes first. The save stays
@@ -243,6 +268,21 @@ pub fn Shop.settle(edit self) -> Settlement {
   @record(none)
   @folder.remove(draft_file)
   settlement
+}
+
+// Forgets late changes that have been printed. The shop is opened afresh, since it mustn't stay
+// locked while a print waits for its reader.
+pub fn mark_told(path: Path, told: Set<Change>) {
+  // Another run may have crashed since, so its plan and its save are left for settling.
+  claim before Shop.record(shop, noted) {
+    identical(shop.ledger, shop.recorded.ledger) and noted == shop.recorded.save
+  }
+
+  claim never uses files except [Shop.open, Shop.record]
+
+  var shop = Shop.open(path)
+  shop.untold.retain(change => not told.has(change))
+  shop.record(shop.recorded.save)
 }
 
 data Verdict {

@@ -15,12 +15,12 @@ with Fs, Disk, FileInfo, FileControl = disk_with_products()
 
 fn apply(is_on_sale: Bool) {
   var shop = Shop.open("shop")
-  _ = shop.settle()
+  _ = shop.settle(Clock.now())
   catalog = shop.catalog()
   _ = shop.ledger.observe(catalog, Clock.now())
   running: List<Promotion> = if is_on_sale { [sale("Winter", :percent(2000))] } else { [] }
   shop.ledger.plan(catalog, running)
-  _ = shop.save(catalog)
+  _ = shop.save(catalog, Clock.now())
 }
 
 test "the regular price is remembered from one run to the next" {
@@ -78,7 +78,7 @@ test "no price is changed while another program has the file open for writing" {
 
   editor = io.open_to_write("shop/products.csv")
   expect shop.catalog() fails ShopError.being_edited(_)
-  expect shop.save(catalog) fails ShopError.being_edited(_)
+  expect shop.save(catalog, Clock.now()) fails ShopError.being_edited(_)
   editor.add("B,hats,S,9\n")
   expect io.read_text("shop/products.csv") == "{regular}B,hats,S,9\n"
 }
@@ -90,7 +90,7 @@ test "a save of hers since the file was read is kept, even if the disk can't exc
   catalog = shop.catalog()
   shop.ledger.plan(catalog, [sale("Winter", :percent(2000))])
   io.save("shop/products.csv", regular.replace("100", "95"))
-  expect shop.save(catalog) fails ShopError.being_edited(_)
+  expect shop.save(catalog, Clock.now()) fails ShopError.being_edited(_)
   expect io.read_text("shop/products.csv") == regular.replace("100", "95")
 }
 
@@ -102,7 +102,7 @@ test "a save isn't undone once the ledger says that it landed" {
   var shop = Shop.open("shop")
   shop.record(Save { before: digest(regular), after: digest(discounted) })
   io.save("shop/.prices-back.draft", "hers")
-  _ = shop.settle()
+  _ = shop.settle(Clock.now())
   expect io.read_text("shop/products.csv") == discounted
   expect io.read_text("shop/products.csv.rescued-1") == "hers"
 }

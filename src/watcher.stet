@@ -41,7 +41,7 @@ fn make_pass(path: Path, local: Zone, edit known_problems: Set<Text>) -> Moment 
     Clock.now() + retry_interval
   }
 
-  _ = passes.tell(edit report)
+  _ = passes.tell(path, edit report)
   already_told = replace(edit known_problems, Set.of(report.problems))
   report.problems.retain(problem => not already_told.has(problem))
   report.print_problems()
