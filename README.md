@@ -65,7 +65,7 @@ The proofs don't rule out a panic, and say nothing of what a disk keeps in a cra
 
 **Checked at run time:** a ledger is refused if it has a regular price among that product's sale prices, shows a sale price that it doesn't remember, or has planned prices and no save.
 
-**Only tested:** reading the files, writing the prices into the right cells, matching categories and sizes, that the ledger reads back, the regular price that's suggested for a copied row, the reports, `run`'s timing, and recovery, including working out whether an interrupted save landed. So it's only tested that the rules carry over from one pass to the next. src/passes.tests compares runs of passes with a plain model, through edits, copied and deleted rows, answers, weeks of sales and power cuts. Other tests simulate kills, power cuts and disk errors during a save or a recovery, and an edit of yours at each file operation. The scripts in test/ try real kills and 100,000 products.
+**Only tested:** reading the files, writing the prices into the right cells, matching categories and sizes, that the ledger reads back, the regular price that's suggested for a copied row, the reports, which prices count as late and that those reach you, `run`'s timing, and recovery, including working out whether an interrupted save landed. So it's only tested that the rules carry over from one pass to the next. src/passes.tests compares runs of passes with a plain model, through edits, copied and deleted rows, answers, weeks of sales and power cuts. Other tests simulate kills, power cuts and disk errors during a save or a recovery, and an edit of yours at each file operation. The scripts in test/ try real kills and 100,000 products.
 
 **Two limits:**
 

@@ -278,6 +278,11 @@ pub fn mark_told(path: Path, told: Set<Change>) {
     identical(shop.ledger, shop.recorded.ledger) and noted == shop.recorded.save
   }
 
+  // It may have late changes of its own too.
+  claim before Shop.record(shop, _) {
+    every change in shop.recorded.untold { shop.untold.has(change) != told.has(change) }
+  }
+
   claim never uses files except [Shop.open, Shop.record]
 
   var shop = Shop.open(path)
