@@ -28,7 +28,11 @@ const draft_file = ".prices-back.draft"
 data Save { before: Text, after: Text }
 
 data Records { product_file: Text, ledger: Ledger, save: Save? = none, untold: List<Change> = [] }
-Records is Json { is_saved = true }
+
+Records is Json {
+  is_saved = true
+  omits_defaults = true  // An older build refuses a field that it doesn't know, even an empty one.
+}
 
 pub type ShopError =
   | not_set_up
