@@ -5,6 +5,12 @@
 - **What if the price that she saves is one of the program's sale prices?** She may have typed it, or saved a window that was opened during the sale, or copied a row. The file can't say which, and either guess could break a rule below. So the price is held as it is, with no discount, until she answers with `keep` or `restore`, or types another.
 - **Should a price that was ever any product's sale price be held for good?** Here it is in a new row, which is often a copy. The cost is that a new product at such a price needs `keep`, and `rejoin` too if it's to join a running sale. In a row that's already known it isn't, since in time most of her edits would be held. So rule 1 has a limit, which README.md gives: an earlier sale price that's pasted over another product's price counts as typed.
 - **Is the minimum price per product, and does it rule a promotion out?** Here it's a column of the product file, and a promotion that would go below it stops at it.
+- **Should sales stop if the minimum's column goes missing?** Here a file without one has no minimums, and only `init` says so. If she later mistypes that heading, a running sale drops below her minimums with no warning. The alternative is to remember the column, and give no discount until she confirms that it's gone.
+- **Should renaming a running promotion discount the prices that she typed during it?** Here it does, since it counts as a new one. Knowing a promotion by its dates would have the same trouble when she changes those.
+- **Should `--all` answer for holds that she hasn't been told of yet?** Here it does, so `restore --all` can replace a price that she has just typed, if that matches a sale price. The change is printed. The alternative is to skip new holds, and have her run it twice.
+- **Is a changed currency symbol an edit?** Here only the amount counts, so if she changes $80.00 to €80.00 during a sale, $100 comes back. The alternative is to hold that price.
+- **Should a sale's end wait for a spreadsheet that keeps the file open for writing?** Here it does, for as long as the window is open, and the overdue prices are listed. Replacing the file anyway could lose her next save.
+- **Should saving a window from before a sale take its products out of it?** Here it does, until `rejoin --all`, and she's told. It looks just like typing the regular prices. The alternative is to discount them again.
 
 ## Rules that must always hold
 1. A sale price is never taken for my regular price, so discounts never compound.
@@ -20,7 +26,6 @@
 - Categories, sizes and headings match in any case. SKUs match exactly, apart from spaces around them.
 - A time that the clocks skip is moved later by the jump, and one that they repeat means its first occurrence.
 - A product sits out a promotion by name. Changing its discount or its end doesn't bring the product back in, but renaming it does. It also sits out any other row of that name that began before that promotion's end, and by the time that her edit was seen, but none that begins later.
-- Saving a window that was opened before a sale counts as typing the regular prices, so those products leave the sale until `rejoin --all`.
 - Retyping the price that's already shown can't be seen, so it isn't an edit. To make a sale price permanent, she types it after the sale and answers `keep`.
 - A changed price is held if it was ever planned as that product's sale price, or is another product's sale price now and isn't its own regular price. A deleted row's sale price counts while that sale is in effect. A new row's price is also held if it was ever any product's sale price, though `restore` is only offered if that product's row still shows it or has gone. Any other new row joins the running sales.
 - A row with no SKU, a repeated SKU, extra cells or an unreadable price is reported and left alone, even when its sale ends, and its overdue price is then listed. One with an unreadable minimum goes to its regular price.

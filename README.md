@@ -67,7 +67,8 @@ The proofs don't rule out a panic, and say nothing of what a disk keeps in a cra
 
 **Only tested:** reading the files, writing the prices into the right cells, matching categories and sizes, that the ledger reads back, the regular price that's suggested for a copied row, the reports, which prices count as late and that those reach you, `run`'s timing, and recovery, including working out whether an interrupted save landed. So it's only tested that the rules carry over from one pass to the next. src/passes.tests compares runs of passes with a plain model, through edits, copied and deleted rows, answers, weeks of sales and power cuts. Other tests simulate kills, power cuts and disk errors during a save or a recovery, and an edit of yours at each file operation. The scripts in test/ try real kills and 100,000 products.
 
-**Two limits:**
+**Limits:**
 
 - A sale price that you paste over the price of another product, which the program already knows, counts as one that you typed, if the row that it came from had moved on to another price by the pass before. That can be so while its sale is still running.
 - A crash or lost output can lose the list of prices that changed on time. Late prices are kept until they've been printed, so they may be listed twice.
+- Each price that you edit keeps its own list of the sales that were running. Editing 5,000 prices during 20 sales leaves a ledger of under 3 MB, but 100,000 during 100 leaves one of about 540 MB, and a pass then needs up to 2.2 GB of memory.
