@@ -634,3 +634,92 @@ test "a window from before the sale takes products out of it, and she's told how
     expect product_file() == products("80.00", "45.00")
   })
 }
+
+// Two products, where A may have a minimum.
+fn pair(a: Str, b: Str, heading: Str? = none, minimum: Str = "90") -> Text {
+  column = heading else return "sku,category,size,price\nA,tops,M,{a}\nB,hats,S,{b}\n"
+  "sku,category,size,price,{column}\nA,tops,M,{a},{minimum}\nB,hats,S,{b},\n"
+}
+
+fn with_products(contents: Str, scene: fn()) {
+  scenarios.run(main, autostart: false, files: [("products.csv", contents)], () => {
+    expect run_command("init").exit_code == 0
+    scene()
+  })
+}
+
+fn promotion(
+  name: Str,
+  discount: Str,
+  starts: Str = "2020-01-01",
+  ends: Str = "2999-01-01",
+) -> Text {
+  "{name},,,{discount},{starts},{ends}\n"
+}
+
+fn list_promotions(rows: Str) {
+  write_file("promotions.csv", "name,category,size,discount,starts,ends\n{rows}")
+}
+
+fn retype(before: Str, after: Str) {
+  expect product_file().count(before) == 1
+  write_file("products.csv", product_file().replace(before, after))
+}
+
+// Runs `apply`, and returns its exit code and the product file.
+fn applied() -> (Int, Text) { (run_command("apply").exit_code, product_file()) }
+
+fn at_her_minimum(scene: fn()) {
+  with_products(pair("100", "40", "min_price"), () => {
+    list_promotions(promotion("Winter", "50%"))
+    expect applied() == (0, pair("90.00", "20.00", "min_price"))
+    scene()
+  })
+}
+
+const lost_column = "prices-back: products.csv: its min_price column has gone, so nothing is discounted; correct the heading or put the column back (to drop your minimums, put it back empty and `apply`)\n"
+
+test "a mistyped heading stops the discounts until it's corrected" with scenarios {
+  at_her_minimum(() => {
+    retype("min_price", "min_prise")
+    for command in ["apply", "apply", "status", "keep --all", "restore --all", "rejoin --all"] {
+      told = run_command(command)
+      expect product_file() == pair("100", "40", "min_prise")
+      expect told.exit_code == 3 and told.stderr == lost_column
+    }
+
+    retype("min_prise", each("min_price", "Minimum"))
+    expect run_command("apply").exit_code == 0
+    expect product_file().replace("Minimum", "min_price") == pair("90.00", "20.00", "min_price")
+  })
+}
+
+test "minimums that only init has seen are missed too" with scenarios {
+  with_products(pair("100", "40", "min_price"), () => {
+    write_file("products.csv", pair("100", "40"))
+    list_promotions(promotion("Winter", "50%"))
+    expect applied() == (3, pair("100", "40"))
+  })
+}
+
+test "she drops her minimums by emptying the column before she deletes it" with scenarios {
+  at_her_minimum(() => {
+    retype(",90\n", ",\n")
+    expect applied() == (0, pair("50.00", "20.00", "min_price", minimum: ""))
+    write_file("products.csv", pair("50.00", "20.00"))
+    expect applied() == (0, pair("50.00", "20.00"))
+  })
+}
+
+test "a price that she types while the column is missing sits out the sale" with scenarios {
+  at_her_minimum(() => {
+    retype("min_price", "min_prise")
+    expect applied() == (3, pair("100", "40", "min_prise"))
+    retype("40", "35")
+    expect applied() == (3, pair("100", "35", "min_prise"))
+    retype("min_prise", "min_price")
+    expect applied() == (0, pair("90.00", "35", "min_price"))
+    list_promotions("")
+    expect applied() == (0, pair("100", "35", "min_price"))
+  })
+}
