@@ -6,20 +6,34 @@ import ./shops { set_up }
 
 with Fs, Disk, FileInfo, FileControl = FakeDisk.new()
 
-table Sku | category: Str | size: Str | minimum: Int {
+table Sku | category: Str | size: Str | minimum: Int? {
   tee     | "tops"        | "M"       | 5000
   vest    | "tops"        | "S"       | 0
-  hat     | "hats"        | "M"       | 0
+  hat     | "hats"        | "M"       | none
 }
 
 // The product file's prices, in cents.
 type Rows = Map<Sku, Int>
 
-fn spelled(rows: Rows) -> Text {
-  var text = "sku,category,size,price,min_price\n"
+// What she has done with the minimum's column.
+table Column | heading: Str {
+  filled     | ",min_price"
+  respelled  | ",Minimum"
+  emptied    | ",min_price"
+  mistyped   | ",min_prise"
+  deleted    | ""
+}
+
+fn Column.cell(self, sku: Sku) -> Text {
+  if self is :deleted { return "" }
+  if self is not :emptied and sku.minimum is some(cents) { ",{cents / 100}" } else { "," }
+}
+
+fn spelled(rows: Rows, column: Column = :filled) -> Text {
+  var text = "sku,category,size,price{column.heading}\n"
   for sku, cents in rows {
     price = "{cents / 100}.{(cents % 100).zero_pad(2)}"
-    text.add("{sku.name},{sku.category},{sku.size},{price},{sku.minimum / 100}\n")
+    text.add("{sku.name},{sku.category},{sku.size},{price}{column.cell(sku)}\n")
   }
 
   text
@@ -55,7 +69,7 @@ fn schedule_text() -> Text {
   text
 }
 
-fn Event.price(self, sku: Sku, regular: Int) -> Int {
+fn Event.price(self, sku: Sku, regular: Int, minimum: Int) -> Int {
   discounted = match @kind {
     :winter if sku is not :hat => (regular * 80 + 50) / 100
     :flash if sku is not :vest => regular - 1500
@@ -63,7 +77,7 @@ fn Event.price(self, sku: Sku, regular: Int) -> Int {
     else => regular
   }
 
-  max(discounted, sku.minimum)
+  max(discounted, minimum)
 }
 
 // What the model knows about one SKU.
@@ -83,6 +97,8 @@ fn Memory.make_hers(edit self, in_effect: [Event]) {
 
 data Model {
   rows: Rows,
+  column: Column = :filled,
+  had_minimums: Bool = false,  // when the column was last seen
   memories: Map<Sku, Memory> = Map(),
   in_effect: List<Event> = [],
   late: Set<Sku> = Set(),  // what the last pass changed after its sale had ended
@@ -107,7 +123,15 @@ fn Model.sources(self, cents: Int, is_new_row: Bool) -> List<Memory> {
   sources
 }
 
+fn Model.misses_minimums(self) -> Bool { @had_minimums and @column is :mistyped | :deleted }
+
 fn Model.take_in_edits(edit self) {
+  match @column {
+    :filled | :respelled => @had_minimums = @rows.any((sku, _) => sku.minimum is not none)
+    :emptied => @had_minimums = false
+    :mistyped | :deleted => {}
+  }
+
   before = copy self
   for sku, found in before.rows {
     sources = before.sources(found, is_new_row: not before.memories.has(sku))
@@ -142,14 +166,16 @@ fn Model.take_answer(edit self, answer: Answer, only: Sku?) {
 
 fn Model.reprice(edit self, running: [Event], today: Int, has_landed: Bool) {
   (@in_effect, @late) = (running, Set())
+  is_suspended = @misses_minimums()
   for sku, edit memory in @memories {
     if not @rows.has(sku) or memory.is_held { continue }
     regular = memory.regular else panic("only a held product's regular price can be unknown")
     var cents = regular, sale: Event? = none
+    minimum = if @column is :filled | :respelled { sku.minimum else 0 } else { 0 }
     for event in running {
-      if not memory.sits_out.has(event) and event.price(sku, regular) < cents {
-        (cents, sale) = (event.price(sku, regular), event)
-      }
+      if is_suspended or memory.sits_out.has(event) { continue }
+      offer = event.price(sku, regular, minimum)
+      if offer < cents { (cents, sale) = (offer, event) }
     }
 
     if sale is not none { _ = memory.sale_prices.add(cents) }
@@ -240,8 +266,11 @@ fn perform(action: Action) -> Report? {
   report
 }
 
-// Whether she's told of just the prices that are late, and just those that are on hold.
+// Whether she's told of just the prices that are late or on hold, and once of a missing column.
 fn Model.agrees_with(self, report: Report) -> Bool {
+  warnings = report.problems.count(line => line.contains("minimum"))
+  if warnings != (if @misses_minimums() { 1 } else { 0 }) { return false }
+
   start = report.news.find("Changed late, after their sale had ended:") else report.news.size
   end = report.news.find("Changed:") else report.news.size
   late_lines = report.news[min(start, end)..end]
@@ -258,6 +287,14 @@ test "any run of edits, answers, days and power cuts matches a plain model" (
   can_swap: Bool,
 ) {
   Fs.supports_swaps = can_swap
+  compare_with_model(turns.map(turn => (turn, Column.filled)))
+}
+
+test "so does any run in which the minimum's column comes and goes" (turns: [(Turn, Column); 10]) {
+  compare_with_model(turns)
+}
+
+fn compare_with_model(turns: [(Turn, Column)]) {
   var start = Model { rows: Map.of_pairs([(Sku.tee, 10_000), (Sku.vest, 8000)]) }
   Fs.write_file("shop/products.csv", spelled(start.rows))
   _ = set_up("shop", "products.csv")
@@ -265,20 +302,21 @@ test "any run of edits, answers, days and power cuts matches a plain model" (
 
   var rows = copy start.rows, windows: List<Rows> = [start.rows], today = 0
   var possible: List<Model> = [start]
-  for turn in turns {
+  for (turn, column) in turns {
     _ = tasks.sleep(24h * turn.days)
     today += turn.days
     for change in turn.edits { make_edit(edit rows, change, windows) }
-    io.save("shop/products.csv", spelled(rows))
+    io.save("shop/products.csv", spelled(rows, column))
 
     report = perform(turn.action)
     file = io.read_text("shop/products.csv")
-    outcomes = possible.flat_map(model => Model { ..model, rows }.outcomes(turn.action, today))
-    expect outcomes.map(model => spelled(model.rows)).has(file)
+    outcomes =
+      possible.flat_map(model => Model { ..model, rows, column }.outcomes(turn.action, today))
+    expect outcomes.map(model => spelled(model.rows, column)).has(file)
 
     possible = []
     for model in outcomes {
-      if spelled(model.rows) != file { continue }
+      if spelled(model.rows, column) != file { continue }
       if report is some(told) and not model.agrees_with(told) { continue }
       possible.push_unique(model)
     }
