@@ -5,7 +5,6 @@
 - **What if the price that she saves is one of the program's sale prices?** She may have typed it, or saved a window that was opened during the sale, or copied a row. The file can't say which, and either guess could break a rule below. So the price is held as it is, with no discount, until she answers with `keep` or `restore`, or types another.
 - **Should a price that was ever any product's sale price be held for good?** Here it is in a new row, which is often a copy. The cost is that a new product at such a price needs `keep`, and `rejoin` too if it's to join a running sale. In a row that's already known it isn't, since in time most of her edits would be held. So rule 1 has a limit, which README.md gives: an earlier sale price that's pasted over another product's price counts as typed.
 - **Is the minimum price per product, and does it rule a promotion out?** Here it's a column of the product file, and a promotion that would go below it stops at it.
-- **Should sales stop if the minimum's column goes missing?** Here a file without one has no minimums, and only `init` says so. If she later mistypes that heading, a running sale drops below her minimums with no warning. The alternative is to remember the column, and give no discount until she confirms that it's gone.
 - **Should renaming a running promotion discount the prices that she typed during it?** Here it does, since it counts as a new one. Knowing a promotion by its dates would have the same trouble when she changes those.
 - **Should `--all` answer for holds that she hasn't been told of yet?** Here it does, so `restore --all` can replace a price that she has just typed, if that matches a sale price. The change is printed. The alternative is to skip new holds, and have her run it twice.
 - **Is a changed currency symbol an edit?** Here only the amount counts, so if she changes $80.00 to €80.00 during a sale, $100 comes back. The alternative is to hold that price.
@@ -19,6 +18,7 @@
 4. Ending a sale never overwrites a price that I changed by hand.
 5. When the sales are over my regular prices come back, whatever crashed, and I'm told which were late.
 6. The storefront always sees a whole file, and nothing that I saved in it is lost.
+7. Losing the minimum's column never takes a product below a minimum that it had.
 
 ## Other rules
 - A percentage is rounded to the nearest cent, and a half goes up. Sale prices have two decimals, and a regular price comes back spelled as she wrote it.
@@ -29,6 +29,7 @@
 - Retyping the price that's already shown can't be seen, so it isn't an edit. To make a sale price permanent, she types it after the sale and answers `keep`.
 - A changed price is held if it was ever planned as that product's sale price, or is another product's sale price now and isn't its own regular price. A deleted row's sale price counts while that sale is in effect. A new row's price is also held if it was ever any product's sale price, though `restore` is only offered if that product's row still shows it or has gone. Any other new row joins the running sales.
 - A row with no SKU, a repeated SKU, extra cells or an unreadable price is reported and left alone, even when its sale ends, and its overdue price is then listed. One with an unreadable minimum goes to its regular price.
+- The minimum's column has something in it if any row's cell isn't blank, even a 0, an unreadable one or one in a row that's left alone. It may come back under any of its headings. `status` isn't a pass, so what it sees of the column isn't remembered.
 - A price is called late if it changes more than a minute after its sale ended.
 - A deleted row is remembered, and gets the right price if it's pasted back.
 - While promotions.csv is missing or has a mistake, running sales end on time and no others start.

@@ -32,6 +32,8 @@ Both are UTF-8 CSV, with their columns in any order.
 - **The product file** needs `sku`, `category`, `size` and `price`, and may have `min_price`. Each row needs its own SKU. Only price cells are ever changed. Prices look like `20`, `19.99`, `$19.99` or `19,99 €`, with no thousands separator.
 - **promotions.csv** has `name`, `category`, `size`, `discount`, `starts` and `ends`. A blank category or size means all. Times are local, and an end with no time includes that day. Delete a row to end its sale early.
 
+If `min_price` had anything in it when `init` or a pass last saw it, and then goes missing, as when you mistype its heading, nothing is discounted: each price that isn't on hold goes to its regular one. You're told in one message, with exit code 3, and `run` carries on. The sales still count as running, and their discounts return with the column. To drop your minimums on purpose, empty the cells, `apply`, and then delete the column.
+
 Your regular prices are kept in `.prices-back/`, so back up and restore the whole folder together. Run the program as the product file's owner. The file is replaced whole, so it can't be a symbolic link, and the storefront should open it by name and not through a hard link.
 
 ## Editing during a sale
@@ -49,7 +51,7 @@ A *pass* is one look at the shop, by `apply`, `run` or an answer of yours. It pl
 - A product's regular price is never one of its remembered sale prices, and each sale price is remembered when it's planned.
 - Unless you answer `keep`, a regular price only changes to the price in its row, and never to one that looks like a sale price. That's one of its own, one that another product is on sale at, or for a new row, one that any product ever had.
 - Each row gets the lowest price that any one running promotion gives on its regular price, among those that cover it and that it doesn't sit out. A sale price is above zero, below the regular price and not under your minimum. A price on hold is left alone.
-- With no sale running, each price that isn't on hold is planned at the regular one.
+- With no sale running, each price that isn't on hold is planned at the regular one. So it is while a `min_price` column that had something in it is missing, and only seeing that column empty makes a plan forget it.
 - In a pass with no answer, a price that you've changed is either held or becomes the regular one. As the regular one, it sits out the sales that were in effect at the pass before, so their ending can't change it. It sits out no other, except one that shares a name with one of those and has begun by now. So a sale that has begun since may discount it.
 - An answer only reaches the products that you name. `keep` and `restore` only apply to a price on hold, and a kept price sits out the same sales as a typed one.
 

@@ -8,6 +8,7 @@ pub data Ledger {
   // By SKU. A tag outlives its row, which may be pasted back with a sale price still in it.
   tags: Map<Text, Tag> = Map(),
   in_effect: List<Promotion> = [],  // what was running when prices were last planned
+  had_minimums: Bool = false,       // whether the minimum's column was filled when it was last seen
 }
 
 // A change to one product's price, by her or by the program.
@@ -114,6 +115,7 @@ fn Ledger.with_vanished_sale_prices(self, visible: Suspects, catalog: Catalog) -
 // Takes in the product file as it is now, and returns the prices that she has changed.
 pub fn Ledger.observe(edit self, catalog: Catalog, now: Moment) -> List<Change> {
   claim @in_effect == old @in_effect
+  claim @had_minimums == (catalog.minimums is :filled | :lost)
 
   // Each row has a tag that agrees with it, and a row that has gone keeps the one that it had.
   claim every sku, product in catalog.products {
@@ -177,6 +179,7 @@ pub fn Ledger.observe(edit self, catalog: Catalog, now: Moment) -> List<Change> 
     }
   }
 
+  @had_minimums = catalog.minimums is :filled | :lost
   edits
 }
 
@@ -187,7 +190,7 @@ pub fn Ledger.sat_out_by_edits(self, running: [Promotion]) -> List<Promotion> {
 
 // Takes her answer about a product that has been observed, and returns false if it doesn't apply.
 pub fn Ledger.answer(edit self, sku: Str, answer: Answer, now: Moment) -> Bool {
-  claim @in_effect == old @in_effect
+  claim @in_effect == old @in_effect and @had_minimums == old @had_minimums
   claim every other: Text { other == sku or @tags.get(other) == (old @tags).get(other) }
   claim (old @tags).get(sku) is some(before)
     and @tags.get(sku) is some(tag)
@@ -200,7 +203,7 @@ pub fn Ledger.answer(edit self, sku: Str, answer: Answer, now: Moment) -> Bool {
 
 // Plans every price in a catalog that has been observed.
 pub fn Ledger.plan(edit self, catalog: Catalog, running: [Promotion]) {
-  claim @in_effect == running
+  claim @in_effect == running and @had_minimums == old @had_minimums
   claim every sku: Text {
     catalog.products.has(sku) or @tags.get(sku) == (old @tags).get(sku)
   }
@@ -247,7 +250,7 @@ pub fn Ledger.planned_prices(self) -> Map<Text, NewPrice> {
 
 // Records whether the planned prices reached the product file, and returns those that did.
 pub fn Ledger.settle(edit self, has_landed: Bool) -> List<Change> {
-  claim @in_effect == old @in_effect
+  claim @in_effect == old @in_effect and @had_minimums == old @had_minimums
   claim every sku: Text { @tags.has(sku) == (old @tags).has(sku) }
   claim every sku, before in old @tags {
     @tags.get(sku) is some(tag)

@@ -59,7 +59,7 @@ fn init(path: Path, file: Str, edit report: Report) {
   report.news.push(
     "Remembered {catalog.products.size.with_noun("regular price", "regular prices")}. List your sales in {shops.schedule_file}."
   )
-  if not catalog.has_minimums {
+  if catalog.minimums is :absent {
     report.news.push("There's no min_price column, so no product has a minimum.")
   }
 

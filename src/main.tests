@@ -723,3 +723,40 @@ test "a price that she types while the column is missing sits out the sale" with
     expect applied() == (0, pair("100", "35", "min_price"))
   })
 }
+
+test "a price stays on hold while the column is missing, and her answer is taken" with scenarios {
+  at_her_minimum(() => {
+    write_file("products.csv", pair("20.00", "20.00"))
+    expect applied() == (3, pair("20.00", "40"))
+    expect run_command("restore A").stderr == lost_column
+    expect product_file() == pair("100", "40")
+  })
+}
+
+test "run mentions the missing column once, and discounts again when it's back" with scenarios {
+  at_her_minimum(() => {
+    daemon = start_command("run")
+    retype("min_price", "min_prise")
+    wait(2m)
+    expect product_file() == pair("100", "40", "min_prise")
+    retype("min_prise", "min_price")
+    wait(2s)
+    expect product_file() == pair("90.00", "20.00", "min_price")
+    expect daemon.stderr() == lost_column
+    daemon.signal(:term)
+    expect daemon.wait_for_exit(1s) == 0
+  })
+}
+
+// This was written by a build that didn't remember the minimum's column.
+const earlier_ledger = `{"product_file":"products.csv","ledger":{"tags":{"A":{"state":{"regular":{"cents":10000,"text":"100"}},"sale_prices":[],"sits_out":[]},"B":{"state":{"regular":{"cents":4000,"text":"40"}},"sale_prices":[],"sits_out":[]}},"in_effect":[]}}`
+
+test "an earlier build's shop is protected once a pass has seen its minimums" with scenarios {
+  with_products(pair("100", "40", "min_price"), () => {
+    write_file(".prices-back/ledger.json", earlier_ledger)
+    expect run_command("apply") == CommandResult {}
+    retype("min_price", "min_prise")
+    list_promotions(promotion("Winter", "50%"))
+    expect applied() == (3, pair("100", "40", "min_prise"))
+  })
+}

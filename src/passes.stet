@@ -61,6 +61,7 @@ fn take_reply(edit shop: Shop, catalog: Catalog, reply: Reply, now: Moment, edit
 
   // No answer changes what the file is believed to show, and only `keep` changes a regular price.
   claim shop.ledger.in_effect == (old shop).ledger.in_effect
+  claim shop.ledger.had_minimums == (old shop).ledger.had_minimums
   claim every sku, before in (old shop).ledger.tags {
     shop.ledger.tags.get(sku) is some(tag)
       and tag.state.shown() == before.state.shown()
@@ -115,6 +116,10 @@ fn reprice(
   claim before Shop.save(saved, catalog) {
     rules.writes_no_harmful_price(saved.ledger, catalog)
       and rules.puts_prices_back(saved.ledger, catalog)
+  }
+
+  claim before Shop.save(saved, catalog) {
+    rules.loses_no_minimum((old shop).ledger, saved.ledger, catalog)
   }
 
   claim before Shop.save(saved, catalog) {

@@ -17,25 +17,47 @@ pub table Flaw       | message: Str {
 
 pub data FlawedRow { row: Size, sku: Text, flaw: Flaw }
 
+pub type MinimumColumn =
+  | filled  // Some row has something in it, even if that row is flawed.
+  | blank
+  | absent  // It's missing, and had nothing in it when it was last seen, if it ever was.
+  | lost    // It's missing, and was filled when it was last seen.
+
+// She may have meant any amount, so no sale is safe.
+const unknown_minimum: Cents = Int.max_value()
+
 pub type Catalog {
   pub readonly text: Text,
   pub readonly products: Map<Text, Product>,  // by SKU
   pub readonly flawed: List<FlawedRow>,
-  pub readonly has_minimums: Bool,
+  pub readonly minimums: MinimumColumn,
   separator: csv.Separator,
   price_column: Size,
 }
+  claim if @minimums is :lost {
+    every _, product in @products { product.item.minimum == unknown_minimum }
+  }
 
 fn read_minimum(cell: Str) -> Cents? {
   if cell.is_blank() { 0 } else { Price.read(cell)?.cents }
 }
 
-pub fn Catalog.read(contents: [u8]) -> Catalog {
+// `had_minimums` says that the minimum's column was filled when it was last seen.
+pub fn Catalog.read(contents: [u8], had_minimums: Bool = false) -> Catalog {
+  claim if succeeds {
+    result.minimums != if had_minimums { :absent } else { :lost }
+  }
+
   text = sheets.decode(contents)
   sheet = Sheet.read(text, known_heading: "sku")
   (sku_column, price_column) = (sheet.column("sku"), sheet.column("price"))
   (category_column, size_column) = (sheet.column("category"), sheet.column("size"))
   minimum_column = sheet.optional_column(["min_price", "minimum_price", "minimum"])
+  minimums: MinimumColumn = match minimum_column {
+    some(column) if sheet.rows.all(row => row.cell(column).is_blank()) => :blank
+    some(_) => :filled
+    none => if had_minimums { :lost } else { :absent }
+  }
 
   var row_counts = Map<Text, Int>()
   for row in sheet.rows { row_counts.increment(unicode.trim(row.cell(sku_column))) }
@@ -50,12 +72,15 @@ pub fn Catalog.read(contents: [u8]) -> Catalog {
     } else if row_counts.get(sku) != 1 {
       :repeated_sku
     } else if Price.read(row.cell(price_column)) is some(price) {
-      minimum = read_minimum(if minimum_column is some(column) { row.cell(column) } else { "" })
+      minimum: Cents? = match minimum_column {
+        some(column) => read_minimum(row.cell(column))
+        none => if had_minimums { unknown_minimum } else { 0 }
+      }
+
       item = Item {
         category: unicode.name_key(row.cell(category_column)),
         size: unicode.name_key(row.cell(size_column)),
-        // She may have meant any amount, so no sale is safe.
-        minimum: minimum else Int.max_value(),
+        minimum: minimum else unknown_minimum,
       }
 
       products[sku] = Product { row: row.number, price, item }
@@ -67,14 +92,7 @@ pub fn Catalog.read(contents: [u8]) -> Catalog {
     if flaw is some(found) { flawed.push(FlawedRow { row: row.number, sku, flaw: found }) }
   }
 
-  Catalog {
-    text,
-    products,
-    flawed,
-    has_minimums: minimum_column is not none,
-    separator: sheet.separator,
-    price_column,
-  }
+  Catalog { text, products, flawed, minimums, separator: sheet.separator, price_column }
 }
 
 // The SKUs that are in the file, but only in rows that are left alone.

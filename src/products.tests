@@ -4,13 +4,28 @@ import ./sheets { Unusable }
 test "columns are found however their headings are typed" {
   catalog = Catalog.read("Price, SKU ,Minimum Price,Size,Category\n20.00, A ,7,M,Tops\n")
   expect catalog.products.get("A") == Product { row: 2, price: price(2000), item: top(700) }
-  expect catalog.flawed.is_empty() and catalog.has_minimums
+  expect catalog.flawed.is_empty() and catalog.minimums is :filled
 }
 
 test "the minimum is found under each of its headings" {
   heading = each("min_price", "Min-Price", "minimum_price", "Minimum")
   catalog = Catalog.read("sku,category,size,price,{heading}\nA,tops,M,20,7\n")
   expect catalog.products.get("A")?.item == top(700)
+}
+
+test "anything in the minimum's column counts, even in a flawed row" {
+  (row, expected) = each(
+    ("A,tops,M,20,0", MinimumColumn.filled),
+    ("A,tops,M,20,cost", MinimumColumn.filled),
+    (",tops,M,20,7", MinimumColumn.filled),
+    ("A,tops,M,call,7", MinimumColumn.filled),
+    ("A,tops,M,20,7,stray", MinimumColumn.filled),
+    ("A,tops,M,20, ", MinimumColumn.blank),
+    ("A,tops,M,20", MinimumColumn.blank),
+    ("", MinimumColumn.blank),
+  )
+  contents = "sku,category,size,price,min_price\n{row}\n"
+  expect Catalog.read(contents, had_minimums: each(true, false)).minimums == expected
 }
 
 test "only the price cells change" {

@@ -104,6 +104,11 @@ pub fn Report.add_stuck_prices(edit self, skus: [Text], ledger: Ledger, now: Mom
 }
 
 pub fn Report.add_flaws(edit self, file: Str, catalog: Catalog) {
+  if catalog.minimums is :lost {
+    advice = "correct the heading or put the column back (to drop your minimums, put it back empty and `apply`)"
+    @problems.push("{file}: its min_price column has gone, so nothing is discounted; {advice}")
+  }
+
   for flawed in catalog.flawed {
     label = if flawed.sku.is_empty() { "" } else { " ({flawed.sku})" }
     @problems.push("{file}: row {flawed.row}{label} {flawed.flaw.message}")

@@ -51,6 +51,19 @@ pub spec fn writes_no_harmful_price(plan: Ledger, catalog: Catalog) -> Bool {
   }
 }
 
+// Her minimums are remembered for as long as their column is missing, and nothing is discounted.
+pub spec fn loses_no_minimum(was: Ledger, plan: Ledger, catalog: Catalog) -> Bool {
+  match catalog.minimums {
+    :filled => plan.had_minimums
+    :blank => not plan.had_minimums
+    :absent | :lost => plan.had_minimums == was.had_minimums and every sku, _ in catalog.products {
+      if was.had_minimums {
+        plan.tags.get(sku)?.target() is some(:regular(_) | :held(_, _))
+      }
+    }
+  }
+}
+
 // A price that she has just changed is only written over by a sale that's new since the last pass.
 pub spec fn leaves_her_edits(was: Ledger, plan: Ledger, catalog: Catalog) -> Bool {
   every sku, product in catalog.products {

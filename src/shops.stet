@@ -65,7 +65,7 @@ pub type Shop {
 // Starts a ledger that takes every price in the product file as regular.
 pub fn set_up(path: Path, product_file: Str) -> Catalog {
   folder = io.Folder.open_to_edit(path)
-  catalog = read_catalog(folder, product_file)
+  catalog = read_catalog(folder, product_file, had_minimums: false)
   folder.make_folders(own_folder)
   _lock = folder.subfolder(own_folder).lock(lock_wait)
   if folder.exists(records_file) { fail ShopError.already_set_up }
@@ -122,12 +122,12 @@ fn read_whole(folder: io.Folder, name: Str) -> List<u8> {
   contents
 }
 
-fn read_catalog(folder: io.Folder, name: Str) -> Catalog {
+fn read_catalog(folder: io.Folder, name: Str, had_minimums: Bool) -> Catalog {
   contents = read_whole(folder, name)
-  Catalog.read(contents) catch e { fail ShopError.unusable(name, e.reason) }
+  Catalog.read(contents, had_minimums) catch e { fail ShopError.unusable(name, e.reason) }
 }
 
-pub fn Shop.catalog(self) -> Catalog { read_catalog(@folder, @product_file) }
+pub fn Shop.catalog(self) -> Catalog { read_catalog(@folder, @product_file, @ledger.had_minimums) }
 pub fn Shop.schedule_contents(self) -> List<u8> { read_whole(@folder, schedule_file) }
 
 fn digest(contents: [u8]) -> Text { codec.hex(sha256.sha256(contents)) }
@@ -193,7 +193,9 @@ pub fn Shop.save(edit self, catalog: Catalog, now: Moment) -> List<Change> {
 
   // The whole ledger is saved, even if no price changes.
   claim if succeeds {
-    @recorded.ledger == @ledger and @ledger.in_effect == (old @ledger).in_effect
+    @recorded.ledger == @ledger
+      and @ledger.in_effect == (old @ledger).in_effect
+      and @ledger.had_minimums == (old @ledger).had_minimums
   }
 
   prices = @ledger.planned_prices()
@@ -246,6 +248,7 @@ pub fn Shop.settle(edit self, now: Moment) -> Settlement {
   }
 
   claim @ledger.in_effect == (old @ledger).in_effect
+  claim @ledger.had_minimums == (old @ledger).had_minimums
   claim if succeeds and (old @recorded).save is not none {
     identical(@recorded.ledger, @ledger) and @recorded.save is none
   }
