@@ -760,3 +760,57 @@ test "an earlier build's shop is protected once a pass has seen its minimums" wi
     expect applied() == (3, pair("100", "40", "min_prise"))
   })
 }
+
+fn in_misnamed_sale(scene: fn()) {
+  with_products(pair("100", "40"), () => {
+    list_promotions(promotion("Wnter", "20%"))
+    expect applied() == (0, pair("80.00", "32.00"))
+    scene()
+  })
+}
+
+fn sitting_out_misnamed_sale(scene: fn()) {
+  in_misnamed_sale(() => {
+    retype("80.00", "75")
+    expect applied() == (0, pair("75", "32.00"))
+    scene()
+  })
+}
+
+test "her price sits out a sale however often it's renamed, until she rejoins" with scenarios {
+  sitting_out_misnamed_sale(() => {
+    for name in ["Winter", "January"] {
+      list_promotions(promotion(name, "20%"))
+      expect applied() == (0, pair("75", "32.00"))
+    }
+
+    expect run_command("rejoin A").exit_code == 0
+    expect product_file() == pair("60.00", "32.00")
+  })
+}
+
+test "a price that she types as she renames and changes a sale sits it out" with scenarios {
+  in_misnamed_sale(() => {
+    retype("80.00", "75")
+    list_promotions(promotion("Winter", "30%"))
+    expect run_command("apply") == printed([
+      "Your new regular prices (left out of Winter, until you `rejoin`):",
+      "  A: 75.00",
+      "Changed:",
+      "  B: 32.00 -> 28.00 (Winter until 2999-01-02 00:00)",
+    ])
+    expect applied() == (0, pair("75", "28.00"))
+  })
+}
+
+test "a sale that's added, or has another name and start, discounts her price" with scenarios {
+  sitting_out_misnamed_sale(() => {
+    list_promotions(
+      each(
+        promotion("Wnter", "20%") + promotion("Flash", "50%"),
+        promotion("Spring", "50%", starts: "2021-01-01"),
+      )
+    )
+    expect applied() == (0, pair("37.50", "20.00"))
+  })
+}
