@@ -132,6 +132,16 @@ fn reprice(
       or rules.trusts_no_copied_row((old shop).ledger, saved.ledger, catalog)
   }
 
+  // A renaming discounts no price that was sitting out, nor one that she has just typed or kept.
+  claim before Shop.save(saved, _) {
+    (old reply)?.answer == :rejoin
+      or rules.outlasts_renaming((old shop).ledger, (old shop).ledger, saved.ledger, schedule)
+  }
+
+  claim before Shop.save(saved, _) {
+    rules.outlasts_renaming((old shop).ledger, saved.ledger, saved.ledger, schedule)
+  }
+
   claim before Shop.save(saved, catalog) {
     if old reply is none {
       last Clock.now returned now

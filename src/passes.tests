@@ -46,24 +46,28 @@ table Kind | cells: Str  | first_day: Int | end_day: Int {
   token    | ",,1%"      | 3              | 6
 }
 
-data Event { kind: Kind, starts: Int, ends: Int }
+data Event { name: Text, kind: Kind, starts: Int, ends: Int }
 
-fn events() -> List<Event> {
+// How her files are spelled at one pass.
+data Spelling { column: Column = :filled, misnamed: List<Kind> = [] }
+
+fn events(misnamed: [Kind]) -> List<Event> {
   var all = List<Event>()
   for monday in 0..21 by 7 {
     for kind in Kind.all {
-      all.push(Event { kind, starts: monday + kind.first_day, ends: monday + kind.end_day })
+      name: Text = if misnamed.has(kind) { kind.name.upper_ascii() } else { kind.name }
+      all.push(Event { name, kind, starts: monday + kind.first_day, ends: monday + kind.end_day })
     }
   }
 
   all
 }
 
-fn schedule_text() -> Text {
+fn schedule_text(misnamed: [Kind]) -> Text {
   var text = "name,category,size,discount,starts,ends\n"
-  for event in events() {
+  for event in events(misnamed) {
     (starts, ends) = ((event.starts + 1).zero_pad(2), (event.ends + 1).zero_pad(2))
-    text.add("{event.kind.name},{event.kind.cells},2027-03-{starts} 09:00,2027-03-{ends} 09:00\n")
+    text.add("{event.name},{event.kind.cells},2027-03-{starts} 09:00,2027-03-{ends} 09:00\n")
   }
 
   text
@@ -114,13 +118,27 @@ fn Model.sources(self, cents: Int, is_new_row: Bool) -> List<Memory> {
     } else if is_new_row {
       memory.sale_prices.has(cents)
     } else {
-      was_on_sale_at_it and @in_effect.any(event => event.kind == memory.sale?.kind)
+      was_on_sale_at_it and @in_effect.any(event => event.name == memory.sale?.name)
     }
 
     if is_source { sources.push(memory) }
   }
 
   sources
+}
+
+// No two events start together, so a row with the start of one that was in effect is that event.
+fn Model.take_in_names(edit self, schedule: [Event]) {
+  for edit earlier in @in_effect {
+    row = schedule.first_where(event => event.starts == earlier.starts)
+      else panic("no event is deleted")
+    for _, edit memory in @memories {
+      if memory.sits_out.has(earlier) { memory.sits_out.push_unique(row) }
+      if memory.sale == earlier { memory.sale = row }
+    }
+
+    earlier = row
+  }
 }
 
 fn Model.misses_minimums(self) -> Bool { @had_minimums and @column is :mistyped | :deleted }
@@ -230,11 +248,12 @@ data Turn { days: Days, edits: Edits, action: Action }
 
 // What the model may be like afterward. A pass that's cut off has done nothing, or has recorded its
 // plan, or has changed the file too.
-fn Model.outcomes(self, action: Action, today: Int) -> List<Model> {
+fn Model.outcomes(self, action: Action, misnamed: [Kind], today: Int) -> List<Model> {
+  known = if action is :apply_with_broken_schedule { copy @in_effect } else { events(misnamed) }
   var next = copy self
+  next.take_in_names(known)
   next.take_in_edits()
   if action is :answer(answer, only) { next.take_answer(answer, only) }
-  known = if action is :apply_with_broken_schedule { copy @in_effect } else { events() }
   running = known.filter(event => event.starts <= today < event.ends)
 
   var undone = copy next
@@ -244,8 +263,8 @@ fn Model.outcomes(self, action: Action, today: Int) -> List<Model> {
 }
 
 // Returns none if the power failed.
-fn perform(action: Action) -> Report? {
-  schedule = if action is :apply_with_broken_schedule { "name\n" } else { schedule_text() }
+fn perform(action: Action, misnamed: [Kind]) -> Report? {
+  schedule = if action is :apply_with_broken_schedule { "name\n" } else { schedule_text(misnamed) }
   io.save("shop/promotions.csv", schedule)
 
   var report = Report { local: Zone.new_utc() }
@@ -287,14 +306,20 @@ test "any run of edits, answers, days and power cuts matches a plain model" (
   can_swap: Bool,
 ) {
   Fs.supports_swaps = can_swap
-  compare_with_model(turns.map(turn => (turn, Column.filled)))
+  compare_with_model(turns.map(turn => (turn, Spelling {})))
 }
 
 test "so does any run in which the minimum's column comes and goes" (turns: [(Turn, Column); 10]) {
-  compare_with_model(turns)
+  compare_with_model(turns.map(((turn, column)) => (turn, Spelling { column })))
 }
 
-fn compare_with_model(turns: [(Turn, Column)]) {
+test "so does any run in which the sales are renamed" (turns: [(Turn, List<Kind>); 10]) {
+  compare_with_model(turns.map(((turn, misnamed)) => (turn, Spelling { misnamed })))
+}
+
+test "so does any run with both" (turns: [(Turn, Spelling); 10]) { compare_with_model(turns) }
+
+fn compare_with_model(turns: [(Turn, Spelling)]) {
   var start = Model { rows: Map.of_pairs([(Sku.tee, 10_000), (Sku.vest, 8000)]) }
   Fs.write_file("shop/products.csv", spelled(start.rows))
   _ = set_up("shop", "products.csv")
@@ -302,16 +327,17 @@ fn compare_with_model(turns: [(Turn, Column)]) {
 
   var rows = copy start.rows, windows: List<Rows> = [start.rows], today = 0
   var possible: List<Model> = [start]
-  for (turn, column) in turns {
+  for (turn, Spelling { column, misnamed }) in turns {
     _ = tasks.sleep(24h * turn.days)
     today += turn.days
     for change in turn.edits { make_edit(edit rows, change, windows) }
     io.save("shop/products.csv", spelled(rows, column))
 
-    report = perform(turn.action)
+    report = perform(turn.action, misnamed)
     file = io.read_text("shop/products.csv")
-    outcomes =
-      possible.flat_map(model => Model { ..model, rows, column }.outcomes(turn.action, today))
+    outcomes = possible.flat_map(
+      model => Model { ..model, rows, column }.outcomes(turn.action, misnamed, today)
+    )
     expect outcomes.map(model => spelled(model.rows, column)).has(file)
 
     possible = []
@@ -342,7 +368,7 @@ test "a pass waits five seconds for her editor to close the file" {
     },
     () => {
       _ = tasks.sleep(1ms)
-      _ = perform(:apply) catch ShopError.being_edited(_) { return false }
+      _ = perform(:apply, []) catch ShopError.being_edited(_) { return false }
       true
     },
   )

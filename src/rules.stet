@@ -93,6 +93,31 @@ pub spec fn remembers_her_edits(was: Ledger, plan: Ledger, catalog: Catalog, now
   }
 }
 
+// Whether this row of the schedule is `earlier`, which was in effect, under a new name.
+spec fn is_renamed(earlier: Promotion, row: Promotion, in_effect: [Promotion], schedule: [Promotion]) -> Bool {
+  in_effect.has(earlier)
+    and schedule.has(row)
+    and row.starts == earlier.starts
+    and (every other in schedule { other.name != earlier.name or other.starts != earlier.starts })
+    and every other in in_effect { other.name != row.name }
+}
+
+// A product that sits out a promotion in `sitting` sits it out under each new name in the plan,
+// even if its row is away.
+pub spec fn outlasts_renaming(was: Ledger, sitting: Ledger, plan: Ledger, schedule: [Promotion]) -> Bool {
+  every sku, before in sitting.tags {
+    every earlier in was.in_effect {
+      every row in schedule {
+        if before.is_sitting_out(earlier)
+            and is_renamed(earlier, row, was.in_effect, schedule)
+            and row.starts < row.ends {
+          plan.tags.get(sku) is some(tag) and tag.is_sitting_out(row)
+        }
+      }
+    }
+  }
+}
+
 // Her edit doesn't cost a product any sale that's still to come, whatever that's called.
 pub spec fn joins_later_sales(was: Ledger, plan: Ledger, catalog: Catalog, now: Moment) -> Bool {
   every sku, product in catalog.products {
