@@ -5,7 +5,6 @@
 - **What if the price that she saves is one of the program's sale prices?** She may have typed it, or saved a window that was opened during the sale, or copied a row. The file can't say which, and either guess could break a rule below. So the price is held as it is, with no discount, until she answers with `keep` or `restore`, or types another.
 - **Should a price that was ever any product's sale price be held for good?** Here it is in a new row, which is often a copy. The cost is that a new product at such a price needs `keep`, and `rejoin` too if it's to join a running sale. In a row that's already known it isn't, since in time most of her edits would be held. So rule 1 has a limit, which README.md gives: an earlier sale price that's pasted over another product's price counts as typed.
 - **Is the minimum price per product, and does it rule a promotion out?** Here it's a column of the product file, and a promotion that would go below it stops at it.
-- **Should renaming a running promotion discount the prices that she typed during it?** Here it does, since it counts as a new one. Knowing a promotion by its dates would have the same trouble when she changes those.
 - **Should `--all` answer for holds that she hasn't been told of yet?** Here it does, so `restore --all` can replace a price that she has just typed, if that matches a sale price. The change is printed. The alternative is to skip new holds, and have her run it twice.
 - **Is a changed currency symbol an edit?** Here only the amount counts, so if she changes $80.00 to €80.00 during a sale, $100 comes back. The alternative is to hold that price.
 - **Should a sale's end wait for a spreadsheet that keeps the file open for writing?** Here it does, for as long as the window is open, and the overdue prices are listed. Replacing the file anyway could lose her next save.
@@ -19,13 +18,15 @@
 5. When the sales are over my regular prices come back, whatever crashed, and I'm told which were late.
 6. The storefront always sees a whole file, and nothing that I saved in it is lost.
 7. Losing the minimum's column never takes a product below a minimum that it had.
+8. Renaming a running promotion never discounts a price that was sitting it out.
 
 ## Other rules
 - A percentage is rounded to the nearest cent, and a half goes up. Sale prices have two decimals, and a regular price comes back spelled as she wrote it.
 - If promotions tie, the one that's listed first is named. One that would bring a price to zero or less is passed over, unless the product has a minimum.
 - Categories, sizes and headings match in any case. SKUs match exactly, apart from spaces around them.
 - A time that the clocks skip is moved later by the jump, and one that they repeat means its first occurrence.
-- A product sits out a promotion by name. Changing its discount or its end doesn't bring the product back in, but renaming it does. It also sits out any other row of that name that began before that promotion's end, and by the time that her edit was seen, but none that begins later.
+- A product sits out a promotion by name. Changing its discount or its end doesn't bring the product back in. It also sits out any other row of that name that began before that promotion's end, and by the time that her edit was seen, but none that begins later. After a renaming, that goes for the new name as well as the old, even if the product's row is away or flawed.
+- Promotions' names match exactly, so a change of case is a renaming. Starts match as times, however they're spelled.
 - Retyping the price that's already shown can't be seen, so it isn't an edit. To make a sale price permanent, she types it after the sale and answers `keep`.
 - A changed price is held if it was ever planned as that product's sale price, or is another product's sale price now and isn't its own regular price. A deleted row's sale price counts while that sale is in effect. A new row's price is also held if it was ever any product's sale price, though `restore` is only offered if that product's row still shows it or has gone. Any other new row joins the running sales.
 - A row with no SKU, a repeated SKU, extra cells or an unreadable price is reported and left alone, even when its sale ends, and its overdue price is then listed. One with an unreadable minimum goes to its regular price.

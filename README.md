@@ -40,6 +40,8 @@ Your regular prices are kept in `.prices-back/`, so back up and restore the whol
 
 A price that you type is the product's new regular price. It stands through the sales that the program had already started, and later ones start from it. That includes one whose start time has come since `apply` or `run` last looked. `prices-back rejoin SKU` has the running sales discount it too.
 
+You can rename a running promotion. If one was in effect at the last pass, and no row has its name and start any more, then any row with that start, under a name that wasn't in effect then, is that promotion renamed. A product that sat out the old name sits out each new one. Anything else is a new sale, which may discount your price. So **changing the name and the start together makes a new sale**. So does taking the name of another running promotion, or renaming just one of two rows that share a name and a start.
+
 If the price that you save looks like a sale price, as after you copy a discounted row or save a window that was open since the sale, it's put **on hold**: neither changed nor discounted. Answer with `prices-back keep SKU` if it's yours, or `prices-back restore SKU` if it's left over, or type another price. All three commands take `--all`.
 
 ## What's proved, and what's tested

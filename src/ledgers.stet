@@ -2,6 +2,7 @@
 import ./money { Cents, Price }
 import ./products { Catalog, NewPrice }
 import ./promotions { Promotion }
+import ./renamings { find_renamings }
 import ./tags { Answer, State, Tag, is_same_run }
 
 pub data Ledger {
@@ -110,6 +111,14 @@ fn Ledger.with_vanished_sale_prices(self, visible: Suspects, catalog: Catalog) -
   }
 
   suspects
+}
+
+// Takes in the promotions that she has renamed. From here on their rows count as having been in
+// effect, so this comes before her edits and answers, which then sit them out.
+pub fn Ledger.follow_renamings(edit self, schedule: [Promotion]) {
+  renamings = find_renamings(@in_effect, schedule)
+  for _, edit tag in @tags { tag.follow_renamings(renamings) }
+  @in_effect.append(renamings.map(renaming => renaming.row))
 }
 
 // Takes in the product file as it is now, and returns the prices that she has changed.

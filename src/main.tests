@@ -814,3 +814,61 @@ test "a sale that's added, or has another name and start, discounts her price" w
     expect applied() == (0, pair("37.50", "20.00"))
   })
 }
+
+test "a price that she keeps as she renames a sale sits it out" with scenarios {
+  in_misnamed_sale(() => {
+    retype("80.00", "32")
+    list_promotions(promotion("Winter", "20%"))
+    expect run_command("keep A") == printed(["A: its price is now the regular one"])
+    expect applied() == (0, pair("32", "32.00"))
+  })
+}
+
+test "she can rejoin a sale in the pass that finds its new name" with scenarios {
+  sitting_out_misnamed_sale(() => {
+    list_promotions(promotion("Winter", "20%"))
+    expect run_command("rejoin A").exit_code == 0
+    expect applied() == (0, pair("60.00", "32.00"))
+  })
+}
+
+test "her price sits out each row that could be the renamed sale" with scenarios {
+  in_misnamed_sale(() => {
+    retype("80.00", "75")
+    if each(true, false) { expect applied() == (0, pair("75", "32.00")) }
+    other = each(promotion("Flash", "50%"), promotion("Wnter", "50%", starts: "2021-01-01"))
+    list_promotions(promotion("Winter", "20%") + other)
+    expect applied() == (0, pair("75", "20.00"))
+  })
+}
+
+test "her price still sits out a renamed sale once its dates change" with scenarios {
+  sitting_out_misnamed_sale(() => {
+    list_promotions(promotion("Winter", "20%", ends: each("2999-01-01", "2020-01-02")))
+    expect run_command("apply").exit_code == 0
+    list_promotions(promotion("Winter", "20%", starts: each("2020-01-01", "2021-01-01")))
+    expect applied() == (0, pair("75", "32.00"))
+  })
+}
+
+test "a renaming keeps no product out of a sale that it had joined" with scenarios {
+  sitting_out_misnamed_sale(() => {
+    list_promotions(promotion("Wnter", "20%") + promotion("Flsh", "10%"))
+    expect applied() == (0, pair("67.50", "32.00"))
+    list_promotions(promotion("Wnter", "20%") + promotion("Flash", "10%"))
+    expect applied() == (0, pair("67.50", "32.00"))
+    list_promotions(promotion("Winter", "20%") + promotion("Flash", "10%"))
+    expect applied() == (0, pair("67.50", "32.00"))
+    list_promotions(promotion("Flash", "10%"))
+    expect applied() == (0, pair("67.50", "36.00"))
+  })
+}
+
+test "a renaming is followed whatever fails in the pass that finds it" with scenarios {
+  in_misnamed_sale(() => {
+    retype("80.00", "75")
+    list_promotions(promotion("Winter", "30%"))
+    _ = simulate(() => run_command("apply"))
+    expect applied() == (0, pair("75", "28.00"))
+  })
+}

@@ -69,6 +69,7 @@ pub fn status(path: Path, edit report: Report) {
   var shop = open_and_recover(path, edit report)
   now = Clock.now()
   schedule = current_schedule(shop, edit report)
+  shop.ledger.follow_renamings(schedule)
   catalog = shop.catalog()
   _ = shop.ledger.observe(catalog, now)
 

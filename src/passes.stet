@@ -151,6 +151,7 @@ fn reprice(
     }
   }
 
+  shop.ledger.follow_renamings(schedule)
   catalog = shop.catalog()
   now = Clock.now()
   running = running_at(schedule, now)

@@ -94,7 +94,12 @@ pub spec fn remembers_her_edits(was: Ledger, plan: Ledger, catalog: Catalog, now
 }
 
 // Whether this row of the schedule is `earlier`, which was in effect, under a new name.
-spec fn is_renamed(earlier: Promotion, row: Promotion, in_effect: [Promotion], schedule: [Promotion]) -> Bool {
+spec fn is_renamed(
+  earlier: Promotion,
+  row: Promotion,
+  in_effect: [Promotion],
+  schedule: [Promotion],
+) -> Bool {
   in_effect.has(earlier)
     and schedule.has(row)
     and row.starts == earlier.starts
@@ -104,7 +109,12 @@ spec fn is_renamed(earlier: Promotion, row: Promotion, in_effect: [Promotion], s
 
 // A product that sits out a promotion in `sitting` sits it out under each new name in the plan,
 // even if its row is away.
-pub spec fn outlasts_renaming(was: Ledger, sitting: Ledger, plan: Ledger, schedule: [Promotion]) -> Bool {
+pub spec fn outlasts_renaming(
+  was: Ledger,
+  sitting: Ledger,
+  plan: Ledger,
+  schedule: [Promotion],
+) -> Bool {
   every sku, before in sitting.tags {
     every earlier in was.in_effect {
       every row in schedule {

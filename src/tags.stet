@@ -2,6 +2,7 @@
 import json { Json }
 import ./money { Cents, Price }
 import ./promotions { Item, Promotion, best_offer }
+import ./renamings { Renaming }
 
 // One run of a promotion. Its end tells it from a later promotion that reuses the name.
 pub data Run { name: Text, ends: Moment }
@@ -70,6 +71,21 @@ pub fn is_same_run(earlier: Promotion, later: Promotion) -> Bool { run_of(earlie
 
 pub fn Tag.is_sitting_out(self, promotion: Promotion) -> Bool {
   @sits_out.any(run => run.includes(promotion))
+}
+
+// What it sits out of a promotion's old names, as a run of the new one.
+fn Tag.inherited_run(self, renaming: Renaming) -> Run? {
+  ends = try @sits_out
+    .filter_map(run => if renaming.old_names.has(run.name) { run.ends } else { none })
+    .max()
+  if renaming.row.starts < ends { Run { name: renaming.row.name, ends } } else { none }
+}
+
+// It goes on sitting out the old names too, which other rows may still have.
+pub fn Tag.follow_renamings(edit self, renamings: [Renaming]) {
+  for run in renamings.filter_map(renaming => @inherited_run(renaming)) {
+    @sits_out.push_unique(run)
+  }
 }
 
 // Whether this price is the regular one, and sits out these promotions and no others. She may go
