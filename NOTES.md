@@ -27,6 +27,7 @@
 - A time that the clocks skip is moved later by the jump, and one that they repeat means its first occurrence.
 - A product sits out a promotion by name. Changing its discount or its end doesn't bring the product back in. It also sits out any other row of that name that began before that promotion's end, and by the time that her edit was seen, but none that begins later. After a renaming, that goes for the new name as well as the old, even if the product's row is away or flawed.
 - Promotions' names match exactly, so a change of case is a renaming. Starts match as times, however they're spelled.
+- Reports use a renamed promotion's new name, except for changes that an earlier run made. If several rows match, they use the one most like the old row, until a pass has planned that price again.
 - Retyping the price that's already shown can't be seen, so it isn't an edit. To make a sale price permanent, she types it after the sale and answers `keep`.
 - A changed price is held if it was ever planned as that product's sale price, or is another product's sale price now and isn't its own regular price. A deleted row's sale price counts while that sale is in effect. A new row's price is also held if it was ever any product's sale price, though `restore` is only offered if that product's row still shows it or has gone. Any other new row joins the running sales.
 - A row with no SKU, a repeated SKU, extra cells or an unreadable price is reported and left alone, even when its sale ends, and its overdue price is then listed. One with an unreadable minimum goes to its regular price.

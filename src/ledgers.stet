@@ -117,7 +117,8 @@ fn Ledger.with_vanished_sale_prices(self, visible: Suspects, catalog: Catalog) -
 // effect, so this comes before her edits and answers, which then sit them out.
 pub fn Ledger.follow_renamings(edit self, schedule: [Promotion]) {
   renamings = find_renamings(@in_effect, schedule)
-  for _, edit tag in @tags { tag.follow_renamings(renamings) }
+  if renamings.is_empty() { return }
+  for _, edit tag in @tags { tag.follow_renamings(@in_effect, renamings) }
   @in_effect.append(renamings.map(renaming => renaming.row))
 }
 

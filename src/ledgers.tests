@@ -6,9 +6,10 @@ type Desk { text: Text, ledger: Ledger = Ledger {} }
 const header = "sku,category,size,price,min_price\n"
 
 fn winter() -> Promotion { sale("Winter", :percent(2000)) }
-fn flash() -> Promotion { sale("Flash", :amount(1500)) }
+fn flash() -> Promotion { sale("Flash", :amount(1500), starts: 1) }
 
 fn Desk.apply(edit self, running: [Promotion]) {
+  @ledger.follow_renamings(running)
   catalog = Catalog.read(@text)
   _ = @ledger.observe(catalog, hour(1))
   @ledger.plan(catalog, running)
@@ -75,6 +76,16 @@ test "a running sale's price is still suspect once its row has gone" {
 
   desk.text = "{header}B,hats,S,80.00\n"
   desk.apply([winter()])
+  expect desk.state("B") == :held(price(5000), price(8000))
+}
+
+test "it's still suspect once that sale has been extended and renamed" {
+  var desk = in_winter()
+  desk.text = "{header}B,hats,S,40.00\n"
+  ends = each(10, 20)
+  for name in ["Winter", "January"] { desk.apply([sale(name, :percent(2000), 0, ends)]) }
+  desk.text = "{header}B,hats,S,80.00\n"
+  desk.apply([])
   expect desk.state("B") == :held(price(5000), price(8000))
 }
 

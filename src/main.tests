@@ -872,3 +872,38 @@ test "a renaming is followed whatever fails in the pass that finds it" with scen
     expect applied() == (0, pair("75", "28.00"))
   })
 }
+
+test "status uses a sale's new name, before a pass and after" with scenarios {
+  sitting_out_misnamed_sale(() => {
+    list_promotions(promotion("Winter", "20%"))
+    if each(true, false) { expect run_command("apply") == CommandResult {} }
+    expect run_command("status").stdout.lines().last_items(3) == [
+      "SKU  PRICE  REGULAR  WHY         DUE",
+      "A    75.00  75.00    your price",
+      "B    32.00  40.00    Winter",
+    ]
+  })
+}
+
+test "a sale that's renamed as it ends is reported by its new name" with scenarios {
+  in_winter_sale(() => {
+    write_file("promotions.csv", schedule.replace("Winter", "January"))
+    write_file("products.csv", each(product_file(), products("call", "45.00"), ""))
+    told = apply_at("25T00:00")
+    expect (told.stdout + told.stderr).count("January ended 2030-01-21") == 2
+  })
+}
+
+test "status names the right one of two sales, when either or both are renamed" with scenarios {
+  with_products(pair("100", "40"), () => {
+    (small, large, starts) = each(("Wnter", "Flsh", "2020-01-01"), ("Sale", "Sale", "2021-01-01"))
+    list_promotions(promotion(small, "20%") + promotion(large, "50%", starts, "2998-01-01"))
+    expect applied() == (0, pair("50.00", "20.00"))
+
+    name = each(large, "Flash")
+    list_promotions(
+      promotion(each(small, "Winter"), "20%") + promotion(name, "50%", starts, "2998-01-01")
+    )
+    expect run_command("status").stdout.ends_with("B    20.00  40.00    {name}\n")
+  })
+}

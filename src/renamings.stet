@@ -19,3 +19,20 @@ pub fn find_renamings(in_effect: [Promotion], schedule: [Promotion]) -> List<Ren
 
   renamings
 }
+
+fn Renaming.replaces(self, earlier: Promotion) -> Bool {
+  @row.starts == earlier.starts and @old_names.has(earlier.name)
+}
+
+// What to call a promotion now, if it was renamed. Of several rows, the one most like it is chosen.
+pub fn new_name(earlier: Promotion, renamings: [Renaming]) -> Text? {
+  closest = try renamings.max_by(
+    renaming => (
+      renaming.replaces(earlier),
+      renaming.row.categories == earlier.categories and renaming.row.sizes == earlier.sizes,
+      renaming.row.discount == earlier.discount,
+      renaming.row.ends == earlier.ends,
+    )
+  )
+  if closest.replaces(earlier) { closest.row.name } else { none }
+}

@@ -2,7 +2,7 @@
 import json { Json }
 import ./money { Cents, Price }
 import ./promotions { Item, Promotion, best_offer }
-import ./renamings { Renaming }
+import ./renamings { Renaming, new_name }
 
 // One run of a promotion. Its end tells it from a later promotion that reuses the name.
 pub data Run { name: Text, ends: Moment }
@@ -81,10 +81,20 @@ fn Tag.inherited_run(self, renaming: Renaming) -> Run? {
   if renaming.row.starts < ends { Run { name: renaming.row.name, ends } } else { none }
 }
 
+// Several rows may have had this run's name, so it goes by one with its end, if there's any.
+fn Run.renamed(self, in_effect: [Promotion], renamings: [Renaming]) -> Run? {
+  source = try in_effect.max_by(promotion => (@includes(promotion), promotion.ends == @ends))
+  if @includes(source) { Run { name: try new_name(source, renamings), ends: @ends } } else { none }
+}
+
 // It goes on sitting out the old names too, which other rows may still have.
-pub fn Tag.follow_renamings(edit self, renamings: [Renaming]) {
+pub fn Tag.follow_renamings(edit self, in_effect: [Promotion], renamings: [Renaming]) {
   for run in renamings.filter_map(renaming => @inherited_run(renaming)) {
     @sits_out.push_unique(run)
+  }
+
+  if @state is :on_sale(regular, sale) and sale.run.renamed(in_effect, renamings) is some(run) {
+    @state = :on_sale(regular, Sale { cents: sale.cents, run })
   }
 }
 
