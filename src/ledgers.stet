@@ -2,7 +2,7 @@
 import ./money { Cents, Price }
 import ./products { Catalog, NewPrice }
 import ./promotions { Promotion }
-import ./renamings { find_renamings }
+import ./renamings { find_renamings, is_renamed, renamed_rows }
 import ./tags { Answer, State, Tag, is_same_run }
 
 pub data Ledger {
@@ -116,7 +116,34 @@ fn Ledger.with_vanished_sale_prices(self, visible: Suspects, catalog: Catalog) -
 // Takes in the promotions that she has renamed. From here on their rows count as having been in
 // effect, so this comes before her edits and answers, which then sit them out.
 pub fn Ledger.follow_renamings(edit self, schedule: [Promotion]) {
+  claim @had_minimums == old @had_minimums
+  claim @in_effect == (old @in_effect) + renamed_rows(old @in_effect, schedule)
+  claim every sku: Text { @tags.has(sku) == (old @tags).has(sku) }
+  claim every sku, before in old @tags {
+    @tags.get(sku) is some(tag)
+      and tag.has_prices_of(before, @in_effect)
+      and tag.has_followed(before, old @in_effect, schedule)
+  }
+
+  // No price stops looking like a sale price.
+  claim every cents: Cents { @once_showed(cents) == (old self).once_showed(cents) }
+  claim every catalog: Catalog {
+    every cents: Cents {
+      if (old self).shows_on_sale(catalog, cents) { @shows_on_sale(catalog, cents) }
+    }
+  }
+
   renamings = find_renamings(@in_effect, schedule)
+  prove every renaming in renamings {
+    any earlier in @in_effect { is_renamed(earlier, renaming.row, @in_effect, schedule) }
+  }
+
+  prove every row in schedule {
+    if any earlier in @in_effect { is_renamed(earlier, row, @in_effect, schedule) } {
+      any renaming in renamings { renaming.row == row }
+    }
+  }
+
   if renamings.is_empty() { return }
   for _, edit tag in @tags { tag.follow_renamings(@in_effect, renamings) }
   @in_effect.append(renamings.map(renaming => renaming.row))
@@ -160,10 +187,11 @@ pub fn Ledger.observe(edit self, catalog: Catalog, now: Moment) -> List<Change> 
   claim every sku, product in catalog.products {
     if not (old @tags).has(sku) {
       @tags.get(sku) is some(tag)
+        and tag.sits_out.is_empty()
         and if (old self).once_showed(product.price.cents) {
           tag.state is :held(_, _)
         } else {
-          tag.state == :regular(product.price) and tag.sits_out.is_empty()
+          tag.state == :regular(product.price)
         }
     }
   }

@@ -69,6 +69,14 @@ fn take_reply(edit shop: Shop, catalog: Catalog, reply: Reply, now: Moment, edit
       and (reply.answer is :keep or tag.state.regular_price() == before.state.regular_price())
   }
 
+  // Only `rejoin` lets a sale that was in effect discount a price that was sitting it out.
+  claim every sku, tag in shop.ledger.tags {
+    (old shop).ledger.tags.get(sku) is some(before)
+      and (tag.sits_out == before.sits_out
+        or tag.is_hers(tag.state.shown(), shop.ledger.in_effect, now)
+        or (reply.answer is :rejoin and tag.sits_out.is_empty()))
+  }
+
   for sku in reply.skus else catalog.products.keys() {
     if not catalog.products.has(sku) {
       report.problems.push("{sku}: {shop.product_file} has no usable row with this SKU")
@@ -146,18 +154,30 @@ fn reprice(
     if old reply is none {
       last Clock.now returned now
         and rules.leaves_her_edits((old shop).ledger, saved.ledger, catalog)
-        and rules.remembers_her_edits((old shop).ledger, saved.ledger, catalog, now)
+        and rules.remembers_her_edits((old shop).ledger, saved.ledger, catalog, schedule, now)
         and rules.joins_later_sales((old shop).ledger, saved.ledger, catalog, now)
     }
   }
 
   shop.ledger.follow_renamings(schedule)
+  prove every earlier in (old shop).ledger.in_effect { shop.ledger.in_effect.has(earlier) }
+  prove every row in shop.ledger.in_effect {
+    any earlier in (old shop).ledger.in_effect { earlier.starts == row.starts }
+  }
+
+  prove rules.outlasts_renaming((old shop).ledger, shop.ledger, shop.ledger, schedule)
+  spec renamed = shop.ledger
   catalog = shop.catalog()
   now = Clock.now()
   running = running_at(schedule, now)
   edits = shop.ledger.observe(catalog, now)
+  proof rules.stays_renamed((old shop).ledger, renamed, shop.ledger, schedule, now)
+  spec observed = shop.ledger
+  prove rules.remembers_her_edits((old shop).ledger, shop.ledger, catalog, schedule, now)
+  prove rules.joins_later_sales((old shop).ledger, shop.ledger, catalog, now)
   report.add_edits(edits, shop.ledger.sat_out_by_edits(running))
   if reply.take() is some(given) { take_reply(edit shop, catalog, given, now, edit report) }
+  proof rules.stays_renamed((old shop).ledger, observed, shop.ledger, schedule, now)
   shop.ledger.plan(catalog, running)
   report.add_changes(shop.save(catalog, now), now)
   report.add_flaws(shop.product_file, catalog)

@@ -3,6 +3,7 @@
 import ./ledgers { Ledger }
 import ./products { Catalog }
 import ./promotions { Promotion }
+import ./renamings { is_renamed, renamed_rows }
 
 // The plan is for just the promotions that are running now.
 pub spec fn follows_the_clock(plan: Ledger, schedule: [Promotion], now: Moment) -> Bool {
@@ -80,31 +81,29 @@ pub spec fn leaves_her_edits(was: Ledger, plan: Ledger, catalog: Catalog) -> Boo
 }
 
 // Later passes leave it too, since it's held or sits out those sales, and stays so until she acts.
-pub spec fn remembers_her_edits(was: Ledger, plan: Ledger, catalog: Catalog, now: Moment) -> Bool {
+pub spec fn remembers_her_edits(
+  was: Ledger,
+  plan: Ledger,
+  catalog: Catalog,
+  schedule: [Promotion],
+  now: Moment,
+) -> Bool {
   every sku, product in catalog.products {
     if was.tags.get(sku) is some(before) {
       plan.tags.get(sku) is some(tag)
         and if before.state.shown() == product.price.cents {
-          tag.remembers(before) and (tag.state is :held(_, _)) == (before.state is :held(_, _))
+          tag.has_followed(before, was.in_effect, schedule)
+            and (tag.state is :held(_, _)) == (before.state is :held(_, _))
         } else {
-          tag.state is :held(_, _) or tag.is_hers(product.price.cents, was.in_effect, now)
+          tag.state is :held(_, _)
+            or tag.is_hers(
+              product.price.cents,
+              was.in_effect + renamed_rows(was.in_effect, schedule),
+              now,
+            )
         }
     }
   }
-}
-
-// Whether this row of the schedule is `earlier`, which was in effect, under a new name.
-spec fn is_renamed(
-  earlier: Promotion,
-  row: Promotion,
-  in_effect: [Promotion],
-  schedule: [Promotion],
-) -> Bool {
-  in_effect.has(earlier)
-    and schedule.has(row)
-    and row.starts == earlier.starts
-    and (every other in schedule { other.name != earlier.name or other.starts != earlier.starts })
-    and every other in in_effect { other.name != row.name }
 }
 
 // A product that sits out a promotion in `sitting` sits it out under each new name in the plan,
@@ -126,6 +125,25 @@ pub spec fn outlasts_renaming(
       }
     }
   }
+}
+
+// Once the renamings have been followed, her edits and answers can't undo that.
+pub proof fn stays_renamed(
+  was: Ledger,
+  before: Ledger,
+  after: Ledger,
+  schedule: [Promotion],
+  now: Moment,
+) {
+  require after.in_effect == was.in_effect + renamed_rows(was.in_effect, schedule)
+  require outlasts_renaming(was, before, before, schedule)
+  require every sku, tag in after.tags {
+    tag.sits_out.is_empty()
+      or (before.tags.get(sku) is some(earlier) and tag.sits_out == earlier.sits_out)
+      or tag.is_hers(tag.state.shown(), after.in_effect, now)
+  }
+
+  claim outlasts_renaming(was, after, after, schedule)
 }
 
 // Her edit doesn't cost a product any sale that's still to come, whatever that's called.
