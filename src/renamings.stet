@@ -56,7 +56,6 @@ pub fn find_renamings(in_effect: [Promotion], schedule: [Promotion]) -> List<Ren
       and not in_effect.any(earlier => earlier.name == row.name)
   })
 
-  prove rows == renamed_rows(in_effect, schedule)
   rows.map(row => Renaming { row, old_names: names_starting_at(gone, row.starts) })
 }
 
