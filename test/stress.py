@@ -19,8 +19,8 @@ def make_shop(name, count):
     return shop, HEADER + rows
 
 
-def schedule(shop, count):
-    rows = "".join(f"Sale {n},kind{n % 50},,{5 + n % 40}%,2020-01-01,2999-01-01\n" for n in range(count))
+def schedule(shop, count, name="Sale"):
+    rows = "".join(f"{name} {n},kind{n % 50},,{5 + n % 40}%,2020-01-01,2999-01-01\n" for n in range(count))
     (shop / "promotions.csv").write_text("name,category,size,discount,starts,ends\n" + rows)
 
 
@@ -28,8 +28,8 @@ def start(shop, command):
     return subprocess.Popen([PROGRAM, "--shop", shop, command], stdout=subprocess.DEVNULL)
 
 
-def run(shop, command):
-    assert start(shop, command).wait() == 0, command
+def run(shop, command, exit_code=0):
+    assert start(shop, command).wait() == exit_code, command
 
 
 def large_shop_gets_its_prices_back():
@@ -38,6 +38,19 @@ def large_shop_gets_its_prices_back():
     run(shop, "apply")
     assert "P99999,kind49,S,91.19,15\n" in (shop / "products.csv").read_text()  # 24% off 119.99
     run(shop, "status")
+
+    # She types a price, renames every sale and mistypes a heading, and then corrects the heading.
+    products = shop / "products.csv"
+    on_sale = products.read_text().replace("P99999,kind49,S,91.19,", "P99999,kind49,S,5000,")
+    original = original.replace("P99999,kind49,S,119.99,", "P99999,kind49,S,5000,")
+    products.write_text(on_sale.replace("min_price", "min_prise"))
+    schedule(shop, 100, name="Offer")
+    run(shop, "apply", exit_code=3)
+    assert products.read_text() == original.replace("min_price", "min_prise")
+    products.write_text(original)
+    run(shop, "apply")
+    assert products.read_text() == on_sale
+
     schedule(shop, 0)
     run(shop, "apply")
     assert (shop / "products.csv").read_text() == original
