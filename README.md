@@ -32,7 +32,7 @@ Both are UTF-8 CSV, with their columns in any order.
 - **The product file** needs `sku`, `category`, `size` and `price`, and may have `min_price`. Each row needs its own SKU. Only price cells are ever changed. Prices look like `20`, `19.99`, `$19.99` or `19,99 €`, with no thousands separator.
 - **promotions.csv** has `name`, `category`, `size`, `discount`, `starts` and `ends`. A blank category or size means all. Times are local, and an end with no time includes that day. Delete a row to end its sale early.
 
-If `min_price` had anything in it when `init` or a pass last saw it, and then goes missing, as when you mistype its heading, nothing is discounted: each price that isn't on hold goes to its regular one. You're told in one message, with exit code 3, and `run` carries on. The sales still count as running, and their discounts return with the column. To drop your minimums on purpose, empty the cells, `apply`, and then delete the column.
+If `min_price` had anything in it when `init` or a pass last saw it, and then goes missing, as when you mistype its heading, nothing is discounted: each price that isn't on hold goes to its regular one. You're told in one message, with exit code 3, and `run` carries on. The sales still count as running, and their discounts return with the column. To drop your minimums on purpose, empty the cells, `apply`, and then delete the column. A shop that an earlier version set up is protected from the first pass that sees its minimums.
 
 Your regular prices are kept in `.prices-back/`, so back up and restore the whole folder together. Run the program as the product file's owner. The file is replaced whole, so it can't be a symbolic link, and the storefront should open it by name and not through a hard link.
 
@@ -53,8 +53,10 @@ A *pass* is one look at the shop, by `apply`, `run` or an answer of yours. It pl
 - A product's regular price is never one of its remembered sale prices, and each sale price is remembered when it's planned.
 - Unless you answer `keep`, a regular price only changes to the price in its row, and never to one that looks like a sale price. That's one of its own, one that another product is on sale at, or for a new row, one that any product ever had.
 - Each row gets the lowest price that any one running promotion gives on its regular price, among those that cover it and that it doesn't sit out. A sale price is above zero, below the regular price and not under your minimum. A price on hold is left alone.
-- With no sale running, each price that isn't on hold is planned at the regular one. So it is while a `min_price` column that had something in it is missing, and only seeing that column empty makes a plan forget it.
-- In a pass with no answer, a price that you've changed is either held or becomes the regular one. As the regular one, it sits out the sales that were in effect at the pass before, so their ending can't change it. It sits out no other, except one that shares a name with one of those and has begun by now. So a sale that has begun since may discount it.
+- With no sale running, each price that isn't on hold is planned at the regular one.
+- While a `min_price` column that had something in it is missing, each price that isn't on hold is planned at the regular one. Only seeing the column empty makes a plan forget that it had minimums. Telling whether it's filled, empty or missing is only tested.
+- In a pass with no answer, a price that you've changed is either held or becomes the regular one. As the regular one, it sits out the sales that were in effect at the pass before, under their old names and any new ones, so their ending can't change it. It sits out no other, except one that shares a name with one of those and has begun by now. So a sale that has begun since may discount it.
+- A product that sat out a promotion sits out each row that's that promotion renamed, by the rule above, unless you answer `rejoin`. So does a price that you typed or kept in the same pass. In a pass with no answer, a price that you haven't changed gains nothing to sit out but those new names.
 - An answer only reaches the products that you name. `keep` and `restore` only apply to a price on hold, and a kept price sits out the same sales as a typed one.
 
 **Proved of the order of a save** (src/shops.stet):
@@ -69,10 +71,10 @@ The proofs don't rule out a panic, and say nothing of what a disk keeps in a cra
 
 **Checked at run time:** a ledger is refused if it has a regular price among that product's sale prices, shows a sale price that it doesn't remember, or has planned prices and no save.
 
-**Only tested:** reading the files, writing the prices into the right cells, matching categories and sizes, that the ledger reads back, the regular price that's suggested for a copied row, the reports, which prices count as late and that those reach you, `run`'s timing, and recovery, including working out whether an interrupted save landed. So it's only tested that the rules carry over from one pass to the next. src/passes.tests compares runs of passes with a plain model, through edits, copied and deleted rows, answers, weeks of sales and power cuts. Other tests simulate kills, power cuts and disk errors during a save or a recovery, and an edit of yours at each file operation. The scripts in test/ try real kills and 100,000 products.
+**Only tested:** reading the files, writing the prices into the right cells, matching categories and sizes, that the ledger reads back, the regular price that's suggested for a copied row, the reports, which prices count as late and that those reach you, `run`'s timing, and recovery, including working out whether an interrupted save landed. So it's only tested that the rules carry over from one pass to the next. src/passes.tests compares runs of passes with a plain model, through edits, copied and deleted rows, answers, renamed sales, a minimum's column that comes and goes, weeks of sales and power cuts. Other tests simulate kills, power cuts and disk errors during a save or a recovery, and an edit of yours at each file operation. The scripts in test/ try real kills and 100,000 products.
 
 **Limits:**
 
 - A sale price that you paste over the price of another product, which the program already knows, counts as one that you typed, if the row that it came from had moved on to another price by the pass before. That can be so while its sale is still running.
 - A crash or lost output can lose the list of prices that changed on time. Late prices are kept until they've been printed, so they may be listed twice.
-- Each price that you edit keeps its own list of the sales that were running. Editing 5,000 prices during 20 sales leaves a ledger of under 3 MB, but 100,000 during 100 leaves one of about 540 MB, and a pass then needs up to 2.2 GB of memory.
+- Each price that you edit keeps its own list of the sales that were running. Editing 5,000 prices during 20 sales leaves a ledger of under 3 MB, but 100,000 during 100 leaves one of about 540 MB, and a pass then needs up to 2.2 GB of memory. Renaming all 100 doubles that ledger, in a pass that needs 3.8 GB.
