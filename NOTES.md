@@ -1,14 +1,8 @@
 # Notes
 
 ## Open questions
-- **What does a price that she types during a sale mean?** The spec calls it a "new instruction". Here it's the new regular price, and it stands: the product sits out the promotions that were in effect at the last pass, and joins later ones. That includes one that has begun since, as the file she edited didn't show it, and she may have typed the price before it began. Discounting it at once would turn a sale price that she had only adjusted into a double discount. `rejoin` asks for that discount.
-- **What if the price that she saves is one of the program's sale prices?** She may have typed it, or saved a window that was opened during the sale, or copied a row. The file can't say which, and either guess could break a rule below. So the price is held as it is, with no discount, until she answers with `keep` or `restore`, or types another.
-- **Should a price that was ever any product's sale price be held for good?** Here it is in a new row, which is often a copy. The cost is that a new product at such a price needs `keep`, and `rejoin` too if it's to join a running sale. In a row that's already known it isn't, since in time most of her edits would be held. So rule 1 has a limit, which README.md gives: an earlier sale price that's pasted over another product's price counts as typed.
-- **Is the minimum price per product, and does it rule a promotion out?** Here it's a column of the product file, and a promotion that would go below it stops at it.
-- **Should `--all` answer for holds that she hasn't been told of yet?** Here it does, so `restore --all` can replace a price that she has just typed, if that matches a sale price. The change is printed. The alternative is to skip new holds, and have her run it twice.
-- **Is a changed currency symbol an edit?** Here only the amount counts, so if she changes $80.00 to €80.00 during a sale, $100 comes back. The alternative is to hold that price.
-- **Should a sale's end wait for a spreadsheet that keeps the file open for writing?** Here it does, for as long as the window is open, and the overdue prices are listed. Replacing the file anyway could lose her next save.
-- **Should saving a window from before a sale take its products out of it?** Here it does, until `rejoin --all`, and she's told. It looks just like typing the regular prices. The alternative is to discount them again.
+- **Should rule 8 reach two renamings that her rule for spotting one leaves out?** One is taking the name of another promotion that's in effect. The other is correcting just one of two rows that share a name and a start, with a pass before the second. Here each is a new sale, as her rule says, so it can discount a price that sat out the old name. README.md tells her.
+- **Should rule 7 reach a minimum whose row is away?** Here only the column is remembered. If she cuts out every row that has a minimum, a pass sees it empty. If it's mistyped by the time that she pastes them back, they have no minimums. The alternative is to remember which products had one.
 
 ## Rules that must always hold
 1. A sale price is never taken for my regular price, so discounts never compound.
@@ -21,6 +15,13 @@
 8. Renaming a running promotion never discounts a price that was sitting it out.
 
 ## Other rules
+- A price that she types during a sale is the new regular price. It sits out the promotions that were in effect at the last pass, until `rejoin`, and joins later ones, even one that has begun since.
+- A saved price that looks like one of the program's sale prices is held as it is, with no discount, until she answers `keep` or `restore`, or types another.
+- A new product at a price that was ever a sale price needs `keep`, and `rejoin` too if it's to join a running sale. But an earlier sale price that's pasted over another known product's price counts as typed.
+- `--all` also answers for holds that the same pass finds. Any change that this makes is printed.
+- Changing only a currency symbol isn't an edit.
+- Saving a window from before a sale takes its products out of that sale until `rejoin`, and she's told.
+- The minimum is per product, and a promotion that would go below it stops at it.
 - A percentage is rounded to the nearest cent, and a half goes up. Sale prices have two decimals, and a regular price comes back spelled as she wrote it.
 - If promotions tie, the one that's listed first is named. One that would bring a price to zero or less is passed over, unless the product has a minimum.
 - Categories, sizes and headings match in any case. SKUs match exactly, apart from spaces around them.
@@ -36,7 +37,7 @@
 - A deleted row is remembered, and gets the right price if it's pasted back.
 - While promotions.csv is missing or has a mistake, running sales end on time and no others start.
 - With a missing or damaged ledger, no price is changed. Only `init` starts one.
-- No price is changed while another program has the product file open for writing. `apply` gives up after five seconds, and `run` keeps trying.
+- No price is changed while another program has the product file open for writing, even if a sale has ended, and the overdue prices are then listed. `apply` gives up after five seconds, and `run` keeps trying.
 - If she saves at the same instant as the program, her version is put back and repriced. If she has saved again by then, the earlier one is kept as `FILE.rescued-N`, and is mentioned until she deletes it.
 - On a disk that can't exchange two names, such as NFS, a save of hers in the instant between the last check and the rename can be lost.
 - `status` settles an interrupted save too. Stopping `run` leaves the prices as they are.

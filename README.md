@@ -34,15 +34,15 @@ Both are UTF-8 CSV, with their columns in any order.
 
 If `min_price` had anything in it when `init` or a pass last saw it, and then goes missing, as when you mistype its heading, nothing is discounted: each price that isn't on hold goes to its regular one. You're told in one message, with exit code 3, and `run` carries on. The sales still count as running, and their discounts return with the column. To drop your minimums on purpose, empty the cells, `apply`, and then delete the column. A shop that an earlier version set up is protected from the first pass that sees its minimums.
 
-Your regular prices are kept in `.prices-back/`, so back up and restore the whole folder together. Run the program as the product file's owner. The file is replaced whole, so it can't be a symbolic link, and the storefront should open it by name and not through a hard link.
+Your regular prices are kept in `.prices-back/`, so back up and restore the whole folder together. Run the program as the product file's owner. The file is replaced whole, so it can't be a symbolic link, and the storefront should open it by name and not through a hard link. On a disk that can't exchange two names, such as NFS, a save of yours can be lost if it comes in the instant before the file is replaced.
 
 ## Editing during a sale
 
-A price that you type is the product's new regular price. It stands through the sales that the program had already started, and later ones start from it. That includes one whose start time has come since `apply` or `run` last looked. `prices-back rejoin SKU` has the running sales discount it too.
+A price that you type is the product's new regular price. It stands through the sales that the program had already started, and later ones start from it. That includes one whose start time has come since `apply` or `run` last looked. `prices-back rejoin SKU` has the running sales discount it too. Only the amount counts, so changing only a currency symbol isn't an edit: change $80.00 to €80.00 during a sale, and $100 comes back.
 
 You can rename a running promotion. If one was in effect at the last pass, and no row has its name and start any more, then any row with that start, under a name that wasn't in effect then, is that promotion renamed. A product that sat out the old name sits out each new one. Anything else is a new sale, which may discount your price. So **changing the name and the start together makes a new sale**. So does taking the name of another running promotion, or renaming just one of two rows that share a name and a start.
 
-If the price that you save looks like a sale price, as after you copy a discounted row or save a window that was open since the sale, it's put **on hold**: neither changed nor discounted. Answer with `prices-back keep SKU` if it's yours, or `prices-back restore SKU` if it's left over, or type another price. All three commands take `--all`.
+If the price that you save looks like a sale price, as after you copy a discounted row or save a window that was open since the sale, it's put **on hold**: neither changed nor discounted. Answer with `prices-back keep SKU` if it's yours, or `prices-back restore SKU` if it's left over, or type another price. All three commands take `--all`. That also answers for holds that the same pass finds, which you haven't been told of yet, so `restore --all` can replace a price that you've just typed.
 
 ## What's proved, and what's tested
 
