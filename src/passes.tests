@@ -129,7 +129,7 @@ fn Model.sources(self, cents: Int, is_new_row: Bool) -> List<Memory> {
 
 // No two events start together, so a row with the start of one that was in effect is that event.
 fn Model.take_in_names(edit self, schedule: [Event]) {
-  for edit earlier in @in_effect {
+  for earlier in copy @in_effect {
     row = schedule.first_where(event => event.starts == earlier.starts)
       else panic("no event is deleted")
     for _, edit memory in @memories {
@@ -137,7 +137,7 @@ fn Model.take_in_names(edit self, schedule: [Event]) {
       if memory.sale == earlier { memory.sale = row }
     }
 
-    earlier = row
+    @in_effect.push_unique(row)
   }
 }
 
@@ -318,6 +318,22 @@ test "so does any run in which the sales are renamed" (turns: [(Turn, List<Kind>
 }
 
 test "so does any run with both" (turns: [(Turn, Spelling); 10]) { compare_with_model(turns) }
+
+test "a deleted row's sale price is suspect under a name that has only just gone" {
+  (usual, misnamed) = (Spelling {}, Spelling { misnamed: [:winter] })
+  compare_with_model([
+    (Turn { days: 2, edits: [], action: :apply }, usual),
+    (Turn { days: 2, edits: [:copy_row(:tee, :hat), :delete_row(:vest)], action: :apply }, usual),
+    (Turn { days: 1, edits: [], action: :apply }, misnamed),
+    (Turn { days: 2, edits: [], action: :apply }, misnamed),
+    (Turn { days: 1, edits: [], action: :apply }, misnamed),
+    (
+      Turn { days: 0, edits: [:type_in(:hat, :sixty_four)], action: :answer(:restore, none) },
+      usual,
+    ),
+  ])
+  expect io.read_text("shop/products.csv").contains("hat,hats,M,100.00")
+}
 
 fn compare_with_model(turns: [(Turn, Spelling)]) {
   var start = Model { rows: Map.of_pairs([(Sku.tee, 10_000), (Sku.vest, 8000)]) }
