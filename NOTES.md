@@ -1,26 +1,44 @@
 # Notes
 
 ## Open questions
-- **Should rule 8 reach two renamings that her rule for spotting one leaves out?** One is taking the name of another promotion that's in effect. The other is correcting just one of two rows that share a name and a start, with a pass before the second. Here each is a new sale, as her rule says, so it can discount a price that sat out the old name. README.md tells her.
-- **Should rule 7 reach a minimum whose row is away?** Here only the column is remembered. If she cuts out every row that has a minimum, a pass sees it empty. If it's mistyped by the time that she pastes them back, they have no minimums. The alternative is to remember which products had one.
+- **Should a new row's left-over price stay left over?** A new row at 80.00, another product's sale price, with a `regular_price` of 50, gets its right price. If she saves that window again, the row isn't new, and 80.00 was never its own price. Here it's then pinned, as her rule says, and she's told.
+- **Should a copied sale price in a new row's `regular_price` be questioned?** Here it never is, as she asked, so rule 1 doesn't reach it, and a running sale discounts that amount.
 
 ## Rules that must always hold
-1. A sale price is never taken for my regular price, so discounts never compound.
+1. A sale price is never taken for my regular price, so discounts never compound. In `regular_price`, that goes for the product's own sale prices and the price that it's held at.
 2. The best promotion that a product is eligible for wins, worked out from its regular price.
 3. A sale never goes below my minimum, gives a product away or raises its price.
-4. Ending a sale never overwrites a price that I changed by hand.
-5. When the sales are over my regular prices come back, whatever crashed, and I'm told which were late.
+4. Ending a sale never overwrites a price that I changed by hand. One that's left over beside a `regular_price` doesn't count as that.
+5. When the sales are over my regular prices come back, except where a price is pinned or on hold, whatever crashed, and I'm told which were late.
 6. The storefront always sees a whole file, and nothing that I saved in it is lost.
 7. Losing the minimum's column never takes a product below a minimum that it had.
 8. Renaming a running promotion never discounts a price that was sitting it out.
+9. A product with a `regular_price` is only ever discounted from that amount, and the program never changes that cell.
+10. No sale, starting or ending, changes a pinned price.
 
 ## Other rules
+### Rows with a `regular_price`
+- While `regular_price` has a product on hold, its price cell isn't written, even if it's blank, left over or unpinned. A price that she types there is pinned, and the hold goes on. Emptying `regular_price` ends that hold, and the doubted amount is forgotten, but a hold on the price cell from before it was filled goes on.
+- An amount that she accepts with `keep` sits out the same sales as any kept price: those in effect at the last pass.
+- If she fills in `regular_price` for a price that's on hold, with another amount, that price is left over. But it's pinned if she typed it over a known product's price, and it was only ever another product's sale price.
+- The price that a new row was held at counts as one of its own sale prices. So does any price that an earlier version held.
+- A price that was pinned doesn't count as one that the product had, so a window that still shows it pins it again.
+- A pin is listed when a sale stops covering its product, whether it expires, is deleted or is narrowed, and even if the product sat it out. Renaming or extending a sale doesn't end it.
+- A sale price is written in the style of the price cell, unless that's blank. If no price cell has decimals, the decimal mark comes from `regular_price`.
+- `init` lists its pins, and writes no price, so a blank one waits for the first pass.
+
+### Rows without one
 - A price that she types during a sale is the new regular price. It sits out the promotions that were in effect at the last pass, until `rejoin`, and joins later ones, even one that has begun since.
 - A saved price that looks like one of the program's sale prices is held as it is, with no discount, until she answers `keep` or `restore`, or types another.
 - A new product at a price that was ever a sale price needs `keep`, and `rejoin` too if it's to join a running sale. But an earlier sale price that's pasted over another known product's price counts as typed.
-- `--all` also answers for holds that the same pass finds. Any change that this makes is printed.
-- Changing only a currency symbol isn't an edit.
 - Saving a window from before a sale takes its products out of that sale until `rejoin`, and she's told.
+- A changed price is held if it was ever planned as that product's sale price, or is another product's sale price now and isn't its own regular price. A deleted row's sale price counts while that sale is in effect. A new row's price is also held if it was ever any product's sale price, though `restore` is only offered if that product's row still shows it or has gone. Any other new row joins the running sales.
+- To make a sale price permanent, she types it after the sale and answers `keep`.
+- A pin lasts until she unpins it or types another price, which follows these rules. A blank price is unreadable, and doesn't end the pin.
+
+### All rows
+- `--all` also answers for holds and pins that the same pass finds. Any change that this makes is printed.
+- Changing only a currency symbol isn't an edit.
 - The minimum is per product, and a promotion that would go below it stops at it.
 - A percentage is rounded to the nearest cent, and a half goes up. Sale prices have two decimals, and a regular price comes back spelled as she wrote it.
 - If promotions tie, the one that's listed first is named. One that would bring a price to zero or less is passed over, unless the product has a minimum.
@@ -29,10 +47,9 @@
 - A product sits out a promotion by name. Changing its discount or its end doesn't bring the product back in. It also sits out any other row of that name that began before that promotion's end, and by the time that her edit was seen, but none that begins later. After a renaming, that goes for the new name as well as the old, even if the product's row is away or flawed.
 - Promotions' names match exactly, so a change of case is a renaming. Starts match as times, however they're spelled.
 - Reports use a renamed promotion's new name, except for changes that an earlier run made. If several rows match, they use the one most like the old row, until a pass has planned that price again.
-- Retyping the price that's already shown can't be seen, so it isn't an edit. To make a sale price permanent, she types it after the sale and answers `keep`.
-- A changed price is held if it was ever planned as that product's sale price, or is another product's sale price now and isn't its own regular price. A deleted row's sale price counts while that sale is in effect. A new row's price is also held if it was ever any product's sale price, though `restore` is only offered if that product's row still shows it or has gone. Any other new row joins the running sales.
-- A row with no SKU, a repeated SKU, extra cells or an unreadable price is reported and left alone, even when its sale ends, and its overdue price is then listed. One with an unreadable minimum goes to its regular price.
-- The minimum's column has something in it if any row's cell isn't blank, even a 0, an unreadable one or one in a row that's left alone. It may come back under any of its headings. `status` isn't a pass, so what it sees of the column isn't remembered.
+- Retyping the price that's already shown can't be seen, so it isn't an edit.
+- A row with no SKU, a repeated SKU, extra cells, or an unreadable price or `regular_price` is reported and left alone, even when its sale ends, and its overdue price is then listed. One with an unreadable minimum goes to its regular price.
+- The minimum's column has something in it if any row's cell isn't blank, even a 0, an unreadable one or one in a row that's left alone. It may come back under any of its headings. `status` isn't a pass, so what it sees of the column isn't remembered. Only the column is remembered, and not which products had a minimum, so it's empty to a pass once she has cut out every row that has one.
 - A price is called late if it changes more than a minute after its sale ended.
 - A deleted row is remembered, and gets the right price if it's pasted back.
 - While promotions.csv is missing or has a mistake, running sales end on time and no others start.
