@@ -203,7 +203,13 @@ pub fn Ledger.observe(edit self, catalog: Catalog, now: Moment) -> List<Change> 
   var edits = List<Change>()
   for sku, product in catalog.products {
     found = product.price
-    if edit @tags.get(sku) is some(tag) {
+    if product.stated is some(stated) {
+      if edit @tags.get(sku) is some(tag) {
+        tag.observe_stated(stated, found)
+      } else {
+        @tags[sku] = Tag.new_stated(stated, found)
+      }
+    } else if edit @tags.get(sku) is some(tag) {
       before = copy tag.state
       tag.observe(found, @in_effect, now, looks_copied: visible.regular_prices.has(found.cents))
       if before.shown() != found.cents { edits.push(Change { sku, before, after: tag.state }) }

@@ -907,3 +907,95 @@ test "status names the right one of two sales, when either or both are renamed" 
     expect run_command("status").stdout.ends_with("B    20.00  40.00    {name}\n")
   })
 }
+
+// The prices of A and B, and then their regular_price cells.
+fn stating(a: Str, b: Str, regular_a: Str = "100", regular_b: Str = "") -> Text {
+  "sku,category,size,price,regular_price\nA,tops,M,{a},{regular_a}\nB,hats,S,{b},{regular_b}\n"
+}
+
+// Saves the product file, and then runs `apply`.
+fn applied_to(contents: Str) -> (Int, Text) {
+  write_file("products.csv", contents)
+  applied()
+}
+
+fn in_stated_sale(scene: fn()) {
+  with_products(stating("100", "40"), () => {
+    list_promotions(promotion("Winter", "20%"))
+    expect applied() == (0, stating("80.00", "32.00"))
+    scene()
+  })
+}
+
+test "a shop can add regular_price during a sale, and sits out what it did" with scenarios {
+  with_products(pair("100", "40"), () => {
+    if each(true, false) { write_file(".prices-back/ledger.json", earlier_ledger) }
+    list_promotions(promotion("Winter", "20%"))
+    expect applied() == (0, pair("80.00", "32.00"))
+    expect applied_to(pair("80.00", "30")) == (0, pair("80.00", "30"))
+    added = stating("80.00", "30", "100", "30")
+    expect applied_to(added) == (0, added)
+    expect applied_to(stating("80.00", "30", "110", "35"))
+      == (0, stating("88.00", "35", "110", "35"))
+    expect run_command("rejoin B").exit_code == 0
+    expect product_file() == stating("88.00", "28.00", "110", "35")
+  })
+}
+
+test "a price is still late if its regular_price has changed meanwhile" with scenarios {
+  in_stated_sale(() => {
+    list_promotions(promotion("Winter", "20%", ends: "2030-01-20"))
+    expect run_command("apply") == CommandResult {}
+    retype("100", "$110")
+    expect apply_at("25T00:00").stdout.lines()[..2] == [
+      "Changed late, after their sale had ended:",
+      "  A: 80.00 -> 110.00 (Winter ended 2030-01-21 00:00; regular price)",
+    ]
+    expect product_file() == stating("$110", "40", "$110")
+  })
+}
+
+test "an unreadable regular_price leaves its row alone, and the last one is kept" with scenarios {
+  in_stated_sale(() => {
+    retype("100", "ask")
+    list_promotions("")
+    told = run_command("apply")
+    expect told.exit_code == 3 and product_file() == stating("80.00", "40", "ask")
+    expect told.stderr
+      == "prices-back: products.csv: row 2 (A) has an unreadable regular_price, so it's left alone\n"
+    expect applied_to(pair("80.00", "40")) == (0, pair("100", "40"))
+  })
+}
+
+test "a sale price in regular_price is held until that cell is corrected or emptied"
+    with scenarios {
+  in_stated_sale(() => {
+    retype("100", "80")
+    list_promotions(promotion("Flash", "50%"))
+    for command in ["apply", "restore --all", "status"] {
+      told = run_command(command)
+      expect told.exit_code == 3 and product_file() == stating("80.00", "20.00", "80")
+      expect told.stderr
+        == "prices-back: A: its regular_price of 80.00 looks like a sale price, so it's on hold; correct that cell, or use `keep` if it's right\n"
+    }
+
+    (cell, price) = each(("100", "50.00"), ("", "50.00"), ("90", "45.00"))
+    expect applied_to(stating("80.00", "20.00", cell)) == (0, stating(price, "20.00", cell))
+  })
+}
+
+test "a pin outlasts changes of regular_price, and the column itself" with scenarios {
+  in_stated_sale(() => {
+    for cell in ["100", "75", "120", ""] {
+      expect applied_to(stating("75", "32.00", cell)) == (0, stating("75", "32.00", cell))
+    }
+
+    list_promotions("")
+    expect applied_to(pair("75", "32.00")) == (0, pair("75", "40"))
+    expect run_command("status").stdout.ends_with("A    75.00  120.00   pinned\n")
+
+    // With no regular_price, the next price that she types is the regular one.
+    list_promotions(promotion("Flash", "50%"))
+    expect applied_to(pair("70", "40")) == (0, pair("35.00", "20.00"))
+  })
+}

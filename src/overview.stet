@@ -39,11 +39,14 @@ fn add_promotions(edit report: Report, schedule: [Promotion], catalog: Catalog, 
 // Returns none for a product that's simply at its regular price.
 fn explanation(tag: Tag, running: [Promotion]) -> Text? {
   match tag.state {
+    :pinned(_, _) => if tag.is_held() { "pinned, on hold" } else { "pinned" }
+    _ if tag.doubted is not none => "on hold"
     :on_sale(_, sale) => sale.run.name
     :held(_, _) => "on hold"
     :leftover(_, _) => "left over from a sale"
-    :regular(_) if running.any(promotion => tag.is_sitting_out(promotion)) => "your price"
-    :regular(_) => none
+    :regular(_) | :outdated(_, _) if running.any(promotion => tag.is_sitting_out(promotion)) =>
+      "your price"
+    :regular(_) | :outdated(_, _) => none
   }
 }
 

@@ -5,13 +5,15 @@ import ./money { Cents, DecimalMark, Price }
 import ./promotions { Item }
 import ./sheets { Sheet }
 
-pub data Product { row: Size, price: Price, item: Item }
+// `stated` is its regular_price, unless that cell is blank or missing.
+pub data Product { row: Size, price: Price, stated: Price? = none, item: Item }
 
 pub table Flaw       | message: Str {
   extra_cells        | "has more cells than there are headings, so it's left alone"
   no_sku             | "has no SKU, so it's left alone"
   repeated_sku       | "shares its SKU with another row, so it's left alone"
   unreadable_price   | "has no readable price, so it's left alone"
+  unreadable_regular | "has an unreadable regular_price, so it's left alone"
   unreadable_minimum | "has an unreadable minimum price, so it gets no discount"
 }
 
@@ -52,6 +54,7 @@ pub fn Catalog.read(contents: [u8], had_minimums: Bool = false) -> Catalog {
   sheet = Sheet.read(text, known_heading: "sku")
   (sku_column, price_column) = (sheet.column("sku"), sheet.column("price"))
   (category_column, size_column) = (sheet.column("category"), sheet.column("size"))
+  regular_column = sheet.optional_column(["regular_price"])
   minimum_column = sheet.optional_column(["min_price", "minimum_price", "minimum"])
   minimums: MinimumColumn = match minimum_column {
     some(column) if sheet.rows.all(row => row.cell(column).is_blank()) => :blank
@@ -65,12 +68,16 @@ pub fn Catalog.read(contents: [u8], had_minimums: Bool = false) -> Catalog {
   var products = Map<Text, Product>(), flawed = List<FlawedRow>()
   for row in sheet.rows {
     sku = unicode.trim(row.cell(sku_column))
+    regular_cell = if regular_column is some(column) { row.cell(column) } else { "" }
+    stated = Price.read(regular_cell)
     flaw: Flaw? = if sheet.overflows(row) {
       :extra_cells
     } else if sku.is_empty() {
       :no_sku
     } else if row_counts.get(sku) != 1 {
       :repeated_sku
+    } else if stated is none and not regular_cell.is_blank() {
+      :unreadable_regular
     } else if Price.read(row.cell(price_column)) is some(price) {
       minimum: Cents? = match minimum_column {
         some(column) => read_minimum(row.cell(column))
@@ -83,7 +90,7 @@ pub fn Catalog.read(contents: [u8], had_minimums: Bool = false) -> Catalog {
         minimum: minimum else unknown_minimum,
       }
 
-      products[sku] = Product { row: row.number, price, item }
+      products[sku] = Product { row: row.number, price, stated, item }
       if minimum is none { :unreadable_minimum } else { none }
     } else {
       :unreadable_price

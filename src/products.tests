@@ -124,3 +124,12 @@ test "a damaged file is refused, or its prices can be changed and read back" (
   expect reread.products.keys() == skus
   expect reread.products.all((_, product) => product.price.cents == 123)
 }
+
+test "regular_price is read like the other columns, and only the price beside it is written" {
+  heading = each("regular_price", "Regular Price", " REGULAR-PRICE")
+  before = "sku;{heading};category;size;price\nA;19,99 €;tops;M;20\nB; ;tops;M;5\nC;ask;tops;M;5\n"
+  catalog = Catalog.read(before)
+  expect catalog.products.map((_, product) => product.stated?.cents) == [1999, none]
+  expect catalog.flawed == [FlawedRow { row: 4, sku: "C", flaw: :unreadable_regular }]
+  expect catalog.with_prices(Map.of_pairs([("A", :amount(1600))])) == before.replace("20", "16,00")
+}

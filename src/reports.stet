@@ -117,7 +117,15 @@ pub fn Report.add_flaws(edit self, file: Str, catalog: Catalog) {
 
 pub fn Report.add_holds(edit self, catalog: Catalog, ledger: Ledger) {
   for sku, _ in catalog.products {
-    some(:held(regular, found)) = ledger.tags.get(sku)?.state else continue
+    tag = ledger.tags.get(sku) else panic("an observed product has a tag")
+    if tag.doubted is some(stated) {
+      @problems.push(
+        "{sku}: its regular_price of {amount(stated.cents)} looks like a sale price, so it's on hold; correct that cell, or use `keep` if it's right"
+      )
+      continue
+    }
+
+    :held(regular, found) = tag.state else continue
     otherwise = if regular is some(price) {
       "`restore` for {amount(price.cents)}"
     } else {

@@ -15,11 +15,14 @@ pub type State =
   | on_sale(regular: Price, Sale)
   | held(regular: Price?, found: Price)  // It looks like a sale price, but she may have typed it.
   | leftover(regular: Price, found: Price)  // It was held, and she has said that it isn't hers.
+  | pinned(regular: Price?, cents: Cents)  // She typed it beside a regular_price.
+  | outdated(regular: Price, cents: Cents)  // It was right until she changed regular_price.
 
 pub fn State.regular_price(self) -> Price? {
   match self {
-    :regular(regular) | :on_sale(regular, _) | :leftover(regular, _) => regular
-    :held(regular, _) => regular
+    :regular(regular) | :on_sale(regular, _) | :leftover(regular, _) | :outdated(regular, _) =>
+      regular
+    :held(regular, _) | :pinned(regular, _) => regular
   }
 }
 
@@ -27,12 +30,24 @@ pub fn State.shown(self) -> Cents {
   match self {
     :regular(price) | :held(_, price) | :leftover(_, price) => price.cents
     :on_sale(_, sale) => sale.cents
+    :pinned(_, cents) | :outdated(_, cents) => cents
   }
 }
 
 fn State.agrees_with(self, sale_prices: [Cents]) -> Bool {
   if @regular_price() is some(regular) and sale_prices.has(regular.cents) { return false }
-  self is :regular(_) or sale_prices.has(@shown())
+  self is :regular(_) | :pinned(_, _) | :outdated(_, _) or sale_prices.has(@shown())
+}
+
+// What the same price stands for, once she has stated this regular price.
+fn State.restated(self, regular: Price) -> State {
+  match self {
+    :pinned(_, cents) => :pinned(regular, cents)
+    _ if @shown() == regular.cents => :regular(regular)
+    :on_sale(_, sale) => :on_sale(regular, sale)
+    :held(_, found) | :leftover(_, found) => :leftover(regular, found)
+    :regular(Price { cents, .. }) | :outdated(_, cents) => :outdated(regular, cents)
+  }
 }
 
 pub type Tag {
@@ -40,12 +55,13 @@ pub type Tag {
   pub readonly planned: State? = none,  // the state once the save that's under way has landed
   pub readonly sale_prices: List<Cents> = [],  // all that some copy of the file may still show
   pub readonly sits_out: List<Run> = [],  // the runs so far, when she last set the price
+  pub readonly doubted: Price? = none,  // a regular_price that looks like one of its sale prices
 }
-  // The regular price is never among the sale prices, and any other price that's shown is.
+  // The regular price is never among the sale prices, and one that's on sale or held is.
   claim @state.agrees_with(@sale_prices)
   claim if @planned is some(next) { next.agrees_with(@sale_prices) }
 
-pub Tag is Json
+pub Tag is Json { omits_defaults = true }
 
 pub fn Tag.new(regular: Price) -> Tag { Tag { state: :regular(regular) } }
 
@@ -54,6 +70,22 @@ pub fn Tag.new_held(found: Price, likely_regular: Price?) -> Tag {
   regular = if likely_regular?.cents == found.cents { none } else { likely_regular }
   Tag { state: :held(regular, found), sale_prices: [found.cents] }
 }
+
+// For a new row that has a regular_price.
+pub fn Tag.new_stated(stated: Price, found: Price) -> Tag {
+  Tag {
+    state: if found.cents == stated.cents {
+      :regular(stated)
+    } else {
+      :pinned(stated, found.cents)
+    },
+  }
+}
+
+pub fn Tag.is_held(self) -> Bool { @state is :held(_, _) or @doubted is not none }
+
+// Whether no pass may change its price.
+pub spec fn Tag.stands(self) -> Bool { @is_held() or @state is :pinned(_, _) }
 
 fn run_of(promotion: Promotion) -> Run { Run { name: promotion.name, ends: promotion.ends } }
 
@@ -186,8 +218,8 @@ pub spec fn Tag.has_taken_in(
   }
 }
 
-// Takes in the price that the file shows now. `in_effect` is what had been applied before she
-// could have edited it, and `looks_copied` says that it's another product's sale price.
+// Takes in the price of a row with no regular_price. `in_effect` is what had been applied before
+// she could have edited it, and `looks_copied` says that it's another product's sale price.
 pub fn Tag.observe(
   edit self,
   found: Price,
@@ -206,6 +238,7 @@ pub fn Tag.observe(
 
   claim every cents in old @sale_prices { @sale_prices.has(cents) }
 
+  @doubted = none
   if found.cents == @state.shown() {
     // A spreadsheet may respell 20.00 as 20, which isn't an edit.
     if @state is :regular(_) { @state = :regular(found) }
@@ -220,6 +253,20 @@ pub fn Tag.observe(
     @state = :regular(found)
     @sits_out = in_effect.map(promotion => run_so_far(promotion, now))
   }
+}
+
+// Takes in a row that has a regular_price.
+pub fn Tag.observe_stated(edit self, stated: Price, found: Price) {
+  require @planned is none
+
+  if @sale_prices.has(stated.cents) {
+    @doubted = stated
+  } else {
+    @doubted = none
+    @state = @state.restated(stated)
+  }
+
+  if found.cents != @state.shown() { @state = :pinned(@state.regular_price(), found.cents) }
 }
 
 // What she can say about a product.
@@ -249,7 +296,7 @@ pub spec fn Tag.has_heeded(
 pub spec fn Tag.can_heed(self, answer: Answer, in_effect: [Promotion]) -> Bool {
   match answer {
     :keep => @state is :held(_, _)
-    :restore => @state is :held(some(_), _)
+    :restore => @state is :held(some(_), _) and @doubted is none
     :rejoin => any promotion in in_effect { @is_sitting_out(promotion) }
   }
 }
@@ -265,6 +312,7 @@ pub fn Tag.answer(edit self, answer: Answer, in_effect: [Promotion], now: Moment
   }
 
   match (answer, @state) {
+    (:keep | :restore, _) if @doubted is not none => return false
     (:keep, :held(_, found)) => {
       @sale_prices.retain(cents => cents != found.cents)
       @state = :regular(found)
@@ -281,14 +329,10 @@ pub fn Tag.answer(edit self, answer: Answer, in_effect: [Promotion], now: Moment
 // The state that the running promotions call for.
 pub fn Tag.wanted(self, item: Item, running: [Promotion]) -> State {
   claim result.regular_price() == @state.regular_price()
-  claim if @state is :held(_, _) {
-    result == @state
-  } else {
-    result is :regular(_) | :on_sale(_, _)
-  }
+  claim if @stands() { result == @state } else { result is :regular(_) | :on_sale(_, _) }
 
   // A sale price is one promotion's discount on the regular price, and no other promotion beats it.
-  claim if result is :on_sale(regular, sale) {
+  claim if result is :on_sale(regular, sale) and not @stands() {
     any promotion in running {
       not @is_sitting_out(promotion)
         and promotion.price_for(item, regular.cents) == sale.cents
@@ -297,7 +341,7 @@ pub fn Tag.wanted(self, item: Item, running: [Promotion]) -> State {
     }
   }
 
-  claim if @state is not :held(_, _) and @state.regular_price() is some(regular) {
+  claim if not @stands() and @state.regular_price() is some(regular) {
     every promotion in running {
       if not @is_sitting_out(promotion)
           and promotion.price_for(item, regular.cents) is some(cents) {
@@ -306,13 +350,14 @@ pub fn Tag.wanted(self, item: Item, running: [Promotion]) -> State {
     }
   }
 
-  claim if result is :on_sale(regular, sale) {
+  claim if result is :on_sale(regular, sale) and not @stands() {
     0 < sale.cents < regular.cents and sale.cents >= item.minimum
   }
 
+  if @doubted is not none { return @state }
   regular = match @state {
-    :held(_, _) => return @state
-    :regular(price) | :on_sale(price, _) | :leftover(price, _) => price
+    :held(_, _) | :pinned(_, _) => return @state
+    :regular(price) | :on_sale(price, _) | :leftover(price, _) | :outdated(price, _) => price
   }
 
   joined = running.filter(promotion => not @is_sitting_out(promotion))
