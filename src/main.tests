@@ -999,3 +999,41 @@ test "a pin outlasts changes of regular_price, and the column itself" with scena
     expect applied_to(pair("70", "40")) == (0, pair("35.00", "20.00"))
   })
 }
+
+test "she copies sale prices into regular_price, and then corrects one and keeps one"
+    with scenarios {
+  in_stated_sale(() => {
+    copied = stating("80.00", "32.00", "80.00", "32.00")
+    expect applied_to(copied) == (3, copied)
+    corrected = stating("80.00", "32.00", "100", "32.00")
+    write_file("products.csv", corrected)
+    expect run_command("keep B") == printed(["B: its regular_price is accepted"])
+    expect applied() == (0, corrected)
+    list_promotions("")
+    expect applied() == (0, stating("100", "32.00", "100", "32.00"))
+    list_promotions(promotion("Flash", "50%"))
+    expect applied() == (0, stating("50.00", "16.00", "100", "32.00"))
+  })
+}
+
+test "keep takes the amount in regular_price, and not the one in the price cell" with scenarios {
+  in_stated_sale(() => {
+    list_promotions(promotion("Winter", "50%"))
+    expect applied() == (0, stating("50.00", "20.00"))
+    retype("100", "$80")
+    expect run_command("keep --all").exit_code == 0
+    expect product_file() == stating("$80", "20.00", "$80")
+  })
+}
+
+test "a regular_price ends a hold, unless it's the price that's held" with scenarios {
+  in_stated_sale(() => {
+    others = product_file()
+    expect applied_to("{others}C,tops,L,80.00,\n").0 == 3
+    write_file("products.csv", "{others}C,tops,L,80.00,80\n")
+    expect run_command("restore C").stderr.starts_with("prices-back: C: `restore` doesn't apply")
+    expect applied() == (3, "{others}C,tops,L,80.00,80\n")
+    expect applied_to("{others}C,tops,L,80.00,\n") == (3, "{others}C,tops,L,80.00,\n")
+    expect applied_to("{others}C,tops,L,80.00,50\n") == (0, "{others}C,tops,L,40.00,50\n")
+  })
+}

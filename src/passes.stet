@@ -44,13 +44,15 @@ pub fn current_schedule(shop: Shop, edit report: Report) -> List<Promotion> {
 // Her answer about these SKUs, or with none, about every product that it applies to.
 pub data Reply { answer: Answer, skus: List<Text>? }
 
-table outcome(answer: Answer, applies: Bool) -> Str {
-  :keep    | true  => "its price is now the regular one"
-  :keep    | false => "it isn't on hold"
-  :restore | true  => "it goes by its earlier regular price again"
-  :restore | false => "it isn't on hold, or its regular price isn't known"
-  :rejoin  | true  => "the running sales may discount it again"
-  :rejoin  | false => "it isn't sitting out a sale"
+table outcome(answer: Answer, applies: Bool, was_doubted: Bool) -> Str {
+  :keep    | true  | true  => "its regular_price is accepted"
+  :keep    | true  | false => "its price is now the regular one"
+  :keep    | false | _     => "it isn't on hold"
+  :restore | true  | _     => "it goes by its earlier regular price again"
+  :restore | false | true  => "`restore` doesn't apply to a regular_price"
+  :restore | false | false => "it isn't on hold, or its regular price isn't known"
+  :rejoin  | true  | _     => "the running sales may discount it again"
+  :rejoin  | false | _     => "it isn't sitting out a sale"
 }
 
 fn take_reply(edit shop: Shop, catalog: Catalog, reply: Reply, now: Moment, edit report: Report) {
@@ -83,8 +85,9 @@ fn take_reply(edit shop: Shop, catalog: Catalog, reply: Reply, now: Moment, edit
       continue
     }
 
+    was_doubted = shop.ledger.tags.get(sku)?.doubted is not none
     applies = shop.ledger.answer(sku, reply.answer, now)
-    line = "{sku}: {outcome(reply.answer, applies)}"
+    line = "{sku}: {outcome(reply.answer, applies, was_doubted)}"
     if applies {
       report.news.push(line)
     } else if reply.skus is not none {

@@ -255,23 +255,25 @@ pub fn Tag.observe(
   }
 }
 
+fn Tag.accept(edit self, stated: Price) {
+  require @planned is none
+
+  @sale_prices.retain(cents => cents != stated.cents)
+  @state = @state.restated(stated)
+  @doubted = none
+}
+
 // Takes in a row that has a regular_price.
 pub fn Tag.observe_stated(edit self, stated: Price, found: Price) {
   require @planned is none
 
-  if @sale_prices.has(stated.cents) {
-    @doubted = stated
-  } else {
-    @doubted = none
-    @state = @state.restated(stated)
-  }
-
+  if @sale_prices.has(stated.cents) { @doubted = stated } else { @accept(stated) }
   if found.cents != @state.shown() { @state = :pinned(@state.regular_price(), found.cents) }
 }
 
 // What she can say about a product.
 pub type Answer =
-  | keep     // The held price is hers.
+  | keep     // The held price, or the doubted regular_price, is hers.
   | restore  // The held price is left over from a sale.
   | rejoin   // The promotions that it sits out may discount her price.
 
@@ -295,7 +297,7 @@ pub spec fn Tag.has_heeded(
 
 pub spec fn Tag.can_heed(self, answer: Answer, in_effect: [Promotion]) -> Bool {
   match answer {
-    :keep => @state is :held(_, _)
+    :keep => @is_held()
     :restore => @state is :held(some(_), _) and @doubted is none
     :rejoin => any promotion in in_effect { @is_sitting_out(promotion) }
   }
@@ -312,13 +314,17 @@ pub fn Tag.answer(edit self, answer: Answer, in_effect: [Promotion], now: Moment
   }
 
   match (answer, @state) {
-    (:keep | :restore, _) if @doubted is not none => return false
+    (:keep, _) if @doubted is some(stated) => {
+      @accept(stated)
+      @sits_out = in_effect.map(promotion => run_so_far(promotion, now))
+    }
     (:keep, :held(_, found)) => {
       @sale_prices.retain(cents => cents != found.cents)
       @state = :regular(found)
       @sits_out = in_effect.map(promotion => run_so_far(promotion, now))
     }
-    (:restore, :held(some(regular), found)) => @state = :leftover(regular, found)
+    (:restore, :held(some(regular), found)) if @doubted is none =>
+      @state = :leftover(regular, found)
     (:rejoin, _) if in_effect.any(promotion => @is_sitting_out(promotion)) => @sits_out = []
     else => return false
   }
