@@ -12,6 +12,16 @@ pub data Ledger {
   had_minimums: Bool = false,       // whether the minimum's column was filled when it was last seen
 }
 
+// The first ledger. Planning for no sale keeps a row at its regular_price from counting as left
+// over, and the plan is then dropped, since `init` writes no price.
+pub fn Ledger.new(catalog: Catalog, now: Moment) -> Ledger {
+  var ledger = Ledger {}
+  _ = ledger.observe(catalog, now)
+  ledger.plan(catalog, [])
+  _ = ledger.settle(has_landed: false)
+  ledger
+}
+
 // A change to one product's price, by her or by the program.
 pub data Change { sku: Text, before: State, after: State }
 
@@ -207,7 +217,7 @@ pub fn Ledger.observe(edit self, catalog: Catalog, now: Moment) -> List<Change> 
       if edit @tags.get(sku) is some(tag) {
         tag.observe_stated(stated, found)
       } else {
-        @tags[sku] = Tag.new_stated(stated, found)
+        @tags[sku] = Tag.new_stated(stated, found, looks_copied: past.has(found.cents))
       }
     } else if edit @tags.get(sku) is some(tag) {
       before = copy tag.state

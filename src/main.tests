@@ -1037,3 +1037,43 @@ test "a regular_price ends a hold, unless it's the price that's held" with scena
     expect applied_to("{others}C,tops,L,80.00,50\n") == (0, "{others}C,tops,L,40.00,50\n")
   })
 }
+
+test "an old window's prices are replaced, in the rows that have a regular_price" with scenarios {
+  in_stated_sale(() => {
+    write_file("products.csv", stating("100", "40"))
+    expect run_command("status").stdout.contains("A    100.00  100.00   left over   80.00\n")
+    expect run_command("apply") == printed([
+      "Your new regular prices (left out of Winter, until you `rejoin`):",
+      "  B: 40.00",
+      "Replaced, since they were left over:",
+      "  A: 100.00 -> 80.00 (Winter until 2999-01-02 00:00)",
+    ])
+    expect product_file() == stating("80.00", "40")
+    list_promotions("")
+    expect applied() == (0, stating("100", "40"))
+    expect applied_to(stating("80.00", "32.00")) == (3, stating("100", "32.00"))
+  })
+}
+
+test "a price that hasn't changed isn't called left over" with scenarios {
+  with_products(stating("100", "40", "100", "40"), () => {
+    list_promotions(promotion("Winter", "20%"))
+    write_file("products.csv", stating("100", "40", "100", "60"))
+    expect run_command("apply") == printed([
+      "Changed:",
+      "  A: 100.00 -> 80.00 (Winter until 2999-01-02 00:00)",
+      "  B: 40.00 -> 48.00 (Winter until 2999-01-02 00:00)",
+    ])
+  })
+}
+
+test "an earlier regular price is left over, even one from before the column" with scenarios {
+  with_products(pair("100", "40"), () => {
+    expect applied_to(pair("90", "40")) == (0, pair("90", "40"))
+    for price in ["90", "100", "90"] {
+      expect applied_to(stating(price, "40", "$120")) == (0, stating("$120", "40", "$120"))
+    }
+
+    expect applied_to(stating("130.0", "40", "$130")) == (0, stating("130.0", "40", "$130"))
+  })
+}

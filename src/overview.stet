@@ -5,7 +5,7 @@ import ./passes { current_schedule, open_and_recover }
 import ./products { Catalog }
 import ./promotions { Promotion, running_at }
 import ./reports { Report, amount }
-import ./tags { Tag }
+import ./tags { State, Tag }
 
 fn add_table(edit report: Report, rows: [List<Text>], if_empty: Str) {
   if rows.size == 1 { return report.news.push(if_empty) }
@@ -37,13 +37,16 @@ fn add_promotions(edit report: Report, schedule: [Promotion], catalog: Catalog, 
 }
 
 // Returns none for a product that's simply at its regular price.
-fn explanation(tag: Tag, running: [Promotion]) -> Text? {
-  match tag.state {
+fn explanation(tag: Tag, wanted: State, running: [Promotion]) -> Text? {
+  is_right_anyway = tag.state is :stale(_, cents) and wanted.shown() == cents
+  state = if is_right_anyway { wanted } else { tag.state }
+  match state {
     :pinned(_, _) => if tag.is_held() { "pinned, on hold" } else { "pinned" }
     _ if tag.doubted is not none => "on hold"
     :on_sale(_, sale) => sale.run.name
     :held(_, _) => "on hold"
     :leftover(_, _) => "left over from a sale"
+    :stale(_, _) => "left over"
     :regular(_) | :outdated(_, _) if running.any(promotion => tag.is_sitting_out(promotion)) =>
       "your price"
     :regular(_) | :outdated(_, _) => none
@@ -54,13 +57,13 @@ fn add_prices(edit report: Report, ledger: Ledger, catalog: Catalog, running: [P
   var rows: List<List<Text>> = [["SKU", "PRICE", "REGULAR", "WHY", "DUE"]]
   for sku, product in catalog.products {
     tag = ledger.tags.get(sku) else panic("an observed product has a tag")
-    wanted = tag.wanted(product.item, running).shown()
-    is_due = wanted != product.price.cents
-    why = explanation(tag, running)
+    wanted = tag.wanted(product.item, running)
+    is_due = wanted.shown() != product.price.cents
+    why = explanation(tag, wanted, running)
     if why is none and not is_due { continue }
 
     regular = tag.state.regular_price().map(price => amount(price.cents)) else "unknown"
-    due = if is_due { amount(wanted) } else { "" }
+    due = if is_due { amount(wanted.shown()) } else { "" }
     rows.push([sku, amount(product.price.cents), regular, why else "regular", due])
   }
 

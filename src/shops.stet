@@ -62,7 +62,7 @@ pub type Shop {
   recorded: Records,  // what's on the disk
 }
 
-// Starts a ledger that takes every price in the product file as regular.
+// Starts a ledger that takes each row's regular_price, or else its price, as regular.
 pub fn set_up(path: Path, product_file: Str) -> Catalog {
   folder = io.Folder.open_to_edit(path)
   catalog = read_catalog(folder, product_file, had_minimums: false)
@@ -71,8 +71,7 @@ pub fn set_up(path: Path, product_file: Str) -> Catalog {
   if folder.exists(records_file) { fail ShopError.already_set_up }
 
   if not folder.exists(schedule_file) { folder.save_new(schedule_file, blank_schedule()) }
-  var ledger = Ledger {}
-  _ = ledger.observe(catalog, Clock.now())
+  ledger = Ledger(catalog, Clock.now())
   folder.save(records_file, json.encode(Records { product_file, ledger }))
   catalog
 }

@@ -16,12 +16,14 @@ pub type State =
   | held(regular: Price?, found: Price)  // It looks like a sale price, but she may have typed it.
   | leftover(regular: Price, found: Price)  // It was held, and she has said that it isn't hers.
   | pinned(regular: Price?, cents: Cents)  // She typed it beside a regular_price.
+  // It's left over beside a regular_price, so she isn't asked.
+  | stale(regular: Price, cents: Cents)
   | outdated(regular: Price, cents: Cents)  // It was right until she changed regular_price.
 
 pub fn State.regular_price(self) -> Price? {
   match self {
-    :regular(regular) | :on_sale(regular, _) | :leftover(regular, _) | :outdated(regular, _) =>
-      regular
+    :regular(regular) | :on_sale(regular, _) | :leftover(regular, _) => regular
+    :stale(regular, _) | :outdated(regular, _) => regular
     :held(regular, _) | :pinned(regular, _) => regular
   }
 }
@@ -30,22 +32,23 @@ pub fn State.shown(self) -> Cents {
   match self {
     :regular(price) | :held(_, price) | :leftover(_, price) => price.cents
     :on_sale(_, sale) => sale.cents
-    :pinned(_, cents) | :outdated(_, cents) => cents
+    :pinned(_, cents) | :stale(_, cents) | :outdated(_, cents) => cents
   }
 }
 
 fn State.agrees_with(self, sale_prices: [Cents]) -> Bool {
   if @regular_price() is some(regular) and sale_prices.has(regular.cents) { return false }
-  self is :regular(_) | :pinned(_, _) | :outdated(_, _) or sale_prices.has(@shown())
+  self is not :on_sale(_, _) | :held(_, _) | :leftover(_, _) or sale_prices.has(@shown())
 }
 
 // What the same price stands for, once she has stated this regular price.
 fn State.restated(self, regular: Price) -> State {
   match self {
     :pinned(_, cents) => :pinned(regular, cents)
+    :stale(_, cents) => :stale(regular, cents)
     _ if @shown() == regular.cents => :regular(regular)
     :on_sale(_, sale) => :on_sale(regular, sale)
-    :held(_, found) | :leftover(_, found) => :leftover(regular, found)
+    :held(_, found) | :leftover(_, found) => :stale(regular, found.cents)
     :regular(Price { cents, .. }) | :outdated(_, cents) => :outdated(regular, cents)
   }
 }
@@ -55,6 +58,7 @@ pub type Tag {
   pub readonly planned: State? = none,  // the state once the save that's under way has landed
   pub readonly sale_prices: List<Cents> = [],  // all that some copy of the file may still show
   pub readonly sits_out: List<Run> = [],  // the runs so far, when she last set the price
+  pub readonly former_prices: List<Cents> = [],  // the regular prices that she has replaced
   pub readonly doubted: Price? = none,  // a regular_price that looks like one of its sale prices
 }
   // The regular price is never among the sale prices, and one that's on sale or held is.
@@ -71,14 +75,23 @@ pub fn Tag.new_held(found: Price, likely_regular: Price?) -> Tag {
   Tag { state: :held(regular, found), sale_prices: [found.cents] }
 }
 
-// For a new row that has a regular_price.
-pub fn Tag.new_stated(stated: Price, found: Price) -> Tag {
+// For a new row that has a regular_price. `looks_copied` says that its price was ever a sale price.
+pub fn Tag.new_stated(stated: Price, found: Price, looks_copied: Bool) -> Tag {
+  is_left_over = looks_copied or found.cents == stated.cents
   Tag {
-    state: if found.cents == stated.cents {
-      :regular(stated)
-    } else {
-      :pinned(stated, found.cents)
-    },
+    state: if is_left_over { :stale(stated, found.cents) } else { :pinned(stated, found.cents) },
+  }
+}
+
+// Whether this is a regular or sale price that the product has or had.
+pub fn Tag.has_had(self, cents: Cents) -> Bool {
+  @state.regular_price()?.cents == cents or @former_prices.has(cents) or @sale_prices.has(cents)
+}
+
+// Remembers the regular price, if `next` is about to replace it.
+fn Tag.retire_regular(edit self, next: Price) {
+  if @state.regular_price() is some(regular) and regular.cents != next.cents {
+    @former_prices.push_unique(regular.cents)
   }
 }
 
@@ -250,6 +263,7 @@ pub fn Tag.observe(
     @sale_prices.push_unique(found.cents)
     @state = :held(regular, found)
   } else {
+    @retire_regular(found)
     @state = :regular(found)
     @sits_out = in_effect.map(promotion => run_so_far(promotion, now))
   }
@@ -258,9 +272,19 @@ pub fn Tag.observe(
 fn Tag.accept(edit self, stated: Price) {
   require @planned is none
 
+  @retire_regular(stated)
   @sale_prices.retain(cents => cents != stated.cents)
   @state = @state.restated(stated)
   @doubted = none
+}
+
+// What a price that has changed stands for, in a row that has a regular_price.
+fn Tag.state_for_edit(self, found: Price) -> State {
+  match @state.regular_price() {
+    some(regular) if @has_had(found.cents) => :stale(regular, found.cents)
+    none if @sale_prices.has(found.cents) => :held(none, found)
+    regular => :pinned(regular, found.cents)
+  }
 }
 
 // Takes in a row that has a regular_price.
@@ -268,7 +292,7 @@ pub fn Tag.observe_stated(edit self, stated: Price, found: Price) {
   require @planned is none
 
   if @sale_prices.has(stated.cents) { @doubted = stated } else { @accept(stated) }
-  if found.cents != @state.shown() { @state = :pinned(@state.regular_price(), found.cents) }
+  if found.cents != @state.shown() { @state = @state_for_edit(found) }
 }
 
 // What she can say about a product.
@@ -319,6 +343,7 @@ pub fn Tag.answer(edit self, answer: Answer, in_effect: [Promotion], now: Moment
       @sits_out = in_effect.map(promotion => run_so_far(promotion, now))
     }
     (:keep, :held(_, found)) => {
+      @retire_regular(found)
       @sale_prices.retain(cents => cents != found.cents)
       @state = :regular(found)
       @sits_out = in_effect.map(promotion => run_so_far(promotion, now))
@@ -363,7 +388,8 @@ pub fn Tag.wanted(self, item: Item, running: [Promotion]) -> State {
   if @doubted is not none { return @state }
   regular = match @state {
     :held(_, _) | :pinned(_, _) => return @state
-    :regular(price) | :on_sale(price, _) | :leftover(price, _) | :outdated(price, _) => price
+    :regular(price) | :on_sale(price, _) | :leftover(price, _) => price
+    :stale(price, _) | :outdated(price, _) => price
   }
 
   joined = running.filter(promotion => not @is_sitting_out(promotion))
