@@ -1,6 +1,6 @@
 // All that the program remembers about a shop's prices.
 import ./money { Cents, Price }
-import ./products { Catalog, NewPrice }
+import ./products { Catalog, NewPrice, Product }
 import ./promotions { Promotion }
 import ./renamings { find_renamings, is_renamed, renamed_rows }
 import ./tags { Answer, State, Tag, is_same_run }
@@ -58,16 +58,16 @@ fn Suspects.add_all(edit self, source: Tag) {
 // Whether she had this in front of her as a product's sale price, as she edited this file.
 pub spec fn Ledger.shows_on_sale(self, catalog: Catalog, cents: Cents) -> Bool {
   any sku, tag in @tags {
-    is_visible(tag, catalog.products.get(sku)?.price.cents, @in_effect, cents)
+    is_visible(tag, catalog.products.get(sku), @in_effect, cents)
   }
 }
 
 // A row that has gone was in front of her too, if its sale was still in effect.
-spec fn is_visible(tag: Tag, found: Cents?, in_effect: [Promotion], cents: Cents) -> Bool {
-  (found == cents and tag.sale_prices.has(cents))
+spec fn is_visible(tag: Tag, row: Product?, in_effect: [Promotion], cents: Cents) -> Bool {
+  (row is some(product) and product.shown() == cents and tag.sale_prices.has(cents))
     or (tag.state is :on_sale(_, sale)
       and sale.cents == cents
-      and (found is not none or in_effect.any(promotion => promotion.name == sale.run.name)))
+      and (row is not none or in_effect.any(promotion => promotion.name == sale.run.name)))
 }
 
 // Whether this was ever the sale price of a row that has gone.
@@ -95,11 +95,13 @@ fn Ledger.visible_sale_prices(self, catalog: Catalog) -> Suspects {
 
   var suspects = Suspects {}
   for sku, tag in @tags {
-    found = catalog.products.get(sku)?.price.cents
-    if found is some(cents) and tag.sale_prices.has(cents) { suspects.add(cents, tag) }
+    row = catalog.products.get(sku)
+    if row is some(product) and product.shown() is some(cents) and tag.sale_prices.has(cents) {
+      suspects.add(cents, tag)
+    }
 
     :on_sale(_, sale) = tag.state else continue
-    if found is not none or @in_effect.any(promotion => promotion.name == sale.run.name) {
+    if row is not none or @in_effect.any(promotion => promotion.name == sale.run.name) {
       suspects.add(sale.cents, tag)
     }
   }
@@ -166,7 +168,7 @@ pub fn Ledger.observe(edit self, catalog: Catalog, now: Moment) -> List<Change> 
 
   // Each row has a tag that agrees with it, and a row that has gone keeps the one that it had.
   claim every sku, product in catalog.products {
-    @tags.get(sku) is some(tag) and tag.state.shown() == product.price.cents and tag.planned is none
+    @tags.get(sku) is some(tag) and tag.state.shown() == product.shown() and tag.planned is none
   }
 
   claim every sku: Text {
@@ -180,8 +182,7 @@ pub fn Ledger.observe(edit self, catalog: Catalog, now: Moment) -> List<Change> 
 
   // A changed price is held if it looks like a sale price, and otherwise it's hers.
   claim every sku, product in catalog.products {
-    if (old @tags).get(sku) is some(before) {
-      found = product.price.cents
+    if (old @tags).get(sku) is some(before) and product.lone_price() is some(found) {
       @tags.get(sku) is some(tag)
         and tag.has_taken_in(
           before,
@@ -195,13 +196,13 @@ pub fn Ledger.observe(edit self, catalog: Catalog, now: Moment) -> List<Change> 
 
   // A new row is held if it looks like a copy, and otherwise it's free to join the sales.
   claim every sku, product in catalog.products {
-    if not (old @tags).has(sku) {
+    if not (old @tags).has(sku) and product.stated is none and product.price is some(found) {
       @tags.get(sku) is some(tag)
         and tag.sits_out.is_empty()
-        and if (old self).once_showed(product.price.cents) {
+        and if (old self).once_showed(found.cents) {
           tag.state is :held(_, _)
         } else {
-          tag.state == :regular(product.price)
+          tag.state == :regular(found)
         }
     }
   }
@@ -212,14 +213,19 @@ pub fn Ledger.observe(edit self, catalog: Catalog, now: Moment) -> List<Change> 
 
   var edits = List<Change>()
   for sku, product in catalog.products {
-    found = product.price
     if product.stated is some(stated) {
       if edit @tags.get(sku) is some(tag) {
-        tag.observe_stated(stated, found)
+        tag.observe_stated(stated, product.price)
       } else {
-        @tags[sku] = Tag.new_stated(stated, found, looks_copied: past.has(found.cents))
+        looks_copied = product.shown() is some(cents) and past.has(cents)
+        @tags[sku] = Tag.new_stated(stated, product.shown(), looks_copied)
       }
-    } else if edit @tags.get(sku) is some(tag) {
+
+      continue
+    }
+
+    found = product.price else never
+    if edit @tags.get(sku) is some(tag) {
       before = copy tag.state
       tag.observe(found, @in_effect, now, looks_copied: visible.regular_prices.has(found.cents))
       if before.shown() != found.cents { edits.push(Change { sku, before, after: tag.state }) }
@@ -289,14 +295,15 @@ pub fn Ledger.planned_prices(self) -> Map<Text, NewPrice> {
     match @tags.get(sku)?.planned {
       none => not result.has(sku)
       some(:regular(price)) => result.get(sku) == :exactly(price)
-      some(next) => result.get(sku) == :amount(next.shown())
+      some(next) => next.shown() is some(cents) and result.get(sku) == :amount(cents)
     }
   }
 
   var prices = Map<Text, NewPrice>()
   for sku, tag in @tags {
     next = tag.planned else continue
-    prices[sku] = if next is :regular(price) { :exactly(price) } else { :amount(next.shown()) }
+    cents = next.shown() else panic("a blank price is never planned")
+    prices[sku] = if next is :regular(price) { :exactly(price) } else { :amount(cents) }
   }
 
   prices

@@ -1077,3 +1077,42 @@ test "an earlier regular price is left over, even one from before the column" wi
     expect applied_to(stating("130.0", "40", "$130")) == (0, stating("130.0", "40", "$130"))
   })
 }
+
+test "a new regular_price is written as she spelled it, and styles a blank price" with scenarios {
+  with_products(stating("100", "40"), () => {
+    for _ in 0..2 {
+      expect applied_to(stating("100", "40", "$120")) == (0, stating("$120", "40", "$120"))
+    }
+
+    list_promotions(promotion("Winter", "20%"))
+    expect applied() == (0, stating("$96.00", "32.00", "$120"))
+    retype("$96.00", "75")
+    expect applied() == (0, stating("75", "32.00", "$120"))
+    retype("75", "")
+    expect run_command("status").stdout.contains("A    blank  120.00   regular  96.00\n")
+    expect run_command("apply")
+      == printed(["Changed:", "  A: blank -> 96.00 (Winter until 2999-01-02 00:00)"])
+    expect product_file() == stating("$96.00", "32.00", "$120")
+  })
+}
+
+fn new_rows(c: Str, d: Str, e: Str, f: Str) -> Text {
+  "C,tops,M,{c},80\nD,tops,M,{d},50\nE,tops,M,{e},32\nF,tops,M,{f},50\n"
+}
+
+test "a new row with a regular_price is never held, whatever fails as it's added" with scenarios {
+  in_stated_sale(() => {
+    write_file("products.csv", product_file() + new_rows("80", "80.00", "", "45"))
+    if each(false, true) { _ = simulate(() => run_command("apply")) }
+    expect applied() == (0, stating("80.00", "32.00") + new_rows("64.00", "40.00", "25.60", "45"))
+    list_promotions("")
+    expect applied() == (0, stating("100", "40") + new_rows("80", "50", "32", "45"))
+  })
+}
+
+test "a price that's blank at init is filled in by the first pass" with scenarios {
+  with_products(stating("", "40"), () => {
+    expect product_file() == stating("", "40")
+    expect applied() == (0, stating("100", "40"))
+  })
+}

@@ -4,7 +4,7 @@ import ./ledgers { Ledger }
 import ./passes { current_schedule, open_and_recover }
 import ./products { Catalog }
 import ./promotions { Promotion, running_at }
-import ./reports { Report, amount }
+import ./reports { Report, amount, amount_shown }
 import ./tags { State, Tag }
 
 fn add_table(edit report: Report, rows: [List<Text>], if_empty: Str) {
@@ -47,9 +47,9 @@ fn explanation(tag: Tag, wanted: State, running: [Promotion]) -> Text? {
     :held(_, _) => "on hold"
     :leftover(_, _) => "left over from a sale"
     :stale(_, _) => "left over"
-    :regular(_) | :outdated(_, _) if running.any(promotion => tag.is_sitting_out(promotion)) =>
-      "your price"
-    :regular(_) | :outdated(_, _) => none
+    :regular(_) | :outdated(_, _) | :blank(_)
+      if running.any(promotion => tag.is_sitting_out(promotion)) => "your price"
+    :regular(_) | :outdated(_, _) | :blank(_) => none
   }
 }
 
@@ -58,13 +58,13 @@ fn add_prices(edit report: Report, ledger: Ledger, catalog: Catalog, running: [P
   for sku, product in catalog.products {
     tag = ledger.tags.get(sku) else panic("an observed product has a tag")
     wanted = tag.wanted(product.item, running)
-    is_due = wanted.shown() != product.price.cents
+    is_due = wanted.shown() != product.shown()
     why = explanation(tag, wanted, running)
     if why is none and not is_due { continue }
 
     regular = tag.state.regular_price().map(price => amount(price.cents)) else "unknown"
-    due = if is_due { amount(wanted.shown()) } else { "" }
-    rows.push([sku, amount(product.price.cents), regular, why else "regular", due])
+    due = if is_due { amount_shown(wanted) } else { "" }
+    rows.push([sku, amount_shown(tag.state), regular, why else "regular", due])
   }
 
   subject = if catalog.flawed.is_empty() { "Nothing" } else { "No usable row" }

@@ -119,7 +119,7 @@ fn reprice(
   claim before Shop.save(saved, catalog) {
     every sku, product in catalog.products {
       saved.ledger.tags.get(sku) is some(tag)
-        and tag.state.shown() == product.price.cents
+        and tag.state.shown() == product.shown()
         and tag.target() == tag.wanted(product.item, saved.ledger.in_effect)
     }
   }

@@ -6,7 +6,15 @@ import ./promotions { Item }
 import ./sheets { Sheet }
 
 // `stated` is its regular_price, unless that cell is blank or missing.
-pub data Product { row: Size, price: Price, stated: Price? = none, item: Item }
+pub data Product { row: Size, price: Price?, stated: Price? = none, item: Item }
+  where price is not none or stated is not none
+
+pub fn Product.shown(self) -> Cents? { @price?.cents }
+
+// Its price, unless it has a regular_price.
+pub spec fn Product.lone_price(self) -> Cents? {
+  if @stated is none { @shown() } else { none }
+}
 
 pub table Flaw       | message: Str {
   extra_cells        | "has more cells than there are headings, so it's left alone"
@@ -70,6 +78,7 @@ pub fn Catalog.read(contents: [u8], had_minimums: Bool = false) -> Catalog {
     sku = unicode.trim(row.cell(sku_column))
     regular_cell = if regular_column is some(column) { row.cell(column) } else { "" }
     stated = Price.read(regular_cell)
+    price = Price.read(row.cell(price_column))
     flaw: Flaw? = if sheet.overflows(row) {
       :extra_cells
     } else if sku.is_empty() {
@@ -78,7 +87,7 @@ pub fn Catalog.read(contents: [u8], had_minimums: Bool = false) -> Catalog {
       :repeated_sku
     } else if stated is none and not regular_cell.is_blank() {
       :unreadable_regular
-    } else if Price.read(row.cell(price_column)) is some(price) {
+    } else if price is not none or (stated is not none and row.cell(price_column).is_blank()) {
       minimum: Cents? = match minimum_column {
         some(column) => read_minimum(row.cell(column))
         none => if had_minimums { unknown_minimum } else { 0 }
@@ -109,7 +118,11 @@ pub fn Catalog.unusable_skus(self) -> List<Text> {
 
 fn Catalog.usual_mark(self) -> DecimalMark {
   for _, product in @products {
-    if product.price.decimal_mark() is some(mark) { return mark }
+    if product.price is some(price) and price.decimal_mark() is some(mark) { return mark }
+  }
+
+  for _, product in @products {
+    if product.stated is some(price) and price.decimal_mark() is some(mark) { return mark }
   }
 
   if @separator == ';' { :comma } else { :point }
@@ -123,9 +136,10 @@ pub fn Catalog.with_prices(self, prices: Map<Text, NewPrice>) -> Text {
   var changes = List<csv.Change>()
   for sku, new_price in prices {
     product = @products.get(sku) else panic("only a product in the file is repriced")
+    style = product.price else product.stated else never
     cell = match new_price {
       :exactly(price) => price.text
-      :amount(cents) => product.price.with_amount(cents, mark).text
+      :amount(cents) => style.with_amount(cents, mark).text
     }
 
     changes.push(:set(product.row, @price_column, cell))

@@ -122,7 +122,7 @@ test "a damaged file is refused, or its prices can be changed and read back" (
   skus = catalog.products.keys()
   reread = Catalog.read(catalog.with_prices(Map.of(skus, sku => (sku, NewPrice.amount(123)))))
   expect reread.products.keys() == skus
-  expect reread.products.all((_, product) => product.price.cents == 123)
+  expect reread.products.all((_, product) => product.shown() == 123)
 }
 
 test "regular_price is read like the other columns, and only the price beside it is written" {
@@ -132,4 +132,17 @@ test "regular_price is read like the other columns, and only the price beside it
   expect catalog.products.map((_, product) => product.stated?.cents) == [1999, none]
   expect catalog.flawed == [FlawedRow { row: 4, sku: "C", flaw: :unreadable_regular }]
   expect catalog.with_prices(Map.of_pairs([("A", :amount(1600))])) == before.replace("20", "16,00")
+}
+
+test "a blank price is filled in the style of regular_price, even if the row leaves it off" {
+  heading = "sku\tcategory\tsize\tregular_price\tprice\n"
+  blank = each("", "\t", "\t ")
+  catalog = Catalog.read("{heading}A\ttops\tM\t20 €{blank}\nB\ttops\tM\t9,50{blank}")
+  expect catalog.with_prices(Map.of_pairs([("A", :amount(1600)), ("B", :amount(760))]))
+    == "{heading}A\ttops\tM\t20 €\t16,00 €\nB\ttops\tM\t9,50\t7,60"
+}
+
+test "a price may only be blank beside a regular_price, and may never be unreadable" {
+  catalog = Catalog.read("sku,category,size,price,regular_price\nA,tops,M,{each(",", "call,20")}")
+  expect catalog.products.is_empty() and catalog.flawed[0].flaw is :unreadable_price
 }

@@ -7,6 +7,7 @@ import ./money { Cents }
 import ./products { Catalog }
 import ./promotions { Promotion }
 import ./shops { Settlement }
+import ./tags { State }
 
 pub data Report {
   local: Zone,
@@ -25,6 +26,8 @@ pub fn Report.print_problems(self) {
 }
 
 pub fn amount(cents: Cents) -> Text { "{cents / 100}.{(cents % 100).zero_pad(2)}" }
+
+pub fn amount_shown(state: State) -> Text { state.shown().map(amount) else "blank" }
 
 pub fn Report.time(self, moment: Moment) -> Text { @local.format("%Y-%m-%d %H:%M", moment) }
 
@@ -47,7 +50,7 @@ fn Report.describe(self, change: Change, now: Moment) -> Text {
       "regular price"
     }
   )
-  "{change.sku}: {amount(change.before.shown())} -> {amount(change.after.shown())} ({reasons.join("; ")})"
+  "{change.sku}: {amount_shown(change.before)} -> {amount_shown(change.after)} ({reasons.join("; ")})"
 }
 
 fn Report.list_changes(edit self, heading: Str, changes: [Change], now: Moment) {
@@ -92,7 +95,7 @@ pub fn Report.add_edits(edit self, edits: [Change], sat_out: [Promotion]) {
     } else {
       "{heading} (left out of {names}, until you `rejoin`)"
     },
-    accepted.map(change => "{change.sku}: {amount(change.after.shown())}"),
+    accepted.map(change => "{change.sku}: {amount_shown(change.after)}"),
   )
 }
 

@@ -18,15 +18,16 @@ pub spec fn follows_the_clock(plan: Ledger, schedule: [Promotion], now: Moment) 
 // A regular price only changes to the one that's in its row, and never to a sale price.
 pub spec fn takes_no_sale_price_as_regular(was: Ledger, plan: Ledger, catalog: Catalog) -> Bool {
   every sku, product in catalog.products {
-    found = product.price.cents
-    regular = plan.tags.get(sku)?.target().regular_price()?.cents
-    if was.tags.get(sku) is some(before) {
-      regular == before.state.regular_price()?.cents
-        or (regular == found
-          and not before.sale_prices.has(found)
-          and not was.shows_on_sale(catalog, found))
-    } else {
-      (regular == found) != was.once_showed(found)
+    if product.lone_price() is some(found) {
+      regular = plan.tags.get(sku)?.target().regular_price()?.cents
+      if was.tags.get(sku) is some(before) {
+        regular == before.state.regular_price()?.cents
+          or (regular == found
+            and not before.sale_prices.has(found)
+            and not was.shows_on_sale(catalog, found))
+      } else {
+        (regular == found) != was.once_showed(found)
+      }
     }
   }
 }
@@ -34,8 +35,9 @@ pub spec fn takes_no_sale_price_as_regular(was: Ledger, plan: Ledger, catalog: C
 // A new row may be a copy of any row, made at any time, so no sale price is its regular one.
 pub spec fn trusts_no_copied_row(was: Ledger, plan: Ledger, catalog: Catalog) -> Bool {
   every sku, product in catalog.products {
-    found = product.price.cents
-    if not was.tags.has(sku) and any _, source in was.tags { source.sale_prices.has(found) } {
+    if product.lone_price() is some(found)
+        and not was.tags.has(sku)
+        and any _, source in was.tags { source.sale_prices.has(found) } {
       plan.tags.get(sku)?.target().regular_price()?.cents != found
     }
   }
@@ -46,8 +48,9 @@ pub spec fn writes_no_harmful_price(plan: Ledger, catalog: Catalog) -> Bool {
   every sku, product in catalog.products {
     if plan.tags.get(sku)?.planned is some(next) {
       next.regular_price() is some(regular)
-        and (next.shown() == regular.cents
-          or (0 < next.shown() < regular.cents and next.shown() >= product.item.minimum))
+        and next.shown() is some(cents)
+        and (cents == regular.cents
+          or (0 < cents < regular.cents and cents >= product.item.minimum))
     }
   }
 }
@@ -69,10 +72,11 @@ pub spec fn loses_no_minimum(was: Ledger, plan: Ledger, catalog: Catalog) -> Boo
 pub spec fn leaves_her_edits(was: Ledger, plan: Ledger, catalog: Catalog) -> Bool {
   every sku, product in catalog.products {
     if was.tags.get(sku) is some(before)
-        and before.state.shown() != product.price.cents
+        and product.lone_price() is some(found)
+        and before.state.shown() != found
         and plan.tags.get(sku)?.planned is some(next) {
       next is :on_sale(regular, sale)
-        and regular.cents == product.price.cents
+        and regular.cents == found
         and any promotion in plan.in_effect {
           promotion.name == sale.run.name and not was.in_effect.has(promotion)
         }
@@ -89,18 +93,14 @@ pub spec fn remembers_her_edits(
   now: Moment,
 ) -> Bool {
   every sku, product in catalog.products {
-    if was.tags.get(sku) is some(before) {
+    if was.tags.get(sku) is some(before) and product.lone_price() is some(found) {
       plan.tags.get(sku) is some(tag)
-        and if before.state.shown() == product.price.cents {
+        and if before.state.shown() == found {
           tag.has_followed(before, was.in_effect, schedule)
             and (tag.state is :held(_, _)) == (before.state is :held(_, _))
         } else {
           tag.state is :held(_, _)
-            or tag.is_hers(
-              product.price.cents,
-              was.in_effect + renamed_rows(was.in_effect, schedule),
-              now,
-            )
+            or tag.is_hers(found, was.in_effect + renamed_rows(was.in_effect, schedule), now)
         }
     }
   }
@@ -150,7 +150,8 @@ pub proof fn stays_renamed(
 pub spec fn joins_later_sales(was: Ledger, plan: Ledger, catalog: Catalog, now: Moment) -> Bool {
   every sku, product in catalog.products {
     if was.tags.get(sku) is some(before)
-        and before.state.shown() != product.price.cents
+        and product.lone_price() is some(found)
+        and before.state.shown() != found
         and plan.tags.get(sku) is some(tag)
         and tag.state is not :held(_, _) {
       every promotion: Promotion {

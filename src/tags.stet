@@ -16,29 +16,34 @@ pub type State =
   | held(regular: Price?, found: Price)  // It looks like a sale price, but she may have typed it.
   | leftover(regular: Price, found: Price)  // It was held, and she has said that it isn't hers.
   | pinned(regular: Price?, cents: Cents)  // She typed it beside a regular_price.
-  // It's left over beside a regular_price, so she isn't asked.
-  | stale(regular: Price, cents: Cents)
+  | stale(regular: Price, cents: Cents)  // It's left over beside one, and needs no answer.
   | outdated(regular: Price, cents: Cents)  // It was right until she changed regular_price.
+  | blank(regular: Price?)
 
 pub fn State.regular_price(self) -> Price? {
   match self {
     :regular(regular) | :on_sale(regular, _) | :leftover(regular, _) => regular
     :stale(regular, _) | :outdated(regular, _) => regular
-    :held(regular, _) | :pinned(regular, _) => regular
+    :held(regular, _) | :pinned(regular, _) | :blank(regular) => regular
   }
 }
 
-pub fn State.shown(self) -> Cents {
+pub fn State.shown(self) -> Cents? {
   match self {
     :regular(price) | :held(_, price) | :leftover(_, price) => price.cents
     :on_sale(_, sale) => sale.cents
     :pinned(_, cents) | :stale(_, cents) | :outdated(_, cents) => cents
+    :blank(_) => none
   }
 }
 
 fn State.agrees_with(self, sale_prices: [Cents]) -> Bool {
   if @regular_price() is some(regular) and sale_prices.has(regular.cents) { return false }
-  self is not :on_sale(_, _) | :held(_, _) | :leftover(_, _) or sale_prices.has(@shown())
+  match self {
+    :on_sale(_, sale) => sale_prices.has(sale.cents)
+    :held(_, found) | :leftover(_, found) => sale_prices.has(found.cents)
+    :regular(_) | :pinned(_, _) | :stale(_, _) | :outdated(_, _) | :blank(_) => true
+  }
 }
 
 // What the same price stands for, once she has stated this regular price.
@@ -46,6 +51,7 @@ fn State.restated(self, regular: Price) -> State {
   match self {
     :pinned(_, cents) => :pinned(regular, cents)
     :stale(_, cents) => :stale(regular, cents)
+    :blank(_) => :blank(regular)
     _ if @shown() == regular.cents => :regular(regular)
     :on_sale(_, sale) => :on_sale(regular, sale)
     :held(_, found) | :leftover(_, found) => :stale(regular, found.cents)
@@ -63,7 +69,7 @@ pub type Tag {
 }
   // The regular price is never among the sale prices, and one that's on sale or held is.
   claim @state.agrees_with(@sale_prices)
-  claim if @planned is some(next) { next.agrees_with(@sale_prices) }
+  claim if @planned is some(next) { next.agrees_with(@sale_prices) and next is not :blank(_) }
 
 pub Tag is Json { omits_defaults = true }
 
@@ -76,11 +82,14 @@ pub fn Tag.new_held(found: Price, likely_regular: Price?) -> Tag {
 }
 
 // For a new row that has a regular_price. `looks_copied` says that its price was ever a sale price.
-pub fn Tag.new_stated(stated: Price, found: Price, looks_copied: Bool) -> Tag {
-  is_left_over = looks_copied or found.cents == stated.cents
-  Tag {
-    state: if is_left_over { :stale(stated, found.cents) } else { :pinned(stated, found.cents) },
+pub fn Tag.new_stated(stated: Price, found: Cents?, looks_copied: Bool) -> Tag {
+  state: State = match found {
+    none => :blank(stated)
+    some(cents) if looks_copied or cents == stated.cents => :stale(stated, cents)
+    some(cents) => :pinned(stated, cents)
   }
+
+  Tag { state }
 }
 
 // Whether this is a regular or sale price that the product has or had.
@@ -196,7 +205,7 @@ pub fn Tag.follow_renamings(edit self, in_effect: [Promotion], renamings: [Renam
 
 // Whether this price is the regular one, and sits out these promotions and no others. She may go
 // on to change them, so each stands for any of its name that began by `now`, and before its end.
-pub spec fn Tag.is_hers(self, cents: Cents, in_effect: [Promotion], now: Moment) -> Bool {
+pub spec fn Tag.is_hers(self, cents: Cents?, in_effect: [Promotion], now: Moment) -> Bool {
   @state is :regular(price) and price.cents == cents and every promotion: Promotion {
     @is_sitting_out(promotion) == any earlier in in_effect {
       earlier.name == promotion.name
@@ -279,7 +288,8 @@ fn Tag.accept(edit self, stated: Price) {
 }
 
 // What a price that has changed stands for, in a row that has a regular_price.
-fn Tag.state_for_edit(self, found: Price) -> State {
+fn Tag.state_for_edit(self, cell: Price?) -> State {
+  found = cell else return :blank(@state.regular_price())
   match @state.regular_price() {
     some(regular) if @has_had(found.cents) => :stale(regular, found.cents)
     none if @sale_prices.has(found.cents) => :held(none, found)
@@ -288,11 +298,11 @@ fn Tag.state_for_edit(self, found: Price) -> State {
 }
 
 // Takes in a row that has a regular_price.
-pub fn Tag.observe_stated(edit self, stated: Price, found: Price) {
+pub fn Tag.observe_stated(edit self, stated: Price, found: Price?) {
   require @planned is none
 
   if @sale_prices.has(stated.cents) { @doubted = stated } else { @accept(stated) }
-  if found.cents != @state.shown() { @state = @state_for_edit(found) }
+  if found?.cents != @state.shown() { @state = @state_for_edit(found) }
 }
 
 // What she can say about a product.
@@ -376,7 +386,7 @@ pub fn Tag.wanted(self, item: Item, running: [Promotion]) -> State {
     every promotion in running {
       if not @is_sitting_out(promotion)
           and promotion.price_for(item, regular.cents) is some(cents) {
-        result.shown() <= cents
+        result.shown() is some(shown) and shown <= cents
       }
     }
   }
@@ -387,9 +397,9 @@ pub fn Tag.wanted(self, item: Item, running: [Promotion]) -> State {
 
   if @doubted is not none { return @state }
   regular = match @state {
-    :held(_, _) | :pinned(_, _) => return @state
+    :held(_, _) | :pinned(_, _) | :blank(none) => return @state
     :regular(price) | :on_sale(price, _) | :leftover(price, _) => price
-    :stale(price, _) | :outdated(price, _) => price
+    :stale(price, _) | :outdated(price, _) | :blank(some(price)) => price
   }
 
   joined = running.filter(promotion => not @is_sitting_out(promotion))

@@ -4,7 +4,7 @@ fn winter() -> Promotion { sale("Winter", :percent(2000)) }
 fn flash() -> Promotion { sale("Flash", :percent(3000)) }
 
 // Plans and lands a save, and returns the price that the file then shows.
-fn Tag.reprice(edit self, running: [Promotion]) -> Cents {
+fn Tag.reprice(edit self, running: [Promotion]) -> Cents? {
   @plan(top(), running)
   @settle(has_landed: true)
   @state.shown()
