@@ -18,13 +18,14 @@ data Options {
 }
 
 type Command =
-  | init(file: Text?)   // start from the prices in FILE (products.csv), which must all be regular
+  | init(file: Text?)   // start from FILE (products.csv), while it has no sale prices
   | apply               // bring the prices up to date once
   | run                 // keep them up to date, until Ctrl-C or SIGTERM
   | status              // list the promotions, what's on sale and what's due to change
   | keep(Selection)     // make a price that's on hold the regular one
   | restore(Selection)  // replace a price that's on hold, since it's left over from a sale
   | rejoin(Selection)   // let the running sales discount a price that you changed by hand
+  | unpin(Selection)    // replace a pinned price with today's regular or sale price
 
 data Selection {
   skus: List<Text>,
@@ -82,6 +83,7 @@ fn perform(command: Command, path: Path, edit report: Report) {
     :keep(selection) => _ = passes.apply(path, edit report, selection.reply(:keep))
     :restore(selection) => _ = passes.apply(path, edit report, selection.reply(:restore))
     :rejoin(selection) => _ = passes.apply(path, edit report, selection.reply(:rejoin))
+    :unpin(selection) => _ = passes.apply(path, edit report, selection.reply(:unpin))
   }
 }
 

@@ -1116,3 +1116,54 @@ test "a price that's blank at init is filled in by the first pass" with scenario
     expect applied() == (0, stating("100", "40"))
   })
 }
+
+test "a pinned price stands through sales and other answers, until she unpins it" with scenarios {
+  in_stated_sale(() => {
+    expect applied_to(stating("75", "32.00")) == (0, stating("75", "32.00"))
+    status = run_command("status")
+    expect status.exit_code == 0 and status.stdout.contains("A    75.00  100.00   pinned\n")
+    list_promotions(promotion("Winter", "20%") + promotion("Flash", "50%", "2021-01-01"))
+    expect applied() == (0, stating("75", "20.00"))
+    for answer in ["keep", "restore", "rejoin"] {
+      expect run_command("{answer} --all") == CommandResult {}
+    }
+
+    expect run_command("unpin B").exit_code == 3
+    expect run_command(each("unpin", "unpin A --all")).exit_code == 2
+    list_promotions("")
+    expect applied() == (0, stating("75", "40"))
+    expect run_command("unpin A") == printed([
+      "A: its price is no longer pinned",
+      "Changed:",
+      "  A: 75.00 -> 100.00 (regular price)",
+    ])
+    expect product_file() == stating("100", "40")
+  })
+}
+
+fn with_minimum(a: Str, b: Str, heading: Str = "min_price") -> Text {
+  "sku,category,size,price,regular_price,{heading}\nA,tops,M,{a},100,90\nB,hats,S,{b},,\n"
+}
+
+test "a price that differs at init is pinned, even under her minimum" with scenarios {
+  with_products(with_minimum("85", "40"), () => {
+    list_promotions(promotion("Winter", "20%"))
+    expect applied() == (0, with_minimum("85", "32.00"))
+    expect run_command("unpin --all").exit_code == 0
+    expect product_file() == with_minimum("90.00", "32.00")
+    retype("min_price", "min_prise")
+    expect applied() == (3, with_minimum("100", "40", "min_prise"))
+  })
+}
+
+test "a price that she types during a hold is pinned, and keep leaves it" with scenarios {
+  in_stated_sale(() => {
+    held = stating("75", "32.00", "80")
+    expect applied_to(stating("80.00", "32.00", "80")).0 == 3
+    expect applied_to(held) == (3, held)
+    expect run_command("status").stdout.contains("A    75.00  100.00   pinned, on hold\n")
+    expect run_command("keep A").exit_code == 0 and product_file() == held
+    expect run_command("unpin A").exit_code == 0
+    expect product_file() == stating("80", "32.00", "80")
+  })
+}

@@ -53,6 +53,8 @@ table outcome(answer: Answer, applies: Bool, was_doubted: Bool) -> Str {
   :restore | false | false => "it isn't on hold, or its regular price isn't known"
   :rejoin  | true  | _     => "the running sales may discount it again"
   :rejoin  | false | _     => "it isn't sitting out a sale"
+  :unpin   | true  | _     => "its price is no longer pinned"
+  :unpin   | false | _     => "it isn't pinned, or its regular price isn't known"
 }
 
 fn take_reply(edit shop: Shop, catalog: Catalog, reply: Reply, now: Moment, edit report: Report) {

@@ -178,6 +178,7 @@ fn Model.take_answer(edit self, answer: Answer, only: Sku?) {
       :keep => if memory.is_held { memory.make_hers(@in_effect) }
       :restore => if memory.regular is not none { memory.is_held = false }
       :rejoin => if memory.sits_out.any(event => @in_effect.has(event)) { memory.sits_out = [] }
+      :unpin => {}
     }
   }
 }

@@ -17,7 +17,7 @@ pub type State =
   | leftover(regular: Price, found: Price)  // It was held, and she has said that it isn't hers.
   | pinned(regular: Price?, cents: Cents)  // She typed it beside a regular_price.
   | stale(regular: Price, cents: Cents)  // It's left over beside one, and needs no answer.
-  | outdated(regular: Price, cents: Cents)  // It was right until she changed regular_price.
+  | outdated(regular: Price, cents: Cents)  // She has unpinned it, or changed regular_price.
   | blank(regular: Price?)
 
 pub fn State.regular_price(self) -> Price? {
@@ -310,6 +310,7 @@ pub type Answer =
   | keep     // The held price, or the doubted regular_price, is hers.
   | restore  // The held price is left over from a sale.
   | rejoin   // The promotions that it sits out may discount her price.
+  | unpin    // The pinned price gives way to the regular or sale price.
 
 // What an answer has to make of the tag `before`, if it applies.
 pub spec fn Tag.has_heeded(
@@ -326,6 +327,9 @@ pub spec fn Tag.has_heeded(
       and @remembers(before)
     :rejoin =>
       @state == before.state and @sale_prices == before.sale_prices and @sits_out.is_empty()
+    :unpin => @state is :outdated(regular, _)
+      and regular == before.state.regular_price()
+      and @remembers(before)
   }
 }
 
@@ -334,6 +338,7 @@ pub spec fn Tag.can_heed(self, answer: Answer, in_effect: [Promotion]) -> Bool {
     :keep => @is_held()
     :restore => @state is :held(some(_), _) and @doubted is none
     :rejoin => any promotion in in_effect { @is_sitting_out(promotion) }
+    :unpin => @state is :pinned(some(_), _)
   }
 }
 
@@ -361,6 +366,7 @@ pub fn Tag.answer(edit self, answer: Answer, in_effect: [Promotion], now: Moment
     (:restore, :held(some(regular), found)) if @doubted is none =>
       @state = :leftover(regular, found)
     (:rejoin, _) if in_effect.any(promotion => @is_sitting_out(promotion)) => @sits_out = []
+    (:unpin, :pinned(some(regular), cents)) => @state = :outdated(regular, cents)
     else => return false
   }
 
