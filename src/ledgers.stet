@@ -248,6 +248,16 @@ pub fn Ledger.sat_out_by_edits(self, running: [Promotion]) -> List<Promotion> {
   running.filter(promotion => @in_effect.any(earlier => is_same_run(earlier, promotion)))
 }
 
+// The pinned prices, by SKU.
+pub fn Ledger.pins(self) -> Map<Text, Cents> {
+  var pins = Map<Text, Cents>()
+  for sku, tag in @tags {
+    if tag.state is :pinned(_, cents) { pins[sku] = cents }
+  }
+
+  pins
+}
+
 // Takes her answer about a product that has been observed, and returns false if it doesn't apply.
 pub fn Ledger.answer(edit self, sku: Str, answer: Answer, now: Moment) -> Bool {
   claim @in_effect == old @in_effect and @had_minimums == old @had_minimums

@@ -56,7 +56,7 @@ const exit_failed: u8 = 1
 const exit_needs_attention: u8 = 3
 
 fn init(path: Path, file: Str, edit report: Report) {
-  catalog = shops.set_up(path, file)
+  (catalog, ledger) = shops.set_up(path, file)
   report.news.push(
     "Remembered {catalog.products.size.with_noun("regular price", "regular prices")}. List your sales in {shops.schedule_file}."
   )
@@ -64,6 +64,7 @@ fn init(path: Path, file: Str, edit report: Report) {
     report.news.push("There's no min_price column, so no product has a minimum.")
   }
 
+  report.add_pins(catalog, ledger, earlier: Map(), endings: [])
   report.add_flaws(file, catalog)
 }
 

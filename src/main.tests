@@ -1167,3 +1167,43 @@ test "a price that she types during a hold is pinned, and keep leaves it" with s
     expect product_file() == stating("80", "32.00", "80")
   })
 }
+
+const pin_listing = "Your pinned prices (no sale changes them, until you `unpin`):\n  A: pinned at 75.00, regularly 100.00\n"
+
+test "a pin is listed when it's made and when its sale ends, and not in between" with scenarios {
+  in_stated_sale(() => {
+    for price in ["70", "75"] {
+      write_file("products.csv", stating(price, "32.00"))
+      expect run_command("status").exit_code == 0
+      expect run_command("apply") == CommandResult { stdout: pin_listing.replace("75", price) }
+    }
+
+    list_promotions(promotion(each("Winter", "January"), "20%", ends: "2030-01-20"))
+    expect run_command("apply") == CommandResult {}
+    if each(true, false) { list_promotions("") } else { go_to("21T00:00") }
+    told = run_command("apply")
+    expect told.exit_code == 0 and told.stdout.starts_with(pin_listing)
+    expect run_command("apply") == CommandResult {}
+  })
+}
+
+test "a pin is listed once, though she saves at any point as its sale ends" with scenarios {
+  in_stated_sale(() => {
+    expect applied_to(stating("75", "32.00")).0 == 0
+    list_promotions("")
+    (told, _) = sim.pause_at_file_operation(
+      each(1..=last_operation),
+      1m,
+      () => run_command("apply"),
+      _ => retype("hats", "caps"),
+    )
+    expect told.exit_code == 0 and told.stdout.count(pin_listing) == 1
+  })
+}
+
+test "init lists its pins" with scenarios {
+  scenarios.run(main, autostart: false, files: [("products.csv", stating("75", "40"))], () => {
+    expect run_command("init").stdout.ends_with(pin_listing)
+    expect run_command("apply") == CommandResult {}
+  })
+}

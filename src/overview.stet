@@ -4,7 +4,7 @@ import ./ledgers { Ledger }
 import ./passes { current_schedule, open_and_recover }
 import ./products { Catalog }
 import ./promotions { Promotion, running_at }
-import ./reports { Report, amount, amount_shown }
+import ./reports { Report, amount_shown, regular_amount }
 import ./tags { State, Tag }
 
 fn add_table(edit report: Report, rows: [List<Text>], if_empty: Str) {
@@ -62,7 +62,7 @@ fn add_prices(edit report: Report, ledger: Ledger, catalog: Catalog, running: [P
     why = explanation(tag, wanted, running)
     if why is none and not is_due { continue }
 
-    regular = tag.state.regular_price().map(price => amount(price.cents)) else "unknown"
+    regular = regular_amount(tag.state)
     due = if is_due { amount_shown(wanted) } else { "" }
     rows.push([sku, amount_shown(tag.state), regular, why else "regular", due])
   }

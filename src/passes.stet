@@ -1,9 +1,11 @@
 // One pass over a shop: settle any interrupted save, take in her edits, and write what's due.
 import io
 import tasks
+import ./endings { find_endings }
 import ./ledgers { Ledger }
 import ./products { Catalog }
 import ./promotions { Promotion, next_change, running_at }
+import ./renamings { Renaming, find_renamings }
 import ./reports { Report }
 import ./rules
 import ./schedule { read_schedule }
@@ -102,6 +104,7 @@ fn take_reply(edit shop: Shop, catalog: Catalog, reply: Reply, now: Moment, edit
 fn reprice(
   edit shop: Shop,
   schedule: [Promotion],
+  renamings: [Renaming],
   edit reply: Reply?,
   edit report: Report,
 ) -> Moment? {
@@ -175,6 +178,7 @@ fn reprice(
   catalog = shop.catalog()
   now = Clock.now()
   running = running_at(schedule, now)
+  earlier_pins = shop.ledger.pins()
   edits = shop.ledger.observe(catalog, now)
   proof rules.stays_renamed((old shop).ledger, renamed, shop.ledger, schedule, now)
   spec observed = shop.ledger
@@ -183,6 +187,8 @@ fn reprice(
   report.add_edits(edits, shop.ledger.sat_out_by_edits(running))
   if reply.take() is some(given) { take_reply(edit shop, catalog, given, now, edit report) }
   proof rules.stays_renamed((old shop).ledger, observed, shop.ledger, schedule, now)
+  endings = find_endings(shop.ledger.in_effect, schedule, renamings, now)
+  report.add_pins(catalog, shop.ledger, earlier_pins, endings)
   shop.ledger.plan(catalog, running)
   report.add_changes(shop.save(catalog, now), now)
   report.add_flaws(shop.product_file, catalog)
@@ -197,13 +203,21 @@ fn reprice_between_edits(
   edit reply: Reply?,
   edit report: Report,
 ) -> Moment? {
+  // These can't be found again once an attempt has followed them.
+  renamings = find_renamings(shop.ledger.in_effect, schedule)
   for _ in 1..max_attempts {
-    return reprice(edit shop, schedule, edit reply, edit report) catch ShopError.being_edited(_) {
+    return reprice(
+      edit shop,
+      schedule,
+      renamings,
+      edit reply,
+      edit report,
+    ) catch ShopError.being_edited(_) {
       if tasks.sleep(retry_delay) is :woke { continue } else { break }
     }
   }
 
-  reprice(edit shop, schedule, edit reply, edit report)
+  reprice(edit shop, schedule, renamings, edit reply, edit report)
 }
 
 // Returns when a promotion next starts or ends. Whatever was done is in the report, even if this

@@ -59,7 +59,7 @@ pub fn find_renamings(in_effect: [Promotion], schedule: [Promotion]) -> List<Ren
   rows.map(row => Renaming { row, old_names: names_starting_at(gone, row.starts) })
 }
 
-fn Renaming.replaces(self, earlier: Promotion) -> Bool {
+pub fn Renaming.replaces(self, earlier: Promotion) -> Bool {
   @row.starts == earlier.starts and @old_names.has(earlier.name)
 }
 

@@ -2,6 +2,7 @@
 import io
 import printf { replace_control_chars }
 import zone { Zone }
+import ./endings { Ending }
 import ./ledgers { Change, Ledger }
 import ./money { Cents }
 import ./products { Catalog }
@@ -28,6 +29,10 @@ pub fn Report.print_problems(self) {
 pub fn amount(cents: Cents) -> Text { "{cents / 100}.{(cents % 100).zero_pad(2)}" }
 
 pub fn amount_shown(state: State) -> Text { state.shown().map(amount) else "blank" }
+
+pub fn regular_amount(state: State) -> Text {
+  state.regular_price().map(price => amount(price.cents)) else "unknown"
+}
 
 pub fn Report.time(self, moment: Moment) -> Text { @local.format("%Y-%m-%d %H:%M", moment) }
 
@@ -97,6 +102,26 @@ pub fn Report.add_edits(edit self, edits: [Change], sat_out: [Promotion]) {
     },
     accepted.map(change => "{change.sku}: {amount_shown(change.after)}"),
   )
+}
+
+// Lists the pins that aren't among the `earlier` ones, and those that these sales covered.
+pub fn Report.add_pins(
+  edit self,
+  catalog: Catalog,
+  ledger: Ledger,
+  earlier: Map<Text, Cents>,
+  endings: [Ending],
+) {
+  var lines = List<Text>()
+  for sku, tag in ledger.tags {
+    :pinned(_, cents) = tag.state else continue
+    product = catalog.products.get(sku) else continue
+    if earlier.get(sku) != cents or endings.any(ending => ending.reaches(product.item)) {
+      lines.push("{sku}: pinned at {amount(cents)}, regularly {regular_amount(tag.state)}")
+    }
+  }
+
+  @add_list("Your pinned prices (no sale changes them, until you `unpin`)", lines)
 }
 
 // Lists the prices that should have come back, among these products whose rows couldn't be changed.

@@ -63,7 +63,7 @@ pub type Shop {
 }
 
 // Starts a ledger that takes each row's regular_price, or else its price, as regular.
-pub fn set_up(path: Path, product_file: Str) -> Catalog {
+pub fn set_up(path: Path, product_file: Str) -> (Catalog, Ledger) {
   folder = io.Folder.open_to_edit(path)
   catalog = read_catalog(folder, product_file, had_minimums: false)
   folder.make_folders(own_folder)
@@ -73,7 +73,7 @@ pub fn set_up(path: Path, product_file: Str) -> Catalog {
   if not folder.exists(schedule_file) { folder.save_new(schedule_file, blank_schedule()) }
   ledger = Ledger(catalog, Clock.now())
   folder.save(records_file, json.encode(Records { product_file, ledger }))
-  catalog
+  (catalog, ledger)
 }
 
 pub fn Shop.open(path: Path) -> Shop {
