@@ -1207,3 +1207,27 @@ test "init lists its pins" with scenarios {
     expect run_command("apply") == CommandResult {}
   })
 }
+
+test "a price that was only held as another product's sale price can be pinned or stated"
+    with scenarios {
+  in_stated_sale(() => {
+    expect applied_to(stating("80.00", "80")) == (3, stating("80.00", "80"))
+    if each(true, false) {
+      expect applied_to(stating("80.00", "80", "100", "80")).0 == 3
+    }
+
+    pinned = stating("80.00", "80", "100", "40")
+    for _ in 0..2 {
+      expect applied_to(pinned) == (0, pinned)
+      expect run_command("unpin B").exit_code == 0
+    }
+
+    (cell, price) = each(("80", "64.00"), ("100", "80.00"))
+    expect applied_to(stating("80.00", "32.00", "100", cell))
+      == (0, stating("80.00", price, "100", cell))
+
+    // Either way, 80 is now a price that B has had.
+    expect applied_to(stating("80.00", price, "100", "40")).0 == 0
+    expect applied_to(pinned) == (0, stating("80.00", "32.00", "100", "40"))
+  })
+}

@@ -65,6 +65,7 @@ pub type Tag {
   pub readonly sale_prices: List<Cents> = [],  // all that some copy of the file may still show
   pub readonly sits_out: List<Run> = [],  // the runs so far, when she last set the price
   pub readonly former_prices: List<Cents> = [],  // the regular prices that she has replaced
+  pub readonly lookalikes: List<Cents> = [],  // edits that were held as another's sale price
   pub readonly doubted: Price? = none,  // a regular_price that looks like one of its sale prices
 }
   // The regular price is never among the sale prices, and one that's on sale or held is.
@@ -92,9 +93,13 @@ pub fn Tag.new_stated(stated: Price, found: Cents?, looks_copied: Bool) -> Tag {
   Tag { state }
 }
 
+pub fn Tag.is_own_sale_price(self, cents: Cents) -> Bool {
+  @sale_prices.has(cents) and not @lookalikes.has(cents)
+}
+
 // Whether this is a regular or sale price that the product has or had.
 pub fn Tag.has_had(self, cents: Cents) -> Bool {
-  @state.regular_price()?.cents == cents or @former_prices.has(cents) or @sale_prices.has(cents)
+  @state.regular_price()?.cents == cents or @former_prices.has(cents) or @is_own_sale_price(cents)
 }
 
 // Remembers the regular price, if `next` is about to replace it.
@@ -269,6 +274,7 @@ pub fn Tag.observe(
 
   regular = @state.regular_price()
   if @sale_prices.has(found.cents) or (looks_copied and regular?.cents != found.cents) {
+    if not @sale_prices.has(found.cents) { @lookalikes.push_unique(found.cents) }
     @sale_prices.push_unique(found.cents)
     @state = :held(regular, found)
   } else {
@@ -278,13 +284,24 @@ pub fn Tag.observe(
   }
 }
 
+// Whether this amount in regular_price puts the product on hold, or keeps it there.
+fn Tag.doubts(self, cents: Cents) -> Bool {
+  @is_own_sale_price(cents)
+    or (@state is :held(_, found) and found.cents == cents)
+    or @doubted?.cents == cents
+}
+
 fn Tag.accept(edit self, stated: Price) {
   require @planned is none
 
   @retire_regular(stated)
   @sale_prices.retain(cents => cents != stated.cents)
-  @state = @state.restated(stated)
+  before = copy @state
+  @state = before.restated(stated)
   @doubted = none
+  if before is :held(_, found) and not @has_had(found.cents) {
+    @state = :pinned(stated, found.cents)
+  }
 }
 
 // What a price that has changed stands for, in a row that has a regular_price.
@@ -292,7 +309,7 @@ fn Tag.state_for_edit(self, cell: Price?) -> State {
   found = cell else return :blank(@state.regular_price())
   match @state.regular_price() {
     some(regular) if @has_had(found.cents) => :stale(regular, found.cents)
-    none if @sale_prices.has(found.cents) => :held(none, found)
+    none if @is_own_sale_price(found.cents) => :held(none, found)
     regular => :pinned(regular, found.cents)
   }
 }
@@ -301,7 +318,7 @@ fn Tag.state_for_edit(self, cell: Price?) -> State {
 pub fn Tag.observe_stated(edit self, stated: Price, found: Price?) {
   require @planned is none
 
-  if @sale_prices.has(stated.cents) { @doubted = stated } else { @accept(stated) }
+  if @doubts(stated.cents) { @doubted = stated } else { @accept(stated) }
   if found?.cents != @state.shown() { @state = @state_for_edit(found) }
 }
 
@@ -431,7 +448,11 @@ pub fn Tag.plan(edit self, item: Item, running: [Promotion]) {
   claim @remembers(old self)
 
   next = @wanted(item, running)
-  if next is :on_sale(_, sale) { @sale_prices.push_unique(sale.cents) }
+  if next is :on_sale(_, sale) {
+    @sale_prices.push_unique(sale.cents)
+    @lookalikes.retain(cents => cents != sale.cents)
+  }
+
   if next.shown() == @state.shown() { @state = next } else { @planned = next }
 }
 
