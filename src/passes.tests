@@ -12,8 +12,9 @@ table Sku | category: Str | size: Str | minimum: Int? {
   hat     | "hats"        | "M"       | none
 }
 
-// The product file's prices, in cents.
-type Rows = Map<Sku, Int>
+// A row's price and regular_price, in cents, unless they're blank.
+data Cells { price: Int? = none, stated: Int? = none }
+type Rows = Map<Sku, Cells>
 
 // What she has done with the minimum's column.
 table Column | heading: Str {
@@ -29,11 +30,20 @@ fn Column.cell(self, sku: Sku) -> Text {
   if self is not :emptied and sku.minimum is some(cents) { ",{cents / 100}" } else { "," }
 }
 
+fn cell(amount: Int?) -> Text {
+  cents = amount else return ""
+  "{cents / 100}.{(cents % 100).zero_pad(2)}"
+}
+
+// The regular_price column is only there while it has something in it.
 fn spelled(rows: Rows, column: Column = :filled) -> Text {
-  var text = "sku,category,size,price{column.heading}\n"
-  for sku, cents in rows {
-    price = "{cents / 100}.{(cents % 100).zero_pad(2)}"
-    text.add("{sku.name},{sku.category},{sku.size},{price}{column.cell(sku)}\n")
+  is_stating = rows.any((_, cells) => cells.stated is not none)
+  var text =
+    "sku,category,size,price{if is_stating { ",regular_price" } else { "" }}{column.heading}\n"
+  for sku, cells in rows {
+    text.add("{sku.name},{sku.category},{sku.size},{cell(cells.price)}")
+    if is_stating { text.add(",{cell(cells.stated)}") }
+    text.add("{column.cell(sku)}\n")
   }
 
   text
@@ -87,16 +97,54 @@ fn Event.price(self, sku: Sku, regular: Int, minimum: Int) -> Int {
 // What the model knows about one SKU.
 data Memory {
   regular: Int?,
-  shown: Int,
-  is_held: Bool = false,
+  shown: Int?,
+  is_held: Bool = false,  // because of its price cell
+  doubted: Int? = none,   // the regular_price that has it on hold
+  is_pinned: Bool = false,
+  is_left_over: Bool = false,
   sale: Event? = none,
-  sale_prices: Set<Int> = Set(),
+  sale_prices: Set<Int> = Set(),  // including any that it was held at
+  own_sale_prices: Set<Int> = Set(),
+  regular_prices: Set<Int> = Set(),
   sits_out: List<Event> = [],
 }
 
+fn Memory.set_regular(edit self, regular: Int?) {
+  @sale_prices.retain(cents => cents != regular)
+  @own_sale_prices.retain(cents => cents != regular)
+  if regular is some(cents) { _ = @regular_prices.add(cents) }
+  @regular = regular
+}
+
 fn Memory.make_hers(edit self, in_effect: [Event]) {
-  @sale_prices.retain(cents => cents != @shown)
-  (@regular, @is_held, @sits_out) = (@shown, false, in_effect)
+  @set_regular(@shown)
+  (@is_held, @sits_out) = (false, in_effect)
+}
+
+// Beside a regular_price, a price is blank, left over or pinned.
+fn Memory.judge_price(edit self) {
+  @is_left_over =
+    @shown is some(cents) and (@regular_prices.has(cents) or @own_sale_prices.has(cents))
+  @is_pinned = @shown is not none and not @is_left_over
+  @is_held = @is_left_over and @regular is none
+}
+
+fn Memory.accept(edit self, stated: Int) {
+  @set_regular(stated)
+  @doubted = none
+  if @is_held { @judge_price() }
+}
+
+fn Memory.take_in_stated(edit self, stated: Int, found: Int?) {
+  if @own_sale_prices.has(stated) or (@is_held and @shown == stated) or @doubted == stated {
+    @doubted = stated
+  } else {
+    @accept(stated)
+  }
+
+  if found == @shown { return }
+  (@shown, @sale) = (found, none)
+  @judge_price()
 }
 
 data Model {
@@ -105,7 +153,14 @@ data Model {
   had_minimums: Bool = false,  // when the column was last seen
   memories: Map<Sku, Memory> = Map(),
   in_effect: List<Event> = [],
-  late: Set<Sku> = Set(),  // what the last pass changed after its sale had ended
+  late: Set<Sku> = Set(),      // what the last pass changed after its sale had ended
+  replaced: Set<Sku> = Set(),  // what it changed because it was left over
+  listed_pins: Set<Sku> = Set(),
+}
+
+fn Model.usable_row(self, sku: Sku) -> Cells? {
+  cells = try @rows.get(sku)
+  if cells.price is none and cells.stated is none { none } else { cells }
 }
 
 // The products whose sale price this could be.
@@ -113,8 +168,8 @@ fn Model.sources(self, cents: Int, is_new_row: Bool) -> List<Memory> {
   var sources = List<Memory>()
   for sku, memory in @memories {
     was_on_sale_at_it = memory.sale is not none and memory.shown == cents
-    is_source = if @rows.get(sku) is some(found) {
-      was_on_sale_at_it or (found == cents and memory.sale_prices.has(cents))
+    is_source = if @usable_row(sku) is some(cells) {
+      was_on_sale_at_it or (cells.price == cents and memory.sale_prices.has(cents))
     } else if is_new_row {
       memory.sale_prices.has(cents)
     } else {
@@ -151,43 +206,84 @@ fn Model.take_in_edits(edit self) {
   }
 
   before = copy self
-  for sku, found in before.rows {
+  for sku, cells in before.rows {
+    was_a_sale_price =
+      cells.price is some(cents) and before.memories.any((_, other) => other.sale_prices.has(cents))
+    if cells.stated is some(stated) {
+      edit known = @memories.get_or_insert(sku, Memory { regular: none, shown: none })
+      known.take_in_stated(stated, cells.price)
+      if not before.memories.has(sku) and was_a_sale_price {
+        (known.is_left_over, known.is_pinned) = (true, false)
+      }
+
+      continue
+    }
+
+    found = cells.price else continue
     sources = before.sources(found, is_new_row: not before.memories.has(sku))
     var memory = copy before.memories.get(sku) else Memory { regular: found, shown: found }
-    was_a_sale_price = before.memories.any((_, other) => other.sale_prices.has(found))
     if not before.memories.has(sku) and was_a_sale_price {
       likely = sources.first()?.regular
       is_known = likely != found and sources.all(other => other.regular == likely)
       (memory.regular, memory.is_held) = (if is_known { likely } else { none }, true)
+      _ = memory.own_sale_prices.add(found)
     } else if found != memory.shown {
       (memory.shown, memory.sale) = (found, none)
+      (memory.is_pinned, memory.is_left_over) = (false, false)
       memory.is_held =
         memory.sale_prices.has(found) or (not sources.is_empty() and memory.regular != found)
       if not memory.is_held { memory.make_hers(@in_effect) }
     }
 
     if memory.is_held { _ = memory.sale_prices.add(found) }
+    if memory.regular is some(regular) { _ = memory.regular_prices.add(regular) }
+    memory.doubted = none
     @memories[sku] = memory
   }
 }
 
 fn Model.take_answer(edit self, answer: Answer, only: Sku?) {
+  usable = Sku.all.filter(sku => @usable_row(sku) is not none)
   for sku, edit memory in @memories {
-    if not @rows.has(sku) or (only else sku) != sku { continue }
+    if not usable.has(sku) or (only else sku) != sku { continue }
     match answer {
+      :keep if memory.doubted is some(stated) => {
+        memory.accept(stated)
+        memory.sits_out = @in_effect
+      }
       :keep => if memory.is_held { memory.make_hers(@in_effect) }
-      :restore => if memory.regular is not none { memory.is_held = false }
+      :restore => if memory.regular is not none and memory.doubted is none {
+        memory.is_held = false
+      }
       :rejoin => if memory.sits_out.any(event => @in_effect.has(event)) { memory.sits_out = [] }
-      :unpin => {}
+      :unpin => if memory.regular is not none { memory.is_pinned = false }
     }
   }
 }
 
+// No two events start together, so an event that's renamed still has its start.
+fn Model.pins_to_list(self, before: Model, running: [Event]) -> Set<Sku> {
+  ended = @in_effect.filter(event => not running.any(other => other.starts == event.starts))
+  var pins = Set<Sku>()
+  for sku, memory in @memories {
+    if not memory.is_pinned or @usable_row(sku) is none { continue }
+    is_old = before.memories.get(sku) is some(was) and was.is_pinned and was.shown == memory.shown
+    is_reminded = ended.any(event => event.price(sku, 10_000, minimum: 0) < 10_000)
+    if is_reminded or not is_old { _ = pins.add(sku) }
+  }
+
+  pins
+}
+
 fn Model.reprice(edit self, running: [Event], today: Int, has_landed: Bool) {
-  (@in_effect, @late) = (running, Set())
+  (@in_effect, @late, @replaced) = (running, Set(), Set())
+  usable = Sku.all.filter(sku => @usable_row(sku) is not none)
   is_suspended = @misses_minimums()
   for sku, edit memory in @memories {
-    if not @rows.has(sku) or memory.is_held { continue }
+    if not usable.has(sku) or memory.is_held or memory.doubted is not none or memory.is_pinned {
+      continue
+    }
+
     regular = memory.regular else panic("only a held product's regular price can be unknown")
     var cents = regular, sale: Event? = none
     minimum = if @column is :filled | :respelled { sku.minimum else 0 } else { 0 }
@@ -197,14 +293,19 @@ fn Model.reprice(edit self, running: [Event], today: Int, has_landed: Bool) {
       if offer < cents { (cents, sale) = (offer, event) }
     }
 
-    if sale is not none { _ = memory.sale_prices.add(cents) }
+    if sale is not none {
+      _ = memory.sale_prices.add(cents)
+      _ = memory.own_sale_prices.add(cents)
+    }
+
     if cents != memory.shown {
       if not has_landed { continue }
       if memory.sale is some(ended) and ended.ends < today { _ = @late.add(sku) }
+      if memory.is_left_over { _ = @replaced.add(sku) }
     }
 
-    (memory.shown, memory.sale) = (cents, sale)
-    @rows[sku] = cents
+    (memory.shown, memory.sale, memory.is_left_over) = (cents, sale, false)
+    @rows[sku] = Cells { price: cents, stated: @rows.get(sku)?.stated }
   }
 }
 
@@ -226,14 +327,26 @@ type Edit =
 
 fn make_edit(edit rows: Rows, change: Edit, windows: [Rows]) {
   match change {
-    :type_in(sku, typed) => rows[sku] = typed.cents
-    :copy_row(from, to) => if rows.get(from) is some(cents) { rows[to] = cents }
-    :rename_row(from, to) => if rows.swap_remove(from) is some(cents) { rows[to] = cents }
+    :type_in(sku, typed) => rows.get_or_insert(sku, Cells {}).price = typed.cents
+    :copy_row(from, to) => if rows.get(from) is some(cells) { rows[to] = cells }
+    :rename_row(from, to) => if rows.swap_remove(from) is some(cells) { rows[to] = cells }
     :delete_row(sku) => _ = rows.swap_remove(sku)
     :save_old_window(age) => rows = windows[Int(age) % windows.size]
   }
 }
 
+type CellEdit = state(Typed) | copy_price_across | empty_stated | empty_price
+
+fn Cells.change(edit self, change: CellEdit) {
+  match change {
+    :state(typed) => @stated = typed.cents
+    :copy_price_across => @stated = @price
+    :empty_stated => @stated = none
+    :empty_price => @price = none
+  }
+}
+
+type CellEdits = List<(Sku, CellEdit)> where it.size <= 2
 type Days = Int where 0 <= it <= 2
 type Edits = List<Edit> where it.size <= 2
 type DiskChanges = Int where 0 <= it <= 30
@@ -286,20 +399,37 @@ fn perform(action: Action, misnamed: [Kind]) -> Report? {
   report
 }
 
-// Whether she's told of just the prices that are late or on hold, and once of a missing column.
+// Whether she's told of just the prices that are late, left over, pinned or on hold, and once of a
+// missing column.
 fn Model.agrees_with(self, report: Report) -> Bool {
   warnings = report.problems.count(line => line.contains("minimum"))
   if warnings != (if @misses_minimums() { 1 } else { 0 }) { return false }
 
-  start = report.news.find("Changed late, after their sale had ended:") else report.news.size
-  end = report.news.find("Changed:") else report.news.size
-  late_lines = report.news[min(start, end)..end]
-  Sku.all.all(sku => {
-    is_late = late_lines.any(line => line.starts_with("  {sku.name}: "))
-    is_held = report.problems.any(line => line.starts_with(sku.name) and line.contains("`keep`"))
-    is_late == @late.has(sku)
-      and is_held == (@rows.has(sku) and @memories.get(sku)?.is_held == true)
+  held = Sku.all.filter(sku => {
+    @usable_row(sku) is not none
+      and @memories.get(sku) is some(memory)
+      and (memory.is_held or memory.doubted is not none)
   })
+
+  asked = Sku.all.filter(
+    sku => report.problems.any(line => line.starts_with(sku.name) and line.contains("`keep`"))
+  )
+  asked == held
+    and listed_under("Changed late, after their sale had ended:", report) == @late
+    and listed_under("Replaced, since they were left over:", report) == @replaced
+    and listed_under("Your pinned prices", report) == @listed_pins
+}
+
+fn listed_under(heading: Str, report: Report) -> Set<Sku> {
+  var listed = Set<Sku>(), is_under = false
+  for line in report.news {
+    if not line.starts_with("  ") { is_under = line.starts_with(heading) }
+    if is_under {
+      listed.extend(Sku.all.filter(sku => line.starts_with("  {sku.name}: ")))
+    }
+  }
+
+  listed
 }
 
 test "any run of edits, answers, days and power cuts matches a plain model" (
@@ -320,6 +450,14 @@ test "so does any run in which the sales are renamed" (turns: [(Turn, List<Kind>
 
 test "so does any run with both" (turns: [(Turn, Spelling); 10]) { compare_with_model(turns) }
 
+test "so does any run in which she states regular prices" (turns: [(Turn, CellEdits); 10]) {
+  compare_stating(turns.map(((turn, edits)) => (turn, Spelling {}, edits)))
+}
+
+test "so does any run with all three" (turns: [(Turn, Spelling, CellEdits); 10]) {
+  compare_stating(turns)
+}
+
 test "a deleted row's sale price is suspect under a name that has only just gone" {
   (usual, misnamed) = (Spelling {}, Spelling { misnamed: [:winter] })
   compare_with_model([
@@ -337,17 +475,25 @@ test "a deleted row's sale price is suspect under a name that has only just gone
 }
 
 fn compare_with_model(turns: [(Turn, Spelling)]) {
-  var start = Model { rows: Map.of_pairs([(Sku.tee, 10_000), (Sku.vest, 8000)]) }
+  compare_stating(turns.map(((turn, spelling)) => (turn, spelling, CellEdits([]))))
+}
+
+fn compare_stating(turns: [(Turn, Spelling, CellEdits)]) {
+  var start = Model {
+    rows: Map.of_pairs([(Sku.tee, Cells { price: 10_000 }), (Sku.vest, Cells { price: 8000 })]),
+  }
+
   Fs.write_file("shop/products.csv", spelled(start.rows))
   _ = set_up("shop", "products.csv")
   start.take_in_edits()
 
   var rows = copy start.rows, windows: List<Rows> = [start.rows], today = 0
   var possible: List<Model> = [start]
-  for (turn, Spelling { column, misnamed }) in turns {
+  for (turn, Spelling { column, misnamed }, cell_edits) in turns {
     _ = tasks.sleep(24h * turn.days)
     today += turn.days
     for change in turn.edits { make_edit(edit rows, change, windows) }
+    for (sku, change) in cell_edits { rows.get_or_insert(sku, Cells {}).change(change) }
     io.save("shop/products.csv", spelled(rows, column))
 
     report = perform(turn.action, misnamed)
@@ -371,8 +517,8 @@ fn compare_with_model(turns: [(Turn, Spelling)]) {
 }
 
 test "a pass waits five seconds for her editor to close the file" {
-  on_sale = spelled(Map.of_pairs([(Sku.vest, 8000)]))
-  regular = spelled(Map.of_pairs([(Sku.vest, 10_000)]))
+  on_sale = spelled(Map.of_pairs([(Sku.vest, Cells { price: 8000 })]))
+  regular = spelled(Map.of_pairs([(Sku.vest, Cells { price: 10_000 })]))
   Fs.write_file("shop/products.csv", regular)
   _ = set_up("shop", "products.csv")
   _ = tasks.sleep(24h)
