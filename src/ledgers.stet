@@ -168,7 +168,10 @@ pub fn Ledger.observe(edit self, catalog: Catalog, now: Moment) -> List<Change> 
 
   // Each row has a tag that agrees with it, and a row that has gone keeps the one that it had.
   claim every sku, product in catalog.products {
-    @tags.get(sku) is some(tag) and tag.state.shown() == product.shown() and tag.planned is none
+    @tags.get(sku) is some(tag)
+      and tag.state.shown() == product.shown()
+      and tag.planned is none
+      and if product.stated is none { tag.doubted is none }
   }
 
   claim every sku: Text {
@@ -177,7 +180,12 @@ pub fn Ledger.observe(edit self, catalog: Catalog, now: Moment) -> List<Change> 
 
   // No sale price is forgotten.
   claim every sku, before in old @tags {
-    @tags.get(sku) is some(tag) and every cents in before.sale_prices { tag.sale_prices.has(cents) }
+    @tags.get(sku) is some(tag)
+      and if catalog.products.get(sku)?.stated is none {
+        every cents in before.sale_prices { tag.sale_prices.has(cents) }
+      } else {
+        tag.keeps_sale_prices(before)
+      }
   }
 
   // A changed price is held if it looks like a sale price, and otherwise it's hers.
@@ -203,6 +211,19 @@ pub fn Ledger.observe(edit self, catalog: Catalog, now: Moment) -> List<Change> 
           tag.state is :held(_, _)
         } else {
           tag.state == :regular(found)
+        }
+    }
+  }
+
+  // A row with a regular_price goes by that.
+  claim every sku, product in catalog.products {
+    if product.stated is some(stated) {
+      @tags.get(sku) is some(tag)
+        and if (old @tags).get(sku) is some(before) {
+          tag.has_taken_in_stated(before, stated, product.shown())
+        } else {
+          looks_copied = product.shown() is some(cents) and (old self).once_showed(cents)
+          tag == Tag.new_stated(stated, product.shown(), looks_copied)
         }
     }
   }
@@ -264,6 +285,8 @@ pub fn Ledger.answer(edit self, sku: Str, answer: Answer, now: Moment) -> Bool {
   claim every other: Text { other == sku or @tags.get(other) == (old @tags).get(other) }
   claim (old @tags).get(sku) is some(before)
     and @tags.get(sku) is some(tag)
+    and tag.outlasts(before, answer)
+    and tag.state.shown() == before.state.shown()
     and result == before.can_heed(answer, @in_effect)
     and if result { tag.has_heeded(before, answer, @in_effect, now) } else { tag == before }
 
@@ -276,6 +299,11 @@ pub fn Ledger.plan(edit self, catalog: Catalog, running: [Promotion]) {
   claim @in_effect == running and @had_minimums == old @had_minimums
   claim every sku: Text {
     catalog.products.has(sku) or @tags.get(sku) == (old @tags).get(sku)
+  }
+
+  claim every sku: Text { @tags.has(sku) == (old @tags).has(sku) }
+  claim every sku, before in old @tags {
+    @tags.get(sku) is some(tag) and tag.is_planned_from(before)
   }
 
   // Each row gets what the promotions call for, given its own record, category, size and minimum.

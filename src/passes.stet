@@ -72,6 +72,7 @@ fn take_reply(edit shop: Shop, catalog: Catalog, reply: Reply, now: Moment, edit
     shop.ledger.tags.get(sku) is some(tag)
       and tag.state.shown() == before.state.shown()
       and tag.planned == before.planned
+      and tag.outlasts(before, reply.answer)
       and (reply.answer is :keep or tag.state.regular_price() == before.state.regular_price())
   }
 
@@ -80,6 +81,7 @@ fn take_reply(edit shop: Shop, catalog: Catalog, reply: Reply, now: Moment, edit
     (old shop).ledger.tags.get(sku) is some(before)
       and (tag.sits_out == before.sits_out
         or tag.is_hers(tag.state.shown(), shop.ledger.in_effect, now)
+        or (before.doubted is not none and tag.sits_out_just(shop.ledger.in_effect, now))
         or (reply.answer is :rejoin and tag.sits_out.is_empty()))
   }
 
@@ -167,6 +169,27 @@ fn reprice(
     }
   }
 
+  claim before Shop.save(saved, catalog) {
+    rules.goes_by_her_stated_price(saved.ledger, catalog)
+      and rules.discounts_only_her_stated_price(saved.ledger, catalog)
+  }
+
+  claim before Shop.save(saved, catalog) {
+    (old reply)?.answer == :keep
+      or rules.holds_just_stated_sale_prices((old shop).ledger, saved.ledger, catalog)
+  }
+
+  claim before Shop.save(saved, catalog) {
+    (old reply)?.answer == :unpin or rules.leaves_her_pins((old shop).ledger, saved.ledger, catalog)
+  }
+
+  claim before Shop.save(saved, catalog) {
+    if old reply is none {
+      rules.pins_what_she_types((old shop).ledger, saved.ledger, catalog)
+        and rules.sits_out_no_more((old shop).ledger, saved.ledger, catalog, schedule)
+    }
+  }
+
   shop.ledger.follow_renamings(schedule)
   prove every earlier in (old shop).ledger.in_effect { shop.ledger.in_effect.has(earlier) }
   prove every row in shop.ledger.in_effect {
@@ -181,15 +204,53 @@ fn reprice(
   earlier_pins = shop.ledger.pins()
   edits = shop.ledger.observe(catalog, now)
   proof rules.stays_renamed((old shop).ledger, renamed, shop.ledger, schedule, now)
+  proof rules.stays_out((old shop).ledger, renamed, shop.ledger, schedule, now)
   spec observed = shop.ledger
+  prove every sku, product in catalog.products {
+    if (old shop).ledger.tags.get(sku) is some(before)
+        and product.lone_price() is some(found)
+        and before.state.shown() == found {
+      renamed.tags.get(sku) is some(followed)
+        and shop.ledger.tags.get(sku) is some(tag)
+        and tag.sits_out == followed.sits_out
+        and every cents in before.sale_prices { tag.sale_prices.has(cents) }
+    }
+  }
+
   prove rules.remembers_her_edits((old shop).ledger, shop.ledger, catalog, schedule, now)
   prove rules.joins_later_sales((old shop).ledger, shop.ledger, catalog, now)
+  prove rules.takes_no_sale_price_as_regular((old shop).ledger, shop.ledger, catalog)
+  prove rules.trusts_no_copied_row((old shop).ledger, shop.ledger, catalog)
+  prove rules.goes_by_her_stated_price(shop.ledger, catalog)
+  prove rules.holds_just_stated_sale_prices((old shop).ledger, shop.ledger, catalog)
+  prove rules.leaves_her_pins((old shop).ledger, shop.ledger, catalog)
+  prove rules.pins_what_she_types((old shop).ledger, shop.ledger, catalog)
+  prove rules.sits_out_no_more((old shop).ledger, shop.ledger, catalog, schedule)
   report.add_edits(edits, shop.ledger.sat_out_by_edits(running))
   if reply.take() is some(given) { take_reply(edit shop, catalog, given, now, edit report) }
   proof rules.stays_renamed((old shop).ledger, observed, shop.ledger, schedule, now)
+  prove if (old reply)?.answer != :rejoin {
+    rules.outlasts_renaming((old shop).ledger, (old shop).ledger, shop.ledger, schedule)
+  } by {
+    rules.stays_out((old shop).ledger, observed, shop.ledger, schedule, now)
+  }
+
+  prove rules.goes_by_her_stated_price(shop.ledger, catalog)
+  prove if (old reply)?.answer != :keep {
+    rules.takes_no_sale_price_as_regular((old shop).ledger, shop.ledger, catalog)
+      and rules.trusts_no_copied_row((old shop).ledger, shop.ledger, catalog)
+      and rules.holds_just_stated_sale_prices((old shop).ledger, shop.ledger, catalog)
+  }
+
+  prove if (old reply)?.answer != :unpin {
+    rules.leaves_her_pins((old shop).ledger, shop.ledger, catalog)
+  }
+
   endings = find_endings(shop.ledger.in_effect, schedule, renamings, now)
   report.add_pins(catalog, shop.ledger, earlier_pins, endings)
+  spec answered = shop.ledger
   shop.ledger.plan(catalog, running)
+  proof rules.outlast_planning((old shop).ledger, answered, shop.ledger, catalog, schedule, now)
   report.add_changes(shop.save(catalog, now), now)
   report.add_flaws(shop.product_file, catalog)
   report.add_stuck_prices(catalog.unusable_skus(), shop.ledger, now)

@@ -1,9 +1,11 @@
 // The shop's rules, as they apply to one pass. `was` is the ledger that the pass began with, and
 // `plan` is the one that it saves for this catalog. passes.stet claims each of them.
 import ./ledgers { Ledger }
+import ./money { Cents }
 import ./products { Catalog }
 import ./promotions { Promotion }
 import ./renamings { is_renamed, renamed_rows }
+import ./tags { Tag }
 
 // The plan is for just the promotions that are running now.
 pub spec fn follows_the_clock(plan: Ledger, schedule: [Promotion], now: Moment) -> Bool {
@@ -15,7 +17,8 @@ pub spec fn follows_the_clock(plan: Ledger, schedule: [Promotion], now: Moment) 
     }
 }
 
-// A regular price only changes to the one that's in its row, and never to a sale price.
+// With no regular_price, a regular price only changes to its row's price, and never to a sale
+// price.
 pub spec fn takes_no_sale_price_as_regular(was: Ledger, plan: Ledger, catalog: Catalog) -> Bool {
   every sku, product in catalog.products {
     if product.lone_price() is some(found) {
@@ -55,15 +58,19 @@ pub spec fn writes_no_harmful_price(plan: Ledger, catalog: Catalog) -> Bool {
   }
 }
 
+// Whether the plan is for its regular price, or leaves alone one that's pinned or on hold.
+spec fn is_undiscounted(plan: Ledger, sku: Text) -> Bool {
+  plan.tags.get(sku) is some(tag)
+    and (tag.target() is :regular(_) or (tag.stands() and tag.planned is none))
+}
+
 // Her minimums are remembered for as long as their column is missing, and nothing is discounted.
 pub spec fn loses_no_minimum(was: Ledger, plan: Ledger, catalog: Catalog) -> Bool {
   match catalog.minimums {
     :filled => plan.had_minimums
     :blank => not plan.had_minimums
     :absent | :lost => plan.had_minimums == was.had_minimums and every sku, _ in catalog.products {
-      if was.had_minimums {
-        plan.tags.get(sku)?.target() is some(:regular(_) | :held(_, _))
-      }
+      if was.had_minimums { is_undiscounted(plan, sku) }
     }
   }
 }
@@ -140,10 +147,28 @@ pub proof fn stays_renamed(
   require every sku, tag in after.tags {
     tag.sits_out.is_empty()
       or (before.tags.get(sku) is some(earlier) and tag.sits_out == earlier.sits_out)
-      or tag.is_hers(tag.state.shown(), after.in_effect, now)
+      or tag.sits_out_just(after.in_effect, now)
   }
 
   claim outlasts_renaming(was, after, after, schedule)
+}
+
+// Nor can they take a product back into a renamed sale, unless she answers `rejoin`.
+pub proof fn stays_out(
+  was: Ledger,
+  before: Ledger,
+  after: Ledger,
+  schedule: [Promotion],
+  now: Moment,
+) {
+  require after.in_effect == was.in_effect + renamed_rows(was.in_effect, schedule)
+  require outlasts_renaming(was, was, before, schedule)
+  require every sku, earlier in before.tags {
+    after.tags.get(sku) is some(tag)
+      and (tag.sits_out == earlier.sits_out or tag.sits_out_just(after.in_effect, now))
+  }
+
+  claim outlasts_renaming(was, was, after, schedule)
 }
 
 // Her edit doesn't cost a product any sale that's still to come, whatever that's called.
@@ -164,11 +189,151 @@ pub spec fn joins_later_sales(was: Ledger, plan: Ledger, catalog: Catalog, now: 
   }
 }
 
-// With no sale running, each price goes back to the regular one, unless it's on hold.
+// With no sale running, each price goes back to the regular one, unless it's pinned or on hold.
 pub spec fn puts_prices_back(plan: Ledger, catalog: Catalog) -> Bool {
   every sku, _ in catalog.products {
-    if plan.in_effect.is_empty() {
-      plan.tags.get(sku)?.target() is some(:regular(_) | :held(_, _))
+    if plan.in_effect.is_empty() { is_undiscounted(plan, sku) }
+  }
+}
+
+// Whatever the ledger remembers, what's written beside a regular_price is that amount, or one
+// running promotion's discount on it.
+pub spec fn discounts_only_her_stated_price(plan: Ledger, catalog: Catalog) -> Bool {
+  every sku, product in catalog.products {
+    if product.stated is some(stated) and plan.tags.get(sku)?.planned is some(next) {
+      next == :regular(stated)
+        or (next is :on_sale(_, sale) and any promotion in plan.in_effect {
+          promotion.price_for(product.item, stated.cents) == sale.cents
+        })
     }
   }
+}
+
+// A regular_price is the regular price, unless it's in doubt, and an empty cell is never in doubt.
+pub spec fn goes_by_her_stated_price(plan: Ledger, catalog: Catalog) -> Bool {
+  every sku, product in catalog.products {
+    plan.tags.get(sku) is some(tag) and match product.stated {
+      none => tag.doubted is none
+      some(stated) if tag.is_held() => tag.doubted == stated and tag.planned is none
+      some(stated) => tag.target().regular_price() == stated
+    }
+  }
+}
+
+spec fn was_its_sale_price(tag: Tag, cents: Cents) -> Bool {
+  tag.sale_prices.has(cents) and not tag.lookalikes.has(cents)
+}
+
+// A row with a regular_price is held just if that's one of its own sale prices, or the amount that
+// it's held for. So a new one never is.
+pub spec fn holds_just_stated_sale_prices(was: Ledger, plan: Ledger, catalog: Catalog) -> Bool {
+  every sku, product in catalog.products {
+    if product.stated is some(stated) {
+      plan.tags.get(sku) is some(tag)
+        and if was.tags.get(sku) is some(before)
+            and (was_its_sale_price(before, stated.cents)
+              or (before.state is :held(_, found) and found.cents == stated.cents)
+              or before.doubted?.cents == stated.cents) {
+                tag.is_held() and tag.target().regular_price() == before.state.regular_price()
+              } else {
+                not tag.is_held()
+              }
+    }
+  }
+}
+
+// A pinned price isn't written over, and stays pinned, unless she has changed its cell.
+pub spec fn leaves_her_pins(was: Ledger, plan: Ledger, catalog: Catalog) -> Bool {
+  every sku, before in was.tags {
+    if before.state is :pinned(_, cents) {
+      plan.tags.get(sku) is some(tag) and match catalog.products.get(sku) {
+        none => tag.state is :pinned(_, kept) and kept == cents
+        some(product) =>
+          product.shown() != cents or (tag.state is :pinned(_, _) and tag.planned is none)
+      }
+    }
+  }
+}
+
+// Beside a regular_price, a price that's new or has changed is pinned, unless it's left over.
+pub spec fn pins_what_she_types(was: Ledger, plan: Ledger, catalog: Catalog) -> Bool {
+  every sku, product in catalog.products {
+    if product.stated is not none
+        and product.shown() is some(found)
+        and was.tags.get(sku)?.state.shown() != found {
+      is_left_over = if was.tags.get(sku) is some(before) {
+        before.state.regular_price()?.cents == found
+          or before.former_prices.has(found)
+          or was_its_sale_price(before, found)
+      } else {
+        was.once_showed(found)
+      }
+
+      plan.tags.get(sku) is some(tag)
+        and (tag.target() is :pinned(_, _))
+          != (is_left_over or tag.target().regular_price()?.cents == found)
+    }
+  }
+}
+
+// Whatever she does to either cell, a row with a regular_price sits out just what it already did.
+pub spec fn sits_out_no_more(
+  was: Ledger,
+  plan: Ledger,
+  catalog: Catalog,
+  schedule: [Promotion],
+) -> Bool {
+  every sku, product in catalog.products {
+    if product.stated is not none and was.tags.get(sku) is some(before) {
+      plan.tags.get(sku) is some(tag) and tag.sits_out_like(before, was.in_effect, schedule)
+    }
+  }
+}
+
+// These rules hold once her edits and answers have been taken in, and planning can't undo them.
+pub proof fn outlast_planning(
+  was: Ledger,
+  before: Ledger,
+  after: Ledger,
+  catalog: Catalog,
+  schedule: [Promotion],
+  now: Moment,
+) {
+  require every sku: Text { after.tags.has(sku) == before.tags.has(sku) }
+  require every sku, earlier in before.tags {
+    after.tags.get(sku) is some(tag) and tag.is_planned_from(earlier)
+  }
+
+  claim if takes_no_sale_price_as_regular(was, before, catalog) {
+    takes_no_sale_price_as_regular(was, after, catalog)
+  }
+
+  claim if trusts_no_copied_row(was, before, catalog) { trusts_no_copied_row(was, after, catalog) }
+  claim if outlasts_renaming(was, was, before, schedule) {
+    outlasts_renaming(was, was, after, schedule)
+  }
+
+  claim if outlasts_renaming(was, before, before, schedule) {
+    outlasts_renaming(was, after, after, schedule)
+  }
+
+  claim if remembers_her_edits(was, before, catalog, schedule, now) {
+    remembers_her_edits(was, after, catalog, schedule, now)
+  }
+
+  claim if joins_later_sales(was, before, catalog, now) {
+    joins_later_sales(was, after, catalog, now)
+  }
+
+  claim if holds_just_stated_sale_prices(was, before, catalog) {
+    holds_just_stated_sale_prices(was, after, catalog)
+  }
+
+  claim if leaves_her_pins(was, before, catalog) { leaves_her_pins(was, after, catalog) }
+  claim if pins_what_she_types(was, before, catalog) { pins_what_she_types(was, after, catalog) }
+  claim if sits_out_no_more(was, before, catalog, schedule) {
+    sits_out_no_more(was, after, catalog, schedule)
+  }
+
+  claim if goes_by_her_stated_price(before, catalog) { goes_by_her_stated_price(after, catalog) }
 }

@@ -72,6 +72,13 @@ pub type Tag {
   claim @state.agrees_with(@sale_prices)
   claim if @planned is some(next) { next.agrees_with(@sale_prices) and next is not :blank(_) }
 
+  // Only a hold can keep a blank price from being filled in.
+  claim if @state is :blank(none) { @doubted is not none }
+
+  // A regular price is only unknown if it never had one.
+  claim if @state.regular_price() is none { @former_prices.is_empty() }
+  claim if @planned is some(next) and next.regular_price() is none { @former_prices.is_empty() }
+
 pub Tag is Json { omits_defaults = true }
 
 pub fn Tag.new(regular: Price) -> Tag { Tag { state: :regular(regular) } }
@@ -93,17 +100,27 @@ pub fn Tag.new_stated(stated: Price, found: Cents?, looks_copied: Bool) -> Tag {
   Tag { state }
 }
 
-pub fn Tag.is_own_sale_price(self, cents: Cents) -> Bool {
+fn Tag.is_own_sale_price(self, cents: Cents) -> Bool {
   @sale_prices.has(cents) and not @lookalikes.has(cents)
 }
 
 // Whether this is a regular or sale price that the product has or had.
-pub fn Tag.has_had(self, cents: Cents) -> Bool {
+fn Tag.has_had(self, cents: Cents) -> Bool {
   @state.regular_price()?.cents == cents or @former_prices.has(cents) or @is_own_sale_price(cents)
+}
+
+spec fn Tag.recognizes_prices_of(self, before: Tag) -> Bool {
+  opaque
+  every cents: Cents {
+    (if before.has_had(cents) { @has_had(cents) })
+      and if before.is_own_sale_price(cents) { @is_own_sale_price(cents) }
+  }
 }
 
 // Remembers the regular price, if `next` is about to replace it.
 fn Tag.retire_regular(edit self, next: Price) {
+  require @planned is none
+
   if @state.regular_price() is some(regular) and regular.cents != next.cents {
     @former_prices.push_unique(regular.cents)
   }
@@ -113,6 +130,11 @@ pub fn Tag.is_held(self) -> Bool { @state is :held(_, _) or @doubted is not none
 
 // Whether no pass may change its price.
 pub spec fn Tag.stands(self) -> Bool { @is_held() or @state is :pinned(_, _) }
+
+// The amount that it goes by, or will if she accepts its regular_price.
+pub spec fn Tag.basis(self) -> Price? {
+  @doubted else if @state is :held(_, _) { none } else { @state.regular_price() }
+}
 
 fn run_of(promotion: Promotion) -> Run { Run { name: promotion.name, ends: promotion.ends } }
 
@@ -158,15 +180,25 @@ fn Run.renamed(self, in_effect: [Promotion], renamings: [Renaming]) -> Run? {
   if @includes(source) { Run { name: try new_name(source, renamings), ends: @ends } } else { none }
 }
 
-// Whether it remembers all that `before` did, and sits out just what that did, under the old names
-// and the new ones.
+// Whether it remembers all that `before` did, and sits out the same sales.
 pub spec fn Tag.has_followed(
   self,
   before: Tag,
   in_effect: [Promotion],
   schedule: [Promotion],
 ) -> Bool {
-  (every cents in before.sale_prices { @sale_prices.has(cents) }) and every promotion: Promotion {
+  (every cents in before.sale_prices { @sale_prices.has(cents) })
+    and @sits_out_like(before, in_effect, schedule)
+}
+
+// Whether it sits out just what `before` did, under the old names and the new ones.
+pub spec fn Tag.sits_out_like(
+  self,
+  before: Tag,
+  in_effect: [Promotion],
+  schedule: [Promotion],
+) -> Bool {
+  every promotion: Promotion {
     @is_sitting_out(promotion)
       == (before.is_sitting_out(promotion) or any earlier in in_effect {
         (any run in before.sits_out { run.includes(earlier) and promotion.starts < run.ends })
@@ -181,6 +213,9 @@ pub spec fn Tag.has_followed(
 pub spec fn Tag.has_prices_of(self, before: Tag, rows: [Promotion]) -> Bool {
   @planned == before.planned
     and @sale_prices == before.sale_prices
+    and @former_prices == before.former_prices
+    and @lookalikes == before.lookalikes
+    and @doubted == before.doubted
     and (@state == before.state
       or (before.state is :on_sale(earlier_regular, earlier)
         and @state is :on_sale(regular, sale)
@@ -202,16 +237,29 @@ pub fn Tag.follow_renamings(edit self, in_effect: [Promotion], renamings: [Renam
   inherited = renamings.filter_map(renaming => @inherited_run(renaming))
   for run in inherited { @sits_out.push_unique(run) }
   prove every run in inherited { @sits_out.has(run) }
+  prove every run in @sits_out { (old @sits_out).has(run) or inherited.has(run) }
+  prove every run in inherited {
+    every promotion: Promotion {
+      if run.includes(promotion) {
+        any renaming in renamings { (old self).inherits(promotion, renaming) }
+      }
+    }
+  }
 
   if @state is :on_sale(regular, sale) and sale.run.renamed(in_effect, renamings) is some(run) {
     @state = :on_sale(regular, Sale { cents: sale.cents, run })
   }
 }
 
-// Whether this price is the regular one, and sits out these promotions and no others. She may go
-// on to change them, so each stands for any of its name that began by `now`, and before its end.
+// Whether this price is the regular one, and sits out these promotions and no others.
 pub spec fn Tag.is_hers(self, cents: Cents?, in_effect: [Promotion], now: Moment) -> Bool {
-  @state is :regular(price) and price.cents == cents and every promotion: Promotion {
+  @state is :regular(price) and price.cents == cents and @sits_out_just(in_effect, now)
+}
+
+// She may go on to change these promotions, so each stands for any of its name that began by `now`,
+// and before its end.
+pub spec fn Tag.sits_out_just(self, in_effect: [Promotion], now: Moment) -> Bool {
+  every promotion: Promotion {
     @is_sitting_out(promotion) == any earlier in in_effect {
       earlier.name == promotion.name
         and promotion.starts < earlier.ends
@@ -255,7 +303,7 @@ pub fn Tag.observe(
   looks_copied: Bool,
 ) {
   require @planned is none
-  claim @state.shown() == found.cents and @planned is none
+  claim @state.shown() == found.cents and @planned is none and @doubted is none
   claim @has_taken_in(old self, found.cents, in_effect, now, looks_copied)
 
   // Seeing a sale price never changes the regular price, and no sale price is forgotten.
@@ -264,16 +312,13 @@ pub fn Tag.observe(
   }
 
   claim every cents in old @sale_prices { @sale_prices.has(cents) }
+  claim @recognizes_prices_of(old self)
 
-  @doubted = none
+  regular = @state.regular_price()
   if found.cents == @state.shown() {
     // A spreadsheet may respell 20.00 as 20, which isn't an edit.
     if @state is :regular(_) { @state = :regular(found) }
-    return
-  }
-
-  regular = @state.regular_price()
-  if @sale_prices.has(found.cents) or (looks_copied and regular?.cents != found.cents) {
+  } else if @sale_prices.has(found.cents) or (looks_copied and regular?.cents != found.cents) {
     if not @sale_prices.has(found.cents) { @lookalikes.push_unique(found.cents) }
     @sale_prices.push_unique(found.cents)
     @state = :held(regular, found)
@@ -282,6 +327,8 @@ pub fn Tag.observe(
     @state = :regular(found)
     @sits_out = in_effect.map(promotion => run_so_far(promotion, now))
   }
+
+  @doubted = none
 }
 
 // Whether this amount in regular_price puts the product on hold, or keeps it there.
@@ -304,6 +351,14 @@ fn Tag.accept(edit self, stated: Price) {
   }
 }
 
+// No sale price is forgotten, but for another product's that she has stated as this one's regular.
+pub spec fn Tag.keeps_sale_prices(self, before: Tag) -> Bool {
+  every cents in before.sale_prices {
+    @sale_prices.has(cents)
+      or (before.lookalikes.has(cents) and @state.regular_price()?.cents == cents)
+  }
+}
+
 // What a price that has changed stands for, in a row that has a regular_price.
 fn Tag.state_for_edit(self, cell: Price?) -> State {
   found = cell else return :blank(@state.regular_price())
@@ -314,9 +369,28 @@ fn Tag.state_for_edit(self, cell: Price?) -> State {
   }
 }
 
+// What seeing a row with a regular_price has to make of the tag `before`.
+pub spec fn Tag.has_taken_in_stated(self, before: Tag, stated: Price, found: Cents?) -> Bool {
+  @basis() == stated
+    and @sits_out == before.sits_out
+    and @is_held() == before.doubts(stated.cents)
+    and (if @is_held() { @state.regular_price() == before.state.regular_price() })
+    and if found is some(cents)
+        and (cents != before.state.shown() or (before.state is :held(_, _) and not @is_held())) {
+          (@state is :pinned(_, _))
+            != (before.has_had(cents) or @state.regular_price()?.cents == cents)
+        } else {
+          (@state is :pinned(_, _)) == (before.state is :pinned(_, _) and found is not none)
+        }
+}
+
 // Takes in a row that has a regular_price.
 pub fn Tag.observe_stated(edit self, stated: Price, found: Price?) {
   require @planned is none
+  claim @state.shown() == found?.cents and @planned is none
+  claim @has_taken_in_stated(old self, stated, found?.cents)
+  claim @keeps_sale_prices(old self)
+  claim @recognizes_prices_of(old self)
 
   if @doubts(stated.cents) { @doubted = stated } else { @accept(stated) }
   if found?.cents != @state.shown() { @state = @state_for_edit(found) }
@@ -338,6 +412,8 @@ pub spec fn Tag.has_heeded(
   now: Moment,
 ) -> Bool {
   match answer {
+    :keep if before.doubted is some(stated) =>
+      @state.regular_price() == stated and not @is_held() and @sits_out_just(in_effect, now)
     :keep => @is_hers(before.state.shown(), in_effect, now)
     :restore => @state is :leftover(regular, _)
       and regular == before.state.regular_price()
@@ -348,6 +424,13 @@ pub spec fn Tag.has_heeded(
       and regular == before.state.regular_price()
       and @remembers(before)
   }
+}
+
+// What an answer has to leave alone, of her regular_price and her pin.
+pub spec fn Tag.outlasts(self, before: Tag, answer: Answer) -> Bool {
+  (before.basis() is none or @basis() == before.basis())
+    and (@doubted == before.doubted or (answer is :keep and @doubted is none))
+    and if before.state is :pinned(_, _) and answer is not :unpin { @state is :pinned(_, _) }
 }
 
 pub spec fn Tag.can_heed(self, answer: Answer, in_effect: [Promotion]) -> Bool {
@@ -365,6 +448,7 @@ pub fn Tag.answer(edit self, answer: Answer, in_effect: [Promotion], now: Moment
   claim result == (old self).can_heed(answer, in_effect)
   claim if result { @has_heeded(old self, answer, in_effect, now) } else { self == old self }
   claim @state.shown() == (old @state).shown() and @planned is none
+  claim @outlasts(old self, answer)
   claim if answer is not :keep {
     @state.regular_price() == (old @state).regular_price() and @sale_prices == old @sale_prices
   }
@@ -435,7 +519,18 @@ pub spec fn Tag.target(self) -> State { @planned else @state }
 
 // All that planning and settling have to leave alone.
 pub spec fn Tag.remembers(self, before: Tag) -> Bool {
-  @sits_out == before.sits_out and every cents in before.sale_prices { @sale_prices.has(cents) }
+  @sits_out == before.sits_out
+    and @doubted == before.doubted
+    and every cents in before.sale_prices { @sale_prices.has(cents) }
+}
+
+// Whether it has the same regular price, hold and pin as `before`, whatever else is planned.
+pub spec fn Tag.is_planned_from(self, before: Tag) -> Bool {
+  @remembers(before)
+    and @target().regular_price() == before.target().regular_price()
+    and (@target() is :pinned(_, _)) == (before.target() is :pinned(_, _))
+    and (if before.state is :regular(_) { @state == before.state })
+    and if @stands() or before.stands() { @state == before.state and @planned == before.planned }
 }
 
 // Plans the price that the running promotions call for. A sale price is remembered from now on,
@@ -445,7 +540,8 @@ pub fn Tag.plan(edit self, item: Item, running: [Promotion]) {
   claim @target() == (old self).wanted(item, running)
   claim @state.shown() == (old @state).shown()
   claim if @planned is some(next) { next.shown() != @state.shown() and @state == old @state }
-  claim @remembers(old self)
+  claim @is_planned_from(old self) and @recognizes_prices_of(old self)
+  claim if @target() is :on_sale(_, sale) { @is_own_sale_price(sale.cents) }
 
   next = @wanted(item, running)
   if next is :on_sale(_, sale) {
