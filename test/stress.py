@@ -25,7 +25,7 @@ def schedule(shop, count, name="Sale"):
 
 
 def start(shop, command):
-    return subprocess.Popen([PROGRAM, "--shop", shop, command], stdout=subprocess.DEVNULL)
+    return subprocess.Popen([PROGRAM, "--shop", shop, *command.split()], stdout=subprocess.DEVNULL)
 
 
 def run(shop, command, exit_code=0):
@@ -56,6 +56,36 @@ def large_shop_gets_its_prices_back():
     assert (shop / "products.csv").read_text() == original
 
 
+def large_shop_states_its_prices():
+    shop, original = make_shop("stating", 100_000)
+    products = shop / "products.csv"
+    rows = [line.split(",") for line in original.splitlines()[1:]]
+    regular = [row[3] for row in rows]
+
+    def stating(prices):
+        lines = (f"{','.join(row[:3])},{price},15,{row[3]}\n" for row, price in zip(rows, prices))
+        return HEADER.replace("\n", ",regular_price\n") + "".join(lines)
+
+    def expect_pass(command, saved, expected):
+        products.write_text(stating(saved))
+        run(shop, command)
+        assert products.read_text() == stating(expected), command
+
+    # She adds the column during a sale, then saves the regular prices, and then empties them.
+    schedule(shop, 100)
+    run(shop, "apply")
+    on_sale = [line.split(",")[3] for line in products.read_text().splitlines()[1:]]
+    for saved in [on_sale, regular, [""] * len(rows)]:
+        expect_pass("apply", saved, on_sale)
+
+    pinned = ["5000"] * len(rows)
+    expect_pass("apply", pinned, pinned)
+    expect_pass("status", pinned, pinned)
+    schedule(shop, 0)
+    expect_pass("apply", pinned, pinned)
+    expect_pass("unpin --all", pinned, regular)
+
+
 def kills_and_added_rows_lose_nothing():
     shop, expected = make_shop("small", 200)
     schedule(shop, 50)
@@ -80,4 +110,5 @@ def kills_and_added_rows_lose_nothing():
 
 
 large_shop_gets_its_prices_back()
+large_shop_states_its_prices()
 kills_and_added_rows_lose_nothing()
