@@ -132,6 +132,7 @@ fn Memory.judge_price(edit self) {
 fn Memory.accept(edit self, stated: Int) {
   @set_regular(stated)
   @doubted = none
+  if @shown == stated { @sale = none }
   if @is_held { @judge_price() }
 }
 
@@ -369,6 +370,7 @@ fn Model.outcomes(self, action: Action, misnamed: [Kind], today: Int) -> List<Mo
   next.take_in_edits()
   if action is :answer(answer, only) { next.take_answer(answer, only) }
   running = known.filter(event => event.starts <= today < event.ends)
+  next.listed_pins = next.pins_to_list(self, running)
 
   var undone = copy next
   undone.reprice(running, today, has_landed: false)
@@ -472,6 +474,27 @@ test "a deleted row's sale price is suspect under a name that has only just gone
     ),
   ])
   expect io.read_text("shop/products.csv").contains("hat,hats,M,100.00")
+}
+
+test "the model agrees on a pin that outlasts a sale, and on an old window after it" {
+  compare_stating([
+    (Turn { days: 1, edits: [], action: :apply }, Spelling {}, [(:tee, :state(:hundred))]),
+    (Turn { days: 2, edits: [:type_in(:tee, :forty)], action: :apply }, Spelling {}, []),
+    (Turn { days: 2, edits: [], action: :apply }, Spelling {}, []),
+    (Turn { days: 0, edits: [], action: :answer(:unpin, none) }, Spelling {}, []),
+    (Turn { days: 1, edits: [:save_old_window(1)], action: :apply }, Spelling {}, []),
+  ])
+  expect io.read_text("shop/products.csv").contains("tee,tops,M,100.00,100.00")
+}
+
+test "a sale price that she keeps as her regular_price is no longer overdue" {
+  compare_stating([
+    (Turn { days: 1, edits: [], action: :apply }, Spelling {}, []),
+    (Turn { days: 2, edits: [], action: :apply }, Spelling {}, [(:tee, :copy_price_across)]),
+    (Turn { days: 2, edits: [], action: :apply }, Spelling {}, []),
+    (Turn { days: 2, edits: [], action: :apply }, Spelling {}, []),
+    (Turn { days: 1, edits: [], action: :answer(:keep, none) }, Spelling {}, []),
+  ])
 }
 
 fn compare_with_model(turns: [(Turn, Spelling)]) {
