@@ -3,6 +3,7 @@
 ## Open questions
 - **Should a new row's left-over price stay left over?** A new row at 80.00, another product's sale price, with a `regular_price` of 50, gets its right price. If she saves that window again, the row isn't new, and 80.00 was never its own price. Here it's then pinned, as her rule says, and she's told.
 - **Should a copied sale price in a new row's `regular_price` be questioned?** Here it never is, as she asked, so rule 1 doesn't reach it, and a running sale discounts that amount.
+- **Should a `regular_price` that she accepts with `keep` sit out a sale that has begun since the last pass?** Here it's like any kept price: it sits out those that were in effect at the last pass, so that one discounts it.
 
 ## Rules that must always hold
 1. A sale price is never taken for my regular price, so discounts never compound. In `regular_price`, that goes for the product's own sale prices and the price that it's held at.
@@ -19,11 +20,11 @@
 ## Other rules
 ### Rows with a `regular_price`
 - While `regular_price` has a product on hold, its price cell isn't written, even if it's blank, left over or unpinned. A price that she types there is pinned, and the hold goes on. Emptying `regular_price` ends that hold, and the doubted amount is forgotten, but a hold on the price cell from before it was filled goes on.
-- An amount that she accepts with `keep` sits out the same sales as any kept price: those in effect at the last pass.
 - If she fills in `regular_price` for a price that's on hold, with another amount, that price is left over. But it's pinned if she typed it over a known product's price, and it was only ever another product's sale price.
-- The price that a new row was held at counts as one of its own sale prices. So does any price that an earlier version held.
+- The price that a new row was held at counts as one of its own sale prices. So does any price that an earlier version held. The regular price that `restore` offered for it counts as one that it had.
 - A price that was pinned doesn't count as one that the product had, so a window that still shows it pins it again.
-- A pin is listed when a sale stops covering its product, whether it expires, is deleted or is narrowed, and even if the product sat it out. Renaming or extending a sale doesn't end it.
+- A pin is listed when a sale stops covering its product, whether it expires, is deleted or is narrowed, and even if the product sat it out. Renaming or extending a sale doesn't end it. A pin whose row is away or left alone isn't listed.
+- `unpin` is refused if the product's regular price was never known, as for a new row that has only been on hold.
 - A sale price is written in the style of the price cell, unless that's blank. If no price cell has decimals, the decimal mark comes from `regular_price`.
 - `init` lists its pins, and writes no price, so a blank one waits for the first pass.
 

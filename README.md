@@ -8,9 +8,9 @@ Build it with `stet release -o out/prices-back`, and put out/ on your PATH. Then
 
 ```sh
 cat > products.csv <<END
-sku,name,category,size,price,min_price
-TEE-M,Plain tee,tops,M,20.00,
-COAT-XL,Wool coat,coats,XL,120.00,100.00
+sku,name,category,size,price,regular_price,min_price
+TEE-M,Plain tee,tops,M,20.00,20.00,
+COAT-XL,Wool coat,coats,XL,120.00,120.00,100.00
 END
 prices-back init    # once, while every price is a regular one
 
@@ -29,20 +29,36 @@ Prices change only while `run` is running, or when you or cron call `apply`. Aft
 
 Both are UTF-8 CSV, with their columns in any order.
 
-- **The product file** needs `sku`, `category`, `size` and `price`, and may have `min_price`. Each row needs its own SKU. Only price cells are ever changed. Prices look like `20`, `19.99`, `$19.99` or `19,99 €`, with no thousands separator.
+- **The product file** needs `sku`, `category`, `size` and `price`, and may have `regular_price` (recommended) and `min_price`. Each row needs its own SKU. Only price cells are ever changed. Prices look like `20`, `19.99`, `$19.99` or `19,99 €`, with no thousands separator.
 - **promotions.csv** has `name`, `category`, `size`, `discount`, `starts` and `ends`. A blank category or size means all. Times are local, and an end with no time includes that day. Delete a row to end its sale early.
 
-If `min_price` had anything in it when `init` or a pass last saw it, and then goes missing, as when you mistype its heading, nothing is discounted: each price that isn't on hold goes to its regular one. You're told in one message, with exit code 3, and `run` carries on. The sales still count as running, and their discounts return with the column. To drop your minimums on purpose, empty the cells, `apply`, and then delete the column. A shop that an earlier version set up is protected from the first pass that sees its minimums.
+If `min_price` had anything in it when `init` or a pass last saw it, and then goes missing, as when you mistype its heading, nothing is discounted: each price that isn't pinned or on hold goes to its regular one. You're told in one message, with exit code 3, and `run` carries on. The sales still count as running, and their discounts return with the column. To drop your minimums on purpose, empty the cells, `apply`, and then delete the column. A shop that an earlier version set up is protected from the first pass that sees its minimums.
 
 Your regular prices are kept in `.prices-back/`, so back up and restore the whole folder together. Run the program as the product file's owner. The file is replaced whole, so it can't be a symbolic link, and the storefront should open it by name and not through a hard link. On a disk that can't exchange two names, such as NFS, a save of yours can be lost if it comes in the instant before the file is replaced.
 
-## Editing during a sale
+## Stating your regular prices
+
+**Give every product a `regular_price`.** Then you can save an old window, add a product or adjust a sale price without losing a regular price, and your storefront can show it as the "was" price. Only you write that column. You can add it at any time, even during a sale, with no `init`.
+
+- **Sales start from that amount.** With no discount, the price cell gets it as you spelled it, unless it already shows that amount. When you change it, the next pass works from the new amount, and the product sits out just the sales that it already did. If it's unreadable, the row is reported and left alone.
+- **If you fill or change it to one of the product's own sale prices,** or the price that it's held at, the product is put on hold. Correct the cell, or accept the amount with `prices-back keep SKU`, and it then sits out the sales that the program had started. `restore` doesn't apply. Nothing else holds such a row, so a new row's `regular_price` is always trusted.
+- **A blank price is filled in,** in the style of `regular_price`.
+- **A left-over price is replaced** with today's right one, and listed under its own heading. That's one that has changed to any regular or sale price that the product has or had. On a new row, it's the regular price, or any price that was ever any product's sale price.
+- **Any other price that you type is pinned,** and so is one that differs from `regular_price` at `init`. It isn't the regular price, and may be under your minimum. It stands through sales, restarts and changes of `regular_price`, until you change or empty its cell, or run `prices-back unpin SKU` or `unpin --all`. It's listed when it's pinned and when a sale that covers it ends, and `status` shows it as `pinned`. A pin alone doesn't make the exit code 3.
+
+The file can't say whether you typed a price that looks left over, so **it never counts as changed by hand**, and is replaced even if you did. To sell at that price, put it in `regular_price` instead, and answer `keep` if it's held.
+
+If you empty `regular_price`, or the column goes, the product keeps its last regular price and any pin, and otherwise follows the next section.
+
+## Editing a row with no regular_price
 
 A price that you type is the product's new regular price. It stands through the sales that the program had already started, and later ones start from it. That includes one whose start time has come since `apply` or `run` last looked. `prices-back rejoin SKU` has the running sales discount it too. Only the amount counts, so changing only a currency symbol isn't an edit: change $80.00 to €80.00 during a sale, and $100 comes back.
 
-You can rename a running promotion. If one was in effect at the last pass, and no row has its name and start any more, then any row with that start, under a name that wasn't in effect then, is that promotion renamed. A product that sat out the old name sits out each new one. Anything else is a new sale, which may discount your price. So **changing the name and the start together makes a new sale**. So does taking the name of another running promotion, or renaming just one of two rows that share a name and a start.
-
 If the price that you save looks like a sale price, as after you copy a discounted row or save a window that was open since the sale, it's put **on hold**: neither changed nor discounted. Answer with `prices-back keep SKU` if it's yours, or `prices-back restore SKU` if it's left over, or type another price. All three commands take `--all`. That also answers for holds that the same pass finds, which you haven't been told of yet, so `restore --all` can replace a price that you've just typed.
+
+## Renaming a sale
+
+You can rename a running promotion. If one was in effect at the last pass, and no row has its name and start any more, then any row with that start, under a name that wasn't in effect then, is that promotion renamed. A product that sat out the old name sits out each new one. Anything else is a new sale, which may discount your price. So **changing the name and the start together makes a new sale**. So does taking the name of another running promotion, or renaming just one of two rows that share a name and a start.
 
 ## What's proved, and what's tested
 
@@ -51,13 +67,17 @@ A *pass* is one look at the shop, by `apply`, `run` or an answer of yours. It pl
 **Proved of every pass's plan,** given the rows, promotions and ledger as they were read (src/rules.stet, and `reprice` in src/passes.stet):
 
 - A product's regular price is never one of its remembered sale prices, and each sale price is remembered when it's planned.
-- Unless you answer `keep`, a regular price only changes to the price in its row, and never to one that looks like a sale price. That's one of its own, one that another product is on sale at, or for a new row, one that any product ever had.
-- Each row gets the lowest price that any one running promotion gives on its regular price, among those that cover it and that it doesn't sit out. A sale price is above zero, below the regular price and not under your minimum. A price on hold is left alone.
-- With no sale running, each price that isn't on hold is planned at the regular one.
-- While a `min_price` column that had something in it is missing, each price that isn't on hold is planned at the regular one. Only seeing the column empty makes a plan forget that it had minimums. Telling whether it's filled, empty or missing is only tested.
-- In a pass with no answer, a price that you've changed is either held or becomes the regular one. As the regular one, it sits out the sales that were in effect at the pass before, under their old names and any new ones, so their ending can't change it. It sits out no other, except one that shares a name with one of those and has begun by now. So a sale that has begun since may discount it.
+- In a row with no `regular_price`, unless you answer `keep`, the regular price only changes to the price in its row, and never to one that looks like a sale price. That's one of its own, one that another product is on sale at, or for a new row, one that any product ever had.
+- Each row gets the lowest price that any one running promotion gives on its regular price, among those that cover it and that it doesn't sit out. A sale price is above zero, below the regular price and not under your minimum. But a price that's pinned or on hold is left alone.
+- With no sale running, each price that isn't pinned or on hold is planned at the regular one.
+- While a `min_price` column that had something in it is missing, each price that isn't pinned or on hold is planned at the regular one. Only seeing the column empty makes a plan forget that it had minimums. Telling whether it's filled, empty or missing is only tested.
+- In a pass with no answer, a price that you've changed in a row with no `regular_price` is either held or becomes the regular one. As the regular one, it sits out the sales that were in effect at the pass before, under their old names and any new ones, so their ending can't change it. It sits out no other, except one that shares a name with one of those and has begun by now. So a sale that has begun since may discount it.
 - A product that sat out a promotion sits out each row that's that promotion renamed, by the rule above, unless you answer `rejoin`. So does a price that you typed or kept in the same pass. In a pass with no answer, a price that you haven't changed gains nothing to sit out but those new names.
-- An answer only reaches the products that you name. `keep` and `restore` only apply to a price on hold, and a kept price sits out the same sales as a typed one.
+- What's planned beside a `regular_price` is that amount, or one running promotion's discount on it. It's the product's regular price, unless the product is on hold.
+- Unless you answer `keep`, such a row is held just if that amount is remembered as its own sale price, or is the one that it's held for. Its regular price then stays as it was.
+- Unless you answer `unpin`, a pinned price whose amount you haven't changed stays pinned, even if its row is away, and nothing is planned over it.
+- In a pass with no answer, a price that's new or has changed beside a `regular_price` is pinned just if it isn't left over, going by the prices that are remembered. Whatever you did to either cell, a known product sits out just what it did, under the old names and any new ones.
+- An answer only reaches the products that you name. `keep` and `restore` only apply to a product on hold, and a kept price sits out the same sales as a typed one.
 
 **Proved of the order of a save** (src/shops.stet):
 
@@ -69,12 +89,13 @@ A *pass* is one look at the shop, by `apply`, `run` or an answer of yours. It pl
 
 The proofs don't rule out a panic, and say nothing of what a disk keeps in a crash.
 
-**Checked at run time:** a ledger is refused if it has a regular price among that product's sale prices, shows a sale price that it doesn't remember, or has planned prices and no save.
+**Checked at run time:** a ledger is refused if it has a regular price among that product's sale prices, has a product on sale or held at a price that it doesn't remember, or has planned prices and no save.
 
-**Only tested:** reading the files, writing the prices into the right cells, matching categories and sizes, that the ledger reads back, the regular price that's suggested for a copied row, the reports, which prices count as late and that those reach you, `run`'s timing, and recovery, including working out whether an interrupted save landed. So it's only tested that the rules carry over from one pass to the next. src/passes.tests compares runs of passes with a plain model, through edits, copied and deleted rows, answers, renamed sales, a minimum's column that comes and goes, weeks of sales and power cuts. Other tests simulate kills, power cuts and disk errors during a save or a recovery, and an edit of yours at each file operation. The scripts in test/ try real kills and 100,000 products.
+**Only tested:** reading the files, writing the prices into the right cells and so never into `regular_price`, which prices `init` pins, telling a product's own sale prices from others' that it was held at, matching categories and sizes, that the ledger reads back, the regular price that's suggested for a copied row, the reports, which prices count as late and that those reach you, `run`'s timing, and recovery, including working out whether an interrupted save landed. So it's only tested that the rules carry over from one pass to the next. src/passes.tests compares runs of passes with a plain model, through edits, copied and deleted rows, answers, renamed sales, pins, blank prices, `regular_price` and minimum columns that come and go, weeks of sales and power cuts. Other tests simulate kills, power cuts and disk errors during a save or a recovery, and an edit of yours at each file operation. The scripts in test/ try real kills and 100,000 products.
 
 **Limits:**
 
-- A sale price that you paste over the price of another product, which the program already knows, counts as one that you typed, if the row that it came from had moved on to another price by the pass before. That can be so while its sale is still running.
-- A crash or lost output can lose the list of prices that changed on time. Late prices are kept until they've been printed, so they may be listed twice.
-- Each price that you edit keeps its own list of the sales that were running. Editing 5,000 prices during 20 sales leaves a ledger of under 3 MB, but 100,000 during 100 leaves one of about 540 MB, and a pass then needs up to 2.2 GB of memory. Renaming all 100 doubles that ledger, in a pass that needs 3.8 GB.
+- A sale price that you paste over the price of another product, which the program already knows and which has no `regular_price`, counts as one that you typed, if the row that it came from had moved on to another price by the pass before. That can be so while its sale is still running.
+- A crash or lost output can lose a list of pins, or of prices that changed on time. Late prices are kept until they've been printed, so they may be listed twice.
+- Versions from before `regular_price` didn't remember the regular prices that you replaced, so one of those is pinned if it comes back. They also refuse a ledger that remembers such things, so restart `run` when you upgrade.
+- Each price that you edit in a row with no `regular_price`, or that you `keep`, has its own list of the sales that were running. Editing 5,000 prices during 20 sales leaves a ledger of under 3 MB, but 100,000 during 100 leaves one of about 540 MB, and a pass then needs up to 2.2 GB of memory. Renaming all 100 doubles that ledger, in a pass that needs 3.8 GB.

@@ -929,7 +929,6 @@ fn in_stated_sale(scene: fn()) {
 
 test "a shop can add regular_price during a sale, and sits out what it did" with scenarios {
   with_products(pair("100", "40"), () => {
-    if each(true, false) { write_file(".prices-back/ledger.json", earlier_ledger) }
     list_promotions(promotion("Winter", "20%"))
     expect applied() == (0, pair("80.00", "32.00"))
     expect applied_to(pair("80.00", "30")) == (0, pair("80.00", "30"))
@@ -1229,5 +1228,35 @@ test "a price that was only held as another product's sale price can be pinned o
     // Either way, 80 is now a price that B has had.
     expect applied_to(stating("80.00", price, "100", "40")).0 == 0
     expect applied_to(pinned) == (0, stating("80.00", "32.00", "100", "40"))
+  })
+}
+
+test "a held row whose regular price was never known stays as she leaves it" with scenarios {
+  in_stated_sale(() => {
+    // Once A has moved on from 80.00, its regular price isn't suggested for a copy.
+    list_promotions(promotion("Winter", "50%"))
+    (_, others) = applied()
+    for cells in ["80.00,", "80.00,80", ",80", "80,80", "75,80"] {
+      expect applied_to("{others}C,tops,L,{cells}\n") == (3, "{others}C,tops,L,{cells}\n")
+    }
+
+    expect applied_to("{others}C,tops,L,75,\n") == (0, "{others}C,tops,L,75,\n")
+    expect run_command("status").stdout.ends_with("C    75.00  unknown  pinned\n")
+    expect run_command("unpin C").exit_code == 3
+    retype("75,", "75,50")
+    expect run_command("unpin C").exit_code == 0
+    expect product_file() == "{others}C,tops,L,25.00,50\n"
+  })
+}
+
+// This was written during Winter, by a build that had no regular_price, after she typed 30 for B.
+const ledger_in_sale = `{"product_file":"products.csv","ledger":{"tags":{"A":{"state":{"on_sale":[{"cents":10000,"text":"100"},{"cents":8000,"run":{"name":"Winter","ends":"2999-01-02T00:00:00.000Z"}}]},"sale_prices":[8000],"sits_out":[]},"B":{"state":{"regular":{"cents":3000,"text":"30"}},"sale_prices":[3200],"sits_out":[{"name":"Winter","ends":"2027-01-08T02:42:04.585474Z"}]}},"in_effect":[{"name":"Winter","categories":[],"sizes":[],"discount":{"percent":2000},"starts":"2020-01-01T00:00:00.000Z","ends":"2999-01-02T00:00:00.000Z"}],"had_minimums":false}}`
+
+test "an earlier build's shop can add regular_price during its sale" with scenarios {
+  with_products(pair("100", "40"), () => {
+    write_file(".prices-back/ledger.json", ledger_in_sale)
+    list_promotions(promotion("Winter", "20%"))
+    expect applied_to(stating("80.00", "30", "80", "30")).0 == 3
+    expect applied_to(stating("100", "30", "110", "35")) == (0, stating("88.00", "35", "110", "35"))
   })
 }
