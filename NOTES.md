@@ -1,14 +1,13 @@
 # Notes
 
 ## Open questions
-- **Should a new row's left-over price stay left over?** A new row at 80.00, another product's sale price, with a `regular_price` of 50, gets its right price. If she saves that window again, the row isn't new, and 80.00 was never its own price. Here it's then pinned, as her rule says, and she's told.
-- **Should a copied sale price in a new row's `regular_price` be questioned?** Here it never is, as she asked, so rule 1 doesn't reach it, and a running sale discounts that amount.
-- **Should a `regular_price` that she accepts with `keep` sit out a sale that has begun since the last pass?** Here it's like any kept price: it sits out those that were in effect at the last pass, so that one discounts it.
+- **What should a promotion offer if rounding takes it to the regular price or above, or to zero?** With `.99`, 1% off 22.90 would be 22.99, and with `.00`, 60% off 1.00 would be 0.00. Rule 3 forbids both, so here the promotion is passed over for that product, except that a price of zero stops at any minimum. It could go unrounded, or to the next amount with those cents.
+- **Should a price that stops at the minimum end in the `round_to` cents?** Here it doesn't: with `.99` and a minimum of 75, 25% off 100 is 75.00, and not 75.99.
 
 ## Rules that must always hold
-1. A sale price is never taken for my regular price, so discounts never compound. In `regular_price`, that goes for the product's own sale prices and the price that it's held at.
+1. A sale price is never taken for my regular price, so discounts never compound. In `regular_price`, that goes for the product's own sale prices and the price that it's held at, so a new row's is never questioned.
 2. The best promotion that a product is eligible for wins, worked out from its regular price.
-3. A sale never goes below my minimum, gives a product away or raises its price.
+3. A sale never goes below my minimum, gives a product away or raises its price, however it's rounded.
 4. Ending a sale never overwrites a price that I changed by hand. One that's left over beside a `regular_price` doesn't count as that.
 5. When the sales are over my regular prices come back, except where a price is pinned or on hold, whatever crashed, and I'm told which were late.
 6. The storefront always sees a whole file, and nothing that I saved in it is lost.
@@ -16,11 +15,15 @@
 8. Renaming a running promotion never discounts a price that was sitting it out.
 9. A product with a `regular_price` is only ever discounted from that amount, and the program never changes that cell.
 10. No sale, starting or ending, changes a pinned price.
+11. A promotion with no `round_to` offers its discount to the cent, with no other rounding.
+12. Rounding never changes a regular price, a pinned one or one that's on hold.
 
 ## Other rules
 ### Rows with a `regular_price`
 - While `regular_price` has a product on hold, its price cell isn't written, even if it's blank, left over or unpinned. A price that she types there is pinned, and the hold goes on. Emptying `regular_price` ends that hold, and the doubted amount is forgotten, but a hold on the price cell from before it was filled goes on.
-- If she fills in `regular_price` for a price that's on hold, with another amount, that price is left over. But it's pinned if she typed it over a known product's price, and it was only ever another product's sale price.
+- If she fills in `regular_price` for a price that's on hold, with another amount, that price is left over. But it's pinned if she typed it over a known product's price, and it was only ever another product's sale price, and wasn't left over when the row was new.
+- A price that was left over on a new row stays left over for that product, whenever it comes back beside a `regular_price`. That doesn't make it one of the product's own sale prices, so it causes no hold.
+- A `regular_price` that she accepts with `keep` sits out the sales that were in effect at the last pass, so one that has begun since discounts it.
 - The price that a new row was held at counts as one of its own sale prices. So does any price that an earlier version held. The regular price that `restore` offered for it counts as one that it had.
 - A price that was pinned doesn't count as one that the product had, so a window that still shows it pins it again.
 - A pin is listed when a sale stops covering its product, whether it expires, is deleted or is narrowed, and even if the product sat it out. Renaming or extending a sale doesn't end it. A pin whose row is away or left alone isn't listed.
@@ -42,10 +45,12 @@
 - Changing only a currency symbol isn't an edit.
 - The minimum is per product, and a promotion that would go below it stops at it.
 - A percentage is rounded to the nearest cent, and a half goes up. Sale prices have two decimals, and a regular price comes back spelled as she wrote it.
+- `round_to` then takes the discounted price to the nearest amount that ends in those cents, or the lower of two. That comes before the minimum, and before promotions are compared. With `.99`, 0.30 goes to 0.99, but a discount that leaves zero or less isn't rounded up to a price.
+- `round_to` is `0`, or one or two digits after a point or a comma, with or without a `0` in front. So `.5` and `,99` are read, and `$0.99` is a mistake.
 - If promotions tie, the one that's listed first is named. One that would bring a price to zero or less is passed over, unless the product has a minimum.
 - Categories, sizes and headings match in any case. SKUs match exactly, apart from spaces around them.
 - A time that the clocks skip is moved later by the jump, and one that they repeat means its first occurrence.
-- A product sits out a promotion by name. Changing its discount or its end doesn't bring the product back in. It also sits out any other row of that name that began before that promotion's end, and by the time that her edit was seen, but none that begins later. After a renaming, that goes for the new name as well as the old, even if the product's row is away or flawed.
+- A product sits out a promotion by name. Changing its discount, its `round_to` or its end doesn't bring the product back in. It also sits out any other row of that name that began before that promotion's end, and by the time that her edit was seen, but none that begins later. After a renaming, that goes for the new name as well as the old, even if the product's row is away or flawed.
 - Promotions' names match exactly, so a change of case is a renaming. Starts match as times, however they're spelled.
 - Reports use a renamed promotion's new name, except for changes that an earlier run made. If several rows match, they use the one most like the old row, until a pass has planned that price again.
 - Retyping the price that's already shown can't be seen, so it isn't an edit.
