@@ -1260,3 +1260,91 @@ test "an earlier build's shop can add regular_price during its sale" with scenar
     expect applied_to(stating("100", "30", "110", "35")) == (0, stating("88.00", "35", "110", "35"))
   })
 }
+
+fn trio(a: Str = "100", b: Str = "34.99", c: Str = "$22.50") -> Text {
+  "{stating(a, b)}C,tops,L,{c},$22.50\n"
+}
+
+fn list_winter(round_to: Str, discount: Str = "25%", heading: Str = "round_to") {
+  row = "Winter,,,{discount},2020-01-01,2999-01-01,\"{round_to}\""
+  write_file("promotions.csv", "name,category,size,discount,starts,ends,{heading}\n{row}\n")
+}
+
+fn in_rounded_sale(scene: fn()) {
+  with_products(trio(), () => {
+    list_winter(".99")
+    expect applied() == (0, trio("74.99", "25.99", "$16.99"))
+    scene()
+  })
+}
+
+test "a sale's prices end in its round_to, and the regular ones come back" with scenarios {
+  in_rounded_sale(() => {
+    expect run_command("apply") == CommandResult {}
+    expect product_file() == trio("74.99", "25.99", "$16.99")
+    list_promotions("")
+    expect applied() == (0, trio())
+  })
+}
+
+test "round_to can be added, changed and emptied during a sale" with scenarios {
+  with_products(trio(), () => {
+    list_promotions(promotion("Winter", "25%"))
+    expect applied() == (0, trio("75.00", "26.24", "$16.88"))
+    list_winter("0,95", heading: "Round To")
+    expect run_command("status").stdout.lines().last_items(4) == [
+      "SKU  PRICE  REGULAR  WHY     DUE",
+      "A    75.00  100.00   Winter  74.95",
+      "B    26.24  34.99    Winter  25.95",
+      "C    16.88  22.50    Winter  16.95",
+    ]
+    expect applied() == (0, trio("74.95", "25.95", "$16.95"))
+    list_winter("0")
+    expect applied() == (0, trio("75.00", "26.00", "$17.00"))
+    list_winter("0.5")
+    expect applied() == (0, trio("74.50", "26.50", "$16.50"))
+    list_winter("")
+    expect applied() == (0, trio("75.00", "26.24", "$16.88"))
+  })
+}
+
+test "an amount off is rounded too" with scenarios {
+  with_products(trio(), () => {
+    list_winter(".99", "5.00 off")
+    expect applied() == (0, trio("94.99", "29.99", "$17.99"))
+    list_winter(".99", "5.01 off")
+    expect applied() == (0, trio("94.99", "29.99", "$16.99"))
+  })
+}
+
+test "a mistake in round_to leaves the sale rounded as it was" with scenarios {
+  in_rounded_sale(() => {
+    for cell in ["99", "1", ".999", "yes"] {
+      list_winter(cell)
+      told = run_command("apply")
+      expect told.exit_code == 3 and product_file() == trio("74.99", "25.99", "$16.99")
+      expect told.stderr.starts_with("prices-back: promotions.csv: row 2: write round_to as")
+    }
+  })
+}
+
+test "a change of round_to leaves a pin, and a price that sits the sale out" with scenarios {
+  in_rounded_sale(() => {
+    expect applied_to(trio("70", "30", "$16.99")) == (0, trio("70", "30", "$16.99"))
+    list_winter(".95")
+    expect applied() == (0, trio("70", "30", "$16.95"))
+    expect run_command("rejoin B").exit_code == 0
+    expect product_file() == trio("70", "22.95", "$16.95")
+    expect run_command("unpin A").exit_code == 0
+    expect product_file() == trio("74.95", "22.95", "$16.95")
+  })
+}
+
+test "a change of round_to leaves both kinds of hold" with scenarios {
+  in_rounded_sale(() => {
+    held = stating("74.99", "74.99", "74.99")
+    expect applied_to(held) == (3, held)
+    list_winter(".95")
+    expect applied() == (3, held)
+  })
+}

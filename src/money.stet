@@ -3,6 +3,17 @@ import unicode
 
 pub type Cents = Int where it >= 0
 
+// The cents that an amount ends in.
+pub type CentsPart = Int where 0 <= it <= 99
+
+// The nearest amount that ends in `part`, or the lower of two. It's none if that's too large to be
+// a price.
+pub fn nearest_ending_in(cents: Cents, part: CentsPart) -> Cents? {
+  excess = (cents - part).floor_mod(100)
+  lower = cents - excess
+  if lower >= 0 and excess <= 50 { lower } else { Cents.of(try lower.checked_add(100)) }
+}
+
 // An amount with its spelling, so that a regular price can be put back exactly as it was written.
 pub data Price { cents: Cents, text: Text }
 

@@ -24,3 +24,18 @@ test "a price that's written reads back" (cents: Cents, mark: DecimalMark) {
 test "any cell is read as it's spelled, or refused" (cell: Text) {
   if Price.read(cell) is some(price) { expect price.text == cell }
 }
+
+test "rounding goes to the nearest amount with those cents, or the lower of two" {
+  (cents, part, nearest) = each(
+    (2624, 99, 2599),
+    (1688, 99, 1699),
+    (1699, 99, 1699),
+    (1749, 99, 1699),
+    (1750, 99, 1799),
+    (1750, 0, 1700),
+    (1751, 0, 1800),
+    (30, 99, 99),
+    (50, 0, 0),
+  )
+  expect nearest_ending_in(cents, part) == nearest
+}

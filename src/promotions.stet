@@ -1,5 +1,5 @@
 // What a promotion offers, and which of several wins.
-import ./money { Cents }
+import ./money { Cents, CentsPart, nearest_ending_in }
 
 pub const basis_points_per_whole = 10_000
 
@@ -11,6 +11,7 @@ pub data Promotion {
   categories: List<Text> = [],  // as name keys, and empty for every category
   sizes: List<Text> = [],       // likewise
   discount: Discount,
+  round_to: CentsPart? = none,
   starts: Moment,
   ends: Moment,
 }
@@ -70,19 +71,42 @@ fn Discount.taken_from(self, regular: Cents) -> Int {
   }
 }
 
+// The discounted price after any rounding, or none if that's too large to be a price. A discount
+// that leaves nothing isn't rounded, or 5.00 off would sell a 4.00 product for 0.99.
+fn Promotion.rounded_price(self, regular: Cents) -> Int? {
+  discounted = @discount.taken_from(regular)
+  if @round_to is some(part) and discounted > 0 { return try nearest_ending_in(discounted, part) }
+  discounted
+}
+
 // The sale price, or none if the product isn't eligible for this promotion.
 pub fn Promotion.price_for(self, item: Item, regular: Cents) -> Cents? {
   claim if result is some(cents) {
     @covers(item) and 0 < cents < regular and cents >= item.minimum
   }
 
-  claim if result is some(cents) { cents == max(@discount.taken_from(regular), item.minimum) }
-  claim if @covers(item) and 0 < max(@discount.taken_from(regular), item.minimum) < regular {
+  // With no round_to, it's the discount to the cent.
+  claim if @round_to is none and result is some(cents) {
+    cents == max(@discount.taken_from(regular), item.minimum)
+  }
+
+  claim if @round_to is none
+      and @covers(item)
+      and 0 < max(@discount.taken_from(regular), item.minimum) < regular {
     result is not none
   }
 
+  // Either way, her minimum comes after any rounding.
+  claim if result is some(cents) {
+    @rounded_price(regular) is some(rounded) and cents == max(rounded, item.minimum)
+  }
+
+  claim if @covers(item) and @rounded_price(regular) is some(rounded) {
+    (result is not none) == (0 < max(rounded, item.minimum) < regular)
+  }
+
   if not @covers(item) { return none }
-  cents = max(@discount.taken_from(regular), item.minimum)
+  cents = max(try @rounded_price(regular), item.minimum)
   if 0 < cents < regular { cents } else { none }
 }
 

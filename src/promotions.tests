@@ -40,3 +40,35 @@ test "the next change is the earliest start or end that's still to come" {
 expect sale("half", :percent(5000)).price_for(top(), 1999) == 1000
 expect sale("half", :percent(5000)).price_for(top(), Int.max_value()) == 1 << 62
 expect best_offer([], top(), 1000) is none
+
+fn rounding(discount: Discount, round_to: CentsPart) -> Promotion {
+  Promotion { ..sale("rounded", discount), round_to }
+}
+
+test "a rounded price stops at the minimum, which isn't rounded" {
+  (minimum, cents) = each((7499, 7499), (7500, 7500), (8060, 8060))
+  expect rounding(:percent(2500), 99).price_for(top(minimum), 10_000) == cents
+  expect rounding(:percent(2500), 99).price_for(top(1690), 2250) == 1699
+}
+
+test "a promotion is passed over if it rounds to the regular price or above" {
+  expect rounding(:percent(100), 99).price_for(top(), each(50, 2290, 2299)) is none
+  expect rounding(:amount(1), 50).price_for(top(), Int.max_value()) is none
+}
+
+test "rounding gives nothing away, and makes no price of a discount that leaves nothing" {
+  promotion = each(
+    rounding(:amount(360), 0),
+    rounding(:amount(400), 99),
+    rounding(:amount(410), 25),
+    rounding(:amount(Int.max_value()), 99),
+  )
+  expect promotion.price_for(top(), 400) is none
+  expect promotion.price_for(top(20), 400) == 20
+}
+
+test "promotions are compared after rounding" {
+  both = [rounding(:percent(2500), 99), sale("exact", :percent(2500))]
+  expect best_offer(both, top(), 3499) == Offer { cents: 2599, promotion: both[0] }
+  expect best_offer(both, top(), 2250) == Offer { cents: 1688, promotion: both[1] }
+}

@@ -2,7 +2,7 @@
 import time
 import unicode
 import zone { Zone }
-import ./money { Price, read_hundredths }
+import ./money { CentsPart, Price, read_hundredths }
 import ./promotions { BasisPoints, Discount, Promotion }
 import ./sheets { Row, Sheet, Unusable }
 
@@ -14,6 +14,14 @@ fn read_discount(cell: Str) -> Discount? {
 
   amount = try Price.read(try cell.lower_ascii().strip_suffix("off"))
   if amount.cents > 0 { :amount(amount.cents) } else { none }
+}
+
+// Reads ".99", or what a spreadsheet makes of such a cell, such as "0,99", "0.5" or "0".
+fn read_cents_part(cell: Str) -> CentsPart? {
+  if cell == "0" { return 0 }
+  fraction = cell.strip_prefix("0") else cell
+  if not fraction.starts_with(".") and not fraction.starts_with(",") { return none }
+  CentsPart.of(try read_hundredths("0{fraction}"))
 }
 
 type Edge = start | end
@@ -41,12 +49,18 @@ const headings: List<Text> = ["name", "category", "size", "discount", "starts", 
 
 fn mistake(row: Row, reason: Str) -> Unusable { Unusable { reason: "row {row.number}: {reason}" } }
 
-fn read_promotion(row: Row, columns: [Size], local: Zone) -> Promotion {
+fn read_promotion(row: Row, columns: [Size], rounding_column: Size?, local: Zone) -> Promotion {
   claim if succeeds { result.starts < result.ends }
 
   cells = columns.map(column => unicode.trim(row.cell(column)))
   [name, category, size, discount, starts, ends] = cells else panic("each heading has a column")
   if name.is_empty() { fail mistake(row, "it has no name") }
+
+  rounding = if rounding_column is some(column) { unicode.trim(row.cell(column)) } else { "" }
+  round_to = read_cents_part(rounding)
+  if round_to is none and not rounding.is_empty() {
+    fail mistake(row, "write round_to as cents, such as .99 or .00, or leave it blank")
+  }
 
   time_forms = "2027-01-31 or 2027-01-31 18:00"
   promotion = Promotion {
@@ -55,6 +69,7 @@ fn read_promotion(row: Row, columns: [Size], local: Zone) -> Promotion {
     sizes: read_choices(size),
     discount: read_discount(discount)
       else fail mistake(row, "write the discount as 20% (under 100%) or 5.00 off"),
+    round_to,
     starts: read_time(starts, :start, local)
       else fail mistake(row, "write the start as {time_forms}"),
     ends: read_time(ends, :end, local) else fail mistake(row, "write the end as {time_forms}"),
@@ -68,12 +83,13 @@ fn read_promotion(row: Row, columns: [Size], local: Zone) -> Promotion {
 pub fn read_schedule(contents: [u8], local: Zone) -> List<Promotion> {
   sheet = Sheet.read(sheets.decode(contents), known_heading: "name")
   columns = headings.map(heading => sheet.column(heading))
+  rounding_column = sheet.optional_column(["round_to"])
   sheet.rows.map(row => {
     if sheet.overflows(row) {
       fail mistake(row, "it has more cells than there are headings")
     }
 
-    read_promotion(row, columns, local)
+    read_promotion(row, columns, rounding_column, local)
   })
 }
 

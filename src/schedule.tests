@@ -50,3 +50,53 @@ test "a misspelled heading doesn't put everything on sale" {
     reason: "it has no category column",
   }
 }
+
+expect blank_schedule() == "name,category,size,discount,starts,ends\n"
+
+fn read_round_to(cell: Str, heading: Str = "round_to") -> CentsPart? {
+  text = "{heading},{blank_schedule()}\"{cell}\",A,,,5%,2027-01-10,2027-01-11"
+  read_schedule(text, berlin())[0].round_to
+}
+
+test "round_to is read as she or her spreadsheet spells it" {
+  (cell, part) = each(
+    (".99", 99),
+    ("0.99", 99),
+    (" 0,95 ", 95),
+    (",05", 5),
+    ("0.5", 50),
+    (".5", 50),
+    (".00", 0),
+    ("0", 0),
+  )
+  expect read_round_to(cell, each("round_to", "Round To", " ROUND-TO")) == part
+}
+
+test "a round_to that's blank or left off means no rounding" {
+  expect read_round_to(each("", " ")) is none
+  short_row = "name,category,size,discount,starts,ends,round_to\nA,,,5%,2027-01-10,2027-01-11"
+  expect read_schedule(short_row, berlin())[0].round_to is none
+}
+
+test "any other round_to is refused" {
+  cell = each(
+    "99",
+    "1",
+    ".999",
+    "0.990",
+    "yes",
+    "1.99",
+    "00",
+    "099",
+    "00.99",
+    ".",
+    "0.",
+    "-.5",
+    ".-5",
+    ".9,9",
+    "$0.99",
+  )
+  expect read_round_to(cell) fails Unusable {
+    reason: "row 2: write round_to as cents, such as .99 or .00, or leave it blank",
+  }
+}
