@@ -1265,9 +1265,16 @@ fn trio(a: Str = "100", b: Str = "34.99", c: Str = "$22.50") -> Text {
   "{stating(a, b)}C,tops,L,{c},$22.50\n"
 }
 
+fn rounded_promotion(name: Str, round_to: Str, discount: Str = "25%") -> Text {
+  "{promotion(name, discount).trim_end()},\"{round_to}\"\n"
+}
+
+fn list_rounded(rows: Str, heading: Str = "round_to") {
+  write_file("promotions.csv", "name,category,size,discount,starts,ends,{heading}\n{rows}")
+}
+
 fn list_winter(round_to: Str, discount: Str = "25%", heading: Str = "round_to") {
-  row = "Winter,,,{discount},2020-01-01,2999-01-01,\"{round_to}\""
-  write_file("promotions.csv", "name,category,size,discount,starts,ends,{heading}\n{row}\n")
+  list_rounded(rounded_promotion("Winter", round_to, discount), heading)
 }
 
 fn in_rounded_sale(scene: fn()) {
@@ -1346,5 +1353,15 @@ test "a change of round_to leaves both kinds of hold" with scenarios {
     expect applied_to(held) == (3, held)
     list_winter(".95")
     expect applied() == (3, held)
+  })
+}
+
+test "status tells two renamed sales apart by their round_to" with scenarios {
+  with_products(trio(), () => {
+    list_rounded(rounded_promotion("Wnter", ".99") + rounded_promotion("Flsh", ".50"))
+    expect applied() == (0, trio("74.50", "25.99", "$16.50"))
+    list_rounded(rounded_promotion("Winter", ".99") + rounded_promotion("Flash", ".50"))
+    expect run_command("status").stdout.lines().last_items(3)
+      == ["A    74.50  100.00   Flash", "B    25.99  34.99    Winter", "C    16.50  22.50    Flash"]
   })
 }

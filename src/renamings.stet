@@ -70,6 +70,7 @@ pub fn new_name(earlier: Promotion, renamings: [Renaming]) -> Text? {
       renaming.replaces(earlier),
       renaming.row.categories == earlier.categories and renaming.row.sizes == earlier.sizes,
       renaming.row.discount == earlier.discount,
+      renaming.row.round_to == earlier.round_to,
       renaming.row.ends == earlier.ends,
     )
   )
