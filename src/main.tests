@@ -1365,3 +1365,55 @@ test "status tells two renamed sales apart by their round_to" with scenarios {
       == ["A    74.50  100.00   Flash", "B    25.99  34.99    Winter", "C    16.50  22.50    Flash"]
   })
 }
+
+fn row_d(price: Str, regular: Str = "200") -> Text { "D,tops,M,{price},{regular}\n" }
+
+// The scene is given the other rows.
+fn with_copied_row(scene: fn(Str)) {
+  in_rounded_sale(() => {
+    others = product_file()
+    expect applied_to(others + row_d("74.99")) == (0, others + row_d("149.99"))
+    scene(others)
+  })
+}
+
+test "a price that was left over on a new row stays left over" with scenarios {
+  with_copied_row(others => {
+    write_file("products.csv", others + row_d("74.99"))
+    expect run_command("apply") == printed([
+      "Replaced, since they were left over:",
+      "  D: 74.99 -> 149.99 (Winter until 2999-01-02 00:00)",
+    ])
+    expect product_file() == others + row_d("149.99")
+    list_promotions("")
+    expect applied() == (0, trio() + row_d("200"))
+    expect applied_to(trio() + row_d("74.99")) == (0, trio() + row_d("200"))
+    expect applied_to(trio() + row_d("25.99")) == (0, trio() + row_d("25.99"))
+    expect applied_to(trio() + row_d("74.99", "210")) == (0, trio() + row_d("210", "210"))
+  })
+}
+
+test "it stays left over whatever fails as the row is added" with scenarios {
+  in_rounded_sale(() => {
+    others = product_file()
+    write_file("products.csv", others + row_d("74.99"))
+    _ = simulate(() => run_command("apply"))
+    expect applied_to(others + row_d("74.99")) == (0, others + row_d("149.99"))
+  })
+}
+
+test "a new row's left-over price causes no hold in either cell" with scenarios {
+  with_copied_row(_ => {
+    list_promotions("")
+    expect applied() == (0, trio() + row_d("200"))
+    typed = trio() + row_d("74.99", each("", "74.99"))
+    expect applied_to(typed) == (0, typed)
+  })
+}
+
+test "nor does it prevent one, and it's left over again once regular_price is back" with scenarios {
+  with_copied_row(others => {
+    expect applied_to(others + row_d("74.99", "")) == (3, others + row_d("74.99", ""))
+    expect applied_to(others + row_d("74.99")) == (0, others + row_d("149.99"))
+  })
+}

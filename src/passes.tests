@@ -106,6 +106,7 @@ data Memory {
   sale_prices: Set<Int> = Set(),  // including any that it was held at
   own_sale_prices: Set<Int> = Set(),
   regular_prices: Set<Int> = Set(),
+  arrived_at: Int? = none,  // the price that was left over when its row was new
   sits_out: List<Event> = [],
 }
 
@@ -123,8 +124,8 @@ fn Memory.make_hers(edit self, in_effect: [Event]) {
 
 // Beside a regular_price, a price is blank, left over or pinned.
 fn Memory.judge_price(edit self) {
-  @is_left_over =
-    @shown is some(cents) and (@regular_prices.has(cents) or @own_sale_prices.has(cents))
+  @is_left_over = @shown is some(cents)
+    and (@regular_prices.has(cents) or @own_sale_prices.has(cents) or @arrived_at == cents)
   @is_pinned = @shown is not none and not @is_left_over
   @is_held = @is_left_over and @regular is none
 }
@@ -214,7 +215,8 @@ fn Model.take_in_edits(edit self) {
       edit known = @memories.get_or_insert(sku, Memory { regular: none, shown: none })
       known.take_in_stated(stated, cells.price)
       if not before.memories.has(sku) and was_a_sale_price {
-        (known.is_left_over, known.is_pinned) = (true, false)
+        known.arrived_at = cells.price
+        known.judge_price()
       }
 
       continue
@@ -495,6 +497,16 @@ test "a sale price that she keeps as her regular_price is no longer overdue" {
     (Turn { days: 2, edits: [], action: :apply }, Spelling {}, []),
     (Turn { days: 1, edits: [], action: :answer(:keep, none) }, Spelling {}, []),
   ])
+}
+
+test "the model agrees on a new row's left-over price that comes back" {
+  saves_hat = Turn { days: 0, edits: [:type_in(:hat, :eighty)], action: :apply }
+  compare_stating([
+    (Turn { days: 1, edits: [], action: :apply }, Spelling {}, []),
+    (saves_hat, Spelling {}, [(:hat, :state(:forty))]),
+    (saves_hat, Spelling {}, []),
+  ])
+  expect io.read_text("shop/products.csv").contains("hat,hats,M,40.00,40.00")
 }
 
 fn compare_with_model(turns: [(Turn, Spelling)]) {

@@ -64,7 +64,7 @@ pub type Tag {
   pub readonly planned: State? = none,  // the state once the save that's under way has landed
   pub readonly sale_prices: List<Cents> = [],  // all that some copy of the file may still show
   pub readonly sits_out: List<Run> = [],  // the runs so far, when she last set the price
-  pub readonly former_prices: List<Cents> = [],  // the regular prices that she has replaced
+  pub readonly former_prices: List<Cents> = [],  // earlier regular ones, and a left-over first one
   pub readonly lookalikes: List<Cents> = [],  // edits that were held as another's sale price
   pub readonly doubted: Price? = none,  // a regular_price that looks like one of its sale prices
 }
@@ -97,6 +97,11 @@ pub fn Tag.new_stated(stated: Price, found: Cents?, looks_copied: Bool) -> Tag {
     some(cents) => :pinned(stated, cents)
   }
 
+  // A copied price stays left over. It isn't put among the sale prices, which would cause holds.
+  if state is :stale(_, cents) and cents != stated.cents {
+    return Tag { state, former_prices: [cents] }
+  }
+
   Tag { state }
 }
 
@@ -104,7 +109,8 @@ fn Tag.is_own_sale_price(self, cents: Cents) -> Bool {
   @sale_prices.has(cents) and not @lookalikes.has(cents)
 }
 
-// Whether this is a regular or sale price that the product has or had.
+// Whether this is a regular or sale price that the product has or had, or was left over on its new
+// row.
 fn Tag.has_had(self, cents: Cents) -> Bool {
   @state.regular_price()?.cents == cents or @former_prices.has(cents) or @is_own_sale_price(cents)
 }
