@@ -56,31 +56,50 @@ table Kind | cells: Str  | first_day: Int | end_day: Int {
   token    | ",,1%"      | 3              | 6
 }
 
-data Event { name: Text, kind: Kind, starts: Int, ends: Int }
+type RoundTo = Int where 0 <= it <= 99
+type Roundings = Map<Kind, RoundTo>
+
+data Event { name: Text, kind: Kind, round_to: RoundTo?, starts: Int, ends: Int }
 
 // How her files are spelled at one pass.
-data Spelling { column: Column = :filled, misnamed: List<Kind> = [] }
+data Spelling { column: Column = :filled, misnamed: List<Kind> = [], roundings: Roundings = Map() }
 
-fn events(misnamed: [Kind]) -> List<Event> {
+fn events(spelling: Spelling) -> List<Event> {
   var all = List<Event>()
   for monday in 0..21 by 7 {
     for kind in Kind.all {
-      name: Text = if misnamed.has(kind) { kind.name.upper_ascii() } else { kind.name }
-      all.push(Event { name, kind, starts: monday + kind.first_day, ends: monday + kind.end_day })
+      name: Text = if spelling.misnamed.has(kind) { kind.name.upper_ascii() } else { kind.name }
+      (starts, ends) = (monday + kind.first_day, monday + kind.end_day)
+      all.push(Event { name, kind, round_to: spelling.roundings.get(kind), starts, ends })
     }
   }
 
   all
 }
 
-fn schedule_text(misnamed: [Kind]) -> Text {
-  var text = "name,category,size,discount,starts,ends\n"
-  for event in events(misnamed) {
+// The round_to column is only there while it has something in it.
+fn schedule_text(spelling: Spelling) -> Text {
+  var text = "name,category,size,discount,starts,ends"
+  text.add(if spelling.roundings.is_empty() { "\n" } else { ",round_to\n" })
+  for event in events(spelling) {
     (starts, ends) = ((event.starts + 1).zero_pad(2), (event.ends + 1).zero_pad(2))
-    text.add("{event.name},{event.kind.cells},2027-03-{starts} 09:00,2027-03-{ends} 09:00\n")
+    text.add("{event.name},{event.kind.cells},2027-03-{starts} 09:00,2027-03-{ends} 09:00")
+    text.add(if event.round_to is some(cents) { ",{cell(cents)}\n" } else { "\n" })
   }
 
   text
+}
+
+// Looks outward a cent at a time, and downward first.
+fn Event.rounded(self, discounted: Int) -> Int {
+  if @round_to is none or discounted <= 0 { return discounted }
+  for distance in 0..100 {
+    for cents in [discounted - distance, discounted + distance] {
+      if cents % 100 == @round_to { return cents }
+    }
+  }
+
+  panic("one of a hundred amounts in a row has those cents")
 }
 
 fn Event.price(self, sku: Sku, regular: Int, minimum: Int) -> Int {
@@ -88,10 +107,10 @@ fn Event.price(self, sku: Sku, regular: Int, minimum: Int) -> Int {
     :winter if sku is not :hat => (regular * 80 + 50) / 100
     :flash if sku is not :vest => regular - 1500
     :token => (regular * 99 + 50) / 100
-    else => regular
+    else => return regular
   }
 
-  max(discounted, minimum)
+  max(@rounded(discounted), minimum)
 }
 
 // What the model knows about one SKU.
@@ -365,8 +384,8 @@ data Turn { days: Days, edits: Edits, action: Action }
 
 // What the model may be like afterward. A pass that's cut off has done nothing, or has recorded its
 // plan, or has changed the file too.
-fn Model.outcomes(self, action: Action, misnamed: [Kind], today: Int) -> List<Model> {
-  known = if action is :apply_with_broken_schedule { copy @in_effect } else { events(misnamed) }
+fn Model.outcomes(self, action: Action, spelling: Spelling, today: Int) -> List<Model> {
+  known = if action is :apply_with_broken_schedule { copy @in_effect } else { events(spelling) }
   var next = copy self
   next.take_in_names(known)
   next.take_in_edits()
@@ -381,8 +400,8 @@ fn Model.outcomes(self, action: Action, misnamed: [Kind], today: Int) -> List<Mo
 }
 
 // Returns none if the power failed.
-fn perform(action: Action, misnamed: [Kind]) -> Report? {
-  schedule = if action is :apply_with_broken_schedule { "name\n" } else { schedule_text(misnamed) }
+fn perform(action: Action, spelling: Spelling) -> Report? {
+  schedule = if action is :apply_with_broken_schedule { "name\n" } else { schedule_text(spelling) }
   io.save("shop/promotions.csv", schedule)
 
   var report = Report { local: Zone.new_utc() }
@@ -452,13 +471,24 @@ test "so does any run in which the sales are renamed" (turns: [(Turn, List<Kind>
   compare_with_model(turns.map(((turn, misnamed)) => (turn, Spelling { misnamed })))
 }
 
-test "so does any run with both" (turns: [(Turn, Spelling); 10]) { compare_with_model(turns) }
+test "so does any run with both" (turns: [(Turn, Column, List<Kind>); 10]) {
+  compare_with_model(turns.map(((turn, column, misnamed)) => (turn, Spelling { column, misnamed })))
+}
 
 test "so does any run in which she states regular prices" (turns: [(Turn, CellEdits); 10]) {
   compare_stating(turns.map(((turn, edits)) => (turn, Spelling {}, edits)))
 }
 
-test "so does any run with all three" (turns: [(Turn, Spelling, CellEdits); 10]) {
+test "so does any run with all three" (turns: [(Turn, Column, List<Kind>, CellEdits); 10]) {
+  compare_stating(
+    turns.map(((turn, column, misnamed, edits)) => (turn, Spelling { column, misnamed }, edits))
+  )
+}
+
+// This has its own test, since her edits seldom look like a rounded sale price.
+test "so does any run in which round_to changes as well" (
+  turns: [(Turn, Spelling, CellEdits); 10],
+) {
   compare_stating(turns)
 }
 
@@ -524,17 +554,18 @@ fn compare_stating(turns: [(Turn, Spelling, CellEdits)]) {
 
   var rows = copy start.rows, windows: List<Rows> = [start.rows], today = 0
   var possible: List<Model> = [start]
-  for (turn, Spelling { column, misnamed }, cell_edits) in turns {
+  for (turn, spelling, cell_edits) in turns {
+    column = spelling.column
     _ = tasks.sleep(24h * turn.days)
     today += turn.days
     for change in turn.edits { make_edit(edit rows, change, windows) }
     for (sku, change) in cell_edits { rows.get_or_insert(sku, Cells {}).change(change) }
     io.save("shop/products.csv", spelled(rows, column))
 
-    report = perform(turn.action, misnamed)
+    report = perform(turn.action, spelling)
     file = io.read_text("shop/products.csv")
     outcomes = possible.flat_map(
-      model => Model { ..model, rows, column }.outcomes(turn.action, misnamed, today)
+      model => Model { ..model, rows, column }.outcomes(turn.action, spelling, today)
     )
     expect outcomes.map(model => spelled(model.rows, column)).has(file)
 
@@ -566,7 +597,7 @@ test "a pass waits five seconds for her editor to close the file" {
     },
     () => {
       _ = tasks.sleep(1ms)
-      _ = perform(:apply, []) catch ShopError.being_edited(_) { return false }
+      _ = perform(:apply, Spelling {}) catch ShopError.being_edited(_) { return false }
       true
     },
   )
