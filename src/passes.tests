@@ -153,7 +153,9 @@ fn Memory.accept(edit self, stated: Int) {
   @set_regular(stated)
   @doubted = none
   if @shown == stated { @sale = none }
-  if @is_held { @judge_price() }
+  if not @is_held { return }
+  @judge_price()
+  if @shown == stated { @is_left_over = false }  // She has kept it.
 }
 
 fn Memory.take_in_stated(edit self, stated: Int, found: Int?) {
@@ -537,6 +539,19 @@ test "the model agrees on a new row's left-over price that comes back" {
     (saves_hat, Spelling {}, []),
   ])
   expect io.read_text("shop/products.csv").contains("hat,hats,M,40.00,40.00")
+}
+
+test "a held price that she keeps as her regular_price isn't listed as left over" {
+  compare_stating([
+    (Turn { days: 1, edits: [], action: :apply }, Spelling {}, []),
+    (Turn { days: 0, edits: [:rename_row(:tee, :hat)], action: :apply }, Spelling {}, []),
+    (
+      Turn { days: 1, edits: [], action: :answer(:keep, none) },
+      Spelling {},
+      [(:hat, :copy_price_across)],
+    ),
+  ])
+  expect io.read_text("shop/products.csv").contains("hat,hats,M,65.00,80.00")
 }
 
 fn compare_with_model(turns: [(Turn, Spelling)]) {
