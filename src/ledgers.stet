@@ -188,6 +188,10 @@ pub fn Ledger.observe(edit self, catalog: Catalog, now: Moment) -> List<Change> 
       }
   }
 
+  claim every sku, before in old @tags {
+    @tags.get(sku) is some(tag) and tag.keeps_former_prices(before)
+  }
+
   // A changed price is held if it looks like a sale price, and otherwise it's hers.
   claim every sku, product in catalog.products {
     if (old @tags).get(sku) is some(before) and product.lone_price() is some(found) {
@@ -286,6 +290,7 @@ pub fn Ledger.answer(edit self, sku: Str, answer: Answer, now: Moment) -> Bool {
   claim (old @tags).get(sku) is some(before)
     and @tags.get(sku) is some(tag)
     and tag.outlasts(before, answer)
+    and tag.keeps_former_prices(before)
     and tag.state.shown() == before.state.shown()
     and result == before.can_heed(answer, @in_effect)
     and if result { tag.has_heeded(before, answer, @in_effect, now) } else { tag == before }

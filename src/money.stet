@@ -6,9 +6,21 @@ pub type Cents = Int where it >= 0
 // The cents that an amount ends in.
 pub type CentsPart = Int where 0 <= it <= 99
 
+spec fn distance(a: Int, b: Int) -> Int { max(a - b, b - a) }
+
 // The nearest amount that ends in `part`, or the lower of two. It's none if that's too large to be
 // a price.
 pub fn nearest_ending_in(cents: Cents, part: CentsPart) -> Cents? {
+  claim result is not none or cents > Int.max_value() - 50
+  claim if result is some(nearest) {
+    nearest % 100 == part and every other: Cents {
+      if other % 100 == part {
+        distance(nearest, cents) < distance(other, cents)
+          or (distance(nearest, cents) == distance(other, cents) and nearest <= other)
+      }
+    }
+  }
+
   excess = (cents - part).floor_mod(100)
   lower = cents - excess
   if lower >= 0 and excess <= 50 { lower } else { Cents.of(try lower.checked_add(100)) }

@@ -73,6 +73,7 @@ fn take_reply(edit shop: Shop, catalog: Catalog, reply: Reply, now: Moment, edit
       and tag.state.shown() == before.state.shown()
       and tag.planned == before.planned
       and tag.outlasts(before, reply.answer)
+      and tag.keeps_former_prices(before)
       and (reply.answer is :keep or tag.state.regular_price() == before.state.regular_price())
   }
 
@@ -190,6 +191,10 @@ fn reprice(
     }
   }
 
+  claim before Shop.save(saved, catalog) {
+    rules.remembers_left_over_prices((old shop).ledger, saved.ledger, catalog)
+  }
+
   shop.ledger.follow_renamings(schedule)
   prove every earlier in (old shop).ledger.in_effect { shop.ledger.in_effect.has(earlier) }
   prove every row in shop.ledger.in_effect {
@@ -226,6 +231,7 @@ fn reprice(
   prove rules.leaves_her_pins((old shop).ledger, shop.ledger, catalog)
   prove rules.pins_what_she_types((old shop).ledger, shop.ledger, catalog)
   prove rules.sits_out_no_more((old shop).ledger, shop.ledger, catalog, schedule)
+  prove rules.remembers_left_over_prices((old shop).ledger, shop.ledger, catalog)
   report.add_edits(edits, shop.ledger.sat_out_by_edits(running))
   if reply.take() is some(given) { take_reply(edit shop, catalog, given, now, edit report) }
   proof rules.stays_renamed((old shop).ledger, observed, shop.ledger, schedule, now)
@@ -236,6 +242,7 @@ fn reprice(
   }
 
   prove rules.goes_by_her_stated_price(shop.ledger, catalog)
+  prove rules.remembers_left_over_prices((old shop).ledger, shop.ledger, catalog)
   prove if (old reply)?.answer != :keep {
     rules.takes_no_sale_price_as_regular((old shop).ledger, shop.ledger, catalog)
       and rules.trusts_no_copied_row((old shop).ledger, shop.ledger, catalog)

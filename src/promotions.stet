@@ -74,6 +74,12 @@ fn Discount.taken_from(self, regular: Cents) -> Int {
 // The discounted price after any rounding, or none if that's too large to be a price. A discount
 // that leaves nothing isn't rounded, or 5.00 off would sell a 4.00 product for 0.99.
 fn Promotion.rounded_price(self, regular: Cents) -> Int? {
+  claim if @round_to is some(part) and @discount.taken_from(regular) > 0 {
+    result == nearest_ending_in(@discount.taken_from(regular), part)
+  } else {
+    result == @discount.taken_from(regular)
+  }
+
   discounted = @discount.taken_from(regular)
   if @round_to is some(part) and discounted > 0 { return try nearest_ending_in(discounted, part) }
   discounted
@@ -103,6 +109,11 @@ pub fn Promotion.price_for(self, item: Item, regular: Cents) -> Cents? {
 
   claim if @covers(item) and @rounded_price(regular) is some(rounded) {
     (result is not none) == (0 < max(rounded, item.minimum) < regular)
+  }
+
+  // A rounded price ends in her cents unless it's her minimum, and costs her at most 0.50.
+  claim if @round_to is some(part) and result is some(cents) {
+    (cents % 100 == part or cents == item.minimum) and cents >= @discount.taken_from(regular) - 50
   }
 
   if not @covers(item) { return none }

@@ -276,6 +276,22 @@ pub spec fn pins_what_she_types(was: Ledger, plan: Ledger, catalog: Catalog) -> 
   }
 }
 
+// A new row's left-over price joins its former prices, which are never pinned and never forgotten.
+pub spec fn remembers_left_over_prices(was: Ledger, plan: Ledger, catalog: Catalog) -> Bool {
+  (every sku, before in was.tags {
+    plan.tags.get(sku) is some(tag) and tag.keeps_former_prices(before)
+  })
+    and every sku, product in catalog.products {
+      if not was.tags.has(sku)
+          and product.stated is some(stated)
+          and product.shown() is some(found)
+          and found != stated.cents
+          and was.once_showed(found) {
+        plan.tags.get(sku) is some(tag) and tag.former_prices.has(found)
+      }
+    }
+}
+
 // Whatever she does to either cell, a row with a regular_price sits out just what it already did.
 pub spec fn sits_out_no_more(
   was: Ledger,
@@ -331,6 +347,10 @@ pub proof fn outlast_planning(
 
   claim if leaves_her_pins(was, before, catalog) { leaves_her_pins(was, after, catalog) }
   claim if pins_what_she_types(was, before, catalog) { pins_what_she_types(was, after, catalog) }
+  claim if remembers_left_over_prices(was, before, catalog) {
+    remembers_left_over_prices(was, after, catalog)
+  }
+
   claim if sits_out_no_more(was, before, catalog, schedule) {
     sits_out_no_more(was, after, catalog, schedule)
   }

@@ -91,6 +91,9 @@ pub fn Tag.new_held(found: Price, likely_regular: Price?) -> Tag {
 
 // For a new row that has a regular_price. `looks_copied` says that its price was ever a sale price.
 pub fn Tag.new_stated(stated: Price, found: Cents?, looks_copied: Bool) -> Tag {
+  claim if looks_copied and found is some(cents) { result.has_had(cents) }
+  claim result.sale_prices.is_empty()
+
   state: State = match found {
     none => :blank(stated)
     some(cents) if looks_copied or cents == stated.cents => :stale(stated, cents)
@@ -121,6 +124,10 @@ spec fn Tag.recognizes_prices_of(self, before: Tag) -> Bool {
     (if before.has_had(cents) { @has_had(cents) })
       and if before.is_own_sale_price(cents) { @is_own_sale_price(cents) }
   }
+}
+
+pub spec fn Tag.keeps_former_prices(self, before: Tag) -> Bool {
+  every cents in before.former_prices { @former_prices.has(cents) }
 }
 
 // Remembers the regular price, if `next` is about to replace it.
@@ -318,7 +325,7 @@ pub fn Tag.observe(
   }
 
   claim every cents in old @sale_prices { @sale_prices.has(cents) }
-  claim @recognizes_prices_of(old self)
+  claim @recognizes_prices_of(old self) and @keeps_former_prices(old self)
 
   regular = @state.regular_price()
   if found.cents == @state.shown() {
@@ -396,7 +403,7 @@ pub fn Tag.observe_stated(edit self, stated: Price, found: Price?) {
   claim @state.shown() == found?.cents and @planned is none
   claim @has_taken_in_stated(old self, stated, found?.cents)
   claim @keeps_sale_prices(old self)
-  claim @recognizes_prices_of(old self)
+  claim @recognizes_prices_of(old self) and @keeps_former_prices(old self)
 
   if @doubts(stated.cents) { @doubted = stated } else { @accept(stated) }
   if found?.cents != @state.shown() { @state = @state_for_edit(found) }
@@ -454,7 +461,7 @@ pub fn Tag.answer(edit self, answer: Answer, in_effect: [Promotion], now: Moment
   claim result == (old self).can_heed(answer, in_effect)
   claim if result { @has_heeded(old self, answer, in_effect, now) } else { self == old self }
   claim @state.shown() == (old @state).shown() and @planned is none
-  claim @outlasts(old self, answer)
+  claim @outlasts(old self, answer) and @keeps_former_prices(old self)
   claim if answer is not :keep {
     @state.regular_price() == (old @state).regular_price() and @sale_prices == old @sale_prices
   }
@@ -527,6 +534,7 @@ pub spec fn Tag.target(self) -> State { @planned else @state }
 pub spec fn Tag.remembers(self, before: Tag) -> Bool {
   @sits_out == before.sits_out
     and @doubted == before.doubted
+    and @former_prices == before.former_prices
     and every cents in before.sale_prices { @sale_prices.has(cents) }
 }
 
