@@ -19,9 +19,10 @@ def make_shop(name, count):
     return shop, HEADER + rows
 
 
-def schedule(shop, count, name="Sale"):
-    rows = "".join(f"{name} {n},kind{n % 50},,{5 + n % 40}%,2020-01-01,2999-01-01\n" for n in range(count))
-    (shop / "promotions.csv").write_text("name,category,size,discount,starts,ends\n" + rows)
+def schedule(shop, count, name="Sale", round_to=None):
+    heading, cell = (",round_to", f",{round_to}") if round_to else ("", "")
+    rows = "".join(f"{name} {n},kind{n % 50},,{5 + n % 40}%,2020-01-01,2999-01-01{cell}\n" for n in range(count))
+    (shop / "promotions.csv").write_text(f"name,category,size,discount,starts,ends{heading}\n{rows}")
 
 
 def start(shop, command):
@@ -86,6 +87,21 @@ def large_shop_states_its_prices():
     expect_pass("unpin --all", pinned, regular)
 
 
+def large_shop_rounds_its_prices():
+    shop, original = make_shop("rounding", 100_000)
+    products = shop / "products.csv"
+    for round_to in [".99", ".95"]:
+        schedule(shop, 100, round_to=round_to)
+        run(shop, "apply")
+        prices = [line.split(",")[3] for line in products.read_text().splitlines()[1:]]
+        assert all(price.endswith(round_to) or price == "15.00" for price in prices)
+        assert prices[-1] == f"90{round_to}"  # from 91.19
+
+    schedule(shop, 0)
+    run(shop, "apply")
+    assert products.read_text() == original
+
+
 def kills_and_added_rows_lose_nothing():
     shop, expected = make_shop("small", 200)
     schedule(shop, 50)
@@ -111,4 +127,5 @@ def kills_and_added_rows_lose_nothing():
 
 large_shop_gets_its_prices_back()
 large_shop_states_its_prices()
+large_shop_rounds_its_prices()
 kills_and_added_rows_lose_nothing()
