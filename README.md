@@ -30,11 +30,28 @@ Prices change only while `run` is running, or when you or cron call `apply`. Aft
 Both are UTF-8 CSV, with their columns in any order.
 
 - **The product file** needs `sku`, `category`, `size` and `price`, and may have `regular_price` (recommended) and `min_price`. Each row needs its own SKU. Only price cells are ever changed. Prices look like `20`, `19.99`, `$19.99` or `19,99 €`, with no thousands separator.
-- **promotions.csv** has `name`, `category`, `size`, `discount`, `starts` and `ends`. A blank category or size means all. Times are local, and an end with no time includes that day. Delete a row to end its sale early.
+- **promotions.csv** has `name`, `category`, `size`, `discount`, `starts` and `ends`, and may have `round_to`. A blank category or size means all. Times are local, and an end with no time includes that day. Delete a row to end its sale early.
 
 If `min_price` had anything in it when `init` or a pass last saw it, and then goes missing, as when you mistype its heading, nothing is discounted: each price that isn't pinned or on hold goes to its regular one. You're told in one message, with exit code 3, and `run` carries on. The sales still count as running, and their discounts return with the column. To drop your minimums on purpose, empty the cells, `apply`, and then delete the column. A shop that an earlier version set up is protected from the first pass that sees its minimums.
 
 Your regular prices are kept in `.prices-back/`, so back up and restore the whole folder together. Run the program as the product file's owner. The file is replaced whole, so it can't be a symbolic link, and the storefront should open it by name and not through a hard link. On a disk that can't exchange two names, such as NFS, a save of yours can be lost if it comes in the instant before the file is replaced.
+
+## Ending sale prices in .99
+
+Add a `round_to` column to promotions.csv, at any time and with no `init`:
+
+```csv
+name,category,size,discount,starts,ends,round_to
+Winter,,,25%,2027-01-10,2027-01-31,.99
+Coats,coats,,30.00 off,2027-01-10,2027-01-31,
+```
+
+Winter takes a 34.99 shirt to 26.24, and then to 25.99: the nearest amount that ends in those cents, or the lower of two that are as near. Amounts off are rounded in the same way.
+
+- **Write the cents,** such as `.99` or `.95`, or `.00` for whole amounts. `0.99`, `0,99`, `0.5` and `0` are read too, and a blank cell means no rounding. Anything else, such as `99`, is a mistake, and you're told its row.
+- **You can fill, change or empty the cell during a sale.** The next pass follows it, and whatever sat the sale out still does.
+- **A rounded price still stops at your minimum,** which isn't rounded. A promotion is passed over for a product if it would round to the regular price or above, or to zero with no minimum. Where promotions overlap, the lowest price after rounding wins.
+- **Only sale prices are rounded,** and never a regular price, a pinned one or one that's on hold. But if your regular prices end in the same cents, a new or edited one will more often look like a sale price, and be held. Giving a new row a `regular_price` avoids that.
 
 ## Stating your regular prices
 
@@ -43,7 +60,7 @@ Your regular prices are kept in `.prices-back/`, so back up and restore the whol
 - **Sales start from that amount.** With no discount, the price cell gets it as you spelled it, unless it already shows that amount. When you change it, the next pass works from the new amount, and the product sits out just the sales that it already did. If it's unreadable, the row is reported and left alone.
 - **If you fill or change it to one of the product's own sale prices,** or the price that it's held at, the product is put on hold. Correct the cell, or accept the amount with `prices-back keep SKU`, and it then sits out the sales that the program had started. `restore` doesn't apply. Nothing else holds such a row, so a new row's `regular_price` is always trusted.
 - **A blank price is filled in,** in the style of `regular_price`.
-- **A left-over price is replaced** with today's right one, and listed under its own heading. That's one that has changed to any regular or sale price that the product has or had. On a new row, it's the regular price, or any price that was ever any product's sale price.
+- **A left-over price is replaced** with today's right one, and listed under its own heading. That's one that has changed to any regular or sale price that the product has or had. On a new row, it's the regular price, or any price that was ever any product's sale price, and it then stays left over for that product.
 - **Any other price that you type is pinned,** and so is one that differs from `regular_price` at `init`. It isn't the regular price, and may be under your minimum. It stands through sales, restarts and changes of `regular_price`, until you change or empty its cell, or run `prices-back unpin SKU` or `unpin --all`. It's listed when it's pinned and when a sale that covers it ends, and `status` shows it as `pinned`. A pin alone doesn't make the exit code 3.
 
 The file can't say whether you typed a price that looks left over, so **it never counts as changed by hand**, and is replaced even if you did. To sell at that price, put it in `regular_price` instead, and answer `keep` if it's held.
@@ -69,6 +86,7 @@ A *pass* is one look at the shop, by `apply`, `run` or an answer of yours. It pl
 - A product's regular price is never one of its remembered sale prices, and each sale price is remembered when it's planned.
 - In a row with no `regular_price`, unless you answer `keep`, the regular price only changes to the price in its row, and never to one that looks like a sale price. That's one of its own, one that another product is on sale at, or for a new row, one that any product ever had.
 - Each row gets the lowest price that any one running promotion gives on its regular price, among those that cover it and that it doesn't sit out. A sale price is above zero, below the regular price and not under your minimum. But a price that's pinned or on hold is left alone.
+- A promotion with no `round_to` gives its discount to the cent. With one, a discounted price that's above zero goes to the nearest amount that ends in those cents, or the lower of two, so rounding costs you at most 0.50. Either way, the price then stops at your minimum. The other rules here hold whatever `round_to` is.
 - With no sale running, each price that isn't pinned or on hold is planned at the regular one.
 - While a `min_price` column that had something in it is missing, each price that isn't pinned or on hold is planned at the regular one. Only seeing the column empty makes a plan forget that it had minimums. Telling whether it's filled, empty or missing is only tested.
 - In a pass with no answer, a price that you've changed in a row with no `regular_price` is either held or becomes the regular one. As the regular one, it sits out the sales that were in effect at the pass before, under their old names and any new ones, so their ending can't change it. It sits out no other, except one that shares a name with one of those and has begun by now. So a sale that has begun since may discount it.
@@ -77,6 +95,7 @@ A *pass* is one look at the shop, by `apply`, `run` or an answer of yours. It pl
 - Unless you answer `keep`, such a row is held just if that amount is remembered as its own sale price, or is the one that it's held for. Its regular price then stays as it was.
 - Unless you answer `unpin`, a pinned price whose amount you haven't changed stays pinned, even if its row is away, and nothing is planned over it.
 - In a pass with no answer, a price that's new or has changed beside a `regular_price` is pinned just if it isn't left over, going by the prices that are remembered. Whatever you did to either cell, a known product sits out just what it did, under the old names and any new ones.
+- A sale price that's left over on a new row with a `regular_price` is remembered for that product, and no plan forgets it.
 - An answer only reaches the products that you name. `keep` and `restore` only apply to a product on hold, and a kept price sits out the same sales as a typed one.
 
 **Proved of the order of a save** (src/shops.stet):
@@ -91,11 +110,12 @@ The proofs don't rule out a panic, and say nothing of what a disk keeps in a cra
 
 **Checked at run time:** a ledger is refused if it has a regular price among that product's sale prices, has a product on sale or held at a price that it doesn't remember, or has planned prices and no save.
 
-**Only tested:** reading the files, writing the prices into the right cells and so never into `regular_price`, which prices `init` pins, telling a product's own sale prices from others' that it was held at, matching categories and sizes, that the ledger reads back, the regular price that's suggested for a copied row, the reports, which prices count as late and that those reach you, `run`'s timing, and recovery, including working out whether an interrupted save landed. So it's only tested that the rules carry over from one pass to the next. src/passes.tests compares runs of passes with a plain model, through edits, copied and deleted rows, answers, renamed sales, pins, blank prices, `regular_price` and minimum columns that come and go, weeks of sales and power cuts. Other tests simulate kills, power cuts and disk errors during a save or a recovery, and an edit of yours at each file operation. The scripts in test/ try real kills and 100,000 products.
+**Only tested:** reading the files, writing the prices into the right cells and so never into `regular_price`, which prices `init` pins, telling a product's own sale prices from others' that it was held at, that a new row's left-over price causes no later hold, matching categories and sizes, that the ledger reads back, the regular price that's suggested for a copied row, the reports, which prices count as late and that those reach you, `run`'s timing, and recovery, including working out whether an interrupted save landed. So it's only tested that the rules carry over from one pass to the next. src/passes.tests compares runs of passes with a plain model, through edits, copied and deleted rows, answers, renamed sales, changes of `round_to`, pins, blank prices, `regular_price` and minimum columns that come and go, weeks of sales and power cuts. Other tests simulate kills, power cuts and disk errors during a save or a recovery, and an edit of yours at each file operation. The scripts in test/ try real kills and 100,000 products.
 
 **Limits:**
 
 - A sale price that you paste over the price of another product, which the program already knows and which has no `regular_price`, counts as one that you typed, if the row that it came from had moved on to another price by the pass before. That can be so while its sale is still running.
 - A crash or lost output can lose a list of pins, or of prices that changed on time. Late prices are kept until they've been printed, so they may be listed twice.
 - Versions from before `regular_price` didn't remember the regular prices that you replaced, so one of those is pinned if it comes back. They also refuse a ledger that remembers such things, so restart `run` when you upgrade.
+- Versions from before `round_to` didn't remember a new row's left-over price, so one that they replaced is pinned if it comes back. They ignore the column, and refuse the ledger while a sale with a `round_to` is in effect.
 - Each price that you edit in a row with no `regular_price`, or that you `keep`, has its own list of the sales that were running. Editing 5,000 prices during 20 sales leaves a ledger of under 3 MB, but 100,000 during 100 leaves one of about 540 MB, and a pass then needs up to 2.2 GB of memory. Renaming all 100 doubles that ledger, in a pass that needs 3.8 GB.
