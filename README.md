@@ -81,21 +81,40 @@ You can rename a running promotion. If one was in effect at the last pass, and n
 
 A *pass* is one look at the shop, by `apply`, `run` or an answer of yours. It plans a price for each usable row, and saves the plan.
 
-**Proved of every pass's plan,** given the rows, promotions and ledger as they were read (src/rules.stet, and `reprice` in src/passes.stet):
+**Proved of every pass's plan** (src/rules.stet, and `reprice` in src/passes.stet). The rules below share three gaps:
 
-- A product's regular price is never one of its remembered sale prices, and each sale price is remembered when it's planned.
-- In a row with no `regular_price`, unless you answer `keep`, the regular price only changes to the price in its row, and never to one that looks like a sale price. That's one of its own, one that another product is on sale at, or for a new row, one that any product ever had.
-- Each row gets the lowest price that any one running promotion gives on its regular price, among those that cover it and that it doesn't sit out. A sale price is above zero, below the regular price and not under your minimum. But a price that's pinned or on hold is left alone.
+- They go by the files as they were read. If a save of yours is cut short inside a price, what's left of it counts as a price that you typed. A row that's left alone gets no plan, and nor does a file that's refused, so their sale prices stay.
+- They go by the sale prices that are *remembered*. Each is remembered when it's planned, but `keep` makes that product forget the amount, even after you change its price again.
+- A rule that makes an exception for an answer isn't proved of any product in the pass that takes that answer, even one that you didn't name.
+
+*Sale prices*
+
+- Each row gets the lowest price that any one running promotion gives on its regular price, among those that cover it and that it doesn't sit out. But a price that's pinned or on hold is left alone.
+- A sale price is above zero, below the regular price and not under your minimum. A promotion that can't give such a price is passed over.
 - A promotion with no `round_to` gives its discount to the cent. With one, a discounted price that's above zero goes to the nearest amount that ends in those cents, or the lower of two, so rounding costs you at most 0.50. Either way, the price then stops at your minimum. The other rules here hold whatever `round_to` is.
 - With no sale running, each price that isn't pinned or on hold is planned at the regular one.
-- While a `min_price` column that had something in it is missing, each price that isn't pinned or on hold is planned at the regular one. Only seeing the column empty makes a plan forget that it had minimums. Telling whether it's filled, empty or missing is only tested.
-- In a pass with no answer, a price that you've changed in a row with no `regular_price` is either held or becomes the regular one. As the regular one, it sits out the sales that were in effect at the pass before, under their old names and any new ones, so their ending can't change it. It sits out no other, except one that shares a name with one of those and has begun by now. So a sale that has begun since may discount it.
-- A product that sat out a promotion sits out each row that's that promotion renamed, by the rule above, unless you answer `rejoin`. So does a price that you typed or kept in the same pass. In a pass with no answer, a price that you haven't changed gains nothing to sit out but those new names.
-- What's planned beside a `regular_price` is that amount, or one running promotion's discount on it. It's the product's regular price, unless the product is on hold.
-- Unless you answer `keep`, such a row is held just if that amount is remembered as its own sale price, or is the one that it's held for. Its regular price then stays as it was.
+- The same goes while a `min_price` column that had something in it is missing. Only seeing the column empty makes a plan forget that it had minimums.
+- A product's regular price is never one of its own remembered sale prices.
+
+*Rows with a `regular_price`*
+
+- That amount is the regular price, unless the product is on hold. What's planned is that amount, or one running promotion's discount on it.
+- Unless you answer `keep`, the row is held if that amount is one of its own remembered sale prices, or the one that it's already held for, and not otherwise. A hold leaves its regular price as it was.
+- In a pass with no answer, a new or changed price is pinned unless it's left over, and a left-over one never is.
+- In a pass with no answer, editing either cell doesn't change which sales the product sits out.
+- A sale price that's left over on a new row is remembered as left over for that product, and no plan forgets it.
+
+*Rows without one*
+
+- Unless you answer `keep`, a known product's regular price only changes to the price in its row. It never changes to one of its own remembered sale prices, or to one that another product is on sale at.
+- Unless you answer `keep`, a new row's price isn't taken as regular if it's any product's remembered sale price.
+- In a pass with no answer, a price that you've changed is either held or becomes the regular one. As the regular one, it sits out the sales that were in effect at the pass before, so their ending can't change it. Any other sale may discount it, unless it shares a name with one of those and has already begun.
+
+*Pins, renamings and answers*
+
 - Unless you answer `unpin`, a pinned price whose amount you haven't changed stays pinned, even if its row is away, and nothing is planned over it.
-- In a pass with no answer, a price that's new or has changed beside a `regular_price` is pinned just if it isn't left over, going by the prices that are remembered. Whatever you did to either cell, a known product sits out just what it did, under the old names and any new ones.
-- A sale price that's left over on a new row with a `regular_price` is remembered for that product, and no plan forgets it.
+- Unless you answer `rejoin`, a product that sat out a sale still does once it's renamed, as "Renaming a sale" describes. So does a price that you typed or kept in the same pass.
+- In a pass with no answer, a price that you haven't changed sits out no more sales than it did.
 - An answer only reaches the products that you name. `keep` and `restore` only apply to a product on hold, and a kept price sits out the same sales as a typed one.
 
 **Proved of the order of a save** (src/shops.stet):
@@ -110,7 +129,16 @@ The proofs don't rule out a panic, and say nothing of what a disk keeps in a cra
 
 **Checked at run time:** a ledger is refused if it has a regular price among that product's sale prices, has a product on sale or held at a price that it doesn't remember, or has planned prices and no save.
 
-**Only tested:** reading the files, writing the prices into the right cells and so never into `regular_price`, which prices `init` pins, telling a product's own sale prices from others' that it was held at, that a new row's left-over price causes no later hold, matching categories and sizes, that the ledger reads back, the regular price that's suggested for a copied row, the reports, which prices count as late and that those reach you, `run`'s timing, and recovery, including working out whether an interrupted save landed. So it's only tested that the rules carry over from one pass to the next. src/passes.tests compares runs of passes with a plain model, through edits, copied and deleted rows, answers, renamed sales, changes of `round_to`, pins, blank prices, `regular_price` and minimum columns that come and go, weeks of sales and power cuts. Other tests simulate kills, power cuts and disk errors during a save or a recovery, and an edit of yours at each file operation. The scripts in test/ try real kills and 100,000 products.
+**Only tested:**
+
+- Reading the files, matching categories and sizes, and telling whether the `min_price` column is filled, empty or missing.
+- Writing the prices into the right cells, and so never into `regular_price`.
+- That the rules carry over from one pass to the next. That takes a ledger that reads back, and a recovery that works out whether an interrupted save landed.
+- Which prices `init` pins, and the regular price that's suggested for a copied row.
+- Telling a product's own sale prices from others' that it was held at, and that a new row's left-over price causes no later hold.
+- The reports, which prices count as late and that those reach you, and `run`'s timing.
+
+src/passes.tests compares runs of passes with a plain model, through edits, copied and deleted rows, answers, renamed sales, changes of `round_to`, pins, blank prices, `regular_price` and minimum columns that come and go, weeks of sales and power cuts. Other tests simulate kills, power cuts and disk errors during a save or a recovery, and an edit of yours at each file operation. The scripts in test/ try real kills and 100,000 products.
 
 **Limits:**
 
