@@ -55,3 +55,73 @@ These could hurt, but may be what you want. README.md or NOTES.md names the firs
 - 100,000 products with 20 sales, at under a second a pass. 5,000 edits during 1,000 sales took 3 s, and left a 271 MB ledger, which grows as README.md warns.
 
 Not tried: NFS, real power cuts and older builds' ledgers.
+
+## 2027-01-08, a second review, of b0af60e
+
+The code hasn't changed, so the bugs above stand. This looks where that review didn't, with the same rows and the same Winter. All of it was seen in the built program.
+
+### Bugs, worst first
+
+**5. If the shop's folder is restored while `run` is running in it, a sale never ends, and `run` says that it did.**
+- Input: `init` with `A,t,M,100,100,` in the folder `shop`, with a Winter that ends in a minute. Start `run` there, as in README.md, which gives 75.00. From the folder above, do `cp -a shop backup; mv shop shop.old; mv backup shop`. README.md tells her to back up and restore the whole folder, and doesn't say to stop `run`.
+- Right: shop/products.csv goes back to 100 when Winter ends (rule 5), as it does under `run --shop FOLDER`. At the least, she's told that `run` has lost the shop.
+- Did: printed "A: 75.00 -> 100.00", with no warning, but changed shop.old/products.csv. The storefront's file still had 75.00 two minutes later.
+- With `rm -r shop` in place of the first `mv`, it stays at 75.00 too. `run` carries on, having said once that there's no ledger and suggested `init`, though the ledger is there.
+
+**6. `unpin` can give a new row another product's regular price.**
+- Input: `init` with `A,t,M,100,,` and apply Winter. Add `D,t,M,75,,` and apply, which holds it. Change it to `D,t,M,60,75,`, apply, and `unpin D`. Empty D's `regular_price`, delete Winter and apply.
+- Right: D stays at 60. NOTES.md has `unpin` refused "for a new row that has only been on hold". She never gave D a price of 100, or answered `restore`.
+- Did: listed D as "pinned at 60.00, regularly 100.00", accepted `unpin`, and in the end wrote 100 for D, with exit code 0.
+
+**7. Renaming many sales takes minutes, and locks other commands out.**
+- Input: 5,000 products with no `regular_price`, in 1,000 categories, each with a running sale, named `Winter 0` to `Winter 999`, with the same start. Apply, save the window from before the sale, and apply. Replace `Winter` with `January` in the names, and apply.
+- Right: seconds. The pass before took 3 s, and this one changes no price.
+- Did: took 101 s, and two tries in a like shop were stopped at 150 s. Meanwhile `status` failed, with ".prices-back: it's busy". It takes 3 s with 200 sales, and 33 s with 500. With 100,000 products and no edits, renaming 1,000 sales took 67 s, against 5 s to start them.
+
+**8. Prices are listed as overdue when they aren't.**
+- Input: `init` with `A,t,M,100,,` and `B,t,M,40,,`, and apply a Winter that ends soon. Delete B's row and apply. Let Winter end, and apply. Then put a stray quote in the file, and apply.
+- Right: just the quote is reported. B left the file two passes ago, and no sale price is showing.
+- Did: also said "B: last seen at 30.00, regularly 40.00", as a price that should have come back.
+- Or, before Winter ends, repeat A's SKU, extend Winter to 2999, and apply. After the old end, `apply` and `status` say that A is at 75.00 though Winter ended, while the same `status` shows it running. Unlike bug 4, a pass had seen the new end.
+
+**9. A typed price is held for matching another product's sale that's over.**
+- Input: `init` with `A,t,M,100,,` and `B,t,M,120,,`, and apply a Winter that ends soon. Delete A's row, let Winter end, and apply. Apply a later sale of 10%, also named Winter. Type 75 for B, and apply.
+- Right: 75 is B's regular price. NOTES.md counts a deleted row's sale price "while that sale is in effect", and an earlier one "counts as typed".
+- Did: held it, with exit code 3.
+- It's also held with no sale running, if 75 was once pasted over B's price during Winter and she answered `restore`.
+
+**10. An answer is reported as done when it wasn't saved.**
+- Input: `init` with `A,t,M,70,100,`, and `unpin A` on a full disk (`strace -f -e inject=pwrite64:error=ENOSPC`).
+- Right: it doesn't say that A is unpinned, since it isn't.
+- Did: said "A: its price is no longer pinned", and then that the disk is full, with exit code 1. `status` shows A still pinned.
+
+**11. Of two saves during a pass, the earlier can end up in the storefront.** This was only seen with the program slowed down.
+- Input: `init` with `A,t,M,100,100,` and `B,t,M,40,,`. Apply Winter under `strace -f -e inject=renameat2:delay_enter=1000000:delay_exit=1000000:when=1..2`. Save B at 31 after 0.5 s, and at 32 after 2.5 s.
+- Right: B is 32. NOTES.md has "the earlier one" kept as `FILE.rescued-N`.
+- Did: left B at 31, and moved the version with 32 to products.csv.rescued-1. She's told of that file, but not that it's the newer one.
+
+### For the owner to decide
+
+README.md or NOTES.md names, or warns of, the first seven.
+
+13. **A lost or older ledger compounds a running sale, with exit code 0.** With A at 75.00, put back a ledger from before Winter, and `apply` gives 56.25. So it does after deleting `.prices-back/` and running `init`, which doesn't warn that promotions.csv has a sale running.
+14. **`keep --all` accepts holds that you haven't seen.** If you've just saved an old window, all of its sale prices become regular ones. It prints the SKUs, but no amounts.
+15. **Raising a price in two saves keeps the product out of every later sale.** Type 120 as the price, and after a pass, as the `regular_price` too. It stays pinned, and Winter then starts without mentioning it.
+16. **Renaming two sales that share a start can take a product out of one.** B sat out Winter at 36, and was in Flash at 18.00. Renaming both put it back to 36.
+17. **A regular price comes back with its old decimal mark.** If your spreadsheet changes to `26,24` during a sale, `34.99` is still what's written.
+18. **No sale ends while a program has the product file open for writing,** so an editor that keeps it open would prolong one. You're told.
+19. **If promotions.csv counts as having a mistake, no sale starts.** That includes its being open for writing, which `apply` doesn't wait out, even for half a second. You're told, but under cron the sale waits for the next call.
+20. **A row that's short of a cell gets no warning.** `A,t,M,100,100,80` without its size is read one column over. Winter wrote 60.00 over what had been its `regular_price`, under its minimum of 80.
+21. **A promotion that's cut short can cover everything.** With `category` after the dates, a row cut off just before `coats` took 50% off tops too, with exit code 0. And a stray bar, as in `S|M|`, adds the products that have no size.
+22. **Deleting `.prices-back.draft` after a crash can take products out of a sale.** The save counts as landed, so prices with no `regular_price` are listed as your edits, and sit it out.
+
+### Tried, with nothing found
+
+- A real kill, or a disk error, at each file system call of a sale's start and end: 4,584 runs, half with an edit before recovery, and about half with the exchange of names refused, as on NFS. Every price came back, and no stray file was left.
+- Ledgers from four earlier builds, with a typed price, a hold, and a save killed at each of three points, carried on by this build through a renaming and `round_to`.
+- 1,000 random histories of 40 passes, with edits, old windows, copied rows, renamings and answers. Nothing panicked, only price cells changed, and each change was printed. `status` foretold just what `apply` did, and a second pass did nothing.
+- One save of hers just before or just after the exchange, in place and by renaming.
+- `run --shop` through a replaced folder and a repointed link, `run` with its input and outputs closed, and `apply >> products.csv` (refused).
+- 14 spellings of a time, sizes such as `1.5` and `2-4`, a SKU of `-5`, rows that end before a blank price, and a file name in the folder that isn't UTF-8.
+
+Not tried: a real NFS disk, real power cuts, a clock that's reset, and running as anyone but root.
