@@ -1417,3 +1417,63 @@ test "nor does it prevent one, and it's left over again once regular_price is ba
     expect applied_to(others + row_d("74.99")) == (0, others + row_d("149.99"))
   })
 }
+
+const all_headings = "sku,category,size,price,regular_price,min_price\n"
+
+fn sheet(rows: [Str]) -> Text { "{all_headings}{rows.join("\n")}\n" }
+
+// Winter takes 25% off everything.
+fn in_winter_with(contents: Str, scene: fn()) {
+  with_products(contents, () => {
+    list_promotions(promotion("Winter", "25%"))
+    expect run_command("apply").exit_code == 0
+    scene()
+  })
+}
+
+fn told_of_cut(row: Int) -> CommandResult {
+  CommandResult {
+    exit_code: 3,
+    stderr: "prices-back: products.csv: row {row} (B) looks cut short, so it's left alone; save the file again, or add a line end if the row is right\n",
+  }
+}
+
+test "a row that's cut short is left alone, and keeps its regular price" with scenarios {
+  in_winter_with(sheet(["A,t,M,100,,", "B,t,M,120.00,,"]), () => {
+    cut = "{all_headings}A,t,M,75.00,,\nB,t,M,9"
+    write_file("products.csv", cut)
+    expect run_command("apply") == told_of_cut(3) and product_file() == cut
+    expect run_command("status").stderr == told_of_cut(3).stderr
+
+    list_promotions("")
+    expect run_command("apply").stderr == told_of_cut(3).stderr
+    expect product_file() == cut.replace("75.00", "100")
+    expect applied_to(sheet(["A,t,M,100,,", "B,t,M,90.00,,"]))
+      == (0, sheet(["A,t,M,100,,", "B,t,M,120.00,,"]))
+  })
+}
+
+test "a regular_price that's cut short isn't discounted" with scenarios {
+  (headings, whole, cut) = each(
+    (all_headings, "B,t,M,120.00,120.00,100.00\n", "B,t,M,100.00,12"),
+    ("sku,category,size,price,regular_price\n", "B,t,M,120.00,120.00\n", "B,t,M,90.00,12"),
+  )
+  in_winter_with(headings + whole, () => {
+    write_file("products.csv", headings + cut)
+    expect run_command("apply") == told_of_cut(2) and product_file() == headings + cut
+  })
+}
+
+test "a file needs no last line end, until its last price is lowered" with scenarios {
+  start = "sku,category,size,price\nB,t,M,"
+  in_winter_with("{start}120.00", () => {
+    expect product_file() == "{start}90.00"
+    expect applied_to("{start}90") == (0, "{start}90")
+    write_file("products.csv", "{start}9")
+    for _ in 0..2 { expect run_command("apply") == told_of_cut(2) }
+
+    write_file("products.csv", "{start}9\n")
+    expect run_command("apply")
+      == printed(["Your new regular prices (left out of Winter, until you `rejoin`):", "  B: 9.00"])
+  })
+}
