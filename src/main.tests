@@ -3,8 +3,8 @@ import sim
 import tasks
 import time
 import server/scenarios {
-  CommandResult, check_concurrent, checkpoint, kill, move_clock, power_loss, read_file, remove_file,
-  run_command, start_command, wait, write_file,
+  CommandResult, check_concurrent, checkpoint, kill, move_clock, power_loss, read_file,
+  read_file_bytes, remove_file, run_command, start_command, wait, write_file,
 }
 
 const schedule = """
@@ -1475,5 +1475,24 @@ test "a file needs no last line end, until its last price is lowered" with scena
     write_file("products.csv", "{start}9\n")
     expect run_command("apply")
       == printed(["Your new regular prices (left out of Winter, until you `rejoin`):", "  B: 9.00"])
+  })
+}
+
+test "wherever her save is cut, no wrong price is written and every price comes back"
+    with scenarios {
+  regular = each(
+    "sku,category,size,price\nA,t,M,100\nAB,t,M,$120.50\n",
+    "sku,category,size,price,regular_price\nA,t,M,100,\nB,t,M,120.50,120.50\n",
+    "regular_price,size,category,sku,price\r\n,M,t,A,100\r\n120.50,M,t,B,120.50\r\n",
+    "sku;price;regular_price;min_price;category;size\nA;100 €;;80;t;M\nB;120,50;120,50;100;t;M\n",
+  )
+  in_winter_with(regular, () => {
+    whole = product_file()
+    write_file("products.csv", whole.bytes[..each(0..whole.size)])
+    _ = run_command("apply")
+    expect read_file_bytes("products.csv") is some(left) and whole.bytes.starts_with(left)
+
+    list_promotions("")
+    expect applied_to(whole) == (0, regular)
   })
 }

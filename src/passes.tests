@@ -36,7 +36,7 @@ fn cell(amount: Int?) -> Text {
 }
 
 // The regular_price column is only there while it has something in it.
-fn spelled(rows: Rows, column: Column = :filled) -> Text {
+fn spelled(rows: Rows, column: Column = :filled, has_last_line_end: Bool = true) -> Text {
   is_stating = rows.any((_, cells) => cells.stated is not none)
   var text =
     "sku,category,size,price{if is_stating { ",regular_price" } else { "" }}{column.heading}\n"
@@ -46,7 +46,7 @@ fn spelled(rows: Rows, column: Column = :filled) -> Text {
     text.add("{column.cell(sku)}\n")
   }
 
-  text
+  if has_last_line_end { text } else { text.trim_end() }
 }
 
 // Every week has these sales, under the same names. Days count from 1 March 2027.
@@ -62,7 +62,12 @@ type Roundings = Map<Kind, RoundTo>
 data Event { name: Text, kind: Kind, round_to: RoundTo?, starts: Int, ends: Int }
 
 // How her files are spelled at one pass.
-data Spelling { column: Column = :filled, misnamed: List<Kind> = [], roundings: Roundings = Map() }
+data Spelling {
+  column: Column = :filled,
+  misnamed: List<Kind> = [],
+  roundings: Roundings = Map(),
+  has_last_line_end: Bool = true,
+}
 
 fn events(spelling: Spelling) -> List<Event> {
   var all = List<Event>()
@@ -117,6 +122,7 @@ fn Event.price(self, sku: Sku, regular: Int, minimum: Int) -> Int {
 data Memory {
   regular: Int?,
   shown: Int?,
+  stated: Int? = none,    // its regular_price cell, when its row was last usable
   is_held: Bool = false,  // because of its price cell
   doubted: Int? = none,   // the regular_price that has it on hold
   is_pinned: Bool = false,
@@ -159,6 +165,7 @@ fn Memory.accept(edit self, stated: Int) {
 }
 
 fn Memory.take_in_stated(edit self, stated: Int, found: Int?) {
+  @stated = stated
   if @own_sale_prices.has(stated) or (@is_held and @shown == stated) or @doubted == stated {
     @doubted = stated
   } else {
@@ -173,6 +180,8 @@ fn Memory.take_in_stated(edit self, stated: Int, found: Int?) {
 data Model {
   rows: Rows,
   column: Column = :filled,
+  has_last_line_end: Bool = true,
+  cut_short: Sku? = none,
   had_minimums: Bool = false,  // when the column was last seen
   memories: Map<Sku, Memory> = Map(),
   in_effect: List<Event> = [],
@@ -181,9 +190,25 @@ data Model {
   listed_pins: Set<Sku> = Set(),
 }
 
+fn Model.file(self) -> Text { spelled(@rows, @column, @has_last_line_end) }
+
 fn Model.usable_row(self, sku: Sku) -> Cells? {
   cells = try @rows.get(sku)
-  if cells.price is none and cells.stated is none { none } else { cells }
+  if @cut_short == sku or (cells.price is none and cells.stated is none) { none } else { cells }
+}
+
+// Her rows have all their cells, so only a lower amount at the very end makes one count as cut.
+fn Model.find_cut(self) -> Sku? {
+  if @has_last_line_end or @column is not :deleted { return none }
+  last = try @rows.entry_list().last()
+  memory = try @memories.get(last.key)
+  (now, before) = if @rows.any((_, cells) => cells.stated is not none) {
+    (last.value.stated, memory.stated)
+  } else {
+    (last.value.price, memory.shown)
+  }
+
+  if (try now) < (try before) { last.key } else { none }
 }
 
 // The products whose sale price this could be.
@@ -228,8 +253,10 @@ fn Model.take_in_edits(edit self) {
     :mistyped | :deleted => {}
   }
 
+  @cut_short = @find_cut()
   before = copy self
-  for sku, cells in before.rows {
+  for sku, _ in before.rows {
+    cells = before.usable_row(sku) else continue
     was_a_sale_price =
       cells.price is some(cents) and before.memories.any((_, other) => other.sale_prices.has(cents))
     if cells.stated is some(stated) {
@@ -261,7 +288,7 @@ fn Model.take_in_edits(edit self) {
 
     if memory.is_held { _ = memory.sale_prices.add(found) }
     if memory.regular is some(regular) { _ = memory.regular_prices.add(regular) }
-    memory.doubted = none
+    (memory.stated, memory.doubted) = (none, none)
     @memories[sku] = memory
   }
 }
@@ -494,6 +521,17 @@ test "so does any run in which round_to changes as well" (
   compare_stating(turns)
 }
 
+test "so does any run in which the last line end comes and goes" (
+  turns: [(Turn, Bool, CellEdits); 10],
+) {
+  compare_stating(
+    turns.map(((turn, has_last_line_end, edits)) => {
+      (turn, Spelling { column: :deleted, has_last_line_end }, edits)
+    }),
+    first_column: :deleted,
+  )
+}
+
 test "a deleted row's sale price is suspect under a name that has only just gone" {
   (usual, misnamed) = (Spelling {}, Spelling { misnamed: [:winter] })
   compare_with_model([
@@ -558,35 +596,38 @@ fn compare_with_model(turns: [(Turn, Spelling)]) {
   compare_stating(turns.map(((turn, spelling)) => (turn, spelling, CellEdits([]))))
 }
 
-fn compare_stating(turns: [(Turn, Spelling, CellEdits)]) {
+fn compare_stating(turns: [(Turn, Spelling, CellEdits)], first_column: Column = :filled) {
   var start = Model {
     rows: Map.of_pairs([(Sku.tee, Cells { price: 10_000 }), (Sku.vest, Cells { price: 8000 })]),
+    column: first_column,
   }
 
-  Fs.write_file("shop/products.csv", spelled(start.rows))
+  Fs.write_file("shop/products.csv", start.file())
   _ = set_up("shop", "products.csv")
   start.take_in_edits()
 
   var rows = copy start.rows, windows: List<Rows> = [start.rows], today = 0
   var possible: List<Model> = [start]
   for (turn, spelling, cell_edits) in turns {
-    column = spelling.column
+    (column, has_last_line_end) = (spelling.column, spelling.has_last_line_end)
     _ = tasks.sleep(24h * turn.days)
     today += turn.days
     for change in turn.edits { make_edit(edit rows, change, windows) }
     for (sku, change) in cell_edits { rows.get_or_insert(sku, Cells {}).change(change) }
-    io.save("shop/products.csv", spelled(rows, column))
+    io.save("shop/products.csv", spelled(rows, column, has_last_line_end))
 
     report = perform(turn.action, spelling)
     file = io.read_text("shop/products.csv")
     outcomes = possible.flat_map(
-      model => Model { ..model, rows, column }.outcomes(turn.action, spelling, today)
+      model => Model { ..model, rows, column, has_last_line_end }.outcomes(
+        turn.action, spelling, today,
+      )
     )
-    expect outcomes.map(model => spelled(model.rows, column)).has(file)
+    expect outcomes.map(model => model.file()).has(file)
 
     possible = []
     for model in outcomes {
-      if spelled(model.rows, column) != file { continue }
+      if model.file() != file { continue }
       if report is some(told) and not model.agrees_with(told) { continue }
       possible.push_unique(model)
     }
