@@ -17,6 +17,7 @@
 10. No sale, starting or ending, changes a pinned price.
 11. A promotion with no `round_to` offers its discount to the cent, with no other rounding.
 12. Rounding never changes a regular price, a pinned one or one that's on hold.
+13. A row that counts as cut short is never written, and never changes a regular price.
 
 ## Other rules
 ### Rows with a `regular_price`
@@ -54,7 +55,8 @@
 - Promotions' names match exactly, so a change of case is a renaming. Starts match as times, however they're spelled.
 - Reports use a renamed promotion's new name, except for changes that an earlier run made. If several rows match, they use the one most like the old row, until a pass has planned that price again.
 - Retyping the price that's already shown can't be seen, so it isn't an edit.
-- A row with no SKU, a repeated SKU, extra cells, or an unreadable price or `regular_price` is reported and left alone, even when its sale ends, and its overdue price is then listed. One with an unreadable minimum goes to its regular price.
+- A row that's cut short, or has no SKU, a repeated SKU, extra cells, or an unreadable price or `regular_price` is reported and left alone, even when its sale ends, and its overdue price is then listed. One with an unreadable minimum goes to its regular price.
+- A row that's cut short is reported as that, whatever else is wrong with it. If what's left of its SKU is another row's, that row is left alone too.
 - The minimum's column has something in it if any row's cell isn't blank, even a 0, an unreadable one or one in a row that's left alone. It may come back under any of its headings. `status` isn't a pass, so what it sees of the column isn't remembered. Only the column is remembered, and not which products had a minimum, so it's empty to a pass once she has cut out every row that has one.
 - A price is called late if it changes more than a minute after its sale ended.
 - A deleted row is remembered, and gets the right price if it's pasted back.

@@ -36,6 +36,18 @@ If `min_price` had anything in it when `init` or a pass last saw it, and then go
 
 Your regular prices are kept in `.prices-back/`, so back up and restore the whole folder together. Run the program as the product file's owner. The file is replaced whole, so it can't be a symbolic link, and the storefront should open it by name and not through a hard link. On a disk that can't exchange two names, such as NFS, a save of yours can be lost if it comes in the instant before the file is replaced.
 
+## If a save of yours is cut short
+
+A last row with no line end counts as cut short if it has fewer cells than the headings, or if it ends in a `price` or `regular_price` that's lower than that cell had after the row was last usable. It's reported and left alone. Save the file again, or add a line end if the row is right. Rows after a cut count as deleted, and get the right prices when they're back.
+
+**These cuts can't be seen,** so what's left is read as if you'd typed it:
+
+- One at the end of a row, or of the headings.
+- One in the last column, if that isn't `price` or `regular_price`. A `min_price` of 100.00 may be read as 10.
+- One that leaves the last cell empty.
+- One in a last `price` or `regular_price` that leaves at least the earlier amount, as when you raise 9 to 120 and 12 is left, or that has no earlier amount, as in a new row or a cell that was blank.
+- One that gets a line end before you mend it, as when you open the cut file and save that.
+
 ## Ending sale prices in .99
 
 Add a `round_to` column to promotions.csv, at any time and with no `init`:
@@ -83,7 +95,7 @@ A *pass* is one look at the shop, by `apply`, `run` or an answer of yours. It pl
 
 **Proved of every pass's plan** (src/rules.stet, and `reprice` in src/passes.stet). The rules below share three gaps:
 
-- They go by the files as they were read. If a save of yours is cut short inside a price, what's left of it counts as a price that you typed. A row that's left alone gets no plan, and nor does a file that's refused, so their sale prices stay.
+- They go by the files as they were read. A cut that can't be seen counts as your edit. A row that's left alone gets no plan, and nor does a file that's refused, so their sale prices stay.
 - They go by the sale prices that are *remembered*. Each is remembered when it's planned, but `keep` makes that product forget the amount, even after you change its price again.
 - A rule that makes an exception for an answer isn't proved of any product in the pass that takes that answer, even one that you didn't name.
 
@@ -95,6 +107,7 @@ A *pass* is one look at the shop, by `apply`, `run` or an answer of yours. It pl
 - With no sale running, each price that isn't pinned or on hold is planned at the regular one.
 - The same goes while a `min_price` column that had something in it is missing. Only seeing the column empty makes a plan forget that it had minimums.
 - A product's regular price is never one of its own remembered sale prices.
+- A product whose row is left alone, as when it counts as cut short, keeps its regular price, and nothing is planned for it.
 
 *Rows with a `regular_price`*
 
@@ -131,7 +144,7 @@ The proofs don't rule out a panic, and say nothing of what a disk keeps in a cra
 
 **Only tested:**
 
-- Reading the files, matching categories and sizes, and telling whether the `min_price` column is filled, empty or missing.
+- Reading the files, telling which rows are cut short or flawed, matching categories and sizes, and telling whether the `min_price` column is filled, empty or missing.
 - Writing the prices into the right cells, and so never into `regular_price`.
 - That the rules carry over from one pass to the next. That takes a ledger that reads back, and a recovery that works out whether an interrupted save landed.
 - Which prices `init` pins, and the regular price that's suggested for a copied row.
@@ -146,4 +159,5 @@ src/passes.tests compares runs of passes with a plain model, through edits, copi
 - A crash or lost output can lose a list of pins, or of prices that changed on time. Late prices are kept until they've been printed, so they may be listed twice.
 - Versions from before `regular_price` didn't remember the regular prices that you replaced, so one of those is pinned if it comes back. They also refuse a ledger that remembers such things, so restart `run` when you upgrade.
 - Versions from before `round_to` didn't remember a new row's left-over price, so one that they replaced is pinned if it comes back. They ignore the column, and refuse the ledger while a sale with a `round_to` is in effect.
+- Versions that didn't look for cuts didn't remember whether `regular_price` was blank. Until a pass has seen the row again, that cell is taken to have had the product's regular price. They refuse a ledger that does remember it.
 - Each price that you edit in a row with no `regular_price`, or that you `keep`, has its own list of the sales that were running. Editing 5,000 prices during 20 sales leaves a ledger of under 3 MB, but 100,000 during 100 leaves one of about 540 MB, and a pass then needs up to 2.2 GB of memory. Renaming all 100 doubles that ledger, in a pass that needs 3.8 GB.

@@ -1,6 +1,6 @@
 // All that the program remembers about a shop's prices.
 import ./money { Cents, Price }
-import ./products { Catalog, NewPrice, Product }
+import ./products { Amounts, Catalog, NewPrice, Product }
 import ./promotions { Promotion }
 import ./renamings { find_renamings, is_renamed, renamed_rows }
 import ./tags { Answer, State, Tag, is_same_run }
@@ -20,6 +20,12 @@ pub fn Ledger.new(catalog: Catalog, now: Moment) -> Ledger {
   ledger.plan(catalog, [])
   _ = ledger.settle(has_landed: false)
   ledger
+}
+
+// What a product's cells had after its row was last usable.
+pub fn Ledger.last_amounts(self, sku: Str) -> Amounts {
+  tag = @tags.get(sku) else return Amounts {}
+  Amounts { price: tag.state.shown(), stated: tag.last_stated() }
 }
 
 // A change to one product's price, by her or by the program.

@@ -1496,3 +1496,11 @@ test "wherever her save is cut, no wrong price is written and every price comes 
     expect applied_to(whole) == (0, regular)
   })
 }
+
+test "a cut in regular_price is seen by the first pass after an earlier build's" with scenarios {
+  with_products(stating("100", "40"), () => {
+    write_file(".prices-back/ledger.json", ledger_in_sale)
+    cut = "sku,category,size,price,regular_price\nA,tops,M,80.00,10"
+    expect applied_to(cut) == (3, cut)
+  })
+}

@@ -138,6 +138,10 @@ fn reprice(
   }
 
   claim before Shop.save(saved, catalog) {
+    rules.ignores_unusable_rows((old shop).ledger, saved.ledger, catalog)
+  }
+
+  claim before Shop.save(saved, catalog) {
     rules.loses_no_minimum((old shop).ledger, saved.ledger, catalog)
   }
 

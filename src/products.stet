@@ -3,7 +3,7 @@ import csv
 import unicode
 import ./money { Cents, DecimalMark, Price }
 import ./promotions { Item }
-import ./sheets { Sheet }
+import ./sheets { Row, Sheet }
 
 // `stated` is its regular_price, unless that cell is blank or missing.
 pub data Product { row: Size, price: Price?, stated: Price? = none, item: Item }
@@ -16,7 +16,11 @@ pub spec fn Product.lone_price(self) -> Cents? {
   if @stated is none { @shown() } else { none }
 }
 
+// The amounts in a row's price and regular_price cells.
+pub data Amounts { price: Cents? = none, stated: Cents? = none }
+
 pub table Flaw       | message: Str {
+  cut_short          | "looks cut short, so it's left alone; save the file again, or add a line end if the row is right"
   extra_cells        | "has more cells than there are headings, so it's left alone"
   no_sku             | "has no SKU, so it's left alone"
   repeated_sku       | "shares its SKU with another row, so it's left alone"
@@ -52,8 +56,24 @@ fn read_minimum(cell: Str) -> Cents? {
   if cell.is_blank() { 0 } else { Price.read(cell)?.cents }
 }
 
-// `had_minimums` says that the minimum's column was filled when it was last seen.
-pub fn Catalog.read(contents: [u8], had_minimums: Bool = false) -> Catalog {
+// Whether the row ends in this column, with a lower amount than `earlier`.
+fn ends_lower(row: Row, column: Size?, earlier: Cents?) -> Bool {
+  column is some(last)
+    and last == row.cells.size - 1
+    and Price.read(row.cell(last)) is some(found)
+    and earlier is some(cents)
+    and found.cents < cents
+}
+
+pub fn never_seen(_sku: Str) -> Amounts { Amounts {} }
+
+// `had_minimums` says that the minimum's column was filled when it was last seen, and
+// `last_amounts` gives what a SKU's cells had after its row was last usable.
+pub fn Catalog.read(
+  contents: [u8],
+  had_minimums: Bool = false,
+  last_amounts: fn(Str) -> Amounts = never_seen,
+) -> Catalog {
   claim if succeeds {
     result.minimums != if had_minimums { :absent } else { :lost }
   }
@@ -79,7 +99,15 @@ pub fn Catalog.read(contents: [u8], had_minimums: Bool = false) -> Catalog {
     regular_cell = if regular_column is some(column) { row.cell(column) } else { "" }
     stated = Price.read(regular_cell)
     price = Price.read(row.cell(price_column))
-    flaw: Flaw? = if sheet.overflows(row) {
+
+    // A missing line end isn't enough, since some spreadsheets always leave the last one off.
+    is_cut_short = row.number == sheet.unended_row
+      and (row.cells.size < sheet.headings.size
+        or ends_lower(row, price_column, last_amounts(sku).price)
+        or ends_lower(row, regular_column, last_amounts(sku).stated))
+    flaw: Flaw? = if is_cut_short {
+      :cut_short
+    } else if sheet.overflows(row) {
       :extra_cells
     } else if sku.is_empty() {
       :no_sku

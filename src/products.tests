@@ -52,6 +52,7 @@ test "a flawed row doesn't hold up the others" {
     C,tops,M,call
     D,tops,M,5,cost
     E,tops,M,5
+
     """)
   expect catalog.flawed.map(flawed => (flawed.row, flawed.flaw)) == [
     (2, :extra_cells),
@@ -137,12 +138,35 @@ test "regular_price is read like the other columns, and only the price beside it
 test "a blank price is filled in the style of regular_price, even if the row leaves it off" {
   heading = "sku\tcategory\tsize\tregular_price\tprice\n"
   blank = each("", "\t", "\t ")
-  catalog = Catalog.read("{heading}A\ttops\tM\t20 €{blank}\nB\ttops\tM\t9,50{blank}")
+  catalog = Catalog.read("{heading}A\ttops\tM\t20 €{blank}\nB\ttops\tM\t9,50{blank}\n")
   expect catalog.with_prices(Map.of_pairs([("A", :amount(1600)), ("B", :amount(760))]))
-    == "{heading}A\ttops\tM\t20 €\t16,00 €\nB\ttops\tM\t9,50\t7,60"
+    == "{heading}A\ttops\tM\t20 €\t16,00 €\nB\ttops\tM\t9,50\t7,60\n"
 }
 
 test "a price may only be blank beside a regular_price, and may never be unreadable" {
   catalog = Catalog.read("sku,category,size,price,regular_price\nA,tops,M,{each(",", "call,20")}")
   expect catalog.products.is_empty() and catalog.flawed[0].flaw is :unreadable_price
+}
+
+test "only a last row with no line end, and too few cells or a lower last amount, is cut short" {
+  (headings, cells, is_cut) = each(
+    ("price,notes", "90", true),
+    ("price,notes", "90\n", false),
+    ("price,notes", "90\r\n,", false),
+    ("price,notes", "9,", false),
+    ("notes,price", "\"two\nlines\",$89.99", true),
+    ("price", "90", false),
+    ("price", "91", false),
+    ("price", "9,9", false),
+    ("price,regular_price", "90,119.99", true),
+    ("price,regular_price", "9,120", false),
+    ("price,regular_price", "9,", false),
+    ("price,min_price", "90,1", false),
+  )
+  catalog = Catalog.read(
+    "sku,category,size,{headings}\n\nB,t,M,{cells}",
+    last_amounts: _ => Amounts { price: 9000, stated: 12_000 },
+  )
+  expect catalog.flawed.has(FlawedRow { row: 3, sku: "B", flaw: :cut_short }) == is_cut
+  if is_cut { expect catalog.products.is_empty() }
 }

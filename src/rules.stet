@@ -17,6 +17,17 @@ pub spec fn follows_the_clock(plan: Ledger, schedule: [Promotion], now: Moment) 
     }
 }
 
+// A product whose row is left alone, as when it's cut short, keeps its regular price, and nothing
+// is planned for it.
+pub spec fn ignores_unusable_rows(was: Ledger, plan: Ledger, catalog: Catalog) -> Bool {
+  every sku, tag in plan.tags {
+    catalog.products.has(sku)
+      or (was.tags.get(sku) is some(before)
+        and tag.planned == before.planned
+        and tag.state.regular_price() == before.state.regular_price())
+  }
+}
+
 // With no regular_price, a regular price only changes to its row's price, and never to a sale
 // price.
 pub spec fn takes_no_sale_price_as_regular(was: Ledger, plan: Ledger, catalog: Catalog) -> Bool {

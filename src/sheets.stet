@@ -13,7 +13,12 @@ pub fn Row.cell(self, column: Size) -> Str {
   if column < @cells.size { @cells[column] } else { "" }
 }
 
-pub data Sheet { separator: csv.Separator, headings: List<Text>, rows: List<Row> }
+pub data Sheet {
+  separator: csv.Separator,
+  headings: List<Text>,
+  rows: List<Row>,
+  unended_row: Size?,  // the number of the last row, which may be blank, if it has no line end
+}
 
 pub fn decode(contents: [u8]) -> Str {
   contents.utf8() else fail Unusable { reason: "it isn't UTF-8 text; save it as CSV UTF-8" }
@@ -38,15 +43,21 @@ fn heading_of(cell: Str) -> Text { unicode.name_key(cell).replace(" ", "_").repl
 pub fn Sheet.read(text: Str, known_heading: Str) -> Sheet {
   separator = separators.first_where(candidate => has_heading(text, candidate, known_heading))
     else csv.guess_separator(text)
-  var reader = csv.reader(text, separator), rows = List<Row>()
+  var reader = csv.reader(text, separator), rows = List<Row>(), last_row: Size = 0
   while (reader.next() catch e { fail Unusable { reason: "{e}" } }) {
+    last_row = reader.row_number
     if is_blank_row(reader.row) { continue }
     rows.push(Row { number: reader.row_number, cells: reader.row })
   }
 
   if rows.is_empty() { fail Unusable { reason: "it's empty" } }
   headings = rows.remove(0).cells.map(heading_of)
-  Sheet { separator, headings, rows }
+  Sheet {
+    separator,
+    headings,
+    rows,
+    unended_row: if text.ends_with("\n") { none } else { last_row },
+  }
 }
 
 // Finds the column that has one of these headings.

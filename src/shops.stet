@@ -65,7 +65,7 @@ pub type Shop {
 // Starts a ledger that takes each row's regular_price, or else its price, as regular.
 pub fn set_up(path: Path, product_file: Str) -> (Catalog, Ledger) {
   folder = io.Folder.open_to_edit(path)
-  catalog = read_catalog(folder, product_file, had_minimums: false)
+  catalog = read_catalog(folder, product_file, Ledger {})
   folder.make_folders(own_folder)
   _lock = folder.subfolder(own_folder).lock(lock_wait)
   if folder.exists(records_file) { fail ShopError.already_set_up }
@@ -121,12 +121,14 @@ fn read_whole(folder: io.Folder, name: Str) -> List<u8> {
   contents
 }
 
-fn read_catalog(folder: io.Folder, name: Str, had_minimums: Bool) -> Catalog {
+fn read_catalog(folder: io.Folder, name: Str, ledger: Ledger) -> Catalog {
   contents = read_whole(folder, name)
-  Catalog.read(contents, had_minimums) catch e { fail ShopError.unusable(name, e.reason) }
+  Catalog.read(contents, ledger.had_minimums, sku => ledger.last_amounts(sku)) catch e {
+    fail ShopError.unusable(name, e.reason)
+  }
 }
 
-pub fn Shop.catalog(self) -> Catalog { read_catalog(@folder, @product_file, @ledger.had_minimums) }
+pub fn Shop.catalog(self) -> Catalog { read_catalog(@folder, @product_file, @ledger) }
 pub fn Shop.schedule_contents(self) -> List<u8> { read_whole(@folder, schedule_file) }
 
 fn digest(contents: [u8]) -> Text { codec.hex(sha256.sha256(contents)) }

@@ -67,6 +67,7 @@ pub type Tag {
   pub readonly former_prices: List<Cents> = [],  // earlier regular ones, and a left-over first one
   pub readonly lookalikes: List<Cents> = [],  // edits that were held as another's sale price
   pub readonly doubted: Price? = none,  // a regular_price that looks like one of its sale prices
+  pub readonly is_unstated: Bool = false,  // its row is known to have had no regular_price
 }
   // The regular price is never among the sale prices, and one that's on sale or held is.
   claim @state.agrees_with(@sale_prices)
@@ -81,12 +82,12 @@ pub type Tag {
 
 pub Tag is Json { omits_defaults = true }
 
-pub fn Tag.new(regular: Price) -> Tag { Tag { state: :regular(regular) } }
+pub fn Tag.new(regular: Price) -> Tag { Tag { state: :regular(regular), is_unstated: true } }
 
 // For a new row that seems to be a copy of a product that was on sale.
 pub fn Tag.new_held(found: Price, likely_regular: Price?) -> Tag {
   regular = if likely_regular?.cents == found.cents { none } else { likely_regular }
-  Tag { state: :held(regular, found), sale_prices: [found.cents] }
+  Tag { state: :held(regular, found), sale_prices: [found.cents], is_unstated: true }
 }
 
 // For a new row that has a regular_price. `looks_copied` says that its price was ever a sale price.
@@ -140,6 +141,12 @@ fn Tag.retire_regular(edit self, next: Price) {
 }
 
 pub fn Tag.is_held(self) -> Bool { @state is :held(_, _) or @doubted is not none }
+
+// What its regular_price cell had. An earlier version's tag doesn't say whether that was blank, so
+// it's taken to have been filled, which lets no cut go unseen.
+pub fn Tag.last_stated(self) -> Cents? {
+  if @is_unstated { none } else { (@doubted else @state.regular_price())?.cents }
+}
 
 // Whether no pass may change its price.
 pub spec fn Tag.stands(self) -> Bool { @is_held() or @state is :pinned(_, _) }
@@ -317,6 +324,7 @@ pub fn Tag.observe(
 ) {
   require @planned is none
   claim @state.shown() == found.cents and @planned is none and @doubted is none
+  claim @last_stated() is none
   claim @has_taken_in(old self, found.cents, in_effect, now, looks_copied)
 
   // Seeing a sale price never changes the regular price, and no sale price is forgotten.
@@ -342,6 +350,7 @@ pub fn Tag.observe(
   }
 
   @doubted = none
+  @is_unstated = true
 }
 
 // Whether this amount in regular_price puts the product on hold, or keeps it there.
@@ -401,12 +410,14 @@ pub spec fn Tag.has_taken_in_stated(self, before: Tag, stated: Price, found: Cen
 pub fn Tag.observe_stated(edit self, stated: Price, found: Price?) {
   require @planned is none
   claim @state.shown() == found?.cents and @planned is none
+  claim @last_stated() == stated.cents
   claim @has_taken_in_stated(old self, stated, found?.cents)
   claim @keeps_sale_prices(old self)
   claim @recognizes_prices_of(old self) and @keeps_former_prices(old self)
 
   if @doubts(stated.cents) { @doubted = stated } else { @accept(stated) }
   if found?.cents != @state.shown() { @state = @state_for_edit(found) }
+  @is_unstated = false
 }
 
 // What she can say about a product.
