@@ -65,3 +65,22 @@ expect_text shop/stock.csv 'HAT,hats,S,9'
 trap - EXIT
 kill $daemon
 wait $daemon
+
+# She restores the folder from a backup, while `run` is running inside it.
+schedule "Winter,tops,,20%,2020-01-01,$(date -u -d '+5 seconds' +%FT%TZ)"
+(cd shop && exec timeout 120 "$PROGRAM" run) > log 2>&1 &
+daemon=$!
+trap 'kill $daemon' EXIT
+
+wait_for_text shop/stock.csv 'TEE,tops,M,16.00'
+wait_for_text log '20.00 -> 16.00'
+cp -a shop backup
+mv shop shop.old
+mv backup shop
+wait_for_text log '16.00 -> 20.00'
+expect_text shop/stock.csv 'TEE,tops,M,20'
+expect_text shop.old/stock.csv 'TEE,tops,M,16.00'
+
+trap - EXIT
+kill $daemon
+wait $daemon
