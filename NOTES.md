@@ -65,5 +65,6 @@
 - No price is changed while another program has the product file open for writing, even if a sale has ended, and the overdue prices are then listed. `apply` gives up after five seconds, and `run` keeps trying.
 - If she saves at the same instant as the program, her version is put back and repriced. If she has saved again by then, the earlier one is kept as `FILE.rescued-N`, and is mentioned until she deletes it.
 - On a disk that can't exchange two names, such as NFS, a save of hers in the instant between the last check and the rename can be lost.
+- `run` keeps to the real path of the folder that it was started in, even if she got there by a link. A link that's named in `--shop` is followed afresh at each pass.
 - `status` settles an interrupted save too. Stopping `run` leaves the prices as they are.
 - If its output can't be written, `run` carries on, and any other command exits with 1 once its work is done. But they all wait for a reader that has only paused, such as a pager.

@@ -4,6 +4,7 @@ import os
 import shutil
 import subprocess
 import time
+from concurrent.futures import ThreadPoolExecutor
 from pathlib import Path
 
 PROGRAM = os.environ["PROGRAM"]
@@ -63,6 +64,7 @@ def follows_the_path(top, folder, option, take_away, is_away_for_a_pass):
         shop.symlink_to(source) if take_away is unlink else source.rename(shop)
 
     (top / "linked/drafts").mkdir(parents=True)
+    (top / "elsewhere").mkdir()
     shop.parent.mkdir()
     put_in_place(top / "linked")
     (shop / "products.csv").write_text("sku,category,size,price,regular_price\nA,t,M,100,100\n")
@@ -95,7 +97,8 @@ def follows_the_path(top, folder, option, take_away, is_away_for_a_pass):
 
 
 cases = [(*start, take_away) for start in STARTS for take_away in [move, delete, move_parent]]
-cases += [("site", "shop", unlink), ("site", "{top}/site/shop", unlink)]
-for number, case in enumerate(cases):
-    for is_away_for_a_pass in [False, True]:
-        follows_the_path(Path.cwd() / f"{number}-{is_away_for_a_pass}", *case, is_away_for_a_pass)
+cases += [("elsewhere", "../site/shop", unlink), ("elsewhere", "{top}/site/shop", unlink)]
+cases = [(*case, is_away) for case in cases for is_away in [False, True]]
+with ThreadPoolExecutor(8) as pool:
+    for job in [pool.submit(follows_the_path, Path.cwd() / str(n), *case) for n, case in enumerate(cases)]:
+        job.result()

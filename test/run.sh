@@ -84,3 +84,14 @@ expect_text shop.old/stock.csv 'TEE,tops,M,16.00'
 trap - EXIT
 kill $daemon
 wait $daemon
+
+# Her shell is still in a folder that has been deleted.
+schedule 'Winter,tops,,50%,2020-01-01,2999-01-01'
+(cd shop.old && rm -r ../shop.old && exec timeout 120 "$PROGRAM" --shop ../shop run) > log 2>&1 &
+daemon=$!
+trap 'kill $daemon' EXIT
+wait_for_text shop/stock.csv 'TEE,tops,M,10.00'
+
+trap - EXIT
+kill $daemon
+wait $daemon
