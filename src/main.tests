@@ -1504,3 +1504,27 @@ test "a cut in regular_price is seen by the first pass after an earlier build's"
     expect applied_to(cut) == (3, cut)
   })
 }
+
+test "init is refused once a sale has begun, or while the schedule has a mistake" with scenarios {
+  in_winter_with(sheet(["A,t,M,100,,"]), () => {
+    remove_file(".prices-back/ledger.json")
+    (winter, reason) = each(
+      (promotion("Winter", "25%"), "Winter has begun"),
+      (promotion("Winter", "25%", ends: "2021-01-01"), "Winter has begun"),
+      (promotion("Winter", "x"), "row 2: write the discount as 20% (under 100%) or 5.00 off"),
+    )
+    list_promotions(winter)
+    expect run_command("init") == CommandResult {
+      exit_code: 1,
+      stderr: "prices-back: promotions.csv: {reason}; no ledger was started, since some prices may be sale prices; check that every price is regular, and take out the rows that have begun or have a mistake until `init` is done\n",
+    }
+
+    expect run_command("apply").stderr.contains("there's no .prices-back/ledger.json")
+    expect product_file() == sheet(["A,t,M,75.00,,"])
+
+    retype("75.00", "100")
+    list_promotions(promotion("Winter", "25%", starts: "2998-01-01"))
+    listed = read_file("promotions.csv")
+    expect run_command("init").exit_code == 0 and read_file("promotions.csv") == listed
+  })
+}
