@@ -14,7 +14,7 @@ import json { Json }
 import sha256
 import ./ledgers { Change, Ledger }
 import ./products { Catalog }
-import ./schedule { blank_schedule }
+import ./schedule { blank_schedule, read_schedule }
 
 pub const schedule_file = "promotions.csv"
 const own_folder = ".prices-back"
@@ -64,6 +64,18 @@ pub type Shop {
 
 // Starts a ledger that takes each row's regular_price, or else its price, as regular.
 pub fn set_up(path: Path, product_file: Str) -> (Catalog, Ledger) {
+  // No ledger is started if a sale in her schedule could have changed a price.
+  claim before io.Folder.save {
+    (any io.Folder.exists(_, name) returned false { name == schedule_file })
+      or (last read_whole(_, name) returned contents
+        and name == schedule_file
+        and last read_schedule(text, _) returned promotions
+        and text == contents
+        and any Clock.now returned now {
+          every promotion in promotions { now < promotion.starts }
+        })
+  }
+
   folder = io.Folder.open_to_edit(path)
   catalog = read_catalog(folder, product_file, Ledger {})
   folder.make_folders(own_folder)
