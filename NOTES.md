@@ -62,6 +62,7 @@
 - A deleted row is remembered, and gets the right price if it's pasted back.
 - While promotions.csv is missing or has a mistake, running sales end on time and no others start.
 - With a missing or damaged ledger, no price is changed. Only `init` starts one.
+- To `init`, a promotions.csv that's empty, unreadable or open for writing has a mistake. One that's missing, or has only its headings, doesn't.
 - No price is changed while another program has the product file open for writing, even if a sale has ended, and the overdue prices are then listed. `apply` gives up after five seconds, and `run` keeps trying.
 - If she saves at the same instant as the program, her version is put back and repriced. If she has saved again by then, the earlier one is kept as `FILE.rescued-N`, and is mentioned until she deletes it.
 - On a disk that can't exchange two names, such as NFS, a save of hers in the instant between the last check and the rename can be lost.

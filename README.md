@@ -36,6 +36,8 @@ If `min_price` had anything in it when `init` or a pass last saw it, and then go
 
 Your regular prices are kept in `.prices-back/`, so back up and restore the whole folder together. `run` keeps to the path that the shop had when it started, so it carries on with a folder that you put there. While nothing is there, it tells you, and keeps trying. Run the program as the product file's owner. The file is replaced whole, so it can't be a symbolic link, and the storefront should open it by name and not through a hard link. On a disk that can't exchange two names, such as NFS, a save of yours can be lost if it comes in the instant before the file is replaced.
 
+`init` can't know which prices are regular, so it refuses, with exit code 1, if promotions.csv has a mistake or a sale that has begun, even one that's over. Check that every price is regular, and take those rows out until `init` is done. **Putting back an older ledger by itself can still compound a discount,** since it doesn't know the sale prices that were written after it.
+
 ## If a save of yours is cut short
 
 A last row with no line end counts as cut short if it has fewer cells than the headings, or if it ends in a `price` or `regular_price` that's lower than that cell had after the row was last usable. It's reported and left alone. Save the file again, or add a line end if the row is right. Rows after a cut count as deleted, and get the right prices when they're back.
@@ -137,6 +139,8 @@ A *pass* is one look at the shop, by `apply`, `run` or an answer of yours. It pl
 - The folder is synced before the ledger says whether a save landed, and the ledger says so before the draft is removed or rescued.
 - The write that says that a save landed also keeps its late prices, for listing.
 - Nothing but `init`, taking the lock, saving, settling and noting that late prices were listed can change a file.
+
+**Proved of `init`:** it only starts a ledger if promotions.csv is missing, or was read with no mistake and no sale that has begun.
 
 The proofs don't rule out a panic, and say nothing of what a disk keeps in a crash.
 

@@ -56,7 +56,7 @@ const exit_failed: u8 = 1
 const exit_needs_attention: u8 = 3
 
 fn init(path: Path, file: Str, edit report: Report) {
-  (catalog, ledger) = shops.set_up(path, file)
+  (catalog, ledger) = shops.set_up(path, file, report.local)
   report.news.push(
     "Remembered {catalog.products.size.with_noun("regular price", "regular prices")}. List your sales in {shops.schedule_file}."
   )

@@ -1528,3 +1528,17 @@ test "init is refused once a sale has begun, or while the schedule has a mistake
     expect run_command("init").exit_code == 0 and read_file("promotions.csv") == listed
   })
 }
+
+test "init names each sale from the moment that it begins, and leaves nothing behind"
+    with scenarios {
+  contents = products()
+  files: List<(Str, [u8])> = [("products.csv", contents), ("promotions.csv", schedule)]
+  scenarios.run(main, autostart: false, files: files, () => {
+    (moment, reason) = each(("10T00:00", "Winter has"), ("12T09:00", "Winter and Flash have"))
+    go_to(moment)
+    expect run_command("init").stderr.starts_with("prices-back: promotions.csv: {reason} begun;")
+    expect not scenarios.main_host().edit_disk(disk => disk.is_folder(".prices-back"))
+    go_to("09T23:59")
+    expect run_command("init").exit_code == 0
+  })
+}

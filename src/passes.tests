@@ -603,7 +603,7 @@ fn compare_stating(turns: [(Turn, Spelling, CellEdits)], first_column: Column = 
   }
 
   Fs.write_file("shop/products.csv", start.file())
-  _ = set_up("shop", "products.csv")
+  _ = set_up("shop", "products.csv", Zone.new_utc())
   start.take_in_edits()
 
   var rows = copy start.rows, windows: List<Rows> = [start.rows], today = 0
@@ -642,7 +642,7 @@ test "a pass waits five seconds for her editor to close the file" {
   on_sale = spelled(Map.of_pairs([(Sku.vest, Cells { price: 8000 })]))
   regular = spelled(Map.of_pairs([(Sku.vest, Cells { price: 10_000 })]))
   Fs.write_file("shop/products.csv", regular)
-  _ = set_up("shop", "products.csv")
+  _ = set_up("shop", "products.csv", Zone.new_utc())
   _ = tasks.sleep(24h)
 
   (open_for, is_in_time) = each((4500ms, true), (5500ms, false))

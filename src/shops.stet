@@ -12,9 +12,11 @@ import codec
 import io
 import json { Json }
 import sha256
+import zone { Zone }
 import ./ledgers { Change, Ledger }
 import ./products { Catalog }
 import ./schedule { blank_schedule, read_schedule }
+import ./sheets { Unusable }
 
 pub const schedule_file = "promotions.csv"
 const own_folder = ".prices-back"
@@ -37,6 +39,7 @@ Records is Json {
 pub type ShopError =
   | not_set_up
   | already_set_up
+  | may_be_on_sale(reason: Text)
   | damaged_ledger(reason: Text)
   | unusable(file: Text, reason: Text)
   | being_edited(file: Text)
@@ -46,6 +49,7 @@ pub fn ShopError.message(self) -> Text {
     :not_set_up =>
       "there's no {records_file} here; if every price is a regular one, start with `init`"
     :already_set_up => "this shop is already set up"
+    :may_be_on_sale(reason) => "{reason}; no ledger was started, since some prices may be sale prices; check that every price is regular, and take out the rows that have begun or have a mistake until `init` is done"
     :damaged_ledger(reason) => "{records_file} is damaged ({reason}), so no price was changed"
     :unusable(file, reason) => "{file}: {reason}"
     :being_edited(file) => "{file}: another program is writing it"
@@ -62,8 +66,27 @@ pub type Shop {
   recorded: Records,  // what's on the disk
 }
 
+// Even a sale that's over may have left its prices behind, and a mistake may hide one.
+fn check_no_sale_has_begun(folder: io.Folder, local: Zone) {
+  schedule = read_schedule(read_whole(folder, schedule_file), local) catch e {
+    fail ShopError.may_be_on_sale(match e {
+      Unusable(unusable) => "{schedule_file}: {unusable.reason}"
+      ShopError(failure) => failure.message()
+      io.Error(failure) => failure.unquoted()
+    })
+  }
+
+  now = Clock.now()
+  begun = schedule.filter(promotion => promotion.starts <= now)
+  if begun.is_empty() { return }
+
+  names = Set.of(begun.map(promotion => promotion.name)).keys()
+  verb = if names.size == 1 { "has" } else { "have" }
+  fail ShopError.may_be_on_sale("{schedule_file}: {names.join(" and ")} {verb} begun")
+}
+
 // Starts a ledger that takes each row's regular_price, or else its price, as regular.
-pub fn set_up(path: Path, product_file: Str) -> (Catalog, Ledger) {
+pub fn set_up(path: Path, product_file: Str, local: Zone) -> (Catalog, Ledger) {
   // No ledger is started if a sale in her schedule could have changed a price.
   claim before io.Folder.save {
     (any io.Folder.exists(_, name) returned false { name == schedule_file })
@@ -78,6 +101,10 @@ pub fn set_up(path: Path, product_file: Str) -> (Catalog, Ledger) {
 
   folder = io.Folder.open_to_edit(path)
   catalog = read_catalog(folder, product_file, Ledger {})
+  if folder.exists(records_file) { fail ShopError.already_set_up }
+  if folder.exists(schedule_file) { check_no_sale_has_begun(folder, local) }
+
+  // Another `init` may get the lock first.
   folder.make_folders(own_folder)
   _lock = folder.subfolder(own_folder).lock(lock_wait)
   if folder.exists(records_file) { fail ShopError.already_set_up }

@@ -1,4 +1,5 @@
 import system { FakeDisk }
+import zone { Zone }
 import ./promotions { Promotion }
 import ./samples { sale }
 
@@ -25,7 +26,7 @@ fn apply(is_on_sale: Bool) {
 
 test "the regular price is remembered from one run to the next" {
   Fs.supports_swaps = each(true, false)
-  _ = set_up("shop", "products.csv")
+  _ = set_up("shop", "products.csv", Zone.new_utc())
   apply(is_on_sale: true)
   apply(is_on_sale: true)
   expect io.read_text("shop/products.csv") == discounted
@@ -36,7 +37,7 @@ test "the regular price is remembered from one run to the next" {
 
 test "the regular price comes back wherever the power failed" {
   Fs.supports_swaps = each(true, false)
-  _ = set_up("shop", "products.csv")
+  _ = set_up("shop", "products.csv", Zone.new_utc())
   changes = each(0..=35)
   Disk.power_loss_after = changes
   apply(is_on_sale: true) catch _ { expect changes < 35 }
@@ -49,14 +50,14 @@ test "the regular price comes back wherever the power failed" {
 
 test "a missing or damaged ledger is never started afresh" {
   expect apply(is_on_sale: true) fails ShopError.not_set_up
-  _ = set_up("shop", "products.csv")
+  _ = set_up("shop", "products.csv", Zone.new_utc())
   io.save("shop/.prices-back/ledger.json", "")
   expect apply(is_on_sale: true) fails ShopError.damaged_ledger(_)
-  expect set_up("shop", "products.csv") fails ShopError.already_set_up
+  expect set_up("shop", "products.csv", Zone.new_utc()) fails ShopError.already_set_up
 }
 
 test "a ledger that contradicts itself changes no price" {
-  _ = set_up("shop", "products.csv")
+  _ = set_up("shop", "products.csv", Zone.new_utc())
   apply(is_on_sale: true)
   (sound, damaged) = each(
     (`"sale_prices":[8000]`, `"sale_prices":[8000,10000]`),
@@ -71,7 +72,7 @@ test "a ledger that contradicts itself changes no price" {
 }
 
 test "no price is changed while another program has the file open for writing" {
-  _ = set_up("shop", "products.csv")
+  _ = set_up("shop", "products.csv", Zone.new_utc())
   var shop = Shop.open("shop")
   catalog = shop.catalog()
   shop.ledger.plan(catalog, [sale("Winter", :percent(2000))])
@@ -85,7 +86,7 @@ test "no price is changed while another program has the file open for writing" {
 
 test "a save of hers since the file was read is kept, even if the disk can't exchange names" {
   Fs.supports_swaps = each(true, false)
-  _ = set_up("shop", "products.csv")
+  _ = set_up("shop", "products.csv", Zone.new_utc())
   var shop = Shop.open("shop")
   catalog = shop.catalog()
   shop.ledger.plan(catalog, [sale("Winter", :percent(2000))])
@@ -95,7 +96,7 @@ test "a save of hers since the file was read is kept, even if the disk can't exc
 }
 
 test "a save isn't undone once the ledger says that it landed" {
-  _ = set_up("shop", "products.csv")
+  _ = set_up("shop", "products.csv", Zone.new_utc())
   apply(is_on_sale: true)
 
   // This is how a crash just before a rescue leaves things.
