@@ -1542,3 +1542,39 @@ test "init names each sale from the moment that it begins, and leaves nothing be
     expect run_command("init").exit_code == 0
   })
 }
+
+// A went from 100 to 75.00, and back.
+fn after_winter_with(contents: Str, scene: fn()) {
+  in_winter_with(contents, () => {
+    list_promotions("")
+    expect applied() == (0, contents)
+    scene()
+  })
+}
+
+test "a kept price is a sale price again, once she has typed another" with scenarios {
+  regular = sheet(["A,t,M,100,,"])
+  after_winter_with(regular, () => {
+    retype("100", "75")
+    expect run_command("keep A").exit_code == 0
+    expect applied_to(regular) == (0, regular)
+
+    window = sheet(["A,t,M,75.00,,"])
+    expect applied_to(window) == (3, window)
+    expect run_command("restore A").exit_code == 0 and product_file() == regular
+    write_file("products.csv", "{regular}D,t,M,75.00,,\n")
+    expect run_command("apply").stderr.starts_with("prices-back: D: 75.00 looks like a sale price")
+  })
+}
+
+test "a kept regular_price is a sale price again, once she has stated another" with scenarios {
+  regular = sheet(["A,t,M,100,100,"])
+  after_winter_with(regular, () => {
+    doubted = sheet(["A,t,M,100,75,"])
+    for _ in 0..2 {
+      expect applied_to(doubted) == (3, doubted)
+      expect run_command("keep A").exit_code == 0 and product_file() == sheet(["A,t,M,75,75,"])
+      expect applied_to(sheet(["A,t,M,75,100,"])) == (0, regular)
+    }
+  })
+}
