@@ -135,9 +135,9 @@ data Memory {
   sits_out: List<Event> = [],
 }
 
+fn Memory.suspects(self, cents: Int) -> Bool { @sale_prices.has(cents) and @regular != cents }
+
 fn Memory.set_regular(edit self, regular: Int?) {
-  @sale_prices.retain(cents => cents != regular)
-  @own_sale_prices.retain(cents => cents != regular)
   if regular is some(cents) { _ = @regular_prices.add(cents) }
   @regular = regular
 }
@@ -166,9 +166,11 @@ fn Memory.accept(edit self, stated: Int) {
 
 fn Memory.take_in_stated(edit self, stated: Int, found: Int?) {
   @stated = stated
-  if @own_sale_prices.has(stated) or (@is_held and @shown == stated) or @doubted == stated {
+  is_its_own = @suspects(stated) and @own_sale_prices.has(stated)
+  if is_its_own or (@is_held and @shown == stated) or @doubted == stated {
     @doubted = stated
   } else {
+    if @suspects(stated) { _ = @sale_prices.swap_remove(stated) }  // It was only ever another's.
     @accept(stated)
   }
 
@@ -217,9 +219,9 @@ fn Model.sources(self, cents: Int, is_new_row: Bool) -> List<Memory> {
   for sku, memory in @memories {
     was_on_sale_at_it = memory.sale is not none and memory.shown == cents
     is_source = if @usable_row(sku) is some(cells) {
-      was_on_sale_at_it or (cells.price == cents and memory.sale_prices.has(cents))
+      was_on_sale_at_it or (cells.price == cents and memory.suspects(cents))
     } else if is_new_row {
-      memory.sale_prices.has(cents)
+      memory.suspects(cents)
     } else {
       was_on_sale_at_it and @in_effect.any(event => event.name == memory.sale?.name)
     }
@@ -258,7 +260,7 @@ fn Model.take_in_edits(edit self) {
   for sku, _ in before.rows {
     cells = before.usable_row(sku) else continue
     was_a_sale_price =
-      cells.price is some(cents) and before.memories.any((_, other) => other.sale_prices.has(cents))
+      cells.price is some(cents) and before.memories.any((_, other) => other.suspects(cents))
     if cells.stated is some(stated) {
       edit known = @memories.get_or_insert(sku, Memory { regular: none, shown: none })
       known.take_in_stated(stated, cells.price)
@@ -282,7 +284,7 @@ fn Model.take_in_edits(edit self) {
       (memory.shown, memory.sale) = (found, none)
       (memory.is_pinned, memory.is_left_over) = (false, false)
       memory.is_held =
-        memory.sale_prices.has(found) or (not sources.is_empty() and memory.regular != found)
+        memory.suspects(found) or (not sources.is_empty() and memory.regular != found)
       if not memory.is_held { memory.make_hers(@in_effect) }
     }
 

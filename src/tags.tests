@@ -78,3 +78,39 @@ test "the price of a save that was undone still counts as a sale price" {
   tag.observe(price(8000), [winter()], hour(1), looks_copied: false)
   expect tag.state is :held(_, _)
 }
+
+// Winter takes each of these to the next.
+table Typed  | cents: Cents {
+  hundred    | 10_000
+  eighty     | 8000
+  sixty_four | 6400
+}
+
+// What one pass finds in a product's row. A price that she doesn't type stays as it was.
+data Pass { typed: Typed?, stated: Typed?, looks_copied: Bool, answer: Answer?, has_winter: Bool }
+
+fn Tag.go_through(edit self, pass: Pass) {
+  found = price(pass.typed?.cents else @state.shown() else panic("no price here is blank"))
+  match pass.stated {
+    some(stated) => @observe_stated(price(stated.cents), found)
+    none => @observe(found, [], hour(1), pass.looks_copied)
+  }
+
+  if pass.answer is some(answer) { _ = @answer(answer, [], hour(1)) }
+  running: List<Promotion> = if pass.has_winter { [winter()] } else { [] }
+  _ = @reprice(running)
+}
+
+test "an amount that it has been on sale at is held, except while that's its regular price" (
+  passes: [Pass; 12],
+) {
+  var tag = on_winter_sale(), sold_at: List<Cents> = [8000]
+  for pass in passes {
+    tag.go_through(pass)
+    if tag.state is :on_sale(_, sale) { sold_at.push_unique(sale.cents) }
+    for cents in sold_at {
+      is_regular = tag.state.regular_price()?.cents == cents
+      expect tag.sale_prices.has(cents) != is_regular and tag.doubts(cents) != is_regular
+    }
+  }
+}
