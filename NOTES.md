@@ -18,6 +18,7 @@
 11. A promotion with no `round_to` offers its discount to the cent, with no other rounding.
 12. Rounding never changes a regular price, a pinned one or one that's on hold.
 13. A row that counts as cut short is never written, and never changes a regular price.
+14. An amount that a product has been on sale at always counts as one of its sale prices, except while it's that product's regular price.
 
 ## Other rules
 ### Rows with a `regular_price`
@@ -43,6 +44,7 @@
 
 ### All rows
 - `--all` also answers for holds and pins that the same pass finds. Any change that this makes is printed.
+- Once a kept amount is no longer the regular price, it counts just as it did before `keep`, so one that was only ever another product's sale price still isn't this one's own. For other rows, that starts with the next pass.
 - Changing only a currency symbol isn't an edit.
 - The minimum is per product, and a promotion that would go below it stops at it.
 - A percentage is rounded to the nearest cent, and a half goes up. Sale prices have two decimals, and a regular price comes back spelled as she wrote it.

@@ -85,7 +85,7 @@ If you empty `regular_price`, or the column goes, the product keeps its last reg
 
 A price that you type is the product's new regular price. It stands through the sales that the program had already started, and later ones start from it. That includes one whose start time has come since `apply` or `run` last looked. `prices-back rejoin SKU` has the running sales discount it too. Only the amount counts, so changing only a currency symbol isn't an edit: change $80.00 to €80.00 during a sale, and $100 comes back.
 
-If the price that you save looks like a sale price, as after you copy a discounted row or save a window that was open since the sale, it's put **on hold**: neither changed nor discounted. Answer with `prices-back keep SKU` if it's yours, or `prices-back restore SKU` if it's left over, or type another price. All three commands take `--all`. That also answers for holds that the same pass finds, which you haven't been told of yet, so `restore --all` can replace a price that you've just typed.
+If the price that you save looks like a sale price, as after you copy a discounted row or save a window that was open since the sale, it's put **on hold**: neither changed nor discounted. Answer with `prices-back keep SKU` if it's yours, or `prices-back restore SKU` if it's left over, or type another price. An amount that you keep looks like a sale price again once it's no longer the regular one. All three commands take `--all`. That also answers for holds that the same pass finds, which you haven't been told of yet, so `restore --all` can replace a price that you've just typed.
 
 ## Renaming a sale
 
@@ -98,7 +98,7 @@ A *pass* is one look at the shop, by `apply`, `run` or an answer of yours. It pl
 **Proved of every pass's plan** (src/rules.stet, and `reprice` in src/passes.stet). The rules below share three gaps:
 
 - They go by the files as they were read. A cut that can't be seen counts as your edit. A row that's left alone gets no plan, and nor does a file that's refused, so their sale prices stay.
-- They go by the sale prices that are *remembered*. Each is remembered when it's planned, but `keep` makes that product forget the amount, even after you change its price again.
+- They go by the sale prices that are *remembered*. Each is remembered when it's planned. One that you `keep` is set aside while it's that product's regular price.
 - A rule that makes an exception for an answer isn't proved of any product in the pass that takes that answer, even one that you didn't name.
 
 *Sale prices*
@@ -109,6 +109,7 @@ A *pass* is one look at the shop, by `apply`, `run` or an answer of yours. It pl
 - With no sale running, each price that isn't pinned or on hold is planned at the regular one.
 - The same goes while a `min_price` column that had something in it is missing. Only seeing the column empty makes a plan forget that it had minimums.
 - A product's regular price is never one of its own remembered sale prices.
+- No edit or answer makes a product forget one of its own sale prices. It only stops counting while it's the regular price.
 - A product whose row is left alone, as when it counts as cut short, keeps its regular price, and nothing is planned for it.
 
 *Rows with a `regular_price`*
@@ -164,4 +165,5 @@ src/passes.tests compares runs of passes with a plain model, through edits, copi
 - Versions from before `regular_price` didn't remember the regular prices that you replaced, so one of those is pinned if it comes back. They also refuse a ledger that remembers such things, so restart `run` when you upgrade.
 - Versions from before `round_to` didn't remember a new row's left-over price, so one that they replaced is pinned if it comes back. They ignore the column, and refuse the ledger while a sale with a `round_to` is in effect.
 - Versions that didn't look for cuts didn't remember whether `regular_price` was blank. Until a pass has seen the row again, that cell is taken to have had the product's regular price. They refuse a ledger that does remember it.
+- An amount that you kept under an earlier version may have been forgotten as a sale price, and doesn't come back.
 - Each price that you edit in a row with no `regular_price`, or that you `keep`, has its own list of the sales that were running. Editing 5,000 prices during 20 sales leaves a ledger of under 3 MB, but 100,000 during 100 leaves one of about 540 MB, and a pass then needs up to 2.2 GB of memory. Renaming all 100 doubles that ledger, in a pass that needs 3.8 GB.

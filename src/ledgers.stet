@@ -195,7 +195,9 @@ pub fn Ledger.observe(edit self, catalog: Catalog, now: Moment) -> List<Change> 
   }
 
   claim every sku, before in old @tags {
-    @tags.get(sku) is some(tag) and tag.keeps_former_prices(before)
+    @tags.get(sku) is some(tag)
+      and tag.keeps_former_prices(before)
+      and tag.keeps_own_sale_prices(before)
   }
 
   // A changed price is held if it looks like a sale price, and otherwise it's hers.
@@ -297,6 +299,7 @@ pub fn Ledger.answer(edit self, sku: Str, answer: Answer, now: Moment) -> Bool {
     and @tags.get(sku) is some(tag)
     and tag.outlasts(before, answer)
     and tag.keeps_former_prices(before)
+    and tag.keeps_own_sale_prices(before)
     and tag.state.shown() == before.state.shown()
     and result == before.can_heed(answer, @in_effect)
     and if result { tag.has_heeded(before, answer, @in_effect, now) } else { tag == before }

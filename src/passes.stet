@@ -74,6 +74,7 @@ fn take_reply(edit shop: Shop, catalog: Catalog, reply: Reply, now: Moment, edit
       and tag.planned == before.planned
       and tag.outlasts(before, reply.answer)
       and tag.keeps_former_prices(before)
+      and tag.keeps_own_sale_prices(before)
       and (reply.answer is :keep or tag.state.regular_price() == before.state.regular_price())
   }
 
@@ -154,6 +155,8 @@ fn reprice(
     (old reply)?.answer == :keep
       or rules.trusts_no_copied_row((old shop).ledger, saved.ledger, catalog)
   }
+
+  claim before Shop.save(saved, _) { rules.forgets_no_sale_price((old shop).ledger, saved.ledger) }
 
   // A renaming discounts no price that was sitting out, nor one that she has just typed or kept.
   claim before Shop.save(saved, _) {

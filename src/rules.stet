@@ -57,6 +57,13 @@ pub spec fn trusts_no_copied_row(was: Ledger, plan: Ledger, catalog: Catalog) ->
   }
 }
 
+// No edit and no answer makes a product forget an amount that it has been on sale at.
+pub spec fn forgets_no_sale_price(was: Ledger, plan: Ledger) -> Bool {
+  every sku, before in was.tags {
+    plan.tags.get(sku) is some(tag) and tag.keeps_own_sale_prices(before)
+  }
+}
+
 // What's written is the regular price, or a lower one that's above zero and not under her minimum.
 pub spec fn writes_no_harmful_price(plan: Ledger, catalog: Catalog) -> Bool {
   every sku, product in catalog.products {
@@ -336,6 +343,7 @@ pub proof fn outlast_planning(
   }
 
   claim if trusts_no_copied_row(was, before, catalog) { trusts_no_copied_row(was, after, catalog) }
+  claim if forgets_no_sale_price(was, before) { forgets_no_sale_price(was, after) }
   claim if outlasts_renaming(was, was, before, schedule) {
     outlasts_renaming(was, was, after, schedule)
   }

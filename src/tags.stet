@@ -68,10 +68,17 @@ pub type Tag {
   pub readonly lookalikes: List<Cents> = [],  // edits that were held as another's sale price
   pub readonly doubted: Price? = none,  // a regular_price that looks like one of its sale prices
   pub readonly is_unstated: Bool = false,  // its row is known to have had no regular_price
+  pub readonly kept: Cents? = none,  // a sale price that `keep` has made the regular one
 }
   // The regular price is never among the sale prices, and one that's on sale or held is.
   claim @state.agrees_with(@sale_prices)
   claim if @planned is some(next) { next.agrees_with(@sale_prices) and next is not :blank(_) }
+
+  // A kept amount is only set aside for as long as it's the regular price.
+  claim if @kept is some(cents) {
+    @state.regular_price()?.cents == cents
+      and if @planned is some(next) { next.regular_price()?.cents == cents }
+  }
 
   // Only a hold can keep a blank price from being filled in.
   claim if @state is :blank(none) { @doubted is not none }
@@ -131,13 +138,33 @@ pub spec fn Tag.keeps_former_prices(self, before: Tag) -> Bool {
   every cents in before.former_prices { @former_prices.has(cents) }
 }
 
-// Remembers the regular price, if `next` is about to replace it.
-fn Tag.retire_regular(edit self, next: Price) {
-  require @planned is none
+// Whether this is one of its own sale prices, or will be again once it isn't the regular price.
+pub spec fn Tag.was_on_sale_at(self, cents: Cents) -> Bool {
+  (@sale_prices.has(cents) or @kept == cents) and not @lookalikes.has(cents)
+}
 
-  if @state.regular_price() is some(regular) and regular.cents != next.cents {
-    @former_prices.push_unique(regular.cents)
+pub spec fn Tag.keeps_own_sale_prices(self, before: Tag) -> Bool {
+  every cents: Cents {
+    if before.was_on_sale_at(cents) { @was_on_sale_at(cents) }
   }
+}
+
+// Moves to a state that has this regular price, and remembers any that it replaces. `is_kept` says
+// that she has answered `keep`.
+fn Tag.set_regular(edit self, regular: Cents, take next: State, is_kept: Bool) {
+  require @planned is none
+  proved require next.regular_price()?.cents == regular
+  proved require next.agrees_with(@sale_prices.filter(cents => cents != regular))
+
+  earlier = @state.regular_price()?.cents
+  if earlier != regular {
+    if earlier is some(cents) { @former_prices.push_unique(cents) }
+    if @kept is some(cents) { @sale_prices.push_unique(cents) }
+    @sale_prices.retain(cents => cents != regular)
+    @kept = if is_kept { regular } else { none }
+  }
+
+  @state = next
 }
 
 pub fn Tag.is_held(self) -> Bool { @state is :held(_, _) or @doubted is not none }
@@ -236,6 +263,7 @@ pub spec fn Tag.has_prices_of(self, before: Tag, rows: [Promotion]) -> Bool {
     and @former_prices == before.former_prices
     and @lookalikes == before.lookalikes
     and @doubted == before.doubted
+    and @kept == before.kept
     and (@state == before.state
       or (before.state is :on_sale(earlier_regular, earlier)
         and @state is :on_sale(regular, sale)
@@ -334,6 +362,7 @@ pub fn Tag.observe(
 
   claim every cents in old @sale_prices { @sale_prices.has(cents) }
   claim @recognizes_prices_of(old self) and @keeps_former_prices(old self)
+  claim @keeps_own_sale_prices(old self)
 
   regular = @state.regular_price()
   if found.cents == @state.shown() {
@@ -344,8 +373,7 @@ pub fn Tag.observe(
     @sale_prices.push_unique(found.cents)
     @state = :held(regular, found)
   } else {
-    @retire_regular(found)
-    @state = :regular(found)
+    @set_regular(found.cents, :regular(found), is_kept: false)
     @sits_out = in_effect.map(promotion => run_so_far(promotion, now))
   }
 
@@ -360,13 +388,11 @@ fn Tag.doubts(self, cents: Cents) -> Bool {
     or @doubted?.cents == cents
 }
 
-fn Tag.accept(edit self, stated: Price) {
+fn Tag.accept(edit self, stated: Price, is_kept: Bool) {
   require @planned is none
 
-  @retire_regular(stated)
-  @sale_prices.retain(cents => cents != stated.cents)
   before = copy @state
-  @state = before.restated(stated)
+  @set_regular(stated.cents, before.restated(stated), is_kept)
   @doubted = none
   if before is :held(_, found) and not @has_had(found.cents) {
     @state = :pinned(stated, found.cents)
@@ -412,10 +438,10 @@ pub fn Tag.observe_stated(edit self, stated: Price, found: Price?) {
   claim @state.shown() == found?.cents and @planned is none
   claim @last_stated() == stated.cents
   claim @has_taken_in_stated(old self, stated, found?.cents)
-  claim @keeps_sale_prices(old self)
+  claim @keeps_sale_prices(old self) and @keeps_own_sale_prices(old self)
   claim @recognizes_prices_of(old self) and @keeps_former_prices(old self)
 
-  if @doubts(stated.cents) { @doubted = stated } else { @accept(stated) }
+  if @doubts(stated.cents) { @doubted = stated } else { @accept(stated, is_kept: false) }
   if found?.cents != @state.shown() { @state = @state_for_edit(found) }
   @is_unstated = false
 }
@@ -473,19 +499,18 @@ pub fn Tag.answer(edit self, answer: Answer, in_effect: [Promotion], now: Moment
   claim if result { @has_heeded(old self, answer, in_effect, now) } else { self == old self }
   claim @state.shown() == (old @state).shown() and @planned is none
   claim @outlasts(old self, answer) and @keeps_former_prices(old self)
+  claim @keeps_own_sale_prices(old self)
   claim if answer is not :keep {
     @state.regular_price() == (old @state).regular_price() and @sale_prices == old @sale_prices
   }
 
   match (answer, @state) {
     (:keep, _) if @doubted is some(stated) => {
-      @accept(stated)
+      @accept(stated, is_kept: true)
       @sits_out = in_effect.map(promotion => run_so_far(promotion, now))
     }
     (:keep, :held(_, found)) => {
-      @retire_regular(found)
-      @sale_prices.retain(cents => cents != found.cents)
-      @state = :regular(found)
+      @set_regular(found.cents, :regular(found), is_kept: true)
       @sits_out = in_effect.map(promotion => run_so_far(promotion, now))
     }
     (:restore, :held(some(regular), found)) if @doubted is none =>
@@ -546,6 +571,7 @@ pub spec fn Tag.remembers(self, before: Tag) -> Bool {
   @sits_out == before.sits_out
     and @doubted == before.doubted
     and @former_prices == before.former_prices
+    and @keeps_own_sale_prices(before)
     and every cents in before.sale_prices { @sale_prices.has(cents) }
 }
 

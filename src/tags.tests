@@ -114,3 +114,14 @@ test "an amount that it has been on sale at is held, except while that's its reg
     }
   }
 }
+
+test "another product's sale price that she kept goes back to being only that" {
+  var tag = Tag(price(10_000))
+  tag.observe(price(4000), [], hour(1), looks_copied: true)
+  expect tag.answer(:keep, [], hour(1))
+  if each(true, false) { tag.observe_stated(price(4000), price(4000)) }
+  tag.observe(price(10_000), [], hour(1), looks_copied: false)
+  expect not tag.doubts(4000)
+  tag.observe(price(4000), [], hour(1), looks_copied: false)
+  expect tag.state == :held(price(10_000), price(4000))
+}
