@@ -1578,3 +1578,42 @@ test "a kept regular_price is a sale price again, once she has stated another" w
     }
   })
 }
+
+fn beside_a(d: Str, a: Str = "75.00") -> Text { sheet(["A,t,M,{a},,", "D,t,M,{d},"]) }
+
+// D is a new row that's held at A's sale price, and `restore` offers A's 100 for it.
+fn with_suggestion(scene: fn()) {
+  in_winter_with(sheet(["A,t,M,100,,"]), () => {
+    write_file("products.csv", beside_a("75,"))
+    expect run_command("apply").stderr.ends_with("or `restore` for 100.00\n")
+    scene()
+  })
+}
+
+test "unpin doesn't give a new row the regular price that was suggested for it" with scenarios {
+  with_suggestion(() => {
+    write_file("products.csv", beside_a("60,75"))
+    expect run_command("apply").stdout.ends_with("  D: pinned at 60.00, regularly unknown\n")
+    refused = run_command("unpin D")
+    expect refused.exit_code == 3 and refused.stderr.contains("its regular price isn't known")
+
+    list_promotions("")
+    expect applied_to(beside_a("60,")) == (0, beside_a("60,", "100"))
+    expect run_command("status").stdout.ends_with("D    60.00  unknown  pinned\n")
+    expect applied_to(beside_a("60,80", "100")) == (0, beside_a("60,80", "100"))
+    expect run_command("unpin D").exit_code == 0 and product_file() == beside_a("80,80", "100")
+  })
+}
+
+test "nor does typing its held price again, beside a regular_price that she then empties"
+    with scenarios {
+  with_suggestion(() => {
+    for cells in ["60,75", "75,75", "75,"] {
+      expect applied_to(beside_a(cells)) == (3, beside_a(cells))
+    }
+
+    list_promotions("")
+    expect applied() == (3, beside_a("75,", "100"))
+    expect run_command("restore D").exit_code == 0 and product_file() == beside_a("100,", "100")
+  })
+}
