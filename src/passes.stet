@@ -156,6 +156,11 @@ fn reprice(
       or rules.trusts_no_copied_row((old shop).ledger, saved.ledger, catalog)
   }
 
+  claim before Shop.save(saved, catalog) {
+    (old reply)?.answer == :restore
+      or rules.borrows_no_regular_price((old shop).ledger, saved.ledger, catalog)
+  }
+
   claim before Shop.save(saved, _) { rules.forgets_no_sale_price((old shop).ledger, saved.ledger) }
 
   // A renaming discounts no price that was sitting out, nor one that she has just typed or kept.
@@ -233,6 +238,7 @@ fn reprice(
   prove rules.joins_later_sales((old shop).ledger, shop.ledger, catalog, now)
   prove rules.takes_no_sale_price_as_regular((old shop).ledger, shop.ledger, catalog)
   prove rules.trusts_no_copied_row((old shop).ledger, shop.ledger, catalog)
+  prove rules.borrows_no_regular_price((old shop).ledger, shop.ledger, catalog)
   prove rules.goes_by_her_stated_price(shop.ledger, catalog)
   prove rules.holds_just_stated_sale_prices((old shop).ledger, shop.ledger, catalog)
   prove rules.leaves_her_pins((old shop).ledger, shop.ledger, catalog)

@@ -121,6 +121,7 @@ fn Event.price(self, sku: Sku, regular: Int, minimum: Int) -> Int {
 // What the model knows about one SKU.
 data Memory {
   regular: Int?,
+  suggested: Int? = none,  // what `restore` offers, if it has no regular price
   shown: Int?,
   stated: Int? = none,    // its regular_price cell, when its row was last usable
   is_held: Bool = false,  // because of its price cell
@@ -136,6 +137,12 @@ data Memory {
 }
 
 fn Memory.suspects(self, cents: Int) -> Bool { @sale_prices.has(cents) and @regular != cents }
+
+// What `restore` would make its regular price.
+fn Memory.offer(self) -> Int? {
+  cents = try (@regular else @suggested)
+  if @suspects(cents) { none } else { cents }
+}
 
 fn Memory.set_regular(edit self, regular: Int?) {
   if regular is some(cents) { _ = @regular_prices.add(cents) }
@@ -276,9 +283,9 @@ fn Model.take_in_edits(edit self) {
     sources = before.sources(found, is_new_row: not before.memories.has(sku))
     var memory = copy before.memories.get(sku) else Memory { regular: found, shown: found }
     if not before.memories.has(sku) and was_a_sale_price {
-      likely = sources.first()?.regular
-      is_known = likely != found and sources.all(other => other.regular == likely)
-      (memory.regular, memory.is_held) = (if is_known { likely } else { none }, true)
+      likely = sources.first()?.offer()
+      if sources.all(other => other.offer() == likely) { memory.suggested = likely }
+      (memory.regular, memory.is_held) = (none, true)
       _ = memory.own_sale_prices.add(found)
     } else if found != memory.shown {
       (memory.shown, memory.sale) = (found, none)
@@ -305,7 +312,8 @@ fn Model.take_answer(edit self, answer: Answer, only: Sku?) {
         memory.sits_out = @in_effect
       }
       :keep => if memory.is_held { memory.make_hers(@in_effect) }
-      :restore => if memory.regular is not none and memory.doubted is none {
+      :restore => if memory.is_held and memory.offer() is not none and memory.doubted is none {
+        memory.set_regular(memory.offer())
         memory.is_held = false
       }
       :rejoin => if memory.sits_out.any(event => @in_effect.has(event)) { memory.sits_out = [] }

@@ -57,6 +57,17 @@ pub spec fn trusts_no_copied_row(was: Ledger, plan: Ledger, catalog: Catalog) ->
   }
 }
 
+// A regular price is the one that the product had, or comes from its own row.
+pub spec fn borrows_no_regular_price(was: Ledger, plan: Ledger, catalog: Catalog) -> Bool {
+  every sku, product in catalog.products {
+    if plan.tags.get(sku)?.target().regular_price() is some(regular) {
+      was.tags.get(sku)?.state.regular_price()?.cents == regular.cents
+        or product.lone_price() == regular.cents
+        or product.stated?.cents == regular.cents
+    }
+  }
+}
+
 // No edit and no answer makes a product forget an amount that it has been on sale at.
 pub spec fn forgets_no_sale_price(was: Ledger, plan: Ledger) -> Bool {
   every sku, before in was.tags {
@@ -344,6 +355,10 @@ pub proof fn outlast_planning(
 
   claim if trusts_no_copied_row(was, before, catalog) { trusts_no_copied_row(was, after, catalog) }
   claim if forgets_no_sale_price(was, before) { forgets_no_sale_price(was, after) }
+  claim if borrows_no_regular_price(was, before, catalog) {
+    borrows_no_regular_price(was, after, catalog)
+  }
+
   claim if outlasts_renaming(was, was, before, schedule) {
     outlasts_renaming(was, was, after, schedule)
   }
