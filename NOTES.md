@@ -19,6 +19,7 @@
 12. Rounding never changes a regular price, a pinned one or one that's on hold.
 13. A row that counts as cut short is never written, and never changes a regular price.
 14. An amount that a product has been on sale at always counts as one of its sale prices, except while it's that product's regular price.
+15. A regular price that was only suggested for a new row is never used unless I answer `restore`.
 
 ## Other rules
 ### Rows with a `regular_price`
@@ -26,7 +27,7 @@
 - If she fills in `regular_price` for a price that's on hold, with another amount, that price is left over. But it's pinned if she typed it over a known product's price, and it was only ever another product's sale price, and wasn't left over when the row was new.
 - A price that was left over on a new row stays left over for that product, whenever it comes back beside a `regular_price`. That doesn't make it one of the product's own sale prices, so it causes no hold.
 - A `regular_price` that she accepts with `keep` sits out the sales that were in effect at the last pass, so one that has begun since discounts it.
-- The price that a new row was held at counts as one of its own sale prices. So does any price that an earlier version held. The regular price that `restore` offered for it counts as one that it had.
+- The price that a new row was held at counts as one of its own sale prices. So does any price that an earlier version held. A regular price that was only suggested for it isn't one that it had, so it's pinned if she types it.
 - A price that was pinned doesn't count as one that the product had, so a window that still shows it pins it again.
 - A pin is listed when a sale stops covering its product, whether it expires, is deleted or is narrowed, and even if the product sat it out. Renaming or extending a sale doesn't end it. A pin whose row is away or left alone isn't listed.
 - `unpin` is refused if the product's regular price was never known, as for a new row that has only been on hold.
@@ -39,6 +40,7 @@
 - A new product at a price that was ever a sale price needs `keep`, and `rejoin` too if it's to join a running sale. But an earlier sale price that's pasted over another known product's price counts as typed.
 - Saving a window from before a sale takes its products out of that sale until `rejoin`, and she's told.
 - A changed price is held if it was ever planned as that product's sale price, or is another product's sale price now and isn't its own regular price. A deleted row's sale price counts while that sale is in effect. A new row's price is also held if it was ever any product's sale price, though `restore` is only offered if that product's row still shows it or has gone. Any other new row joins the running sales.
+- Until she answers `restore`, a new row that's on hold is shown as regularly unknown. If she types the suggested price and that's held too, it's no longer offered.
 - To make a sale price permanent, she types it after the sale and answers `keep`.
 - A pin lasts until she unpins it or types another price, which follows these rules. A blank price is unreadable, and doesn't end the pin.
 

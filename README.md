@@ -109,6 +109,7 @@ A *pass* is one look at the shop, by `apply`, `run` or an answer of yours. It pl
 - With no sale running, each price that isn't pinned or on hold is planned at the regular one.
 - The same goes while a `min_price` column that had something in it is missing. Only seeing the column empty makes a plan forget that it had minimums.
 - A product's regular price is never one of its own remembered sale prices.
+- Unless you answer `restore`, a regular price only ever comes from the product's own row, and never from one that it seems to be a copy of.
 - No edit or answer makes a product forget one of its own sale prices. It only stops counting while it's the regular price.
 - A product whose row is left alone, as when it counts as cut short, keeps its regular price, and nothing is planned for it.
 
@@ -122,7 +123,7 @@ A *pass* is one look at the shop, by `apply`, `run` or an answer of yours. It pl
 
 *Rows without one*
 
-- Unless you answer `keep`, a known product's regular price only changes to the price in its row. It never changes to one of its own remembered sale prices, or to one that another product is on sale at.
+- Unless you answer `keep`, a regular price that's known only changes to the price in its row. It never changes to one of its own remembered sale prices, or to one that another product is on sale at.
 - Unless you answer `keep`, a new row's price isn't taken as regular if it's any product's remembered sale price.
 - In a pass with no answer, a price that you've changed is either held or becomes the regular one. As the regular one, it sits out the sales that were in effect at the pass before, so their ending can't change it. Any other sale may discount it, unless it shares a name with one of those and has already begun.
 
@@ -166,4 +167,5 @@ src/passes.tests compares runs of passes with a plain model, through edits, copi
 - Versions from before `round_to` didn't remember a new row's left-over price, so one that they replaced is pinned if it comes back. They ignore the column, and refuse the ledger while a sale with a `round_to` is in effect.
 - Versions that didn't look for cuts didn't remember whether `regular_price` was blank. Until a pass has seen the row again, that cell is taken to have had the product's regular price. They refuse a ledger that does remember it.
 - An amount that you kept under an earlier version may have been forgotten as a sale price, and doesn't come back.
+- If an earlier version held a new row, it stored the price that it suggested as that row's regular one, and the two can't be told apart now. Give such a row its own `regular_price` before you `unpin` it.
 - Each price that you edit in a row with no `regular_price`, or that you `keep`, has its own list of the sales that were running. Editing 5,000 prices during 20 sales leaves a ledger of under 3 MB, but 100,000 during 100 leaves one of about 540 MB, and a pass then needs up to 2.2 GB of memory. Renaming all 100 doubles that ledger, in a pass that needs 3.8 GB.

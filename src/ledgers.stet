@@ -47,7 +47,7 @@ fn Suspects.add(edit self, cents: Cents, source: Tag) {
     @regular_prices.has(other) == (other == cents or (old @regular_prices).has(other))
   }
 
-  regular = source.state.regular_price()
+  regular = source.likely_regular()
   edit agreed = @regular_prices.get_or_insert(cents, regular)
   if agreed?.cents != regular?.cents { agreed = none }
 }
@@ -220,7 +220,7 @@ pub fn Ledger.observe(edit self, catalog: Catalog, now: Moment) -> List<Change> 
       @tags.get(sku) is some(tag)
         and tag.sits_out.is_empty()
         and if (old self).once_showed(found.cents) {
-          tag.state is :held(_, _)
+          tag.state is :held(none, _)
         } else {
           tag.state == :regular(found)
         }

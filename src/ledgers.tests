@@ -19,6 +19,10 @@ fn Desk.apply(edit self, running: [Promotion]) {
 
 fn Desk.state(self, sku: Str) -> State? { @ledger.tags.get(sku)?.state }
 
+fn Desk.holds_new_row(self, sku: Str, suggested: Price?) -> Bool {
+  @state(sku) == :held(none, price(8000)) and @ledger.tags.get(sku)?.suggested == suggested
+}
+
 fn in_winter() -> Desk {
   var desk = Desk { text: "{header}A,tops,M,100.00\nB,hats,S,50.00\n" }
   desk.apply([winter()])
@@ -48,7 +52,7 @@ test "a new product joins the sale, but a copied or renamed row isn't discounted
   desk.text = "{header}{original}A2,tops,L,80.00\nC,tops,M,10.00\n"
   desk.apply([winter()])
   expect desk.text == "{header}{original}A2,tops,L,80.00\nC,tops,M,8.00\n"
-  expect desk.state("A2") == :held(price(10_000), price(8000))
+  expect desk.holds_new_row("A2", suggested: price(10_000))
 }
 
 test "a row that was copied or renamed in a window left open since the sale is held" {
@@ -56,7 +60,7 @@ test "a row that was copied or renamed in a window left open since the sale is h
   desk.apply([])
   desk.text = "{header}{each("", "A,tops,M,80.00\n")}A2,tops,L,80.00\n"
   desk.apply([flash()])
-  expect desk.state("A2") == :held(price(10_000), price(8000))
+  expect desk.holds_new_row("A2", suggested: price(10_000))
 }
 
 test "SKUs that are swapped during a sale are held" {
@@ -103,14 +107,14 @@ test "no regular price is guessed for a row that could be a copy of either of tw
   desk.apply([winter()])
   desk.text += "C,tops,M,80.00\n"
   desk.apply([winter()])
-  expect desk.state("C") == :held(none, price(8000))
+  expect desk.holds_new_row("C", suggested: none)
 
   // That still goes once B has moved on, since the next row could be a copy of C.
   desk.text = "{header}A,tops,M,80.00\nB,tops,M,95\nC,tops,M,80.00\n"
   desk.apply([winter()])
   desk.text += "D,tops,M,80.00\n"
   desk.apply([winter()])
-  expect desk.state("D") == :held(none, price(8000))
+  expect desk.holds_new_row("D", suggested: none)
 }
 
 test "a row that's cut during a sale and pasted back afterward gets its price back" {

@@ -1617,3 +1617,19 @@ test "nor does typing its held price again, beside a regular_price that she then
     expect run_command("restore D").exit_code == 0 and product_file() == beside_a("100,", "100")
   })
 }
+
+test "a suggested price that she types beside a regular_price is pinned" with scenarios {
+  with_suggestion(() => {
+    expect applied_to(beside_a("75,80")) == (0, beside_a("60.00,80"))
+    expect applied_to(beside_a("100,80")) == (0, beside_a("100,80"))
+  })
+}
+
+test "a suggested price that she types is held if another product is on sale at it" with scenarios {
+  with_suggestion(() => {
+    on_sale = "B,t,M,100.00,133.33,\n"
+    expect applied_to(beside_a("75,") + "B,t,M,,133.33,\n") == (3, beside_a("75,") + on_sale)
+    write_file("products.csv", beside_a("100,") + on_sale)
+    expect run_command("restore --all").stderr.ends_with("or type the regular price\n")
+  })
+}

@@ -66,6 +66,7 @@ fn take_reply(edit shop: Shop, catalog: Catalog, reply: Reply, now: Moment, edit
   }
 
   // No answer changes what the file is believed to show, and only `keep` changes a regular price.
+  // Only `restore` takes up one that was suggested.
   claim shop.ledger.in_effect == (old shop).ledger.in_effect
   claim shop.ledger.had_minimums == (old shop).ledger.had_minimums
   claim every sku, before in (old shop).ledger.tags {
@@ -75,7 +76,10 @@ fn take_reply(edit shop: Shop, catalog: Catalog, reply: Reply, now: Moment, edit
       and tag.outlasts(before, reply.answer)
       and tag.keeps_former_prices(before)
       and tag.keeps_own_sale_prices(before)
-      and (reply.answer is :keep or tag.state.regular_price() == before.state.regular_price())
+      and (reply.answer is :keep or tag.likely_regular() == before.likely_regular())
+      and (reply.answer is :keep
+        or tag.state.regular_price() == before.state.regular_price()
+        or (reply.answer is :restore and before.state.regular_price() is none))
   }
 
   // Only `rejoin` lets a sale that was in effect discount a price that was sitting it out.
@@ -260,6 +264,10 @@ fn reprice(
     rules.takes_no_sale_price_as_regular((old shop).ledger, shop.ledger, catalog)
       and rules.trusts_no_copied_row((old shop).ledger, shop.ledger, catalog)
       and rules.holds_just_stated_sale_prices((old shop).ledger, shop.ledger, catalog)
+  }
+
+  prove if (old reply)?.answer != :restore {
+    rules.borrows_no_regular_price((old shop).ledger, shop.ledger, catalog)
   }
 
   prove if (old reply)?.answer != :unpin {

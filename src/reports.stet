@@ -156,8 +156,8 @@ pub fn Report.add_holds(edit self, catalog: Catalog, ledger: Ledger) {
       continue
     }
 
-    :held(regular, found) = tag.state else continue
-    otherwise = if regular is some(price) {
+    :held(_, found) = tag.state else continue
+    otherwise = if tag.likely_regular() is some(price) {
       "`restore` for {amount(price.cents)}"
     } else {
       "type the regular price"

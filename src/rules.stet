@@ -29,13 +29,14 @@ pub spec fn ignores_unusable_rows(was: Ledger, plan: Ledger, catalog: Catalog) -
 }
 
 // With no regular_price, a regular price only changes to its row's price, and never to a sale
-// price.
+// price. One that was never known may also become what `restore` offered.
 pub spec fn takes_no_sale_price_as_regular(was: Ledger, plan: Ledger, catalog: Catalog) -> Bool {
   every sku, product in catalog.products {
     if product.lone_price() is some(found) {
       regular = plan.tags.get(sku)?.target().regular_price()?.cents
       if was.tags.get(sku) is some(before) {
         regular == before.state.regular_price()?.cents
+          or regular == before.likely_regular()?.cents
           or (regular == found
             and not before.sale_prices.has(found)
             and not was.shows_on_sale(catalog, found))

@@ -69,6 +69,7 @@ pub type Tag {
   pub readonly doubted: Price? = none,  // a regular_price that looks like one of its sale prices
   pub readonly is_unstated: Bool = false,  // its row is known to have had no regular_price
   pub readonly kept: Cents? = none,  // a sale price that `keep` has made the regular one
+  pub readonly suggested: Price? = none,  // what `restore` offers for a new row that was held
 }
   // The regular price is never among the sale prices, and one that's on sale or held is.
   claim @state.agrees_with(@sale_prices)
@@ -78,6 +79,11 @@ pub type Tag {
   claim if @kept is some(cents) {
     @state.regular_price()?.cents == cents
       and if @planned is some(next) { next.regular_price()?.cents == cents }
+  }
+
+  // A suggestion is only for a product with no regular price, and is never one of its sale prices.
+  claim if @suggested is some(price) {
+    @state.regular_price() is none and @planned is none and not @sale_prices.has(price.cents)
   }
 
   // Only a hold can keep a blank price from being filled in.
@@ -93,9 +99,12 @@ pub fn Tag.new(regular: Price) -> Tag { Tag { state: :regular(regular), is_unsta
 
 // For a new row that seems to be a copy of a product that was on sale.
 pub fn Tag.new_held(found: Price, likely_regular: Price?) -> Tag {
-  regular = if likely_regular?.cents == found.cents { none } else { likely_regular }
-  Tag { state: :held(regular, found), sale_prices: [found.cents], is_unstated: true }
+  suggested = if likely_regular?.cents == found.cents { none } else { likely_regular }
+  Tag { state: :held(none, found), sale_prices: [found.cents], is_unstated: true, suggested }
 }
+
+// The regular price that `restore` would give it.
+pub fn Tag.likely_regular(self) -> Price? { @state.regular_price() else @suggested }
 
 // For a new row that has a regular_price. `looks_copied` says that its price was ever a sale price.
 pub fn Tag.new_stated(stated: Price, found: Cents?, looks_copied: Bool) -> Tag {
@@ -162,6 +171,7 @@ fn Tag.set_regular(edit self, regular: Cents, take next: State, is_kept: Bool) {
     if @kept is some(cents) { @sale_prices.push_unique(cents) }
     @sale_prices.retain(cents => cents != regular)
     @kept = if is_kept { regular } else { none }
+    @suggested = none
   }
 
   @state = next
@@ -264,6 +274,7 @@ pub spec fn Tag.has_prices_of(self, before: Tag, rows: [Promotion]) -> Bool {
     and @lookalikes == before.lookalikes
     and @doubted == before.doubted
     and @kept == before.kept
+    and @suggested == before.suggested
     and (@state == before.state
       or (before.state is :on_sale(earlier_regular, earlier)
         and @state is :on_sale(regular, sale)
@@ -329,13 +340,17 @@ pub spec fn Tag.has_taken_in(
   regular = before.state.regular_price()
   if found == before.state.shown() {
     @sits_out == before.sits_out
+      and @suggested == before.suggested
       and if before.state is :regular(_) {
         @state is :regular(price) and price.cents == found
       } else {
         @state == before.state
       }
   } else if before.sale_prices.has(found) or (looks_copied and regular?.cents != found) {
-    @sits_out == before.sits_out and @state is :held(kept, _) and kept == regular
+    @sits_out == before.sits_out
+      and @state is :held(held, _)
+      and held == regular
+      and (@suggested is none or @suggested == before.suggested)
   } else {
     @is_hers(found, in_effect, now)
   }
@@ -371,6 +386,7 @@ pub fn Tag.observe(
   } else if @sale_prices.has(found.cents) or (looks_copied and regular?.cents != found.cents) {
     if not @sale_prices.has(found.cents) { @lookalikes.push_unique(found.cents) }
     @sale_prices.push_unique(found.cents)
+    if @suggested?.cents == found.cents { @suggested = none }
     @state = :held(regular, found)
   } else {
     @set_regular(found.cents, :regular(found), is_kept: false)
@@ -465,9 +481,8 @@ pub spec fn Tag.has_heeded(
     :keep if before.doubted is some(stated) =>
       @state.regular_price() == stated and not @is_held() and @sits_out_just(in_effect, now)
     :keep => @is_hers(before.state.shown(), in_effect, now)
-    :restore => @state is :leftover(regular, _)
-      and regular == before.state.regular_price()
-      and @remembers(before)
+    :restore =>
+      @state is :leftover(regular, _) and regular == before.likely_regular() and @remembers(before)
     :rejoin =>
       @state == before.state and @sale_prices == before.sale_prices and @sits_out.is_empty()
     :unpin => @state is :outdated(regular, _)
@@ -486,7 +501,7 @@ pub spec fn Tag.outlasts(self, before: Tag, answer: Answer) -> Bool {
 pub spec fn Tag.can_heed(self, answer: Answer, in_effect: [Promotion]) -> Bool {
   match answer {
     :keep => @is_held()
-    :restore => @state is :held(some(_), _) and @doubted is none
+    :restore => @state is :held(_, _) and @likely_regular() is not none and @doubted is none
     :rejoin => any promotion in in_effect { @is_sitting_out(promotion) }
     :unpin => @state is :pinned(some(_), _)
   }
@@ -501,8 +516,10 @@ pub fn Tag.answer(edit self, answer: Answer, in_effect: [Promotion], now: Moment
   claim @outlasts(old self, answer) and @keeps_former_prices(old self)
   claim @keeps_own_sale_prices(old self)
   claim if answer is not :keep {
-    @state.regular_price() == (old @state).regular_price() and @sale_prices == old @sale_prices
+    @likely_regular() == (old self).likely_regular() and @sale_prices == old @sale_prices
   }
+
+  claim if answer is :rejoin | :unpin { @state.regular_price() == (old @state).regular_price() }
 
   match (answer, @state) {
     (:keep, _) if @doubted is some(stated) => {
@@ -513,8 +530,10 @@ pub fn Tag.answer(edit self, answer: Answer, in_effect: [Promotion], now: Moment
       @set_regular(found.cents, :regular(found), is_kept: true)
       @sits_out = in_effect.map(promotion => run_so_far(promotion, now))
     }
-    (:restore, :held(some(regular), found)) if @doubted is none =>
+    (:restore, :held(_, found)) if @doubted is none and @likely_regular() is some(regular) => {
       @state = :leftover(regular, found)
+      @suggested = none
+    }
     (:rejoin, _) if in_effect.any(promotion => @is_sitting_out(promotion)) => @sits_out = []
     (:unpin, :pinned(some(regular), cents)) => @state = :outdated(regular, cents)
     else => return false
