@@ -86,6 +86,14 @@ pub spec fn Ledger.once_showed(self, cents: Cents) -> Bool {
   any _, tag in @tags { tag.sale_prices.has(cents) }
 }
 
+// Whether each product still knows every amount that it had been on sale at.
+pub spec fn Ledger.keeps_own_sale_prices(self, before: Ledger) -> Bool {
+  opaque
+  every sku, earlier in before.tags {
+    @tags.get(sku) is some(tag) and tag.keeps_own_sale_prices(earlier)
+  }
+}
+
 fn Ledger.past_sale_prices(self) -> Set<Cents> {
   claim every cents: Cents { result.has(cents) == @once_showed(cents) }
 
@@ -144,6 +152,7 @@ pub fn Ledger.follow_renamings(edit self, schedule: [Promotion]) {
   }
 
   // No price stops looking like a sale price.
+  claim @keeps_own_sale_prices(old self)
   claim every cents: Cents { @once_showed(cents) == (old self).once_showed(cents) }
   claim every catalog: Catalog {
     every cents: Cents {
@@ -167,6 +176,40 @@ pub fn Ledger.follow_renamings(edit self, schedule: [Promotion]) {
   @in_effect.append(renamings.map(renaming => renaming.row))
 }
 
+// Whether `tag` is what seeing this row has to leave.
+pub spec fn Ledger.makes_of_row(
+  self,
+  catalog: Catalog,
+  sku: Text,
+  product: Product,
+  now: Moment,
+  tag: Tag,
+) -> Bool {
+  opaque
+  looks_copied = product.shown() is some(cents) and @once_showed(cents)
+  tag.state.shown() == product.shown()
+    and tag.planned is none
+    and match (@tags.get(sku), product.stated, product.price) {
+      // A row with a regular_price goes by that.
+      (some(before), some(stated), _) => tag.has_taken_in_stated(before, stated, product.shown())
+      (none, some(stated), _) => tag == Tag.new_stated(stated, product.shown(), looks_copied)
+      // A changed price is held if it looks like a sale price, and otherwise it's hers.
+      (some(before), none, some(found)) => tag.doubted is none
+        and tag.has_taken_in(
+          before,
+          found.cents,
+          @in_effect,
+          now,
+          @shows_on_sale(catalog, found.cents),
+        )
+      // A new row is held if it looks like a copy, and otherwise it's free to join the sales.
+      (none, none, some(found)) => tag.doubted is none
+        and tag.sits_out.is_empty()
+        and if looks_copied { tag.state is :held(none, _) } else { tag.state == :regular(found) }
+      (_, none, none) => false
+    }
+}
+
 // Takes in the product file as it is now, and returns the prices that she has changed.
 pub fn Ledger.observe(edit self, catalog: Catalog, now: Moment) -> List<Change> {
   claim @in_effect == old @in_effect
@@ -186,58 +229,24 @@ pub fn Ledger.observe(edit self, catalog: Catalog, now: Moment) -> List<Change> 
 
   // No sale price is forgotten.
   claim every sku, before in old @tags {
-    @tags.get(sku) is some(tag)
-      and if catalog.products.get(sku)?.stated is none {
-        every cents in before.sale_prices { tag.sale_prices.has(cents) }
-      } else {
-        tag.keeps_sale_prices(before)
-      }
+    @tags.get(sku) is some(tag) and tag.keeps_sale_prices(before)
+  }
+
+  claim every sku, product in catalog.products {
+    if product.stated is none and (old @tags).get(sku) is some(before) {
+      @tags.get(sku) is some(tag)
+        and every cents in before.sale_prices { tag.sale_prices.has(cents) }
+    }
   }
 
   claim every sku, before in old @tags {
-    @tags.get(sku) is some(tag)
-      and tag.keeps_former_prices(before)
-      and tag.keeps_own_sale_prices(before)
+    @tags.get(sku) is some(tag) and tag.keeps_former_prices(before)
   }
 
-  // A changed price is held if it looks like a sale price, and otherwise it's hers.
-  claim every sku, product in catalog.products {
-    if (old @tags).get(sku) is some(before) and product.lone_price() is some(found) {
-      @tags.get(sku) is some(tag)
-        and tag.has_taken_in(
-          before,
-          found,
-          @in_effect,
-          now,
-          (old self).shows_on_sale(catalog, found),
-        )
-    }
-  }
+  claim @keeps_own_sale_prices(old self)
 
-  // A new row is held if it looks like a copy, and otherwise it's free to join the sales.
   claim every sku, product in catalog.products {
-    if not (old @tags).has(sku) and product.stated is none and product.price is some(found) {
-      @tags.get(sku) is some(tag)
-        and tag.sits_out.is_empty()
-        and if (old self).once_showed(found.cents) {
-          tag.state is :held(none, _)
-        } else {
-          tag.state == :regular(found)
-        }
-    }
-  }
-
-  // A row with a regular_price goes by that.
-  claim every sku, product in catalog.products {
-    if product.stated is some(stated) {
-      @tags.get(sku) is some(tag)
-        and if (old @tags).get(sku) is some(before) {
-          tag.has_taken_in_stated(before, stated, product.shown())
-        } else {
-          looks_copied = product.shown() is some(cents) and (old self).once_showed(cents)
-          tag == Tag.new_stated(stated, product.shown(), looks_copied)
-        }
-    }
+    @tags.get(sku) is some(tag) and (old self).makes_of_row(catalog, sku, product, now, tag)
   }
 
   visible = @visible_sale_prices(catalog)
@@ -246,6 +255,17 @@ pub fn Ledger.observe(edit self, catalog: Catalog, now: Moment) -> List<Change> 
 
   var edits = List<Change>()
   for sku, product in catalog.products {
+    invariant every other: Text {
+      (catalog.products.has(other) and not _rest.has(other))
+        or @tags.get(other) == (old @tags).get(other)
+    }
+
+    invariant every other, row in catalog.products {
+      _rest.has(other)
+        or (@tags.get(other) is some(tag)
+          and (old self).makes_of_row(catalog, other, row, now, tag))
+    }
+
     if product.stated is some(stated) {
       if edit @tags.get(sku) is some(tag) {
         tag.observe_stated(stated, product.price)
@@ -295,11 +315,12 @@ pub fn Ledger.pins(self) -> Map<Text, Cents> {
 pub fn Ledger.answer(edit self, sku: Str, answer: Answer, now: Moment) -> Bool {
   claim @in_effect == old @in_effect and @had_minimums == old @had_minimums
   claim every other: Text { other == sku or @tags.get(other) == (old @tags).get(other) }
+  claim @keeps_own_sale_prices(old self)
   claim (old @tags).get(sku) is some(before)
     and @tags.get(sku) is some(tag)
     and tag.outlasts(before, answer)
     and tag.keeps_former_prices(before)
-    and tag.keeps_own_sale_prices(before)
+    and tag.has_regular_price_of(before, answer)
     and tag.state.shown() == before.state.shown()
     and result == before.can_heed(answer, @in_effect)
     and if result { tag.has_heeded(before, answer, @in_effect, now) } else { tag == before }
@@ -311,6 +332,7 @@ pub fn Ledger.answer(edit self, sku: Str, answer: Answer, now: Moment) -> Bool {
 // Plans every price in a catalog that has been observed.
 pub fn Ledger.plan(edit self, catalog: Catalog, running: [Promotion]) {
   claim @in_effect == running and @had_minimums == old @had_minimums
+  claim @keeps_own_sale_prices(old self)
   claim every sku: Text {
     catalog.products.has(sku) or @tags.get(sku) == (old @tags).get(sku)
   }
@@ -325,6 +347,11 @@ pub fn Ledger.plan(edit self, catalog: Catalog, running: [Promotion]) {
     (old @tags).get(sku) is some(before)
       and @tags.get(sku) is some(tag)
       and tag.target() == before.wanted(product.item, running)
+  }
+
+  claim every sku, _ in catalog.products {
+    (old @tags).get(sku) is some(before)
+      and @tags.get(sku) is some(tag)
       and tag.remembers(before)
       and tag.state.shown() == before.state.shown()
       and if tag.planned is some(next) {
@@ -333,7 +360,13 @@ pub fn Ledger.plan(edit self, catalog: Catalog, running: [Promotion]) {
   }
 
   for sku, product in catalog.products {
+    invariant every other: Text {
+      (catalog.products.has(other) and not _rest.has(other))
+        or @tags.get(other) == (old @tags).get(other)
+    }
+
     edit tag = @tags.get(sku) else panic("an observed product has a tag")
+    prove (old @tags).get(sku) == tag
     tag.plan(product.item, running)
   }
 

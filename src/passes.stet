@@ -65,8 +65,8 @@ fn take_reply(edit shop: Shop, catalog: Catalog, reply: Reply, now: Moment, edit
     answer == reply.answer and if reply.skus is some(named) { named.has(sku) }
   }
 
-  // No answer changes what the file is believed to show, and only `keep` changes a regular price.
-  // Only `restore` takes up one that was suggested.
+  // No answer changes what the file is believed to show, and only `keep` changes a known regular
+  // price.
   claim shop.ledger.in_effect == (old shop).ledger.in_effect
   claim shop.ledger.had_minimums == (old shop).ledger.had_minimums
   claim every sku, before in (old shop).ledger.tags {
@@ -75,11 +75,12 @@ fn take_reply(edit shop: Shop, catalog: Catalog, reply: Reply, now: Moment, edit
       and tag.planned == before.planned
       and tag.outlasts(before, reply.answer)
       and tag.keeps_former_prices(before)
-      and tag.keeps_own_sale_prices(before)
-      and (reply.answer is :keep or tag.likely_regular() == before.likely_regular())
-      and (reply.answer is :keep
-        or tag.state.regular_price() == before.state.regular_price()
-        or (reply.answer is :restore and before.state.regular_price() is none))
+      and tag.has_regular_price_of(before, reply.answer)
+  }
+
+  claim shop.ledger.keeps_own_sale_prices((old shop).ledger)
+  claim every sku: Text {
+    catalog.products.has(sku) or shop.ledger.tags.get(sku) == (old shop).ledger.tags.get(sku)
   }
 
   // Only `rejoin` lets a sale that was in effect discount a price that was sitting it out.
@@ -92,13 +93,17 @@ fn take_reply(edit shop: Shop, catalog: Catalog, reply: Reply, now: Moment, edit
   }
 
   for sku in reply.skus else catalog.products.keys() {
+    invariant shop.ledger.keeps_own_sale_prices((old shop).ledger)
+
     if not catalog.products.has(sku) {
       report.problems.push("{sku}: {shop.product_file} has no usable row with this SKU")
       continue
     }
 
     was_doubted = shop.ledger.tags.get(sku)?.doubted is not none
+    spec unanswered = shop.ledger
     applies = shop.ledger.answer(sku, reply.answer, now)
+    proof rules.stays_remembered((old shop).ledger, unanswered, shop.ledger)
     line = "{sku}: {outcome(reply.answer, applies, was_doubted)}"
     if applies {
       report.news.push(line)
@@ -165,7 +170,8 @@ fn reprice(
       or rules.borrows_no_regular_price((old shop).ledger, saved.ledger, catalog)
   }
 
-  claim before Shop.save(saved, _) { rules.forgets_no_sale_price((old shop).ledger, saved.ledger) }
+  // No edit and no answer makes a product forget an amount that it has been on sale at.
+  claim before Shop.save(saved, _) { saved.ledger.keeps_own_sale_prices((old shop).ledger) }
 
   // A renaming discounts no price that was sitting out, nor one that she has just typed or kept.
   claim before Shop.save(saved, _) {
@@ -213,44 +219,23 @@ fn reprice(
 
   shop.ledger.follow_renamings(schedule)
   prove every earlier in (old shop).ledger.in_effect { shop.ledger.in_effect.has(earlier) }
-  prove every row in shop.ledger.in_effect {
-    any earlier in (old shop).ledger.in_effect { earlier.starts == row.starts }
-  }
-
-  prove rules.outlasts_renaming((old shop).ledger, shop.ledger, shop.ledger, schedule)
   spec renamed = shop.ledger
   catalog = shop.catalog()
   now = Clock.now()
   running = running_at(schedule, now)
   earlier_pins = shop.ledger.pins()
   edits = shop.ledger.observe(catalog, now)
-  proof rules.stays_renamed((old shop).ledger, renamed, shop.ledger, schedule, now)
-  proof rules.stays_out((old shop).ledger, renamed, shop.ledger, schedule, now)
+  proof rules.stays_remembered((old shop).ledger, renamed, shop.ledger)
   spec observed = shop.ledger
-  prove every sku, product in catalog.products {
-    if (old shop).ledger.tags.get(sku) is some(before)
-        and product.lone_price() is some(found)
-        and before.state.shown() == found {
-      renamed.tags.get(sku) is some(followed)
-        and shop.ledger.tags.get(sku) is some(tag)
-        and tag.sits_out == followed.sits_out
-        and every cents in before.sale_prices { tag.sale_prices.has(cents) }
-    }
-  }
-
-  prove rules.remembers_her_edits((old shop).ledger, shop.ledger, catalog, schedule, now)
-  prove rules.joins_later_sales((old shop).ledger, shop.ledger, catalog, now)
-  prove rules.takes_no_sale_price_as_regular((old shop).ledger, shop.ledger, catalog)
-  prove rules.trusts_no_copied_row((old shop).ledger, shop.ledger, catalog)
-  prove rules.borrows_no_regular_price((old shop).ledger, shop.ledger, catalog)
-  prove rules.goes_by_her_stated_price(shop.ledger, catalog)
-  prove rules.holds_just_stated_sale_prices((old shop).ledger, shop.ledger, catalog)
-  prove rules.leaves_her_pins((old shop).ledger, shop.ledger, catalog)
-  prove rules.pins_what_she_types((old shop).ledger, shop.ledger, catalog)
-  prove rules.sits_out_no_more((old shop).ledger, shop.ledger, catalog, schedule)
+  proof rules.takes_in_edits((old shop).ledger, renamed, shop.ledger, catalog, schedule, now)
   prove rules.remembers_left_over_prices((old shop).ledger, shop.ledger, catalog)
   report.add_edits(edits, shop.ledger.sat_out_by_edits(running))
-  if reply.take() is some(given) { take_reply(edit shop, catalog, given, now, edit report) }
+  if reply.take() is some(given) {
+    take_reply(edit shop, catalog, given, now, edit report)
+    proof rules.outlast_answers((old shop).ledger, observed, shop.ledger, catalog, given.answer)
+    proof rules.stays_remembered((old shop).ledger, observed, shop.ledger)
+  }
+
   proof rules.stays_renamed((old shop).ledger, observed, shop.ledger, schedule, now)
   prove if (old reply)?.answer != :rejoin {
     rules.outlasts_renaming((old shop).ledger, (old shop).ledger, shop.ledger, schedule)
@@ -260,6 +245,7 @@ fn reprice(
 
   prove rules.goes_by_her_stated_price(shop.ledger, catalog)
   prove rules.remembers_left_over_prices((old shop).ledger, shop.ledger, catalog)
+  prove rules.ignores_unusable_rows((old shop).ledger, shop.ledger, catalog)
   prove if (old reply)?.answer != :keep {
     rules.takes_no_sale_price_as_regular((old shop).ledger, shop.ledger, catalog)
       and rules.trusts_no_copied_row((old shop).ledger, shop.ledger, catalog)
@@ -279,6 +265,8 @@ fn reprice(
   spec answered = shop.ledger
   shop.ledger.plan(catalog, running)
   proof rules.outlast_planning((old shop).ledger, answered, shop.ledger, catalog, schedule, now)
+  proof rules.stays_remembered((old shop).ledger, answered, shop.ledger)
+  proof rules.spares_her_edits((old shop).ledger, shop.ledger, catalog, schedule, now)
   report.add_changes(shop.save(catalog, now), now)
   report.add_flaws(shop.product_file, catalog)
   report.add_stuck_prices(catalog.unusable_skus(), shop.ledger, now)

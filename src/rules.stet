@@ -5,7 +5,7 @@ import ./money { Cents }
 import ./products { Catalog }
 import ./promotions { Promotion }
 import ./renamings { is_renamed, renamed_rows }
-import ./tags { Tag }
+import ./tags { Answer, Tag }
 
 // The plan is for just the promotions that are running now.
 pub spec fn follows_the_clock(plan: Ledger, schedule: [Promotion], now: Moment) -> Bool {
@@ -20,6 +20,7 @@ pub spec fn follows_the_clock(plan: Ledger, schedule: [Promotion], now: Moment) 
 // A product whose row is left alone, as when it's cut short, keeps its regular price, and nothing
 // is planned for it.
 pub spec fn ignores_unusable_rows(was: Ledger, plan: Ledger, catalog: Catalog) -> Bool {
+  opaque
   every sku, tag in plan.tags {
     catalog.products.has(sku)
       or (was.tags.get(sku) is some(before)
@@ -60,6 +61,7 @@ pub spec fn trusts_no_copied_row(was: Ledger, plan: Ledger, catalog: Catalog) ->
 
 // A regular price is the one that the product had, or comes from its own row.
 pub spec fn borrows_no_regular_price(was: Ledger, plan: Ledger, catalog: Catalog) -> Bool {
+  opaque
   every sku, product in catalog.products {
     if plan.tags.get(sku)?.target().regular_price() is some(regular) {
       was.tags.get(sku)?.state.regular_price()?.cents == regular.cents
@@ -69,11 +71,22 @@ pub spec fn borrows_no_regular_price(was: Ledger, plan: Ledger, catalog: Catalog
   }
 }
 
-// No edit and no answer makes a product forget an amount that it has been on sale at.
-pub spec fn forgets_no_sale_price(was: Ledger, plan: Ledger) -> Bool {
-  every sku, before in was.tags {
-    plan.tags.get(sku) is some(tag) and tag.keeps_own_sale_prices(before)
+// A regular price is only suggested when a row is new.
+pub spec fn makes_no_new_suggestion(was: Ledger, plan: Ledger, catalog: Catalog) -> Bool {
+  opaque
+  every sku, product in catalog.products {
+    if product.stated is none
+        and was.tags.get(sku) is some(before)
+        and plan.tags.get(sku)?.suggested is some(price) {
+      before.suggested == price
+    }
   }
+}
+
+// If no step of a pass forgets a sale price, the whole pass doesn't.
+pub proof fn stays_remembered(was: Ledger, before: Ledger, after: Ledger) {
+  require before.keeps_own_sale_prices(was), after.keeps_own_sale_prices(before)
+  claim after.keeps_own_sale_prices(was)
 }
 
 // What's written is the regular price, or a lower one that's above zero and not under her minimum.
@@ -140,6 +153,26 @@ pub spec fn remembers_her_edits(
             or tag.is_hers(found, was.in_effect + renamed_rows(was.in_effect, schedule), now)
         }
     }
+  }
+}
+
+// A plan that remembers her edits also leaves them.
+pub proof fn spares_her_edits(
+  was: Ledger,
+  plan: Ledger,
+  catalog: Catalog,
+  schedule: [Promotion],
+  now: Moment,
+) {
+  require follows_the_clock(plan, schedule, now)
+  require every sku, product in catalog.products {
+    plan.tags.get(sku) is some(tag)
+      and tag.target() == tag.wanted(product.item, plan.in_effect)
+      and if tag.planned is some(next) { next.shown() != tag.state.shown() }
+  }
+
+  claim if remembers_her_edits(was, plan, catalog, schedule, now) {
+    leaves_her_edits(was, plan, catalog)
   }
 }
 
@@ -336,6 +369,95 @@ pub spec fn sits_out_no_more(
   }
 }
 
+// These rules hold once the renamings have been followed, and the product file has been observed.
+pub proof fn takes_in_edits(
+  was: Ledger,
+  renamed: Ledger,
+  observed: Ledger,
+  catalog: Catalog,
+  schedule: [Promotion],
+  now: Moment,
+) {
+  require renamed.in_effect == was.in_effect + renamed_rows(was.in_effect, schedule)
+  require every sku, before in was.tags {
+    renamed.tags.get(sku) is some(tag)
+      and tag.has_prices_of(before, renamed.in_effect)
+      and tag.has_followed(before, was.in_effect, schedule)
+  }
+
+  require every cents: Cents {
+    renamed.once_showed(cents) == was.once_showed(cents)
+      and if was.shows_on_sale(catalog, cents) { renamed.shows_on_sale(catalog, cents) }
+  }
+
+  require every sku: Text {
+    renamed.tags.has(sku) == was.tags.has(sku)
+      and (catalog.products.has(sku) or observed.tags.get(sku) == renamed.tags.get(sku))
+  }
+
+  require observed.in_effect == renamed.in_effect
+  require every sku, product in catalog.products {
+    observed.tags.get(sku) is some(tag)
+      and renamed.makes_of_row(catalog, sku, product, now, tag)
+      and if product.stated is none and renamed.tags.get(sku) is some(before) {
+        every cents in before.sale_prices { tag.sale_prices.has(cents) }
+      }
+  }
+
+  claim ignores_unusable_rows(was, observed, catalog)
+  claim remembers_her_edits(was, observed, catalog, schedule, now)
+  claim joins_later_sales(was, observed, catalog, now)
+  claim leaves_her_pins(was, observed, catalog)
+  claim takes_no_sale_price_as_regular(was, observed, catalog)
+  claim trusts_no_copied_row(was, observed, catalog)
+  claim borrows_no_regular_price(was, observed, catalog)
+  claim makes_no_new_suggestion(was, observed, catalog)
+  claim goes_by_her_stated_price(observed, catalog)
+  claim holds_just_stated_sale_prices(was, observed, catalog)
+  claim pins_what_she_types(was, observed, catalog)
+  claim sits_out_no_more(was, observed, catalog, schedule)
+  claim outlasts_renaming(was, was, observed, schedule)
+  claim outlasts_renaming(was, observed, observed, schedule)
+
+  prove every row in renamed.in_effect {
+    any earlier in was.in_effect { earlier.starts == row.starts }
+  }
+
+  prove outlasts_renaming(was, renamed, renamed, schedule)
+
+  stays_renamed(was, renamed, observed, schedule, now)
+  stays_out(was, renamed, observed, schedule, now)
+}
+
+// These rules hold once her edits have been taken in, and each has one answer that can undo it.
+pub proof fn outlast_answers(
+  was: Ledger,
+  before: Ledger,
+  after: Ledger,
+  catalog: Catalog,
+  answer: Answer,
+) {
+  require every sku, product in catalog.products {
+    before.tags.get(sku) is some(earlier)
+      and after.tags.get(sku) is some(tag)
+      and earlier.state.shown() == product.shown()
+      and earlier.planned is none
+      and tag.planned is none
+      and tag.has_regular_price_of(earlier, answer)
+  }
+
+  require makes_no_new_suggestion(was, before, catalog), goes_by_her_stated_price(before, catalog)
+
+  claim if answer is not :restore and borrows_no_regular_price(was, before, catalog) {
+    borrows_no_regular_price(was, after, catalog)
+  }
+
+  claim if answer is not :keep and takes_no_sale_price_as_regular(was, before, catalog) {
+    takes_no_sale_price_as_regular(was, after, catalog)
+      and trusts_no_copied_row(was, after, catalog)
+  }
+}
+
 // These rules hold once her edits and answers have been taken in, and planning can't undo them.
 pub proof fn outlast_planning(
   was: Ledger,
@@ -355,7 +477,6 @@ pub proof fn outlast_planning(
   }
 
   claim if trusts_no_copied_row(was, before, catalog) { trusts_no_copied_row(was, after, catalog) }
-  claim if forgets_no_sale_price(was, before) { forgets_no_sale_price(was, after) }
   claim if borrows_no_regular_price(was, before, catalog) {
     borrows_no_regular_price(was, after, catalog)
   }

@@ -153,6 +153,7 @@ pub spec fn Tag.was_on_sale_at(self, cents: Cents) -> Bool {
 }
 
 pub spec fn Tag.keeps_own_sale_prices(self, before: Tag) -> Bool {
+  opaque
   every cents: Cents {
     if before.was_on_sale_at(cents) { @was_on_sale_at(cents) }
   }
@@ -498,6 +499,21 @@ pub spec fn Tag.outlasts(self, before: Tag, answer: Answer) -> Bool {
     and if before.state is :pinned(_, _) and answer is not :unpin { @state is :pinned(_, _) }
 }
 
+// All that an answer may make of the regular price: `keep` takes the amount that was held, and
+// `restore` takes up a suggestion.
+pub spec fn Tag.has_regular_price_of(self, before: Tag, answer: Answer) -> Bool {
+  regular = @state.regular_price()
+  (regular == before.state.regular_price()
+      and @suggested == before.suggested
+      and @doubted == before.doubted
+      and (before.is_held() or not @is_held()))
+    or (before.is_held() and not @is_held() and match answer {
+      :keep => regular?.cents == (before.doubted?.cents else before.state.shown())
+      :restore => before.doubted is none and before.suggested is some(price) and regular == price
+      :rejoin | :unpin => false
+    })
+}
+
 pub spec fn Tag.can_heed(self, answer: Answer, in_effect: [Promotion]) -> Bool {
   match answer {
     :keep => @is_held()
@@ -515,11 +531,8 @@ pub fn Tag.answer(edit self, answer: Answer, in_effect: [Promotion], now: Moment
   claim @state.shown() == (old @state).shown() and @planned is none
   claim @outlasts(old self, answer) and @keeps_former_prices(old self)
   claim @keeps_own_sale_prices(old self)
-  claim if answer is not :keep {
-    @likely_regular() == (old self).likely_regular() and @sale_prices == old @sale_prices
-  }
-
-  claim if answer is :rejoin | :unpin { @state.regular_price() == (old @state).regular_price() }
+  claim @has_regular_price_of(old self, answer)
+  claim if answer is not :keep { @sale_prices == old @sale_prices }
 
   match (answer, @state) {
     (:keep, _) if @doubted is some(stated) => {
@@ -590,7 +603,6 @@ pub spec fn Tag.remembers(self, before: Tag) -> Bool {
   @sits_out == before.sits_out
     and @doubted == before.doubted
     and @former_prices == before.former_prices
-    and @keeps_own_sale_prices(before)
     and every cents in before.sale_prices { @sale_prices.has(cents) }
 }
 
@@ -611,6 +623,7 @@ pub fn Tag.plan(edit self, item: Item, running: [Promotion]) {
   claim @state.shown() == (old @state).shown()
   claim if @planned is some(next) { next.shown() != @state.shown() and @state == old @state }
   claim @is_planned_from(old self) and @recognizes_prices_of(old self)
+  claim @keeps_own_sale_prices(old self)
   claim if @target() is :on_sale(_, sale) { @is_own_sale_price(sale.cents) }
 
   next = @wanted(item, running)
