@@ -350,19 +350,20 @@ pub fn Ledger.plan(edit self, catalog: Catalog, running: [Promotion]) {
   }
 
   claim every sku, _ in catalog.products {
-    (old @tags).get(sku) is some(before)
-      and @tags.get(sku) is some(tag)
-      and tag.remembers(before)
-      and tag.state.shown() == before.state.shown()
-      and if tag.planned is some(next) {
-        next.shown() != tag.state.shown() and tag.state == before.state
-      }
+    (old @tags).get(sku) is some(before) and @tags.get(sku) is some(tag) and tag.awaits_save(before)
   }
 
   for sku, product in catalog.products {
     invariant every other: Text {
       (catalog.products.has(other) and not _rest.has(other))
         or @tags.get(other) == (old @tags).get(other)
+    }
+
+    invariant every other, _ in catalog.products {
+      _rest.has(other)
+        or ((old @tags).get(other) is some(before)
+          and @tags.get(other) is some(done)
+          and done.awaits_save(before))
     }
 
     edit tag = @tags.get(sku) else panic("an observed product has a tag")

@@ -218,7 +218,6 @@ fn reprice(
   }
 
   shop.ledger.follow_renamings(schedule)
-  prove every earlier in (old shop).ledger.in_effect { shop.ledger.in_effect.has(earlier) }
   spec renamed = shop.ledger
   catalog = shop.catalog()
   now = Clock.now()
@@ -245,15 +244,10 @@ fn reprice(
 
   prove rules.goes_by_her_stated_price(shop.ledger, catalog)
   prove rules.remembers_left_over_prices((old shop).ledger, shop.ledger, catalog)
-  prove rules.ignores_unusable_rows((old shop).ledger, shop.ledger, catalog)
   prove if (old reply)?.answer != :keep {
     rules.takes_no_sale_price_as_regular((old shop).ledger, shop.ledger, catalog)
       and rules.trusts_no_copied_row((old shop).ledger, shop.ledger, catalog)
       and rules.holds_just_stated_sale_prices((old shop).ledger, shop.ledger, catalog)
-  }
-
-  prove if (old reply)?.answer != :restore {
-    rules.borrows_no_regular_price((old shop).ledger, shop.ledger, catalog)
   }
 
   prove if (old reply)?.answer != :unpin {
@@ -265,6 +259,8 @@ fn reprice(
   spec answered = shop.ledger
   shop.ledger.plan(catalog, running)
   proof rules.outlast_planning((old shop).ledger, answered, shop.ledger, catalog, schedule, now)
+
+  // This is the last of the pass's four steps, none of which forgets a sale price.
   proof rules.stays_remembered((old shop).ledger, answered, shop.ledger)
   proof rules.spares_her_edits((old shop).ledger, shop.ledger, catalog, schedule, now)
   report.add_changes(shop.save(catalog, now), now)

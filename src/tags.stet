@@ -615,13 +615,19 @@ pub spec fn Tag.is_planned_from(self, before: Tag) -> Bool {
     and if @stands() or before.stands() { @state == before.state and @planned == before.planned }
 }
 
+// Whether it still shows what `before` did, and only has a plan if that's for another price.
+pub spec fn Tag.awaits_save(self, before: Tag) -> Bool {
+  @remembers(before)
+    and @state.shown() == before.state.shown()
+    and if @planned is some(next) { next.shown() != @state.shown() and @state == before.state }
+}
+
 // Plans the price that the running promotions call for. A sale price is remembered from now on,
 // since even a save that's undone may have been seen by her editor.
 pub fn Tag.plan(edit self, item: Item, running: [Promotion]) {
   require @planned is none
   claim @target() == (old self).wanted(item, running)
-  claim @state.shown() == (old @state).shown()
-  claim if @planned is some(next) { next.shown() != @state.shown() and @state == old @state }
+  claim @awaits_save(old self)
   claim @is_planned_from(old self) and @recognizes_prices_of(old self)
   claim @keeps_own_sale_prices(old self)
   claim if @target() is :on_sale(_, sale) { @is_own_sale_price(sale.cents) }
