@@ -2,6 +2,7 @@
 """Runs the built program on a large shop, and against real kills."""
 import os
 import random
+import shutil
 import subprocess
 import time
 from pathlib import Path
@@ -102,6 +103,34 @@ def large_shop_rounds_its_prices():
     assert products.read_text() == original
 
 
+def large_shop_outlasts_mishaps():
+    shop, original = make_shop("mishaps", 100_000)
+    products = shop / "products.csv"
+
+    def expect_pass(command, saved, expected, exit_code=0):
+        products.write_text(saved)
+        run(shop, command, exit_code)
+        assert products.read_text() == expected, command
+
+    schedule(shop, 100)
+    run(shop, "apply")
+    on_sale = products.read_text()
+    cut = on_sale.removesuffix("1.19,15\n")
+    expect_pass("apply", cut, cut, exit_code=3)
+    schedule(shop, 0)
+    expect_pass("apply", on_sale, original)
+
+    # She keeps every sale price, goes back to the regular ones, and saves the old window again.
+    expect_pass("keep --all", on_sale, on_sale)
+    expect_pass("apply", original, original)
+    expect_pass("restore --all", on_sale, original)
+
+    schedule(shop, 100)
+    shutil.rmtree(shop / ".prices-back")
+    run(shop, "init", exit_code=1)
+    assert not (shop / ".prices-back").exists()
+
+
 def kills_and_added_rows_lose_nothing():
     shop, expected = make_shop("small", 200)
     schedule(shop, 50)
@@ -128,4 +157,5 @@ def kills_and_added_rows_lose_nothing():
 large_shop_gets_its_prices_back()
 large_shop_states_its_prices()
 large_shop_rounds_its_prices()
+large_shop_outlasts_mishaps()
 kills_and_added_rows_lose_nothing()
