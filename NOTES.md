@@ -1,8 +1,7 @@
 # Notes
 
 ## Open questions
-- **What should a promotion offer if rounding takes it to the regular price or above, or to zero?** With `.99`, 1% off 22.90 would be 22.99, and with `.00`, 60% off 1.00 would be 0.00. Rule 3 forbids both, so here the promotion is passed over for that product, except that a price of zero stops at any minimum. It could go unrounded, or to the next amount with those cents.
-- **Should a price that stops at the minimum end in the `round_to` cents?** Here it doesn't: with `.99` and a minimum of 75, 25% off 100 is 75.00, and not 75.99.
+- **Should a price that was only suggested for a new row count as left over?** Say D was offered A's 100, she gives it a `regular_price` of 80, and then types 100 as its price. Here that's pinned, since replacing it would be a use of the suggestion (rule 15).
 
 ## Rules that must always hold
 1. A sale price is never taken for my regular price, so discounts never compound. In `regular_price`, that goes for the product's own sale prices and the price that it's held at, so a new row's is never questioned.

@@ -109,7 +109,7 @@ A *pass* is one look at the shop, by `apply`, `run` or an answer of yours. It pl
 - With no sale running, each price that isn't pinned or on hold is planned at the regular one.
 - The same goes while a `min_price` column that had something in it is missing. Only seeing the column empty makes a plan forget that it had minimums.
 - A product's regular price is never one of its own remembered sale prices.
-- Unless you answer `restore`, a regular price only ever comes from the product's own row, and never from one that it seems to be a copy of.
+- Unless you answer `restore`, a new regular price only comes from the product's own row, and never from one that it seems to be a copy of.
 - No edit or answer makes a product forget one of its own sale prices. It only stops counting while it's the regular price.
 - A product whose row is left alone, as when it counts as cut short, keeps its regular price, and nothing is planned for it.
 
@@ -155,9 +155,9 @@ The proofs don't rule out a panic, and say nothing of what a disk keeps in a cra
 - That the rules carry over from one pass to the next. That takes a ledger that reads back, and a recovery that works out whether an interrupted save landed.
 - Which prices `init` pins, and the regular price that's suggested for a copied row.
 - Telling a product's own sale prices from others' that it was held at, and that a new row's left-over price causes no later hold.
-- The reports, which prices count as late and that those reach you, and `run`'s timing.
+- The reports, which prices count as late and that those reach you, `run`'s timing, and that it keeps to the shop's path.
 
-src/passes.tests compares runs of passes with a plain model, through edits, copied and deleted rows, answers, renamed sales, changes of `round_to`, pins, blank prices, `regular_price` and minimum columns that come and go, weeks of sales and power cuts. Other tests simulate kills, power cuts and disk errors during a save or a recovery, and an edit of yours at each file operation. The scripts in test/ try real kills and 100,000 products.
+src/passes.tests compares runs of passes with a plain model, through edits, copied and deleted rows, answers, renamed sales, changes of `round_to`, pins, blank prices, `regular_price` and minimum columns that come and go, a missing last line end, weeks of sales and power cuts. Other tests simulate kills, power cuts and disk errors during a save or a recovery, and an edit of yours at each file operation. One cuts a save of yours at every byte. The scripts in test/ try real kills, replacing the folder under `run`, and 100,000 products.
 
 **Limits:**
 
@@ -165,7 +165,7 @@ src/passes.tests compares runs of passes with a plain model, through edits, copi
 - A crash or lost output can lose a list of pins, or of prices that changed on time. Late prices are kept until they've been printed, so they may be listed twice.
 - Versions from before `regular_price` didn't remember the regular prices that you replaced, so one of those is pinned if it comes back. They also refuse a ledger that remembers such things, so restart `run` when you upgrade.
 - Versions from before `round_to` didn't remember a new row's left-over price, so one that they replaced is pinned if it comes back. They ignore the column, and refuse the ledger while a sale with a `round_to` is in effect.
-- Versions that didn't look for cuts didn't remember whether `regular_price` was blank. Until a pass has seen the row again, that cell is taken to have had the product's regular price. They refuse a ledger that does remember it.
+- Versions that didn't look for cuts didn't remember whether `regular_price` was blank. Until a pass has seen the row again, that cell is taken to have had the product's regular price. They refuse a ledger that does remember it, so restart `run` for this upgrade too.
 - An amount that you kept under an earlier version may have been forgotten as a sale price, and doesn't come back.
 - If an earlier version held a new row, it stored the price that it suggested as that row's regular one, and the two can't be told apart now. Give such a row its own `regular_price` before you `unpin` it.
 - Each price that you edit in a row with no `regular_price`, or that you `keep`, has its own list of the sales that were running. Editing 5,000 prices during 20 sales leaves a ledger of under 3 MB, but 100,000 during 100 leaves one of about 540 MB, and a pass then needs up to 2.2 GB of memory. Renaming all 100 doubles that ledger, in a pass that needs 3.8 GB.

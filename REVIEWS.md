@@ -125,3 +125,7 @@ README.md or NOTES.md names, or warns of, the first seven.
 - 14 spellings of a time, sizes such as `1.5` and `2-4`, a SKU of `-5`, rows that end before a blank price, and a file name in the folder that isn't UTF-8.
 
 Not tried: a real NFS disk, real power cuts, a clock that's reset, and running as anyone but root.
+
+## Since these reviews
+
+Bugs 1, 2, 5 and 6 are fixed, and so is the `init` half of case 13. The owner has settled the other cases as built. Bugs 3, 4 and 7 to 11 are still open.
