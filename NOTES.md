@@ -1,24 +1,17 @@
 # Notes
 
-## Open questions
-- **Should a price that was only suggested for a new row count as left over?** Say D was offered A's 100, she gives it a `regular_price` of 80, and then types 100 as its price. Here that's pinned, since replacing it would be a use of the suggestion (rule 15).
-
 ## Rules that must always hold
-1. A sale price is never taken for my regular price, so discounts never compound. In `regular_price`, that goes for the product's own sale prices and the price that it's held at, so a new row's is never questioned.
-2. The best promotion that a product is eligible for wins, worked out from its regular price.
-3. A sale never goes below my minimum, gives a product away or raises its price, however it's rounded.
-4. Ending a sale never overwrites a price that I changed by hand. One that's left over beside a `regular_price` doesn't count as that.
-5. When the sales are over my regular prices come back, except where a price is pinned or on hold, whatever crashed, and I'm told which were late.
-6. The storefront always sees a whole file, and nothing that I saved in it is lost.
-7. Losing the minimum's column never takes a product below a minimum that it had.
-8. Renaming a running promotion never discounts a price that was sitting it out.
-9. A product with a `regular_price` is only ever discounted from that amount, and the program never changes that cell.
-10. No sale, starting or ending, changes a pinned price.
-11. A promotion with no `round_to` offers its discount to the cent, with no other rounding.
-12. Rounding never changes a regular price, a pinned one or one that's on hold.
-13. A row that counts as cut short is never written, and never changes a regular price.
-14. An amount that a product has been on sale at always counts as one of its sale prices, except while it's that product's regular price.
-15. A regular price that was only suggested for a new row is never used unless I answer `restore`.
+"She" is the shop's owner.
+
+1. A sale price is never taken for her regular price, so discounts never compound. An amount that a product has been on sale at always counts as one of its sale prices, except while it's that product's regular price. In `regular_price`, only the product's own sale prices and the price that it's held at are questioned, so a new row's never is.
+2. The best promotion that a product is eligible for wins, worked out from its regular price. If its row has a `regular_price`, it's only ever discounted from that amount.
+3. A sale never gives a product away, raises its price or takes it below her minimum, however it's rounded, and even if the minimum's column has been lost.
+4. Ending a sale never overwrites a price that she changed by hand, and starting one never changes a pinned price. A price that's left over beside a `regular_price` doesn't count as changed by hand.
+5. When the sales are over her regular prices come back, except where a price is pinned or on hold, whatever crashed, and she's told which were late.
+6. The storefront always sees a whole file, and nothing that she saved in it is lost. The program never changes a `regular_price`.
+7. Renaming a running promotion never discounts a price that was sitting it out.
+8. A row that counts as cut short is never written, and never changes a regular price.
+9. A regular price that was only suggested for a new row is never used unless she answers `restore`. So if she types it beside a `regular_price`, it's pinned.
 
 ## Other rules
 ### Rows with a `regular_price`
@@ -26,7 +19,7 @@
 - If she fills in `regular_price` for a price that's on hold, with another amount, that price is left over. But it's pinned if she typed it over a known product's price, and it was only ever another product's sale price, and wasn't left over when the row was new.
 - A price that was left over on a new row stays left over for that product, whenever it comes back beside a `regular_price`. That doesn't make it one of the product's own sale prices, so it causes no hold.
 - A `regular_price` that she accepts with `keep` sits out the sales that were in effect at the last pass, so one that has begun since discounts it.
-- The price that a new row was held at counts as one of its own sale prices. So does any price that an earlier version held. A regular price that was only suggested for it isn't one that it had, so it's pinned if she types it.
+- The price that a new row was held at counts as one of its own sale prices. So does any price that an earlier version held.
 - A price that was pinned doesn't count as one that the product had, so a window that still shows it pins it again.
 - A pin is listed when a sale stops covering its product, whether it expires, is deleted or is narrowed, and even if the product sat it out. Renaming or extending a sale doesn't end it. A pin whose row is away or left alone isn't listed.
 - `unpin` is refused if the product's regular price was never known, as for a new row that has only been on hold.
