@@ -13,8 +13,26 @@ const schedule = """
   Flash,,M,30%,2030-01-12 09:00,2030-01-12 18:00
   """
 
-fn products(tee: Str = "100", vest: Str = "50") -> Text {
-  "sku,category,size,price,min_price\nTEE,tops,M,{tee},\nVEST,tops,S,{vest},45\nHAT,hats,S,10,\n"
+const all_headings = "sku,category,size,price,regular_price,min_price"
+
+// A product file with these rows. It has as many of the headings as its first row has cells, and
+// `last_heading` replaces the last of those.
+fn sheet(rows: [Str], last_heading: Str? = none) -> Text {
+  var headings = all_headings.split(',').list()
+  headings.truncate(rows[0].split(',').count())
+  if last_heading is some(heading) { headings[headings.size - 1] = heading }
+  "{headings.join(",")}\n{rows.join("\n")}\n"
+}
+
+// A sheet of products A, B and perhaps C, given each one's cells from the price on.
+fn lettered(a: Str, b: Str, c: Str? = none, last_heading: Str? = none) -> Text {
+  contents = sheet(["A,tops,M,{a}", "B,hats,S,{b}"], last_heading)
+  if c is some(cells) { "{contents}C,tops,L,{cells}\n" } else { contents }
+}
+
+// The sheet that `schedule` is for, given the prices that it changes.
+fn clothes(tee: Str = "100", vest: Str = "50") -> Text {
+  sheet(["TEE,tops,M,{tee},", "VEST,tops,S,{vest},45", "HAT,hats,S,10,"], "min_price")
 }
 
 fn product_file() -> Text {
@@ -35,7 +53,7 @@ fn apply_at(day_and_time: Str) -> CommandResult {
 fn printed(lines: [Str]) -> CommandResult { CommandResult { stdout: "{lines.join("\n")}\n" } }
 
 fn with_shop(scene: fn()) {
-  contents = products()
+  contents = clothes()
   scenarios.run(
     main,
     autostart: false,
@@ -51,7 +69,7 @@ fn with_shop(scene: fn()) {
 fn in_winter_sale(scene: fn()) {
   with_shop(() => {
     expect apply_at("10T00:00").exit_code == 0
-    expect product_file() == products("80.00", "45.00")
+    expect product_file() == clothes("80.00", "45.00")
     scene()
   })
 }
@@ -66,20 +84,20 @@ test "overlapping sales come and go, and leave the file as it was" with scenario
       "  TEE: 70.00 -> 80.00 (Flash ended 2030-01-12 18:00; Winter until 2030-01-21 00:00)",
     ])
     expect apply_at("21T00:00").exit_code == 0
-    expect product_file() == products()
+    expect product_file() == clothes()
   })
 }
 
 test "a late start lists what should have come back, and leaves her price" with scenarios {
   in_winter_sale(() => {
-    write_file("products.csv", products("75", "45.00"))
+    write_file("products.csv", clothes("75", "45.00"))
     expect apply_at("25T00:00") == printed([
       "Your new regular prices:",
       "  TEE: 75.00",
       "Changed late, after their sale had ended:",
       "  VEST: 45.00 -> 50.00 (Winter ended 2030-01-21 00:00; regular price)",
     ])
-    expect product_file() == products("75")
+    expect product_file() == clothes("75")
   })
 }
 
@@ -101,9 +119,9 @@ test "a sale ends on time though the schedule is broken or gone" with scenarios 
     }
 
     expect apply_at("12T10:00").exit_code == 3
-    expect product_file() == products("80.00", "45.00")
+    expect product_file() == clothes("80.00", "45.00")
     expect apply_at("21T00:00").stderr.contains("promotions.csv: ")
-    expect product_file() == products()
+    expect product_file() == clothes()
   })
 }
 
@@ -113,7 +131,7 @@ test "a sale may run to the last day of the calendar" with scenarios {
     write_file("promotions.csv", schedule.replace("2030-01-20", ends))
     expect apply_at("10T00:00").exit_code == 0
     expect apply_at("25T00:00") == CommandResult {}
-    expect product_file() == products("80.00", "45.00")
+    expect product_file() == clothes("80.00", "45.00")
   })
 }
 
@@ -143,12 +161,12 @@ test "a flawed row is reported at its sale's end, and comes back once it's mende
       "prices-back: products.csv: row 5 (TEE) shares its SKU with another row, so it's left alone",
       "prices-back: TEE: last seen at 80.00, regularly 100.00, though Winter ended 2030-01-21 00:00",
     ]
-    expect product_file() == products("80.00") + twin
+    expect product_file() == clothes("80.00") + twin
 
     renamed = twin.replace("TEE", "TEE-L")
-    write_file("products.csv", products("80.00") + renamed)
+    write_file("products.csv", clothes("80.00") + renamed)
     expect run_command("apply").stderr.starts_with("prices-back: TEE-L: 80.00 looks like a sale")
-    expect product_file() == products() + renamed
+    expect product_file() == clothes() + renamed
   })
 }
 
@@ -187,7 +205,7 @@ test "a row that's copied in one sale and pasted in the next isn't discounted tw
     expect apply_at("12T09:00").exit_code == 0
     write_file("products.csv", product_file() + copied)
     asked = run_command("apply")
-    expect product_file() == products("70.00", "45.00") + copied
+    expect product_file() == clothes("70.00", "45.00") + copied
     expect asked.stderr
       == "prices-back: TEE-2: 80.00 looks like a sale price, so it's on hold; use `keep` if it's yours, or type the regular price\n"
 
@@ -200,7 +218,7 @@ test "a copied row that only gets its SKU after the sale is held" with scenarios
   in_winter_sale(() => {
     write_file("products.csv", product_file() + ",tops,L,80.00,\n")
     expect apply_at("21T00:00").exit_code == 3
-    write_file("products.csv", products() + "TEE-L,tops,L,80.00,\n")
+    write_file("products.csv", clothes() + "TEE-L,tops,L,80.00,\n")
     expect run_command("apply").stderr.starts_with("prices-back: TEE-L: 80.00 looks like a sale")
   })
 }
@@ -217,11 +235,11 @@ test "a sale starts completely or not at all" with scenarios {
   with_shop(() => {
     go_to("10T12:00")
     _ = simulate(() => run_command("apply"))
-    expect product_file() == products() or product_file() == products("80.00", "45.00")
+    expect product_file() == clothes() or product_file() == clothes("80.00", "45.00")
     expect apply_at("11T00:00").exit_code == 0
-    expect product_file() == products("80.00", "45.00")
+    expect product_file() == clothes("80.00", "45.00")
     expect apply_at("25T00:00").exit_code == 0
-    expect product_file() == products()
+    expect product_file() == clothes()
   })
 }
 
@@ -231,7 +249,7 @@ test "after any fault and then an edit, her price stays and the others come back
     _ = simulate(() => run_command("apply"))
     write_file("products.csv", product_file().replace("45.00", "47").replace("S,50", "S,47"))
     expect apply_at("25T00:00").exit_code == 0
-    expect product_file() == products(vest: "47")
+    expect product_file() == clothes(vest: "47")
   })
 }
 
@@ -242,7 +260,7 @@ test "a fault while settling an interrupted save loses nothing either" with scen
     _ = simulate(() => run_command("apply"))
     expect apply_at("25T00:00").exit_code == 0
     power_loss()
-    expect product_file() == products()
+    expect product_file() == clothes()
   })
 }
 
@@ -254,7 +272,7 @@ test "a power cut while settling a sale's end leaves no price on hold" with scen
     _ = simulate(() => run_command("apply"))
     power_loss()
     expect apply_at("25T00:00").exit_code == 0
-    expect product_file() == products()
+    expect product_file() == clothes()
   })
 }
 
@@ -346,7 +364,7 @@ test "a price that she saves at any point while a sale is ending is kept" with s
     if operation == last_operation { expect saved is none }
     expect outcome.exit_code == 0
     expect run_command("apply").exit_code == 0
-    expect product_file() == if saved is none { products() } else { products("75") }
+    expect product_file() == if saved is none { clothes() } else { clothes("75") }
   })
 }
 
@@ -363,7 +381,7 @@ test "a price that she saves at any point while a sale is starting is kept" with
     if operation == last_operation { expect saved is none }
     expect outcome.exit_code == 0
     expect apply_at("21T00:00").exit_code == 0
-    expect product_file() == if saved is none { products() } else { products("75") }
+    expect product_file() == if saved is none { clothes() } else { clothes("75") }
   })
 }
 
@@ -371,10 +389,10 @@ test "a save of hers that was displaced is put back, whatever fails meanwhile" w
   in_winter_sale(() => {
     go_to("21T00:00")
     kill_after_exchange()
-    write_file(".prices-back.draft", products("75", "45.00"))
+    write_file(".prices-back.draft", clothes("75", "45.00"))
     _ = simulate(() => run_command("apply"))
     expect apply_at("25T00:00").exit_code == 0
-    expect product_file() == products("75")
+    expect product_file() == clothes("75")
   })
 }
 
@@ -383,11 +401,11 @@ test "a second rescued version doesn't replace the first" with scenarios {
     write_file("products.csv.rescued-1", "earlier")
     go_to("21T00:00")
     kill_after_exchange()
-    write_file(".prices-back.draft", products("75", "45.00"))
-    write_file("products.csv", products("100", "48"))
+    write_file(".prices-back.draft", clothes("75", "45.00"))
+    write_file("products.csv", clothes("100", "48"))
     expect run_command("apply").stderr.lines().size == 2
     expect read_file("products.csv.rescued-1") == "earlier"
-    expect read_file("products.csv.rescued-2") == products("75", "45.00")
+    expect read_file("products.csv.rescued-2") == clothes("75", "45.00")
   })
 }
 
@@ -397,7 +415,7 @@ test "two saves of hers around a crash are both kept, in the file or beside it" 
     kill_after_exchange()
 
     // This is how things stand if her first save came just before the exchange.
-    (first, second) = (products("75", "45.00"), products("100", "48"))
+    (first, second) = (clothes("75", "45.00"), clothes("100", "48"))
     write_file(".prices-back.draft", first)
     write_file("products.csv", second)
     _ = simulate(() => run_command("apply"))
@@ -414,11 +432,11 @@ test "prices come back if a power cut undid the exchange under an edit of hers" 
   in_winter_sale(() => {
     go_to("21T00:00")
     kill_after_exchange()
-    write_file(".prices-back.draft", products("95"))
-    write_file("products.csv", products("80.00", "45.00"))
+    write_file(".prices-back.draft", clothes("95"))
+    write_file("products.csv", clothes("80.00", "45.00"))
     expect run_command("apply").stdout.starts_with("An interrupted save was dropped.")
-    expect product_file() == products()
-    expect read_file("products.csv.rescued-1") == products("95")
+    expect product_file() == clothes()
+    expect read_file("products.csv.rescued-1") == clothes("95")
   })
 }
 
@@ -428,13 +446,13 @@ test "a fault while her edit is being rescued doesn't keep the prices from comin
     go_to("21T00:00")
     kill_after_exchange()
     power_loss()
-    expect product_file() == products("80.00", "45.00")
-    write_file(".prices-back.draft", products("95"))
+    expect product_file() == clothes("80.00", "45.00")
+    write_file(".prices-back.draft", clothes("95"))
     _ = simulate(() => run_command("apply"))
     expect apply_at("25T00:00").stderr
       == "prices-back: products.csv.rescued-1 is a version that you saved just as prices changed; copy what you need from it, and delete it\n"
-    expect product_file() == products()
-    expect read_file("products.csv.rescued-1") == products("95")
+    expect product_file() == clothes()
+    expect read_file("products.csv.rescued-1") == clothes("95")
   })
 }
 
@@ -453,7 +471,7 @@ test "late prices are listed and then forgotten, with two commands at once" with
     expect first.exit_code == 0 and second.exit_code == 0
     expect first.stdout.contains(late_prices)
     expect run_command("apply") == CommandResult {}
-    expect product_file() == products()
+    expect product_file() == clothes()
   })
 }
 
@@ -473,31 +491,31 @@ test "a window saved after the sale raises questions, which she answers" with sc
       "Changed:",
       "  TEE: 80.00 -> 100.00 (regular price)",
     ])
-    expect product_file() == products(vest: "45.00")
+    expect product_file() == clothes(vest: "45.00")
   })
 }
 
 test "a price that she changed is discounted once she rejoins, and comes back" with scenarios {
   in_winter_sale(() => {
-    write_file("products.csv", products("120", "45.00"))
+    write_file("products.csv", clothes("120", "45.00"))
     expect run_command("rejoin TEE").exit_code == 0
-    expect product_file() == products("96.00", "45.00")
+    expect product_file() == clothes("96.00", "45.00")
     expect apply_at("21T00:00").exit_code == 0
-    expect product_file() == products("120")
+    expect product_file() == clothes("120")
   })
 }
 
 test "a price that she keeps stands through the running sale, and joins the next" with scenarios {
   in_winter_sale(() => {
-    write_file("products.csv", products("45.00", "45.00"))
+    write_file("products.csv", clothes("45.00", "45.00"))
     expect run_command("apply").exit_code == 3
     expect run_command("keep TEE") == printed(["TEE: its price is now the regular one"])
     expect apply_at("11T00:00") == CommandResult {}
-    expect product_file() == products("45.00", "45.00")
+    expect product_file() == clothes("45.00", "45.00")
     expect apply_at("12T09:00").exit_code == 0
-    expect product_file() == products("31.50", "45.00")
+    expect product_file() == clothes("31.50", "45.00")
     expect apply_at("21T00:00").exit_code == 0
-    expect product_file() == products("45.00")
+    expect product_file() == clothes("45.00")
   })
 }
 
@@ -505,9 +523,9 @@ test "her price also stands through a sale that began without changing a price" 
   in_winter_sale(() => {
     write_file("promotions.csv", schedule.replace("30%", "10%"))
     expect apply_at("12T09:00") == CommandResult {}
-    write_file("products.csv", products("75", "45.00"))
+    write_file("products.csv", clothes("75", "45.00"))
     expect apply_at("12T10:00").exit_code == 0
-    expect product_file() == products("75", "45.00")
+    expect product_file() == clothes("75", "45.00")
   })
 }
 
@@ -515,7 +533,7 @@ test "a sale that began since the last pass starts from her price, and isn't sai
     with scenarios {
   in_winter_sale(() => {
     go_to("12T10:00")
-    write_file("products.csv", products("90", "45.00"))
+    write_file("products.csv", clothes("90", "45.00"))
     expect run_command("apply") == printed([
       "Your new regular prices (left out of Winter, until you `rejoin`):",
       "  TEE: 90.00",
@@ -523,7 +541,7 @@ test "a sale that began since the last pass starts from her price, and isn't sai
       "  TEE: 90.00 -> 63.00 (Flash until 2030-01-12 18:00)",
     ])
     expect apply_at("12T18:00").exit_code == 0
-    expect product_file() == products("90", "45.00")
+    expect product_file() == clothes("90", "45.00")
   })
 }
 
@@ -531,12 +549,12 @@ test "her price joins a later sale that has a running one's name" with scenarios
   in_winter_sale(() => {
     write_file("promotions.csv", schedule.replace("Flash", "Winter"))
     (typed, command, discounted) = each(("90", "apply", "63.00"), ("45.00", "keep TEE", "31.50"))
-    write_file("products.csv", products(typed, "45.00"))
+    write_file("products.csv", clothes(typed, "45.00"))
     expect run_command(command).exit_code == 0
     expect apply_at("12T09:00").exit_code == 0
-    expect product_file() == products(discounted, "45.00")
+    expect product_file() == clothes(discounted, "45.00")
     expect apply_at("12T18:00").exit_code == 0
-    expect product_file() == products(typed, "45.00")
+    expect product_file() == clothes(typed, "45.00")
   })
 }
 
@@ -549,7 +567,7 @@ test "keep can't make a running sale's price the regular one" with scenarios {
 
     expect run_command(each("keep", "keep TEE --all")).exit_code == 2
     expect apply_at("21T00:00").exit_code == 0
-    expect product_file() == products()
+    expect product_file() == clothes()
   })
 }
 
@@ -559,19 +577,19 @@ test "run changes prices on time, follows her edits and stops at a signal" with 
     wait(30s)
     daemon = start_command("run")
     wait(29s)
-    expect product_file() == products()
+    expect product_file() == clothes()
     wait(2s)
-    expect product_file() == products("80.00", "45.00")
+    expect product_file() == clothes("80.00", "45.00")
 
-    write_file("products.csv", products("80.00", "48"))
+    write_file("products.csv", clothes("80.00", "48"))
     write_file("promotions.csv", schedule.replace("20%", "25%"))
     wait(2s)
-    expect product_file() == products("75.00", "48")
+    expect product_file() == clothes("75.00", "48")
     expect run_command("rejoin VEST").exit_code == 0
 
     go_to("22T00:00")  // The machine was asleep.
     wait(3s)
-    expect product_file() == products(vest: "48")
+    expect product_file() == clothes(vest: "48")
     daemon.signal(:term)
     expect daemon.wait_for_exit(1s) == 0
   })
@@ -584,9 +602,9 @@ test "run outlasts a missing product file, and mentions it once" with scenarios 
     wait(2m)
     expect daemon.stderr().lines().size == 1
     go_to("22T00:00")
-    write_file("products.csv", products("80.00", "45.00"))
+    write_file("products.csv", clothes("80.00", "45.00"))
     wait(2s)
-    expect product_file() == products()
+    expect product_file() == clothes()
     daemon.signal(:int)
     expect daemon.wait_for_exit(1s) == 0
   })
@@ -598,10 +616,10 @@ test "run still ends a sale once nobody is reading its output" with scenarios {
     daemon.close_output()
     go_to("10T00:00")
     wait(3s)
-    expect product_file() == products("80.00", "45.00")
+    expect product_file() == clothes("80.00", "45.00")
     go_to("21T00:00")
     wait(3s)
-    expect product_file() == products()
+    expect product_file() == clothes()
     daemon.signal(:term)
     expect daemon.wait_for_exit(1s) == 0
   })
@@ -609,7 +627,7 @@ test "run still ends a sale once nobody is reading its output" with scenarios {
 
 test "status shows what's due, and changes nothing" with scenarios {
   in_winter_sale(() => {
-    write_file("products.csv", products("80.00", "48"))
+    write_file("products.csv", clothes("80.00", "48"))
     go_to("12T10:00")
     expect run_command("status") == printed([
       "PROMOTION  STATE    FROM              UNTIL             PRODUCTS",
@@ -620,25 +638,19 @@ test "status shows what's due, and changes nothing" with scenarios {
       "TEE   80.00  100.00   Winter      70.00",
       "VEST  48.00  48.00    your price",
     ])
-    expect product_file() == products("80.00", "48")
+    expect product_file() == clothes("80.00", "48")
   })
 }
 
 test "a window from before the sale takes products out of it, and she's told how to rejoin"
     with scenarios {
   in_winter_sale(() => {
-    write_file("products.csv", products())
+    write_file("products.csv", clothes())
     expect run_command("apply").stdout.contains("until you `rejoin`")
-    expect product_file() == products()
+    expect product_file() == clothes()
     expect run_command("rejoin --all").exit_code == 0
-    expect product_file() == products("80.00", "45.00")
+    expect product_file() == clothes("80.00", "45.00")
   })
-}
-
-// Two products, where A may have a minimum.
-fn pair(a: Str, b: Str, heading: Str? = none, minimum: Str = "90") -> Text {
-  column = heading else return "sku,category,size,price\nA,tops,M,{a}\nB,hats,S,{b}\n"
-  "sku,category,size,price,{column}\nA,tops,M,{a},{minimum}\nB,hats,S,{b},\n"
 }
 
 fn with_products(contents: Str, scene: fn()) {
@@ -670,9 +682,9 @@ fn retype(before: Str, after: Str) {
 fn applied() -> (Int, Text) { (run_command("apply").exit_code, product_file()) }
 
 fn at_her_minimum(scene: fn()) {
-  with_products(pair("100", "40", "min_price"), () => {
+  with_products(lettered("100,90", "40,", last_heading: "min_price"), () => {
     list_promotions(promotion("Winter", "50%"))
-    expect applied() == (0, pair("90.00", "20.00", "min_price"))
+    expect applied() == (0, lettered("90.00,90", "20.00,", last_heading: "min_price"))
     scene()
   })
 }
@@ -684,52 +696,53 @@ test "a mistyped heading stops the discounts until it's corrected" with scenario
     retype("min_price", "min_prise")
     for command in ["apply", "apply", "status", "keep --all", "restore --all", "rejoin --all"] {
       told = run_command(command)
-      expect product_file() == pair("100", "40", "min_prise")
+      expect product_file() == lettered("100,90", "40,", last_heading: "min_prise")
       expect told.exit_code == 3 and told.stderr == lost_column
     }
 
     retype("min_prise", each("min_price", "Minimum"))
     expect run_command("apply").exit_code == 0
-    expect product_file().replace("Minimum", "min_price") == pair("90.00", "20.00", "min_price")
+    expect product_file().replace("Minimum", "min_price")
+      == lettered("90.00,90", "20.00,", last_heading: "min_price")
   })
 }
 
 test "minimums that only init has seen are missed too" with scenarios {
-  with_products(pair("100", "40", "min_price"), () => {
-    write_file("products.csv", pair("100", "40"))
+  with_products(lettered("100,90", "40,", last_heading: "min_price"), () => {
+    write_file("products.csv", lettered("100", "40"))
     list_promotions(promotion("Winter", "50%"))
-    expect applied() == (3, pair("100", "40"))
+    expect applied() == (3, lettered("100", "40"))
   })
 }
 
 test "she drops her minimums by emptying the column before she deletes it" with scenarios {
   at_her_minimum(() => {
     retype(",90\n", ",\n")
-    expect applied() == (0, pair("50.00", "20.00", "min_price", minimum: ""))
-    write_file("products.csv", pair("50.00", "20.00"))
-    expect applied() == (0, pair("50.00", "20.00"))
+    expect applied() == (0, lettered("50.00,", "20.00,", last_heading: "min_price"))
+    write_file("products.csv", lettered("50.00", "20.00"))
+    expect applied() == (0, lettered("50.00", "20.00"))
   })
 }
 
 test "a price that she types while the column is missing sits out the sale" with scenarios {
   at_her_minimum(() => {
     retype("min_price", "min_prise")
-    expect applied() == (3, pair("100", "40", "min_prise"))
+    expect applied() == (3, lettered("100,90", "40,", last_heading: "min_prise"))
     retype("40", "35")
-    expect applied() == (3, pair("100", "35", "min_prise"))
+    expect applied() == (3, lettered("100,90", "35,", last_heading: "min_prise"))
     retype("min_prise", "min_price")
-    expect applied() == (0, pair("90.00", "35", "min_price"))
+    expect applied() == (0, lettered("90.00,90", "35,", last_heading: "min_price"))
     list_promotions("")
-    expect applied() == (0, pair("100", "35", "min_price"))
+    expect applied() == (0, lettered("100,90", "35,", last_heading: "min_price"))
   })
 }
 
 test "a price stays on hold while the column is missing, and her answer is taken" with scenarios {
   at_her_minimum(() => {
-    write_file("products.csv", pair("20.00", "20.00"))
-    expect applied() == (3, pair("20.00", "40"))
+    write_file("products.csv", lettered("20.00", "20.00"))
+    expect applied() == (3, lettered("20.00", "40"))
     expect run_command("restore A").stderr == lost_column
-    expect product_file() == pair("100", "40")
+    expect product_file() == lettered("100", "40")
   })
 }
 
@@ -738,10 +751,10 @@ test "run mentions the missing column once, and discounts again when it's back" 
     daemon = start_command("run")
     retype("min_price", "min_prise")
     wait(2m)
-    expect product_file() == pair("100", "40", "min_prise")
+    expect product_file() == lettered("100,90", "40,", last_heading: "min_prise")
     retype("min_prise", "min_price")
     wait(2s)
-    expect product_file() == pair("90.00", "20.00", "min_price")
+    expect product_file() == lettered("90.00,90", "20.00,", last_heading: "min_price")
     expect daemon.stderr() == lost_column
     daemon.signal(:term)
     expect daemon.wait_for_exit(1s) == 0
@@ -752,19 +765,19 @@ test "run mentions the missing column once, and discounts again when it's back" 
 const earlier_ledger = `{"product_file":"products.csv","ledger":{"tags":{"A":{"state":{"regular":{"cents":10000,"text":"100"}},"sale_prices":[],"sits_out":[]},"B":{"state":{"regular":{"cents":4000,"text":"40"}},"sale_prices":[],"sits_out":[]}},"in_effect":[]}}`
 
 test "an earlier build's shop is protected once a pass has seen its minimums" with scenarios {
-  with_products(pair("100", "40", "min_price"), () => {
+  with_products(lettered("100,90", "40,", last_heading: "min_price"), () => {
     write_file(".prices-back/ledger.json", earlier_ledger)
     expect run_command("apply") == CommandResult {}
     retype("min_price", "min_prise")
     list_promotions(promotion("Winter", "50%"))
-    expect applied() == (3, pair("100", "40", "min_prise"))
+    expect applied() == (3, lettered("100,90", "40,", last_heading: "min_prise"))
   })
 }
 
 fn in_misnamed_sale(scene: fn()) {
-  with_products(pair("100", "40"), () => {
+  with_products(lettered("100", "40"), () => {
     list_promotions(promotion("Wnter", "20%"))
-    expect applied() == (0, pair("80.00", "32.00"))
+    expect applied() == (0, lettered("80.00", "32.00"))
     scene()
   })
 }
@@ -772,7 +785,7 @@ fn in_misnamed_sale(scene: fn()) {
 fn sitting_out_misnamed_sale(scene: fn()) {
   in_misnamed_sale(() => {
     retype("80.00", "75")
-    expect applied() == (0, pair("75", "32.00"))
+    expect applied() == (0, lettered("75", "32.00"))
     scene()
   })
 }
@@ -781,11 +794,11 @@ test "her price sits out a sale however often it's renamed, until she rejoins" w
   sitting_out_misnamed_sale(() => {
     for name in ["Winter", "January"] {
       list_promotions(promotion(name, "20%"))
-      expect applied() == (0, pair("75", "32.00"))
+      expect applied() == (0, lettered("75", "32.00"))
     }
 
     expect run_command("rejoin A").exit_code == 0
-    expect product_file() == pair("60.00", "32.00")
+    expect product_file() == lettered("60.00", "32.00")
   })
 }
 
@@ -799,7 +812,7 @@ test "a price that she types as she renames and changes a sale sits it out" with
       "Changed:",
       "  B: 32.00 -> 28.00 (Winter until 2999-01-02 00:00)",
     ])
-    expect applied() == (0, pair("75", "28.00"))
+    expect applied() == (0, lettered("75", "28.00"))
   })
 }
 
@@ -811,7 +824,7 @@ test "a sale that's added, or has another name and start, discounts her price" w
         promotion("Spring", "50%", starts: "2021-01-01"),
       )
     )
-    expect applied() == (0, pair("37.50", "20.00"))
+    expect applied() == (0, lettered("37.50", "20.00"))
   })
 }
 
@@ -820,7 +833,7 @@ test "a price that she keeps as she renames a sale sits it out" with scenarios {
     retype("80.00", "32")
     list_promotions(promotion("Winter", "20%"))
     expect run_command("keep A") == printed(["A: its price is now the regular one"])
-    expect applied() == (0, pair("32", "32.00"))
+    expect applied() == (0, lettered("32", "32.00"))
   })
 }
 
@@ -828,17 +841,17 @@ test "she can rejoin a sale in the pass that finds its new name" with scenarios 
   sitting_out_misnamed_sale(() => {
     list_promotions(promotion("Winter", "20%"))
     expect run_command("rejoin A").exit_code == 0
-    expect applied() == (0, pair("60.00", "32.00"))
+    expect applied() == (0, lettered("60.00", "32.00"))
   })
 }
 
 test "her price sits out each row that could be the renamed sale" with scenarios {
   in_misnamed_sale(() => {
     retype("80.00", "75")
-    if each(true, false) { expect applied() == (0, pair("75", "32.00")) }
+    if each(true, false) { expect applied() == (0, lettered("75", "32.00")) }
     other = each(promotion("Flash", "50%"), promotion("Wnter", "50%", starts: "2021-01-01"))
     list_promotions(promotion("Winter", "20%") + other)
-    expect applied() == (0, pair("75", "20.00"))
+    expect applied() == (0, lettered("75", "20.00"))
   })
 }
 
@@ -847,20 +860,20 @@ test "her price still sits out a renamed sale once its dates change" with scenar
     list_promotions(promotion("Winter", "20%", ends: each("2999-01-01", "2020-01-02")))
     expect run_command("apply").exit_code == 0
     list_promotions(promotion("Winter", "20%", starts: each("2020-01-01", "2021-01-01")))
-    expect applied() == (0, pair("75", "32.00"))
+    expect applied() == (0, lettered("75", "32.00"))
   })
 }
 
 test "a renaming keeps no product out of a sale that it had joined" with scenarios {
   sitting_out_misnamed_sale(() => {
     list_promotions(promotion("Wnter", "20%") + promotion("Flsh", "10%"))
-    expect applied() == (0, pair("67.50", "32.00"))
+    expect applied() == (0, lettered("67.50", "32.00"))
     list_promotions(promotion("Wnter", "20%") + promotion("Flash", "10%"))
-    expect applied() == (0, pair("67.50", "32.00"))
+    expect applied() == (0, lettered("67.50", "32.00"))
     list_promotions(promotion("Winter", "20%") + promotion("Flash", "10%"))
-    expect applied() == (0, pair("67.50", "32.00"))
+    expect applied() == (0, lettered("67.50", "32.00"))
     list_promotions(promotion("Flash", "10%"))
-    expect applied() == (0, pair("67.50", "36.00"))
+    expect applied() == (0, lettered("67.50", "36.00"))
   })
 }
 
@@ -869,7 +882,7 @@ test "a renaming is followed whatever fails in the pass that finds it" with scen
     retype("80.00", "75")
     list_promotions(promotion("Winter", "30%"))
     _ = simulate(() => run_command("apply"))
-    expect applied() == (0, pair("75", "28.00"))
+    expect applied() == (0, lettered("75", "28.00"))
   })
 }
 
@@ -888,17 +901,17 @@ test "status uses a sale's new name, before a pass and after" with scenarios {
 test "a sale that's renamed as it ends is reported by its new name" with scenarios {
   in_winter_sale(() => {
     write_file("promotions.csv", schedule.replace("Winter", "January"))
-    write_file("products.csv", each(product_file(), products("call", "45.00"), ""))
+    write_file("products.csv", each(product_file(), clothes("call", "45.00"), ""))
     told = apply_at("25T00:00")
     expect (told.stdout + told.stderr).count("January ended 2030-01-21") == 2
   })
 }
 
 test "status names the right one of two sales, when either or both are renamed" with scenarios {
-  with_products(pair("100", "40"), () => {
+  with_products(lettered("100", "40"), () => {
     (small, large, starts) = each(("Wnter", "Flsh", "2020-01-01"), ("Sale", "Sale", "2021-01-01"))
     list_promotions(promotion(small, "20%") + promotion(large, "50%", starts, "2998-01-01"))
-    expect applied() == (0, pair("50.00", "20.00"))
+    expect applied() == (0, lettered("50.00", "20.00"))
 
     name = each(large, "Flash")
     list_promotions(
@@ -908,11 +921,6 @@ test "status names the right one of two sales, when either or both are renamed" 
   })
 }
 
-// The prices of A and B, and then their regular_price cells.
-fn stating(a: Str, b: Str, regular_a: Str = "100", regular_b: Str = "") -> Text {
-  "sku,category,size,price,regular_price\nA,tops,M,{a},{regular_a}\nB,hats,S,{b},{regular_b}\n"
-}
-
 // Saves the product file, and then runs `apply`.
 fn applied_to(contents: Str) -> (Int, Text) {
   write_file("products.csv", contents)
@@ -920,24 +928,23 @@ fn applied_to(contents: Str) -> (Int, Text) {
 }
 
 fn in_stated_sale(scene: fn()) {
-  with_products(stating("100", "40"), () => {
+  with_products(lettered("100,100", "40,"), () => {
     list_promotions(promotion("Winter", "20%"))
-    expect applied() == (0, stating("80.00", "32.00"))
+    expect applied() == (0, lettered("80.00,100", "32.00,"))
     scene()
   })
 }
 
 test "a shop can add regular_price during a sale, and sits out what it did" with scenarios {
-  with_products(pair("100", "40"), () => {
+  with_products(lettered("100", "40"), () => {
     list_promotions(promotion("Winter", "20%"))
-    expect applied() == (0, pair("80.00", "32.00"))
-    expect applied_to(pair("80.00", "30")) == (0, pair("80.00", "30"))
-    added = stating("80.00", "30", "100", "30")
+    expect applied() == (0, lettered("80.00", "32.00"))
+    expect applied_to(lettered("80.00", "30")) == (0, lettered("80.00", "30"))
+    added = lettered("80.00,100", "30,30")
     expect applied_to(added) == (0, added)
-    expect applied_to(stating("80.00", "30", "110", "35"))
-      == (0, stating("88.00", "35", "110", "35"))
+    expect applied_to(lettered("80.00,110", "30,35")) == (0, lettered("88.00,110", "35,35"))
     expect run_command("rejoin B").exit_code == 0
-    expect product_file() == stating("88.00", "28.00", "110", "35")
+    expect product_file() == lettered("88.00,110", "28.00,35")
   })
 }
 
@@ -950,7 +957,7 @@ test "a price is still late if its regular_price has changed meanwhile" with sce
       "Changed late, after their sale had ended:",
       "  A: 80.00 -> 110.00 (Winter ended 2030-01-21 00:00; regular price)",
     ]
-    expect product_file() == stating("$110", "40", "$110")
+    expect product_file() == lettered("$110,$110", "40,")
   })
 }
 
@@ -959,10 +966,10 @@ test "an unreadable regular_price leaves its row alone, and the last one is kept
     retype("100", "ask")
     list_promotions("")
     told = run_command("apply")
-    expect told.exit_code == 3 and product_file() == stating("80.00", "40", "ask")
+    expect told.exit_code == 3 and product_file() == lettered("80.00,ask", "40,")
     expect told.stderr
       == "prices-back: products.csv: row 2 (A) has an unreadable regular_price, so it's left alone\n"
-    expect applied_to(pair("80.00", "40")) == (0, pair("100", "40"))
+    expect applied_to(lettered("80.00", "40")) == (0, lettered("100", "40"))
   })
 }
 
@@ -973,55 +980,56 @@ test "a sale price in regular_price is held until that cell is corrected or empt
     list_promotions(promotion("Flash", "50%"))
     for command in ["apply", "restore --all", "status"] {
       told = run_command(command)
-      expect told.exit_code == 3 and product_file() == stating("80.00", "20.00", "80")
+      expect told.exit_code == 3 and product_file() == lettered("80.00,80", "20.00,")
       expect told.stderr
         == "prices-back: A: its regular_price of 80.00 looks like a sale price, so it's on hold; correct that cell, or use `keep` if it's right\n"
     }
 
     (cell, price) = each(("100", "50.00"), ("", "50.00"), ("90", "45.00"))
-    expect applied_to(stating("80.00", "20.00", cell)) == (0, stating(price, "20.00", cell))
+    expect applied_to(lettered("80.00,{cell}", "20.00,"))
+      == (0, lettered("{price},{cell}", "20.00,"))
   })
 }
 
 test "a pin outlasts changes of regular_price, and the column itself" with scenarios {
   in_stated_sale(() => {
     for cell in ["100", "75", "120", ""] {
-      expect applied_to(stating("75", "32.00", cell)) == (0, stating("75", "32.00", cell))
+      expect applied_to(lettered("75,{cell}", "32.00,")) == (0, lettered("75,{cell}", "32.00,"))
     }
 
     list_promotions("")
-    expect applied_to(pair("75", "32.00")) == (0, pair("75", "40"))
+    expect applied_to(lettered("75", "32.00")) == (0, lettered("75", "40"))
     expect run_command("status").stdout.ends_with("A    75.00  120.00   pinned\n")
 
     // With no regular_price, the next price that she types is the regular one.
     list_promotions(promotion("Flash", "50%"))
-    expect applied_to(pair("70", "40")) == (0, pair("35.00", "20.00"))
+    expect applied_to(lettered("70", "40")) == (0, lettered("35.00", "20.00"))
   })
 }
 
 test "she copies sale prices into regular_price, and then corrects one and keeps one"
     with scenarios {
   in_stated_sale(() => {
-    copied = stating("80.00", "32.00", "80.00", "32.00")
+    copied = lettered("80.00,80.00", "32.00,32.00")
     expect applied_to(copied) == (3, copied)
-    corrected = stating("80.00", "32.00", "100", "32.00")
+    corrected = lettered("80.00,100", "32.00,32.00")
     write_file("products.csv", corrected)
     expect run_command("keep B") == printed(["B: its regular_price is accepted"])
     expect applied() == (0, corrected)
     list_promotions("")
-    expect applied() == (0, stating("100", "32.00", "100", "32.00"))
+    expect applied() == (0, lettered("100,100", "32.00,32.00"))
     list_promotions(promotion("Flash", "50%"))
-    expect applied() == (0, stating("50.00", "16.00", "100", "32.00"))
+    expect applied() == (0, lettered("50.00,100", "16.00,32.00"))
   })
 }
 
 test "keep takes the amount in regular_price, and not the one in the price cell" with scenarios {
   in_stated_sale(() => {
     list_promotions(promotion("Winter", "50%"))
-    expect applied() == (0, stating("50.00", "20.00"))
+    expect applied() == (0, lettered("50.00,100", "20.00,"))
     retype("100", "$80")
     expect run_command("keep --all").exit_code == 0
-    expect product_file() == stating("$80", "20.00", "$80")
+    expect product_file() == lettered("$80,$80", "20.00,")
   })
 }
 
@@ -1039,7 +1047,7 @@ test "a regular_price ends a hold, unless it's the price that's held" with scena
 
 test "an old window's prices are replaced, in the rows that have a regular_price" with scenarios {
   in_stated_sale(() => {
-    write_file("products.csv", stating("100", "40"))
+    write_file("products.csv", lettered("100,100", "40,"))
     expect run_command("status").stdout.contains("A    100.00  100.00   left over   80.00\n")
     expect run_command("apply") == printed([
       "Your new regular prices (left out of Winter, until you `rejoin`):",
@@ -1047,17 +1055,17 @@ test "an old window's prices are replaced, in the rows that have a regular_price
       "Replaced, since they were left over:",
       "  A: 100.00 -> 80.00 (Winter until 2999-01-02 00:00)",
     ])
-    expect product_file() == stating("80.00", "40")
+    expect product_file() == lettered("80.00,100", "40,")
     list_promotions("")
-    expect applied() == (0, stating("100", "40"))
-    expect applied_to(stating("80.00", "32.00")) == (3, stating("100", "32.00"))
+    expect applied() == (0, lettered("100,100", "40,"))
+    expect applied_to(lettered("80.00,100", "32.00,")) == (3, lettered("100,100", "32.00,"))
   })
 }
 
 test "a price that hasn't changed isn't called left over" with scenarios {
-  with_products(stating("100", "40", "100", "40"), () => {
+  with_products(lettered("100,100", "40,40"), () => {
     list_promotions(promotion("Winter", "20%"))
-    write_file("products.csv", stating("100", "40", "100", "60"))
+    write_file("products.csv", lettered("100,100", "40,60"))
     expect run_command("apply") == printed([
       "Changed:",
       "  A: 100.00 -> 80.00 (Winter until 2999-01-02 00:00)",
@@ -1067,31 +1075,31 @@ test "a price that hasn't changed isn't called left over" with scenarios {
 }
 
 test "an earlier regular price is left over, even one from before the column" with scenarios {
-  with_products(pair("100", "40"), () => {
-    expect applied_to(pair("90", "40")) == (0, pair("90", "40"))
+  with_products(lettered("100", "40"), () => {
+    expect applied_to(lettered("90", "40")) == (0, lettered("90", "40"))
     for price in ["90", "100", "90"] {
-      expect applied_to(stating(price, "40", "$120")) == (0, stating("$120", "40", "$120"))
+      expect applied_to(lettered("{price},$120", "40,")) == (0, lettered("$120,$120", "40,"))
     }
 
-    expect applied_to(stating("130.0", "40", "$130")) == (0, stating("130.0", "40", "$130"))
+    expect applied_to(lettered("130.0,$130", "40,")) == (0, lettered("130.0,$130", "40,"))
   })
 }
 
 test "a new regular_price is written as she spelled it, and styles a blank price" with scenarios {
-  with_products(stating("100", "40"), () => {
+  with_products(lettered("100,100", "40,"), () => {
     for _ in 0..2 {
-      expect applied_to(stating("100", "40", "$120")) == (0, stating("$120", "40", "$120"))
+      expect applied_to(lettered("100,$120", "40,")) == (0, lettered("$120,$120", "40,"))
     }
 
     list_promotions(promotion("Winter", "20%"))
-    expect applied() == (0, stating("$96.00", "32.00", "$120"))
+    expect applied() == (0, lettered("$96.00,$120", "32.00,"))
     retype("$96.00", "75")
-    expect applied() == (0, stating("75", "32.00", "$120"))
+    expect applied() == (0, lettered("75,$120", "32.00,"))
     retype("75", "")
     expect run_command("status").stdout.contains("A    blank  120.00   regular  96.00\n")
     expect run_command("apply")
       == printed(["Changed:", "  A: blank -> 96.00 (Winter until 2999-01-02 00:00)"])
-    expect product_file() == stating("$96.00", "32.00", "$120")
+    expect product_file() == lettered("$96.00,$120", "32.00,")
   })
 }
 
@@ -1103,26 +1111,27 @@ test "a new row with a regular_price is never held, whatever fails as it's added
   in_stated_sale(() => {
     write_file("products.csv", product_file() + new_rows("80", "80.00", "", "45"))
     if each(false, true) { _ = simulate(() => run_command("apply")) }
-    expect applied() == (0, stating("80.00", "32.00") + new_rows("64.00", "40.00", "25.60", "45"))
+    expect applied()
+      == (0, lettered("80.00,100", "32.00,") + new_rows("64.00", "40.00", "25.60", "45"))
     list_promotions("")
-    expect applied() == (0, stating("100", "40") + new_rows("80", "50", "32", "45"))
+    expect applied() == (0, lettered("100,100", "40,") + new_rows("80", "50", "32", "45"))
   })
 }
 
 test "a price that's blank at init is filled in by the first pass" with scenarios {
-  with_products(stating("", "40"), () => {
-    expect product_file() == stating("", "40")
-    expect applied() == (0, stating("100", "40"))
+  with_products(lettered(",100", "40,"), () => {
+    expect product_file() == lettered(",100", "40,")
+    expect applied() == (0, lettered("100,100", "40,"))
   })
 }
 
 test "a pinned price stands through sales and other answers, until she unpins it" with scenarios {
   in_stated_sale(() => {
-    expect applied_to(stating("75", "32.00")) == (0, stating("75", "32.00"))
+    expect applied_to(lettered("75,100", "32.00,")) == (0, lettered("75,100", "32.00,"))
     status = run_command("status")
     expect status.exit_code == 0 and status.stdout.contains("A    75.00  100.00   pinned\n")
     list_promotions(promotion("Winter", "20%") + promotion("Flash", "50%", "2021-01-01"))
-    expect applied() == (0, stating("75", "20.00"))
+    expect applied() == (0, lettered("75,100", "20.00,"))
     for answer in ["keep", "restore", "rejoin"] {
       expect run_command("{answer} --all") == CommandResult {}
     }
@@ -1130,40 +1139,36 @@ test "a pinned price stands through sales and other answers, until she unpins it
     expect run_command("unpin B").exit_code == 3
     expect run_command(each("unpin", "unpin A --all")).exit_code == 2
     list_promotions("")
-    expect applied() == (0, stating("75", "40"))
+    expect applied() == (0, lettered("75,100", "40,"))
     expect run_command("unpin A") == printed([
       "A: its price is no longer pinned",
       "Changed:",
       "  A: 75.00 -> 100.00 (regular price)",
     ])
-    expect product_file() == stating("100", "40")
+    expect product_file() == lettered("100,100", "40,")
   })
 }
 
-fn with_minimum(a: Str, b: Str, heading: Str = "min_price") -> Text {
-  "sku,category,size,price,regular_price,{heading}\nA,tops,M,{a},100,90\nB,hats,S,{b},,\n"
-}
-
 test "a price that differs at init is pinned, even under her minimum" with scenarios {
-  with_products(with_minimum("85", "40"), () => {
+  with_products(lettered("85,100,90", "40,,"), () => {
     list_promotions(promotion("Winter", "20%"))
-    expect applied() == (0, with_minimum("85", "32.00"))
+    expect applied() == (0, lettered("85,100,90", "32.00,,"))
     expect run_command("unpin --all").exit_code == 0
-    expect product_file() == with_minimum("90.00", "32.00")
+    expect product_file() == lettered("90.00,100,90", "32.00,,")
     retype("min_price", "min_prise")
-    expect applied() == (3, with_minimum("100", "40", "min_prise"))
+    expect applied() == (3, lettered("100,100,90", "40,,", last_heading: "min_prise"))
   })
 }
 
 test "a price that she types during a hold is pinned, and keep leaves it" with scenarios {
   in_stated_sale(() => {
-    held = stating("75", "32.00", "80")
-    expect applied_to(stating("80.00", "32.00", "80")).0 == 3
+    held = lettered("75,80", "32.00,")
+    expect applied_to(lettered("80.00,80", "32.00,")).0 == 3
     expect applied_to(held) == (3, held)
     expect run_command("status").stdout.contains("A    75.00  100.00   pinned, on hold\n")
     expect run_command("keep A").exit_code == 0 and product_file() == held
     expect run_command("unpin A").exit_code == 0
-    expect product_file() == stating("80", "32.00", "80")
+    expect product_file() == lettered("80,80", "32.00,")
   })
 }
 
@@ -1172,7 +1177,7 @@ const pin_listing = "Your pinned prices (no sale changes them, until you `unpin`
 test "a pin is listed when it's made and when its sale ends, and not in between" with scenarios {
   in_stated_sale(() => {
     for price in ["70", "75"] {
-      write_file("products.csv", stating(price, "32.00"))
+      write_file("products.csv", lettered("{price},100", "32.00,"))
       expect run_command("status").exit_code == 0
       expect run_command("apply") == CommandResult { stdout: pin_listing.replace("75", price) }
     }
@@ -1188,7 +1193,7 @@ test "a pin is listed when it's made and when its sale ends, and not in between"
 
 test "a pin is listed once, though she saves at any point as its sale ends" with scenarios {
   in_stated_sale(() => {
-    expect applied_to(stating("75", "32.00")).0 == 0
+    expect applied_to(lettered("75,100", "32.00,")).0 == 0
     list_promotions("")
     (told, _) = sim.pause_at_file_operation(
       each(1..=last_operation),
@@ -1201,33 +1206,36 @@ test "a pin is listed once, though she saves at any point as its sale ends" with
 }
 
 test "init lists its pins" with scenarios {
-  scenarios.run(main, autostart: false, files: [("products.csv", stating("75", "40"))], () => {
-    expect run_command("init").stdout.ends_with(pin_listing)
-    expect run_command("apply") == CommandResult {}
-  })
+  scenarios.run(
+    main,
+    autostart: false,
+    files: [("products.csv", lettered("75,100", "40,"))],
+    () => {
+      expect run_command("init").stdout.ends_with(pin_listing)
+      expect run_command("apply") == CommandResult {}
+    },
+  )
 }
 
 test "a price that was only held as another product's sale price can be pinned or stated"
     with scenarios {
   in_stated_sale(() => {
-    expect applied_to(stating("80.00", "80")) == (3, stating("80.00", "80"))
-    if each(true, false) {
-      expect applied_to(stating("80.00", "80", "100", "80")).0 == 3
-    }
+    expect applied_to(lettered("80.00,100", "80,")) == (3, lettered("80.00,100", "80,"))
+    if each(true, false) { expect applied_to(lettered("80.00,100", "80,80")).0 == 3 }
 
-    pinned = stating("80.00", "80", "100", "40")
+    pinned = lettered("80.00,100", "80,40")
     for _ in 0..2 {
       expect applied_to(pinned) == (0, pinned)
       expect run_command("unpin B").exit_code == 0
     }
 
     (cell, price) = each(("80", "64.00"), ("100", "80.00"))
-    expect applied_to(stating("80.00", "32.00", "100", cell))
-      == (0, stating("80.00", price, "100", cell))
+    expect applied_to(lettered("80.00,100", "32.00,{cell}"))
+      == (0, lettered("80.00,100", "{price},{cell}"))
 
     // Either way, 80 is now a price that B has had.
-    expect applied_to(stating("80.00", price, "100", "40")).0 == 0
-    expect applied_to(pinned) == (0, stating("80.00", "32.00", "100", "40"))
+    expect applied_to(lettered("80.00,100", "{price},40")).0 == 0
+    expect applied_to(pinned) == (0, lettered("80.00,100", "32.00,40"))
   })
 }
 
@@ -1253,16 +1261,12 @@ test "a held row whose regular price was never known stays as she leaves it" wit
 const ledger_in_sale = `{"product_file":"products.csv","ledger":{"tags":{"A":{"state":{"on_sale":[{"cents":10000,"text":"100"},{"cents":8000,"run":{"name":"Winter","ends":"2999-01-02T00:00:00.000Z"}}]},"sale_prices":[8000],"sits_out":[]},"B":{"state":{"regular":{"cents":3000,"text":"30"}},"sale_prices":[3200],"sits_out":[{"name":"Winter","ends":"2027-01-08T02:42:04.585474Z"}]}},"in_effect":[{"name":"Winter","categories":[],"sizes":[],"discount":{"percent":2000},"starts":"2020-01-01T00:00:00.000Z","ends":"2999-01-02T00:00:00.000Z"}],"had_minimums":false}}`
 
 test "an earlier build's shop can add regular_price during its sale" with scenarios {
-  with_products(pair("100", "40"), () => {
+  with_products(lettered("100", "40"), () => {
     write_file(".prices-back/ledger.json", ledger_in_sale)
     list_promotions(promotion("Winter", "20%"))
-    expect applied_to(stating("80.00", "30", "80", "30")).0 == 3
-    expect applied_to(stating("100", "30", "110", "35")) == (0, stating("88.00", "35", "110", "35"))
+    expect applied_to(lettered("80.00,80", "30,30")).0 == 3
+    expect applied_to(lettered("100,110", "30,35")) == (0, lettered("88.00,110", "35,35"))
   })
-}
-
-fn trio(a: Str = "100", b: Str = "34.99", c: Str = "$22.50") -> Text {
-  "{stating(a, b)}C,tops,L,{c},$22.50\n"
 }
 
 fn rounded_promotion(name: Str, round_to: Str, discount: Str = "25%") -> Text {
@@ -1278,9 +1282,9 @@ fn list_winter(round_to: Str, discount: Str = "25%", heading: Str = "round_to") 
 }
 
 fn in_rounded_sale(scene: fn()) {
-  with_products(trio(), () => {
+  with_products(lettered("100,100", "34.99,", "$22.50,$22.50"), () => {
     list_winter(".99")
-    expect applied() == (0, trio("74.99", "25.99", "$16.99"))
+    expect applied() == (0, lettered("74.99,100", "25.99,", "$16.99,$22.50"))
     scene()
   })
 }
@@ -1288,16 +1292,16 @@ fn in_rounded_sale(scene: fn()) {
 test "a sale's prices end in its round_to, and the regular ones come back" with scenarios {
   in_rounded_sale(() => {
     expect run_command("apply") == CommandResult {}
-    expect product_file() == trio("74.99", "25.99", "$16.99")
+    expect product_file() == lettered("74.99,100", "25.99,", "$16.99,$22.50")
     list_promotions("")
-    expect applied() == (0, trio())
+    expect applied() == (0, lettered("100,100", "34.99,", "$22.50,$22.50"))
   })
 }
 
 test "round_to can be added, changed and emptied during a sale" with scenarios {
-  with_products(trio(), () => {
+  with_products(lettered("100,100", "34.99,", "$22.50,$22.50"), () => {
     list_promotions(promotion("Winter", "25%"))
-    expect applied() == (0, trio("75.00", "26.24", "$16.88"))
+    expect applied() == (0, lettered("75.00,100", "26.24,", "$16.88,$22.50"))
     list_winter("0,95", heading: "Round To")
     expect run_command("status").stdout.lines().last_items(4) == [
       "SKU  PRICE  REGULAR  WHY     DUE",
@@ -1305,22 +1309,22 @@ test "round_to can be added, changed and emptied during a sale" with scenarios {
       "B    26.24  34.99    Winter  25.95",
       "C    16.88  22.50    Winter  16.95",
     ]
-    expect applied() == (0, trio("74.95", "25.95", "$16.95"))
+    expect applied() == (0, lettered("74.95,100", "25.95,", "$16.95,$22.50"))
     list_winter("0")
-    expect applied() == (0, trio("75.00", "26.00", "$17.00"))
+    expect applied() == (0, lettered("75.00,100", "26.00,", "$17.00,$22.50"))
     list_winter("0.5")
-    expect applied() == (0, trio("74.50", "26.50", "$16.50"))
+    expect applied() == (0, lettered("74.50,100", "26.50,", "$16.50,$22.50"))
     list_winter("")
-    expect applied() == (0, trio("75.00", "26.24", "$16.88"))
+    expect applied() == (0, lettered("75.00,100", "26.24,", "$16.88,$22.50"))
   })
 }
 
 test "an amount off is rounded too" with scenarios {
-  with_products(trio(), () => {
+  with_products(lettered("100,100", "34.99,", "$22.50,$22.50"), () => {
     list_winter(".99", "5.00 off")
-    expect applied() == (0, trio("94.99", "29.99", "$17.99"))
+    expect applied() == (0, lettered("94.99,100", "29.99,", "$17.99,$22.50"))
     list_winter(".99", "5.01 off")
-    expect applied() == (0, trio("94.99", "29.99", "$16.99"))
+    expect applied() == (0, lettered("94.99,100", "29.99,", "$16.99,$22.50"))
   })
 }
 
@@ -1329,7 +1333,8 @@ test "a mistake in round_to leaves the sale rounded as it was" with scenarios {
     for cell in ["99", "1", ".999", "yes"] {
       list_winter(cell)
       told = run_command("apply")
-      expect told.exit_code == 3 and product_file() == trio("74.99", "25.99", "$16.99")
+      expect told.exit_code == 3
+        and product_file() == lettered("74.99,100", "25.99,", "$16.99,$22.50")
       expect told.stderr.starts_with("prices-back: promotions.csv: row 2: write round_to as")
     }
   })
@@ -1337,19 +1342,20 @@ test "a mistake in round_to leaves the sale rounded as it was" with scenarios {
 
 test "a change of round_to leaves a pin, and a price that sits the sale out" with scenarios {
   in_rounded_sale(() => {
-    expect applied_to(trio("70", "30", "$16.99")) == (0, trio("70", "30", "$16.99"))
+    expect applied_to(lettered("70,100", "30,", "$16.99,$22.50"))
+      == (0, lettered("70,100", "30,", "$16.99,$22.50"))
     list_winter(".95")
-    expect applied() == (0, trio("70", "30", "$16.95"))
+    expect applied() == (0, lettered("70,100", "30,", "$16.95,$22.50"))
     expect run_command("rejoin B").exit_code == 0
-    expect product_file() == trio("70", "22.95", "$16.95")
+    expect product_file() == lettered("70,100", "22.95,", "$16.95,$22.50")
     expect run_command("unpin A").exit_code == 0
-    expect product_file() == trio("74.95", "22.95", "$16.95")
+    expect product_file() == lettered("74.95,100", "22.95,", "$16.95,$22.50")
   })
 }
 
 test "a change of round_to leaves both kinds of hold" with scenarios {
   in_rounded_sale(() => {
-    held = stating("74.99", "74.99", "74.99")
+    held = lettered("74.99,74.99", "74.99,")
     expect applied_to(held) == (3, held)
     list_winter(".95")
     expect applied() == (3, held)
@@ -1357,9 +1363,9 @@ test "a change of round_to leaves both kinds of hold" with scenarios {
 }
 
 test "status tells two renamed sales apart by their round_to" with scenarios {
-  with_products(trio(), () => {
+  with_products(lettered("100,100", "34.99,", "$22.50,$22.50"), () => {
     list_rounded(rounded_promotion("Wnter", ".99") + rounded_promotion("Flsh", ".50"))
-    expect applied() == (0, trio("74.50", "25.99", "$16.50"))
+    expect applied() == (0, lettered("74.50,100", "25.99,", "$16.50,$22.50"))
     list_rounded(rounded_promotion("Winter", ".99") + rounded_promotion("Flash", ".50"))
     expect run_command("status").stdout.lines().last_items(3)
       == ["A    74.50  100.00   Flash", "B    25.99  34.99    Winter", "C    16.50  22.50    Flash"]
@@ -1386,10 +1392,13 @@ test "a price that was left over on a new row stays left over" with scenarios {
     ])
     expect product_file() == others + row_d("149.99")
     list_promotions("")
-    expect applied() == (0, trio() + row_d("200"))
-    expect applied_to(trio() + row_d("74.99")) == (0, trio() + row_d("200"))
-    expect applied_to(trio() + row_d("25.99")) == (0, trio() + row_d("25.99"))
-    expect applied_to(trio() + row_d("74.99", "210")) == (0, trio() + row_d("210", "210"))
+    expect applied() == (0, lettered("100,100", "34.99,", "$22.50,$22.50") + row_d("200"))
+    expect applied_to(lettered("100,100", "34.99,", "$22.50,$22.50") + row_d("74.99"))
+      == (0, lettered("100,100", "34.99,", "$22.50,$22.50") + row_d("200"))
+    expect applied_to(lettered("100,100", "34.99,", "$22.50,$22.50") + row_d("25.99"))
+      == (0, lettered("100,100", "34.99,", "$22.50,$22.50") + row_d("25.99"))
+    expect applied_to(lettered("100,100", "34.99,", "$22.50,$22.50") + row_d("74.99", "210"))
+      == (0, lettered("100,100", "34.99,", "$22.50,$22.50") + row_d("210", "210"))
   })
 }
 
@@ -1405,8 +1414,8 @@ test "it stays left over whatever fails as the row is added" with scenarios {
 test "a new row's left-over price causes no hold in either cell" with scenarios {
   with_copied_row(_ => {
     list_promotions("")
-    expect applied() == (0, trio() + row_d("200"))
-    typed = trio() + row_d("74.99", each("", "74.99"))
+    expect applied() == (0, lettered("100,100", "34.99,", "$22.50,$22.50") + row_d("200"))
+    typed = lettered("100,100", "34.99,", "$22.50,$22.50") + row_d("74.99", each("", "74.99"))
     expect applied_to(typed) == (0, typed)
   })
 }
@@ -1417,10 +1426,6 @@ test "nor does it prevent one, and it's left over again once regular_price is ba
     expect applied_to(others + row_d("74.99")) == (0, others + row_d("149.99"))
   })
 }
-
-const all_headings = "sku,category,size,price,regular_price,min_price\n"
-
-fn sheet(rows: [Str]) -> Text { "{all_headings}{rows.join("\n")}\n" }
 
 // Winter takes 25% off everything.
 fn in_winter_with(contents: Str, scene: fn()) {
@@ -1440,7 +1445,7 @@ fn told_of_cut(row: Int) -> CommandResult {
 
 test "a row that's cut short is left alone, and keeps its regular price" with scenarios {
   in_winter_with(sheet(["A,t,M,100,,", "B,t,M,120.00,,"]), () => {
-    cut = "{all_headings}A,t,M,75.00,,\nB,t,M,9"
+    cut = "{all_headings}\nA,t,M,75.00,,\nB,t,M,9"
     write_file("products.csv", cut)
     expect run_command("apply") == told_of_cut(3) and product_file() == cut
     expect run_command("status").stderr == told_of_cut(3).stderr
@@ -1455,7 +1460,7 @@ test "a row that's cut short is left alone, and keeps its regular price" with sc
 
 test "a regular_price that's cut short isn't discounted" with scenarios {
   (headings, whole, cut) = each(
-    (all_headings, "B,t,M,120.00,120.00,100.00\n", "B,t,M,100.00,12"),
+    ("{all_headings}\n", "B,t,M,120.00,120.00,100.00\n", "B,t,M,100.00,12"),
     ("sku,category,size,price,regular_price\n", "B,t,M,120.00,120.00\n", "B,t,M,90.00,12"),
   )
   in_winter_with(headings + whole, () => {
@@ -1498,7 +1503,7 @@ test "wherever her save is cut, no wrong price is written and every price comes 
 }
 
 test "a cut in regular_price is seen by the first pass after an earlier build's" with scenarios {
-  with_products(stating("100", "40"), () => {
+  with_products(lettered("100,100", "40,"), () => {
     write_file(".prices-back/ledger.json", ledger_in_sale)
     cut = "sku,category,size,price,regular_price\nA,tops,M,80.00,10"
     expect applied_to(cut) == (3, cut)
@@ -1531,7 +1536,7 @@ test "init is refused once a sale has begun, or while the schedule has a mistake
 
 test "init names each sale from the moment that it begins, and leaves nothing behind"
     with scenarios {
-  contents = products()
+  contents = clothes()
   files: List<(Str, [u8])> = [("products.csv", contents), ("promotions.csv", schedule)]
   scenarios.run(main, autostart: false, files: files, () => {
     (moment, reason) = each(("10T00:00", "Winter has"), ("12T09:00", "Winter and Flash have"))
