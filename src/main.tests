@@ -52,30 +52,69 @@ fn apply_at(day_and_time: Str) -> CommandResult {
 
 fn printed(lines: [Str]) -> CommandResult { CommandResult { stdout: "{lines.join("\n")}\n" } }
 
-fn with_shop(scene: fn()) {
-  contents = clothes()
-  scenarios.run(
-    main,
-    autostart: false,
-    files: [("products.csv", contents), ("promotions.csv", schedule)],
-    () => {
-      expect run_command("init")
-        == printed(["Remembered 3 regular prices. List your sales in promotions.csv."])
-      scene()
-    },
-  )
+fn before_init(contents: Str, scene: fn()) {
+  scenarios.run(main, autostart: false, files: [("products.csv", contents)], scene)
 }
 
-fn in_winter_sale(scene: fn()) {
-  with_shop(() => {
-    expect apply_at("10T00:00").exit_code == 0
-    expect product_file() == clothes("80.00", "45.00")
+fn with_shop(contents: Str, scene: fn()) {
+  before_init(contents, () => {
+    expect run_command("init").exit_code == 0
     scene()
   })
 }
 
+// A promotions.csv, and the product file before and during its first sale.
+data Sale {
+  promotions: Text,
+  starts: Text? = none,  // for `go_to`, unless it has begun already
+  before: Text,
+  during: Text,
+}
+
+// The sale is listed, and no pass has seen it.
+fn before_sale(sale: Sale, scene: fn()) {
+  with_shop(sale.before, () => {
+    write_file("promotions.csv", sale.promotions)
+    scene()
+  })
+}
+
+fn in_sale(sale: Sale, scene: fn()) {
+  before_sale(sale, () => {
+    if sale.starts is some(day_and_time) { go_to(day_and_time) }
+    expect applied() == (0, sale.during)
+    scene()
+  })
+}
+
+// The sale has been applied, and then deleted.
+fn after_sale(sale: Sale, scene: fn()) {
+  in_sale(sale, () => {
+    list_promotions("")
+    expect applied() == (0, sale.before)
+    scene()
+  })
+}
+
+const clothes_sale = Sale {
+  promotions: schedule,
+  starts: "10T00:00",
+  before: clothes(),
+  during: clothes("80.00", "45.00"),
+}
+
+test "init counts the regular prices, and leaves the sales that are to come" with scenarios {
+  before_init(clothes(), () => {
+    write_file("promotions.csv", schedule)
+    expect run_command("init")
+      == printed(["Remembered 3 regular prices. List your sales in promotions.csv."])
+    expect apply_at("10T00:00").exit_code == 0
+    expect product_file() == clothes("80.00", "45.00")
+  })
+}
+
 test "overlapping sales come and go, and leave the file as it was" with scenarios {
-  in_winter_sale(() => {
+  in_sale(clothes_sale, () => {
     expect apply_at("11T00:00") == CommandResult {}
     expect apply_at("12T09:00")
       == printed(["Changed:", "  TEE: 80.00 -> 70.00 (Flash until 2030-01-12 18:00)"])
@@ -89,7 +128,7 @@ test "overlapping sales come and go, and leave the file as it was" with scenario
 }
 
 test "a late start lists what should have come back, and leaves her price" with scenarios {
-  in_winter_sale(() => {
+  in_sale(clothes_sale, () => {
     write_file("products.csv", clothes("75", "45.00"))
     expect apply_at("25T00:00") == printed([
       "Your new regular prices:",
@@ -102,7 +141,7 @@ test "a late start lists what should have come back, and leaves her price" with 
 }
 
 test "a price is late once its sale has been over for more than a minute" with scenarios {
-  in_winter_sale(() => {
+  in_sale(clothes_sale, () => {
     go_to("21T00:00")
     (delay, heading) = each((59s, "Changed:"), (61s, "Changed late, after their sale had ended:"))
     wait(delay)
@@ -111,7 +150,7 @@ test "a price is late once its sale has been over for more than a minute" with s
 }
 
 test "a sale ends on time though the schedule is broken or gone" with scenarios {
-  in_winter_sale(() => {
+  in_sale(clothes_sale, () => {
     if each(true, false) {
       remove_file("promotions.csv")
     } else {
@@ -126,7 +165,7 @@ test "a sale ends on time though the schedule is broken or gone" with scenarios 
 }
 
 test "a sale may run to the last day of the calendar" with scenarios {
-  with_shop(() => {
+  before_sale(clothes_sale, () => {
     ends = each("9999-12-31", "9999-12-31 23:59-05:00")
     write_file("promotions.csv", schedule.replace("2030-01-20", ends))
     expect apply_at("10T00:00").exit_code == 0
@@ -136,7 +175,7 @@ test "a sale may run to the last day of the calendar" with scenarios {
 }
 
 test "a broken product file is left alone, and the overdue prices are listed" with scenarios {
-  in_winter_sale(() => {
+  in_sale(clothes_sale, () => {
     write_file("products.csv", "")
     expect apply_at("25T00:00") == CommandResult {
       exit_code: 1,
@@ -153,7 +192,7 @@ test "a broken product file is left alone, and the overdue prices are listed" wi
 }
 
 test "a flawed row is reported at its sale's end, and comes back once it's mended" with scenarios {
-  in_winter_sale(() => {
+  in_sale(clothes_sale, () => {
     twin = "TEE,tops,L,80.00,\n"
     write_file("products.csv", product_file() + twin)
     expect apply_at("21T00:00").stderr.lines() == [
@@ -171,7 +210,7 @@ test "a flawed row is reported at its sale's end, and comes back once it's mende
 }
 
 test "whatever is wrong with a row or the file, an overdue price is listed" with scenarios {
-  in_winter_sale(() => {
+  in_sale(clothes_sale, () => {
     (sound, damaged) = each(
       ("80.00,", "80.00,,stray"),
       ("80.00,", "80.00,cost"),
@@ -189,7 +228,7 @@ test "whatever is wrong with a row or the file, an overdue price is listed" with
 }
 
 test "status doesn't say that nothing is on sale, when a flawed row still is" with scenarios {
-  in_winter_sale(() => {
+  in_sale(clothes_sale, () => {
     write_file("products.csv", product_file() + "TEE,tops,L,80.00,\n")
     expect apply_at("25T00:00").exit_code == 3
     status = run_command("status")
@@ -200,7 +239,7 @@ test "status doesn't say that nothing is on sale, when a flawed row still is" wi
 
 test "a row that's copied in one sale and pasted in the next isn't discounted twice"
     with scenarios {
-  in_winter_sale(() => {
+  in_sale(clothes_sale, () => {
     copied = "TEE-2,tops,M,80.00,\n"
     expect apply_at("12T09:00").exit_code == 0
     write_file("products.csv", product_file() + copied)
@@ -215,7 +254,7 @@ test "a row that's copied in one sale and pasted in the next isn't discounted tw
 }
 
 test "a copied row that only gets its SKU after the sale is held" with scenarios {
-  in_winter_sale(() => {
+  in_sale(clothes_sale, () => {
     write_file("products.csv", product_file() + ",tops,L,80.00,\n")
     expect apply_at("21T00:00").exit_code == 3
     write_file("products.csv", clothes() + "TEE-L,tops,L,80.00,\n")
@@ -224,7 +263,7 @@ test "a copied row that only gets its SKU after the sale is held" with scenarios
 }
 
 test "a second init can't take sale prices for regular ones" with scenarios {
-  in_winter_sale(() => {
+  in_sale(clothes_sale, () => {
     expect run_command("init")
       == CommandResult { exit_code: 1, stderr: "prices-back: this shop is already set up\n" }
     expect run_command("init other/products.csv").exit_code == 2
@@ -232,7 +271,7 @@ test "a second init can't take sale prices for regular ones" with scenarios {
 }
 
 test "a sale starts completely or not at all" with scenarios {
-  with_shop(() => {
+  before_sale(clothes_sale, () => {
     go_to("10T12:00")
     _ = simulate(() => run_command("apply"))
     expect product_file() == clothes() or product_file() == clothes("80.00", "45.00")
@@ -244,7 +283,7 @@ test "a sale starts completely or not at all" with scenarios {
 }
 
 test "after any fault and then an edit, her price stays and the others come back" with scenarios {
-  in_winter_sale(() => {
+  in_sale(clothes_sale, () => {
     go_to(each("12T12:00", "22T00:00"))
     _ = simulate(() => run_command("apply"))
     write_file("products.csv", product_file().replace("45.00", "47").replace("S,50", "S,47"))
@@ -254,7 +293,7 @@ test "after any fault and then an edit, her price stays and the others come back
 }
 
 test "a fault while settling an interrupted save loses nothing either" with scenarios {
-  with_shop(() => {
+  before_sale(clothes_sale, () => {
     go_to("10T12:00")
     kill_after_exchange()
     _ = simulate(() => run_command("apply"))
@@ -266,7 +305,7 @@ test "a fault while settling an interrupted save loses nothing either" with scen
 
 // The killed run never synced its exchange, so the next one mustn't take it for durable.
 test "a power cut while settling a sale's end leaves no price on hold" with scenarios {
-  in_winter_sale(() => {
+  in_sale(clothes_sale, () => {
     go_to("22T00:00")
     kill_after_exchange()
     _ = simulate(() => run_command("apply"))
@@ -288,7 +327,7 @@ fn kill_after_exchange() {
 }
 
 test "a restart says what an interrupted save had done" with scenarios {
-  in_winter_sale(() => {
+  in_sale(clothes_sale, () => {
     go_to("22T00:00")
     kill_after_exchange()
     expect run_command("apply") == printed([
@@ -305,7 +344,7 @@ const late_prices = """
   """
 
 test "a restart lists the late prices, if the run before was killed as it finished" with scenarios {
-  in_winter_sale(() => {
+  in_sale(clothes_sale, () => {
     go_to("22T00:00")
     (killed, _) = sim.pause_at_file_operation(
       each(1..=last_operation),
@@ -321,7 +360,7 @@ test "a restart lists the late prices, if the run before was killed as it finish
 type Mishap = fault | fault_in_recovery | lost_output
 
 test "whatever fails, late prices are listed, but not for ever" with scenarios {
-  in_winter_sale(() => {
+  in_sale(clothes_sale, () => {
     go_to("22T00:00")
     told = match each(Mishap.all) {
       :fault => simulate(() => run_command("apply")).stdout
@@ -350,7 +389,7 @@ test "whatever fails, late prices are listed, but not for ever" with scenarios {
 const last_operation = 200
 
 test "a price that she saves at any point while a sale is ending is kept" with scenarios {
-  in_winter_sale(() => {
+  in_sale(clothes_sale, () => {
     go_to("21T00:00")
     operation = each(1..=last_operation)
     (outcome, saved) = sim.pause_at_file_operation(
@@ -369,7 +408,7 @@ test "a price that she saves at any point while a sale is ending is kept" with s
 }
 
 test "a price that she saves at any point while a sale is starting is kept" with scenarios {
-  with_shop(() => {
+  before_sale(clothes_sale, () => {
     go_to("10T00:00")
     operation = each(1..=last_operation)
     (outcome, saved) = sim.pause_at_file_operation(
@@ -386,7 +425,7 @@ test "a price that she saves at any point while a sale is starting is kept" with
 }
 
 test "a save of hers that was displaced is put back, whatever fails meanwhile" with scenarios {
-  in_winter_sale(() => {
+  in_sale(clothes_sale, () => {
     go_to("21T00:00")
     kill_after_exchange()
     write_file(".prices-back.draft", clothes("75", "45.00"))
@@ -397,7 +436,7 @@ test "a save of hers that was displaced is put back, whatever fails meanwhile" w
 }
 
 test "a second rescued version doesn't replace the first" with scenarios {
-  in_winter_sale(() => {
+  in_sale(clothes_sale, () => {
     write_file("products.csv.rescued-1", "earlier")
     go_to("21T00:00")
     kill_after_exchange()
@@ -410,7 +449,7 @@ test "a second rescued version doesn't replace the first" with scenarios {
 }
 
 test "two saves of hers around a crash are both kept, in the file or beside it" with scenarios {
-  in_winter_sale(() => {
+  in_sale(clothes_sale, () => {
     go_to("21T00:00")
     kill_after_exchange()
 
@@ -429,7 +468,7 @@ test "two saves of hers around a crash are both kept, in the file or beside it" 
 }
 
 test "prices come back if a power cut undid the exchange under an edit of hers" with scenarios {
-  in_winter_sale(() => {
+  in_sale(clothes_sale, () => {
     go_to("21T00:00")
     kill_after_exchange()
     write_file(".prices-back.draft", clothes("95"))
@@ -442,7 +481,7 @@ test "prices come back if a power cut undid the exchange under an edit of hers" 
 
 test "a fault while her edit is being rescued doesn't keep the prices from coming back"
     with scenarios {
-  in_winter_sale(() => {
+  in_sale(clothes_sale, () => {
     go_to("21T00:00")
     kill_after_exchange()
     power_loss()
@@ -457,14 +496,14 @@ test "a fault while her edit is being rescued doesn't keep the prices from comin
 }
 
 test "two commands at once act as if one ran after the other" with scenarios {
-  with_shop(() => {
+  before_sale(clothes_sale, () => {
     go_to("10T12:00")
     check_concurrent("apply", each("apply", "init", "status", "rejoin --all"))
   })
 }
 
 test "late prices are listed and then forgotten, with two commands at once" with scenarios {
-  in_winter_sale(() => {
+  in_sale(clothes_sale, () => {
     go_to("22T00:00")
     (first, second) =
       simulate(only: [], () => tasks.all(() => run_command("apply"), () => run_command("status")))
@@ -476,7 +515,7 @@ test "late prices are listed and then forgotten, with two commands at once" with
 }
 
 test "a window saved after the sale raises questions, which she answers" with scenarios {
-  in_winter_sale(() => {
+  in_sale(clothes_sale, () => {
     window = product_file()
     expect apply_at("21T00:00").exit_code == 0
     write_file("products.csv", window)
@@ -496,7 +535,7 @@ test "a window saved after the sale raises questions, which she answers" with sc
 }
 
 test "a price that she changed is discounted once she rejoins, and comes back" with scenarios {
-  in_winter_sale(() => {
+  in_sale(clothes_sale, () => {
     write_file("products.csv", clothes("120", "45.00"))
     expect run_command("rejoin TEE").exit_code == 0
     expect product_file() == clothes("96.00", "45.00")
@@ -506,7 +545,7 @@ test "a price that she changed is discounted once she rejoins, and comes back" w
 }
 
 test "a price that she keeps stands through the running sale, and joins the next" with scenarios {
-  in_winter_sale(() => {
+  in_sale(clothes_sale, () => {
     write_file("products.csv", clothes("45.00", "45.00"))
     expect run_command("apply").exit_code == 3
     expect run_command("keep TEE") == printed(["TEE: its price is now the regular one"])
@@ -520,7 +559,7 @@ test "a price that she keeps stands through the running sale, and joins the next
 }
 
 test "her price also stands through a sale that began without changing a price" with scenarios {
-  in_winter_sale(() => {
+  in_sale(clothes_sale, () => {
     write_file("promotions.csv", schedule.replace("30%", "10%"))
     expect apply_at("12T09:00") == CommandResult {}
     write_file("products.csv", clothes("75", "45.00"))
@@ -531,7 +570,7 @@ test "her price also stands through a sale that began without changing a price" 
 
 test "a sale that began since the last pass starts from her price, and isn't said to skip it"
     with scenarios {
-  in_winter_sale(() => {
+  in_sale(clothes_sale, () => {
     go_to("12T10:00")
     write_file("products.csv", clothes("90", "45.00"))
     expect run_command("apply") == printed([
@@ -546,7 +585,7 @@ test "a sale that began since the last pass starts from her price, and isn't sai
 }
 
 test "her price joins a later sale that has a running one's name" with scenarios {
-  in_winter_sale(() => {
+  in_sale(clothes_sale, () => {
     write_file("promotions.csv", schedule.replace("Flash", "Winter"))
     (typed, command, discounted) = each(("90", "apply", "63.00"), ("45.00", "keep TEE", "31.50"))
     write_file("products.csv", clothes(typed, "45.00"))
@@ -559,7 +598,7 @@ test "her price joins a later sale that has a running one's name" with scenarios
 }
 
 test "keep can't make a running sale's price the regular one" with scenarios {
-  in_winter_sale(() => {
+  in_sale(clothes_sale, () => {
     expect run_command("keep TEE COAT") == CommandResult {
       exit_code: 3,
       stderr: "prices-back: TEE: it isn't on hold\nprices-back: COAT: products.csv has no usable row with this SKU\n",
@@ -572,7 +611,7 @@ test "keep can't make a running sale's price the regular one" with scenarios {
 }
 
 test "run changes prices on time, follows her edits and stops at a signal" with scenarios {
-  with_shop(() => {
+  before_sale(clothes_sale, () => {
     go_to("09T23:59")
     wait(30s)
     daemon = start_command("run")
@@ -596,7 +635,7 @@ test "run changes prices on time, follows her edits and stops at a signal" with 
 }
 
 test "run outlasts a missing product file, and mentions it once" with scenarios {
-  in_winter_sale(() => {
+  in_sale(clothes_sale, () => {
     daemon = start_command("run")
     remove_file("products.csv")
     wait(2m)
@@ -611,7 +650,7 @@ test "run outlasts a missing product file, and mentions it once" with scenarios 
 }
 
 test "run still ends a sale once nobody is reading its output" with scenarios {
-  with_shop(() => {
+  before_sale(clothes_sale, () => {
     daemon = start_command("run")
     daemon.close_output()
     go_to("10T00:00")
@@ -626,7 +665,7 @@ test "run still ends a sale once nobody is reading its output" with scenarios {
 }
 
 test "status shows what's due, and changes nothing" with scenarios {
-  in_winter_sale(() => {
+  in_sale(clothes_sale, () => {
     write_file("products.csv", clothes("80.00", "48"))
     go_to("12T10:00")
     expect run_command("status") == printed([
@@ -644,7 +683,7 @@ test "status shows what's due, and changes nothing" with scenarios {
 
 test "a window from before the sale takes products out of it, and she's told how to rejoin"
     with scenarios {
-  in_winter_sale(() => {
+  in_sale(clothes_sale, () => {
     write_file("products.csv", clothes())
     expect run_command("apply").stdout.contains("until you `rejoin`")
     expect product_file() == clothes()
@@ -653,24 +692,26 @@ test "a window from before the sale takes products out of it, and she's told how
   })
 }
 
-fn with_products(contents: Str, scene: fn()) {
-  scenarios.run(main, autostart: false, files: [("products.csv", contents)], () => {
-    expect run_command("init").exit_code == 0
-    scene()
-  })
-}
-
+// A row of promotions.csv that covers every product.
 fn promotion(
   name: Str,
   discount: Str,
   starts: Str = "2020-01-01",
   ends: Str = "2999-01-01",
+  round_to: Str? = none,
 ) -> Text {
-  "{name},,,{discount},{starts},{ends}\n"
+  last_cell = if round_to is some(cents) { ",\"{cents}\"" } else { "" }
+  "{name},,,{discount},{starts},{ends}{last_cell}\n"
 }
 
-fn list_promotions(rows: Str) {
-  write_file("promotions.csv", "name,category,size,discount,starts,ends\n{rows}")
+// A promotions.csv with these rows.
+fn listing(rows: Str, rounding_heading: Str? = none) -> Text {
+  last_heading = if rounding_heading is some(heading) { ",{heading}" } else { "" }
+  "name,category,size,discount,starts,ends{last_heading}\n{rows}"
+}
+
+fn list_promotions(rows: Str, rounding_heading: Str? = none) {
+  write_file("promotions.csv", listing(rows, rounding_heading))
 }
 
 fn retype(before: Str, after: Str) {
@@ -681,18 +722,16 @@ fn retype(before: Str, after: Str) {
 // Runs `apply`, and returns its exit code and the product file.
 fn applied() -> (Int, Text) { (run_command("apply").exit_code, product_file()) }
 
-fn at_her_minimum(scene: fn()) {
-  with_products(lettered("100,90", "40,", last_heading: "min_price"), () => {
-    list_promotions(promotion("Winter", "50%"))
-    expect applied() == (0, lettered("90.00,90", "20.00,", last_heading: "min_price"))
-    scene()
-  })
+const sale_to_her_minimum = Sale {
+  promotions: listing(promotion("Winter", "50%")),
+  before: lettered("100,90", "40,", last_heading: "min_price"),
+  during: lettered("90.00,90", "20.00,", last_heading: "min_price"),
 }
 
 const lost_column = "prices-back: products.csv: its min_price column has gone, so nothing is discounted; correct the heading or put the column back (to drop your minimums, put it back empty and `apply`)\n"
 
 test "a mistyped heading stops the discounts until it's corrected" with scenarios {
-  at_her_minimum(() => {
+  in_sale(sale_to_her_minimum, () => {
     retype("min_price", "min_prise")
     for command in ["apply", "apply", "status", "keep --all", "restore --all", "rejoin --all"] {
       told = run_command(command)
@@ -708,7 +747,7 @@ test "a mistyped heading stops the discounts until it's corrected" with scenario
 }
 
 test "minimums that only init has seen are missed too" with scenarios {
-  with_products(lettered("100,90", "40,", last_heading: "min_price"), () => {
+  with_shop(lettered("100,90", "40,", last_heading: "min_price"), () => {
     write_file("products.csv", lettered("100", "40"))
     list_promotions(promotion("Winter", "50%"))
     expect applied() == (3, lettered("100", "40"))
@@ -716,7 +755,7 @@ test "minimums that only init has seen are missed too" with scenarios {
 }
 
 test "she drops her minimums by emptying the column before she deletes it" with scenarios {
-  at_her_minimum(() => {
+  in_sale(sale_to_her_minimum, () => {
     retype(",90\n", ",\n")
     expect applied() == (0, lettered("50.00,", "20.00,", last_heading: "min_price"))
     write_file("products.csv", lettered("50.00", "20.00"))
@@ -725,7 +764,7 @@ test "she drops her minimums by emptying the column before she deletes it" with 
 }
 
 test "a price that she types while the column is missing sits out the sale" with scenarios {
-  at_her_minimum(() => {
+  in_sale(sale_to_her_minimum, () => {
     retype("min_price", "min_prise")
     expect applied() == (3, lettered("100,90", "40,", last_heading: "min_prise"))
     retype("40", "35")
@@ -738,7 +777,7 @@ test "a price that she types while the column is missing sits out the sale" with
 }
 
 test "a price stays on hold while the column is missing, and her answer is taken" with scenarios {
-  at_her_minimum(() => {
+  in_sale(sale_to_her_minimum, () => {
     write_file("products.csv", lettered("20.00", "20.00"))
     expect applied() == (3, lettered("20.00", "40"))
     expect run_command("restore A").stderr == lost_column
@@ -747,7 +786,7 @@ test "a price stays on hold while the column is missing, and her answer is taken
 }
 
 test "run mentions the missing column once, and discounts again when it's back" with scenarios {
-  at_her_minimum(() => {
+  in_sale(sale_to_her_minimum, () => {
     daemon = start_command("run")
     retype("min_price", "min_prise")
     wait(2m)
@@ -765,7 +804,7 @@ test "run mentions the missing column once, and discounts again when it's back" 
 const earlier_ledger = `{"product_file":"products.csv","ledger":{"tags":{"A":{"state":{"regular":{"cents":10000,"text":"100"}},"sale_prices":[],"sits_out":[]},"B":{"state":{"regular":{"cents":4000,"text":"40"}},"sale_prices":[],"sits_out":[]}},"in_effect":[]}}`
 
 test "an earlier build's shop is protected once a pass has seen its minimums" with scenarios {
-  with_products(lettered("100,90", "40,", last_heading: "min_price"), () => {
+  with_shop(lettered("100,90", "40,", last_heading: "min_price"), () => {
     write_file(".prices-back/ledger.json", earlier_ledger)
     expect run_command("apply") == CommandResult {}
     retype("min_price", "min_prise")
@@ -774,16 +813,14 @@ test "an earlier build's shop is protected once a pass has seen its minimums" wi
   })
 }
 
-fn in_misnamed_sale(scene: fn()) {
-  with_products(lettered("100", "40"), () => {
-    list_promotions(promotion("Wnter", "20%"))
-    expect applied() == (0, lettered("80.00", "32.00"))
-    scene()
-  })
+const misnamed_sale = Sale {
+  promotions: listing(promotion("Wnter", "20%")),
+  before: lettered("100", "40"),
+  during: lettered("80.00", "32.00"),
 }
 
 fn sitting_out_misnamed_sale(scene: fn()) {
-  in_misnamed_sale(() => {
+  in_sale(misnamed_sale, () => {
     retype("80.00", "75")
     expect applied() == (0, lettered("75", "32.00"))
     scene()
@@ -803,7 +840,7 @@ test "her price sits out a sale however often it's renamed, until she rejoins" w
 }
 
 test "a price that she types as she renames and changes a sale sits it out" with scenarios {
-  in_misnamed_sale(() => {
+  in_sale(misnamed_sale, () => {
     retype("80.00", "75")
     list_promotions(promotion("Winter", "30%"))
     expect run_command("apply") == printed([
@@ -829,7 +866,7 @@ test "a sale that's added, or has another name and start, discounts her price" w
 }
 
 test "a price that she keeps as she renames a sale sits it out" with scenarios {
-  in_misnamed_sale(() => {
+  in_sale(misnamed_sale, () => {
     retype("80.00", "32")
     list_promotions(promotion("Winter", "20%"))
     expect run_command("keep A") == printed(["A: its price is now the regular one"])
@@ -846,7 +883,7 @@ test "she can rejoin a sale in the pass that finds its new name" with scenarios 
 }
 
 test "her price sits out each row that could be the renamed sale" with scenarios {
-  in_misnamed_sale(() => {
+  in_sale(misnamed_sale, () => {
     retype("80.00", "75")
     if each(true, false) { expect applied() == (0, lettered("75", "32.00")) }
     other = each(promotion("Flash", "50%"), promotion("Wnter", "50%", starts: "2021-01-01"))
@@ -878,7 +915,7 @@ test "a renaming keeps no product out of a sale that it had joined" with scenari
 }
 
 test "a renaming is followed whatever fails in the pass that finds it" with scenarios {
-  in_misnamed_sale(() => {
+  in_sale(misnamed_sale, () => {
     retype("80.00", "75")
     list_promotions(promotion("Winter", "30%"))
     _ = simulate(() => run_command("apply"))
@@ -899,7 +936,7 @@ test "status uses a sale's new name, before a pass and after" with scenarios {
 }
 
 test "a sale that's renamed as it ends is reported by its new name" with scenarios {
-  in_winter_sale(() => {
+  in_sale(clothes_sale, () => {
     write_file("promotions.csv", schedule.replace("Winter", "January"))
     write_file("products.csv", each(product_file(), clothes("call", "45.00"), ""))
     told = apply_at("25T00:00")
@@ -908,7 +945,7 @@ test "a sale that's renamed as it ends is reported by its new name" with scenari
 }
 
 test "status names the right one of two sales, when either or both are renamed" with scenarios {
-  with_products(lettered("100", "40"), () => {
+  with_shop(lettered("100", "40"), () => {
     (small, large, starts) = each(("Wnter", "Flsh", "2020-01-01"), ("Sale", "Sale", "2021-01-01"))
     list_promotions(promotion(small, "20%") + promotion(large, "50%", starts, "2998-01-01"))
     expect applied() == (0, lettered("50.00", "20.00"))
@@ -927,16 +964,15 @@ fn applied_to(contents: Str) -> (Int, Text) {
   applied()
 }
 
-fn in_stated_sale(scene: fn()) {
-  with_products(lettered("100,100", "40,"), () => {
-    list_promotions(promotion("Winter", "20%"))
-    expect applied() == (0, lettered("80.00,100", "32.00,"))
-    scene()
-  })
+// A has a regular_price, and B has none.
+const stated_sale = Sale {
+  promotions: listing(promotion("Winter", "20%")),
+  before: lettered("100,100", "40,"),
+  during: lettered("80.00,100", "32.00,"),
 }
 
 test "a shop can add regular_price during a sale, and sits out what it did" with scenarios {
-  with_products(lettered("100", "40"), () => {
+  with_shop(lettered("100", "40"), () => {
     list_promotions(promotion("Winter", "20%"))
     expect applied() == (0, lettered("80.00", "32.00"))
     expect applied_to(lettered("80.00", "30")) == (0, lettered("80.00", "30"))
@@ -949,7 +985,7 @@ test "a shop can add regular_price during a sale, and sits out what it did" with
 }
 
 test "a price is still late if its regular_price has changed meanwhile" with scenarios {
-  in_stated_sale(() => {
+  in_sale(stated_sale, () => {
     list_promotions(promotion("Winter", "20%", ends: "2030-01-20"))
     expect run_command("apply") == CommandResult {}
     retype("100", "$110")
@@ -962,7 +998,7 @@ test "a price is still late if its regular_price has changed meanwhile" with sce
 }
 
 test "an unreadable regular_price leaves its row alone, and the last one is kept" with scenarios {
-  in_stated_sale(() => {
+  in_sale(stated_sale, () => {
     retype("100", "ask")
     list_promotions("")
     told = run_command("apply")
@@ -975,7 +1011,7 @@ test "an unreadable regular_price leaves its row alone, and the last one is kept
 
 test "a sale price in regular_price is held until that cell is corrected or emptied"
     with scenarios {
-  in_stated_sale(() => {
+  in_sale(stated_sale, () => {
     retype("100", "80")
     list_promotions(promotion("Flash", "50%"))
     for command in ["apply", "restore --all", "status"] {
@@ -992,7 +1028,7 @@ test "a sale price in regular_price is held until that cell is corrected or empt
 }
 
 test "a pin outlasts changes of regular_price, and the column itself" with scenarios {
-  in_stated_sale(() => {
+  in_sale(stated_sale, () => {
     for cell in ["100", "75", "120", ""] {
       expect applied_to(lettered("75,{cell}", "32.00,")) == (0, lettered("75,{cell}", "32.00,"))
     }
@@ -1009,7 +1045,7 @@ test "a pin outlasts changes of regular_price, and the column itself" with scena
 
 test "she copies sale prices into regular_price, and then corrects one and keeps one"
     with scenarios {
-  in_stated_sale(() => {
+  in_sale(stated_sale, () => {
     copied = lettered("80.00,80.00", "32.00,32.00")
     expect applied_to(copied) == (3, copied)
     corrected = lettered("80.00,100", "32.00,32.00")
@@ -1024,7 +1060,7 @@ test "she copies sale prices into regular_price, and then corrects one and keeps
 }
 
 test "keep takes the amount in regular_price, and not the one in the price cell" with scenarios {
-  in_stated_sale(() => {
+  in_sale(stated_sale, () => {
     list_promotions(promotion("Winter", "50%"))
     expect applied() == (0, lettered("50.00,100", "20.00,"))
     retype("100", "$80")
@@ -1034,7 +1070,7 @@ test "keep takes the amount in regular_price, and not the one in the price cell"
 }
 
 test "a regular_price ends a hold, unless it's the price that's held" with scenarios {
-  in_stated_sale(() => {
+  in_sale(stated_sale, () => {
     others = product_file()
     expect applied_to("{others}C,tops,L,80.00,\n").0 == 3
     write_file("products.csv", "{others}C,tops,L,80.00,80\n")
@@ -1046,7 +1082,7 @@ test "a regular_price ends a hold, unless it's the price that's held" with scena
 }
 
 test "an old window's prices are replaced, in the rows that have a regular_price" with scenarios {
-  in_stated_sale(() => {
+  in_sale(stated_sale, () => {
     write_file("products.csv", lettered("100,100", "40,"))
     expect run_command("status").stdout.contains("A    100.00  100.00   left over   80.00\n")
     expect run_command("apply") == printed([
@@ -1063,7 +1099,7 @@ test "an old window's prices are replaced, in the rows that have a regular_price
 }
 
 test "a price that hasn't changed isn't called left over" with scenarios {
-  with_products(lettered("100,100", "40,40"), () => {
+  with_shop(lettered("100,100", "40,40"), () => {
     list_promotions(promotion("Winter", "20%"))
     write_file("products.csv", lettered("100,100", "40,60"))
     expect run_command("apply") == printed([
@@ -1075,7 +1111,7 @@ test "a price that hasn't changed isn't called left over" with scenarios {
 }
 
 test "an earlier regular price is left over, even one from before the column" with scenarios {
-  with_products(lettered("100", "40"), () => {
+  with_shop(lettered("100", "40"), () => {
     expect applied_to(lettered("90", "40")) == (0, lettered("90", "40"))
     for price in ["90", "100", "90"] {
       expect applied_to(lettered("{price},$120", "40,")) == (0, lettered("$120,$120", "40,"))
@@ -1086,7 +1122,7 @@ test "an earlier regular price is left over, even one from before the column" wi
 }
 
 test "a new regular_price is written as she spelled it, and styles a blank price" with scenarios {
-  with_products(lettered("100,100", "40,"), () => {
+  with_shop(lettered("100,100", "40,"), () => {
     for _ in 0..2 {
       expect applied_to(lettered("100,$120", "40,")) == (0, lettered("$120,$120", "40,"))
     }
@@ -1108,7 +1144,7 @@ fn new_rows(c: Str, d: Str, e: Str, f: Str) -> Text {
 }
 
 test "a new row with a regular_price is never held, whatever fails as it's added" with scenarios {
-  in_stated_sale(() => {
+  in_sale(stated_sale, () => {
     write_file("products.csv", product_file() + new_rows("80", "80.00", "", "45"))
     if each(false, true) { _ = simulate(() => run_command("apply")) }
     expect applied()
@@ -1119,14 +1155,14 @@ test "a new row with a regular_price is never held, whatever fails as it's added
 }
 
 test "a price that's blank at init is filled in by the first pass" with scenarios {
-  with_products(lettered(",100", "40,"), () => {
+  with_shop(lettered(",100", "40,"), () => {
     expect product_file() == lettered(",100", "40,")
     expect applied() == (0, lettered("100,100", "40,"))
   })
 }
 
 test "a pinned price stands through sales and other answers, until she unpins it" with scenarios {
-  in_stated_sale(() => {
+  in_sale(stated_sale, () => {
     expect applied_to(lettered("75,100", "32.00,")) == (0, lettered("75,100", "32.00,"))
     status = run_command("status")
     expect status.exit_code == 0 and status.stdout.contains("A    75.00  100.00   pinned\n")
@@ -1150,7 +1186,7 @@ test "a pinned price stands through sales and other answers, until she unpins it
 }
 
 test "a price that differs at init is pinned, even under her minimum" with scenarios {
-  with_products(lettered("85,100,90", "40,,"), () => {
+  with_shop(lettered("85,100,90", "40,,"), () => {
     list_promotions(promotion("Winter", "20%"))
     expect applied() == (0, lettered("85,100,90", "32.00,,"))
     expect run_command("unpin --all").exit_code == 0
@@ -1161,7 +1197,7 @@ test "a price that differs at init is pinned, even under her minimum" with scena
 }
 
 test "a price that she types during a hold is pinned, and keep leaves it" with scenarios {
-  in_stated_sale(() => {
+  in_sale(stated_sale, () => {
     held = lettered("75,80", "32.00,")
     expect applied_to(lettered("80.00,80", "32.00,")).0 == 3
     expect applied_to(held) == (3, held)
@@ -1175,7 +1211,7 @@ test "a price that she types during a hold is pinned, and keep leaves it" with s
 const pin_listing = "Your pinned prices (no sale changes them, until you `unpin`):\n  A: pinned at 75.00, regularly 100.00\n"
 
 test "a pin is listed when it's made and when its sale ends, and not in between" with scenarios {
-  in_stated_sale(() => {
+  in_sale(stated_sale, () => {
     for price in ["70", "75"] {
       write_file("products.csv", lettered("{price},100", "32.00,"))
       expect run_command("status").exit_code == 0
@@ -1192,7 +1228,7 @@ test "a pin is listed when it's made and when its sale ends, and not in between"
 }
 
 test "a pin is listed once, though she saves at any point as its sale ends" with scenarios {
-  in_stated_sale(() => {
+  in_sale(stated_sale, () => {
     expect applied_to(lettered("75,100", "32.00,")).0 == 0
     list_promotions("")
     (told, _) = sim.pause_at_file_operation(
@@ -1206,20 +1242,15 @@ test "a pin is listed once, though she saves at any point as its sale ends" with
 }
 
 test "init lists its pins" with scenarios {
-  scenarios.run(
-    main,
-    autostart: false,
-    files: [("products.csv", lettered("75,100", "40,"))],
-    () => {
-      expect run_command("init").stdout.ends_with(pin_listing)
-      expect run_command("apply") == CommandResult {}
-    },
-  )
+  before_init(lettered("75,100", "40,"), () => {
+    expect run_command("init").stdout.ends_with(pin_listing)
+    expect run_command("apply") == CommandResult {}
+  })
 }
 
 test "a price that was only held as another product's sale price can be pinned or stated"
     with scenarios {
-  in_stated_sale(() => {
+  in_sale(stated_sale, () => {
     expect applied_to(lettered("80.00,100", "80,")) == (3, lettered("80.00,100", "80,"))
     if each(true, false) { expect applied_to(lettered("80.00,100", "80,80")).0 == 3 }
 
@@ -1240,7 +1271,7 @@ test "a price that was only held as another product's sale price can be pinned o
 }
 
 test "a held row whose regular price was never known stays as she leaves it" with scenarios {
-  in_stated_sale(() => {
+  in_sale(stated_sale, () => {
     // Once A has moved on from 80.00, its regular price isn't suggested for a copy.
     list_promotions(promotion("Winter", "50%"))
     (_, others) = applied()
@@ -1261,7 +1292,7 @@ test "a held row whose regular price was never known stays as she leaves it" wit
 const ledger_in_sale = `{"product_file":"products.csv","ledger":{"tags":{"A":{"state":{"on_sale":[{"cents":10000,"text":"100"},{"cents":8000,"run":{"name":"Winter","ends":"2999-01-02T00:00:00.000Z"}}]},"sale_prices":[8000],"sits_out":[]},"B":{"state":{"regular":{"cents":3000,"text":"30"}},"sale_prices":[3200],"sits_out":[{"name":"Winter","ends":"2027-01-08T02:42:04.585474Z"}]}},"in_effect":[{"name":"Winter","categories":[],"sizes":[],"discount":{"percent":2000},"starts":"2020-01-01T00:00:00.000Z","ends":"2999-01-02T00:00:00.000Z"}],"had_minimums":false}}`
 
 test "an earlier build's shop can add regular_price during its sale" with scenarios {
-  with_products(lettered("100", "40"), () => {
+  with_shop(lettered("100", "40"), () => {
     write_file(".prices-back/ledger.json", ledger_in_sale)
     list_promotions(promotion("Winter", "20%"))
     expect applied_to(lettered("80.00,80", "30,30")).0 == 3
@@ -1269,28 +1300,18 @@ test "an earlier build's shop can add regular_price during its sale" with scenar
   })
 }
 
-fn rounded_promotion(name: Str, round_to: Str, discount: Str = "25%") -> Text {
-  "{promotion(name, discount).trim_end()},\"{round_to}\"\n"
-}
-
-fn list_rounded(rows: Str, heading: Str = "round_to") {
-  write_file("promotions.csv", "name,category,size,discount,starts,ends,{heading}\n{rows}")
-}
-
 fn list_winter(round_to: Str, discount: Str = "25%", heading: Str = "round_to") {
-  list_rounded(rounded_promotion("Winter", round_to, discount), heading)
+  list_promotions(promotion("Winter", discount, round_to: round_to), heading)
 }
 
-fn in_rounded_sale(scene: fn()) {
-  with_products(lettered("100,100", "34.99,", "$22.50,$22.50"), () => {
-    list_winter(".99")
-    expect applied() == (0, lettered("74.99,100", "25.99,", "$16.99,$22.50"))
-    scene()
-  })
+const rounded_sale = Sale {
+  promotions: listing(promotion("Winter", "25%", round_to: ".99"), "round_to"),
+  before: lettered("100,100", "34.99,", "$22.50,$22.50"),
+  during: lettered("74.99,100", "25.99,", "$16.99,$22.50"),
 }
 
 test "a sale's prices end in its round_to, and the regular ones come back" with scenarios {
-  in_rounded_sale(() => {
+  in_sale(rounded_sale, () => {
     expect run_command("apply") == CommandResult {}
     expect product_file() == lettered("74.99,100", "25.99,", "$16.99,$22.50")
     list_promotions("")
@@ -1299,7 +1320,7 @@ test "a sale's prices end in its round_to, and the regular ones come back" with 
 }
 
 test "round_to can be added, changed and emptied during a sale" with scenarios {
-  with_products(lettered("100,100", "34.99,", "$22.50,$22.50"), () => {
+  with_shop(lettered("100,100", "34.99,", "$22.50,$22.50"), () => {
     list_promotions(promotion("Winter", "25%"))
     expect applied() == (0, lettered("75.00,100", "26.24,", "$16.88,$22.50"))
     list_winter("0,95", heading: "Round To")
@@ -1320,7 +1341,7 @@ test "round_to can be added, changed and emptied during a sale" with scenarios {
 }
 
 test "an amount off is rounded too" with scenarios {
-  with_products(lettered("100,100", "34.99,", "$22.50,$22.50"), () => {
+  with_shop(lettered("100,100", "34.99,", "$22.50,$22.50"), () => {
     list_winter(".99", "5.00 off")
     expect applied() == (0, lettered("94.99,100", "29.99,", "$17.99,$22.50"))
     list_winter(".99", "5.01 off")
@@ -1329,7 +1350,7 @@ test "an amount off is rounded too" with scenarios {
 }
 
 test "a mistake in round_to leaves the sale rounded as it was" with scenarios {
-  in_rounded_sale(() => {
+  in_sale(rounded_sale, () => {
     for cell in ["99", "1", ".999", "yes"] {
       list_winter(cell)
       told = run_command("apply")
@@ -1341,7 +1362,7 @@ test "a mistake in round_to leaves the sale rounded as it was" with scenarios {
 }
 
 test "a change of round_to leaves a pin, and a price that sits the sale out" with scenarios {
-  in_rounded_sale(() => {
+  in_sale(rounded_sale, () => {
     expect applied_to(lettered("70,100", "30,", "$16.99,$22.50"))
       == (0, lettered("70,100", "30,", "$16.99,$22.50"))
     list_winter(".95")
@@ -1354,7 +1375,7 @@ test "a change of round_to leaves a pin, and a price that sits the sale out" wit
 }
 
 test "a change of round_to leaves both kinds of hold" with scenarios {
-  in_rounded_sale(() => {
+  in_sale(rounded_sale, () => {
     held = lettered("74.99,74.99", "74.99,")
     expect applied_to(held) == (3, held)
     list_winter(".95")
@@ -1363,10 +1384,16 @@ test "a change of round_to leaves both kinds of hold" with scenarios {
 }
 
 test "status tells two renamed sales apart by their round_to" with scenarios {
-  with_products(lettered("100,100", "34.99,", "$22.50,$22.50"), () => {
-    list_rounded(rounded_promotion("Wnter", ".99") + rounded_promotion("Flsh", ".50"))
+  with_shop(lettered("100,100", "34.99,", "$22.50,$22.50"), () => {
+    list_promotions(
+      promotion("Wnter", "25%", round_to: ".99") + promotion("Flsh", "25%", round_to: ".50"),
+      "round_to",
+    )
     expect applied() == (0, lettered("74.50,100", "25.99,", "$16.50,$22.50"))
-    list_rounded(rounded_promotion("Winter", ".99") + rounded_promotion("Flash", ".50"))
+    list_promotions(
+      promotion("Winter", "25%", round_to: ".99") + promotion("Flash", "25%", round_to: ".50"),
+      "round_to",
+    )
     expect run_command("status").stdout.lines().last_items(3)
       == ["A    74.50  100.00   Flash", "B    25.99  34.99    Winter", "C    16.50  22.50    Flash"]
   })
@@ -1376,7 +1403,7 @@ fn row_d(price: Str, regular: Str = "200") -> Text { "D,tops,M,{price},{regular}
 
 // The scene is given the other rows.
 fn with_copied_row(scene: fn(Str)) {
-  in_rounded_sale(() => {
+  in_sale(rounded_sale, () => {
     others = product_file()
     expect applied_to(others + row_d("74.99")) == (0, others + row_d("149.99"))
     scene(others)
@@ -1403,7 +1430,7 @@ test "a price that was left over on a new row stays left over" with scenarios {
 }
 
 test "it stays left over whatever fails as the row is added" with scenarios {
-  in_rounded_sale(() => {
+  in_sale(rounded_sale, () => {
     others = product_file()
     write_file("products.csv", others + row_d("74.99"))
     _ = simulate(() => run_command("apply"))
@@ -1428,13 +1455,11 @@ test "nor does it prevent one, and it's left over again once regular_price is ba
 }
 
 // Winter takes 25% off everything.
-fn in_winter_with(contents: Str, scene: fn()) {
-  with_products(contents, () => {
-    list_promotions(promotion("Winter", "25%"))
-    expect run_command("apply").exit_code == 0
-    scene()
-  })
+fn quarter_off(before: Str, during: Str) -> Sale {
+  Sale { promotions: listing(promotion("Winter", "25%")), before, during }
 }
+
+const sale_of_a = quarter_off(sheet(["A,t,M,100,,"]), sheet(["A,t,M,75.00,,"]))
 
 fn told_of_cut(row: Int) -> CommandResult {
   CommandResult {
@@ -1444,7 +1469,8 @@ fn told_of_cut(row: Int) -> CommandResult {
 }
 
 test "a row that's cut short is left alone, and keeps its regular price" with scenarios {
-  in_winter_with(sheet(["A,t,M,100,,", "B,t,M,120.00,,"]), () => {
+  regular = sheet(["A,t,M,100,,", "B,t,M,120.00,,"])
+  in_sale(quarter_off(regular, sheet(["A,t,M,75.00,,", "B,t,M,90.00,,"])), () => {
     cut = "{all_headings}\nA,t,M,75.00,,\nB,t,M,9"
     write_file("products.csv", cut)
     expect run_command("apply") == told_of_cut(3) and product_file() == cut
@@ -1453,26 +1479,25 @@ test "a row that's cut short is left alone, and keeps its regular price" with sc
     list_promotions("")
     expect run_command("apply").stderr == told_of_cut(3).stderr
     expect product_file() == cut.replace("75.00", "100")
-    expect applied_to(sheet(["A,t,M,100,,", "B,t,M,90.00,,"]))
-      == (0, sheet(["A,t,M,100,,", "B,t,M,120.00,,"]))
+    expect applied_to(sheet(["A,t,M,100,,", "B,t,M,90.00,,"])) == (0, regular)
   })
 }
 
 test "a regular_price that's cut short isn't discounted" with scenarios {
-  (headings, whole, cut) = each(
-    ("{all_headings}\n", "B,t,M,120.00,120.00,100.00\n", "B,t,M,100.00,12"),
-    ("sku,category,size,price,regular_price\n", "B,t,M,120.00,120.00\n", "B,t,M,90.00,12"),
+  (headings, regular, on_sale, cut) = each(
+    (all_headings, "120.00,120.00,100.00\n", "100.00,120.00,100.00\n", "100.00,12"),
+    ("sku,category,size,price,regular_price", "120.00,120.00\n", "90.00,120.00\n", "90.00,12"),
   )
-  in_winter_with(headings + whole, () => {
-    write_file("products.csv", headings + cut)
-    expect run_command("apply") == told_of_cut(2) and product_file() == headings + cut
+  start = "{headings}\nB,t,M,"
+  in_sale(quarter_off(start + regular, start + on_sale), () => {
+    write_file("products.csv", start + cut)
+    expect run_command("apply") == told_of_cut(2) and product_file() == start + cut
   })
 }
 
 test "a file needs no last line end, until its last price is lowered" with scenarios {
   start = "sku,category,size,price\nB,t,M,"
-  in_winter_with("{start}120.00", () => {
-    expect product_file() == "{start}90.00"
+  in_sale(quarter_off("{start}120.00", "{start}90.00"), () => {
     expect applied_to("{start}90") == (0, "{start}90")
     write_file("products.csv", "{start}9")
     for _ in 0..2 { expect run_command("apply") == told_of_cut(2) }
@@ -1485,14 +1510,19 @@ test "a file needs no last line end, until its last price is lowered" with scena
 
 test "wherever her save is cut, no wrong price is written and every price comes back"
     with scenarios {
-  regular = each(
-    "sku,category,size,price\nA,t,M,100\nAB,t,M,$120.50\n",
-    "sku,category,size,price,regular_price\nA,t,M,100,\nB,t,M,120.50,120.50\n",
-    "regular_price,size,category,sku,price\r\n,M,t,A,100\r\n120.50,M,t,B,120.50\r\n",
-    "sku;price;regular_price;min_price;category;size\nA;100 €;;80;t;M\nB;120,50;120,50;100;t;M\n",
+  (regular, whole) = each(
+    (sheet(["A,t,M,100", "AB,t,M,$120.50"]), sheet(["A,t,M,75.00", "AB,t,M,$90.38"])),
+    (sheet(["A,t,M,100,", "B,t,M,120.50,120.50"]), sheet(["A,t,M,75.00,", "B,t,M,90.38,120.50"])),
+    (
+      "regular_price,size,category,sku,price\r\n,M,t,A,100\r\n120.50,M,t,B,120.50\r\n",
+      "regular_price,size,category,sku,price\r\n,M,t,A,75.00\r\n120.50,M,t,B,90.38\r\n",
+    ),
+    (
+      "sku;price;regular_price;min_price;category;size\nA;100 €;;80;t;M\nB;120,50;120,50;100;t;M\n",
+      "sku;price;regular_price;min_price;category;size\nA;80,00 €;;80;t;M\nB;100,00;120,50;100;t;M\n",
+    ),
   )
-  in_winter_with(regular, () => {
-    whole = product_file()
+  in_sale(quarter_off(regular, whole), () => {
     write_file("products.csv", whole.bytes[..each(0..whole.size)])
     _ = run_command("apply")
     expect read_file_bytes("products.csv") is some(left) and whole.bytes.starts_with(left)
@@ -1503,7 +1533,7 @@ test "wherever her save is cut, no wrong price is written and every price comes 
 }
 
 test "a cut in regular_price is seen by the first pass after an earlier build's" with scenarios {
-  with_products(lettered("100,100", "40,"), () => {
+  with_shop(lettered("100,100", "40,"), () => {
     write_file(".prices-back/ledger.json", ledger_in_sale)
     cut = "sku,category,size,price,regular_price\nA,tops,M,80.00,10"
     expect applied_to(cut) == (3, cut)
@@ -1511,7 +1541,7 @@ test "a cut in regular_price is seen by the first pass after an earlier build's"
 }
 
 test "init is refused once a sale has begun, or while the schedule has a mistake" with scenarios {
-  in_winter_with(sheet(["A,t,M,100,,"]), () => {
+  in_sale(sale_of_a, () => {
     remove_file(".prices-back/ledger.json")
     (winter, reason) = each(
       (promotion("Winter", "25%"), "Winter has begun"),
@@ -1536,9 +1566,8 @@ test "init is refused once a sale has begun, or while the schedule has a mistake
 
 test "init names each sale from the moment that it begins, and leaves nothing behind"
     with scenarios {
-  contents = clothes()
-  files: List<(Str, [u8])> = [("products.csv", contents), ("promotions.csv", schedule)]
-  scenarios.run(main, autostart: false, files: files, () => {
+  before_init(clothes(), () => {
+    write_file("promotions.csv", schedule)
     (moment, reason) = each(("10T00:00", "Winter has"), ("12T09:00", "Winter and Flash have"))
     go_to(moment)
     expect run_command("init").stderr.starts_with("prices-back: promotions.csv: {reason} begun;")
@@ -1548,18 +1577,9 @@ test "init names each sale from the moment that it begins, and leaves nothing be
   })
 }
 
-// A went from 100 to 75.00, and back.
-fn after_winter_with(contents: Str, scene: fn()) {
-  in_winter_with(contents, () => {
-    list_promotions("")
-    expect applied() == (0, contents)
-    scene()
-  })
-}
-
 test "a kept price is a sale price again, once she has typed another" with scenarios {
-  regular = sheet(["A,t,M,100,,"])
-  after_winter_with(regular, () => {
+  regular = sale_of_a.before
+  after_sale(sale_of_a, () => {
     retype("100", "75")
     expect run_command("keep A").exit_code == 0
     expect applied_to(regular) == (0, regular)
@@ -1574,7 +1594,7 @@ test "a kept price is a sale price again, once she has typed another" with scena
 
 test "a kept regular_price is a sale price again, once she has stated another" with scenarios {
   regular = sheet(["A,t,M,100,100,"])
-  after_winter_with(regular, () => {
+  after_sale(quarter_off(regular, sheet(["A,t,M,75.00,100,"])), () => {
     doubted = sheet(["A,t,M,100,75,"])
     for _ in 0..2 {
       expect applied_to(doubted) == (3, doubted)
@@ -1588,7 +1608,7 @@ fn beside_a(d: Str, a: Str = "75.00") -> Text { sheet(["A,t,M,{a},,", "D,t,M,{d}
 
 // D is a new row that's held at A's sale price, and `restore` offers A's 100 for it.
 fn with_suggestion(scene: fn()) {
-  in_winter_with(sheet(["A,t,M,100,,"]), () => {
+  in_sale(sale_of_a, () => {
     write_file("products.csv", beside_a("75,"))
     expect run_command("apply").stderr.ends_with("or `restore` for 100.00\n")
     scene()
