@@ -1,10 +1,10 @@
-// These tests run the real main on a simulated machine.
+// These tests run the real main on a simulated machine, as do those in end_to_end/.
 import sim
 import tasks
 import time
 import server/scenarios {
   CommandResult, check_concurrent, checkpoint, kill, move_clock, power_loss, read_file,
-  read_file_bytes, remove_file, run_command, start_command, wait, write_file,
+  read_file_bytes, run_command, start_command, wait, write_file,
 }
 
 // --- Building her files ---
@@ -170,77 +170,6 @@ pub fn quarter_off(before: Str, during: Str) -> Sale {
 
 pub const sale_of_a = quarter_off(sheet(["A,t,M,100,,"]), sheet(["A,t,M,75.00,,"]))
 
-test "init counts the regular prices, and leaves the sales that are to come" with scenarios {
-  before_init(clothes(), () => {
-    write_file("promotions.csv", schedule)
-    expect run_command("init")
-      == printed(["Remembered 3 regular prices. List your sales in promotions.csv."])
-    expect apply_at("10T00:00").exit_code == 0
-    expect product_file() == clothes("80.00", "45.00")
-  })
-}
-
-test "overlapping sales come and go, and leave the file as it was" with scenarios {
-  in_sale(clothes_sale, () => {
-    expect apply_at("11T00:00") == CommandResult {}
-    expect apply_at("12T09:00")
-      == printed(["Changed:", "  TEE: 80.00 -> 70.00 (Flash until 2030-01-12 18:00)"])
-    expect apply_at("12T18:00") == printed([
-      "Changed:",
-      "  TEE: 70.00 -> 80.00 (Flash ended 2030-01-12 18:00; Winter until 2030-01-21 00:00)",
-    ])
-    expect apply_at("21T00:00").exit_code == 0
-    expect product_file() == clothes()
-  })
-}
-
-test "a late start lists what should have come back, and leaves her price" with scenarios {
-  in_sale(clothes_sale, () => {
-    write_file("products.csv", clothes("75", "45.00"))
-    expect apply_at("25T00:00") == printed([
-      "Your new regular prices:",
-      "  TEE: 75.00",
-      "Changed late, after their sale had ended:",
-      "  VEST: 45.00 -> 50.00 (Winter ended 2030-01-21 00:00; regular price)",
-    ])
-    expect product_file() == clothes("75")
-  })
-}
-
-test "a price is late once its sale has been over for more than a minute" with scenarios {
-  in_sale(clothes_sale, () => {
-    go_to("21T00:00")
-    (delay, heading) = each((59s, "Changed:"), (61s, "Changed late, after their sale had ended:"))
-    wait(delay)
-    expect run_command("apply").stdout.lines()[0] == heading
-  })
-}
-
-test "a sale ends on time though the schedule is broken or gone" with scenarios {
-  in_sale(clothes_sale, () => {
-    if each(true, false) {
-      remove_file("promotions.csv")
-    } else {
-      write_file("promotions.csv", schedule.replace("30%", "30"))
-    }
-
-    expect apply_at("12T10:00").exit_code == 3
-    expect product_file() == clothes("80.00", "45.00")
-    expect apply_at("21T00:00").stderr.contains("promotions.csv: ")
-    expect product_file() == clothes()
-  })
-}
-
-test "a sale may run to the last day of the calendar" with scenarios {
-  before_sale(clothes_sale, () => {
-    ends = each("9999-12-31", "9999-12-31 23:59-05:00")
-    write_file("promotions.csv", schedule.replace("2030-01-20", ends))
-    expect apply_at("10T00:00").exit_code == 0
-    expect apply_at("25T00:00") == CommandResult {}
-    expect product_file() == clothes("80.00", "45.00")
-  })
-}
-
 test "a broken product file is left alone, and the overdue prices are listed" with scenarios {
   in_sale(clothes_sale, () => {
     write_file("products.csv", "")
@@ -326,14 +255,6 @@ test "a copied row that only gets its SKU after the sale is held" with scenarios
     expect apply_at("21T00:00").exit_code == 3
     write_file("products.csv", clothes() + "TEE-L,tops,L,80.00,\n")
     expect run_command("apply").stderr.starts_with("prices-back: TEE-L: 80.00 looks like a sale")
-  })
-}
-
-test "a second init can't take sale prices for regular ones" with scenarios {
-  in_sale(clothes_sale, () => {
-    expect run_command("init")
-      == CommandResult { exit_code: 1, stderr: "prices-back: this shop is already set up\n" }
-    expect run_command("init other/products.csv").exit_code == 2
   })
 }
 
@@ -598,16 +519,6 @@ test "a window saved after the sale raises questions, which she answers" with sc
   })
 }
 
-test "a price that she changed is discounted once she rejoins, and comes back" with scenarios {
-  in_sale(clothes_sale, () => {
-    write_file("products.csv", clothes("120", "45.00"))
-    expect run_command("rejoin TEE").exit_code == 0
-    expect product_file() == clothes("96.00", "45.00")
-    expect apply_at("21T00:00").exit_code == 0
-    expect product_file() == clothes("120")
-  })
-}
-
 test "a price that she keeps stands through the running sale, and joins the next" with scenarios {
   in_sale(clothes_sale, () => {
     write_file("products.csv", clothes("45.00", "45.00"))
@@ -622,45 +533,6 @@ test "a price that she keeps stands through the running sale, and joins the next
   })
 }
 
-test "her price also stands through a sale that began without changing a price" with scenarios {
-  in_sale(clothes_sale, () => {
-    write_file("promotions.csv", schedule.replace("30%", "10%"))
-    expect apply_at("12T09:00") == CommandResult {}
-    write_file("products.csv", clothes("75", "45.00"))
-    expect apply_at("12T10:00").exit_code == 0
-    expect product_file() == clothes("75", "45.00")
-  })
-}
-
-test "a sale that began since the last pass starts from her price, and isn't said to skip it"
-    with scenarios {
-  in_sale(clothes_sale, () => {
-    go_to("12T10:00")
-    write_file("products.csv", clothes("90", "45.00"))
-    expect run_command("apply") == printed([
-      "Your new regular prices (left out of Winter, until you `rejoin`):",
-      "  TEE: 90.00",
-      "Changed:",
-      "  TEE: 90.00 -> 63.00 (Flash until 2030-01-12 18:00)",
-    ])
-    expect apply_at("12T18:00").exit_code == 0
-    expect product_file() == clothes("90", "45.00")
-  })
-}
-
-test "her price joins a later sale that has a running one's name" with scenarios {
-  in_sale(clothes_sale, () => {
-    write_file("promotions.csv", schedule.replace("Flash", "Winter"))
-    (typed, command, discounted) = each(("90", "apply", "63.00"), ("45.00", "keep TEE", "31.50"))
-    write_file("products.csv", clothes(typed, "45.00"))
-    expect run_command(command).exit_code == 0
-    expect apply_at("12T09:00").exit_code == 0
-    expect product_file() == clothes(discounted, "45.00")
-    expect apply_at("12T18:00").exit_code == 0
-    expect product_file() == clothes(typed, "45.00")
-  })
-}
-
 test "keep can't make a running sale's price the regular one" with scenarios {
   in_sale(clothes_sale, () => {
     expect run_command("keep TEE COAT") == CommandResult {
@@ -671,88 +543,6 @@ test "keep can't make a running sale's price the regular one" with scenarios {
     expect run_command(each("keep", "keep TEE --all")).exit_code == 2
     expect apply_at("21T00:00").exit_code == 0
     expect product_file() == clothes()
-  })
-}
-
-test "run changes prices on time, follows her edits and stops at a signal" with scenarios {
-  before_sale(clothes_sale, () => {
-    go_to("09T23:59")
-    wait(30s)
-    daemon = start_command("run")
-    wait(29s)
-    expect product_file() == clothes()
-    wait(2s)
-    expect product_file() == clothes("80.00", "45.00")
-
-    write_file("products.csv", clothes("80.00", "48"))
-    write_file("promotions.csv", schedule.replace("20%", "25%"))
-    wait(2s)
-    expect product_file() == clothes("75.00", "48")
-    expect run_command("rejoin VEST").exit_code == 0
-
-    go_to("22T00:00")  // The machine was asleep.
-    wait(3s)
-    expect product_file() == clothes(vest: "48")
-    daemon.signal(:term)
-    expect daemon.wait_for_exit(1s) == 0
-  })
-}
-
-test "run outlasts a missing product file, and mentions it once" with scenarios {
-  in_sale(clothes_sale, () => {
-    daemon = start_command("run")
-    remove_file("products.csv")
-    wait(2m)
-    expect daemon.stderr().lines().size == 1
-    go_to("22T00:00")
-    write_file("products.csv", clothes("80.00", "45.00"))
-    wait(2s)
-    expect product_file() == clothes()
-    daemon.signal(:int)
-    expect daemon.wait_for_exit(1s) == 0
-  })
-}
-
-test "run still ends a sale once nobody is reading its output" with scenarios {
-  before_sale(clothes_sale, () => {
-    daemon = start_command("run")
-    daemon.close_output()
-    go_to("10T00:00")
-    wait(3s)
-    expect product_file() == clothes("80.00", "45.00")
-    go_to("21T00:00")
-    wait(3s)
-    expect product_file() == clothes()
-    daemon.signal(:term)
-    expect daemon.wait_for_exit(1s) == 0
-  })
-}
-
-test "status shows what's due, and changes nothing" with scenarios {
-  in_sale(clothes_sale, () => {
-    write_file("products.csv", clothes("80.00", "48"))
-    go_to("12T10:00")
-    expect run_command("status") == printed([
-      "PROMOTION  STATE    FROM              UNTIL             PRODUCTS",
-      "Winter     running  2030-01-10 00:00  2030-01-21 00:00  2",
-      "Flash      running  2030-01-12 09:00  2030-01-12 18:00  1",
-      "",
-      "SKU   PRICE  REGULAR  WHY         DUE",
-      "TEE   80.00  100.00   Winter      70.00",
-      "VEST  48.00  48.00    your price",
-    ])
-    expect product_file() == clothes("80.00", "48")
-  })
-}
-
-test "a window from before the sale takes products out of it, and she's told how to rejoin"
-    with scenarios {
-  in_sale(clothes_sale, () => {
-    write_file("products.csv", clothes())
-    expect run_command("apply").stdout.contains("until you `rejoin`")
-    expect product_file() == clothes()
-    expect run_command("rejoin --all").exit_code == 0
-    expect product_file() == clothes("80.00", "45.00")
   })
 }
 
@@ -1545,43 +1335,6 @@ test "a cut in regular_price is seen by the first pass after an earlier build's"
     write_file(".prices-back/ledger.json", ledger_in_sale)
     cut = "sku,category,size,price,regular_price\nA,tops,M,80.00,10"
     expect applied_to(cut) == (3, cut)
-  })
-}
-
-test "init is refused once a sale has begun, or while the schedule has a mistake" with scenarios {
-  in_sale(sale_of_a, () => {
-    remove_file(".prices-back/ledger.json")
-    (winter, reason) = each(
-      (promotion("Winter", "25%"), "Winter has begun"),
-      (promotion("Winter", "25%", ends: "2021-01-01"), "Winter has begun"),
-      (promotion("Winter", "x"), "row 2: write the discount as 20% (under 100%) or 5.00 off"),
-    )
-    list_promotions(winter)
-    expect run_command("init") == CommandResult {
-      exit_code: 1,
-      stderr: "prices-back: promotions.csv: {reason}; no ledger was started, since some prices may be sale prices; check that every price is regular, and take out the rows that have begun or have a mistake until `init` is done\n",
-    }
-
-    expect run_command("apply").stderr.contains("there's no .prices-back/ledger.json")
-    expect product_file() == sheet(["A,t,M,75.00,,"])
-
-    retype("75.00", "100")
-    list_promotions(promotion("Winter", "25%", starts: "2998-01-01"))
-    listed = read_file("promotions.csv")
-    expect run_command("init").exit_code == 0 and read_file("promotions.csv") == listed
-  })
-}
-
-test "init names each sale from the moment that it begins, and leaves nothing behind"
-    with scenarios {
-  before_init(clothes(), () => {
-    write_file("promotions.csv", schedule)
-    (moment, reason) = each(("10T00:00", "Winter has"), ("12T09:00", "Winter and Flash have"))
-    go_to(moment)
-    expect run_command("init").stderr.starts_with("prices-back: promotions.csv: {reason} begun;")
-    expect not scenarios.main_host().edit_disk(disk => disk.is_folder(".prices-back"))
-    go_to("09T23:59")
-    expect run_command("init").exit_code == 0
   })
 }
 
