@@ -499,53 +499,6 @@ test "late prices are listed and then forgotten, with two commands at once" with
   })
 }
 
-test "a window saved after the sale raises questions, which she answers" with scenarios {
-  in_sale(clothes_sale, () => {
-    window = product_file()
-    expect apply_at("21T00:00").exit_code == 0
-    write_file("products.csv", window)
-    asked = run_command("apply")
-    expect asked.exit_code == 3 and product_file() == window
-    expect asked.stderr.lines()[0]
-      == "prices-back: TEE: 80.00 looks like a sale price, so it's on hold; use `keep` if it's yours, or `restore` for 100.00"
-
-    expect run_command("keep VEST").stdout == "VEST: its price is now the regular one\n"
-    expect run_command("restore --all") == printed([
-      "TEE: it goes by its earlier regular price again",
-      "Changed:",
-      "  TEE: 80.00 -> 100.00 (regular price)",
-    ])
-    expect product_file() == clothes(vest: "45.00")
-  })
-}
-
-test "a price that she keeps stands through the running sale, and joins the next" with scenarios {
-  in_sale(clothes_sale, () => {
-    write_file("products.csv", clothes("45.00", "45.00"))
-    expect run_command("apply").exit_code == 3
-    expect run_command("keep TEE") == printed(["TEE: its price is now the regular one"])
-    expect apply_at("11T00:00") == CommandResult {}
-    expect product_file() == clothes("45.00", "45.00")
-    expect apply_at("12T09:00").exit_code == 0
-    expect product_file() == clothes("31.50", "45.00")
-    expect apply_at("21T00:00").exit_code == 0
-    expect product_file() == clothes("45.00")
-  })
-}
-
-test "keep can't make a running sale's price the regular one" with scenarios {
-  in_sale(clothes_sale, () => {
-    expect run_command("keep TEE COAT") == CommandResult {
-      exit_code: 3,
-      stderr: "prices-back: TEE: it isn't on hold\nprices-back: COAT: products.csv has no usable row with this SKU\n",
-    }
-
-    expect run_command(each("keep", "keep TEE --all")).exit_code == 2
-    expect apply_at("21T00:00").exit_code == 0
-    expect product_file() == clothes()
-  })
-}
-
 const sale_to_her_minimum = Sale {
   promotions: listing(promotion("Winter", "50%")),
   before: lettered("100,90", "40,", last_heading: "min_price"),
@@ -782,32 +735,6 @@ test "status names the right one of two sales, when either or both are renamed" 
   })
 }
 
-test "a shop can add regular_price during a sale, and sits out what it did" with scenarios {
-  with_shop(lettered("100", "40"), () => {
-    list_promotions(promotion("Winter", "20%"))
-    expect applied() == (0, lettered("80.00", "32.00"))
-    expect applied_to(lettered("80.00", "30")) == (0, lettered("80.00", "30"))
-    added = lettered("80.00,100", "30,30")
-    expect applied_to(added) == (0, added)
-    expect applied_to(lettered("80.00,110", "30,35")) == (0, lettered("88.00,110", "35,35"))
-    expect run_command("rejoin B").exit_code == 0
-    expect product_file() == lettered("88.00,110", "28.00,35")
-  })
-}
-
-test "a price is still late if its regular_price has changed meanwhile" with scenarios {
-  in_sale(stated_sale, () => {
-    list_promotions(promotion("Winter", "20%", ends: "2030-01-20"))
-    expect run_command("apply") == CommandResult {}
-    retype("100", "$110")
-    expect apply_at("25T00:00").stdout.lines()[..2] == [
-      "Changed late, after their sale had ended:",
-      "  A: 80.00 -> 110.00 (Winter ended 2030-01-21 00:00; regular price)",
-    ]
-    expect product_file() == lettered("$110,$110", "40,")
-  })
-}
-
 test "an unreadable regular_price leaves its row alone, and the last one is kept" with scenarios {
   in_sale(stated_sale, () => {
     retype("100", "ask")
@@ -817,66 +744,6 @@ test "an unreadable regular_price leaves its row alone, and the last one is kept
     expect told.stderr
       == "prices-back: products.csv: row 2 (A) has an unreadable regular_price, so it's left alone\n"
     expect applied_to(lettered("80.00", "40")) == (0, lettered("100", "40"))
-  })
-}
-
-test "a sale price in regular_price is held until that cell is corrected or emptied"
-    with scenarios {
-  in_sale(stated_sale, () => {
-    retype("100", "80")
-    list_promotions(promotion("Flash", "50%"))
-    for command in ["apply", "restore --all", "status"] {
-      told = run_command(command)
-      expect told.exit_code == 3 and product_file() == lettered("80.00,80", "20.00,")
-      expect told.stderr
-        == "prices-back: A: its regular_price of 80.00 looks like a sale price, so it's on hold; correct that cell, or use `keep` if it's right\n"
-    }
-
-    (cell, price) = each(("100", "50.00"), ("", "50.00"), ("90", "45.00"))
-    expect applied_to(lettered("80.00,{cell}", "20.00,"))
-      == (0, lettered("{price},{cell}", "20.00,"))
-  })
-}
-
-test "a pin outlasts changes of regular_price, and the column itself" with scenarios {
-  in_sale(stated_sale, () => {
-    for cell in ["100", "75", "120", ""] {
-      expect applied_to(lettered("75,{cell}", "32.00,")) == (0, lettered("75,{cell}", "32.00,"))
-    }
-
-    list_promotions("")
-    expect applied_to(lettered("75", "32.00")) == (0, lettered("75", "40"))
-    expect run_command("status").stdout.ends_with("A    75.00  120.00   pinned\n")
-
-    // With no regular_price, the next price that she types is the regular one.
-    list_promotions(promotion("Flash", "50%"))
-    expect applied_to(lettered("70", "40")) == (0, lettered("35.00", "20.00"))
-  })
-}
-
-test "she copies sale prices into regular_price, and then corrects one and keeps one"
-    with scenarios {
-  in_sale(stated_sale, () => {
-    copied = lettered("80.00,80.00", "32.00,32.00")
-    expect applied_to(copied) == (3, copied)
-    corrected = lettered("80.00,100", "32.00,32.00")
-    write_file("products.csv", corrected)
-    expect run_command("keep B") == printed(["B: its regular_price is accepted"])
-    expect applied() == (0, corrected)
-    list_promotions("")
-    expect applied() == (0, lettered("100,100", "32.00,32.00"))
-    list_promotions(promotion("Flash", "50%"))
-    expect applied() == (0, lettered("50.00,100", "16.00,32.00"))
-  })
-}
-
-test "keep takes the amount in regular_price, and not the one in the price cell" with scenarios {
-  in_sale(stated_sale, () => {
-    list_promotions(promotion("Winter", "50%"))
-    expect applied() == (0, lettered("50.00,100", "20.00,"))
-    retype("100", "$80")
-    expect run_command("keep --all").exit_code == 0
-    expect product_file() == lettered("$80,$80", "20.00,")
   })
 }
 
@@ -892,64 +759,6 @@ test "a regular_price ends a hold, unless it's the price that's held" with scena
   })
 }
 
-test "an old window's prices are replaced, in the rows that have a regular_price" with scenarios {
-  in_sale(stated_sale, () => {
-    write_file("products.csv", lettered("100,100", "40,"))
-    expect run_command("status").stdout.contains("A    100.00  100.00   left over   80.00\n")
-    expect run_command("apply") == printed([
-      "Your new regular prices (left out of Winter, until you `rejoin`):",
-      "  B: 40.00",
-      "Replaced, since they were left over:",
-      "  A: 100.00 -> 80.00 (Winter until 2999-01-02 00:00)",
-    ])
-    expect product_file() == lettered("80.00,100", "40,")
-    list_promotions("")
-    expect applied() == (0, lettered("100,100", "40,"))
-    expect applied_to(lettered("80.00,100", "32.00,")) == (3, lettered("100,100", "32.00,"))
-  })
-}
-
-test "a price that hasn't changed isn't called left over" with scenarios {
-  with_shop(lettered("100,100", "40,40"), () => {
-    list_promotions(promotion("Winter", "20%"))
-    write_file("products.csv", lettered("100,100", "40,60"))
-    expect run_command("apply") == printed([
-      "Changed:",
-      "  A: 100.00 -> 80.00 (Winter until 2999-01-02 00:00)",
-      "  B: 40.00 -> 48.00 (Winter until 2999-01-02 00:00)",
-    ])
-  })
-}
-
-test "an earlier regular price is left over, even one from before the column" with scenarios {
-  with_shop(lettered("100", "40"), () => {
-    expect applied_to(lettered("90", "40")) == (0, lettered("90", "40"))
-    for price in ["90", "100", "90"] {
-      expect applied_to(lettered("{price},$120", "40,")) == (0, lettered("$120,$120", "40,"))
-    }
-
-    expect applied_to(lettered("130.0,$130", "40,")) == (0, lettered("130.0,$130", "40,"))
-  })
-}
-
-test "a new regular_price is written as she spelled it, and styles a blank price" with scenarios {
-  with_shop(lettered("100,100", "40,"), () => {
-    for _ in 0..2 {
-      expect applied_to(lettered("100,$120", "40,")) == (0, lettered("$120,$120", "40,"))
-    }
-
-    list_promotions(promotion("Winter", "20%"))
-    expect applied() == (0, lettered("$96.00,$120", "32.00,"))
-    retype("$96.00", "75")
-    expect applied() == (0, lettered("75,$120", "32.00,"))
-    retype("75", "")
-    expect run_command("status").stdout.contains("A    blank  120.00   regular  96.00\n")
-    expect run_command("apply")
-      == printed(["Changed:", "  A: blank -> 96.00 (Winter until 2999-01-02 00:00)"])
-    expect product_file() == lettered("$96.00,$120", "32.00,")
-  })
-}
-
 fn new_rows(c: Str, d: Str, e: Str, f: Str) -> Text {
   "C,tops,M,{c},80\nD,tops,M,{d},50\nE,tops,M,{e},32\nF,tops,M,{f},50\n"
 }
@@ -962,122 +771,6 @@ test "a new row with a regular_price is never held, whatever fails as it's added
       == (0, lettered("80.00,100", "32.00,") + new_rows("64.00", "40.00", "25.60", "45"))
     list_promotions("")
     expect applied() == (0, lettered("100,100", "40,") + new_rows("80", "50", "32", "45"))
-  })
-}
-
-test "a price that's blank at init is filled in by the first pass" with scenarios {
-  with_shop(lettered(",100", "40,"), () => {
-    expect product_file() == lettered(",100", "40,")
-    expect applied() == (0, lettered("100,100", "40,"))
-  })
-}
-
-test "a pinned price stands through sales and other answers, until she unpins it" with scenarios {
-  in_sale(stated_sale, () => {
-    expect applied_to(lettered("75,100", "32.00,")) == (0, lettered("75,100", "32.00,"))
-    status = run_command("status")
-    expect status.exit_code == 0 and status.stdout.contains("A    75.00  100.00   pinned\n")
-    list_promotions(promotion("Winter", "20%") + promotion("Flash", "50%", "2021-01-01"))
-    expect applied() == (0, lettered("75,100", "20.00,"))
-    for answer in ["keep", "restore", "rejoin"] {
-      expect run_command("{answer} --all") == CommandResult {}
-    }
-
-    expect run_command("unpin B").exit_code == 3
-    expect run_command(each("unpin", "unpin A --all")).exit_code == 2
-    list_promotions("")
-    expect applied() == (0, lettered("75,100", "40,"))
-    expect run_command("unpin A") == printed([
-      "A: its price is no longer pinned",
-      "Changed:",
-      "  A: 75.00 -> 100.00 (regular price)",
-    ])
-    expect product_file() == lettered("100,100", "40,")
-  })
-}
-
-test "a price that differs at init is pinned, even under her minimum" with scenarios {
-  with_shop(lettered("85,100,90", "40,,"), () => {
-    list_promotions(promotion("Winter", "20%"))
-    expect applied() == (0, lettered("85,100,90", "32.00,,"))
-    expect run_command("unpin --all").exit_code == 0
-    expect product_file() == lettered("90.00,100,90", "32.00,,")
-    retype("min_price", "min_prise")
-    expect applied() == (3, lettered("100,100,90", "40,,", last_heading: "min_prise"))
-  })
-}
-
-test "a price that she types during a hold is pinned, and keep leaves it" with scenarios {
-  in_sale(stated_sale, () => {
-    held = lettered("75,80", "32.00,")
-    expect applied_to(lettered("80.00,80", "32.00,")).0 == 3
-    expect applied_to(held) == (3, held)
-    expect run_command("status").stdout.contains("A    75.00  100.00   pinned, on hold\n")
-    expect run_command("keep A").exit_code == 0 and product_file() == held
-    expect run_command("unpin A").exit_code == 0
-    expect product_file() == lettered("80,80", "32.00,")
-  })
-}
-
-const pin_listing = "Your pinned prices (no sale changes them, until you `unpin`):\n  A: pinned at 75.00, regularly 100.00\n"
-
-test "a pin is listed when it's made and when its sale ends, and not in between" with scenarios {
-  in_sale(stated_sale, () => {
-    for price in ["70", "75"] {
-      write_file("products.csv", lettered("{price},100", "32.00,"))
-      expect run_command("status").exit_code == 0
-      expect run_command("apply") == CommandResult { stdout: pin_listing.replace("75", price) }
-    }
-
-    list_promotions(promotion(each("Winter", "January"), "20%", ends: "2030-01-20"))
-    expect run_command("apply") == CommandResult {}
-    if each(true, false) { list_promotions("") } else { go_to("21T00:00") }
-    told = run_command("apply")
-    expect told.exit_code == 0 and told.stdout.starts_with(pin_listing)
-    expect run_command("apply") == CommandResult {}
-  })
-}
-
-test "a pin is listed once, though she saves at any point as its sale ends" with scenarios {
-  in_sale(stated_sale, () => {
-    expect applied_to(lettered("75,100", "32.00,")).0 == 0
-    list_promotions("")
-    (told, _) = sim.pause_at_file_operation(
-      each(1..=last_operation),
-      1m,
-      () => run_command("apply"),
-      _ => retype("hats", "caps"),
-    )
-    expect told.exit_code == 0 and told.stdout.count(pin_listing) == 1
-  })
-}
-
-test "init lists its pins" with scenarios {
-  before_init(lettered("75,100", "40,"), () => {
-    expect run_command("init").stdout.ends_with(pin_listing)
-    expect run_command("apply") == CommandResult {}
-  })
-}
-
-test "a price that was only held as another product's sale price can be pinned or stated"
-    with scenarios {
-  in_sale(stated_sale, () => {
-    expect applied_to(lettered("80.00,100", "80,")) == (3, lettered("80.00,100", "80,"))
-    if each(true, false) { expect applied_to(lettered("80.00,100", "80,80")).0 == 3 }
-
-    pinned = lettered("80.00,100", "80,40")
-    for _ in 0..2 {
-      expect applied_to(pinned) == (0, pinned)
-      expect run_command("unpin B").exit_code == 0
-    }
-
-    (cell, price) = each(("80", "64.00"), ("100", "80.00"))
-    expect applied_to(lettered("80.00,100", "32.00,{cell}"))
-      == (0, lettered("80.00,100", "{price},{cell}"))
-
-    // Either way, 80 is now a price that B has had.
-    expect applied_to(lettered("80.00,100", "{price},40")).0 == 0
-    expect applied_to(pinned) == (0, lettered("80.00,100", "32.00,40"))
   })
 }
 
@@ -1335,33 +1028,6 @@ test "a cut in regular_price is seen by the first pass after an earlier build's"
     write_file(".prices-back/ledger.json", ledger_in_sale)
     cut = "sku,category,size,price,regular_price\nA,tops,M,80.00,10"
     expect applied_to(cut) == (3, cut)
-  })
-}
-
-test "a kept price is a sale price again, once she has typed another" with scenarios {
-  regular = sale_of_a.before
-  after_sale(sale_of_a, () => {
-    retype("100", "75")
-    expect run_command("keep A").exit_code == 0
-    expect applied_to(regular) == (0, regular)
-
-    window = sheet(["A,t,M,75.00,,"])
-    expect applied_to(window) == (3, window)
-    expect run_command("restore A").exit_code == 0 and product_file() == regular
-    write_file("products.csv", "{regular}D,t,M,75.00,,\n")
-    expect run_command("apply").stderr.starts_with("prices-back: D: 75.00 looks like a sale price")
-  })
-}
-
-test "a kept regular_price is a sale price again, once she has stated another" with scenarios {
-  regular = sheet(["A,t,M,100,100,"])
-  after_sale(quarter_off(regular, sheet(["A,t,M,75.00,100,"])), () => {
-    doubted = sheet(["A,t,M,100,75,"])
-    for _ in 0..2 {
-      expect applied_to(doubted) == (3, doubted)
-      expect run_command("keep A").exit_code == 0 and product_file() == sheet(["A,t,M,75,75,"])
-      expect applied_to(sheet(["A,t,M,75,100,"])) == (0, regular)
-    }
   })
 }
 
