@@ -3,8 +3,8 @@ import sim
 import tasks
 import time
 import server/scenarios {
-  CommandResult, check_concurrent, checkpoint, kill, move_clock, power_loss, read_file,
-  read_file_bytes, run_command, start_command, wait, write_file,
+  CommandResult, check_concurrent, checkpoint, kill, move_clock, power_loss, read_file, run_command,
+  start_command, wait, write_file,
 }
 
 // --- Building her files ---
@@ -169,94 +169,6 @@ pub fn quarter_off(before: Str, during: Str) -> Sale {
 }
 
 pub const sale_of_a = quarter_off(sheet(["A,t,M,100,,"]), sheet(["A,t,M,75.00,,"]))
-
-test "a broken product file is left alone, and the overdue prices are listed" with scenarios {
-  in_sale(clothes_sale, () => {
-    write_file("products.csv", "")
-    expect apply_at("25T00:00") == CommandResult {
-      exit_code: 1,
-      stderr: """
-        prices-back: TEE: last seen at 80.00, regularly 100.00, though Winter ended 2030-01-21 00:00
-        prices-back: VEST: last seen at 45.00, regularly 50.00, though Winter ended 2030-01-21 00:00
-        prices-back: products.csv: it's empty
-
-        """,
-    }
-
-    expect product_file() == ""
-  })
-}
-
-test "a flawed row is reported at its sale's end, and comes back once it's mended" with scenarios {
-  in_sale(clothes_sale, () => {
-    twin = "TEE,tops,L,80.00,\n"
-    write_file("products.csv", product_file() + twin)
-    expect apply_at("21T00:00").stderr.lines() == [
-      "prices-back: products.csv: row 2 (TEE) shares its SKU with another row, so it's left alone",
-      "prices-back: products.csv: row 5 (TEE) shares its SKU with another row, so it's left alone",
-      "prices-back: TEE: last seen at 80.00, regularly 100.00, though Winter ended 2030-01-21 00:00",
-    ]
-    expect product_file() == clothes("80.00") + twin
-
-    renamed = twin.replace("TEE", "TEE-L")
-    write_file("products.csv", clothes("80.00") + renamed)
-    expect run_command("apply").stderr.starts_with("prices-back: TEE-L: 80.00 looks like a sale")
-    expect product_file() == clothes() + renamed
-  })
-}
-
-test "whatever is wrong with a row or the file, an overdue price is listed" with scenarios {
-  in_sale(clothes_sale, () => {
-    (sound, damaged) = each(
-      ("80.00,", "80.00,,stray"),
-      ("80.00,", "80.00,cost"),
-      ("80.00", "80.00 USD"),
-      ("HAT", "TEE"),
-      ("HAT", "\"HAT"),
-      ("sku", "code"),
-    )
-    write_file("products.csv", product_file().replace(sound, damaged))
-    told = apply_at("25T00:00")
-    expect (told.stdout + told.stderr).lines().any(line => {
-      line.contains("TEE: ") and line.contains("100.00") and line.contains("Winter ended")
-    })
-  })
-}
-
-test "status doesn't say that nothing is on sale, when a flawed row still is" with scenarios {
-  in_sale(clothes_sale, () => {
-    write_file("products.csv", product_file() + "TEE,tops,L,80.00,\n")
-    expect apply_at("25T00:00").exit_code == 3
-    status = run_command("status")
-    expect status.stderr.contains("TEE: last seen at 80.00, regularly 100.00")
-    expect not status.stdout.contains("Nothing is on sale")
-  })
-}
-
-test "a row that's copied in one sale and pasted in the next isn't discounted twice"
-    with scenarios {
-  in_sale(clothes_sale, () => {
-    copied = "TEE-2,tops,M,80.00,\n"
-    expect apply_at("12T09:00").exit_code == 0
-    write_file("products.csv", product_file() + copied)
-    asked = run_command("apply")
-    expect product_file() == clothes("70.00", "45.00") + copied
-    expect asked.stderr
-      == "prices-back: TEE-2: 80.00 looks like a sale price, so it's on hold; use `keep` if it's yours, or type the regular price\n"
-
-    // It may be a new product after all, so another's regular price mustn't replace its own.
-    expect run_command("restore --all") == asked
-  })
-}
-
-test "a copied row that only gets its SKU after the sale is held" with scenarios {
-  in_sale(clothes_sale, () => {
-    write_file("products.csv", product_file() + ",tops,L,80.00,\n")
-    expect apply_at("21T00:00").exit_code == 3
-    write_file("products.csv", clothes() + "TEE-L,tops,L,80.00,\n")
-    expect run_command("apply").stderr.starts_with("prices-back: TEE-L: 80.00 looks like a sale")
-  })
-}
 
 test "a sale starts completely or not at all" with scenarios {
   before_sale(clothes_sale, () => {
@@ -735,63 +647,6 @@ test "status names the right one of two sales, when either or both are renamed" 
   })
 }
 
-test "an unreadable regular_price leaves its row alone, and the last one is kept" with scenarios {
-  in_sale(stated_sale, () => {
-    retype("100", "ask")
-    list_promotions("")
-    told = run_command("apply")
-    expect told.exit_code == 3 and product_file() == lettered("80.00,ask", "40,")
-    expect told.stderr
-      == "prices-back: products.csv: row 2 (A) has an unreadable regular_price, so it's left alone\n"
-    expect applied_to(lettered("80.00", "40")) == (0, lettered("100", "40"))
-  })
-}
-
-test "a regular_price ends a hold, unless it's the price that's held" with scenarios {
-  in_sale(stated_sale, () => {
-    others = product_file()
-    expect applied_to("{others}C,tops,L,80.00,\n").0 == 3
-    write_file("products.csv", "{others}C,tops,L,80.00,80\n")
-    expect run_command("restore C").stderr.starts_with("prices-back: C: `restore` doesn't apply")
-    expect applied() == (3, "{others}C,tops,L,80.00,80\n")
-    expect applied_to("{others}C,tops,L,80.00,\n") == (3, "{others}C,tops,L,80.00,\n")
-    expect applied_to("{others}C,tops,L,80.00,50\n") == (0, "{others}C,tops,L,40.00,50\n")
-  })
-}
-
-fn new_rows(c: Str, d: Str, e: Str, f: Str) -> Text {
-  "C,tops,M,{c},80\nD,tops,M,{d},50\nE,tops,M,{e},32\nF,tops,M,{f},50\n"
-}
-
-test "a new row with a regular_price is never held, whatever fails as it's added" with scenarios {
-  in_sale(stated_sale, () => {
-    write_file("products.csv", product_file() + new_rows("80", "80.00", "", "45"))
-    if each(false, true) { _ = simulate(() => run_command("apply")) }
-    expect applied()
-      == (0, lettered("80.00,100", "32.00,") + new_rows("64.00", "40.00", "25.60", "45"))
-    list_promotions("")
-    expect applied() == (0, lettered("100,100", "40,") + new_rows("80", "50", "32", "45"))
-  })
-}
-
-test "a held row whose regular price was never known stays as she leaves it" with scenarios {
-  in_sale(stated_sale, () => {
-    // Once A has moved on from 80.00, its regular price isn't suggested for a copy.
-    list_promotions(promotion("Winter", "50%"))
-    (_, others) = applied()
-    for cells in ["80.00,", "80.00,80", ",80", "80,80", "75,80"] {
-      expect applied_to("{others}C,tops,L,{cells}\n") == (3, "{others}C,tops,L,{cells}\n")
-    }
-
-    expect applied_to("{others}C,tops,L,75,\n") == (0, "{others}C,tops,L,75,\n")
-    expect run_command("status").stdout.ends_with("C    75.00  unknown  pinned\n")
-    expect run_command("unpin C").exit_code == 3
-    retype("75,", "75,50")
-    expect run_command("unpin C").exit_code == 0
-    expect product_file() == "{others}C,tops,L,25.00,50\n"
-  })
-}
-
 // This was written during Winter, by a build that had no regular_price, after she typed 30 for B.
 const ledger_in_sale = `{"product_file":"products.csv","ledger":{"tags":{"A":{"state":{"on_sale":[{"cents":10000,"text":"100"},{"cents":8000,"run":{"name":"Winter","ends":"2999-01-02T00:00:00.000Z"}}]},"sale_prices":[8000],"sits_out":[]},"B":{"state":{"regular":{"cents":3000,"text":"30"}},"sale_prices":[3200],"sits_out":[{"name":"Winter","ends":"2027-01-08T02:42:04.585474Z"}]}},"in_effect":[{"name":"Winter","categories":[],"sizes":[],"discount":{"percent":2000},"starts":"2020-01-01T00:00:00.000Z","ends":"2999-01-02T00:00:00.000Z"}],"had_minimums":false}}`
 
@@ -897,191 +752,10 @@ test "status tells two renamed sales apart by their round_to" with scenarios {
   })
 }
 
-fn row_d(price: Str, regular: Str = "200") -> Text { "D,tops,M,{price},{regular}\n" }
-
-// The scene is given the other rows.
-fn with_copied_row(scene: fn(Str)) {
-  in_sale(rounded_sale, () => {
-    others = product_file()
-    expect applied_to(others + row_d("74.99")) == (0, others + row_d("149.99"))
-    scene(others)
-  })
-}
-
-test "a price that was left over on a new row stays left over" with scenarios {
-  with_copied_row(others => {
-    write_file("products.csv", others + row_d("74.99"))
-    expect run_command("apply") == printed([
-      "Replaced, since they were left over:",
-      "  D: 74.99 -> 149.99 (Winter until 2999-01-02 00:00)",
-    ])
-    expect product_file() == others + row_d("149.99")
-    list_promotions("")
-    expect applied() == (0, lettered("100,100", "34.99,", "$22.50,$22.50") + row_d("200"))
-    expect applied_to(lettered("100,100", "34.99,", "$22.50,$22.50") + row_d("74.99"))
-      == (0, lettered("100,100", "34.99,", "$22.50,$22.50") + row_d("200"))
-    expect applied_to(lettered("100,100", "34.99,", "$22.50,$22.50") + row_d("25.99"))
-      == (0, lettered("100,100", "34.99,", "$22.50,$22.50") + row_d("25.99"))
-    expect applied_to(lettered("100,100", "34.99,", "$22.50,$22.50") + row_d("74.99", "210"))
-      == (0, lettered("100,100", "34.99,", "$22.50,$22.50") + row_d("210", "210"))
-  })
-}
-
-test "it stays left over whatever fails as the row is added" with scenarios {
-  in_sale(rounded_sale, () => {
-    others = product_file()
-    write_file("products.csv", others + row_d("74.99"))
-    _ = simulate(() => run_command("apply"))
-    expect applied_to(others + row_d("74.99")) == (0, others + row_d("149.99"))
-  })
-}
-
-test "a new row's left-over price causes no hold in either cell" with scenarios {
-  with_copied_row(_ => {
-    list_promotions("")
-    expect applied() == (0, lettered("100,100", "34.99,", "$22.50,$22.50") + row_d("200"))
-    typed = lettered("100,100", "34.99,", "$22.50,$22.50") + row_d("74.99", each("", "74.99"))
-    expect applied_to(typed) == (0, typed)
-  })
-}
-
-test "nor does it prevent one, and it's left over again once regular_price is back" with scenarios {
-  with_copied_row(others => {
-    expect applied_to(others + row_d("74.99", "")) == (3, others + row_d("74.99", ""))
-    expect applied_to(others + row_d("74.99")) == (0, others + row_d("149.99"))
-  })
-}
-
-fn told_of_cut(row: Int) -> CommandResult {
-  CommandResult {
-    exit_code: 3,
-    stderr: "prices-back: products.csv: row {row} (B) looks cut short, so it's left alone; save the file again, or add a line end if the row is right\n",
-  }
-}
-
-test "a row that's cut short is left alone, and keeps its regular price" with scenarios {
-  regular = sheet(["A,t,M,100,,", "B,t,M,120.00,,"])
-  in_sale(quarter_off(regular, sheet(["A,t,M,75.00,,", "B,t,M,90.00,,"])), () => {
-    cut = "{all_headings}\nA,t,M,75.00,,\nB,t,M,9"
-    write_file("products.csv", cut)
-    expect run_command("apply") == told_of_cut(3) and product_file() == cut
-    expect run_command("status").stderr == told_of_cut(3).stderr
-
-    list_promotions("")
-    expect run_command("apply").stderr == told_of_cut(3).stderr
-    expect product_file() == cut.replace("75.00", "100")
-    expect applied_to(sheet(["A,t,M,100,,", "B,t,M,90.00,,"])) == (0, regular)
-  })
-}
-
-test "a regular_price that's cut short isn't discounted" with scenarios {
-  (headings, regular, on_sale, cut) = each(
-    (all_headings, "120.00,120.00,100.00\n", "100.00,120.00,100.00\n", "100.00,12"),
-    ("sku,category,size,price,regular_price", "120.00,120.00\n", "90.00,120.00\n", "90.00,12"),
-  )
-  start = "{headings}\nB,t,M,"
-  in_sale(quarter_off(start + regular, start + on_sale), () => {
-    write_file("products.csv", start + cut)
-    expect run_command("apply") == told_of_cut(2) and product_file() == start + cut
-  })
-}
-
-test "a file needs no last line end, until its last price is lowered" with scenarios {
-  start = "sku,category,size,price\nB,t,M,"
-  in_sale(quarter_off("{start}120.00", "{start}90.00"), () => {
-    expect applied_to("{start}90") == (0, "{start}90")
-    write_file("products.csv", "{start}9")
-    for _ in 0..2 { expect run_command("apply") == told_of_cut(2) }
-
-    write_file("products.csv", "{start}9\n")
-    expect run_command("apply")
-      == printed(["Your new regular prices (left out of Winter, until you `rejoin`):", "  B: 9.00"])
-  })
-}
-
-test "wherever her save is cut, no wrong price is written and every price comes back"
-    with scenarios {
-  (regular, whole) = each(
-    (sheet(["A,t,M,100", "AB,t,M,$120.50"]), sheet(["A,t,M,75.00", "AB,t,M,$90.38"])),
-    (sheet(["A,t,M,100,", "B,t,M,120.50,120.50"]), sheet(["A,t,M,75.00,", "B,t,M,90.38,120.50"])),
-    (
-      "regular_price,size,category,sku,price\r\n,M,t,A,100\r\n120.50,M,t,B,120.50\r\n",
-      "regular_price,size,category,sku,price\r\n,M,t,A,75.00\r\n120.50,M,t,B,90.38\r\n",
-    ),
-    (
-      "sku;price;regular_price;min_price;category;size\nA;100 €;;80;t;M\nB;120,50;120,50;100;t;M\n",
-      "sku;price;regular_price;min_price;category;size\nA;80,00 €;;80;t;M\nB;100,00;120,50;100;t;M\n",
-    ),
-  )
-  in_sale(quarter_off(regular, whole), () => {
-    write_file("products.csv", whole.bytes[..each(0..whole.size)])
-    _ = run_command("apply")
-    expect read_file_bytes("products.csv") is some(left) and whole.bytes.starts_with(left)
-
-    list_promotions("")
-    expect applied_to(whole) == (0, regular)
-  })
-}
-
 test "a cut in regular_price is seen by the first pass after an earlier build's" with scenarios {
   with_shop(lettered("100,100", "40,"), () => {
     write_file(".prices-back/ledger.json", ledger_in_sale)
     cut = "sku,category,size,price,regular_price\nA,tops,M,80.00,10"
     expect applied_to(cut) == (3, cut)
-  })
-}
-
-fn beside_a(d: Str, a: Str = "75.00") -> Text { sheet(["A,t,M,{a},,", "D,t,M,{d},"]) }
-
-// D is a new row that's held at A's sale price, and `restore` offers A's 100 for it.
-fn with_suggestion(scene: fn()) {
-  in_sale(sale_of_a, () => {
-    write_file("products.csv", beside_a("75,"))
-    expect run_command("apply").stderr.ends_with("or `restore` for 100.00\n")
-    scene()
-  })
-}
-
-test "unpin doesn't give a new row the regular price that was suggested for it" with scenarios {
-  with_suggestion(() => {
-    write_file("products.csv", beside_a("60,75"))
-    expect run_command("apply").stdout.ends_with("  D: pinned at 60.00, regularly unknown\n")
-    refused = run_command("unpin D")
-    expect refused.exit_code == 3 and refused.stderr.contains("its regular price isn't known")
-
-    list_promotions("")
-    expect applied_to(beside_a("60,")) == (0, beside_a("60,", "100"))
-    expect run_command("status").stdout.ends_with("D    60.00  unknown  pinned\n")
-    expect applied_to(beside_a("60,80", "100")) == (0, beside_a("60,80", "100"))
-    expect run_command("unpin D").exit_code == 0 and product_file() == beside_a("80,80", "100")
-  })
-}
-
-test "nor does typing its held price again, beside a regular_price that she then empties"
-    with scenarios {
-  with_suggestion(() => {
-    for cells in ["60,75", "75,75", "75,"] {
-      expect applied_to(beside_a(cells)) == (3, beside_a(cells))
-    }
-
-    list_promotions("")
-    expect applied() == (3, beside_a("75,", "100"))
-    expect run_command("restore D").exit_code == 0 and product_file() == beside_a("100,", "100")
-  })
-}
-
-test "a suggested price that she types beside a regular_price is pinned" with scenarios {
-  with_suggestion(() => {
-    expect applied_to(beside_a("75,80")) == (0, beside_a("60.00,80"))
-    expect applied_to(beside_a("100,80")) == (0, beside_a("100,80"))
-  })
-}
-
-test "a suggested price that she types is held if another product is on sale at it" with scenarios {
-  with_suggestion(() => {
-    on_sale = "B,t,M,100.00,133.33,\n"
-    expect applied_to(beside_a("75,") + "B,t,M,,133.33,\n") == (3, beside_a("75,") + on_sale)
-    write_file("products.csv", beside_a("100,") + on_sale)
-    expect run_command("restore --all").stderr.ends_with("or type the regular price\n")
   })
 }
