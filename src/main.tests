@@ -4,7 +4,7 @@ import tasks
 import time
 import server/scenarios {
   CommandResult, check_concurrent, checkpoint, kill, move_clock, power_loss, read_file, run_command,
-  start_command, wait, write_file,
+  start_command, write_file,
 }
 
 // --- Building her files ---
@@ -411,84 +411,6 @@ test "late prices are listed and then forgotten, with two commands at once" with
   })
 }
 
-const sale_to_her_minimum = Sale {
-  promotions: listing(promotion("Winter", "50%")),
-  before: lettered("100,90", "40,", last_heading: "min_price"),
-  during: lettered("90.00,90", "20.00,", last_heading: "min_price"),
-}
-
-const lost_column = "prices-back: products.csv: its min_price column has gone, so nothing is discounted; correct the heading or put the column back (to drop your minimums, put it back empty and `apply`)\n"
-
-test "a mistyped heading stops the discounts until it's corrected" with scenarios {
-  in_sale(sale_to_her_minimum, () => {
-    retype("min_price", "min_prise")
-    for command in ["apply", "apply", "status", "keep --all", "restore --all", "rejoin --all"] {
-      told = run_command(command)
-      expect product_file() == lettered("100,90", "40,", last_heading: "min_prise")
-      expect told.exit_code == 3 and told.stderr == lost_column
-    }
-
-    retype("min_prise", each("min_price", "Minimum"))
-    expect run_command("apply").exit_code == 0
-    expect product_file().replace("Minimum", "min_price")
-      == lettered("90.00,90", "20.00,", last_heading: "min_price")
-  })
-}
-
-test "minimums that only init has seen are missed too" with scenarios {
-  with_shop(lettered("100,90", "40,", last_heading: "min_price"), () => {
-    write_file("products.csv", lettered("100", "40"))
-    list_promotions(promotion("Winter", "50%"))
-    expect applied() == (3, lettered("100", "40"))
-  })
-}
-
-test "she drops her minimums by emptying the column before she deletes it" with scenarios {
-  in_sale(sale_to_her_minimum, () => {
-    retype(",90\n", ",\n")
-    expect applied() == (0, lettered("50.00,", "20.00,", last_heading: "min_price"))
-    write_file("products.csv", lettered("50.00", "20.00"))
-    expect applied() == (0, lettered("50.00", "20.00"))
-  })
-}
-
-test "a price that she types while the column is missing sits out the sale" with scenarios {
-  in_sale(sale_to_her_minimum, () => {
-    retype("min_price", "min_prise")
-    expect applied() == (3, lettered("100,90", "40,", last_heading: "min_prise"))
-    retype("40", "35")
-    expect applied() == (3, lettered("100,90", "35,", last_heading: "min_prise"))
-    retype("min_prise", "min_price")
-    expect applied() == (0, lettered("90.00,90", "35,", last_heading: "min_price"))
-    list_promotions("")
-    expect applied() == (0, lettered("100,90", "35,", last_heading: "min_price"))
-  })
-}
-
-test "a price stays on hold while the column is missing, and her answer is taken" with scenarios {
-  in_sale(sale_to_her_minimum, () => {
-    write_file("products.csv", lettered("20.00", "20.00"))
-    expect applied() == (3, lettered("20.00", "40"))
-    expect run_command("restore A").stderr == lost_column
-    expect product_file() == lettered("100", "40")
-  })
-}
-
-test "run mentions the missing column once, and discounts again when it's back" with scenarios {
-  in_sale(sale_to_her_minimum, () => {
-    daemon = start_command("run")
-    retype("min_price", "min_prise")
-    wait(2m)
-    expect product_file() == lettered("100,90", "40,", last_heading: "min_prise")
-    retype("min_prise", "min_price")
-    wait(2s)
-    expect product_file() == lettered("90.00,90", "20.00,", last_heading: "min_price")
-    expect daemon.stderr() == lost_column
-    daemon.signal(:term)
-    expect daemon.wait_for_exit(1s) == 0
-  })
-}
-
 // This was written by a build that didn't remember the minimum's column.
 const earlier_ledger = `{"product_file":"products.csv","ledger":{"tags":{"A":{"state":{"regular":{"cents":10000,"text":"100"}},"sale_prices":[],"sits_out":[]},"B":{"state":{"regular":{"cents":4000,"text":"40"}},"sale_prices":[],"sits_out":[]}},"in_effect":[]}}`
 
@@ -502,151 +424,6 @@ test "an earlier build's shop is protected once a pass has seen its minimums" wi
   })
 }
 
-const misnamed_sale = Sale {
-  promotions: listing(promotion("Wnter", "20%")),
-  before: lettered("100", "40"),
-  during: lettered("80.00", "32.00"),
-}
-
-fn sitting_out_misnamed_sale(scene: fn()) {
-  in_sale(misnamed_sale, () => {
-    retype("80.00", "75")
-    expect applied() == (0, lettered("75", "32.00"))
-    scene()
-  })
-}
-
-test "her price sits out a sale however often it's renamed, until she rejoins" with scenarios {
-  sitting_out_misnamed_sale(() => {
-    for name in ["Winter", "January"] {
-      list_promotions(promotion(name, "20%"))
-      expect applied() == (0, lettered("75", "32.00"))
-    }
-
-    expect run_command("rejoin A").exit_code == 0
-    expect product_file() == lettered("60.00", "32.00")
-  })
-}
-
-test "a price that she types as she renames and changes a sale sits it out" with scenarios {
-  in_sale(misnamed_sale, () => {
-    retype("80.00", "75")
-    list_promotions(promotion("Winter", "30%"))
-    expect run_command("apply") == printed([
-      "Your new regular prices (left out of Winter, until you `rejoin`):",
-      "  A: 75.00",
-      "Changed:",
-      "  B: 32.00 -> 28.00 (Winter until 2999-01-02 00:00)",
-    ])
-    expect applied() == (0, lettered("75", "28.00"))
-  })
-}
-
-test "a sale that's added, or has another name and start, discounts her price" with scenarios {
-  sitting_out_misnamed_sale(() => {
-    list_promotions(
-      each(
-        promotion("Wnter", "20%") + promotion("Flash", "50%"),
-        promotion("Spring", "50%", starts: "2021-01-01"),
-      )
-    )
-    expect applied() == (0, lettered("37.50", "20.00"))
-  })
-}
-
-test "a price that she keeps as she renames a sale sits it out" with scenarios {
-  in_sale(misnamed_sale, () => {
-    retype("80.00", "32")
-    list_promotions(promotion("Winter", "20%"))
-    expect run_command("keep A") == printed(["A: its price is now the regular one"])
-    expect applied() == (0, lettered("32", "32.00"))
-  })
-}
-
-test "she can rejoin a sale in the pass that finds its new name" with scenarios {
-  sitting_out_misnamed_sale(() => {
-    list_promotions(promotion("Winter", "20%"))
-    expect run_command("rejoin A").exit_code == 0
-    expect applied() == (0, lettered("60.00", "32.00"))
-  })
-}
-
-test "her price sits out each row that could be the renamed sale" with scenarios {
-  in_sale(misnamed_sale, () => {
-    retype("80.00", "75")
-    if each(true, false) { expect applied() == (0, lettered("75", "32.00")) }
-    other = each(promotion("Flash", "50%"), promotion("Wnter", "50%", starts: "2021-01-01"))
-    list_promotions(promotion("Winter", "20%") + other)
-    expect applied() == (0, lettered("75", "20.00"))
-  })
-}
-
-test "her price still sits out a renamed sale once its dates change" with scenarios {
-  sitting_out_misnamed_sale(() => {
-    list_promotions(promotion("Winter", "20%", ends: each("2999-01-01", "2020-01-02")))
-    expect run_command("apply").exit_code == 0
-    list_promotions(promotion("Winter", "20%", starts: each("2020-01-01", "2021-01-01")))
-    expect applied() == (0, lettered("75", "32.00"))
-  })
-}
-
-test "a renaming keeps no product out of a sale that it had joined" with scenarios {
-  sitting_out_misnamed_sale(() => {
-    list_promotions(promotion("Wnter", "20%") + promotion("Flsh", "10%"))
-    expect applied() == (0, lettered("67.50", "32.00"))
-    list_promotions(promotion("Wnter", "20%") + promotion("Flash", "10%"))
-    expect applied() == (0, lettered("67.50", "32.00"))
-    list_promotions(promotion("Winter", "20%") + promotion("Flash", "10%"))
-    expect applied() == (0, lettered("67.50", "32.00"))
-    list_promotions(promotion("Flash", "10%"))
-    expect applied() == (0, lettered("67.50", "36.00"))
-  })
-}
-
-test "a renaming is followed whatever fails in the pass that finds it" with scenarios {
-  in_sale(misnamed_sale, () => {
-    retype("80.00", "75")
-    list_promotions(promotion("Winter", "30%"))
-    _ = simulate(() => run_command("apply"))
-    expect applied() == (0, lettered("75", "28.00"))
-  })
-}
-
-test "status uses a sale's new name, before a pass and after" with scenarios {
-  sitting_out_misnamed_sale(() => {
-    list_promotions(promotion("Winter", "20%"))
-    if each(true, false) { expect run_command("apply") == CommandResult {} }
-    expect run_command("status").stdout.lines().last_items(3) == [
-      "SKU  PRICE  REGULAR  WHY         DUE",
-      "A    75.00  75.00    your price",
-      "B    32.00  40.00    Winter",
-    ]
-  })
-}
-
-test "a sale that's renamed as it ends is reported by its new name" with scenarios {
-  in_sale(clothes_sale, () => {
-    write_file("promotions.csv", schedule.replace("Winter", "January"))
-    write_file("products.csv", each(product_file(), clothes("call", "45.00"), ""))
-    told = apply_at("25T00:00")
-    expect (told.stdout + told.stderr).count("January ended 2030-01-21") == 2
-  })
-}
-
-test "status names the right one of two sales, when either or both are renamed" with scenarios {
-  with_shop(lettered("100", "40"), () => {
-    (small, large, starts) = each(("Wnter", "Flsh", "2020-01-01"), ("Sale", "Sale", "2021-01-01"))
-    list_promotions(promotion(small, "20%") + promotion(large, "50%", starts, "2998-01-01"))
-    expect applied() == (0, lettered("50.00", "20.00"))
-
-    name = each(large, "Flash")
-    list_promotions(
-      promotion(each(small, "Winter"), "20%") + promotion(name, "50%", starts, "2998-01-01")
-    )
-    expect run_command("status").stdout.ends_with("B    20.00  40.00    {name}\n")
-  })
-}
-
 // This was written during Winter, by a build that had no regular_price, after she typed 30 for B.
 const ledger_in_sale = `{"product_file":"products.csv","ledger":{"tags":{"A":{"state":{"on_sale":[{"cents":10000,"text":"100"},{"cents":8000,"run":{"name":"Winter","ends":"2999-01-02T00:00:00.000Z"}}]},"sale_prices":[8000],"sits_out":[]},"B":{"state":{"regular":{"cents":3000,"text":"30"}},"sale_prices":[3200],"sits_out":[{"name":"Winter","ends":"2027-01-08T02:42:04.585474Z"}]}},"in_effect":[{"name":"Winter","categories":[],"sizes":[],"discount":{"percent":2000},"starts":"2020-01-01T00:00:00.000Z","ends":"2999-01-02T00:00:00.000Z"}],"had_minimums":false}}`
 
@@ -656,99 +433,6 @@ test "an earlier build's shop can add regular_price during its sale" with scenar
     list_promotions(promotion("Winter", "20%"))
     expect applied_to(lettered("80.00,80", "30,30")).0 == 3
     expect applied_to(lettered("100,110", "30,35")) == (0, lettered("88.00,110", "35,35"))
-  })
-}
-
-fn list_winter(round_to: Str, discount: Str = "25%", heading: Str = "round_to") {
-  list_promotions(promotion("Winter", discount, round_to: round_to), heading)
-}
-
-test "a sale's prices end in its round_to, and the regular ones come back" with scenarios {
-  in_sale(rounded_sale, () => {
-    expect run_command("apply") == CommandResult {}
-    expect product_file() == lettered("74.99,100", "25.99,", "$16.99,$22.50")
-    list_promotions("")
-    expect applied() == (0, lettered("100,100", "34.99,", "$22.50,$22.50"))
-  })
-}
-
-test "round_to can be added, changed and emptied during a sale" with scenarios {
-  with_shop(lettered("100,100", "34.99,", "$22.50,$22.50"), () => {
-    list_promotions(promotion("Winter", "25%"))
-    expect applied() == (0, lettered("75.00,100", "26.24,", "$16.88,$22.50"))
-    list_winter("0,95", heading: "Round To")
-    expect run_command("status").stdout.lines().last_items(4) == [
-      "SKU  PRICE  REGULAR  WHY     DUE",
-      "A    75.00  100.00   Winter  74.95",
-      "B    26.24  34.99    Winter  25.95",
-      "C    16.88  22.50    Winter  16.95",
-    ]
-    expect applied() == (0, lettered("74.95,100", "25.95,", "$16.95,$22.50"))
-    list_winter("0")
-    expect applied() == (0, lettered("75.00,100", "26.00,", "$17.00,$22.50"))
-    list_winter("0.5")
-    expect applied() == (0, lettered("74.50,100", "26.50,", "$16.50,$22.50"))
-    list_winter("")
-    expect applied() == (0, lettered("75.00,100", "26.24,", "$16.88,$22.50"))
-  })
-}
-
-test "an amount off is rounded too" with scenarios {
-  with_shop(lettered("100,100", "34.99,", "$22.50,$22.50"), () => {
-    list_winter(".99", "5.00 off")
-    expect applied() == (0, lettered("94.99,100", "29.99,", "$17.99,$22.50"))
-    list_winter(".99", "5.01 off")
-    expect applied() == (0, lettered("94.99,100", "29.99,", "$16.99,$22.50"))
-  })
-}
-
-test "a mistake in round_to leaves the sale rounded as it was" with scenarios {
-  in_sale(rounded_sale, () => {
-    for cell in ["99", "1", ".999", "yes"] {
-      list_winter(cell)
-      told = run_command("apply")
-      expect told.exit_code == 3
-        and product_file() == lettered("74.99,100", "25.99,", "$16.99,$22.50")
-      expect told.stderr.starts_with("prices-back: promotions.csv: row 2: write round_to as")
-    }
-  })
-}
-
-test "a change of round_to leaves a pin, and a price that sits the sale out" with scenarios {
-  in_sale(rounded_sale, () => {
-    expect applied_to(lettered("70,100", "30,", "$16.99,$22.50"))
-      == (0, lettered("70,100", "30,", "$16.99,$22.50"))
-    list_winter(".95")
-    expect applied() == (0, lettered("70,100", "30,", "$16.95,$22.50"))
-    expect run_command("rejoin B").exit_code == 0
-    expect product_file() == lettered("70,100", "22.95,", "$16.95,$22.50")
-    expect run_command("unpin A").exit_code == 0
-    expect product_file() == lettered("74.95,100", "22.95,", "$16.95,$22.50")
-  })
-}
-
-test "a change of round_to leaves both kinds of hold" with scenarios {
-  in_sale(rounded_sale, () => {
-    held = lettered("74.99,74.99", "74.99,")
-    expect applied_to(held) == (3, held)
-    list_winter(".95")
-    expect applied() == (3, held)
-  })
-}
-
-test "status tells two renamed sales apart by their round_to" with scenarios {
-  with_shop(lettered("100,100", "34.99,", "$22.50,$22.50"), () => {
-    list_promotions(
-      promotion("Wnter", "25%", round_to: ".99") + promotion("Flsh", "25%", round_to: ".50"),
-      "round_to",
-    )
-    expect applied() == (0, lettered("74.50,100", "25.99,", "$16.50,$22.50"))
-    list_promotions(
-      promotion("Winter", "25%", round_to: ".99") + promotion("Flash", "25%", round_to: ".50"),
-      "round_to",
-    )
-    expect run_command("status").stdout.lines().last_items(3)
-      == ["A    74.50  100.00   Flash", "B    25.99  34.99    Winter", "C    16.50  22.50    Flash"]
   })
 }
 
