@@ -1,5 +1,5 @@
-// Compares whole passes with a plain model of a shop, which is written from NOTES.md and shares no
-// code with the program. Each pass starts from what's on the disk, as after a restart.
+// Compares whole passes with a plain model of a shop, which is written from README.md and NOTES.md,
+// and shares no code with the program. Each pass starts from the disk, as after a restart.
 import system { FakeDisk }
 import zone { Zone }
 import ./shops { set_up }
@@ -412,6 +412,8 @@ type Days = Int where 0 <= it <= 2
 type Edits = List<Edit> where it.size <= 2
 type DiskChanges = Int where 0 <= it <= 30
 
+const no_cell_edits: CellEdits = []
+
 type Action =
   | apply
   | apply_with_broken_schedule
@@ -494,119 +496,9 @@ fn listed_under(heading: Str, report: Report) -> Set<Sku> {
   listed
 }
 
-test "any run of edits, answers, days and power cuts matches a plain model" (
-  turns: [Turn; 10],
-  can_swap: Bool,
-) {
-  Fs.supports_swaps = can_swap
-  compare_with_model(turns.map(turn => (turn, Spelling {})))
-}
-
-test "so does any run in which the minimum's column comes and goes" (turns: [(Turn, Column); 10]) {
-  compare_with_model(turns.map(((turn, column)) => (turn, Spelling { column })))
-}
-
-test "so does any run in which the sales are renamed" (turns: [(Turn, List<Kind>); 10]) {
-  compare_with_model(turns.map(((turn, misnamed)) => (turn, Spelling { misnamed })))
-}
-
-test "so does any run with both" (turns: [(Turn, Column, List<Kind>); 10]) {
-  compare_with_model(turns.map(((turn, column, misnamed)) => (turn, Spelling { column, misnamed })))
-}
-
-test "so does any run in which she states regular prices" (turns: [(Turn, CellEdits); 10]) {
-  compare_stating(turns.map(((turn, edits)) => (turn, Spelling {}, edits)))
-}
-
-test "so does any run with all three" (turns: [(Turn, Column, List<Kind>, CellEdits); 10]) {
-  compare_stating(
-    turns.map(((turn, column, misnamed, edits)) => (turn, Spelling { column, misnamed }, edits))
-  )
-}
-
-// This has its own test, since her edits seldom look like a rounded sale price.
-test "so does any run in which round_to changes as well" (
-  turns: [(Turn, Spelling, CellEdits); 10],
-) {
-  compare_stating(turns)
-}
-
-test "so does any run in which the last line end comes and goes" (
-  turns: [(Turn, Bool, CellEdits); 10],
-) {
-  compare_stating(
-    turns.map(((turn, has_last_line_end, edits)) => {
-      (turn, Spelling { column: :deleted, has_last_line_end }, edits)
-    }),
-    first_column: :deleted,
-  )
-}
-
-test "a deleted row's sale price is suspect under a name that has only just gone" {
-  (usual, misnamed) = (Spelling {}, Spelling { misnamed: [:winter] })
-  compare_with_model([
-    (Turn { days: 2, edits: [], action: :apply }, usual),
-    (Turn { days: 2, edits: [:copy_row(:tee, :hat), :delete_row(:vest)], action: :apply }, usual),
-    (Turn { days: 1, edits: [], action: :apply }, misnamed),
-    (Turn { days: 2, edits: [], action: :apply }, misnamed),
-    (Turn { days: 1, edits: [], action: :apply }, misnamed),
-    (
-      Turn { days: 0, edits: [:type_in(:hat, :sixty_four)], action: :answer(:restore, none) },
-      usual,
-    ),
-  ])
-  expect io.read_text("shop/products.csv").contains("hat,hats,M,100.00")
-}
-
-test "the model agrees on a pin that outlasts a sale, and on an old window after it" {
-  compare_stating([
-    (Turn { days: 1, edits: [], action: :apply }, Spelling {}, [(:tee, :state(:hundred))]),
-    (Turn { days: 2, edits: [:type_in(:tee, :forty)], action: :apply }, Spelling {}, []),
-    (Turn { days: 2, edits: [], action: :apply }, Spelling {}, []),
-    (Turn { days: 0, edits: [], action: :answer(:unpin, none) }, Spelling {}, []),
-    (Turn { days: 1, edits: [:save_old_window(1)], action: :apply }, Spelling {}, []),
-  ])
-  expect io.read_text("shop/products.csv").contains("tee,tops,M,100.00,100.00")
-}
-
-test "a sale price that she keeps as her regular_price is no longer overdue" {
-  compare_stating([
-    (Turn { days: 1, edits: [], action: :apply }, Spelling {}, []),
-    (Turn { days: 2, edits: [], action: :apply }, Spelling {}, [(:tee, :copy_price_across)]),
-    (Turn { days: 2, edits: [], action: :apply }, Spelling {}, []),
-    (Turn { days: 2, edits: [], action: :apply }, Spelling {}, []),
-    (Turn { days: 1, edits: [], action: :answer(:keep, none) }, Spelling {}, []),
-  ])
-}
-
-test "the model agrees on a new row's left-over price that comes back" {
-  saves_hat = Turn { days: 0, edits: [:type_in(:hat, :eighty)], action: :apply }
-  compare_stating([
-    (Turn { days: 1, edits: [], action: :apply }, Spelling {}, []),
-    (saves_hat, Spelling {}, [(:hat, :state(:forty))]),
-    (saves_hat, Spelling {}, []),
-  ])
-  expect io.read_text("shop/products.csv").contains("hat,hats,M,40.00,40.00")
-}
-
-test "a held price that she keeps as her regular_price isn't listed as left over" {
-  compare_stating([
-    (Turn { days: 1, edits: [], action: :apply }, Spelling {}, []),
-    (Turn { days: 0, edits: [:rename_row(:tee, :hat)], action: :apply }, Spelling {}, []),
-    (
-      Turn { days: 1, edits: [], action: :answer(:keep, none) },
-      Spelling {},
-      [(:hat, :copy_price_across)],
-    ),
-  ])
-  expect io.read_text("shop/products.csv").contains("hat,hats,M,65.00,80.00")
-}
-
-fn compare_with_model(turns: [(Turn, Spelling)]) {
-  compare_stating(turns.map(((turn, spelling)) => (turn, spelling, CellEdits([]))))
-}
-
-fn compare_stating(turns: [(Turn, Spelling, CellEdits)], first_column: Column = :filled) {
+// Plays these turns on the program and on the model, and compares the product file and the report
+// after each.
+fn compare_with_model(turns: [(Turn, Spelling, CellEdits)], first_column: Column = :filled) {
   var start = Model {
     rows: Map.of_pairs([(Sku.tee, Cells { price: 10_000 }), (Sku.vest, Cells { price: 8000 })]),
     column: first_column,
@@ -646,6 +538,125 @@ fn compare_stating(turns: [(Turn, Spelling, CellEdits)], first_column: Column = 
     rows = possible[0].rows
     windows.push(rows)
   }
+}
+
+test "passes match the model through edits, answers, days and power cuts" (
+  turns: [Turn; 10],
+  can_swap: Bool,
+) {
+  Fs.supports_swaps = can_swap
+  compare_with_model(turns.map(turn => (turn, Spelling {}, no_cell_edits)))
+}
+
+test "passes match the model as the minimum's column comes and goes" (turns: [(Turn, Column); 10]) {
+  compare_with_model(turns.map(((turn, column)) => (turn, Spelling { column }, no_cell_edits)))
+}
+
+test "passes match the model as the sales are renamed" (turns: [(Turn, List<Kind>); 10]) {
+  compare_with_model(turns.map(((turn, misnamed)) => (turn, Spelling { misnamed }, no_cell_edits)))
+}
+
+test "passes match the model as the minimum's column and the sales' names change" (
+  turns: [(Turn, Column, List<Kind>); 10],
+) {
+  compare_with_model(
+    turns.map(((turn, column, misnamed)) => (turn, Spelling { column, misnamed }, no_cell_edits))
+  )
+}
+
+test "passes match the model as she states regular prices" (turns: [(Turn, CellEdits); 10]) {
+  compare_with_model(turns.map(((turn, edits)) => (turn, Spelling {}, edits)))
+}
+
+test "passes match the model as the minimum's column, names and regular_price change" (
+  turns: [(Turn, Column, List<Kind>, CellEdits); 10],
+) {
+  compare_with_model(
+    turns.map(((turn, column, misnamed, edits)) => (turn, Spelling { column, misnamed }, edits))
+  )
+}
+
+// This has its own test, since her edits seldom look like a rounded sale price.
+test "passes match the model as round_to changes, along with everything else" (
+  turns: [(Turn, Spelling, CellEdits); 10],
+) {
+  compare_with_model(turns)
+}
+
+test "passes match the model as the last line end comes and goes" (
+  turns: [(Turn, Bool, CellEdits); 10],
+) {
+  compare_with_model(
+    turns.map(((turn, has_last_line_end, edits)) => {
+      (turn, Spelling { column: :deleted, has_last_line_end }, edits)
+    }),
+    first_column: :deleted,
+  )
+}
+
+test "a deleted row's sale price is suspect under a name that has only just gone" {
+  (usual, misnamed) = (Spelling {}, Spelling { misnamed: [:winter] })
+  compare_with_model([
+    (Turn { days: 2, edits: [], action: :apply }, usual, []),
+    (
+      Turn { days: 2, edits: [:copy_row(:tee, :hat), :delete_row(:vest)], action: :apply },
+      usual,
+      [],
+    ),
+    (Turn { days: 1, edits: [], action: :apply }, misnamed, []),
+    (Turn { days: 2, edits: [], action: :apply }, misnamed, []),
+    (Turn { days: 1, edits: [], action: :apply }, misnamed, []),
+    (
+      Turn { days: 0, edits: [:type_in(:hat, :sixty_four)], action: :answer(:restore, none) },
+      usual,
+      [],
+    ),
+  ])
+  expect io.read_text("shop/products.csv").contains("hat,hats,M,100.00")
+}
+
+test "the model agrees on a pin that outlasts a sale, and on an old window after it" {
+  compare_with_model([
+    (Turn { days: 1, edits: [], action: :apply }, Spelling {}, [(:tee, :state(:hundred))]),
+    (Turn { days: 2, edits: [:type_in(:tee, :forty)], action: :apply }, Spelling {}, []),
+    (Turn { days: 2, edits: [], action: :apply }, Spelling {}, []),
+    (Turn { days: 0, edits: [], action: :answer(:unpin, none) }, Spelling {}, []),
+    (Turn { days: 1, edits: [:save_old_window(1)], action: :apply }, Spelling {}, []),
+  ])
+  expect io.read_text("shop/products.csv").contains("tee,tops,M,100.00,100.00")
+}
+
+test "a sale price that she keeps as her regular_price is no longer overdue" {
+  compare_with_model([
+    (Turn { days: 1, edits: [], action: :apply }, Spelling {}, []),
+    (Turn { days: 2, edits: [], action: :apply }, Spelling {}, [(:tee, :copy_price_across)]),
+    (Turn { days: 2, edits: [], action: :apply }, Spelling {}, []),
+    (Turn { days: 2, edits: [], action: :apply }, Spelling {}, []),
+    (Turn { days: 1, edits: [], action: :answer(:keep, none) }, Spelling {}, []),
+  ])
+}
+
+test "the model agrees on a new row's left-over price that comes back" {
+  saves_hat = Turn { days: 0, edits: [:type_in(:hat, :eighty)], action: :apply }
+  compare_with_model([
+    (Turn { days: 1, edits: [], action: :apply }, Spelling {}, []),
+    (saves_hat, Spelling {}, [(:hat, :state(:forty))]),
+    (saves_hat, Spelling {}, []),
+  ])
+  expect io.read_text("shop/products.csv").contains("hat,hats,M,40.00,40.00")
+}
+
+test "a held price that she keeps as her regular_price isn't listed as left over" {
+  compare_with_model([
+    (Turn { days: 1, edits: [], action: :apply }, Spelling {}, []),
+    (Turn { days: 0, edits: [:rename_row(:tee, :hat)], action: :apply }, Spelling {}, []),
+    (
+      Turn { days: 1, edits: [], action: :answer(:keep, none) },
+      Spelling {},
+      [(:hat, :copy_price_across)],
+    ),
+  ])
+  expect io.read_text("shop/products.csv").contains("hat,hats,M,65.00,80.00")
 }
 
 test "a pass waits five seconds for her editor to close the file" {
