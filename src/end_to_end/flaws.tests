@@ -150,3 +150,24 @@ test "wherever her save is cut, no wrong price is written and every price comes 
     expect applied_to(whole) == (0, regular)
   })
 }
+
+test "a SKU that's cut down to another's has both rows left alone" with scenarios {
+  regular = sheet(["A,t,M,100,,", "AB,t,M,40,,"])
+  whole = sheet(["A,t,M,75.00,,", "AB,t,M,30.00,,"])
+  in_sale(quarter_off(regular, whole), () => {
+    cut = "{all_headings}\nA,t,M,75.00,,\nA"
+    write_file("products.csv", cut)
+    list_promotions("")
+    expect run_command("apply") == CommandResult {
+      exit_code: 3,
+      stderr: """
+        prices-back: products.csv: row 2 (A) shares its SKU with another row, so it's left alone
+        prices-back: products.csv: row 3 (A) looks cut short, so it's left alone; save the file again, or add a line end if the row is right
+
+        """,
+    }
+
+    expect product_file() == cut
+    expect applied_to(whole) == (0, regular)
+  })
+}

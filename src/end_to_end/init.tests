@@ -1,7 +1,7 @@
 // Starting a ledger.
 import server/scenarios { CommandResult, read_file, remove_file, run_command, write_file }
 import ../main {
-  apply_at, before_init, clothes, clothes_sale, go_to, in_sale, list_promotions, printed,
+  applied, apply_at, before_init, clothes, clothes_sale, go_to, in_sale, list_promotions, printed,
   product_file, promotion, retype, sale_of_a, schedule, sheet,
 }
 
@@ -56,6 +56,37 @@ test "init names each sale from the moment that it begins, and leaves nothing be
     expect run_command("init").stderr.starts_with("prices-back: promotions.csv: {reason} begun;")
     expect not scenarios.main_host().edit_disk(disk => disk.is_folder(".prices-back"))
     go_to("09T23:59")
+    expect run_command("init").exit_code == 0
+  })
+}
+
+test "init reports an unreadable price, and the row joins the sales once it's mended"
+    with scenarios {
+  before_init(sheet(["A,t,M,100", "B,t,M,call"]), () => {
+    expect run_command("init") == CommandResult {
+      exit_code: 3,
+      stdout: """
+        Remembered 1 regular price. List your sales in promotions.csv.
+        There's no min_price column, so no product has a minimum.
+
+        """,
+      stderr: "prices-back: products.csv: row 3 (B) has no readable price, so it's left alone\n",
+    }
+
+    retype("call", "40")
+    list_promotions(promotion("Winter", "25%"))
+    expect applied() == (0, sheet(["A,t,M,75.00", "B,t,M,30.00"]))
+  })
+}
+
+test "init refuses an empty promotions.csv, but not one with only its headings" with scenarios {
+  before_init(sheet(["A,t,M,100,,"]), () => {
+    write_file("promotions.csv", "")
+    refused = run_command("init")
+    expect refused.exit_code == 1
+    expect refused.stderr.starts_with("prices-back: promotions.csv: it's empty;")
+    expect not scenarios.main_host().edit_disk(disk => disk.is_folder(".prices-back"))
+    list_promotions("")
     expect run_command("init").exit_code == 0
   })
 }

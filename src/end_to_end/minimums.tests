@@ -2,7 +2,7 @@
 import server/scenarios { run_command, start_command, wait, write_file }
 import ../main {
   Sale, applied, in_sale, lettered, list_promotions, listing, product_file, promotion, retype,
-  with_shop,
+  sheet, with_shop,
 }
 
 const sale_to_her_minimum = Sale {
@@ -80,5 +80,19 @@ test "run mentions the missing column once, and discounts again when it's back" 
     expect daemon.stderr() == lost_column
     daemon.signal(:term)
     expect daemon.wait_for_exit(1s) == 0
+  })
+}
+
+test "a minimum is missed if a pass has seen it, but not if only status has" with scenarios {
+  with_shop(sheet(["A,t,M,100,,"]), () => {
+    (command, exit_code, price) = each(("status", 0, "75.00"), ("apply", 3, "100"))
+    write_file("products.csv", sheet(["A,t,M,100,,90"]))
+    expect run_command(command).exit_code == 0
+
+    write_file("products.csv", sheet(["A,t,M,100,"]))
+    list_promotions(promotion("Winter", "25%"))
+    told = run_command("apply")
+    expect told.exit_code == exit_code and product_file() == sheet(["A,t,M,{price},"])
+    expect told.stderr == if exit_code == 3 { lost_column } else { "" }
   })
 }

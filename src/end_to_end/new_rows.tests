@@ -1,5 +1,5 @@
 // Rows that she adds, which may be copies of ones that were on sale.
-import server/scenarios { run_command, write_file }
+import server/scenarios { CommandResult, run_command, write_file }
 import ../main {
   applied, applied_to, apply_at, clothes, clothes_sale, in_sale, lettered, list_promotions, printed,
   product_file, promotion, retype, rounded_sale, sale_of_a, sheet, stated_sale,
@@ -183,5 +183,19 @@ test "a new row's left-over price is held without regular_price, and left over w
   with_copied_row(others => {
     expect applied_to(others + row_d("74.99", "")) == (3, others + row_d("74.99", ""))
     expect applied_to(others + row_d("74.99")) == (0, others + row_d("149.99"))
+  })
+}
+
+test "spaces around a SKU don't make a new row, but another case does" with scenarios {
+  in_sale(sale_of_a, () => {
+    retype("A", " A ")
+    expect run_command("apply") == CommandResult {}
+    retype(" A ", "a")
+    expect run_command("apply") == CommandResult {
+      exit_code: 3,
+      stderr: "prices-back: a: 75.00 looks like a sale price, so it's on hold; use `keep` if it's yours, or `restore` for 100.00\n",
+    }
+
+    expect product_file() == sheet(["a,t,M,75.00,,"])
   })
 }

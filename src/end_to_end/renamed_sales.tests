@@ -1,8 +1,8 @@
 // Promotions that she renames while they're running.
 import server/scenarios { CommandResult, run_command, write_file }
 import ../main {
-  Sale, applied, apply_at, clothes, clothes_sale, in_sale, lettered, list_promotions, listing,
-  printed, product_file, promotion, retype, schedule, with_shop,
+  Sale, applied, applied_to, apply_at, clothes, clothes_sale, in_sale, lettered, list_promotions,
+  listing, printed, product_file, promotion, retype, sale_of_a, schedule, sheet, with_shop,
 }
 
 const misnamed_sale = Sale {
@@ -163,5 +163,16 @@ test "status tells two renamed sales apart by their round_to" with scenarios {
     )
     expect run_command("status").stdout.lines().last_items(3)
       == ["A    74.50  100.00   Flash", "B    25.99  34.99    Winter", "C    16.50  22.50    Flash"]
+  })
+}
+
+test "a renamed sale's start may be respelled, but not moved by a minute" with scenarios {
+  in_sale(sale_of_a, () => {
+    typed = sheet(["A,t,M,60,,"])
+    expect applied_to(typed) == (0, typed)
+    list_promotions(promotion("January", "25%", starts: "2020-01-01 00:00"))
+    expect run_command("apply") == CommandResult {} and product_file() == typed
+    list_promotions(promotion("Spring", "25%", starts: "2020-01-01 00:01"))
+    expect applied() == (0, sheet(["A,t,M,45.00,,"]))
   })
 }

@@ -1,7 +1,8 @@
 // Sales that start and end, by `apply` and by `run`, and what `status` says of them.
 import server/scenarios { CommandResult, remove_file, run_command, start_command, wait, write_file }
 import ../main {
-  apply_at, before_sale, clothes, clothes_sale, go_to, in_sale, printed, product_file, schedule,
+  apply_at, before_sale, clothes, clothes_sale, go_to, in_sale, list_promotions, printed,
+  product_file, schedule, sheet, with_shop,
 }
 
 test "overlapping sales come and go, and leave the file as it was" with scenarios {
@@ -133,5 +134,20 @@ test "status shows what's due, and changes nothing" with scenarios {
       "VEST  48.00  48.00    your price",
     ])
     expect product_file() == clothes("80.00", "48")
+  })
+}
+
+test "status says that there are no promotions, or which are over and to come" with scenarios {
+  with_shop(sheet(["A,t,M,100,,"]), () => {
+    nothing_due = "Nothing is on sale, and no change is due."
+    expect run_command("status") == printed(["There are no promotions.", "", nothing_due])
+    list_promotions("Old,t,,25%,2020-01-01,2020-01-31\nNext,x,,25%,2998-01-01,2998-01-31\n")
+    expect run_command("status") == printed([
+      "PROMOTION  STATE    FROM              UNTIL             PRODUCTS",
+      "Old        over     2020-01-01 00:00  2020-02-01 00:00  1",
+      "Next       to come  2998-01-01 00:00  2998-02-01 00:00  0",
+      "",
+      nothing_due,
+    ])
   })
 }

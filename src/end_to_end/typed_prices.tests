@@ -1,6 +1,9 @@
 // A price that she types in a row with no regular_price, and the sales that it sits out.
 import server/scenarios { CommandResult, run_command, write_file }
-import ../main { apply_at, clothes, clothes_sale, go_to, in_sale, printed, product_file, schedule }
+import ../main {
+  applied, apply_at, clothes, clothes_sale, go_to, in_sale, list_promotions, printed, product_file,
+  quarter_off, retype, schedule, sheet,
+}
 
 test "a price that she changed is discounted once she rejoins, and comes back" with scenarios {
   in_sale(clothes_sale, () => {
@@ -59,5 +62,16 @@ test "a window from before the sale takes products out of it, and she's told how
     expect product_file() == clothes()
     expect run_command("rejoin --all").exit_code == 0
     expect product_file() == clothes("80.00", "45.00")
+  })
+}
+
+test "changing only a currency symbol isn't an edit" with scenarios {
+  regular = sheet(["A,t,M,$100,,"])
+  in_sale(quarter_off(regular, sheet(["A,t,M,$75.00,,"])), () => {
+    retype("$", "€")
+    expect run_command("apply") == CommandResult {}
+    expect product_file() == sheet(["A,t,M,€75.00,,"])
+    list_promotions("")
+    expect applied() == (0, regular)
   })
 }
