@@ -7,7 +7,7 @@ import zone
 import ./overview
 import ./passes { Reply }
 import ./reports { Report }
-import ./shops { Shop, ShopError }
+import ./shops { Shop, explaining }
 import ./tags { Answer }
 import ./watcher
 
@@ -102,12 +102,8 @@ fn main() -> u8 {
   }
 
   var report = Report { local }, has_failed = false
-  perform(options.command, path, edit report) catch e {
-    report.problems.push(match e {
-      ShopError(failure) => failure.message()
-      io.Error(failure) => failure.unquoted()
-    })
-
+  explaining(() => perform(options.command, path, edit report)) catch e {
+    report.problems.push(e.message)
     has_failed = true
   }
 

@@ -8,9 +8,7 @@ import ./promotions { Promotion, next_change, running_at }
 import ./renamings { Renaming, find_renamings }
 import ./reports { Report }
 import ./rules
-import ./schedule { read_schedule }
-import ./sheets { Unusable }
-import ./shops { Shop, ShopError, schedule_file }
+import ./shops { Shop, ShopError, explaining }
 import ./tags { Answer }
 
 // Together, these are how long a pass waits for her editor to finish saving.
@@ -29,15 +27,9 @@ pub fn open_and_recover(path: Path, edit report: Report) -> Shop {
 // A mistake in the schedule mustn't keep a sale from ending, so the promotions that are in effect
 // stand in for it.
 pub fn current_schedule(shop: Shop, edit report: Report) -> List<Promotion> {
-  read_schedule(shop.schedule_contents(), report.local) catch e {
-    reason = match e {
-      Unusable(unusable) => "{schedule_file}: {unusable.reason}"
-      ShopError(failure) => failure.message()
-      io.Error(failure) => failure.unquoted()
-    }
-
+  explaining(() => shop.promotions(report.local)) catch e {
     report.problems.push(
-      "{reason}; until that's mended, running sales end on time and no others start"
+      "{e.message}; until that's mended, running sales end on time and no others start"
     )
     shop.ledger.in_effect
   }
@@ -317,13 +309,8 @@ pub fn tell(path: Path, edit report: Report) -> Bool {
   }
 
   if report.late.is_empty() { return true }
-  shops.mark_told(path, Set.of(report.late)) catch e {
-    reason = match e {
-      ShopError(failure) => failure.message()
-      io.Error(failure) => failure.unquoted()
-    }
-
-    report.problems.push("{reason}; the late prices may be listed again")
+  explaining(() => shops.mark_told(path, Set.of(report.late))) catch e {
+    report.problems.push("{e.message}; the late prices may be listed again")
   }
 
   true

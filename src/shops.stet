@@ -15,8 +15,8 @@ import sha256
 import zone { Zone }
 import ./ledgers { Change, Ledger }
 import ./products { Catalog }
+import ./promotions { Promotion }
 import ./schedule { blank_schedule, read_schedule }
-import ./sheets { Unusable }
 
 pub const schedule_file = "promotions.csv"
 const own_folder = ".prices-back"
@@ -44,7 +44,7 @@ pub type ShopError =
   | unusable(file: Text, reason: Text)
   | being_edited(file: Text)
 
-pub fn ShopError.message(self) -> Text {
+fn ShopError.message(self) -> Text {
   match self {
     :not_set_up =>
       "there's no {records_file} here; if every price is a regular one, start with `init`"
@@ -53,6 +53,21 @@ pub fn ShopError.message(self) -> Text {
     :damaged_ledger(reason) => "{records_file} is damaged ({reason}), so no price was changed"
     :unusable(file, reason) => "{file}: {reason}"
     :being_edited(file) => "{file}: another program is writing it"
+  }
+}
+
+// A failure, in the words that she's told it in.
+pub data Explained { message: Text }
+
+// Does some work on a shop, and turns any failure into its message.
+pub fn explaining<T>(work: fn() -> T fails ShopError | io.Error) -> T fails Explained {
+  work() catch e {
+    message = match e {
+      ShopError(failure) => failure.message()
+      io.Error(failure) => failure.unquoted()
+    }
+
+    fail Explained { message }
   }
 }
 
@@ -68,12 +83,8 @@ pub type Shop {
 
 // Even a sale that's over may have left its prices behind, and a mistake may hide one.
 fn check_no_sale_has_begun(folder: io.Folder, local: Zone) {
-  schedule = read_schedule(read_whole(folder, schedule_file), local) catch e {
-    fail ShopError.may_be_on_sale(match e {
-      Unusable(unusable) => "{schedule_file}: {unusable.reason}"
-      ShopError(failure) => failure.message()
-      io.Error(failure) => failure.unquoted()
-    })
+  schedule = explaining(() => read_promotions(folder, local)) catch e {
+    fail ShopError.may_be_on_sale(e.message)
   }
 
   now = Clock.now()
@@ -167,8 +178,13 @@ fn read_catalog(folder: io.Folder, name: Str, ledger: Ledger) -> Catalog {
   }
 }
 
+fn read_promotions(folder: io.Folder, local: Zone) -> List<Promotion> {
+  contents = read_whole(folder, schedule_file)
+  read_schedule(contents, local) catch e { fail ShopError.unusable(schedule_file, e.reason) }
+}
+
 pub fn Shop.catalog(self) -> Catalog { read_catalog(@folder, @product_file, @ledger) }
-pub fn Shop.schedule_contents(self) -> List<u8> { read_whole(@folder, schedule_file) }
+pub fn Shop.promotions(self, local: Zone) -> List<Promotion> { read_promotions(@folder, local) }
 
 fn digest(contents: [u8]) -> Text { codec.hex(sha256.sha256(contents)) }
 

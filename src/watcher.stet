@@ -8,7 +8,7 @@ import tasks
 import zone { Zone }
 import ./passes
 import ./reports { Report }
-import ./shops { Shop, ShopError, schedule_file }
+import ./shops { Shop, explaining, schedule_file }
 
 // This catches what the system doesn't report, such as an edit from another machine.
 const recheck_interval = 1m
@@ -71,12 +71,8 @@ fn wait_for_edit(path: Path, edit watch: TreeWatch?, product_file: Str) {
 // Makes a pass, prints what's new, and returns when the next is due.
 fn make_pass(path: Path, local: Zone, edit known_problems: Set<Text>) -> Moment {
   var report = Report { local }
-  next_change = passes.apply(path, edit report) catch e {
-    report.problems.push(match e {
-      ShopError(failure) => failure.message()
-      io.Error(failure) => failure.unquoted()
-    })
-
+  next_change = explaining(() => passes.apply(path, edit report)) catch e {
+    report.problems.push(e.message)
     Clock.now() + retry_interval
   }
 
