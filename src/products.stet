@@ -52,9 +52,28 @@ pub type Catalog {
     every _, product in @products { product.item.minimum == unknown_minimum }
   }
 
-fn read_minimum(cell: Str) -> Cents? {
-  if cell.is_blank() { 0 } else { Price.read(cell)?.cents }
+data Columns { sku: Size, price: Size, category: Size, size: Size, stated: Size?, minimum: Size? }
+
+fn find_columns(sheet: Sheet) -> Columns {
+  Columns {
+    sku: sheet.column("sku"),
+    price: sheet.column("price"),
+    category: sheet.column("category"),
+    size: sheet.column("size"),
+    stated: sheet.optional_column(["regular_price"]),
+    minimum: sheet.optional_column(["min_price", "minimum_price", "minimum"]),
+  }
 }
+
+fn judge_minimum_column(sheet: Sheet, columns: Columns, had_minimums: Bool) -> MinimumColumn {
+  match columns.minimum {
+    some(column) if sheet.rows.all(row => row.cell(column).is_blank()) => :blank
+    some(_) => :filled
+    none => if had_minimums { :lost } else { :absent }
+  }
+}
+
+fn read_sku(row: Row, columns: Columns) -> Str { unicode.trim(row.cell(columns.sku)) }
 
 // Whether the row ends in this column, with a lower amount than `earlier`.
 fn ends_lower(row: Row, column: Size?, earlier: Cents?) -> Bool {
@@ -63,6 +82,47 @@ fn ends_lower(row: Row, column: Size?, earlier: Cents?) -> Bool {
     and Price.read(row.cell(last)) is some(found)
     and earlier is some(cents)
     and found.cents < cents
+}
+
+// A missing line end isn't enough, since some spreadsheets always leave the last one off.
+fn is_cut_short(
+  sheet: Sheet,
+  row: Row,
+  columns: Columns,
+  last_amounts: fn(Str) -> Amounts,
+) -> Bool {
+  if row.number != sheet.unended_row { return false }
+
+  earlier = last_amounts(read_sku(row, columns))
+  row.cells.size < sheet.headings.size
+    or ends_lower(row, columns.price, earlier.price)
+    or ends_lower(row, columns.stated, earlier.stated)
+}
+
+// Returns none if it's unreadable.
+fn read_minimum(row: Row, columns: Columns, minimums: MinimumColumn) -> Cents? {
+  if minimums is :lost { return unknown_minimum }
+
+  cell = row.optional_cell(columns.minimum)
+  if cell.is_blank() { 0 } else { Price.read(cell)?.cents }
+}
+
+fn read_product(row: Row, columns: Columns, minimum: Cents) -> Product fails Flaw {
+  (price_cell, stated_cell) = (row.cell(columns.price), row.optional_cell(columns.stated))
+  stated = Price.read(stated_cell)
+  if stated is none and not stated_cell.is_blank() { fail :unreadable_regular }
+
+  // A price may only be blank beside a regular_price.
+  price = Price.read(price_cell)
+  if price is none and (stated is none or not price_cell.is_blank()) { fail :unreadable_price }
+
+  item = Item {
+    category: unicode.name_key(row.cell(columns.category)),
+    size: unicode.name_key(row.cell(columns.size)),
+    minimum,
+  }
+
+  Product { row: row.number, price, stated, item }
 }
 
 pub fn never_seen(_sku: Str) -> Amounts { Amounts {} }
@@ -80,63 +140,41 @@ pub fn Catalog.read(
 
   text = sheets.decode(contents)
   sheet = Sheet.read(text, known_heading: "sku")
-  (sku_column, price_column) = (sheet.column("sku"), sheet.column("price"))
-  (category_column, size_column) = (sheet.column("category"), sheet.column("size"))
-  regular_column = sheet.optional_column(["regular_price"])
-  minimum_column = sheet.optional_column(["min_price", "minimum_price", "minimum"])
-  minimums: MinimumColumn = match minimum_column {
-    some(column) if sheet.rows.all(row => row.cell(column).is_blank()) => :blank
-    some(_) => :filled
-    none => if had_minimums { :lost } else { :absent }
-  }
+  columns = find_columns(sheet)
+  minimums = judge_minimum_column(sheet, columns, had_minimums)
 
   var row_counts = Map<Text, Int>()
-  for row in sheet.rows { row_counts.increment(unicode.trim(row.cell(sku_column))) }
+  for row in sheet.rows { row_counts.increment(read_sku(row, columns)) }
 
   var products = Map<Text, Product>(), flawed = List<FlawedRow>()
   for row in sheet.rows {
-    sku = unicode.trim(row.cell(sku_column))
-    regular_cell = if regular_column is some(column) { row.cell(column) } else { "" }
-    stated = Price.read(regular_cell)
-    price = Price.read(row.cell(price_column))
-
-    // A missing line end isn't enough, since some spreadsheets always leave the last one off.
-    is_cut_short = row.number == sheet.unended_row
-      and (row.cells.size < sheet.headings.size
-        or ends_lower(row, price_column, last_amounts(sku).price)
-        or ends_lower(row, regular_column, last_amounts(sku).stated))
-    flaw: Flaw? = if is_cut_short {
-      :cut_short
-    } else if sheet.overflows(row) {
-      :extra_cells
-    } else if sku.is_empty() {
-      :no_sku
-    } else if row_counts.get(sku) != 1 {
-      :repeated_sku
-    } else if stated is none and not regular_cell.is_blank() {
-      :unreadable_regular
-    } else if price is not none or (stated is not none and row.cell(price_column).is_blank()) {
-      minimum: Cents? = match minimum_column {
-        some(column) => read_minimum(row.cell(column))
-        none => if had_minimums { unknown_minimum } else { 0 }
-      }
-
-      item = Item {
-        category: unicode.name_key(row.cell(category_column)),
-        size: unicode.name_key(row.cell(size_column)),
-        minimum: minimum else unknown_minimum,
-      }
-
-      products[sku] = Product { row: row.number, price, stated, item }
-      if minimum is none { :unreadable_minimum } else { none }
-    } else {
-      :unreadable_price
+    sku = read_sku(row, columns)
+    minimum = read_minimum(row, columns, minimums)
+    product = {
+      if is_cut_short(sheet, row, columns, last_amounts) { fail Flaw.cut_short }
+      if sheet.overflows(row) { fail Flaw.extra_cells }
+      if sku.is_empty() { fail Flaw.no_sku }
+      if row_counts.get(sku) != 1 { fail Flaw.repeated_sku }
+      read_product(row, columns, minimum else unknown_minimum)
+    } catch flaw {
+      flawed.push(FlawedRow { row: row.number, sku, flaw })
+      continue
     }
 
-    if flaw is some(found) { flawed.push(FlawedRow { row: row.number, sku, flaw: found }) }
+    products[sku] = product
+    if minimum is none {
+      flawed.push(FlawedRow { row: row.number, sku, flaw: :unreadable_minimum })
+    }
   }
 
-  Catalog { text, products, flawed, minimums, separator: sheet.separator, price_column }
+  Catalog {
+    text,
+    products,
+    flawed,
+    minimums,
+    separator: sheet.separator,
+    price_column: columns.price,
+  }
 }
 
 // The SKUs that are in the file, but only in rows that are left alone.

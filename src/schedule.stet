@@ -56,7 +56,7 @@ fn read_promotion(row: Row, columns: [Size], rounding_column: Size?, local: Zone
   [name, category, size, discount, starts, ends] = cells else panic("each heading has a column")
   if name.is_empty() { fail mistake(row, "it has no name") }
 
-  rounding = if rounding_column is some(column) { unicode.trim(row.cell(column)) } else { "" }
+  rounding = unicode.trim(row.optional_cell(rounding_column))
   round_to = read_cents_part(rounding)
   if round_to is none and not rounding.is_empty() {
     fail mistake(row, "write round_to as cents, such as .99 or .00, or leave it blank")

@@ -13,6 +13,11 @@ pub fn Row.cell(self, column: Size) -> Str {
   if column < @cells.size { @cells[column] } else { "" }
 }
 
+// A column that the sheet doesn't have is blank too.
+pub fn Row.optional_cell(self, column: Size?) -> Str {
+  if column is some(index) { @cell(index) } else { "" }
+}
+
 pub data Sheet {
   separator: csv.Separator,
   headings: List<Text>,
