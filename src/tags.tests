@@ -125,3 +125,26 @@ test "another product's sale price that she kept goes back to being only that" {
   tag.observe(price(4000), [], hour(1), looks_copied: false)
   expect tag.state == :held(price(10_000), price(4000))
 }
+
+test "a state is saved under the name that earlier builds gave it" {
+  (state, name) = each(
+    (State.leftover(price(100), price(80)), `"leftover":`),
+    (State.stale(price(100), 80), `"stale":`),
+    (State.outdated(price(100), 80), `"outdated":`),
+  )
+  expect json.encode(Tag { state, sale_prices: [80] }).contains(name)
+}
+
+test "a tag's fields are saved under the names that earlier builds gave them" {
+  tag = Tag {
+    state: :regular(price(100)),
+    sale_prices: [80, 70],
+    former_prices: [90],
+    lookalikes: [70],
+    is_unstated: true,
+    kept: 100,
+  }
+
+  expect json.encode(tag)
+    == `{"state":{"regular":{"cents":100,"text":"1.00"}},"sale_prices":[80,70],"former_prices":[90],"lookalikes":[70],"is_unstated":true,"kept":100}`
+}

@@ -1,4 +1,4 @@
-// Ledgers that earlier builds wrote.
+// Ledgers that earlier builds wrote, or that are damaged.
 import server/scenarios { CommandResult, run_command, write_file }
 import ../main {
   applied, applied_to, lettered, list_promotions, product_file, promotion, retype, with_shop,
@@ -34,5 +34,15 @@ test "a cut in regular_price is seen by the first pass after an earlier build's"
     write_file(".prices-back/ledger.json", ledger_in_sale)
     cut = "sku,category,size,price,regular_price\nA,tops,M,80.00,10"
     expect applied_to(cut) == (3, cut)
+  })
+}
+
+test "a damaged ledger is reported by the names that are in the file" with scenarios {
+  with_shop(lettered("100", "40"), () => {
+    write_file(".prices-back/ledger.json", ledger_in_sale.replace("[8000]", "[]"))
+    expect run_command("apply") == CommandResult {
+      exit_code: 1,
+      stderr: "prices-back: .prices-back/ledger.json is damaged (\"ledger.tags.*\": breaks a rule on \"state\" and \"sale_prices\"), so no price was changed\n",
+    }
   })
 }
