@@ -38,18 +38,18 @@ fn add_promotions(edit report: Report, schedule: [Promotion], catalog: Catalog, 
 
 // Returns none for a product that's simply at its regular price.
 fn explanation(tag: Tag, wanted: State, running: [Promotion]) -> Text? {
-  is_right_anyway = tag.state is :stale(_, cents) and wanted.shown() == cents
+  is_right_anyway = tag.state is :left_over(_, cents) and wanted.shown() == cents
   state = if is_right_anyway { wanted } else { tag.state }
   match state {
     :pinned(_, _) => if tag.is_held() { "pinned, on hold" } else { "pinned" }
     _ if tag.doubted is not none => "on hold"
     :on_sale(_, sale) => sale.run.name
     :held(_, _) => "on hold"
-    :leftover(_, _) => "left over from a sale"
-    :stale(_, _) => "left over"
-    :regular(_) | :outdated(_, _) | :blank(_)
+    :restored(_, _) => "left over from a sale"
+    :left_over(_, _) => "left over"
+    :regular(_) | :superseded(_, _) | :blank(_)
       if running.any(promotion => tag.is_sitting_out(promotion)) => "your price"
-    :regular(_) | :outdated(_, _) | :blank(_) => none
+    :regular(_) | :superseded(_, _) | :blank(_) => none
   }
 }
 

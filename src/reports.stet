@@ -65,10 +65,11 @@ fn Report.list_changes(edit self, heading: Str, changes: [Change], now: Moment) 
 pub fn Report.add_changes(edit self, changes: [Change], now: Moment) {
   late = changes.filter(change => change.is_late(now))
   @list_changes("Changed late, after their sale had ended", late, now)
-  stale = changes.filter(change => change.before is :stale(_, _))
-  others = changes.filter(change => not change.is_late(now) and change.before is not :stale(_, _))
+  left_over = changes.filter(change => change.before is :left_over(_, _))
+  others =
+    changes.filter(change => not change.is_late(now) and change.before is not :left_over(_, _))
   @list_changes("Changed", others, now)
-  @list_changes("Replaced, since they were left over", stale, now)
+  @list_changes("Replaced, since they were left over", left_over, now)
   @late.append(late)
 }
 

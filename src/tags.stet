@@ -13,26 +13,33 @@ pub data Sale { cents: Cents, run: Run }
 pub type State =
   | regular(Price)
   | on_sale(regular: Price, Sale)
-  | held(regular: Price?, found: Price)  // It looks like a sale price, but she may have typed it.
-  | leftover(regular: Price, found: Price)  // It was held, and she has said that it isn't hers.
-  | pinned(regular: Price?, cents: Cents)  // She typed it beside a regular_price.
-  | stale(regular: Price, cents: Cents)  // It's left over beside one, and needs no answer.
-  | outdated(regular: Price, cents: Cents)  // She has unpinned it, or changed regular_price.
+  | held(regular: Price?, found: Price)       // It looks like a sale price, but may be hers.
+  | restored(regular: Price, found: Price)    // It was held, and she has answered `restore`.
+  | pinned(regular: Price?, cents: Cents)     // She typed it beside a regular_price.
+  | left_over(regular: Price, cents: Cents)   // It's an old or copied price, beside one.
+  | superseded(regular: Price, cents: Cents)  // She has unpinned it, or changed regular_price.
   | blank(regular: Price?)
+
+// The ledger keeps the names that these were first saved under.
+pub State is Json {
+  restored as "leftover"
+  left_over as "stale"
+  superseded as "outdated"
+}
 
 pub fn State.regular_price(self) -> Price? {
   match self {
-    :regular(regular) | :on_sale(regular, _) | :leftover(regular, _) => regular
-    :stale(regular, _) | :outdated(regular, _) => regular
+    :regular(regular) | :on_sale(regular, _) | :restored(regular, _) => regular
+    :left_over(regular, _) | :superseded(regular, _) => regular
     :held(regular, _) | :pinned(regular, _) | :blank(regular) => regular
   }
 }
 
 pub fn State.shown(self) -> Cents? {
   match self {
-    :regular(price) | :held(_, price) | :leftover(_, price) => price.cents
+    :regular(price) | :held(_, price) | :restored(_, price) => price.cents
     :on_sale(_, sale) => sale.cents
-    :pinned(_, cents) | :stale(_, cents) | :outdated(_, cents) => cents
+    :pinned(_, cents) | :left_over(_, cents) | :superseded(_, cents) => cents
     :blank(_) => none
   }
 }
@@ -41,8 +48,8 @@ fn State.agrees_with(self, sale_prices: [Cents]) -> Bool {
   if @regular_price() is some(regular) and sale_prices.has(regular.cents) { return false }
   match self {
     :on_sale(_, sale) => sale_prices.has(sale.cents)
-    :held(_, found) | :leftover(_, found) => sale_prices.has(found.cents)
-    :regular(_) | :pinned(_, _) | :stale(_, _) | :outdated(_, _) | :blank(_) => true
+    :held(_, found) | :restored(_, found) => sale_prices.has(found.cents)
+    :regular(_) | :pinned(_, _) | :left_over(_, _) | :superseded(_, _) | :blank(_) => true
   }
 }
 
@@ -50,26 +57,38 @@ fn State.agrees_with(self, sale_prices: [Cents]) -> Bool {
 fn State.restated(self, regular: Price) -> State {
   match self {
     :pinned(_, cents) => :pinned(regular, cents)
-    :stale(_, cents) => :stale(regular, cents)
+    :left_over(_, cents) => :left_over(regular, cents)
     :blank(_) => :blank(regular)
     _ if @shown() == regular.cents => :regular(regular)
     :on_sale(_, sale) => :on_sale(regular, sale)
-    :held(_, found) | :leftover(_, found) => :stale(regular, found.cents)
-    :regular(Price { cents, .. }) | :outdated(_, cents) => :outdated(regular, cents)
+    :held(_, found) | :restored(_, found) => :left_over(regular, found.cents)
+    :regular(Price { cents, .. }) | :superseded(_, cents) => :superseded(regular, cents)
   }
 }
 
+// These fields' names are in the ledger, and in the messages about a damaged one. Renaming a field
+// with `as` would keep the first, but change the second.
 pub type Tag {
   pub readonly state: State,
-  pub readonly planned: State? = none,  // the state once the save that's under way has landed
-  pub readonly sale_prices: List<Cents> = [],  // all that some copy of the file may still show
-  pub readonly sits_out: List<Run> = [],  // the runs so far, when she last set the price
-  pub readonly former_prices: List<Cents> = [],  // earlier regular ones, and a left-over first one
-  pub readonly lookalikes: List<Cents> = [],  // edits that were held as another's sale price
-  pub readonly doubted: Price? = none,  // a regular_price that looks like one of its sale prices
-  pub readonly is_unstated: Bool = false,  // its row is known to have had no regular_price
-  pub readonly kept: Cents? = none,  // a sale price that `keep` has made the regular one
-  pub readonly suggested: Price? = none,  // what `restore` offers for a new row that was held
+  // The state once the save that's under way has landed.
+  pub readonly planned: State? = none,
+  // All that some copy of the file may still show for it: its own, and its `lookalikes`.
+  pub readonly sale_prices: List<Cents> = [],
+  // The runs so far, when she last set the price.
+  pub readonly sits_out: List<Run> = [],
+  // Its earlier regular prices, and any copied price that its row arrived with beside a
+  // regular_price. Both count as left over if they come back, and neither causes a hold.
+  pub readonly former_prices: List<Cents> = [],
+  // Edits that were only held for being another product's sale price.
+  pub readonly lookalikes: List<Cents> = [],
+  // A regular_price that looks like one of its sale prices.
+  pub readonly doubted: Price? = none,
+  // Whether its row is known to have had no regular_price.
+  pub readonly is_unstated: Bool = false,
+  // A sale price that's set aside, since `keep` has made it the regular one.
+  pub readonly kept: Cents? = none,
+  // What `restore` offers for a new row that was held.
+  pub readonly suggested: Price? = none,
 }
   // The regular price is never among the sale prices, and one that's on sale or held is.
   claim @state.agrees_with(@sale_prices)
@@ -113,12 +132,12 @@ pub fn Tag.new_stated(stated: Price, found: Cents?, looks_copied: Bool) -> Tag {
 
   state: State = match found {
     none => :blank(stated)
-    some(cents) if looks_copied or cents == stated.cents => :stale(stated, cents)
+    some(cents) if looks_copied or cents == stated.cents => :left_over(stated, cents)
     some(cents) => :pinned(stated, cents)
   }
 
   // A copied price stays left over. It isn't put among the sale prices, which would cause holds.
-  if state is :stale(_, cents) and cents != stated.cents {
+  if state is :left_over(_, cents) and cents != stated.cents {
     return Tag { state, former_prices: [cents] }
   }
 
@@ -428,7 +447,7 @@ pub spec fn Tag.keeps_sale_prices(self, before: Tag) -> Bool {
 fn Tag.state_for_edit(self, cell: Price?) -> State {
   found = cell else return :blank(@state.regular_price())
   match @state.regular_price() {
-    some(regular) if @has_had(found.cents) => :stale(regular, found.cents)
+    some(regular) if @has_had(found.cents) => :left_over(regular, found.cents)
     none if @is_own_sale_price(found.cents) => :held(none, found)
     regular => :pinned(regular, found.cents)
   }
@@ -483,10 +502,10 @@ pub spec fn Tag.has_heeded(
       @state.regular_price() == stated and not @is_held() and @sits_out_just(in_effect, now)
     :keep => @is_hers(before.state.shown(), in_effect, now)
     :restore =>
-      @state is :leftover(regular, _) and regular == before.likely_regular() and @remembers(before)
+      @state is :restored(regular, _) and regular == before.likely_regular() and @remembers(before)
     :rejoin =>
       @state == before.state and @sale_prices == before.sale_prices and @sits_out.is_empty()
-    :unpin => @state is :outdated(regular, _)
+    :unpin => @state is :superseded(regular, _)
       and regular == before.state.regular_price()
       and @remembers(before)
   }
@@ -544,11 +563,11 @@ pub fn Tag.answer(edit self, answer: Answer, in_effect: [Promotion], now: Moment
       @sits_out = in_effect.map(promotion => run_so_far(promotion, now))
     }
     (:restore, :held(_, found)) if @doubted is none and @likely_regular() is some(regular) => {
-      @state = :leftover(regular, found)
+      @state = :restored(regular, found)
       @suggested = none
     }
     (:rejoin, _) if in_effect.any(promotion => @is_sitting_out(promotion)) => @sits_out = []
-    (:unpin, :pinned(some(regular), cents)) => @state = :outdated(regular, cents)
+    (:unpin, :pinned(some(regular), cents)) => @state = :superseded(regular, cents)
     else => return false
   }
 
@@ -586,8 +605,8 @@ pub fn Tag.wanted(self, item: Item, running: [Promotion]) -> State {
   if @doubted is not none { return @state }
   regular = match @state {
     :held(_, _) | :pinned(_, _) | :blank(none) => return @state
-    :regular(price) | :on_sale(price, _) | :leftover(price, _) => price
-    :stale(price, _) | :outdated(price, _) | :blank(some(price)) => price
+    :regular(price) | :on_sale(price, _) | :restored(price, _) => price
+    :left_over(price, _) | :superseded(price, _) | :blank(some(price)) => price
   }
 
   joined = running.filter(promotion => not @is_sitting_out(promotion))

@@ -128,9 +128,9 @@ test "another product's sale price that she kept goes back to being only that" {
 
 test "a state is saved under the name that earlier builds gave it" {
   (state, name) = each(
-    (State.leftover(price(100), price(80)), `"leftover":`),
-    (State.stale(price(100), 80), `"stale":`),
-    (State.outdated(price(100), 80), `"outdated":`),
+    (State.restored(price(100), price(80)), `"leftover":`),
+    (State.left_over(price(100), 80), `"stale":`),
+    (State.superseded(price(100), 80), `"outdated":`),
   )
   expect json.encode(Tag { state, sale_prices: [80] }).contains(name)
 }
