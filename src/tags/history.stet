@@ -1,0 +1,63 @@
+// The prices that a product has had.
+part of tags
+
+fn Tag.is_own_sale_price(self, cents: Cents) -> Bool {
+  @sale_prices.has(cents) and not @lookalikes.has(cents)
+}
+
+// Whether this is a regular or sale price that the product has or had, or was left over on its new
+// row.
+fn Tag.has_had(self, cents: Cents) -> Bool {
+  @state.regular_price()?.cents == cents or @former_prices.has(cents) or @is_own_sale_price(cents)
+}
+
+// Moves to a state that has this regular price, and remembers any that it replaces. `is_kept` says
+// that she has answered `keep`.
+fn Tag.set_regular(edit self, regular: Cents, take next: State, is_kept: Bool) {
+  require @planned is none
+  proved require next.regular_price()?.cents == regular
+  proved require next.agrees_with(@sale_prices.filter(cents => cents != regular))
+
+  earlier = @state.regular_price()?.cents
+  if earlier != regular {
+    if earlier is some(cents) { @former_prices.push_unique(cents) }
+    if @kept is some(cents) { @sale_prices.push_unique(cents) }
+    @sale_prices.retain(cents => cents != regular)
+    @kept = if is_kept { regular } else { none }
+    @suggested = none
+  }
+
+  @state = next
+}
+
+// Whether this is one of its own sale prices, or will be again once it isn't the regular price.
+pub spec fn Tag.was_on_sale_at(self, cents: Cents) -> Bool {
+  (@sale_prices.has(cents) or @kept == cents) and not @lookalikes.has(cents)
+}
+
+pub spec fn Tag.keeps_own_sale_prices(self, before: Tag) -> Bool {
+  opaque
+  every cents: Cents {
+    if before.was_on_sale_at(cents) { @was_on_sale_at(cents) }
+  }
+}
+
+// No sale price is forgotten, but for another product's that she has stated as this one's regular.
+pub spec fn Tag.keeps_sale_prices(self, before: Tag) -> Bool {
+  every cents in before.sale_prices {
+    @sale_prices.has(cents)
+      or (before.lookalikes.has(cents) and @state.regular_price()?.cents == cents)
+  }
+}
+
+pub spec fn Tag.keeps_former_prices(self, before: Tag) -> Bool {
+  every cents in before.former_prices { @former_prices.has(cents) }
+}
+
+spec fn Tag.recognizes_prices_of(self, before: Tag) -> Bool {
+  opaque
+  every cents: Cents {
+    (if before.has_had(cents) { @has_had(cents) })
+      and if before.is_own_sale_price(cents) { @is_own_sale_price(cents) }
+  }
+}
