@@ -87,10 +87,10 @@ pub spec fn Ledger.once_showed(self, cents: Cents) -> Bool {
 }
 
 // Whether each product still knows every amount that it had been on sale at.
-pub spec fn Ledger.keeps_own_sale_prices(self, before: Ledger) -> Bool {
+pub spec fn Ledger.forgets_no_own_sale_price(self, before: Ledger) -> Bool {
   opaque
   every sku, earlier in before.tags {
-    @tags.get(sku) is some(tag) and tag.keeps_own_sale_prices(earlier)
+    @tags.get(sku) is some(tag) and tag.forgets_no_own_sale_price(earlier)
   }
 }
 
@@ -147,12 +147,12 @@ pub fn Ledger.follow_renamings(edit self, schedule: [Promotion]) {
   claim every sku: Text { @tags.has(sku) == (old @tags).has(sku) }
   claim every sku, before in old @tags {
     @tags.get(sku) is some(tag)
-      and tag.has_prices_of(before, @in_effect)
+      and tag.differs_in_no_price(before, @in_effect)
       and tag.has_followed(before, old @in_effect, schedule)
   }
 
   // No price stops looking like a sale price.
-  claim @keeps_own_sale_prices(old self)
+  claim @forgets_no_own_sale_price(old self)
   claim every cents: Cents { @once_showed(cents) == (old self).once_showed(cents) }
   claim every catalog: Catalog {
     every cents: Cents {
@@ -229,7 +229,7 @@ pub fn Ledger.observe(edit self, catalog: Catalog, now: Moment) -> List<Change> 
 
   // No sale price is forgotten.
   claim every sku, before in old @tags {
-    @tags.get(sku) is some(tag) and tag.keeps_sale_prices(before)
+    @tags.get(sku) is some(tag) and tag.drops_only_a_stated_lookalike(before)
   }
 
   claim every sku, product in catalog.products {
@@ -240,10 +240,10 @@ pub fn Ledger.observe(edit self, catalog: Catalog, now: Moment) -> List<Change> 
   }
 
   claim every sku, before in old @tags {
-    @tags.get(sku) is some(tag) and tag.keeps_former_prices(before)
+    @tags.get(sku) is some(tag) and tag.forgets_no_former_or_copied_price(before)
   }
 
-  claim @keeps_own_sale_prices(old self)
+  claim @forgets_no_own_sale_price(old self)
 
   claim every sku, product in catalog.products {
     @tags.get(sku) is some(tag) and (old self).makes_of_row(catalog, sku, product, now, tag)
@@ -315,12 +315,12 @@ pub fn Ledger.pins(self) -> Map<Text, Cents> {
 pub fn Ledger.answer(edit self, sku: Str, answer: Answer, now: Moment) -> Bool {
   claim @in_effect == old @in_effect and @had_minimums == old @had_minimums
   claim every other: Text { other == sku or @tags.get(other) == (old @tags).get(other) }
-  claim @keeps_own_sale_prices(old self)
+  claim @forgets_no_own_sale_price(old self)
   claim (old @tags).get(sku) is some(before)
     and @tags.get(sku) is some(tag)
-    and tag.outlasts(before, answer)
-    and tag.keeps_former_prices(before)
-    and tag.has_regular_price_of(before, answer)
+    and tag.keeps_basis_and_pin(before, answer)
+    and tag.forgets_no_former_or_copied_price(before)
+    and tag.has_regular_price_allowed_by(before, answer)
     and tag.state.shown() == before.state.shown()
     and result == before.can_heed(answer, @in_effect)
     and if result { tag.has_heeded(before, answer, @in_effect, now) } else { tag == before }
@@ -332,7 +332,7 @@ pub fn Ledger.answer(edit self, sku: Str, answer: Answer, now: Moment) -> Bool {
 // Plans every price in a catalog that has been observed.
 pub fn Ledger.plan(edit self, catalog: Catalog, running: [Promotion]) {
   claim @in_effect == running and @had_minimums == old @had_minimums
-  claim @keeps_own_sale_prices(old self)
+  claim @forgets_no_own_sale_price(old self)
   claim every sku: Text {
     catalog.products.has(sku) or @tags.get(sku) == (old @tags).get(sku)
   }
@@ -403,7 +403,7 @@ pub fn Ledger.settle(edit self, has_landed: Bool) -> List<Change> {
     @tags.get(sku) is some(tag)
       and tag.state == if has_landed { before.target() } else { before.state }
       and tag.planned is none
-      and tag.remembers(before)
+      and tag.memory_only_gains_sale_prices(before)
   }
 
   // The changes that she's told of are the ones that landed.

@@ -65,12 +65,12 @@ fn take_reply(edit shop: Shop, catalog: Catalog, reply: Reply, now: Moment, edit
     shop.ledger.tags.get(sku) is some(tag)
       and tag.state.shown() == before.state.shown()
       and tag.planned == before.planned
-      and tag.outlasts(before, reply.answer)
-      and tag.keeps_former_prices(before)
-      and tag.has_regular_price_of(before, reply.answer)
+      and tag.keeps_basis_and_pin(before, reply.answer)
+      and tag.forgets_no_former_or_copied_price(before)
+      and tag.has_regular_price_allowed_by(before, reply.answer)
   }
 
-  claim shop.ledger.keeps_own_sale_prices((old shop).ledger)
+  claim shop.ledger.forgets_no_own_sale_price((old shop).ledger)
   claim every sku: Text {
     catalog.products.has(sku) or shop.ledger.tags.get(sku) == (old shop).ledger.tags.get(sku)
   }
@@ -85,7 +85,7 @@ fn take_reply(edit shop: Shop, catalog: Catalog, reply: Reply, now: Moment, edit
   }
 
   for sku in reply.skus else catalog.products.keys() {
-    invariant shop.ledger.keeps_own_sale_prices((old shop).ledger)
+    invariant shop.ledger.forgets_no_own_sale_price((old shop).ledger)
 
     if not catalog.products.has(sku) {
       report.problems.push("{sku}: {shop.product_file} has no usable row with this SKU")
@@ -163,7 +163,7 @@ fn reprice(
   }
 
   // No edit and no answer makes a product forget an amount that it has been on sale at.
-  claim before Shop.save(saved, _) { saved.ledger.keeps_own_sale_prices((old shop).ledger) }
+  claim before Shop.save(saved, _) { saved.ledger.forgets_no_own_sale_price((old shop).ledger) }
 
   // A renaming discounts no price that was sitting out, nor one that she has just typed or kept.
   claim before Shop.save(saved, _) {

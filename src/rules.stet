@@ -85,8 +85,8 @@ pub spec fn makes_no_new_suggestion(was: Ledger, plan: Ledger, catalog: Catalog)
 
 // If no step of a pass forgets a sale price, the whole pass doesn't.
 pub proof fn stays_remembered(was: Ledger, before: Ledger, after: Ledger) {
-  require before.keeps_own_sale_prices(was), after.keeps_own_sale_prices(before)
-  claim after.keeps_own_sale_prices(was)
+  require before.forgets_no_own_sale_price(was), after.forgets_no_own_sale_price(before)
+  claim after.forgets_no_own_sale_price(was)
 }
 
 // What's written is the regular price, or a lower one that's above zero and not under her minimum.
@@ -342,7 +342,7 @@ pub spec fn pins_what_she_types(was: Ledger, plan: Ledger, catalog: Catalog) -> 
 // A new row's left-over price joins its former prices, which are never pinned and never forgotten.
 pub spec fn remembers_left_over_prices(was: Ledger, plan: Ledger, catalog: Catalog) -> Bool {
   (every sku, before in was.tags {
-    plan.tags.get(sku) is some(tag) and tag.keeps_former_prices(before)
+    plan.tags.get(sku) is some(tag) and tag.forgets_no_former_or_copied_price(before)
   })
     and every sku, product in catalog.products {
       if not was.tags.has(sku)
@@ -381,7 +381,7 @@ pub proof fn takes_in_edits(
   require renamed.in_effect == was.in_effect + renamed_rows(was.in_effect, schedule)
   require every sku, before in was.tags {
     renamed.tags.get(sku) is some(tag)
-      and tag.has_prices_of(before, renamed.in_effect)
+      and tag.differs_in_no_price(before, renamed.in_effect)
       and tag.has_followed(before, was.in_effect, schedule)
   }
 
@@ -443,7 +443,7 @@ pub proof fn outlast_answers(
       and earlier.state.shown() == product.shown()
       and earlier.planned is none
       and tag.planned is none
-      and tag.has_regular_price_of(earlier, answer)
+      and tag.has_regular_price_allowed_by(earlier, answer)
   }
 
   require makes_no_new_suggestion(was, before, catalog), goes_by_her_stated_price(before, catalog)

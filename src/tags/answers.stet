@@ -29,18 +29,19 @@ pub spec fn Tag.has_heeded(
     :keep if before.doubted is some(stated) =>
       @state.regular_price() == stated and not @is_held() and @sits_out_just(in_effect, now)
     :keep => @is_hers(before.state.shown(), in_effect, now)
-    :restore =>
-      @state is :restored(regular, _) and regular == before.likely_regular() and @remembers(before)
+    :restore => @state is :restored(regular, _)
+      and regular == before.likely_regular()
+      and @memory_only_gains_sale_prices(before)
     :rejoin =>
       @state == before.state and @sale_prices == before.sale_prices and @sits_out.is_empty()
     :unpin => @state is :superseded(regular, _)
       and regular == before.state.regular_price()
-      and @remembers(before)
+      and @memory_only_gains_sale_prices(before)
   }
 }
 
 // What an answer has to leave alone, of her regular_price and her pin.
-pub spec fn Tag.outlasts(self, before: Tag, answer: Answer) -> Bool {
+pub spec fn Tag.keeps_basis_and_pin(self, before: Tag, answer: Answer) -> Bool {
   (before.basis() is none or @basis() == before.basis())
     and (@doubted == before.doubted or (answer is :keep and @doubted is none))
     and if before.state is :pinned(_, _) and answer is not :unpin { @state is :pinned(_, _) }
@@ -48,7 +49,7 @@ pub spec fn Tag.outlasts(self, before: Tag, answer: Answer) -> Bool {
 
 // All that an answer may make of the regular price: `keep` takes the amount that was held, and
 // `restore` takes up a suggestion.
-pub spec fn Tag.has_regular_price_of(self, before: Tag, answer: Answer) -> Bool {
+pub spec fn Tag.has_regular_price_allowed_by(self, before: Tag, answer: Answer) -> Bool {
   regular = @state.regular_price()
   (regular == before.state.regular_price()
       and @suggested == before.suggested
@@ -67,9 +68,9 @@ pub fn Tag.answer(edit self, answer: Answer, in_effect: [Promotion], now: Moment
   claim result == (old self).can_heed(answer, in_effect)
   claim if result { @has_heeded(old self, answer, in_effect, now) } else { self == old self }
   claim @state.shown() == (old @state).shown() and @planned is none
-  claim @outlasts(old self, answer) and @keeps_former_prices(old self)
-  claim @keeps_own_sale_prices(old self)
-  claim @has_regular_price_of(old self, answer)
+  claim @keeps_basis_and_pin(old self, answer) and @forgets_no_former_or_copied_price(old self)
+  claim @forgets_no_own_sale_price(old self)
+  claim @has_regular_price_allowed_by(old self, answer)
   claim if answer is not :keep { @sale_prices == old @sale_prices }
 
   match (answer, @state) {

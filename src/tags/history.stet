@@ -7,7 +7,7 @@ fn Tag.is_own_sale_price(self, cents: Cents) -> Bool {
 
 // Whether this is a regular or sale price that the product has or had, or was left over on its new
 // row.
-fn Tag.has_had(self, cents: Cents) -> Bool {
+fn Tag.counts_as_left_over(self, cents: Cents) -> Bool {
   @state.regular_price()?.cents == cents or @former_prices.has(cents) or @is_own_sale_price(cents)
 }
 
@@ -35,7 +35,7 @@ pub spec fn Tag.was_on_sale_at(self, cents: Cents) -> Bool {
   (@sale_prices.has(cents) or @kept == cents) and not @lookalikes.has(cents)
 }
 
-pub spec fn Tag.keeps_own_sale_prices(self, before: Tag) -> Bool {
+pub spec fn Tag.forgets_no_own_sale_price(self, before: Tag) -> Bool {
   opaque
   every cents: Cents {
     if before.was_on_sale_at(cents) { @was_on_sale_at(cents) }
@@ -43,21 +43,28 @@ pub spec fn Tag.keeps_own_sale_prices(self, before: Tag) -> Bool {
 }
 
 // No sale price is forgotten, but for another product's that she has stated as this one's regular.
-pub spec fn Tag.keeps_sale_prices(self, before: Tag) -> Bool {
+pub spec fn Tag.drops_only_a_stated_lookalike(self, before: Tag) -> Bool {
   every cents in before.sale_prices {
     @sale_prices.has(cents)
       or (before.lookalikes.has(cents) and @state.regular_price()?.cents == cents)
   }
 }
 
-pub spec fn Tag.keeps_former_prices(self, before: Tag) -> Bool {
+pub spec fn Tag.forgets_no_former_or_copied_price(self, before: Tag) -> Bool {
   every cents in before.former_prices { @former_prices.has(cents) }
 }
 
-spec fn Tag.recognizes_prices_of(self, before: Tag) -> Bool {
+spec fn Tag.forgets_no_left_over_price(self, before: Tag) -> Bool {
   opaque
   every cents: Cents {
-    (if before.has_had(cents) { @has_had(cents) })
-      and if before.is_own_sale_price(cents) { @is_own_sale_price(cents) }
+    if before.counts_as_left_over(cents) { @counts_as_left_over(cents) }
+  }
+}
+
+// Unlike `forgets_no_own_sale_price`, this doesn't allow for `keep`.
+spec fn Tag.sets_no_own_sale_price_aside(self, before: Tag) -> Bool {
+  opaque
+  every cents: Cents {
+    if before.is_own_sale_price(cents) { @is_own_sale_price(cents) }
   }
 }

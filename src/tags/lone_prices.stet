@@ -63,8 +63,9 @@ pub fn Tag.observe(
   }
 
   claim every cents in old @sale_prices { @sale_prices.has(cents) }
-  claim @recognizes_prices_of(old self) and @keeps_former_prices(old self)
-  claim @keeps_own_sale_prices(old self)
+  claim @forgets_no_former_or_copied_price(old self)
+  claim @forgets_no_left_over_price(old self) and @sets_no_own_sale_price_aside(old self)
+  claim @forgets_no_own_sale_price(old self)
 
   regular = @state.regular_price()
   if found.cents == @state.shown() {

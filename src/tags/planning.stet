@@ -45,7 +45,7 @@ pub fn Tag.wanted(self, item: Item, running: [Promotion]) -> State {
 pub spec fn Tag.target(self) -> State { @planned else @state }
 
 // All that planning and settling have to leave alone.
-pub spec fn Tag.remembers(self, before: Tag) -> Bool {
+pub spec fn Tag.memory_only_gains_sale_prices(self, before: Tag) -> Bool {
   @sits_out == before.sits_out
     and @doubted == before.doubted
     and @former_prices == before.former_prices
@@ -54,7 +54,7 @@ pub spec fn Tag.remembers(self, before: Tag) -> Bool {
 
 // Whether it has the same regular price, hold and pin as `before`, whatever else is planned.
 pub spec fn Tag.is_planned_from(self, before: Tag) -> Bool {
-  @remembers(before)
+  @memory_only_gains_sale_prices(before)
     and @target().regular_price() == before.target().regular_price()
     and (@target() is :pinned(_, _)) == (before.target() is :pinned(_, _))
     and (if before.state is :regular(_) { @state == before.state })
@@ -63,7 +63,7 @@ pub spec fn Tag.is_planned_from(self, before: Tag) -> Bool {
 
 // Whether it still shows what `before` did, and only has a plan if that's for another price.
 pub spec fn Tag.awaits_save(self, before: Tag) -> Bool {
-  @remembers(before)
+  @memory_only_gains_sale_prices(before)
     and @state.shown() == before.state.shown()
     and if @planned is some(next) { next.shown() != @state.shown() and @state == before.state }
 }
@@ -74,8 +74,9 @@ pub fn Tag.plan(edit self, item: Item, running: [Promotion]) {
   require @planned is none
   claim @target() == (old self).wanted(item, running)
   claim @awaits_save(old self)
-  claim @is_planned_from(old self) and @recognizes_prices_of(old self)
-  claim @keeps_own_sale_prices(old self)
+  claim @is_planned_from(old self)
+  claim @forgets_no_left_over_price(old self) and @sets_no_own_sale_price_aside(old self)
+  claim @forgets_no_own_sale_price(old self)
   claim if @target() is :on_sale(_, sale) { @is_own_sale_price(sale.cents) }
 
   next = @wanted(item, running)

@@ -57,7 +57,7 @@ pub spec fn Tag.sits_out_like(
 }
 
 // Whether it differs from `before` in no price. A sale's name may have become one of these rows'.
-pub spec fn Tag.has_prices_of(self, before: Tag, rows: [Promotion]) -> Bool {
+pub spec fn Tag.differs_in_no_price(self, before: Tag, rows: [Promotion]) -> Bool {
   @planned == before.planned
     and @sale_prices == before.sale_prices
     and @former_prices == before.former_prices
@@ -76,7 +76,7 @@ pub spec fn Tag.has_prices_of(self, before: Tag, rows: [Promotion]) -> Bool {
 
 // It goes on sitting out the old names too, which other rows may still have.
 pub fn Tag.follow_renamings(edit self, in_effect: [Promotion], renamings: [Renaming]) {
-  claim @has_prices_of(old self, renamings.map(renaming => renaming.row))
+  claim @differs_in_no_price(old self, renamings.map(renaming => renaming.row))
   claim every promotion: Promotion {
     @is_sitting_out(promotion)
       == ((old self).is_sitting_out(promotion)

@@ -3,7 +3,7 @@ part of tags
 
 // For a new row that has a regular_price. `looks_copied` says that its price was ever a sale price.
 pub fn Tag.new_stated(stated: Price, found: Cents?, looks_copied: Bool) -> Tag {
-  claim if looks_copied and found is some(cents) { result.has_had(cents) }
+  claim if looks_copied and found is some(cents) { result.counts_as_left_over(cents) }
   claim result.sale_prices.is_empty()
 
   state: State = match found {
@@ -52,7 +52,7 @@ fn Tag.accept(edit self, stated: Price, is_kept: Bool) {
   before = copy @state
   @set_regular(stated.cents, before.restated(stated), is_kept)
   @doubted = none
-  if before is :held(_, found) and not @has_had(found.cents) {
+  if before is :held(_, found) and not @counts_as_left_over(found.cents) {
     @state = :pinned(stated, found.cents)
   }
 }
@@ -61,7 +61,7 @@ fn Tag.accept(edit self, stated: Price, is_kept: Bool) {
 fn Tag.state_for_edit(self, cell: Price?) -> State {
   found = cell else return :blank(@state.regular_price())
   match @state.regular_price() {
-    some(regular) if @has_had(found.cents) => :left_over(regular, found.cents)
+    some(regular) if @counts_as_left_over(found.cents) => :left_over(regular, found.cents)
     none if @is_own_sale_price(found.cents) => :held(none, found)
     regular => :pinned(regular, found.cents)
   }
@@ -76,7 +76,7 @@ pub spec fn Tag.has_taken_in_stated(self, before: Tag, stated: Price, found: Cen
     and if found is some(cents)
         and (cents != before.state.shown() or (before.state is :held(_, _) and not @is_held())) {
           (@state is :pinned(_, _))
-            != (before.has_had(cents) or @state.regular_price()?.cents == cents)
+            != (before.counts_as_left_over(cents) or @state.regular_price()?.cents == cents)
         } else {
           (@state is :pinned(_, _)) == (before.state is :pinned(_, _) and found is not none)
         }
@@ -88,8 +88,9 @@ pub fn Tag.observe_stated(edit self, stated: Price, found: Price?) {
   claim @state.shown() == found?.cents and @planned is none
   claim @last_stated() == stated.cents
   claim @has_taken_in_stated(old self, stated, found?.cents)
-  claim @keeps_sale_prices(old self) and @keeps_own_sale_prices(old self)
-  claim @recognizes_prices_of(old self) and @keeps_former_prices(old self)
+  claim @drops_only_a_stated_lookalike(old self) and @forgets_no_own_sale_price(old self)
+  claim @forgets_no_former_or_copied_price(old self)
+  claim @forgets_no_left_over_price(old self) and @sets_no_own_sale_price_aside(old self)
 
   if @doubts(stated.cents) { @doubted = stated } else { @accept(stated, is_kept: false) }
   if found?.cents != @state.shown() { @state = @state_for_edit(found) }
