@@ -283,10 +283,6 @@ pub spec fn goes_by_her_stated_price(plan: Ledger, catalog: Catalog) -> Bool {
   }
 }
 
-spec fn was_its_sale_price(tag: Tag, cents: Cents) -> Bool {
-  tag.sale_prices.has(cents) and not tag.lookalikes.has(cents)
-}
-
 // A row with a regular_price is held just if that's one of its own sale prices, or the amount that
 // it's held for. So a new one never is.
 pub spec fn holds_just_stated_sale_prices(was: Ledger, plan: Ledger, catalog: Catalog) -> Bool {
@@ -294,7 +290,7 @@ pub spec fn holds_just_stated_sale_prices(was: Ledger, plan: Ledger, catalog: Ca
     if product.stated is some(stated) {
       plan.tags.get(sku) is some(tag)
         and if was.tags.get(sku) is some(before)
-            and (was_its_sale_price(before, stated.cents)
+            and (before.counts_as_own_sale_price(stated.cents)
               or (before.state is :held(_, found) and found.cents == stated.cents)
               or before.doubted?.cents == stated.cents) {
                 tag.is_held() and tag.target().regular_price() == before.state.regular_price()
@@ -326,8 +322,8 @@ pub spec fn pins_what_she_types(was: Ledger, plan: Ledger, catalog: Catalog) -> 
         and was.tags.get(sku)?.state.shown() != found {
       is_left_over = if was.tags.get(sku) is some(before) {
         before.state.regular_price()?.cents == found
-          or before.former_prices.has(found)
-          or was_its_sale_price(before, found)
+          or before.is_former_or_copied_price(found)
+          or before.counts_as_own_sale_price(found)
       } else {
         was.once_showed(found)
       }
@@ -339,7 +335,7 @@ pub spec fn pins_what_she_types(was: Ledger, plan: Ledger, catalog: Catalog) -> 
   }
 }
 
-// A new row's left-over price joins its former prices, which are never pinned and never forgotten.
+// A new row's left-over price is remembered as copied, and so is never pinned and never forgotten.
 pub spec fn remembers_left_over_prices(was: Ledger, plan: Ledger, catalog: Catalog) -> Bool {
   (every sku, before in was.tags {
     plan.tags.get(sku) is some(tag) and tag.forgets_no_former_or_copied_price(before)
@@ -350,7 +346,7 @@ pub spec fn remembers_left_over_prices(was: Ledger, plan: Ledger, catalog: Catal
           and product.shown() is some(found)
           and found != stated.cents
           and was.once_showed(found) {
-        plan.tags.get(sku) is some(tag) and tag.former_prices.has(found)
+        plan.tags.get(sku) is some(tag) and tag.is_former_or_copied_price(found)
       }
     }
 }

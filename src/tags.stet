@@ -62,7 +62,8 @@ fn State.agrees_with(self, sale_prices: [Cents]) -> Bool {
 }
 
 // These fields' names are in the ledger, and in the messages about a damaged one. Renaming a field
-// with `as` would keep the first, but change the second.
+// with `as` would keep the first, but change the second. Only tags/history.stet changes the private
+// ones, so ask its functions about them.
 pub type Tag {
   pub readonly state: State,
   // The state once the save that's under way has landed.
@@ -73,15 +74,15 @@ pub type Tag {
   pub readonly sits_out: List<Run> = [],
   // Its earlier regular prices, and any copied price that its row arrived with beside a
   // regular_price. Both count as left over if they come back, and neither causes a hold.
-  pub readonly former_prices: List<Cents> = [],
+  former_prices: List<Cents> = [],
   // Edits that were only held for being another product's sale price.
-  pub readonly lookalikes: List<Cents> = [],
+  lookalikes: List<Cents> = [],
   // A regular_price that looks like one of its sale prices.
   pub readonly doubted: Price? = none,
   // Whether its row is known to have had no regular_price.
   pub readonly is_unstated: Bool = false,
   // A sale price that's set aside, since `keep` has made it the regular one.
-  pub readonly kept: Cents? = none,
+  kept: Cents? = none,
   // What `restore` offers for a new row that was held.
   pub readonly suggested: Price? = none,
 }

@@ -1,14 +1,65 @@
-// The prices that a product has had.
+// The prices that a product has had, and what each counts as if it turns up again.
+//
+// An amount of several kinds is held or left over if any of them says so, and a lone price may also
+// be held for being another product's sale price.
+//
+//                             as a lone price   as a regular_price   beside a regular_price
+//     its own sale price      held              held                 left over
+//     a lookalike             held              hers                 pinned
+//     a former or copied one  hers              hers                 left over
 part of tags
 
+// Whether this is one of its own sale prices, or will be again once it isn't the regular price.
+spec fn Tag.was_on_sale_at(self, cents: Cents) -> Bool {
+  (@sale_prices.has(cents) or @kept == cents) and not @lookalikes.has(cents)
+}
+
+// This is what the rules mean by a product's own sale price.
+pub spec fn Tag.counts_as_own_sale_price(self, cents: Cents) -> Bool {
+  @was_on_sale_at(cents) and @state.regular_price()?.cents != cents
+}
+
 fn Tag.is_own_sale_price(self, cents: Cents) -> Bool {
+  claim result == @counts_as_own_sale_price(cents)
+
   @sale_prices.has(cents) and not @lookalikes.has(cents)
 }
+
+pub spec fn Tag.is_former_or_copied_price(self, cents: Cents) -> Bool { @former_prices.has(cents) }
 
 // Whether this is a regular or sale price that the product has or had, or was left over on its new
 // row.
 fn Tag.counts_as_left_over(self, cents: Cents) -> Bool {
   @state.regular_price()?.cents == cents or @former_prices.has(cents) or @is_own_sale_price(cents)
+}
+
+// An amount that was only a lookalike becomes its own too.
+fn Tag.remember_own_sale_price(edit self, own: Cents) {
+  proved require @planned is none
+  proved require @state.regular_price() is some(regular) and regular.cents != own
+
+  @sale_prices.push_unique(own)
+  @lookalikes.retain(cents => cents != own)
+}
+
+// A copied price stays left over. It isn't put among the sale prices, which would cause holds.
+fn Tag.remember_copied_price(edit self, cents: Cents) {
+  proved require @planned is none and @state.regular_price() is not none
+
+  @former_prices.push_unique(cents)
+}
+
+// Puts a lone price on hold. If it isn't among its sale prices yet, it's another product's.
+fn Tag.hold(edit self, found: Price) {
+  proved require @planned is none and @state.regular_price()?.cents != found.cents
+
+  if not @sale_prices.has(found.cents) {
+    @sale_prices.push(found.cents)
+    @lookalikes.push_unique(found.cents)
+  }
+
+  if @suggested?.cents == found.cents { @suggested = none }
+  @state = :held(@state.regular_price(), found)
 }
 
 // Moves to a state that has this regular price, and remembers any that it replaces. `is_kept` says
@@ -28,11 +79,6 @@ fn Tag.set_regular(edit self, regular: Cents, take next: State, is_kept: Bool) {
   }
 
   @state = next
-}
-
-// Whether this is one of its own sale prices, or will be again once it isn't the regular price.
-pub spec fn Tag.was_on_sale_at(self, cents: Cents) -> Bool {
-  (@sale_prices.has(cents) or @kept == cents) and not @lookalikes.has(cents)
 }
 
 pub spec fn Tag.forgets_no_own_sale_price(self, before: Tag) -> Bool {

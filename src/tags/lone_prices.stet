@@ -67,15 +67,12 @@ pub fn Tag.observe(
   claim @forgets_no_left_over_price(old self) and @sets_no_own_sale_price_aside(old self)
   claim @forgets_no_own_sale_price(old self)
 
-  regular = @state.regular_price()
+  regular = @state.regular_price()?.cents
   if found.cents == @state.shown() {
     // A spreadsheet may respell 20.00 as 20, which isn't an edit.
     if @state is :regular(_) { @state = :regular(found) }
-  } else if @sale_prices.has(found.cents) or (looks_copied and regular?.cents != found.cents) {
-    if not @sale_prices.has(found.cents) { @lookalikes.push_unique(found.cents) }
-    @sale_prices.push_unique(found.cents)
-    if @suggested?.cents == found.cents { @suggested = none }
-    @state = :held(regular, found)
+  } else if @sale_prices.has(found.cents) or (looks_copied and regular != found.cents) {
+    @hold(found)
   } else {
     @set_regular(found.cents, :regular(found), is_kept: false)
     @sits_out = in_effect.map(promotion => run_so_far(promotion, now))

@@ -80,11 +80,7 @@ pub fn Tag.plan(edit self, item: Item, running: [Promotion]) {
   claim if @target() is :on_sale(_, sale) { @is_own_sale_price(sale.cents) }
 
   next = @wanted(item, running)
-  if next is :on_sale(_, sale) {
-    @sale_prices.push_unique(sale.cents)
-    @lookalikes.retain(cents => cents != sale.cents)
-  }
-
+  if next is :on_sale(_, sale) { @remember_own_sale_price(sale.cents) }
   if next.shown() == @state.shown() { @state = next } else { @planned = next }
 }
 

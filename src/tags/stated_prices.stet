@@ -12,12 +12,12 @@ pub fn Tag.new_stated(stated: Price, found: Cents?, looks_copied: Bool) -> Tag {
     some(cents) => :pinned(stated, cents)
   }
 
-  // A copied price stays left over. It isn't put among the sale prices, which would cause holds.
-  if state is :left_over(_, cents) and cents != stated.cents {
-    return Tag { state, former_prices: [cents] }
+  var tag = Tag { state }
+  if tag.state is :left_over(_, cents) and cents != stated.cents {
+    tag.remember_copied_price(cents)
   }
 
-  Tag { state }
+  tag
 }
 
 // What its regular_price cell had. An earlier version's tag doesn't say whether that was blank, so
