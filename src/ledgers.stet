@@ -176,6 +176,51 @@ pub fn Ledger.follow_renamings(edit self, schedule: [Promotion]) {
   @in_effect.append(renamings.map(renaming => renaming.row))
 }
 
+// The sale prices that she may have copied into a row, as they were before any row was taken in.
+data Copyable {
+  into_known_rows: Suspects,  // the present ones, which she had in front of her
+  into_new_rows: Set<Cents>,  // any product's, at any time
+  // Only these are traced to a regular price, since an older one may be a coincidence.
+  traced_for_new_rows: Suspects,
+}
+
+fn Ledger.copyable_prices(self, catalog: Catalog) -> Copyable {
+  visible = @visible_sale_prices(catalog)
+  traced_for_new_rows = @with_vanished_sale_prices(visible, catalog)
+  Copyable { into_known_rows: visible, into_new_rows: @past_sale_prices(), traced_for_new_rows }
+}
+
+fn tag_for_new_row(product: Product, copyable: Copyable) -> Tag {
+  was_ever_sale_price = product.shown() is some(cents) and copyable.into_new_rows.has(cents)
+  if product.stated is some(stated) {
+    return Tag.new_stated(stated, product.shown(), was_ever_sale_price)
+  }
+
+  found = product.price else never
+  if not was_ever_sale_price { return Tag(found) }
+  Tag.new_held(found, copyable.traced_for_new_rows.regular_prices.get(found.cents) else none)
+}
+
+// Returns the state that it was in, if the row has no regular_price and she has changed its price.
+fn observe_known_row(
+  edit tag: Tag,
+  product: Product,
+  copyable: Copyable,
+  in_effect: [Promotion],
+  now: Moment,
+) -> State? {
+  if product.stated is some(stated) {
+    tag.observe_stated(stated, product.price)
+    return none
+  }
+
+  found = product.price else never
+  before = copy tag.state
+  is_present_sale_price = copyable.into_known_rows.regular_prices.has(found.cents)
+  tag.observe(found, in_effect, now, is_present_sale_price)
+  if before.shown() == found.cents { none } else { before }
+}
+
 // Whether `tag` is what seeing this row has to leave.
 pub spec fn Ledger.makes_of_row(
   self,
@@ -186,13 +231,13 @@ pub spec fn Ledger.makes_of_row(
   tag: Tag,
 ) -> Bool {
   opaque
-  looks_copied = product.shown() is some(cents) and @once_showed(cents)
+  was_ever_sale_price = product.shown() is some(cents) and @once_showed(cents)
   tag.state.shown() == product.shown()
     and tag.planned is none
     and match (@tags.get(sku), product.stated, product.price) {
       // A row with a regular_price goes by that.
       (some(before), some(stated), _) => tag.has_taken_in_stated(before, stated, product.shown())
-      (none, some(stated), _) => tag == Tag.new_stated(stated, product.shown(), looks_copied)
+      (none, some(stated), _) => tag == Tag.new_stated(stated, product.shown(), was_ever_sale_price)
       // A changed price is held if it looks like a sale price, and otherwise it's hers.
       (some(before), none, some(found)) => tag.doubted is none
         and tag.has_taken_in(
@@ -205,7 +250,11 @@ pub spec fn Ledger.makes_of_row(
       // A new row is held if it looks like a copy, and otherwise it's free to join the sales.
       (none, none, some(found)) => tag.doubted is none
         and tag.sits_out.is_empty()
-        and if looks_copied { tag.state is :held(none, _) } else { tag.state == :regular(found) }
+        and if was_ever_sale_price {
+          tag.state is :held(none, _)
+        } else {
+          tag.state == :regular(found)
+        }
       (_, none, none) => false
     }
 }
@@ -249,10 +298,7 @@ pub fn Ledger.observe(edit self, catalog: Catalog, now: Moment) -> List<Change> 
     @tags.get(sku) is some(tag) and (old self).makes_of_row(catalog, sku, product, now, tag)
   }
 
-  visible = @visible_sale_prices(catalog)
-  inherited = @with_vanished_sale_prices(visible, catalog)
-  past = @past_sale_prices()
-
+  copyable = @copyable_prices(catalog)
   var edits = List<Change>()
   for sku, product in catalog.products {
     invariant every other: Text {
@@ -266,29 +312,12 @@ pub fn Ledger.observe(edit self, catalog: Catalog, now: Moment) -> List<Change> 
           and (old self).makes_of_row(catalog, other, row, now, tag))
     }
 
-    if product.stated is some(stated) {
-      if edit @tags.get(sku) is some(tag) {
-        tag.observe_stated(stated, product.price)
-      } else {
-        looks_copied = product.shown() is some(cents) and past.has(cents)
-        @tags[sku] = Tag.new_stated(stated, product.shown(), looks_copied)
-      }
-
-      continue
-    }
-
-    found = product.price else never
     if edit @tags.get(sku) is some(tag) {
-      before = copy tag.state
-      tag.observe(found, @in_effect, now, looks_copied: visible.regular_prices.has(found.cents))
-      if before.shown() != found.cents { edits.push(Change { sku, before, after: tag.state }) }
-    } else if inherited.regular_prices.get(found.cents) is some(likely_regular) {
-      @tags[sku] = Tag.new_held(found, likely_regular)
-    } else if past.has(found.cents) {
-      // It may be an old copy or a coincidence, so another's regular price isn't suggested.
-      @tags[sku] = Tag.new_held(found, none)
+      if observe_known_row(edit tag, product, copyable, @in_effect, now) is some(before) {
+        edits.push(Change { sku, before, after: tag.state })
+      }
     } else {
-      @tags[sku] = Tag(found)
+      @tags[sku] = tag_for_new_row(product, copyable)
     }
   }
 

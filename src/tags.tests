@@ -25,7 +25,7 @@ test "overlapping sales are each worked out from the regular price" {
 
 test "her price stands through the sale, and later sales start from it" {
   var tag = on_winter_sale()
-  tag.observe(price(9000), [winter()], hour(1), looks_copied: false)
+  tag.observe(price(9000), [winter()], hour(1), is_present_sale_price: false)
   expect tag.reprice([winter()]) == 9000
   expect tag.reprice([sale("Winter", :percent(2500), ends: 20)]) == 9000
   expect tag.reprice([winter(), flash()]) == 6300
@@ -36,14 +36,14 @@ test "her price stands through the sale, and later sales start from it" {
 test "her price stands though the sale's start is moved a little, or the clock is set back" {
   var tag = on_winter_sale()
   (now, starts) = each((5, -2), (5, 2), (5, 5), (-1, 0))
-  tag.observe(price(9000), [winter()], hour(now), looks_copied: false)
+  tag.observe(price(9000), [winter()], hour(now), is_present_sale_price: false)
   expect tag.reprice([sale("Winter", :percent(2000), starts)]) == 9000
 }
 
 test "rejoining lets the running sale discount her price" {
   var tag = on_winter_sale()
   expect not tag.answer(each(Answer.all), [winter()], hour(1))
-  tag.observe(price(9000), [winter()], hour(1), looks_copied: false)
+  tag.observe(price(9000), [winter()], hour(1), is_present_sale_price: false)
   expect tag.answer(:rejoin, [winter()], hour(1))
   expect tag.reprice([winter()]) == 7200
 }
@@ -51,7 +51,7 @@ test "rejoining lets the running sale discount her price" {
 test "a sale price that turns up again is held until she answers" {
   var tag = on_winter_sale()
   expect tag.reprice([]) == 10_000
-  tag.observe(price(8000), [], hour(1), looks_copied: false)
+  tag.observe(price(8000), [], hour(1), is_present_sale_price: false)
   expect tag.reprice([flash()]) == 8000
   expect tag.reprice([winter()]) == 8000
   expect tag.reprice([]) == 8000
@@ -64,9 +64,9 @@ test "a sale price that turns up again is held until she answers" {
 
 test "another product's sale price is held, unless it's this one's regular price" {
   var tag = on_winter_sale()
-  tag.observe(price(4000), [winter()], hour(1), looks_copied: true)
+  tag.observe(price(4000), [winter()], hour(1), is_present_sale_price: true)
   expect tag.state == :held(price(10_000), price(4000))
-  tag.observe(price(10_000), [winter()], hour(1), looks_copied: true)
+  tag.observe(price(10_000), [winter()], hour(1), is_present_sale_price: true)
   expect tag.state == :regular(price(10_000))
 }
 
@@ -75,7 +75,7 @@ test "the price of a save that was undone still counts as a sale price" {
   tag.plan(top(), [winter()])
   tag.settle(has_landed: false)
   expect tag.state == :regular(price(10_000))
-  tag.observe(price(8000), [winter()], hour(1), looks_copied: false)
+  tag.observe(price(8000), [winter()], hour(1), is_present_sale_price: false)
   expect tag.state is :held(_, _)
 }
 
@@ -87,13 +87,19 @@ table Typed  | cents: Cents {
 }
 
 // What one pass finds in a product's row. A price that she doesn't type stays as it was.
-data Pass { typed: Typed?, stated: Typed?, looks_copied: Bool, answer: Answer?, has_winter: Bool }
+data Pass {
+  typed: Typed?,
+  stated: Typed?,
+  is_present_sale_price: Bool,
+  answer: Answer?,
+  has_winter: Bool,
+}
 
 fn Tag.go_through(edit self, pass: Pass) {
   found = price(pass.typed?.cents else @state.shown() else panic("no price here is blank"))
   match pass.stated {
     some(stated) => @observe_stated(price(stated.cents), found)
-    none => @observe(found, [], hour(1), pass.looks_copied)
+    none => @observe(found, [], hour(1), pass.is_present_sale_price)
   }
 
   if pass.answer is some(answer) { _ = @answer(answer, [], hour(1)) }
@@ -117,12 +123,12 @@ test "an amount that it has been on sale at is held, except while that's its reg
 
 test "another product's sale price that she kept goes back to being only that" {
   var tag = Tag(price(10_000))
-  tag.observe(price(4000), [], hour(1), looks_copied: true)
+  tag.observe(price(4000), [], hour(1), is_present_sale_price: true)
   expect tag.answer(:keep, [], hour(1))
   if each(true, false) { tag.observe_stated(price(4000), price(4000)) }
-  tag.observe(price(10_000), [], hour(1), looks_copied: false)
+  tag.observe(price(10_000), [], hour(1), is_present_sale_price: false)
   expect not tag.doubts(4000)
-  tag.observe(price(4000), [], hour(1), looks_copied: false)
+  tag.observe(price(4000), [], hour(1), is_present_sale_price: false)
   expect tag.state == :held(price(10_000), price(4000))
 }
 

@@ -22,7 +22,7 @@ pub spec fn Tag.has_taken_in(
   found: Cents,
   in_effect: [Promotion],
   now: Moment,
-  looks_copied: Bool,
+  is_present_sale_price: Bool,
 ) -> Bool {
   regular = before.state.regular_price()
   if found == before.state.shown() {
@@ -33,7 +33,7 @@ pub spec fn Tag.has_taken_in(
       } else {
         @state == before.state
       }
-  } else if before.sale_prices.has(found) or (looks_copied and regular?.cents != found) {
+  } else if before.sale_prices.has(found) or (is_present_sale_price and regular?.cents != found) {
     @sits_out == before.sits_out
       and @state is :held(held, _)
       and held == regular
@@ -44,21 +44,21 @@ pub spec fn Tag.has_taken_in(
 }
 
 // Takes in the price of a row with no regular_price. `in_effect` is what had been applied before
-// she could have edited it, and `looks_copied` says that it's another product's sale price.
+// she could have edited it, and `is_present_sale_price` says that some product is on sale at it.
 pub fn Tag.observe(
   edit self,
   found: Price,
   in_effect: [Promotion],
   now: Moment,
-  looks_copied: Bool,
+  is_present_sale_price: Bool,
 ) {
   require @planned is none
   claim @state.shown() == found.cents and @planned is none and @doubted is none
   claim @last_stated() is none
-  claim @has_taken_in(old self, found.cents, in_effect, now, looks_copied)
+  claim @has_taken_in(old self, found.cents, in_effect, now, is_present_sale_price)
 
   // Seeing a sale price never changes the regular price, and no sale price is forgotten.
-  claim if looks_copied or (old @sale_prices).has(found.cents) {
+  claim if is_present_sale_price or (old @sale_prices).has(found.cents) {
     @state.regular_price()?.cents == (old @state).regular_price()?.cents
   }
 
@@ -71,7 +71,7 @@ pub fn Tag.observe(
   if found.cents == @state.shown() {
     // A spreadsheet may respell 20.00 as 20, which isn't an edit.
     if @state is :regular(_) { @state = :regular(found) }
-  } else if @sale_prices.has(found.cents) or (looks_copied and regular != found.cents) {
+  } else if @sale_prices.has(found.cents) or (is_present_sale_price and regular != found.cents) {
     @hold(found)
   } else {
     @set_regular(found.cents, :regular(found), is_kept: false)
@@ -87,11 +87,11 @@ fn observed(
   found: Price,
   in_effect: [Promotion],
   now: Moment,
-  looks_copied: Bool,
+  is_present_sale_price: Bool,
 ) -> Tag {
   require tag.planned is none
 
-  tag.observe(found, in_effect, now, looks_copied)
+  tag.observe(found, in_effect, now, is_present_sale_price)
   tag
 }
 
@@ -99,7 +99,7 @@ fn observed(
 pub proof fn ending_sales_leaves_her_price(
   tag: Tag,
   typed: Price,
-  looks_copied: Bool,
+  is_present_sale_price: Bool,
   item: Item,
   in_effect: [Promotion],
   now: Moment,
@@ -110,6 +110,6 @@ pub proof fn ending_sales_leaves_her_price(
     in_effect.has(promotion) and promotion.starts < promotion.ends
   }
 
-  claim observed(tag, typed, in_effect, now, looks_copied).wanted(item, remaining).shown()
+  claim observed(tag, typed, in_effect, now, is_present_sale_price).wanted(item, remaining).shown()
     == typed.cents
 }

@@ -1,14 +1,15 @@
 // How a tag takes in a row that has a regular_price.
 part of tags
 
-// For a new row that has a regular_price. `looks_copied` says that its price was ever a sale price.
-pub fn Tag.new_stated(stated: Price, found: Cents?, looks_copied: Bool) -> Tag {
-  claim if looks_copied and found is some(cents) { result.counts_as_left_over(cents) }
+// For a new row that has a regular_price. `was_ever_sale_price` says that `found` was any
+// product's, at any time.
+pub fn Tag.new_stated(stated: Price, found: Cents?, was_ever_sale_price: Bool) -> Tag {
+  claim if was_ever_sale_price and found is some(cents) { result.counts_as_left_over(cents) }
   claim result.sale_prices.is_empty()
 
   state: State = match found {
     none => :blank(stated)
-    some(cents) if looks_copied or cents == stated.cents => :left_over(stated, cents)
+    some(cents) if was_ever_sale_price or cents == stated.cents => :left_over(stated, cents)
     some(cents) => :pinned(stated, cents)
   }
 
