@@ -1,11 +1,16 @@
 // The shop's rules, as they apply to one pass. `was` is the ledger that the pass began with, and
-// `plan` is the one that it saves for this catalog. passes.stet claims each of them.
+// `plan` is the one that it saves for this catalog. `reprice` in passes.stet claims them, and
+// rules/lemmas.stet has their proofs.
 import ./ledgers { Ledger }
 import ./money { Cents }
 import ./products { Catalog }
 import ./promotions { Promotion }
 import ./renamings { is_renamed, renamed_rows }
 import ./tags { Answer, Tag }
+
+part rules/lemmas
+
+// --- Sale prices ---
 
 // The plan is for just the promotions that are running now.
 pub spec fn follows_the_clock(plan: Ledger, schedule: [Promotion], now: Moment) -> Bool {
@@ -15,6 +20,54 @@ pub spec fn follows_the_clock(plan: Ledger, schedule: [Promotion], now: Moment) 
     and every promotion in schedule {
       if promotion.starts <= now < promotion.ends { plan.in_effect.has(promotion) }
     }
+}
+
+// What's written is the regular price, or a lower one that's above zero and not under her minimum.
+pub spec fn writes_no_harmful_price(plan: Ledger, catalog: Catalog) -> Bool {
+  every sku, product in catalog.products {
+    if plan.tags.get(sku)?.planned is some(next) {
+      next.regular_price() is some(regular)
+        and next.shown() is some(cents)
+        and (cents == regular.cents
+          or (0 < cents < regular.cents and cents >= product.item.minimum))
+    }
+  }
+}
+
+// Whether the plan is for its regular price, or leaves alone one that's pinned or on hold.
+spec fn is_undiscounted(plan: Ledger, sku: Text) -> Bool {
+  plan.tags.get(sku) is some(tag)
+    and (tag.target() is :regular(_) or (tag.stands() and tag.planned is none))
+}
+
+// With no sale running, each price goes back to the regular one, unless it's pinned or on hold.
+pub spec fn puts_prices_back(plan: Ledger, catalog: Catalog) -> Bool {
+  every sku, _ in catalog.products {
+    if plan.in_effect.is_empty() { is_undiscounted(plan, sku) }
+  }
+}
+
+// Her minimums are remembered for as long as their column is missing, and nothing is discounted.
+pub spec fn loses_no_minimum(was: Ledger, plan: Ledger, catalog: Catalog) -> Bool {
+  match catalog.minimums {
+    :filled => plan.had_minimums
+    :blank => not plan.had_minimums
+    :absent | :lost => plan.had_minimums == was.had_minimums and every sku, _ in catalog.products {
+      if was.had_minimums { is_undiscounted(plan, sku) }
+    }
+  }
+}
+
+// A regular price is the one that the product had, or comes from its own row.
+pub spec fn borrows_no_regular_price(was: Ledger, plan: Ledger, catalog: Catalog) -> Bool {
+  opaque
+  every sku, product in catalog.products {
+    if plan.tags.get(sku)?.target().regular_price() is some(regular) {
+      was.tags.get(sku)?.state.regular_price()?.cents == regular.cents
+        or product.lone_price() == regular.cents
+        or product.stated?.cents == regular.cents
+    }
+  }
 }
 
 // A product whose row is left alone, as when it's cut short, keeps its regular price, and nothing
@@ -28,6 +81,66 @@ pub spec fn ignores_unusable_rows(was: Ledger, plan: Ledger, catalog: Catalog) -
         and tag.state.regular_price() == before.state.regular_price())
   }
 }
+
+// --- Rows with a regular_price ---
+
+// A regular_price is the regular price, unless it's in doubt, and an empty cell is never in doubt.
+pub spec fn goes_by_her_stated_price(plan: Ledger, catalog: Catalog) -> Bool {
+  every sku, product in catalog.products {
+    plan.tags.get(sku) is some(tag) and match product.stated {
+      none => tag.doubted is none
+      some(stated) if tag.is_held() => tag.doubted == stated and tag.planned is none
+      some(stated) => tag.target().regular_price() == stated
+    }
+  }
+}
+
+// Whatever the ledger remembers, what's written beside a regular_price is that amount, or one
+// running promotion's discount on it.
+pub spec fn discounts_only_her_stated_price(plan: Ledger, catalog: Catalog) -> Bool {
+  every sku, product in catalog.products {
+    if product.stated is some(stated) and plan.tags.get(sku)?.planned is some(next) {
+      next == :regular(stated)
+        or (next is :on_sale(_, sale) and any promotion in plan.in_effect {
+          promotion.price_for(product.item, stated.cents) == sale.cents
+        })
+    }
+  }
+}
+
+// A row with a regular_price is held just if that's one of its own sale prices, or the amount that
+// it's held for. So a new one never is.
+pub spec fn holds_just_stated_sale_prices(was: Ledger, plan: Ledger, catalog: Catalog) -> Bool {
+  every sku, product in catalog.products {
+    if product.stated is some(stated) {
+      plan.tags.get(sku) is some(tag)
+        and if was.tags.get(sku) is some(before)
+            and (before.counts_as_own_sale_price(stated.cents)
+              or (before.state is :held(_, found) and found.cents == stated.cents)
+              or before.doubted?.cents == stated.cents) {
+                tag.is_held() and tag.target().regular_price() == before.state.regular_price()
+              } else {
+                not tag.is_held()
+              }
+    }
+  }
+}
+
+// Whatever she does to either cell, a row with a regular_price sits out just what it already did.
+pub spec fn sits_out_no_more(
+  was: Ledger,
+  plan: Ledger,
+  catalog: Catalog,
+  schedule: [Promotion],
+) -> Bool {
+  every sku, product in catalog.products {
+    if product.stated is not none and was.tags.get(sku) is some(before) {
+      plan.tags.get(sku) is some(tag) and tag.sits_out_like(before, was.in_effect, schedule)
+    }
+  }
+}
+
+// --- Rows without one ---
 
 // With no regular_price, a regular price only changes to its row's price, and never to a sale
 // price. One that was never known may also become what `restore` offered.
@@ -55,65 +168,6 @@ pub spec fn trusts_no_copied_row(was: Ledger, plan: Ledger, catalog: Catalog) ->
         and not was.tags.has(sku)
         and any _, source in was.tags { source.sale_prices.has(found) } {
       plan.tags.get(sku)?.target().regular_price()?.cents != found
-    }
-  }
-}
-
-// A regular price is the one that the product had, or comes from its own row.
-pub spec fn borrows_no_regular_price(was: Ledger, plan: Ledger, catalog: Catalog) -> Bool {
-  opaque
-  every sku, product in catalog.products {
-    if plan.tags.get(sku)?.target().regular_price() is some(regular) {
-      was.tags.get(sku)?.state.regular_price()?.cents == regular.cents
-        or product.lone_price() == regular.cents
-        or product.stated?.cents == regular.cents
-    }
-  }
-}
-
-// A regular price is only suggested when a row is new.
-pub spec fn makes_no_new_suggestion(was: Ledger, plan: Ledger, catalog: Catalog) -> Bool {
-  opaque
-  every sku, product in catalog.products {
-    if product.stated is none
-        and was.tags.get(sku) is some(before)
-        and plan.tags.get(sku)?.suggested is some(price) {
-      before.suggested == price
-    }
-  }
-}
-
-// If no step of a pass forgets a sale price, the whole pass doesn't.
-pub proof fn stays_remembered(was: Ledger, before: Ledger, after: Ledger) {
-  require before.forgets_no_own_sale_price(was), after.forgets_no_own_sale_price(before)
-  claim after.forgets_no_own_sale_price(was)
-}
-
-// What's written is the regular price, or a lower one that's above zero and not under her minimum.
-pub spec fn writes_no_harmful_price(plan: Ledger, catalog: Catalog) -> Bool {
-  every sku, product in catalog.products {
-    if plan.tags.get(sku)?.planned is some(next) {
-      next.regular_price() is some(regular)
-        and next.shown() is some(cents)
-        and (cents == regular.cents
-          or (0 < cents < regular.cents and cents >= product.item.minimum))
-    }
-  }
-}
-
-// Whether the plan is for its regular price, or leaves alone one that's pinned or on hold.
-spec fn is_undiscounted(plan: Ledger, sku: Text) -> Bool {
-  plan.tags.get(sku) is some(tag)
-    and (tag.target() is :regular(_) or (tag.stands() and tag.planned is none))
-}
-
-// Her minimums are remembered for as long as their column is missing, and nothing is discounted.
-pub spec fn loses_no_minimum(was: Ledger, plan: Ledger, catalog: Catalog) -> Bool {
-  match catalog.minimums {
-    :filled => plan.had_minimums
-    :blank => not plan.had_minimums
-    :absent | :lost => plan.had_minimums == was.had_minimums and every sku, _ in catalog.products {
-      if was.had_minimums { is_undiscounted(plan, sku) }
     }
   }
 }
@@ -156,84 +210,6 @@ pub spec fn remembers_her_edits(
   }
 }
 
-// A plan that remembers her edits also leaves them.
-pub proof fn spares_her_edits(
-  was: Ledger,
-  plan: Ledger,
-  catalog: Catalog,
-  schedule: [Promotion],
-  now: Moment,
-) {
-  require follows_the_clock(plan, schedule, now)
-  require every sku, product in catalog.products {
-    plan.tags.get(sku) is some(tag)
-      and tag.target() == tag.wanted(product.item, plan.in_effect)
-      and if tag.planned is some(next) { next.shown() != tag.state.shown() }
-  }
-
-  claim if remembers_her_edits(was, plan, catalog, schedule, now) {
-    leaves_her_edits(was, plan, catalog)
-  }
-}
-
-// A product that sits out a promotion in `sitting` sits it out under each new name in the plan,
-// even if its row is away.
-pub spec fn outlasts_renaming(
-  was: Ledger,
-  sitting: Ledger,
-  plan: Ledger,
-  schedule: [Promotion],
-) -> Bool {
-  every sku, before in sitting.tags {
-    every earlier in was.in_effect {
-      every row in schedule {
-        if before.is_sitting_out(earlier)
-            and is_renamed(earlier, row, was.in_effect, schedule)
-            and row.starts < row.ends {
-          plan.tags.get(sku) is some(tag) and tag.is_sitting_out(row)
-        }
-      }
-    }
-  }
-}
-
-// Once the renamings have been followed, her edits and answers can't undo that.
-pub proof fn stays_renamed(
-  was: Ledger,
-  before: Ledger,
-  after: Ledger,
-  schedule: [Promotion],
-  now: Moment,
-) {
-  require after.in_effect == was.in_effect + renamed_rows(was.in_effect, schedule)
-  require outlasts_renaming(was, before, before, schedule)
-  require every sku, tag in after.tags {
-    tag.sits_out.is_empty()
-      or (before.tags.get(sku) is some(earlier) and tag.sits_out == earlier.sits_out)
-      or tag.sits_out_just(after.in_effect, now)
-  }
-
-  claim outlasts_renaming(was, after, after, schedule)
-}
-
-// Nor can they take a product back into a renamed sale, unless she answers `rejoin`.
-pub proof fn stays_out(
-  was: Ledger,
-  before: Ledger,
-  after: Ledger,
-  schedule: [Promotion],
-  now: Moment,
-) {
-  require after.in_effect == was.in_effect + renamed_rows(was.in_effect, schedule)
-  require outlasts_renaming(was, was, before, schedule)
-  require every sku, earlier in before.tags {
-    after.tags.get(sku) is some(tag)
-      and (tag.sits_out == earlier.sits_out or tag.sits_out_just(after.in_effect, now))
-  }
-
-  claim outlasts_renaming(was, was, after, schedule)
-}
-
 // Her edit doesn't cost a product any sale that's still to come, whatever that's called.
 pub spec fn joins_later_sales(was: Ledger, plan: Ledger, catalog: Catalog, now: Moment) -> Bool {
   every sku, product in catalog.products {
@@ -252,67 +228,7 @@ pub spec fn joins_later_sales(was: Ledger, plan: Ledger, catalog: Catalog, now: 
   }
 }
 
-// With no sale running, each price goes back to the regular one, unless it's pinned or on hold.
-pub spec fn puts_prices_back(plan: Ledger, catalog: Catalog) -> Bool {
-  every sku, _ in catalog.products {
-    if plan.in_effect.is_empty() { is_undiscounted(plan, sku) }
-  }
-}
-
-// Whatever the ledger remembers, what's written beside a regular_price is that amount, or one
-// running promotion's discount on it.
-pub spec fn discounts_only_her_stated_price(plan: Ledger, catalog: Catalog) -> Bool {
-  every sku, product in catalog.products {
-    if product.stated is some(stated) and plan.tags.get(sku)?.planned is some(next) {
-      next == :regular(stated)
-        or (next is :on_sale(_, sale) and any promotion in plan.in_effect {
-          promotion.price_for(product.item, stated.cents) == sale.cents
-        })
-    }
-  }
-}
-
-// A regular_price is the regular price, unless it's in doubt, and an empty cell is never in doubt.
-pub spec fn goes_by_her_stated_price(plan: Ledger, catalog: Catalog) -> Bool {
-  every sku, product in catalog.products {
-    plan.tags.get(sku) is some(tag) and match product.stated {
-      none => tag.doubted is none
-      some(stated) if tag.is_held() => tag.doubted == stated and tag.planned is none
-      some(stated) => tag.target().regular_price() == stated
-    }
-  }
-}
-
-// A row with a regular_price is held just if that's one of its own sale prices, or the amount that
-// it's held for. So a new one never is.
-pub spec fn holds_just_stated_sale_prices(was: Ledger, plan: Ledger, catalog: Catalog) -> Bool {
-  every sku, product in catalog.products {
-    if product.stated is some(stated) {
-      plan.tags.get(sku) is some(tag)
-        and if was.tags.get(sku) is some(before)
-            and (before.counts_as_own_sale_price(stated.cents)
-              or (before.state is :held(_, found) and found.cents == stated.cents)
-              or before.doubted?.cents == stated.cents) {
-                tag.is_held() and tag.target().regular_price() == before.state.regular_price()
-              } else {
-                not tag.is_held()
-              }
-    }
-  }
-}
-
-// A pinned price isn't written over, and stays pinned, unless she has changed its cell.
-pub spec fn leaves_her_pins(was: Ledger, plan: Ledger, catalog: Catalog) -> Bool {
-  every sku, before in was.tags {
-    if before.state is :pinned(_, cents) {
-      plan.tags.get(sku) is some(tag) and match catalog.products.get(sku) {
-        none => tag.state is :pinned(_, kept) and kept == cents
-        some(product) =>
-          product.shown() != cents or (tag.state is :pinned(_, _) and tag.planned is none)
-      }
-    }
-  }
-}
+// --- Pins and left-over prices ---
 
 // Beside a regular_price, a price that's new or has changed is pinned, unless it's left over.
 pub spec fn pins_what_she_types(was: Ledger, plan: Ledger, catalog: Catalog) -> Bool {
@@ -335,6 +251,19 @@ pub spec fn pins_what_she_types(was: Ledger, plan: Ledger, catalog: Catalog) -> 
   }
 }
 
+// A pinned price isn't written over, and stays pinned, unless she has changed its cell.
+pub spec fn leaves_her_pins(was: Ledger, plan: Ledger, catalog: Catalog) -> Bool {
+  every sku, before in was.tags {
+    if before.state is :pinned(_, cents) {
+      plan.tags.get(sku) is some(tag) and match catalog.products.get(sku) {
+        none => tag.state is :pinned(_, kept) and kept == cents
+        some(product) =>
+          product.shown() != cents or (tag.state is :pinned(_, _) and tag.planned is none)
+      }
+    }
+  }
+}
+
 // A new row's left-over price is remembered as copied, and so is never pinned and never forgotten.
 pub spec fn remembers_left_over_prices(was: Ledger, plan: Ledger, catalog: Catalog) -> Bool {
   (every sku, before in was.tags {
@@ -351,161 +280,25 @@ pub spec fn remembers_left_over_prices(was: Ledger, plan: Ledger, catalog: Catal
     }
 }
 
-// Whatever she does to either cell, a row with a regular_price sits out just what it already did.
-pub spec fn sits_out_no_more(
+// --- Renamed sales ---
+
+// A product that sits out a promotion in `sitting` sits it out under each new name in the plan,
+// even if its row is away.
+pub spec fn outlasts_renaming(
   was: Ledger,
+  sitting: Ledger,
   plan: Ledger,
-  catalog: Catalog,
   schedule: [Promotion],
 ) -> Bool {
-  every sku, product in catalog.products {
-    if product.stated is not none and was.tags.get(sku) is some(before) {
-      plan.tags.get(sku) is some(tag) and tag.sits_out_like(before, was.in_effect, schedule)
+  every sku, before in sitting.tags {
+    every earlier in was.in_effect {
+      every row in schedule {
+        if before.is_sitting_out(earlier)
+            and is_renamed(earlier, row, was.in_effect, schedule)
+            and row.starts < row.ends {
+          plan.tags.get(sku) is some(tag) and tag.is_sitting_out(row)
+        }
+      }
     }
   }
-}
-
-// These rules hold once the renamings have been followed, and the product file has been observed.
-pub proof fn takes_in_edits(
-  was: Ledger,
-  renamed: Ledger,
-  observed: Ledger,
-  catalog: Catalog,
-  schedule: [Promotion],
-  now: Moment,
-) {
-  require renamed.in_effect == was.in_effect + renamed_rows(was.in_effect, schedule)
-  require every sku, before in was.tags {
-    renamed.tags.get(sku) is some(tag)
-      and tag.differs_in_no_price(before, renamed.in_effect)
-      and tag.has_followed(before, was.in_effect, schedule)
-  }
-
-  require every cents: Cents {
-    renamed.once_showed(cents) == was.once_showed(cents)
-      and if was.shows_on_sale(catalog, cents) { renamed.shows_on_sale(catalog, cents) }
-  }
-
-  require every sku: Text {
-    renamed.tags.has(sku) == was.tags.has(sku)
-      and (catalog.products.has(sku) or observed.tags.get(sku) == renamed.tags.get(sku))
-  }
-
-  require observed.in_effect == renamed.in_effect
-  require every sku, product in catalog.products {
-    observed.tags.get(sku) is some(tag)
-      and renamed.makes_of_row(catalog, sku, product, now, tag)
-      and if product.stated is none and renamed.tags.get(sku) is some(before) {
-        every cents in before.sale_prices { tag.sale_prices.has(cents) }
-      }
-  }
-
-  claim ignores_unusable_rows(was, observed, catalog)
-  claim remembers_her_edits(was, observed, catalog, schedule, now)
-  claim joins_later_sales(was, observed, catalog, now)
-  claim leaves_her_pins(was, observed, catalog)
-  claim takes_no_sale_price_as_regular(was, observed, catalog)
-  claim trusts_no_copied_row(was, observed, catalog)
-  claim borrows_no_regular_price(was, observed, catalog)
-  claim makes_no_new_suggestion(was, observed, catalog)
-  claim goes_by_her_stated_price(observed, catalog)
-  claim holds_just_stated_sale_prices(was, observed, catalog)
-  claim pins_what_she_types(was, observed, catalog)
-  claim sits_out_no_more(was, observed, catalog, schedule)
-  claim outlasts_renaming(was, was, observed, schedule)
-  claim outlasts_renaming(was, observed, observed, schedule)
-
-  prove every row in renamed.in_effect {
-    any earlier in was.in_effect { earlier.starts == row.starts }
-  }
-
-  prove outlasts_renaming(was, renamed, renamed, schedule)
-
-  stays_renamed(was, renamed, observed, schedule, now)
-  stays_out(was, renamed, observed, schedule, now)
-}
-
-// These rules hold once her edits have been taken in, and each has one answer that can undo it.
-pub proof fn outlast_answers(
-  was: Ledger,
-  before: Ledger,
-  after: Ledger,
-  catalog: Catalog,
-  answer: Answer,
-) {
-  require every sku, product in catalog.products {
-    before.tags.get(sku) is some(earlier)
-      and after.tags.get(sku) is some(tag)
-      and earlier.state.shown() == product.shown()
-      and earlier.planned is none
-      and tag.planned is none
-      and tag.has_regular_price_allowed_by(earlier, answer)
-  }
-
-  require makes_no_new_suggestion(was, before, catalog), goes_by_her_stated_price(before, catalog)
-
-  claim if answer is not :restore and borrows_no_regular_price(was, before, catalog) {
-    borrows_no_regular_price(was, after, catalog)
-  }
-
-  claim if answer is not :keep and takes_no_sale_price_as_regular(was, before, catalog) {
-    takes_no_sale_price_as_regular(was, after, catalog)
-      and trusts_no_copied_row(was, after, catalog)
-  }
-}
-
-// These rules hold once her edits and answers have been taken in, and planning can't undo them.
-pub proof fn outlast_planning(
-  was: Ledger,
-  before: Ledger,
-  after: Ledger,
-  catalog: Catalog,
-  schedule: [Promotion],
-  now: Moment,
-) {
-  require every sku: Text { after.tags.has(sku) == before.tags.has(sku) }
-  require every sku, earlier in before.tags {
-    after.tags.get(sku) is some(tag) and tag.is_planned_from(earlier)
-  }
-
-  claim if takes_no_sale_price_as_regular(was, before, catalog) {
-    takes_no_sale_price_as_regular(was, after, catalog)
-  }
-
-  claim if trusts_no_copied_row(was, before, catalog) { trusts_no_copied_row(was, after, catalog) }
-  claim if borrows_no_regular_price(was, before, catalog) {
-    borrows_no_regular_price(was, after, catalog)
-  }
-
-  claim if outlasts_renaming(was, was, before, schedule) {
-    outlasts_renaming(was, was, after, schedule)
-  }
-
-  claim if outlasts_renaming(was, before, before, schedule) {
-    outlasts_renaming(was, after, after, schedule)
-  }
-
-  claim if remembers_her_edits(was, before, catalog, schedule, now) {
-    remembers_her_edits(was, after, catalog, schedule, now)
-  }
-
-  claim if joins_later_sales(was, before, catalog, now) {
-    joins_later_sales(was, after, catalog, now)
-  }
-
-  claim if holds_just_stated_sale_prices(was, before, catalog) {
-    holds_just_stated_sale_prices(was, after, catalog)
-  }
-
-  claim if leaves_her_pins(was, before, catalog) { leaves_her_pins(was, after, catalog) }
-  claim if pins_what_she_types(was, before, catalog) { pins_what_she_types(was, after, catalog) }
-  claim if remembers_left_over_prices(was, before, catalog) {
-    remembers_left_over_prices(was, after, catalog)
-  }
-
-  claim if sits_out_no_more(was, before, catalog, schedule) {
-    sits_out_no_more(was, after, catalog, schedule)
-  }
-
-  claim if goes_by_her_stated_price(before, catalog) { goes_by_her_stated_price(after, catalog) }
 }
