@@ -139,26 +139,30 @@ fn Ledger.with_vanished_sale_prices(self, visible: Suspects, catalog: Catalog) -
   suspects
 }
 
+// What following the renamings has to make of the ledger `was`.
+pub spec fn Ledger.has_followed_renamings(self, was: Ledger, schedule: [Promotion]) -> Bool {
+  @had_minimums == was.had_minimums
+    and @in_effect == was.in_effect + renamed_rows(was.in_effect, schedule)
+    and (every sku: Text { @tags.has(sku) == was.tags.has(sku) })
+    and (every sku, before in was.tags {
+      @tags.get(sku) is some(tag)
+        and tag.differs_in_no_price(before, @in_effect)
+        and tag.has_followed(before, was.in_effect, schedule)
+    })
+    // No price stops looking like a sale price.
+    and @forgets_no_own_sale_price(was)
+    and (every cents: Cents { @once_showed(cents) == was.once_showed(cents) })
+    and every catalog: Catalog {
+      every cents: Cents {
+        if was.shows_on_sale(catalog, cents) { @shows_on_sale(catalog, cents) }
+      }
+    }
+}
+
 // Takes in the promotions that she has renamed. From here on their rows count as having been in
 // effect, so this comes before her edits and answers, which then sit them out.
 pub fn Ledger.follow_renamings(edit self, schedule: [Promotion]) {
-  claim @had_minimums == old @had_minimums
-  claim @in_effect == (old @in_effect) + renamed_rows(old @in_effect, schedule)
-  claim every sku: Text { @tags.has(sku) == (old @tags).has(sku) }
-  claim every sku, before in old @tags {
-    @tags.get(sku) is some(tag)
-      and tag.differs_in_no_price(before, @in_effect)
-      and tag.has_followed(before, old @in_effect, schedule)
-  }
-
-  // No price stops looking like a sale price.
-  claim @forgets_no_own_sale_price(old self)
-  claim every cents: Cents { @once_showed(cents) == (old self).once_showed(cents) }
-  claim every catalog: Catalog {
-    every cents: Cents {
-      if (old self).shows_on_sale(catalog, cents) { @shows_on_sale(catalog, cents) }
-    }
-  }
+  claim @has_followed_renamings(old self, schedule)
 
   renamings = find_renamings(@in_effect, schedule)
   prove every renaming in renamings {
@@ -259,44 +263,42 @@ pub spec fn Ledger.makes_of_row(
     }
 }
 
+// What seeing the product file has to make of the ledger `was`.
+pub spec fn Ledger.has_observed(self, was: Ledger, catalog: Catalog, now: Moment) -> Bool {
+  @in_effect == was.in_effect
+    and @had_minimums == (catalog.minimums is :filled | :lost)
+    // Each row has a tag that agrees with it, and a row that has gone keeps the one that it had.
+    and (every sku, product in catalog.products {
+      @tags.get(sku) is some(tag) and was.makes_of_row(catalog, sku, product, now, tag)
+    })
+    and (every sku: Text {
+      catalog.products.has(sku) or @tags.get(sku) == was.tags.get(sku)
+    })
+    // This repeats part of `makes_of_row`, which is opaque, so that the prover needn't open it.
+    and (every sku, product in catalog.products {
+      @tags.get(sku) is some(tag)
+        and tag.state.shown() == product.shown()
+        and tag.planned is none
+        and if product.stated is none { tag.doubted is none }
+    })
+    // No price is forgotten.
+    and @forgets_no_own_sale_price(was)
+    and (every sku, before in was.tags {
+      @tags.get(sku) is some(tag)
+        and tag.drops_only_a_stated_lookalike(before)
+        and tag.forgets_no_former_or_copied_price(before)
+    })
+    and every sku, product in catalog.products {
+      if product.stated is none and was.tags.get(sku) is some(before) {
+        @tags.get(sku) is some(tag)
+          and every cents in before.sale_prices { tag.sale_prices.has(cents) }
+      }
+    }
+}
+
 // Takes in the product file as it is now, and returns the prices that she has changed.
 pub fn Ledger.observe(edit self, catalog: Catalog, now: Moment) -> List<Change> {
-  claim @in_effect == old @in_effect
-  claim @had_minimums == (catalog.minimums is :filled | :lost)
-
-  // Each row has a tag that agrees with it, and a row that has gone keeps the one that it had.
-  claim every sku, product in catalog.products {
-    @tags.get(sku) is some(tag)
-      and tag.state.shown() == product.shown()
-      and tag.planned is none
-      and if product.stated is none { tag.doubted is none }
-  }
-
-  claim every sku: Text {
-    catalog.products.has(sku) or @tags.get(sku) == (old @tags).get(sku)
-  }
-
-  // No sale price is forgotten.
-  claim every sku, before in old @tags {
-    @tags.get(sku) is some(tag) and tag.drops_only_a_stated_lookalike(before)
-  }
-
-  claim every sku, product in catalog.products {
-    if product.stated is none and (old @tags).get(sku) is some(before) {
-      @tags.get(sku) is some(tag)
-        and every cents in before.sale_prices { tag.sale_prices.has(cents) }
-    }
-  }
-
-  claim every sku, before in old @tags {
-    @tags.get(sku) is some(tag) and tag.forgets_no_former_or_copied_price(before)
-  }
-
-  claim @forgets_no_own_sale_price(old self)
-
-  claim every sku, product in catalog.products {
-    @tags.get(sku) is some(tag) and (old self).makes_of_row(catalog, sku, product, now, tag)
-  }
+  claim @has_observed(old self, catalog, now)
 
   copyable = @copyable_prices(catalog)
   var edits = List<Change>()
@@ -310,6 +312,12 @@ pub fn Ledger.observe(edit self, catalog: Catalog, now: Moment) -> List<Change> 
       _rest.has(other)
         or (@tags.get(other) is some(tag)
           and (old self).makes_of_row(catalog, other, row, now, tag))
+    }
+
+    invariant every other, earlier in old @tags {
+      @tags.get(other) is some(tag)
+        and tag.drops_only_a_stated_lookalike(earlier)
+        and tag.forgets_no_former_or_copied_price(earlier)
     }
 
     if edit @tags.get(sku) is some(tag) {
@@ -358,34 +366,78 @@ pub fn Ledger.answer(edit self, sku: Str, answer: Answer, now: Moment) -> Bool {
   tag.answer(answer, @in_effect, now)
 }
 
+// What taking one answer, for any of the rows, has to make of the ledger `was`.
+pub spec fn Ledger.has_taken_answer(
+  self,
+  was: Ledger,
+  catalog: Catalog,
+  answer: Answer,
+  now: Moment,
+) -> Bool {
+  @in_effect == was.in_effect
+    and @had_minimums == was.had_minimums
+    and @forgets_no_own_sale_price(was)
+    and (every sku: Text {
+      catalog.products.has(sku) or @tags.get(sku) == was.tags.get(sku)
+    })
+    // No answer changes what the file is believed to show, and only `keep` changes a known regular
+    // price.
+    and (every sku, before in was.tags {
+      @tags.get(sku) is some(tag)
+        and tag.state.shown() == before.state.shown()
+        and tag.planned == before.planned
+        and tag.keeps_basis_and_pin(before, answer)
+        and tag.forgets_no_former_or_copied_price(before)
+        and tag.has_regular_price_allowed_by(before, answer)
+    })
+    // Only `rejoin` lets a sale that was in effect discount a price that was sitting it out.
+    and every sku, tag in @tags {
+      was.tags.get(sku) is some(before)
+        and (tag.sits_out == before.sits_out
+          or tag.is_hers(tag.state.shown(), @in_effect, now)
+          or (before.doubted is not none and tag.sits_out_just(@in_effect, now))
+          or (answer is :rejoin and tag.sits_out.is_empty()))
+    }
+}
+
+// What planning has to make of the ledger `was`.
+pub spec fn Ledger.has_planned(self, was: Ledger, catalog: Catalog, running: [Promotion]) -> Bool {
+  @in_effect == running
+    and @had_minimums == was.had_minimums
+    and @forgets_no_own_sale_price(was)
+    and (every sku: Text {
+      catalog.products.has(sku) or @tags.get(sku) == was.tags.get(sku)
+    })
+    and (every sku: Text { @tags.has(sku) == was.tags.has(sku) })
+    and (every sku, before in was.tags {
+      @tags.get(sku) is some(tag) and tag.is_planned_from(before)
+    })
+    // Each row gets what the promotions call for, given its own record, category, size and minimum.
+    and (every sku, product in catalog.products {
+      was.tags.get(sku) is some(before)
+        and @tags.get(sku) is some(tag)
+        and tag.target() == before.wanted(product.item, running)
+    })
+    and every sku, _ in catalog.products {
+      was.tags.get(sku) is some(before) and @tags.get(sku) is some(tag) and tag.awaits_save(before)
+    }
+}
+
 // Plans every price in a catalog that has been observed.
 pub fn Ledger.plan(edit self, catalog: Catalog, running: [Promotion]) {
-  claim @in_effect == running and @had_minimums == old @had_minimums
-  claim @forgets_no_own_sale_price(old self)
-  claim every sku: Text {
-    catalog.products.has(sku) or @tags.get(sku) == (old @tags).get(sku)
-  }
-
-  claim every sku: Text { @tags.has(sku) == (old @tags).has(sku) }
-  claim every sku, before in old @tags {
-    @tags.get(sku) is some(tag) and tag.is_planned_from(before)
-  }
-
-  // Each row gets what the promotions call for, given its own record, category, size and minimum.
-  claim every sku, product in catalog.products {
-    (old @tags).get(sku) is some(before)
-      and @tags.get(sku) is some(tag)
-      and tag.target() == before.wanted(product.item, running)
-  }
-
-  claim every sku, _ in catalog.products {
-    (old @tags).get(sku) is some(before) and @tags.get(sku) is some(tag) and tag.awaits_save(before)
-  }
+  claim @has_planned(old self, catalog, running)
 
   for sku, product in catalog.products {
     invariant every other: Text {
       (catalog.products.has(other) and not _rest.has(other))
         or @tags.get(other) == (old @tags).get(other)
+    }
+
+    invariant every other, row in catalog.products {
+      _rest.has(other)
+        or ((old @tags).get(other) is some(before)
+          and @tags.get(other) is some(done)
+          and done.target() == before.wanted(row.item, running))
     }
 
     invariant every other, _ in catalog.products {

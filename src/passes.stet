@@ -57,32 +57,7 @@ fn take_reply(edit shop: Shop, catalog: Catalog, reply: Reply, now: Moment, edit
     answer == reply.answer and if reply.skus is some(named) { named.has(sku) }
   }
 
-  // No answer changes what the file is believed to show, and only `keep` changes a known regular
-  // price.
-  claim shop.ledger.in_effect == (old shop).ledger.in_effect
-  claim shop.ledger.had_minimums == (old shop).ledger.had_minimums
-  claim every sku, before in (old shop).ledger.tags {
-    shop.ledger.tags.get(sku) is some(tag)
-      and tag.state.shown() == before.state.shown()
-      and tag.planned == before.planned
-      and tag.keeps_basis_and_pin(before, reply.answer)
-      and tag.forgets_no_former_or_copied_price(before)
-      and tag.has_regular_price_allowed_by(before, reply.answer)
-  }
-
-  claim shop.ledger.forgets_no_own_sale_price((old shop).ledger)
-  claim every sku: Text {
-    catalog.products.has(sku) or shop.ledger.tags.get(sku) == (old shop).ledger.tags.get(sku)
-  }
-
-  // Only `rejoin` lets a sale that was in effect discount a price that was sitting it out.
-  claim every sku, tag in shop.ledger.tags {
-    (old shop).ledger.tags.get(sku) is some(before)
-      and (tag.sits_out == before.sits_out
-        or tag.is_hers(tag.state.shown(), shop.ledger.in_effect, now)
-        or (before.doubted is not none and tag.sits_out_just(shop.ledger.in_effect, now))
-        or (reply.answer is :rejoin and tag.sits_out.is_empty()))
-  }
+  claim shop.ledger.has_taken_answer((old shop).ledger, catalog, reply.answer, now)
 
   for sku in reply.skus else catalog.products.keys() {
     invariant shop.ledger.forgets_no_own_sale_price((old shop).ledger)
@@ -116,145 +91,57 @@ fn reprice(
   claim if succeeds { Shop.save returned _ }
   claim take_reply never called or reply is none
 
-  // The plan is for the file that was just read, and each of its rows gets the price that the
-  // running promotions call for.
+  // The plan is for the file that was just read, and it keeps every one of the shop's rules.
   claim before Shop.save(_, catalog) {
     last Shop.catalog returned latest and identical(latest, catalog)
   }
 
-  claim before Shop.save(saved, _) {
-    last Clock.now returned now and rules.follows_the_clock(saved.ledger, schedule, now)
-  }
-
   claim before Shop.save(saved, catalog) {
-    every sku, product in catalog.products {
-      saved.ledger.tags.get(sku) is some(tag)
-        and tag.state.shown() == product.shown()
-        and tag.target() == tag.wanted(product.item, saved.ledger.in_effect)
-    }
+    last Clock.now returned now
+      and rules.all_hold(
+        (old shop).ledger,
+        saved.ledger,
+        catalog,
+        schedule,
+        (old reply)?.answer,
+        now,
+      )
   }
 
-  claim before Shop.save(saved, catalog) {
-    rules.writes_no_harmful_price(saved.ledger, catalog)
-      and rules.puts_prices_back(saved.ledger, catalog)
-  }
-
-  claim before Shop.save(saved, catalog) {
-    rules.ignores_unusable_rows((old shop).ledger, saved.ledger, catalog)
-  }
-
-  claim before Shop.save(saved, catalog) {
-    rules.loses_no_minimum((old shop).ledger, saved.ledger, catalog)
-  }
-
-  claim before Shop.save(saved, catalog) {
-    (old reply)?.answer == :keep
-      or rules.takes_no_sale_price_as_regular((old shop).ledger, saved.ledger, catalog)
-  }
-
-  claim before Shop.save(saved, catalog) {
-    (old reply)?.answer == :keep
-      or rules.trusts_no_copied_row((old shop).ledger, saved.ledger, catalog)
-  }
-
-  claim before Shop.save(saved, catalog) {
-    (old reply)?.answer == :restore
-      or rules.borrows_no_regular_price((old shop).ledger, saved.ledger, catalog)
-  }
-
-  // No edit and no answer makes a product forget an amount that it has been on sale at.
-  claim before Shop.save(saved, _) { saved.ledger.forgets_no_own_sale_price((old shop).ledger) }
-
-  // A renaming discounts no price that was sitting out, nor one that she has just typed or kept.
-  claim before Shop.save(saved, _) {
-    (old reply)?.answer == :rejoin
-      or rules.outlasts_renaming((old shop).ledger, (old shop).ledger, saved.ledger, schedule)
-  }
-
-  claim before Shop.save(saved, _) {
-    rules.outlasts_renaming((old shop).ledger, saved.ledger, saved.ledger, schedule)
-  }
-
-  claim before Shop.save(saved, catalog) {
-    if old reply is none {
-      last Clock.now returned now
-        and rules.leaves_her_edits((old shop).ledger, saved.ledger, catalog)
-        and rules.remembers_her_edits((old shop).ledger, saved.ledger, catalog, schedule, now)
-        and rules.joins_later_sales((old shop).ledger, saved.ledger, catalog, now)
-    }
-  }
-
-  claim before Shop.save(saved, catalog) {
-    rules.goes_by_her_stated_price(saved.ledger, catalog)
-      and rules.discounts_only_her_stated_price(saved.ledger, catalog)
-  }
-
-  claim before Shop.save(saved, catalog) {
-    (old reply)?.answer == :keep
-      or rules.holds_just_stated_sale_prices((old shop).ledger, saved.ledger, catalog)
-  }
-
-  claim before Shop.save(saved, catalog) {
-    (old reply)?.answer == :unpin or rules.leaves_her_pins((old shop).ledger, saved.ledger, catalog)
-  }
-
-  claim before Shop.save(saved, catalog) {
-    if old reply is none {
-      rules.pins_what_she_types((old shop).ledger, saved.ledger, catalog)
-        and rules.sits_out_no_more((old shop).ledger, saved.ledger, catalog, schedule)
-    }
-  }
-
-  claim before Shop.save(saved, catalog) {
-    rules.remembers_left_over_prices((old shop).ledger, saved.ledger, catalog)
-  }
-
+  // Follow the sales that she has renamed.
   shop.ledger.follow_renamings(schedule)
   spec renamed = shop.ledger
+
+  // Take in her edits.
   catalog = shop.catalog()
   now = Clock.now()
   running = running_at(schedule, now)
   earlier_pins = shop.ledger.pins()
   edits = shop.ledger.observe(catalog, now)
-  proof rules.stays_remembered((old shop).ledger, renamed, shop.ledger)
-  spec observed = shop.ledger
-  proof rules.takes_in_edits((old shop).ledger, renamed, shop.ledger, catalog, schedule, now)
-  prove rules.remembers_left_over_prices((old shop).ledger, shop.ledger, catalog)
   report.add_edits(edits, shop.ledger.sat_out_by_edits(running))
-  if reply.take() is some(given) {
-    take_reply(edit shop, catalog, given, now, edit report)
-    proof rules.outlast_answers((old shop).ledger, observed, shop.ledger, catalog, given.answer)
-    proof rules.stays_remembered((old shop).ledger, observed, shop.ledger)
-  }
+  spec observed = shop.ledger
 
-  proof rules.stays_renamed((old shop).ledger, observed, shop.ledger, schedule, now)
-  prove if (old reply)?.answer != :rejoin {
-    rules.outlasts_renaming((old shop).ledger, (old shop).ledger, shop.ledger, schedule)
-  } by {
-    rules.stays_out((old shop).ledger, observed, shop.ledger, schedule, now)
-  }
-
-  prove rules.goes_by_her_stated_price(shop.ledger, catalog)
-  prove rules.remembers_left_over_prices((old shop).ledger, shop.ledger, catalog)
-  prove if (old reply)?.answer != :keep {
-    rules.takes_no_sale_price_as_regular((old shop).ledger, shop.ledger, catalog)
-      and rules.trusts_no_copied_row((old shop).ledger, shop.ledger, catalog)
-      and rules.holds_just_stated_sale_prices((old shop).ledger, shop.ledger, catalog)
-  }
-
-  prove if (old reply)?.answer != :unpin {
-    rules.leaves_her_pins((old shop).ledger, shop.ledger, catalog)
-  }
-
+  // Take her answer, and list the pins that are left.
+  if reply.take() is some(given) { take_reply(edit shop, catalog, given, now, edit report) }
   endings = find_endings(shop.ledger.in_effect, schedule, renamings, now)
   report.add_pins(catalog, shop.ledger, earlier_pins, endings)
   spec answered = shop.ledger
-  shop.ledger.plan(catalog, running)
-  proof rules.outlast_planning((old shop).ledger, answered, shop.ledger, catalog, schedule, now)
 
-  // This is the last of the pass's four steps, none of which forgets a sale price.
-  proof rules.stays_remembered((old shop).ledger, answered, shop.ledger)
-  proof rules.spares_her_edits((old shop).ledger, shop.ledger, catalog, schedule, now)
+  // Plan the prices.
+  shop.ledger.plan(catalog, running)
+  proof rules.kept_by_a_pass(
+    (old shop).ledger,
+    renamed,
+    observed,
+    answered,
+    shop.ledger,
+    catalog,
+    schedule,
+    (old reply)?.answer,
+    now,
+  )
+
+  // Save them, and report.
   report.add_changes(shop.save(catalog, now), now)
   report.add_flaws(shop.product_file, catalog)
   report.add_stuck_prices(catalog.unusable_skus(), shop.ledger, now)

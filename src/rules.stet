@@ -1,8 +1,7 @@
 // The shop's rules, as they apply to one pass. `was` is the ledger that the pass began with, and
-// `plan` is the one that it saves for this catalog. `reprice` in passes.stet claims them, and
-// rules/lemmas.stet has their proofs.
+// `plan` is the one that it saves for this catalog. `reprice` in passes.stet claims `all_hold`, and
+// rules/lemmas.stet has the proof.
 import ./ledgers { Ledger }
-import ./money { Cents }
 import ./products { Catalog }
 import ./promotions { Promotion }
 import ./renamings { is_renamed, renamed_rows }
@@ -10,10 +9,48 @@ import ./tags { Answer, Tag }
 
 part rules/lemmas
 
+// Every rule, with any `answer` of hers that it makes an exception for.
+pub spec fn all_hold(
+  was: Ledger,
+  plan: Ledger,
+  catalog: Catalog,
+  schedule: [Promotion],
+  answer: Answer?,
+  now: Moment,
+) -> Bool {
+  // Sale prices
+  follows_the_clock(plan, schedule, now)
+    and plans_what_is_wanted(plan, catalog)
+    and writes_no_harmful_price(plan, catalog)
+    and puts_prices_back(plan, catalog)
+    and loses_no_minimum(was, plan, catalog)
+    and (answer == :restore or borrows_no_regular_price(was, plan, catalog))
+    and ignores_unusable_rows(was, plan, catalog)
+    and plan.forgets_no_own_sale_price(was)
+    // Rows with a regular_price
+    and goes_by_her_stated_price(plan, catalog)
+    and discounts_only_her_stated_price(plan, catalog)
+    and (answer == :keep or holds_just_stated_sale_prices(was, plan, catalog))
+    and (answer is not none or sits_out_no_more(was, plan, catalog, schedule))
+    // Rows without one
+    and (answer == :keep or takes_no_sale_price_as_regular(was, plan, catalog))
+    and (answer == :keep or trusts_no_copied_row(was, plan, catalog))
+    and (answer is not none or leaves_her_edits(was, plan, catalog))
+    and (answer is not none or remembers_her_edits(was, plan, catalog, schedule, now))
+    and (answer is not none or joins_later_sales(was, plan, catalog, now))
+    // Pins and left-over prices
+    and (answer is not none or pins_what_she_types(was, plan, catalog))
+    and (answer == :unpin or leaves_her_pins(was, plan, catalog))
+    and remembers_left_over_prices(was, plan, catalog)
+    // A renaming discounts no price that was sitting out, nor one that she has just typed or kept.
+    and (answer == :rejoin or outlasts_renaming(was, was, plan, schedule))
+    and outlasts_renaming(was, plan, plan, schedule)
+}
+
 // --- Sale prices ---
 
 // The plan is for just the promotions that are running now.
-pub spec fn follows_the_clock(plan: Ledger, schedule: [Promotion], now: Moment) -> Bool {
+spec fn follows_the_clock(plan: Ledger, schedule: [Promotion], now: Moment) -> Bool {
   (every promotion in plan.in_effect {
     schedule.has(promotion) and promotion.starts <= now < promotion.ends
   })
@@ -22,8 +59,17 @@ pub spec fn follows_the_clock(plan: Ledger, schedule: [Promotion], now: Moment) 
     }
 }
 
+// Each row gets the price that those promotions call for. `Tag.wanted` claims that it's the best.
+spec fn plans_what_is_wanted(plan: Ledger, catalog: Catalog) -> Bool {
+  every sku, product in catalog.products {
+    plan.tags.get(sku) is some(tag)
+      and tag.state.shown() == product.shown()
+      and tag.target() == tag.wanted(product.item, plan.in_effect)
+  }
+}
+
 // What's written is the regular price, or a lower one that's above zero and not under her minimum.
-pub spec fn writes_no_harmful_price(plan: Ledger, catalog: Catalog) -> Bool {
+spec fn writes_no_harmful_price(plan: Ledger, catalog: Catalog) -> Bool {
   every sku, product in catalog.products {
     if plan.tags.get(sku)?.planned is some(next) {
       next.regular_price() is some(regular)
@@ -41,14 +87,14 @@ spec fn is_undiscounted(plan: Ledger, sku: Text) -> Bool {
 }
 
 // With no sale running, each price goes back to the regular one, unless it's pinned or on hold.
-pub spec fn puts_prices_back(plan: Ledger, catalog: Catalog) -> Bool {
+spec fn puts_prices_back(plan: Ledger, catalog: Catalog) -> Bool {
   every sku, _ in catalog.products {
     if plan.in_effect.is_empty() { is_undiscounted(plan, sku) }
   }
 }
 
 // Her minimums are remembered for as long as their column is missing, and nothing is discounted.
-pub spec fn loses_no_minimum(was: Ledger, plan: Ledger, catalog: Catalog) -> Bool {
+spec fn loses_no_minimum(was: Ledger, plan: Ledger, catalog: Catalog) -> Bool {
   match catalog.minimums {
     :filled => plan.had_minimums
     :blank => not plan.had_minimums
@@ -59,7 +105,7 @@ pub spec fn loses_no_minimum(was: Ledger, plan: Ledger, catalog: Catalog) -> Boo
 }
 
 // A regular price is the one that the product had, or comes from its own row.
-pub spec fn borrows_no_regular_price(was: Ledger, plan: Ledger, catalog: Catalog) -> Bool {
+spec fn borrows_no_regular_price(was: Ledger, plan: Ledger, catalog: Catalog) -> Bool {
   opaque
   every sku, product in catalog.products {
     if plan.tags.get(sku)?.target().regular_price() is some(regular) {
@@ -72,7 +118,7 @@ pub spec fn borrows_no_regular_price(was: Ledger, plan: Ledger, catalog: Catalog
 
 // A product whose row is left alone, as when it's cut short, keeps its regular price, and nothing
 // is planned for it.
-pub spec fn ignores_unusable_rows(was: Ledger, plan: Ledger, catalog: Catalog) -> Bool {
+spec fn ignores_unusable_rows(was: Ledger, plan: Ledger, catalog: Catalog) -> Bool {
   opaque
   every sku, tag in plan.tags {
     catalog.products.has(sku)
@@ -85,7 +131,7 @@ pub spec fn ignores_unusable_rows(was: Ledger, plan: Ledger, catalog: Catalog) -
 // --- Rows with a regular_price ---
 
 // A regular_price is the regular price, unless it's in doubt, and an empty cell is never in doubt.
-pub spec fn goes_by_her_stated_price(plan: Ledger, catalog: Catalog) -> Bool {
+spec fn goes_by_her_stated_price(plan: Ledger, catalog: Catalog) -> Bool {
   every sku, product in catalog.products {
     plan.tags.get(sku) is some(tag) and match product.stated {
       none => tag.doubted is none
@@ -97,7 +143,7 @@ pub spec fn goes_by_her_stated_price(plan: Ledger, catalog: Catalog) -> Bool {
 
 // Whatever the ledger remembers, what's written beside a regular_price is that amount, or one
 // running promotion's discount on it.
-pub spec fn discounts_only_her_stated_price(plan: Ledger, catalog: Catalog) -> Bool {
+spec fn discounts_only_her_stated_price(plan: Ledger, catalog: Catalog) -> Bool {
   every sku, product in catalog.products {
     if product.stated is some(stated) and plan.tags.get(sku)?.planned is some(next) {
       next == :regular(stated)
@@ -110,7 +156,7 @@ pub spec fn discounts_only_her_stated_price(plan: Ledger, catalog: Catalog) -> B
 
 // A row with a regular_price is held just if that's one of its own sale prices, or the amount that
 // it's held for. So a new one never is.
-pub spec fn holds_just_stated_sale_prices(was: Ledger, plan: Ledger, catalog: Catalog) -> Bool {
+spec fn holds_just_stated_sale_prices(was: Ledger, plan: Ledger, catalog: Catalog) -> Bool {
   every sku, product in catalog.products {
     if product.stated is some(stated) {
       plan.tags.get(sku) is some(tag)
@@ -127,7 +173,7 @@ pub spec fn holds_just_stated_sale_prices(was: Ledger, plan: Ledger, catalog: Ca
 }
 
 // Whatever she does to either cell, a row with a regular_price sits out just what it already did.
-pub spec fn sits_out_no_more(
+spec fn sits_out_no_more(
   was: Ledger,
   plan: Ledger,
   catalog: Catalog,
@@ -144,7 +190,7 @@ pub spec fn sits_out_no_more(
 
 // With no regular_price, a regular price only changes to its row's price, and never to a sale
 // price. One that was never known may also become what `restore` offered.
-pub spec fn takes_no_sale_price_as_regular(was: Ledger, plan: Ledger, catalog: Catalog) -> Bool {
+spec fn takes_no_sale_price_as_regular(was: Ledger, plan: Ledger, catalog: Catalog) -> Bool {
   every sku, product in catalog.products {
     if product.lone_price() is some(found) {
       regular = plan.tags.get(sku)?.target().regular_price()?.cents
@@ -161,8 +207,9 @@ pub spec fn takes_no_sale_price_as_regular(was: Ledger, plan: Ledger, catalog: C
   }
 }
 
-// A new row may be a copy of any row, made at any time, so no sale price is its regular one.
-pub spec fn trusts_no_copied_row(was: Ledger, plan: Ledger, catalog: Catalog) -> Bool {
+// A new row may be a copy of any row, made at any time, so no sale price is its regular one. This
+// follows from the rule above, and is here to name the harm, so no lemma has to carry it.
+spec fn trusts_no_copied_row(was: Ledger, plan: Ledger, catalog: Catalog) -> Bool {
   every sku, product in catalog.products {
     if product.lone_price() is some(found)
         and not was.tags.has(sku)
@@ -173,7 +220,7 @@ pub spec fn trusts_no_copied_row(was: Ledger, plan: Ledger, catalog: Catalog) ->
 }
 
 // A price that she has just changed is only written over by a sale that's new since the last pass.
-pub spec fn leaves_her_edits(was: Ledger, plan: Ledger, catalog: Catalog) -> Bool {
+spec fn leaves_her_edits(was: Ledger, plan: Ledger, catalog: Catalog) -> Bool {
   every sku, product in catalog.products {
     if was.tags.get(sku) is some(before)
         and product.lone_price() is some(found)
@@ -189,7 +236,7 @@ pub spec fn leaves_her_edits(was: Ledger, plan: Ledger, catalog: Catalog) -> Boo
 }
 
 // Later passes leave it too, since it's held or sits out those sales, and stays so until she acts.
-pub spec fn remembers_her_edits(
+spec fn remembers_her_edits(
   was: Ledger,
   plan: Ledger,
   catalog: Catalog,
@@ -211,7 +258,7 @@ pub spec fn remembers_her_edits(
 }
 
 // Her edit doesn't cost a product any sale that's still to come, whatever that's called.
-pub spec fn joins_later_sales(was: Ledger, plan: Ledger, catalog: Catalog, now: Moment) -> Bool {
+spec fn joins_later_sales(was: Ledger, plan: Ledger, catalog: Catalog, now: Moment) -> Bool {
   every sku, product in catalog.products {
     if was.tags.get(sku) is some(before)
         and product.lone_price() is some(found)
@@ -231,7 +278,7 @@ pub spec fn joins_later_sales(was: Ledger, plan: Ledger, catalog: Catalog, now: 
 // --- Pins and left-over prices ---
 
 // Beside a regular_price, a price that's new or has changed is pinned, unless it's left over.
-pub spec fn pins_what_she_types(was: Ledger, plan: Ledger, catalog: Catalog) -> Bool {
+spec fn pins_what_she_types(was: Ledger, plan: Ledger, catalog: Catalog) -> Bool {
   every sku, product in catalog.products {
     if product.stated is not none
         and product.shown() is some(found)
@@ -252,7 +299,7 @@ pub spec fn pins_what_she_types(was: Ledger, plan: Ledger, catalog: Catalog) -> 
 }
 
 // A pinned price isn't written over, and stays pinned, unless she has changed its cell.
-pub spec fn leaves_her_pins(was: Ledger, plan: Ledger, catalog: Catalog) -> Bool {
+spec fn leaves_her_pins(was: Ledger, plan: Ledger, catalog: Catalog) -> Bool {
   every sku, before in was.tags {
     if before.state is :pinned(_, cents) {
       plan.tags.get(sku) is some(tag) and match catalog.products.get(sku) {
@@ -265,7 +312,7 @@ pub spec fn leaves_her_pins(was: Ledger, plan: Ledger, catalog: Catalog) -> Bool
 }
 
 // A new row's left-over price is remembered as copied, and so is never pinned and never forgotten.
-pub spec fn remembers_left_over_prices(was: Ledger, plan: Ledger, catalog: Catalog) -> Bool {
+spec fn remembers_left_over_prices(was: Ledger, plan: Ledger, catalog: Catalog) -> Bool {
   (every sku, before in was.tags {
     plan.tags.get(sku) is some(tag) and tag.forgets_no_former_or_copied_price(before)
   })
@@ -284,7 +331,7 @@ pub spec fn remembers_left_over_prices(was: Ledger, plan: Ledger, catalog: Catal
 
 // A product that sits out a promotion in `sitting` sits it out under each new name in the plan,
 // even if its row is away.
-pub spec fn outlasts_renaming(
+spec fn outlasts_renaming(
   was: Ledger,
   sitting: Ledger,
   plan: Ledger,

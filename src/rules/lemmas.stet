@@ -1,8 +1,60 @@
 // Why a pass keeps the rules. Nothing here is a rule itself.
 part of rules
 
+// The ledgers are those before a pass, and after each of its four steps.
+pub proof fn kept_by_a_pass(
+  was: Ledger,
+  renamed: Ledger,
+  observed: Ledger,
+  answered: Ledger,
+  plan: Ledger,
+  catalog: Catalog,
+  schedule: [Promotion],
+  answer: Answer?,
+  now: Moment,
+) {
+  require renamed.has_followed_renamings(was, schedule)
+  require observed.has_observed(renamed, catalog, now)
+  require match answer {
+    some(given) => answered.has_taken_answer(observed, catalog, given, now)
+    none => identical(answered, observed)
+  }
+
+  require plan.has_planned(answered, catalog, plan.in_effect),
+    follows_the_clock(plan, schedule, now)
+  require catalog.minimums != if was.had_minimums { :absent } else { :lost }
+  claim all_hold(was, plan, catalog, schedule, answer, now)
+
+  stays_remembered(was, renamed, observed)
+  takes_in_edits(was, renamed, observed, catalog, schedule, now)
+  prove remembers_left_over_prices(was, observed, catalog)
+
+  if answer is some(given) {
+    outlast_answers(was, observed, answered, catalog, given)
+    stays_remembered(was, observed, answered)
+  }
+
+  stays_renamed(was, observed, answered, schedule, now)
+  prove if answer != :rejoin { outlasts_renaming(was, was, answered, schedule) } by {
+    stays_out(was, observed, answered, schedule, now)
+  }
+
+  prove goes_by_her_stated_price(answered, catalog)
+  prove remembers_left_over_prices(was, answered, catalog)
+  prove if answer != :keep {
+    takes_no_sale_price_as_regular(was, answered, catalog)
+      and holds_just_stated_sale_prices(was, answered, catalog)
+  }
+
+  prove if answer != :unpin { leaves_her_pins(was, answered, catalog) }
+
+  outlast_planning(was, answered, plan, catalog, schedule, now)
+  stays_remembered(was, answered, plan)
+  spares_her_edits(was, plan, catalog, schedule, now)
+}
+
 // These rules hold once the renamings have been followed, and the product file has been observed.
-pub proof fn takes_in_edits(
+proof fn takes_in_edits(
   was: Ledger,
   renamed: Ledger,
   observed: Ledger,
@@ -10,38 +62,14 @@ pub proof fn takes_in_edits(
   schedule: [Promotion],
   now: Moment,
 ) {
-  require renamed.in_effect == was.in_effect + renamed_rows(was.in_effect, schedule)
-  require every sku, before in was.tags {
-    renamed.tags.get(sku) is some(tag)
-      and tag.differs_in_no_price(before, renamed.in_effect)
-      and tag.has_followed(before, was.in_effect, schedule)
-  }
-
-  require every cents: Cents {
-    renamed.once_showed(cents) == was.once_showed(cents)
-      and if was.shows_on_sale(catalog, cents) { renamed.shows_on_sale(catalog, cents) }
-  }
-
-  require every sku: Text {
-    renamed.tags.has(sku) == was.tags.has(sku)
-      and (catalog.products.has(sku) or observed.tags.get(sku) == renamed.tags.get(sku))
-  }
-
-  require observed.in_effect == renamed.in_effect
-  require every sku, product in catalog.products {
-    observed.tags.get(sku) is some(tag)
-      and renamed.makes_of_row(catalog, sku, product, now, tag)
-      and if product.stated is none and renamed.tags.get(sku) is some(before) {
-        every cents in before.sale_prices { tag.sale_prices.has(cents) }
-      }
-  }
+  require renamed.has_followed_renamings(was, schedule)
+  require observed.has_observed(renamed, catalog, now)
 
   claim ignores_unusable_rows(was, observed, catalog)
   claim remembers_her_edits(was, observed, catalog, schedule, now)
   claim joins_later_sales(was, observed, catalog, now)
   claim leaves_her_pins(was, observed, catalog)
   claim takes_no_sale_price_as_regular(was, observed, catalog)
-  claim trusts_no_copied_row(was, observed, catalog)
   claim borrows_no_regular_price(was, observed, catalog)
   claim makes_no_new_suggestion(was, observed, catalog)
   claim goes_by_her_stated_price(observed, catalog)
@@ -55,14 +83,13 @@ pub proof fn takes_in_edits(
     any earlier in was.in_effect { earlier.starts == row.starts }
   }
 
-  prove outlasts_renaming(was, renamed, renamed, schedule)
-
+  sits_out_new_names(was, renamed, schedule)
   stays_renamed(was, renamed, observed, schedule, now)
   stays_out(was, renamed, observed, schedule, now)
 }
 
 // These rules hold once her edits have been taken in, and each has one answer that can undo it.
-pub proof fn outlast_answers(
+proof fn outlast_answers(
   was: Ledger,
   before: Ledger,
   after: Ledger,
@@ -86,12 +113,11 @@ pub proof fn outlast_answers(
 
   claim if answer is not :keep and takes_no_sale_price_as_regular(was, before, catalog) {
     takes_no_sale_price_as_regular(was, after, catalog)
-      and trusts_no_copied_row(was, after, catalog)
   }
 }
 
 // These rules hold once her edits and answers have been taken in, and planning can't undo them.
-pub proof fn outlast_planning(
+proof fn outlast_planning(
   was: Ledger,
   before: Ledger,
   after: Ledger,
@@ -108,7 +134,6 @@ pub proof fn outlast_planning(
     takes_no_sale_price_as_regular(was, after, catalog)
   }
 
-  claim if trusts_no_copied_row(was, before, catalog) { trusts_no_copied_row(was, after, catalog) }
   claim if borrows_no_regular_price(was, before, catalog) {
     borrows_no_regular_price(was, after, catalog)
   }
@@ -164,8 +189,17 @@ pub proof fn stays_remembered(was: Ledger, before: Ledger, after: Ledger) {
   claim after.forgets_no_own_sale_price(was)
 }
 
+// Following the renamings has each product sit out the new names of the sales that it sits out.
+proof fn sits_out_new_names(was: Ledger, renamed: Ledger, schedule: [Promotion]) {
+  require every sku, tag in renamed.tags {
+    was.tags.get(sku) is some(before) and tag.sits_out_like(before, was.in_effect, schedule)
+  }
+
+  claim outlasts_renaming(was, renamed, renamed, schedule)
+}
+
 // Once the renamings have been followed, her edits and answers can't undo that.
-pub proof fn stays_renamed(
+proof fn stays_renamed(
   was: Ledger,
   before: Ledger,
   after: Ledger,
@@ -184,13 +218,7 @@ pub proof fn stays_renamed(
 }
 
 // Nor can they take a product back into a renamed sale, unless she answers `rejoin`.
-pub proof fn stays_out(
-  was: Ledger,
-  before: Ledger,
-  after: Ledger,
-  schedule: [Promotion],
-  now: Moment,
-) {
+proof fn stays_out(was: Ledger, before: Ledger, after: Ledger, schedule: [Promotion], now: Moment) {
   require after.in_effect == was.in_effect + renamed_rows(was.in_effect, schedule)
   require outlasts_renaming(was, was, before, schedule)
   require every sku, earlier in before.tags {
@@ -202,7 +230,7 @@ pub proof fn stays_out(
 }
 
 // A plan that remembers her edits also leaves them.
-pub proof fn spares_her_edits(
+proof fn spares_her_edits(
   was: Ledger,
   plan: Ledger,
   catalog: Catalog,
