@@ -61,9 +61,9 @@ fn State.agrees_with(self, sale_prices: [Cents]) -> Bool {
   }
 }
 
-// These fields' names are in the ledger, and in the messages about a damaged one. Renaming a field
-// with `as` would keep the first, but change the second. Only tags/history.stet changes the private
-// ones, so ask its functions about them.
+// To learn what an amount has been to a product, ask the functions in tags/history.stet, which put
+// the private fields together. Each field has the name that it's saved under, since renaming one
+// with `as` would change the message about a damaged ledger.
 pub type Tag {
   pub readonly state: State,
   // The state once the save that's under way has landed.

@@ -1,4 +1,5 @@
-// Why a pass keeps the rules. Nothing here is a rule itself.
+// Why a pass keeps the rules. Nothing here is a rule itself. A rule is repeated in the lemma for
+// each step that it has to get through, since the prover can't follow it across a pass at once.
 part of rules
 
 // The ledgers are those before a pass, and after each of its four steps.

@@ -1,12 +1,12 @@
-// The prices that a product has had, and what each counts as if it turns up again.
-//
-// An amount of several kinds is held or left over if any of them says so, and a lone price may also
-// be held for being another product's sale price.
+// The prices that a product has had, and what each counts as if it turns up again in its row.
 //
 //                             as a lone price   as a regular_price   beside a regular_price
 //     its own sale price      held              held                 left over
 //     a lookalike             held              hers                 pinned
 //     a former or copied one  hers              hers                 left over
+//
+// Any other reason to hold an amount, or to call it left over, comes first. For instance, it may be
+// of two of these kinds, or be another product's present sale price.
 part of tags
 
 // Whether this is one of its own sale prices, or will be again once it isn't the regular price.
