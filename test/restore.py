@@ -1,10 +1,11 @@
 #!/usr/bin/env python3
 """Replaces a shop's folder under `run`, which has to keep to the path that it started with."""
+import multiprocessing
 import os
 import shutil
 import subprocess
 import time
-from concurrent.futures import ThreadPoolExecutor
+from concurrent.futures import ProcessPoolExecutor
 from pathlib import Path
 
 PROGRAM = os.environ["PROGRAM"]
@@ -99,6 +100,9 @@ def follows_the_path(top, folder, option, take_away, is_away_for_a_pass):
 cases = [(*start, take_away) for start in STARTS for take_away in [move, delete, move_parent]]
 cases += [("elsewhere", "../site/shop", unlink), ("elsewhere", "{top}/site/shop", unlink)]
 cases = [(*case, is_away) for case in cases for is_away in [False, True]]
-with ThreadPoolExecutor(8) as pool:
+
+# With threads, a child that one starts would briefly inherit a file that another is writing, and
+# `init` would rightly refuse that file.
+with ProcessPoolExecutor(8, multiprocessing.get_context("fork")) as pool:
     for job in [pool.submit(follows_the_path, Path.cwd() / str(n), *case) for n, case in enumerate(cases)]:
         job.result()
